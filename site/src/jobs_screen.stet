@@ -1,15 +1,14 @@
 // The first screen, which lists the jobs.
-import ./layout { Layout }
+import ./layout { Shell }
 import ../../src/jobs
 
-view JobsScreen() at "/" in Layout {
+view JobsScreen() at "/" in Shell {
   live jobs = await Server.jobs.list()
 
-  <header>
+  <main class="flow">
     <h1>"Jobs"</h1>
-    <button on.click={Server.sign_out("/")}>"Sign out"</button>
-  </header>
-  <ul class="list">
-    for job in @jobs { <li>"{job.name}: {job.grid.square_count()} squares"</li> }
-  </ul>
+    <ul class="list">
+      for job in @jobs { <li>"{job.name}: {job.grid.square_count()} squares"</li> }
+    </ul>
+  </main>
 }
