@@ -1,4 +1,4 @@
-// The shape of a job.
+// The shape of a job. Its squares are numbered from 1, along each row from the north-west corner.
 
 // A grid is sent and drawn whole, and squares on a larger one would be too small to pick.
 pub const max_side = 40
@@ -7,4 +7,92 @@ pub type Length = Int where 1 <= it <= max_side, "Enter a number from 1 to 40."
 
 pub data Grid { rows: Length, columns: Length }
 
+// Where a square is. Rows and columns count from 1.
+pub data Spot { row: Length, column: Length }
+
+pub Spot is Ordered
+
+// The border between two squares. `first` is the one to the north or the west.
+pub data Edge { first: Spot, second: Spot }
+
+pub Edge is Ordered
+
+pub type Direction = north | east | south | west
+
+// ## Squares
+
 pub fn Grid.square_count(self) -> Int { @rows * @columns }
+
+pub fn Grid.has(self, spot: Spot) -> Bool { spot.row <= @rows and spot.column <= @columns }
+
+pub fn Grid.number_of(self, spot: Spot) -> Int { (spot.row - 1) * @columns + spot.column }
+
+// Returns none if no square has that number.
+pub fn Grid.spot_of(self, number: Int) -> Spot? {
+  claim (result is none) == (number < 1 or number > @rows * @columns)
+  claim if result is some(spot) { @has(spot) and @number_of(spot) == number }
+
+  if number < 1 or number > @square_count() { return none }
+  Spot { row: (number - 1) / @columns + 1, column: (number - 1) % @columns + 1 }
+}
+
+// Every square, in the order of their numbers.
+pub fn Grid.spots(self) -> List<Spot> {
+  var spots = List<Spot>()
+  for row in 1..=@rows {
+    for column in 1..=@columns { spots.push(Spot { row, column }) }
+  }
+
+  spots
+}
+
+// ## Neighbors
+
+// Whether two squares share an edge. Meeting at a corner doesn't count.
+pub spec fn share_an_edge(a: Spot, b: Spot) -> Bool {
+  (a.row - b.row).abs() + (a.column - b.column).abs() == 1
+}
+
+// Returns none past the side of the largest grid.
+pub fn Spot.next(self, direction: Direction) -> Spot? {
+  match direction {
+    :north => Spot { row: try Length.of(@row - 1), column: @column }
+    :east => Spot { row: @row, column: try Length.of(@column + 1) }
+    :south => Spot { row: try Length.of(@row + 1), column: @column }
+    :west => Spot { row: @row, column: try Length.of(@column - 1) }
+  }
+}
+
+// The squares that would share an edge with this one, on a grid that was large enough.
+pub fn Spot.neighbors(self) -> List<Spot> {
+  claim every other: Spot { result.has(other) == share_an_edge(self, other) }
+
+  var found = List<Spot>()
+  if @next(:north) is some(north) { found.push(north) }
+  if @next(:west) is some(west) { found.push(west) }
+  if @next(:east) is some(east) { found.push(east) }
+  if @next(:south) is some(south) { found.push(south) }
+  found
+}
+
+pub fn Grid.neighbors(self, spot: Spot) -> List<Spot> {
+  spot.neighbors().filter(other => @has(other))
+}
+
+// ## Edges
+
+// The same edge, whichever square is given first.
+pub fn Edge.between(a: Spot, b: Spot) -> Edge {
+  is_a_first = a.row + a.column < b.row + b.column
+  if is_a_first { Edge { first: a, second: b } } else { Edge { first: b, second: a } }
+}
+
+pub fn Edge.borders(self, spot: Spot) -> Bool { @first == spot or @second == spot }
+
+// Whether the second square is just east of the first, or just south of it.
+pub fn Edge.is_real(self) -> Bool {
+  @first.next(:east) == @second or @first.next(:south) == @second
+}
+
+// How many edges are shared by two squares.
+pub fn Grid.edge_count(self) -> Int { @rows * (@columns - 1) + @columns * (@rows - 1) }
