@@ -75,6 +75,14 @@ pub fn Spot.neighbors(self) -> List<Spot> {
   found
 }
 
+// The same as `neighbors().any(is_it)`. A proof about the store's rules can't see through a loop.
+pub inline fn Spot.has_neighbor(self, is_it: fn(Spot) -> Bool) -> Bool {
+  (@next(:north) is some(north) and is_it(north))
+    or (@next(:west) is some(west) and is_it(west))
+    or (@next(:east) is some(east) and is_it(east))
+    or (@next(:south) is some(south) and is_it(south))
+}
+
 pub fn Grid.neighbors(self, spot: Spot) -> List<Spot> {
   spot.neighbors().filter(other => @has(other))
 }

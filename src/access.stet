@@ -1,7 +1,73 @@
 // Who may see and do what. Queries and mutations get their rows from these functions, and don't
-// test the user themselves.
-import server/backend { User }
-import ./state { Job, State }
+// test the user themselves. The screens ask them too, so they offer only what the server allows.
+import calls { CallError }
+import server/backend { Tx, User }
+import ../share/grid { Grid, Spot }
+import ./account { name_of }
+import ./records { Job }
+import ./roles
+import ./state { State }
 
-// Everyone on the team sees every job. The newest comes first.
+// Who is asking. A query has that in its User, and a mutation in its Tx.
+pub type Caller { pub readonly id: Text, pub readonly role: Int }
+
+pub fn reader(user: User) -> Caller { Caller { id: user.id, role: user.role } }
+pub fn writer(tx: Tx) -> Caller { Caller { id: tx.user_id, role: tx.role } }
+
+// ## Jobs
+// Everyone on the team sees every job, and all that's in it.
+
+// The newest comes first.
 pub fn jobs(db: State, _user: User) -> List<(Text, Job)> { db.jobs.all().reversed().to_list() }
+
+pub fn job(db: State, id: Str) -> Job {
+  db.jobs.get(id) else fail calls.not_found("There's no such job. It may have been deleted.")
+}
+
+pub fn spot(job: Job, number: Int) -> Spot {
+  job.grid.spot_of(number) else fail calls.not_found("This job has no square {number}.")
+}
+
+// ## Squares
+
+pub type SquareAction = start | release | finish
+
+// Returns why the caller may not do `action` to this square, or none if they may.
+pub fn square_refusal(
+  db: State,
+  caller: Caller,
+  job_id: Text,
+  spot: Spot,
+  action: SquareAction,
+) -> CallError? {
+  job = db.jobs.get(job_id) else return calls.not_found()
+  if not job.grid.has(spot) { return calls.not_found() }
+
+  number = job.grid.number_of(spot)
+  match (action, db.stage(job_id, spot)) {
+    (:start, :open) => busy_neighbor_refusal(db, job_id, job.grid, spot)
+    (:start, :in_progress(holder)) =>
+      calls.invalid("{name_of(db, holder)} has already claimed square {number}.")
+    (:release, :in_progress(_)) if roles.is_lead(caller.role) => none
+    (:release | :finish, :in_progress(holder)) if holder == caller.id => none
+    (:release | :finish, :in_progress(holder)) =>
+      calls.forbidden("Square {number} is with {name_of(db, holder)}, and not with you.")
+    (:release | :finish, :open) => calls.invalid("Nobody holds square {number} now.")
+    (_, :finished(_)) => calls.invalid("Square {number} is already finished.")
+  }
+}
+
+fn busy_neighbor_refusal(db: State, job_id: Text, grid: Grid, spot: Spot) -> CallError? {
+  claim (result is none) == spot.neighbors().all(it => not db.stage(job_id, it).is_in_progress())
+
+  for other in spot.neighbors() {
+    if db.stage(job_id, other) is :in_progress(holder) {
+      (number, busy) = (grid.number_of(spot), grid.number_of(other))
+      return calls.invalid(
+        "Square {number} has to wait, since {name_of(db, holder)} is tracing square {busy} next to it."
+      )
+    }
+  }
+
+  none
+}

@@ -1,34 +1,37 @@
 import server/access_test { Customer }
 import server/scenarios { anonymous }
 import server/two_worlds
-import ./account { joined, signed_in }
+import ./account { signed_in }
+import ./jobs { new_job }
 import ./main { play }
 import ./people { invited }
+import ./team { Team }
 
-// This fails if a user can see or change what's another's, or use what's only for staff. It finds
-// each export by itself, so keep it when you replace the example. If the app is meant to share
-// something, list that here.
+// This fails if a user can see or change what's another's, or use what's only for a lead or a
+// reviewer. It finds each export by itself. The whole team works on the same jobs, so those routes
+// are listed as shared.
 test "each route keeps users apart" with scenarios {
   set_time_limit(5m)
   access_test.run(play, set_up_users, [
     :shared("/_calls/account/join"),
     :shared("/_calls/reset/*"),
     :shared("/_calls/jobs/list"),
+    :shared("/_calls/squares/detail"),
+    :shared("/_calls/squares/start"),
   ])
 }
 
 // The test above lets a `:shared` route send anything. This one plays a scene twice, changing only
-// a secret, and fails if any route then sends an outsider something different. Copy it for each
-// thing that your app hides, such as a private title or a bid.
+// a secret, and fails if any route then sends an outsider something different.
 test "only a lead can tell what a member's email address is" with scenarios {
   set_time_limit(5m)
   two_worlds.run(play, worlds => {
-    (admin, (bo, _)) = (signed_in("admin"), invited("bo"))
+    (lead, (bo, _)) = (signed_in("admin"), invited("bo", :reviewer))
     _ = worlds.secretly_either(
-      owner: admin,
+      owner: lead,
       outsiders: [bo, anonymous()],
-      () => admin.post_call(Server.people.invite("Ann", "ann@example.com", :analyst)),
-      () => admin.post_call(Server.people.invite("Ann", "amy@example.com", :analyst)),
+      () => lead.post_call(Server.people.invite("Ann", "ann@example.com", :analyst)),
+      () => lead.post_call(Server.people.invite("Ann", "amy@example.com", :analyst)),
     )
   })
 }
@@ -36,15 +39,30 @@ test "only a lead can tell what a member's email address is" with scenarios {
 // This is called for each of two users, on one server. If the test can't make an export work, it
 // prints a line to add here, and a release waits for that.
 fn set_up_users(name: Str) -> Customer {
-  (user, signed_out, admin) = (joined(name), joined("old-{name}"), signed_in("admin"))
+  (lead, (signed_out, _)) = (signed_in("admin"), invited("old-{name}"))
   expect signed_out.post("/_calls/sign_out", "").status() == 204
-  ((reviewer, _), (leaver, leaver_id)) =
-    (invited("reviewer-{name}", :reviewer), invited("left-{name}", :lead))
+  (leaver, leaver_id) = invited("left-{name}", :lead)
+  team = Team {
+    lead,
+    ann: invited(name).0,
+    bo: invited("bo-{name}").0,
+    rita: invited("rita-{name}", :reviewer).0,
+    job: new_job(lead, name, 3, 4),
+  }
+
+  use_each_export(team)
   Customer {
-    people: [reviewer, user],
-    staff: [copy admin],  // They may see every user's data.
+    people: [team.rita, team.ann],
+    staff: [lead],
     staff_only: ["/_calls/people/*", "/_calls/jobs/create"],
     refused: [(signed_out, "/_calls/account/me")],
-    leavers: [(leaver, admin.new_call(Server.people.set_disabled(leaver_id, true)))],
+    leavers: [(leaver, lead.new_call(Server.people.set_disabled(leaver_id, true)))],
   }
+}
+
+// The test copies these calls, since it couldn't guess a square's revision.
+fn use_each_export(team: Team) {
+  team.trace(team.ann, [1, 2])
+  team.ann.send(team.start(3))
+  team.ann.send(team.release(3))
 }

@@ -2,7 +2,8 @@
 import server/backend { Staff, Tx, User }
 import ../share/grid { Grid }
 import ./access
-import ./state { Instructions, Job, JobName, State }
+import ./records { Instructions, Job, JobName }
+import ./state { State }
 
 pub data Details { name: JobName, instructions: Instructions }
 

@@ -1,31 +1,32 @@
-// What the server saves, and the rules that it follows. Rows are held in memory, and each change is
-// synced to a log on disk before the reply is sent.
+// What the server saves, and the rules that every change has to follow. Rows are held in memory,
+// and each change is synced to a log on disk before the reply is sent.
 import server/members
 import server/saved_state
 import server/store
-import ../share/grid { Grid }
+import ../share/grid { Spot }
+import ./records { Job, Square, Stage, UserName }
 import ./roles { Role }
-
-// A form shows the message that follows each `where`.
-pub type UserName = Text
-  where not it.is_blank() and it.char_count() <= 100, "Enter a name of up to 100 characters."
-
-pub type JobName = Text
-  where not it.is_blank() and it.char_count() <= 80, "Enter a name of up to 80 characters."
-
-pub type Instructions = Text
-  where it.char_count() <= 2_000, "Keep the instructions to 2,000 characters."
-
-pub data Job { name: JobName, instructions: Instructions, grid: Grid, is_archived: Bool = false }
+import ./rules
 
 // Everyone on the team may see all of these rows.
 pub type State {
   // By user id. Show these to others, and not email addresses.
   pub names: store.Table<Text, UserName> = store.Table(),
   pub jobs: store.Table<Text, Job> = store.Table(),  // by id
+
+  // By job and spot. A square has no row until it's first claimed.
+  pub squares: store.Table<(Text, Spot), Square> = store.Table(),
 }
 
 pub State is store.Tables
+
+pub fn State.stage(self, job_id: Text, spot: Spot) -> Stage {
+  @squares.get((job_id, spot))?.stage else :open
+}
+
+pub fn State.revision(self, job_id: Text, spot: Spot) -> Int {
+  @squares.get((job_id, spot))?.revision else 0
+}
 
 pub const database = saved_state.Database<State>.new()
 
@@ -43,19 +44,55 @@ pub State is saved_state.Stored {
   keeps_jobs = true
   staff_role = Role.lead.rank()  // The lowest rank for an export that takes `Staff`.
 
-  // This runs after every change, whichever mutation, job or sign-up made it. If a rule is broken,
-  // nothing is saved. To add a rule, copy one of these, and test it in state.tests.
+  // How rows may change. This runs after every change, whichever mutation made it, and nothing is
+  // saved if a rule is broken. Each `proved require` shows that no mutation can break its rule.
   fn rules(before: State, after: State, edit tx: saved_state.Tx) {
-    // A new table won't compile until it's listed here. Give it a rule, or write `name: _`.
-    State { names, jobs } = after
+    // A new table won't compile until it's listed here.
+    State { names, jobs, squares: _ } = after
+    is_lead = roles.is_lead(tx.role)
 
     only_own_name = names.all_changes(before.names, (member_id, _, _) => member_id == tx.user_id)
-    tx.guard_rule(
-      "only a lead can set someone else's name",
-      only_own_name or roles.is_lead(tx.role),
-    )
+    tx.guard_rule("only a lead can set someone else's name", only_own_name or is_lead)
 
-    is_untouched = jobs.all_changes(before.jobs, (_, _, _) => false)
-    tx.guard_rule("only a lead can change a job", is_untouched or roles.is_lead(tx.role))
+    kept_jobs = tx.keeps_rule(
+      "only a lead can change a job",
+      jobs.all_changes(before.jobs, (_, _, _) => is_lead),
+    )
+    proved require kept_jobs
+
+    kept_steps = tx.keeps_rule(
+      "a square moves one step at a time, and only by someone who may take that step",
+      rules.squares_move_in_turn(before, after, tx.user_id, tx.role),
+    )
+    proved require kept_steps
+  }
+
+  // What's true of all the rows. A release also tests these on the rows that it starts with.
+  fn invariants(before: State, after: State, edit checks: saved_state.Checks) {
+    kept_apart = checks.keeps_rule(
+      "two squares that share an edge are never in progress at once",
+      rules.claims_stay_apart(before, after),
+    )
+    proved require kept_apart
+
+    kept_on_grid =
+      checks.keeps_rule("every square is on its job's grid", rules.squares_fit(before, after))
+    proved require kept_on_grid
+
+    proved require if before.has_claims_apart() and checks.have_passed() {
+      after.has_claims_apart()
+    }
   }
 }
+
+// What the invariants add up to, said of the whole store. It uses none of the code that they do.
+pub spec fn State.has_claims_apart(self) -> Bool {
+  every job_id: Text, a: Spot, b: Spot {
+    if grid.share_an_edge(a, b) {
+      not (@squares.row((job_id, a))?.stage is some(:in_progress(_))
+        and @squares.row((job_id, b))?.stage is some(:in_progress(_)))
+    }
+  }
+}
+
+pub proof fn new_state_is_valid() { claim State {}.has_claims_apart() }

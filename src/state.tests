@@ -1,23 +1,80 @@
-// These tests break each rule in `State.rules` on purpose. The mutations never do, so nothing else
-// would notice if a rule were weakened or removed. The same works for a rule that you add.
+// These tests break each rule on purpose. The mutations never do, so nothing else would notice if
+// one were weakened or removed.
+import ../share/grid { Grid }
 
-// Returns whether the rules let `user_id` make this edit.
-fn is_allowed(user_id: Str, role: Int = 0, make_edit: fn(edit State)) -> Bool {
-  before = State {}
-  var after = copy before, tx = saved_state.fake_tx(user_id, Moment.epoch(), role)
+// A grid of this shape, in which Ann is tracing square 1:
+//
+//     1 2 3
+//     4 5 6
+const sample_grid = Grid { rows: 2, columns: 3 }
+
+fn sample_state() -> State {
+  var sample = State {}
+  sample.jobs.put("delta", sample_job())
+  force_stage(edit sample, 1, :in_progress("ann"))
+  sample
+}
+
+fn sample_job() -> Job { Job { name: "Delta", instructions: "", grid: sample_grid } }
+
+fn spot(number: Int) -> Spot { sample_grid.spot_of(number) else panic("no such square") }
+
+fn force_stage(edit db: State, number: Int, stage: Stage) {
+  db.squares.put(("delta", spot(number)), Square { stage, since: Moment.epoch(), revision: 1 })
+}
+
+// Returns the name of the rule that this edit of the sample breaks, or "" if it's allowed.
+fn broken_rule(user_id: Str, role: Role, make_edit: fn(edit State)) -> Text {
+  before = sample_state()
+  var after = copy before, tx = saved_state.fake_tx(user_id, Moment.epoch(), role.rank())
   make_edit(edit after)
   saved_state.run_rules(before, after, edit tx)
-  tx.broken_rule is none  // It's an Error, whose text() is the rule's message, or else its name.
+  tx.broken_rule.map(broken => "{broken.text()}") else ""
+}
+
+fn moving(user_id: Str, role: Role, number: Int, stage: Stage) -> Text {
+  broken_rule(user_id, role, db => force_stage(edit db, number, stage))
 }
 
 test "only a lead can set someone else's name" {
-  expect is_allowed("ann", current => current.names.put("ann", "Ann"))
-  expect not is_allowed("bo", current => current.names.put("ann", "Ann"))
-  expect is_allowed("bo", Role.lead.rank(), current => current.names.put("ann", "Ann"))
+  expect broken_rule("ann", :analyst, db => db.names.put("ann", "Ann")) == ""
+  expect broken_rule("lea", :lead, db => db.names.put("ann", "Ann")) == ""
+  expect broken_rule("bo", :reviewer, db => db.names.put("ann", "Ann")).contains("else's name")
 }
 
 test "only a lead can change a job" {
-  job = Job { name: "Delta", instructions: "", grid: Grid { rows: 2, columns: 3 } }
-  expect is_allowed("ann", Role.lead.rank(), current => current.jobs.put("delta", job))
-  expect not is_allowed("bo", current => current.jobs.put("delta", job))
+  expect broken_rule("lea", :lead, db => db.jobs.put("new", sample_job())) == ""
+  expect broken_rule("bo", :reviewer, db => db.jobs.put("new", sample_job())).contains("a job")
+}
+
+test "two squares that share an edge are never in progress at once" {
+  expect moving("bo", :analyst, 5, :in_progress("bo")) == ""
+  expect moving("bo", :analyst, each(2, 4), :in_progress("bo")).contains("at once")
+
+  claimed_together = broken_rule("bo", :analyst, db => {
+    for number in [5, 6] { force_stage(edit db, number, :in_progress("bo")) }
+  })
+
+  expect claimed_together.contains("at once")
+}
+
+test "a square moves one step at a time, and only by someone who may take that step" {
+  expect moving("ann", :analyst, 1, each(Stage.open, Stage.finished("ann"))) == ""
+  expect moving("lea", :lead, 1, :open) == ""
+  expect moving("bo", :reviewer, 1, :open).contains("one step")
+  expect moving("lea", :lead, 1, :in_progress("lea")).contains("one step")
+  expect moving("lea", :lead, 1, :finished(each("ann", "lea"))).contains("one step")
+  expect moving("ann", :analyst, 1, :finished("bo")).contains("one step")
+  expect moving("lea", :lead, 5, each(Stage.in_progress("bo"), Stage.finished("lea")))
+    .contains("one step")
+}
+
+test "every square is on its job's grid" {
+  square = Square { stage: :in_progress("bo"), since: Moment.epoch(), revision: 1 }
+  (job_id, row) = each(("delta", 3), ("gone", 2))
+  expect broken_rule(
+    "bo",
+    :analyst,
+    db => db.squares.put((job_id, Spot { row, column: 3 }), square),
+  ).contains("on its job's grid")
 }

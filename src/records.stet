@@ -1,0 +1,22 @@
+// The rows that the server saves. A form shows the message that follows each `where`.
+import ../share/grid { Grid }
+
+pub type UserName = Text
+  where not it.is_blank() and it.char_count() <= 100, "Enter a name of up to 100 characters."
+
+pub type JobName = Text
+  where not it.is_blank() and it.char_count() <= 80, "Enter a name of up to 80 characters."
+
+pub type Instructions = Text
+  where it.char_count() <= 2_000, "Keep the instructions to 2,000 characters."
+
+pub data Job { name: JobName, instructions: Instructions, grid: Grid, is_archived: Bool = false }
+
+pub type Stage = open | in_progress(analyst_id: Text) | finished(analyst_id: Text)
+
+pub fn Stage.is_in_progress(self) -> Bool { self is :in_progress(_) }
+pub fn Stage.is_finished(self) -> Bool { self is :finished(_) }
+
+// `revision` goes up with each change, so that a screen which is behind can be told apart even if
+// the square has come back to the same stage.
+pub data Square { stage: Stage, since: Moment, revision: Int }

@@ -1,0 +1,43 @@
+// Helpers for the scenes about squares and seams.
+import calls { CallError, ExportCall, Seen }
+import server/scenarios { TestClient }
+import ./account { signed_in }
+import ./jobs { new_job }
+import ./people { invited }
+import ./squares { SquareVersion }
+
+// Ann and Bo are analysts, and Rita is a reviewer. Their job's squares are numbered like this:
+//
+//     1  2  3  4
+//     5  6  7  8
+//     9 10 11 12
+pub data Team { lead: TestClient, ann: TestClient, bo: TestClient, rita: TestClient, job: Text }
+
+pub fn Team.new() -> Team {
+  lead = signed_in("admin")
+  job = new_job(lead, "Delta", 3, 4)
+  Team { lead, ann: invited("Ann").0, bo: invited("Bo").0, rita: invited("Rita", :reviewer).0, job }
+}
+
+// The square as a screen that's up to date would have it.
+pub fn Team.square(self, number: Int) -> Seen<SquareVersion> {
+  Seen.of(@lead.send(Server.squares.detail(@job, number)).version)
+}
+
+pub fn Team.start(self, number: Int) -> ExportCall<()> { Server.squares.start(@job, number) }
+pub fn Team.release(self, number: Int) -> ExportCall<()> { Server.squares.release(@square(number)) }
+pub fn Team.finish(self, number: Int) -> ExportCall<()> { Server.squares.finish(@square(number)) }
+
+// Has someone claim and finish each of these squares in turn.
+pub fn Team.trace(self, analyst: TestClient, numbers: [Int]) {
+  for number in numbers {
+    analyst.send(@start(number))
+    analyst.send(@finish(number))
+  }
+}
+
+// Returns what the person is told when the server refuses the call.
+pub fn refusal<T: Owned>(person: TestClient, call: ExportCall<T>) -> Text {
+  _ = person.send(call) catch refused { return refused.message }
+  panic("the call wasn't refused")
+}
