@@ -63,24 +63,28 @@ pub fn Spot.next(self, direction: Direction) -> Spot? {
   }
 }
 
-// The squares that would share an edge with this one, on a grid that was large enough.
-pub fn Spot.neighbors(self) -> List<Spot> {
-  claim every other: Spot { result.has(other) == share_an_edge(self, other) }
-
-  var found = List<Spot>()
-  if @next(:north) is some(north) { found.push(north) }
-  if @next(:west) is some(west) { found.push(west) }
-  if @next(:east) is some(east) { found.push(east) }
-  if @next(:south) is some(south) { found.push(south) }
-  found
+// Visits the squares that would share an edge with this one, on a grid that was large enough. This
+// and `has_neighbor` have no loop, so that proofs about the store can see through them.
+pub inline fn Spot.each_neighbor(self, visit: fn(Spot)) {
+  if @next(:north) is some(north) { visit(north) }
+  if @next(:west) is some(west) { visit(west) }
+  if @next(:east) is some(east) { visit(east) }
+  if @next(:south) is some(south) { visit(south) }
 }
 
-// The same as `neighbors().any(is_it)`. A proof about the store's rules can't see through a loop.
 pub inline fn Spot.has_neighbor(self, is_it: fn(Spot) -> Bool) -> Bool {
   (@next(:north) is some(north) and is_it(north))
     or (@next(:west) is some(west) and is_it(west))
     or (@next(:east) is some(east) and is_it(east))
     or (@next(:south) is some(south) and is_it(south))
+}
+
+pub fn Spot.neighbors(self) -> List<Spot> {
+  claim every other: Spot { result.has(other) == share_an_edge(self, other) }
+
+  var found = List<Spot>()
+  @each_neighbor(other => found.push(other))
+  found
 }
 
 pub fn Grid.neighbors(self, spot: Spot) -> List<Spot> {

@@ -2,9 +2,9 @@
 // test the user themselves. The screens ask them too, so they offer only what the server allows.
 import calls { CallError }
 import server/backend { Tx, User }
-import ../share/grid { Grid, Spot }
+import ../share/grid { Edge, Grid, Spot }
 import ./account { name_of }
-import ./records { Job }
+import ./records { Job, Stage }
 import ./roles
 import ./state { State }
 
@@ -26,6 +26,16 @@ pub fn job(db: State, id: Str) -> Job {
 
 pub fn spot(job: Job, number: Int) -> Spot {
   job.grid.spot_of(number) else fail calls.not_found("This job has no square {number}.")
+}
+
+// `first` is the lower of the two squares' numbers.
+pub fn edge(job: Job, first: Int, second: Int) -> Edge {
+  found = Edge { first: spot(job, first), second: spot(job, second) }
+  if not found.is_real() {
+    fail calls.not_found("This job has no seam {first}–{second}.")
+  }
+
+  found
 }
 
 // ## Squares
@@ -67,6 +77,30 @@ fn busy_neighbor_refusal(db: State, job_id: Text, grid: Grid, spot: Spot) -> Cal
         "Square {number} has to wait, since {name_of(db, holder)} is tracing square {busy} next to it."
       )
     }
+  }
+
+  none
+}
+
+// ## Seams
+
+// Returns why the caller may not pass this edge's check, or none if they may.
+pub fn pass_refusal(db: State, caller: Caller, job_id: Text, edge: Edge) -> CallError? {
+  if not roles.may_review(caller.role) {
+    return calls.forbidden("Only a reviewer or a lead can pass a check.")
+  }
+
+  seam = db.seams.get((job_id, edge))
+    else return calls.invalid("There's no check here now, since one of its squares isn't finished.")
+  if seam.pass is some(pass) {
+    return calls.invalid("{name_of(db, pass.reviewer_id)} has already passed this check.")
+  }
+
+  own_work = Stage.finished(caller.id)
+  if db.stage(job_id, edge.first) == own_work or db.stage(job_id, edge.second) == own_work {
+    return calls.forbidden(
+      "You traced one of these squares, so someone else has to pass this check."
+    )
   }
 
   none

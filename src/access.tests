@@ -16,6 +16,7 @@ test "each route keeps users apart" with scenarios {
     :shared("/_calls/account/join"),
     :shared("/_calls/reset/*"),
     :shared("/_calls/jobs/list"),
+    :shared("/_calls/seams/*"),
     :shared("/_calls/squares/detail"),
     :shared("/_calls/squares/start"),
   ])
@@ -55,7 +56,7 @@ fn set_up_users(name: Str) -> Customer {
     people: [team.rita, team.ann],
     staff: [lead],
     staff_only: ["/_calls/people/*", "/_calls/jobs/create"],
-    refused: [(signed_out, "/_calls/account/me")],
+    refused: [(signed_out, "/_calls/account/me"), (team.bo, "/_calls/seams/pass")],
     leavers: [(leaver, lead.new_call(Server.people.set_disabled(leaver_id, true)))],
   }
 }
@@ -63,6 +64,7 @@ fn set_up_users(name: Str) -> Customer {
 // The test copies these calls, since it couldn't guess a square's revision.
 fn use_each_export(team: Team) {
   team.trace(team.ann, [1, 2])
+  team.rita.send(team.pass(1, 2))
   team.ann.send(team.start(3))
   team.ann.send(team.release(3))
 }

@@ -20,3 +20,8 @@ pub fn Stage.is_finished(self) -> Bool { self is :finished(_) }
 // `revision` goes up with each change, so that a screen which is behind can be told apart even if
 // the square has come back to the same stage.
 pub data Square { stage: Stage, since: Moment, revision: Int }
+
+pub data Pass { reviewer_id: Text, at: Moment }
+
+// The check that the roads meet across one edge. It's waiting until it has a `pass`.
+pub data Seam { opened: Moment, pass: Pass? = none }

@@ -6,6 +6,7 @@ import ./account_mail
 import ./jobs
 import ./people
 import ./reset
+import ./seams
 import ./squares
 import ./state { database }
 
@@ -22,6 +23,7 @@ pub fn add(edit router: backend.Router) {
   jobs.add_routes(edit router)
   people.add_routes(edit router)
   reset.add_routes(edit router)
+  seams.add_routes(edit router)
   squares.add_routes(edit router)
   backend.add_sign_out(edit router, database)
   router.background(() => account_mail.send_codes(database))

@@ -11,10 +11,16 @@ pub data SquareVersion { job_id: Text, number: Int, revision: Int }
 
 pub data SquareDetail { version: SquareVersion, allowed: List<SquareAction> }
 
+// Returns where a square is, and how it is now.
+fn find(db: State, job_id: Text, number: Int) -> (Spot, SquareVersion) {
+  spot = access.spot(access.job(db, job_id), number)
+  (spot, SquareVersion { job_id, number, revision: db.revision(job_id, spot) })
+}
+
 export query detail(user: User, db: State, job_id: Text, number: Int) -> SquareDetail {
-  (caller, spot) = (access.reader(user), access.spot(access.job(db, job_id), number))
+  (caller, (spot, version)) = (access.reader(user), find(db, job_id, number))
   SquareDetail {
-    version: SquareVersion { job_id, number, revision: db.revision(job_id, spot) },
+    version,
     allowed: SquareAction.all.filter(
       action => access.square_refusal(db, caller, job_id, spot, action) is none
     ),
@@ -25,22 +31,16 @@ export mutation start(edit db: State, edit tx: Tx, job_id: Text, number: Int) {
   tracing.start(edit db, edit tx, job_id, access.spot(access.job(db, job_id), number))
 }
 
+// The comparison with what was seen comes last, since any other refusal says more. If it fails,
+// nothing is saved.
 export mutation release(edit db: State, edit tx: Tx, seen: Seen<SquareVersion>) {
-  spot = unchanged_spot(db, tx, seen, :release)
-  tracing.release(edit db, edit tx, seen.value.job_id, spot)
+  (spot, current) = find(db, seen.value.job_id, seen.value.number)
+  tracing.release(edit db, edit tx, current.job_id, spot)
+  seen.check_unchanged(current)
 }
 
 export mutation finish(edit db: State, edit tx: Tx, seen: Seen<SquareVersion>) {
-  spot = unchanged_spot(db, tx, seen, :finish)
-  tracing.finish(edit db, edit tx, seen.value.job_id, spot)
-}
-
-// Returns where the square is, if it's as the person saw it. Any other refusal comes first, since
-// it says more than that something has changed.
-fn unchanged_spot(db: State, tx: Tx, seen: Seen<SquareVersion>, action: SquareAction) -> Spot {
-  SquareVersion { job_id, number, .. } = seen.value
-  spot = access.spot(access.job(db, job_id), number)
-  tracing.permit(db, tx, job_id, spot, action)
-  seen.check_unchanged(SquareVersion { job_id, number, revision: db.revision(job_id, spot) })
-  spot
+  (spot, current) = find(db, seen.value.job_id, seen.value.number)
+  tracing.finish(edit db, edit tx, current.job_id, spot)
+  seen.check_unchanged(current)
 }

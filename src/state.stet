@@ -3,8 +3,8 @@
 import server/members
 import server/saved_state
 import server/store
-import ../share/grid { Spot }
-import ./records { Job, Square, Stage, UserName }
+import ../share/grid { Edge, Spot }
+import ./records { Job, Seam, Square, Stage, UserName }
 import ./roles { Role }
 import ./rules
 
@@ -16,6 +16,9 @@ pub type State {
 
   // By job and spot. A square has no row until it's first claimed.
   pub squares: store.Table<(Text, Spot), Square> = store.Table(),
+
+  // By job and edge. An edge has a row just while both of its squares are finished.
+  pub seams: store.Table<(Text, Edge), Seam> = store.Table(),
 }
 
 pub State is store.Tables
@@ -48,7 +51,7 @@ pub State is saved_state.Stored {
   // saved if a rule is broken. Each `proved require` shows that no mutation can break its rule.
   fn rules(before: State, after: State, edit tx: saved_state.Tx) {
     // A new table won't compile until it's listed here.
-    State { names, jobs, squares: _ } = after
+    State { names, jobs, squares: _, seams: _ } = after
     is_lead = roles.is_lead(tx.role)
 
     only_own_name = names.all_changes(before.names, (member_id, _, _) => member_id == tx.user_id)
@@ -65,6 +68,12 @@ pub State is saved_state.Stored {
       rules.squares_move_in_turn(before, after, tx.user_id, tx.role),
     )
     proved require kept_steps
+
+    kept_passes = tx.keeps_rule(
+      "a check is passed once, by a reviewer who traced neither square",
+      rules.passes_are_earned(before, after, tx.user_id, tx.role),
+    )
+    proved require kept_passes
   }
 
   // What's true of all the rows. A release also tests these on the rows that it starts with.
@@ -79,14 +88,21 @@ pub State is saved_state.Stored {
       checks.keeps_rule("every square is on its job's grid", rules.squares_fit(before, after))
     proved require kept_on_grid
 
-    proved require if before.has_claims_apart() and checks.have_passed() {
-      after.has_claims_apart()
-    }
+    kept_seams = checks.keeps_rule(
+      "an edge has a check just when both of its squares are finished",
+      rules.seams_follow_squares(before, after)
+        and rules.seams_join_finished_squares(before, after),
+    )
+    proved require kept_seams
+
+    proved require if before.is_valid() and checks.have_passed() { after.is_valid() }
   }
 }
 
-// What the invariants add up to, said of the whole store. It uses none of the code that they do.
-pub spec fn State.has_claims_apart(self) -> Bool {
+// What the invariants add up to, said of the whole store and without the code that they use.
+spec fn State.is_valid(self) -> Bool { @has_claims_apart() and @has_every_seam() }
+
+spec fn State.has_claims_apart(self) -> Bool {
   every job_id: Text, a: Spot, b: Spot {
     if grid.share_an_edge(a, b) {
       not (@squares.row((job_id, a))?.stage is some(:in_progress(_))
@@ -95,4 +111,15 @@ pub spec fn State.has_claims_apart(self) -> Bool {
   }
 }
 
-pub proof fn new_state_is_valid() { claim State {}.has_claims_apart() }
+spec fn State.has_every_seam(self) -> Bool {
+  every job_id: Text, a: Spot, b: Spot {
+    (@seams.row((job_id, Edge { first: a, second: b })) is not none)
+      == (grid.share_an_edge(a, b)
+        and a.row <= b.row
+        and a.column <= b.column
+        and @squares.row((job_id, a))?.stage is some(:finished(_))
+        and @squares.row((job_id, b))?.stage is some(:finished(_)))
+  }
+}
+
+pub proof fn new_state_is_valid() { claim State {}.is_valid() }

@@ -1,8 +1,10 @@
 // These tests break each rule on purpose. The mutations never do, so nothing else would notice if
 // one were weakened or removed.
 import ../share/grid { Grid }
+import ./records { Pass }
 
-// A grid of this shape, in which Ann is tracing square 1:
+// A grid of this shape, in which Ann is tracing square 1. Bo has finished 3 and Rita has
+// finished 6, and the check between those is waiting.
 //
 //     1 2 3
 //     4 5 6
@@ -12,6 +14,9 @@ fn sample_state() -> State {
   var sample = State {}
   sample.jobs.put("delta", sample_job())
   force_stage(edit sample, 1, :in_progress("ann"))
+  force_stage(edit sample, 3, :finished("bo"))
+  force_stage(edit sample, 6, :finished("rita"))
+  force_seam(edit sample, 3, 6, none)
   sample
 }
 
@@ -23,9 +28,21 @@ fn force_stage(edit db: State, number: Int, stage: Stage) {
   db.squares.put(("delta", spot(number)), Square { stage, since: Moment.epoch(), revision: 1 })
 }
 
+fn seam_key(first: Int, second: Int) -> (Text, Edge) {
+  ("delta", Edge { first: spot(first), second: spot(second) })
+}
+
+fn force_seam(edit db: State, first: Int, second: Int, passed_by: Text?) {
+  pass = passed_by.map(reviewer_id => Pass { reviewer_id, at: Moment.epoch() })
+  db.seams.put(seam_key(first, second), Seam { opened: Moment.epoch(), pass })
+}
+
 // Returns the name of the rule that this edit of the sample breaks, or "" if it's allowed.
 fn broken_rule(user_id: Str, role: Role, make_edit: fn(edit State)) -> Text {
-  before = sample_state()
+  broken_rule_from(sample_state(), user_id, role, make_edit)
+}
+
+fn broken_rule_from(before: State, user_id: Str, role: Role, make_edit: fn(edit State)) -> Text {
   var after = copy before, tx = saved_state.fake_tx(user_id, Moment.epoch(), role.rank())
   make_edit(edit after)
   saved_state.run_rules(before, after, edit tx)
@@ -51,8 +68,10 @@ test "two squares that share an edge are never in progress at once" {
   expect moving("bo", :analyst, 5, :in_progress("bo")) == ""
   expect moving("bo", :analyst, each(2, 4), :in_progress("bo")).contains("at once")
 
-  claimed_together = broken_rule("bo", :analyst, db => {
-    for number in [5, 6] { force_stage(edit db, number, :in_progress("bo")) }
+  var idle = sample_state()
+  force_stage(edit idle, 1, :open)
+  claimed_together = broken_rule_from(idle, "bo", :analyst, db => {
+    for number in [2, 5] { force_stage(edit db, number, :in_progress("bo")) }
   })
 
   expect claimed_together.contains("at once")
@@ -77,4 +96,39 @@ test "every square is on its job's grid" {
     :analyst,
     db => db.squares.put((job_id, Spot { row, column: 3 }), square),
   ).contains("on its job's grid")
+}
+
+// Ann finishes square 5, which is next to 6, and saves these checks with it.
+fn finishing_with(seams: [(Int, Int)], passed_by: Text? = none) -> Text {
+  var before = sample_state()
+  force_stage(edit before, 5, :in_progress("ann"))
+  broken_rule_from(before, "ann", :reviewer, db => {
+    force_stage(edit db, 5, :finished("ann"))
+    for (first, second) in seams { force_seam(edit db, first, second, passed_by) }
+  })
+}
+
+test "an edge has a check just when both of its squares are finished" {
+  expect finishing_with([(5, 6)]) == ""
+  expect finishing_with([]).contains("just when both")
+  expect finishing_with([(5, 6), each((4, 5), (3, 5), (6, 5))]).contains("just when both")
+}
+
+test "a check is passed once, by a reviewer who traced neither square" {
+  expect broken_rule("rob", :reviewer, db => force_seam(edit db, 3, 6, "rob")) == ""
+  expect finishing_with([(5, 6)], passed_by: "rob").contains("passed once")
+
+  (user_id, role, passed_by) = each(
+    ("ann", Role.analyst, "ann"),
+    ("bo", Role.reviewer, "bo"),
+    ("rita", Role.lead, "rita"),
+    ("lea", Role.lead, "rob"),
+  )
+  expect broken_rule(user_id, role, db => force_seam(edit db, 3, 6, passed_by))
+    .contains("passed once")
+
+  var passed = sample_state()
+  force_seam(edit passed, 3, 6, "rob")
+  expect broken_rule_from(passed, "lea", :lead, db => force_seam(edit db, 3, 6, "lea"))
+    .contains("passed once")
 }

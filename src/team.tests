@@ -4,6 +4,7 @@ import server/scenarios { TestClient }
 import ./account { signed_in }
 import ./jobs { new_job }
 import ./people { invited }
+import ./seams { SeamVersion }
 import ./squares { SquareVersion }
 
 // Ann and Bo are analysts, and Rita is a reviewer. Their job's squares are numbered like this:
@@ -27,6 +28,27 @@ pub fn Team.square(self, number: Int) -> Seen<SquareVersion> {
 pub fn Team.start(self, number: Int) -> ExportCall<()> { Server.squares.start(@job, number) }
 pub fn Team.release(self, number: Int) -> ExportCall<()> { Server.squares.release(@square(number)) }
 pub fn Team.finish(self, number: Int) -> ExportCall<()> { Server.squares.finish(@square(number)) }
+
+pub fn Team.seam(self, first: Int, second: Int) -> Seen<SeamVersion> {
+  Seen.of(@lead.send(Server.seams.detail(@job, first, second)).version)
+}
+
+pub fn Team.pass(self, first: Int, second: Int) -> ExportCall<()> {
+  Server.seams.pass(@seam(first, second))
+}
+
+// Every check of the job, as in "1-2 waiting".
+pub fn Team.checks(self) -> List<Text> {
+  edges: List<(Int, Int)> = [
+    (1, 2), (1, 5), (2, 3), (2, 6), (3, 4), (3, 7), (4, 8), (5, 6), (5, 9), (6, 7), (6, 10), (7, 8),
+    (7, 11), (8, 12), (9, 10), (10, 11), (11, 12),
+  ]
+
+  edges.filter_map(((first, second)) => {
+    status = @seam(first, second).value.status
+    if status is :unready { none } else { some("{first}-{second} {status.name}") }
+  })
+}
 
 // Has someone claim and finish each of these squares in turn.
 pub fn Team.trace(self, analyst: TestClient, numbers: [Int]) {

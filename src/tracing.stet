@@ -1,9 +1,9 @@
-// The steps that a square goes through. Each asks access.stet first, and changes nothing if it's
-// refused.
+// The steps that squares and their checks go through. Each asks access.stet first, and changes
+// nothing if it's refused.
 import server/backend { Tx }
-import ../share/grid { Spot }
+import ../share/grid { Edge, Spot }
 import ./access { SquareAction }
-import ./records { Square, Stage }
+import ./records { Pass, Seam, Square, Stage }
 import ./state { State }
 
 pub fn start(edit db: State, edit tx: Tx, job_id: Text, spot: Spot) {
@@ -19,9 +19,21 @@ pub fn release(edit db: State, edit tx: Tx, job_id: Text, spot: Spot) {
 pub fn finish(edit db: State, edit tx: Tx, job_id: Text, spot: Spot) {
   permit(db, tx, job_id, spot, :finish)
   set_stage(edit db, tx, job_id, spot, :finished(tx.user_id))
+  spot.each_neighbor(other => {
+    if db.stage(job_id, other).is_finished() {
+      db.seams.insert((job_id, Edge.between(spot, other)), Seam { opened: tx.now })
+    }
+  })
 }
 
-pub fn permit(db: State, tx: Tx, job_id: Text, spot: Spot, action: SquareAction) {
+pub fn pass(edit db: State, edit tx: Tx, job_id: Text, edge: Edge) {
+  if access.pass_refusal(db, access.writer(tx), job_id, edge) is some(refusal) { fail refusal }
+  _ = db.seams.update((job_id, edge), seam => {
+    seam.pass = Pass { reviewer_id: tx.user_id, at: tx.now }
+  })
+}
+
+fn permit(db: State, tx: Tx, job_id: Text, spot: Spot, action: SquareAction) {
   if access.square_refusal(db, access.writer(tx), job_id, spot, action) is some(refusal) {
     fail refusal
   }
