@@ -40,7 +40,7 @@ pub fn edge(job: Job, first: Int, second: Int) -> Edge {
 
 // ## Squares
 
-pub type SquareAction = start | release | finish
+pub type SquareAction = start | release | finish | send_back
 
 // Returns why the caller may not do `action` to this square, or none if they may.
 pub fn square_refusal(
@@ -63,6 +63,11 @@ pub fn square_refusal(
     (:release | :finish, :in_progress(holder)) =>
       calls.forbidden("Square {number} is with {name_of(db, holder)}, and not with you.")
     (:release | :finish, :open) => calls.invalid("Nobody holds square {number} now.")
+    (:send_back, _) if not roles.may_review(caller.role) =>
+      calls.forbidden("Only a reviewer or a lead can send a square back.")
+    (:send_back, :finished(_)) => none
+    (:send_back, _) =>
+      calls.invalid("Square {number} isn't finished now. It may have been sent back already.")
     (_, :finished(_)) => calls.invalid("Square {number} is already finished.")
   }
 }

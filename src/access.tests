@@ -6,6 +6,7 @@ import ./jobs { new_job }
 import ./main { play }
 import ./people { invited }
 import ./team { Team }
+import ./squares
 
 // This fails if a user can see or change what's another's, or use what's only for a lead or a
 // reviewer. It finds each export by itself. The whole team works on the same jobs, so those routes
@@ -18,7 +19,11 @@ test "each route keeps users apart" with scenarios {
     :shared("/_calls/jobs/list"),
     :shared("/_calls/seams/*"),
     :shared("/_calls/squares/detail"),
+    :shared("/_calls/squares/send_back"),
     :shared("/_calls/squares/start"),
+
+    // A refusal says who holds the square, as the grid does.
+    :shared_reply("/_calls/squares/release /_calls/squares/finish"),
   ])
 }
 
@@ -56,7 +61,10 @@ fn set_up_users(name: Str) -> Customer {
     people: [team.rita, team.ann],
     staff: [lead],
     staff_only: ["/_calls/people/*", "/_calls/jobs/create"],
-    refused: [(signed_out, "/_calls/account/me"), (team.bo, "/_calls/seams/pass")],
+    refused: [
+      (signed_out, "/_calls/account/me"),
+      (team.bo, "/_calls/seams/pass /_calls/seams/send_back /_calls/squares/send_back"),
+    ],
     leavers: [(leaver, lead.new_call(Server.people.set_disabled(leaver_id, true)))],
   }
 }
@@ -65,6 +73,8 @@ fn set_up_users(name: Str) -> Customer {
 fn use_each_export(team: Team) {
   team.trace(team.ann, [1, 2])
   team.rita.send(team.pass(1, 2))
+  team.rita.send(team.send_back(2, beside: 1))
+  team.rita.send(Server.squares.send_back(team.square(1), "The tracks are missing."))
   team.ann.send(team.start(3))
   team.ann.send(team.release(3))
 }

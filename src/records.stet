@@ -1,5 +1,5 @@
 // The rows that the server saves. A form shows the message that follows each `where`.
-import ../share/grid { Grid }
+import ../share/grid { Grid, Spot }
 
 pub type UserName = Text
   where not it.is_blank() and it.char_count() <= 100, "Enter a name of up to 100 characters."
@@ -10,6 +10,9 @@ pub type JobName = Text
 pub type Instructions = Text
   where it.char_count() <= 2_000, "Keep the instructions to 2,000 characters."
 
+pub type Note = Text
+  where not it.is_blank() and it.char_count() <= 500, "Say what's wrong, in up to 500 characters."
+
 pub data Job { name: JobName, instructions: Instructions, grid: Grid, is_archived: Bool = false }
 
 pub type Stage = open | in_progress(analyst_id: Text) | finished(analyst_id: Text)
@@ -17,9 +20,12 @@ pub type Stage = open | in_progress(analyst_id: Text) | finished(analyst_id: Tex
 pub fn Stage.is_in_progress(self) -> Bool { self is :in_progress(_) }
 pub fn Stage.is_finished(self) -> Bool { self is :finished(_) }
 
+// Why a square was sent back. `beside` is the square across the seam that failed, if one did.
+pub data Rework { note: Note, reviewer_id: Text, tracer_id: Text, beside: Spot? }
+
 // `revision` goes up with each change, so that a screen which is behind can be told apart even if
-// the square has come back to the same stage.
-pub data Square { stage: Stage, since: Moment, revision: Int }
+// the square has come back to the same stage. `rework` stays until it's finished again.
+pub data Square { stage: Stage, since: Moment, revision: Int, rework: Rework? = none }
 
 pub data Pass { reviewer_id: Text, at: Moment }
 

@@ -1,6 +1,6 @@
 // The tests behind the rules in state.stet. Each compares the store before and after one change,
 // and reads only the rows that it touched and their neighbors.
-import ../share/grid { Edge }
+import ../share/grid { Edge, Spot }
 import ./roles
 import ./state { State }
 
@@ -25,6 +25,8 @@ pub fn squares_move_in_turn(before: State, after: State, user_id: Str, role: Int
       (:open, :in_progress(holder)) => holder == user_id
       (:in_progress(holder), :open) => holder == user_id or roles.is_lead(role)
       (:in_progress(holder), :finished(tracer)) => holder == user_id and tracer == user_id
+      (:finished(_), :open) =>
+        roles.may_review(role) and after.rework(job_id, spot)?.reviewer_id == user_id
       else => false
     }
   })
@@ -69,4 +71,16 @@ pub fn passes_are_earned(before: State, after: State, user_id: Text, role: Int) 
       and after.stage(job_id, edge.first) != :finished(user_id)
       and after.stage(job_id, edge.second) != :finished(user_id)
   })
+}
+
+pub fn checks_stand(before: State, after: State) -> Bool {
+  after.seams.all_changes(before.seams, ((job_id, edge), _, new_seam) => {
+    new_seam is not none
+      or was_sent_back(before, after, job_id, edge.first)
+      or was_sent_back(before, after, job_id, edge.second)
+  })
+}
+
+fn was_sent_back(before: State, after: State, job_id: Text, spot: Spot) -> Bool {
+  before.stage(job_id, spot).is_finished() and after.stage(job_id, spot) is :open
 }

@@ -3,6 +3,7 @@ import calls { Seen }
 import server/backend { Tx, User }
 import ../share/grid { Edge }
 import ./access
+import ./records { Note }
 import ./state { State }
 import ./tracing
 
@@ -46,5 +47,33 @@ export mutation pass(edit db: State, edit tx: Tx, seen: Seen<SeamVersion>) {
   SeamVersion { job_id, first, second, .. } = seen.value
   (edge, current) = find(db, job_id, first, second)
   tracing.pass(edit db, edit tx, job_id, edge)
+  seen.check_unchanged(current)
+}
+
+// Sends back the square with this number, which has to be one of the seam's two.
+export mutation send_back(
+  edit db: State,
+  edit tx: Tx,
+  seen: Seen<SeamVersion>,
+  number: Int,
+  note: Note,
+) {
+  SeamVersion { job_id, first, second, .. } = seen.value
+  (edge, current) = find(db, job_id, first, second)
+  if number != first and number != second {
+    fail calls.invalid("Choose square {first} or square {second}.", field: "number")
+  }
+
+  (spot, beside) = if number == first {
+    (edge.first, edge.second)
+  } else {
+    (edge.second, edge.first)
+  }
+
+  tracing.send_back(edit db, edit tx, job_id, spot, note, beside)
+  if current.status is :unready {
+    fail calls.invalid("There's no check here now, since the other square isn't finished.")
+  }
+
   seen.check_unchanged(current)
 }

@@ -1,7 +1,9 @@
 import tasks
 import server/scenarios
 import ./main { play }
+import ./people { invited }
 import ./team { Team, refusal }
+import ./squares
 
 with scenarios
 
@@ -61,5 +63,96 @@ test "of two reviewers who pass a check together, one is told that it's done" {
       expect replies.count(reply => reply.status() == 200) == 1
       expect replies.count(reply => reply.contains("has already passed this check")) == 1
     })
+  })
+}
+
+// ## Sending back
+
+test "sending a square back cancels its own checks, passed or not, and leaves the rest" {
+  play(() => {
+    team = Team()
+    team.trace(team.ann, [1, 2, 3, 5, 6, 7, 10])
+    for (first, second) in [(1, 2), (2, 6), (3, 7)] { team.rita.send(team.pass(first, second)) }
+    team.rita.send(
+      each(
+        team.send_back(6, beside: 5),
+        team.send_back(6, beside: 7),
+        Server.squares.send_back(team.square(6), "Half of the town is missing."),
+      )
+    )
+    expect team.checks() == ["1-2 passed", "1-5 waiting", "2-3 waiting", "3-7 passed"]
+  })
+}
+
+test "a square that's finished again gets fresh checks" {
+  play(() => {
+    team = Team()
+    team.trace(team.ann, [1, 2, 3])
+    team.rita.send(team.pass(1, 2))
+    team.rita.send(team.send_back(2, beside: 3))
+    team.trace(team.bo, [2])
+    expect team.checks() == ["1-2 waiting", "2-3 waiting"]
+  })
+}
+
+test "a square that's sent back waits for a neighbor that's in progress" {
+  play(() => {
+    team = Team()
+    team.trace(team.ann, [1, 2])
+    team.bo.send(team.start(3))
+    team.rita.send(team.send_back(2, beside: 1))
+    expect refusal(team.ann, team.start(2)).contains("Bo is tracing square 3")
+  })
+}
+
+test "a decision about a square's earlier tracing doesn't count for its new one" {
+  play(() => {
+    team = Team()
+    team.trace(team.ann, [1, 2])
+    (number, beside) = each((1, 2), (2, 1))
+    late_calls = [
+      team.pass(1, 2),
+      team.send_back(1, beside: 2),
+      team.send_back(2, beside: 1),
+      Server.squares.send_back(team.square(number), "Half of the town is missing."),
+    ]
+
+    team.lead.send(team.send_back(number, beside))
+    team.trace(team.ann, [number])
+    for call in late_calls {
+      expect team.rita.send(call) fails e and e.code == "changed_elsewhere"
+    }
+
+    expect team.checks() == ["1-2 waiting"]
+  })
+}
+
+test "of reviewers who decide on one seam together, just one does" {
+  play(() => {
+    simulate(only: [], () => {
+      team = Team()
+      team.trace(team.ann, [1, 2])
+      calls = [team.pass(1, 2), team.send_back(1, beside: 2), team.send_back(2, beside: 1)]
+      reviewers = [team.rita, team.lead, invited("Rob", :reviewer).0]
+      replies = tasks.map_index(3, i => reviewers[i].post_call(calls[i]))
+      expect replies.count(reply => reply.status() == 200) == 1
+      expect team.checks() == if replies[0].status() == 200 { ["1-2 passed"] } else { [] }
+    })
+  })
+}
+
+test "only a reviewer sends back, and only a finished square of the seam that they're checking" {
+  play(() => {
+    team = Team()
+    team.trace(team.ann, [1, 2, 4])
+    for call in [team.send_back(1, beside: 2), Server.squares.send_back(team.square(1), "No.")] {
+      expect refusal(team.ann, call) == "Only a reviewer or a lead can send a square back."
+    }
+
+    expect refusal(team.rita, Server.seams.send_back(team.seam(1, 2), 4, "No."))
+      == "Choose square 1 or square 2."
+    expect refusal(team.rita, team.send_back(3, beside: 2)).starts_with("Square 3 isn't finished")
+    expect refusal(team.rita, team.send_back(2, beside: 3)).starts_with("There's no check here")
+    expect team.checks() == ["1-2 waiting"]
   })
 }

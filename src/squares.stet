@@ -3,6 +3,7 @@ import calls { Seen }
 import server/backend { Tx, User }
 import ../share/grid { Spot }
 import ./access { SquareAction }
+import ./records { Note }
 import ./state { State }
 import ./tracing
 
@@ -42,5 +43,12 @@ export mutation release(edit db: State, edit tx: Tx, seen: Seen<SquareVersion>) 
 export mutation finish(edit db: State, edit tx: Tx, seen: Seen<SquareVersion>) {
   (spot, current) = find(db, seen.value.job_id, seen.value.number)
   tracing.finish(edit db, edit tx, current.job_id, spot)
+  seen.check_unchanged(current)
+}
+
+// For a fault that isn't at a seam, or a square that was marked finished by mistake.
+export mutation send_back(edit db: State, edit tx: Tx, seen: Seen<SquareVersion>, note: Note) {
+  (spot, current) = find(db, seen.value.job_id, seen.value.number)
+  tracing.send_back(edit db, edit tx, current.job_id, spot, note, none)
   seen.check_unchanged(current)
 }

@@ -4,7 +4,7 @@ import server/members
 import server/saved_state
 import server/store
 import ../share/grid { Edge, Spot }
-import ./records { Job, Seam, Square, Stage, UserName }
+import ./records { Job, Rework, Seam, Square, Stage, UserName }
 import ./roles { Role }
 import ./rules
 
@@ -29,6 +29,10 @@ pub fn State.stage(self, job_id: Text, spot: Spot) -> Stage {
 
 pub fn State.revision(self, job_id: Text, spot: Spot) -> Int {
   @squares.get((job_id, spot))?.revision else 0
+}
+
+pub fn State.rework(self, job_id: Text, spot: Spot) -> Rework? {
+  (try @squares.get((job_id, spot))).rework
 }
 
 pub const database = saved_state.Database<State>.new()
@@ -74,6 +78,12 @@ pub State is saved_state.Stored {
       rules.passes_are_earned(before, after, tx.user_id, tx.role),
     )
     proved require kept_passes
+
+    kept_checks = tx.keeps_rule(
+      "a check is canceled only by sending back one of its own squares",
+      rules.checks_stand(before, after),
+    )
+    proved require kept_checks
   }
 
   // What's true of all the rows. A release also tests these on the rows that it starts with.

@@ -132,3 +132,40 @@ test "a check is passed once, by a reviewer who traced neither square" {
   expect broken_rule_from(passed, "lea", :lead, db => force_seam(edit db, 3, 6, "lea"))
     .contains("passed once")
 }
+
+// Sends square 6 back in Rob's name, and leaves its check alone.
+fn force_send_back(edit db: State) {
+  rework = Rework { note: "A gap.", reviewer_id: "rob", tracer_id: "rita", beside: none }
+  db.squares.put(("delta", spot(6)), Square {
+    stage: :open,
+    since: Moment.epoch(),
+    revision: 2,
+    rework,
+  })
+}
+
+test "a square is sent back by a reviewer, with a reason, and its checks go with it" {
+  (user_id, role, broken) =
+    each(("rob", Role.reviewer, false), ("rob", Role.analyst, true), ("lea", Role.lead, true))
+  outcome = broken_rule(user_id, role, db => {
+    force_send_back(edit db)
+    db.seams.remove(seam_key(3, 6))
+  })
+
+  expect if broken { outcome.contains("one step") } else { outcome == "" }
+  expect moving("rob", :reviewer, 6, :open).contains("one step")
+  expect broken_rule("rob", :reviewer, db => force_send_back(edit db)).contains("just when both")
+}
+
+test "a check is canceled only by sending back one of its own squares" {
+  var before = sample_state()
+  force_stage(edit before, 2, :finished("bo"))
+  force_seam(edit before, 2, 3, none)
+  outcome = broken_rule_from(before, "rob", :reviewer, db => {
+    force_send_back(edit db)
+    db.seams.remove(seam_key(3, 6))
+    db.seams.remove(seam_key(2, 3))
+  })
+
+  expect outcome.contains("canceled only")
+}

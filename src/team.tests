@@ -37,6 +37,12 @@ pub fn Team.pass(self, first: Int, second: Int) -> ExportCall<()> {
   Server.seams.pass(@seam(first, second))
 }
 
+// Sends back square `number`, from its seam with `beside`.
+pub fn Team.send_back(self, number: Int, beside: Int) -> ExportCall<()> {
+  seen = @seam(min(number, beside), max(number, beside))
+  Server.seams.send_back(seen, number, "The river road stops short.")
+}
+
 // Every check of the job, as in "1-2 waiting".
 pub fn Team.checks(self) -> List<Text> {
   edges: List<(Int, Int)> = [
