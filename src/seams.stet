@@ -3,12 +3,10 @@ import calls { Seen }
 import server/backend { Tx, User }
 import ../share/grid { Edge }
 import ./access
+import ./progress { SeamStatus }
 import ./records { Note }
 import ./state { State }
 import ./tracing
-
-// A seam is `unready`, and has no check, until both of its squares are finished.
-pub type SeamStatus = unready | waiting | passed
 
 // A seam as someone saw it when they decided on it. If a square is sent back and finished again,
 // the new check is told from the old one by that square's revision.
@@ -22,16 +20,20 @@ pub data SeamVersion {
 
 pub data SeamDetail { version: SeamVersion, may_pass: Bool }
 
-pub fn status_of(db: State, job_id: Text, edge: Edge) -> SeamStatus {
-  seam = db.seams.get((job_id, edge)) else return :unready
-  if seam.pass is none { :waiting } else { :passed }
-}
-
 // Returns the edge between two squares, and its seam as it is now.
 fn find(db: State, job_id: Text, first: Int, second: Int) -> (Edge, SeamVersion) {
   edge = access.edge(access.job(db, job_id), first, second)
   revisions = (db.revision(job_id, edge.first), db.revision(job_id, edge.second))
-  (edge, SeamVersion { job_id, first, second, revisions, status: status_of(db, job_id, edge) })
+  (
+    edge,
+    SeamVersion {
+      job_id,
+      first,
+      second,
+      revisions,
+      status: progress.seam_status(db, job_id, edge),
+    },
+  )
 }
 
 export query detail(user: User, db: State, job_id: Text, first: Int, second: Int) -> SeamDetail {

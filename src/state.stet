@@ -110,7 +110,7 @@ pub State is saved_state.Stored {
 }
 
 // What the invariants add up to, said of the whole store and without the code that they use.
-spec fn State.is_valid(self) -> Bool { @has_claims_apart() and @has_every_seam() }
+pub spec fn State.is_valid(self) -> Bool { @has_claims_apart() and @has_every_seam() }
 
 spec fn State.has_claims_apart(self) -> Bool {
   every job_id: Text, a: Spot, b: Spot {

@@ -2,6 +2,7 @@
 import calls { CallError, ExportCall, Seen }
 import server/scenarios { TestClient }
 import ./account { signed_in }
+import ./board { Board }
 import ./jobs { new_job }
 import ./people { invited }
 import ./seams { SeamVersion }
@@ -43,17 +44,11 @@ pub fn Team.send_back(self, number: Int, beside: Int) -> ExportCall<()> {
   Server.seams.send_back(seen, number, "The river road stops short.")
 }
 
+pub fn Team.board(self) -> Board { @lead.send(Server.board.show(@job)) }
+
 // Every check of the job, as in "1-2 waiting".
 pub fn Team.checks(self) -> List<Text> {
-  edges: List<(Int, Int)> = [
-    (1, 2), (1, 5), (2, 3), (2, 6), (3, 4), (3, 7), (4, 8), (5, 6), (5, 9), (6, 7), (6, 10), (7, 8),
-    (7, 11), (8, 12), (9, 10), (10, 11), (11, 12),
-  ]
-
-  edges.filter_map(((first, second)) => {
-    status = @seam(first, second).value.status
-    if status is :unready { none } else { some("{first}-{second} {status.name}") }
-  })
+  @board().stitches.map(stitch => "{stitch.first}-{stitch.second} {stitch.status.name}")
 }
 
 // Has someone claim and finish each of these squares in turn.
