@@ -17,3 +17,27 @@ main > .sign-in { margin-block-start: 12vh }
 .sign-in-again > .row { order: -1 }
 .sign-in-again::backdrop { background: var(--background) }
 fieldset[name=code] { display: contents }
+
+/* Each status of a square or a seam has its colors, for the map, its key and the panels. */
+:root { --hatch: light-dark(#2f6fe038, #7eaaf640); --mine: #1d56c4 }
+.is-open, .is-unready { --fill: light-dark(#f1f4f7, #1b222b); --edge: light-dark(#d5dce4, #333e4b); --ink: light-dark(#5b6876, #94a1b0) }
+.is-in_progress { --fill: light-dark(#a9c7fb, #27477d); --edge: light-dark(#5f93ee, #5f93ee); --ink: light-dark(#0f2f6b, #e3edff) }
+.is-sent_back { --fill: light-dark(#fcd5d0, #5c2420); --edge: light-dark(#e0665a, #d9685d); --ink: light-dark(#8f1d12, #ffdad5) }
+.is-finished { --fill: light-dark(#cdeadb, #1d3b30); --edge: light-dark(#93ccb0, #35674f); --ink: light-dark(#17583f, #b5e3cc) }
+.is-settled, .is-passed { --fill: #1c7f5b; --edge: #2d916c; --ink: #fff }
+.is-waiting { --fill: #f7b52c; --edge: light-dark(#8a5a00, #2b1d00); --ink: #3d2800 }
+
+.swatch { display: inline-block; flex: none; width: 0.9rem; height: 0.9rem; border: 1px solid var(--edge); border-radius: 3px; background-color: var(--fill) }
+.swatch.hatched { background-image: repeating-linear-gradient(135deg, var(--hatch) 0 2px, transparent 2px 4px) }
+.swatch.pill { width: 0.5rem; border-radius: 1rem }
+.key { display: flex; flex-wrap: wrap; justify-content: center; gap: 0.25rem 1.1rem; margin: 0; padding: 0; font-size: 0.85rem; color: var(--muted-foreground) }
+.key li { display: flex; align-items: center; gap: 0.35rem; margin: 0 }
+.key b { color: var(--foreground) }
+.tally-bar { display: flex; height: 0.5rem; overflow: hidden; border-radius: 1rem }
+.tally-bar span { background: var(--edge) }
+.tally-bar .is-settled { background: var(--fill) }
+
+/* The panel beside a job's map. */
+.panel section { display: grid; gap: 0.5rem }
+.panel h3 { font-size: 0.75rem; letter-spacing: 0.05em; text-transform: uppercase; color: var(--muted-foreground) }
+.written { white-space: pre-wrap; overflow-wrap: anywhere }

@@ -15,10 +15,10 @@ fn own_name(db: State, user_id: Str) -> UserName {
   db.names.get(user_id) else panic("every account is given a name")
 }
 
-pub data Me { name: UserName, role: Role }
+pub data Me { id: Text, name: UserName, role: Role }
 
 export query me(user: User, db: State) -> Me {
-  Me { name: own_name(db, user.id), role: roles.with_rank(user.role) }
+  Me { id: user.id, name: own_name(db, user.id), role: roles.with_rank(user.role) }
 }
 
 // The first lead starts out as "Lead", and others are named by whoever invited them.

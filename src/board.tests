@@ -1,4 +1,5 @@
-import server/scenarios { anonymous }
+import test_tabs { BrowserTab, css }
+import server/scenarios { anonymous, becomes_true }
 import ./jobs { new_job }
 import ./main { play }
 import ./team { Team }
@@ -49,5 +50,54 @@ test "the squares that are shown as blocked are the open ones beside a claim" {
 test "a visitor can't see a job" {
   play(() => {
     expect anonymous().send(Server.board.show(Team().job)) fails e and e.kind is :signed_out
+  })
+}
+
+// ## Through the page
+
+// Gives each status a different count. Ann has 8, and Bo has 10.
+pub fn busy_team() -> Team {
+  team = Team()
+  team.trace(team.ann, [1, 2, 3, 5, 6])
+  team.trace(team.bo, [4])
+  for (first, second) in [(1, 2), (1, 5), (2, 6)] { team.rita.send(team.pass(first, second)) }
+  team.rita.send(team.send_back(4, beside: 3))
+  team.ann.send(team.start(8))
+  team.bo.send(team.start(10))
+  team
+}
+
+test "the map shows each square and check where it is, and the key counts them" with test_tabs {
+  play(() => {
+    team = busy_team()
+    tab = team.ann.open_tab("/jobs/{team.job}")
+    expect tab.texts(css(".tile.is-settled")) == ["1"]
+    expect tab.texts(css(".tile.is-finished")) == ["2", "3", "5", "6"]
+    expect tab.texts(css(".tile.is-in_progress text")) == ["8", "You", "10", "B"]
+    expect tab.texts(css(".tile.is-sent_back text")) == ["4", "Redo"]
+    expect tab.texts(css(".tile:has(.blocked) text:not(.caption)")) == ["4", "7", "9", "11", "12"]
+    expect tab.count(css(".stitch")) == 5
+
+    expect place_of(tab, "Square 7: open, beside a claim") == "translate(250 150)"
+    expect place_of(tab, "Square 10: in progress with Bo") == "translate(150 250)"
+    expect place_of(tab, "Seam 2–3: waiting") == "translate(200 50) rotate(0)"
+    expect place_of(tab, "Seam 2–6: passed") == "translate(150 100) rotate(90)"
+
+    expect tab.texts(css(".key b")) == ["1", "4", "2", "1", "4", "2"]
+    expect tab.texts(css(".headway p > *")) == ["8% settled", "3 of 17 seams passed"]
+    expect tab.is_visible("12 squares, 4 across and 3 down")
+  })
+}
+
+fn place_of(tab: BrowserTab, label: Str) -> Text? {
+  tab.attribute(css("[aria-label='{label}']"), "transform")
+}
+
+test "the map follows what other people do" with test_tabs {
+  play(() => {
+    team = Team()
+    tab = team.ann.open_tab("/jobs/{team.job}")
+    team.bo.send(team.start(6))
+    expect becomes_true(5s, () => tab.count(css(".blocked")) == 4)
   })
 }

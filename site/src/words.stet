@@ -1,4 +1,7 @@
 // What the screens call things.
+import ../../share/grid { Grid }
+import ../../src/board { Tile }
+import ../../src/progress { SquareStatus }
 import ../../src/roles { Role }
 
 pub table role_title(role: Role) -> Str {
@@ -11,4 +14,28 @@ pub table role_duties(role: Role) -> Str {
   :analyst  => "traces squares"
   :reviewer => "also checks seams"
   :lead     => "also runs jobs and people"
+}
+
+pub table status_title(status: SquareStatus) -> Str {
+  :settled     => "Settled"
+  :finished    => "Finished"
+  :in_progress => "In progress"
+  :sent_back   => "Sent back"
+  :open        => "Open"
+}
+
+// As in "in progress with Ann", or "open, beside a claim".
+pub fn tile_summary(tile: Tile) -> Text {
+  status = status_title(tile.status).lower_ascii()
+  if tile.is_blocked { return "{status}, beside a claim" }
+  if tile.status is :in_progress and tile.analyst is some(holder) {
+    return "{status} with {holder.name}"
+  }
+
+  status
+}
+
+pub fn grid_size(grid: Grid) -> Text {
+  squares = grid.square_count().with_noun("square", "squares")
+  "{squares}, {grid.columns} across and {grid.rows} down"
 }

@@ -1,0 +1,19 @@
+.grid-map { display: block; width: 100%; height: 100%; margin: auto; user-select: none }
+pattern rect { fill: var(--hatch) }
+
+.ground { fill: var(--fill); stroke: var(--edge); stroke-width: 1.5 }
+.blocked { fill: url(#hatch) }
+.tile text {
+  fill: var(--ink);
+  font-size: 24px;
+  font-weight: 600;
+  font-variant-numeric: tabular-nums;
+  text-anchor: middle;
+  dominant-baseline: central;
+}
+.tile .caption { font-size: 20px; font-weight: 500 }
+.tile.is-in_progress.mine { --fill: var(--mine); --edge: var(--mine); --ink: #fff }
+
+.target { fill: transparent }
+.thread { fill: var(--fill) }
+.is-waiting .thread { stroke: var(--edge); stroke-width: 2.5 }

@@ -1,0 +1,111 @@
+// The drawing of a job: a tile for each square, and a stitch across each edge that has a check.
+import unicode
+import ../../share/grid { Grid, Spot }
+import ../../src/board { Board, Stitch, Tile }
+import ./words
+
+// In the drawing's own units, each square has a cell of this size, which includes the gap round it.
+const cell = 100
+
+pub view GridMap(board: Board, my_id: Str) {
+  live grid = board.grid
+
+  <svg
+    class="grid-map"
+    role="group"
+    aria-label="Squares"
+    viewBox="-8 -8 {@grid.columns * cell + 16} {@grid.rows * cell + 16}"
+    style.max-width="{@grid.columns * 8}rem"
+  >
+    <defs>
+      <pattern
+        id="hatch"
+        width="14"
+        height="14"
+        patternUnits="userSpaceOnUse"
+        patternTransform="rotate(45)"
+      >
+        <rect width="4" height="14"/>
+      </pattern>
+    </defs>
+    for tile in board.tiles { <TileShape tile={tile} grid={@grid} my_id={my_id}/> }
+    for stitch in board.stitches key (stitch.first, stitch.second) {
+      <StitchShape stitch={stitch} grid={@grid}/>
+    }
+  </svg>
+}
+
+view TileShape(tile: Tile, grid: Grid, my_id: Str, ...g) {
+  live middle = middle_of(grid, tile.number)
+  live is_mine = tile.analyst?.id == my_id
+
+  // Settled squares fill their cells, so that they run together into one area.
+  live reach = if tile.status is :settled { 50 } else { 45 }
+
+  <g
+    class="tile is-{tile.status.name}"
+    class.mine={@is_mine}
+    transform="translate({@middle.0} {@middle.1})"
+    aria-label="Square {tile.number}: {words.tile_summary(tile)}"
+    ...
+  >
+    <rect
+      class="ground"
+      x={-@reach}
+      y={-@reach}
+      width={2 * @reach}
+      height={2 * @reach}
+      rx={if @reach == 50 { 0 } else { 8 }}
+    />
+    if tile.is_blocked {
+      <rect class="blocked" x="-45" y="-45" width="90" height="90" rx="8"/>
+    }
+    if caption(tile, @is_mine) is some(text) {
+      <text y="-10">{tile.number}</text>
+      <text class="caption" y="20">{text}</text>
+    } else {
+      <text>{tile.number}</text>
+    }
+  </g>
+}
+
+fn caption(tile: Tile, is_mine: Bool) -> Text? {
+  match tile.status {
+    :in_progress => if is_mine { "You" } else { initials(try tile.analyst?.name) }
+    :sent_back => "Redo"
+    else => none
+  }
+}
+
+fn initials(name: Str) -> Text {
+  var letters = ""
+  for word in name.words() {
+    if letters.char_count() < 2 and word.chars.first() is some(letter) { letters.push_char(letter) }
+  }
+
+  unicode.upper(letters)
+}
+
+view StitchShape(stitch: Stitch, grid: Grid, ...g) {
+  live ends = (middle_of(grid, stitch.first), middle_of(grid, stitch.second))
+  live turn = if @ends.0.0 == @ends.1.0 { 90 } else { 0 }
+
+  <g
+    class="stitch is-{stitch.status.name}"
+    transform="translate({(@ends.0.0 + @ends.1.0) / 2} {(@ends.0.1 + @ends.1.1) / 2}) rotate({@turn})"
+    aria-label="Seam {stitch.first}–{stitch.second}: {stitch.status.name}"
+    ...
+  >
+    <rect class="target" x="-14" y="-28" width="28" height="56"/>
+    if stitch.status is :waiting {
+      <rect class="thread" x="-9" y="-22" width="18" height="44" rx="9"/>
+    } else {
+      <rect class="thread" x="-7" y="-26" width="14" height="52" rx="3"/>
+    }
+  </g>
+}
+
+fn middle_of(grid: Grid, number: Int) -> (Int, Int) {
+  Spot { row, column } = grid.spot_of(number) else panic("the server numbers by the same grid")
+  (column * cell - cell / 2, row * cell - cell / 2)
+}

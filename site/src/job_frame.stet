@@ -1,0 +1,60 @@
+// A job's map. The screens inside this layout are the panel beside it.
+import extra/zoomable { Zoomable }
+import ../../src/account
+import ../../src/board { Board }
+import ./grid_map { GridMap }
+import ./layout { Shell }
+import ./tally { TallyBar, TallyKey }
+import ./words
+
+pub view JobFrame(job: Text, children: view()) at "/jobs/{job}" in Shell {
+  live board = await Server.board.show(job)
+  live me = await Server.account.me()
+
+  <title>{@board.details.name}</title>
+  <main class="job">
+    <section class="map-side">
+      <JobHeader board={@board}/>
+      <div class="map">
+        <Zoomable label="Map of the job" fills={true}>
+          <GridMap board={@board} my_id={@me.id}/>
+        </Zoomable>
+      </div>
+      <MapKey board={@board}/>
+    </section>
+    <aside class="panel">children()</aside>
+  </main>
+}
+
+view JobHeader(board: Board) {
+  live statuses = board.tiles.map(tile => tile.status)
+  live passed = board.stitches.count(stitch => stitch.status is :passed)
+
+  <header>
+    <hgroup>
+      <h1>{board.details.name}</h1>
+      <p>{words.grid_size(board.grid)}</p>
+    </hgroup>
+    <div class="headway">
+      <p>
+        <b>{tally.settled_share(@statuses)}</b>
+        <span>
+          "{@passed.with_commas()} of {board.grid.edge_count().with_noun("seam", "seams")} passed"
+        </span>
+      </p>
+      <TallyBar statuses={@statuses}/>
+    </div>
+  </header>
+}
+
+view MapKey(board: Board) {
+  live waiting = board.stitches.count(stitch => stitch.status is :waiting)
+
+  <ul class="key" aria-label="Key">
+    <TallyKey statuses={board.tiles.map(tile => tile.status)}/>
+    <li><span class="swatch is-open hatched"></span>"Beside a claim"</li>
+    <li>
+      <span class="swatch pill is-waiting"></span>"Checks waiting " <b>{@waiting.with_commas()}</b>
+    </li>
+  </ul>
+}
