@@ -3,13 +3,15 @@
 /* The build works out the page's colors from this one. */
 @palette { color: #1f5f8b; gray: cool }
 
+.shell > header { padding-inline: 1.5rem }
 .logo { width: 1.5rem; height: 1.5rem; flex: none }
 .person { display: inline-flex; align-items: center; gap: 0.5rem }
 .me { color: inherit; text-decoration: none; line-height: 1.2 }
 .me small { display: block; color: var(--muted-foreground) }
 
 .sign-in { width: 100%; max-width: 24rem; margin-inline: auto }
-.sign-in .logo { width: 2.5rem; height: 2.5rem }
+.sign-in .shell > header { padding-inline: 1.5rem }
+.logo { width: 2.5rem; height: 2.5rem }
 main > .sign-in { margin-block-start: 12vh }
 .signed-out { visibility: hidden }
 .sign-in-again { width: 26rem; border: 0; background: none; box-shadow: none }
@@ -41,3 +43,20 @@ fieldset[name=code] { display: contents }
 .panel section { display: grid; gap: 0.5rem }
 .panel h3 { font-size: 0.75rem; letter-spacing: 0.05em; text-transform: uppercase; color: var(--muted-foreground) }
 .written { white-space: pre-wrap; overflow-wrap: anywhere }
+.badge[class*=is-] { border: 1px solid var(--edge); background: var(--fill); color: var(--ink); white-space: nowrap }
+.panel-header { display: flex; align-items: center; gap: 0.5rem }
+.panel-header hgroup { flex: 1 }
+.panel-header h2 { font-size: 1.25rem }
+.panel section:empty { display: none }
+.actions { display: flex; gap: 0.5rem; margin-block-start: 0.25rem }
+.actions > * { flex: 1 1 auto }
+.fault { margin: 0; padding: 0.6rem 0.8rem; border: 0; border-inline-start: 3px solid #e0665a; border-radius: 0 var(--radius) var(--radius) 0; background: light-dark(#fdf0ee, #33201e); color: inherit }
+.fault small, .lines small, .direction { color: var(--muted-foreground) }
+.direction { width: 3rem }
+
+/* A compact list, whose rows end with a status or a time. */
+.lines { margin: 0; padding: 0; list-style: none }
+.lines > li { display: flex; align-items: center; gap: 0.5rem; min-height: 2.25rem; margin: 0; padding-block: 0.3rem }
+.lines > li + li { border-block-start: 1px solid var(--border) }
+.lines > li > :last-child { margin-inline-start: auto; flex: none }
+.lines a { font-weight: 500; text-decoration: none }

@@ -1,8 +1,11 @@
 // What people do to one square.
 import calls { Seen }
 import server/backend { Tx, User }
-import ../share/grid { Spot }
+import ../share/grid { Direction, Edge, Grid, Spot }
 import ./access { SquareAction }
+import ./account { name_of }
+import ./board { Tile }
+import ./progress { SeamStatus }
 import ./records { Note }
 import ./state { State }
 import ./tracing
@@ -10,7 +13,21 @@ import ./tracing
 // A square as someone saw it when they decided what to do with it.
 pub data SquareVersion { job_id: Text, number: Int, revision: Int }
 
-pub data SquareDetail { version: SquareVersion, allowed: List<SquareAction> }
+// What a reviewer found wrong. `beside` is the square across the seam that failed, if one did.
+pub data Fault { note: Text, reviewer: Text, beside: Int? }
+
+pub data Side { direction: Direction, neighbor: Tile, seam: SeamStatus }
+
+pub data SquareDetail {
+  version: SquareVersion,
+  row: Int,
+  column: Int,
+  tile: Tile,
+  fault: Fault?,
+  sides: List<Side>,
+  allowed: List<SquareAction>,
+  start_refusal: Text?,
+}
 
 // Returns where a square is, and how it is now.
 fn find(db: State, job_id: Text, number: Int) -> (Spot, SquareVersion) {
@@ -19,12 +36,34 @@ fn find(db: State, job_id: Text, number: Int) -> (Spot, SquareVersion) {
 }
 
 export query detail(user: User, db: State, job_id: Text, number: Int) -> SquareDetail {
-  (caller, (spot, version)) = (access.reader(user), find(db, job_id, number))
+  (caller, grid) = (access.reader(user), access.job(db, job_id).grid)
+  (spot, version) = find(db, job_id, number)
   SquareDetail {
     version,
-    allowed: SquareAction.all.filter(
-      action => access.square_refusal(db, caller, job_id, spot, action) is none
-    ),
+    row: spot.row,
+    column: spot.column,
+    tile: board.tile(db, job_id, grid, spot),
+    fault: db.rework(job_id, spot).map(rework => Fault {
+      note: rework.note,
+      reviewer: name_of(db, rework.reviewer_id),
+      beside: rework.beside.map(other => grid.number_of(other)),
+    }),
+    sides: Direction.all.filter_map(direction => side(db, job_id, grid, spot, direction)),
+    allowed: SquareAction.all.filter(action => {
+      access.square_refusal(db, caller, job_id, spot, action) is none
+    }),
+    start_refusal: access.square_refusal(db, caller, job_id, spot, :start)?.message,
+  }
+}
+
+// Returns none at the side of the grid.
+fn side(db: State, job_id: Text, grid: Grid, spot: Spot, direction: Direction) -> Side? {
+  other = try spot.next(direction)
+  if not grid.has(other) { return none }
+  Side {
+    direction,
+    neighbor: board.tile(db, job_id, grid, other),
+    seam: progress.seam_status(db, job_id, Edge.between(spot, other)),
   }
 }
 

@@ -1,5 +1,7 @@
 import tasks
-import server/scenarios
+import test_tabs { BrowserTab, css }
+import server/scenarios { TestClient, becomes_true, wait }
+import ./board { busy_team }
 import ./jobs { new_job }
 import ./main { play }
 import ./team { Team, refusal }
@@ -102,5 +104,126 @@ test "a claim outlasts a crash, and sending it again isn't an error" {
     scenarios.kill()
     scenarios.start([])
     expect refusal(team.bo, team.start(7)).contains("Ann is tracing square 6")
+  })
+}
+
+// ## Through the page
+
+fn offered(tab: BrowserTab) -> List<Text> { tab.texts(css(".actions button")) }
+
+test "an analyst picks a square, claims it and marks it finished" with test_tabs {
+  play(() => {
+    team = Team()
+    team.trace(team.bo, [2])
+    tab = team.ann.open_tab("/jobs/{team.job}")
+    tab.click("Square 3: open")
+    expect tab.is_visible("Row 1, column 3") and tab.attribute(css(".ring"), "x") == "203"
+    tab.click("Claim square 3")
+    wait(2h)
+    expect tab.texts(css(".standing")) == ["Claimed by Ann 2 hours ago"]
+    tab.click("Mark finished")
+    tab.click("Yes, it's finished")
+    expect team.checks() == ["2-3 waiting"] and offered(tab).is_empty()
+  })
+}
+
+test "a square's panel has its fault, what holds it up, and each of its edges" with test_tabs {
+  play(() => {
+    team = busy_team()
+    tab = team.bo.open_tab("/jobs/{team.job}/squares/4")
+    expect tab.texts(css(".fault > *"))
+      == ["The river road stops short.", "Sent back by Rita, at the seam with square 3"]
+    expect tab.is_visible("Square 4 has to wait, since Ann is tracing square 8 next to it.")
+    expect offered(tab).is_empty()
+
+    team.ann.send(team.release(8))
+    expect becomes_true(5s, () => tab.is_visible("Claim square 4"))
+    tab.click("Claim square 4")
+    expect tab.is_visible("The river road stops short.")
+
+    tab.click("Square 6: finished")
+    expect tab.texts(css(".sides li > *")) == [
+      "North", "Square 2", "Passed",
+      "East", "Square 7", "Open",
+      "South", "Square 10", "In progress",
+      "West", "Square 5", "Check waiting",
+    ]
+  })
+}
+
+test "each person is offered just what the server allows them" with test_tabs {
+  play(() => {
+    team = busy_team()
+    cases: List<(TestClient, Int, List<Text>)> = [
+      (team.ann, 8, ["Mark finished", "Release"]),
+      (team.bo, 8, []),
+      (team.rita, 8, []),
+      (team.lead, 8, ["Release"]),
+      (team.ann, 1, []),
+      (team.rita, 1, ["Send back…"]),
+    ]
+
+    for (person, number, buttons) in cases {
+      expect offered(person.open_tab("/jobs/{team.job}/squares/{number}")) == buttons
+    }
+  })
+}
+
+test "a lead releases someone's square, and a reviewer sends one back with a reason"
+    with test_tabs {
+  play(() => {
+    team = busy_team()
+    office = team.lead.open_tab("/jobs/{team.job}/squares/8")
+    office.click("Release")
+    office.click("Release it")
+    expect office.is_visible("Square 8: open")
+
+    tab = team.rita.open_tab("/jobs/{team.job}/squares/2")
+    tab.click("Send back…")
+    expect tab.is_visible("This cancels the 3 checks on its edges, and no others.")
+    tab.type("What has to be fixed?", " ")
+    tab.click("Send back square 2")
+    expect tab.is_visible("Say what's wrong, in up to 500 characters.")
+    tab.type("What has to be fixed?", "The bypass is missing.")
+    tab.click("Send back square 2")
+    expect tab.is_visible("Sent back by Rita") and team.checks() == ["1-5 passed", "5-6 waiting"]
+  })
+}
+
+test "of two analysts who both see their squares as free, the second is told why not"
+    with test_tabs {
+  play(() => {
+    team = Team()
+    ann = team.ann.open_tab("/jobs/{team.job}/squares/6")
+    bo = team.bo.open_tab("/jobs/{team.job}/squares/7")
+    bo.set_network(:late_request(2s))
+    bo.click("Claim square 7")
+    ann.click("Claim square 6")
+    wait(10s)
+    expect bo.has_text(css("#notices"), "Square 7 has to wait, since Ann is tracing square 6")
+    expect offered(ann) == ["Mark finished", "Release"] and offered(bo).is_empty()
+  })
+}
+
+test "a claim is made once and shown as made, whatever the network does" with test_tabs {
+  play(() => {
+    team = Team()
+    tab = team.ann.open_tab("/jobs/{team.job}/squares/6")
+    tab.set_network(each(:lost_request(1), :lost_reply(1), :repeat(5s)))
+    tab.click("Claim square 6")
+    wait(45s)
+    expect team.square(6).value.revision == 1 and tab.is_visible("Mark finished")
+    expect not tab.screen().contains("already claimed")
+  })
+}
+
+test "the arrow keys move over the map and stop at its sides, and Enter opens a square"
+    with test_tabs {
+  play(() => {
+    team = Team()
+    tab = team.ann.open_tab("/jobs/{team.job}")
+    tab.focus("Square 1: open")
+    for key in ["left", "down", "down", "down", "right", "up", "enter"] { tab.press(key) }
+    expect tab.address() == "/jobs/{team.job}/squares/6"
   })
 }

@@ -9,6 +9,7 @@ import ./overview_panel
 import ./people_screen
 import ./reset_screens
 import ./sign_in { SignInForm }
+import ./square_panel
 
 // The page's settings, which an ordinary app leaves as they are.
 const config = site.Config {}

@@ -17,3 +17,8 @@ pattern rect { fill: var(--hatch) }
 .target { fill: transparent }
 .thread { fill: var(--fill) }
 .is-waiting .thread { stroke: var(--edge); stroke-width: 2.5 }
+
+[role=button] { cursor: pointer; outline: none }
+[role=button]:hover :is(.ground, .thread) { filter: brightness(0.94) }
+.ring { fill: none; stroke: var(--foreground); stroke-width: 5; pointer-events: none }
+.tile:focus-visible .ground { stroke: var(--foreground); stroke-width: 4; stroke-dasharray: 8 6 }

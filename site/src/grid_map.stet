@@ -1,6 +1,7 @@
 // The drawing of a job: a tile for each square, and a stitch across each edge that has a check.
+import router
 import unicode
-import ../../share/grid { Grid, Spot }
+import ../../share/grid { Direction, Grid, Spot }
 import ../../src/board { Board, Stitch, Tile }
 import ./words
 
@@ -10,12 +11,37 @@ const cell = 100
 pub view GridMap(board: Board, my_id: Str) {
   live grid = board.grid
 
+  // The Tab key stops at just this square, and the arrow keys move from it.
+  var cursor = 1
+
+  fn open_square(number: Int) {
+    @cursor = number
+    router.step("/jobs/{board.id}/squares/{number}")
+  }
+
+  fn press(event: KeyEvent) {
+    if event.key is "Enter" | " " {
+      open_square(@cursor)
+    } else {
+      direction = direction_of(event.key) else return
+      if @grid.spot_of(@cursor)?.next(direction) is some(spot) and @grid.has(spot) {
+        @cursor = @grid.number_of(spot)
+        Window.focus("square-{@cursor}")
+      }
+    }
+
+    // The frame round the map would pan at the same keys.
+    event.stop_propagation()
+    event.prevent_default()
+  }
+
   <svg
     class="grid-map"
     role="group"
     aria-label="Squares"
     viewBox="-8 -8 {@grid.columns * cell + 16} {@grid.rows * cell + 16}"
     style.max-width="{@grid.columns * 8}rem"
+    on.keydown={press(event)}
   >
     <defs>
       <pattern
@@ -28,11 +54,39 @@ pub view GridMap(board: Board, my_id: Str) {
         <rect width="4" height="14"/>
       </pattern>
     </defs>
-    for tile in board.tiles { <TileShape tile={tile} grid={@grid} my_id={my_id}/> }
+    for tile in board.tiles {
+      <TileShape
+        tile={tile}
+        grid={@grid}
+        my_id={my_id}
+        id="square-{tile.number}"
+        role="button"
+        tabindex={if tile.number == @cursor { 0 } else { -1 }}
+        on.click={open_square(tile.number)}
+      />
+    }
+    for number in chosen_squares() if @grid.spot_of(number) is not none {
+      (x, y) = middle_of(@grid, number)
+      <rect class="ring" x={x - 47} y={y - 47} width="94" height="94" rx="10"/>
+    }
     for stitch in board.stitches key (stitch.first, stitch.second) {
       <StitchShape stitch={stitch} grid={@grid}/>
     }
   </svg>
+}
+
+table direction_of(key: Str) -> Direction? {
+  "ArrowUp"    => :north
+  "ArrowRight" => :east
+  "ArrowDown"  => :south
+  "ArrowLeft"  => :west
+  else         => none
+}
+
+// The numbers at the end of the address, which say what the panel is showing.
+fn chosen_squares() -> List<Int> {
+  segments = router.segments()
+  segments[min(3, segments.size)..].filter_map(segment => segment.to_int())
 }
 
 view TileShape(tile: Tile, grid: Grid, my_id: Str, ...g) {

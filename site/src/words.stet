@@ -1,7 +1,7 @@
 // What the screens call things.
-import ../../share/grid { Grid }
+import ../../share/grid { Direction, Grid }
 import ../../src/board { Tile }
-import ../../src/progress { SquareStatus }
+import ../../src/progress { SeamStatus, SquareStatus }
 import ../../src/roles { Role }
 
 pub table role_title(role: Role) -> Str {
@@ -22,6 +22,28 @@ pub table status_title(status: SquareStatus) -> Str {
   :in_progress => "In progress"
   :sent_back   => "Sent back"
   :open        => "Open"
+}
+
+pub table seam_title(status: SeamStatus) -> Str {
+  :unready => "No check"
+  :waiting => "Check waiting"
+  :passed  => "Passed"
+}
+
+pub table direction_title(direction: Direction) -> Str {
+  :north => "North"
+  :east  => "East"
+  :south => "South"
+  :west  => "West"
+}
+
+// What sending back a square with this many checks would undo.
+pub fn checks_lost(count: Int) -> Text {
+  match count {
+    0 => "It has no checks to cancel."
+    1 => "This cancels the check on its edge, and no other."
+    else => "This cancels the {count} checks on its edges, and no others."
+  }
 }
 
 // As in "in progress with Ann", or "open, beside a claim".

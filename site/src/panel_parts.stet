@@ -1,0 +1,23 @@
+// What the panels beside a job's map share.
+import icons { Icon }
+import router
+
+// `children` is a badge for the status.
+pub view PanelHeader(job: Str, title: Str, subtitle: Str, children: view()) {
+  <header class="panel-header">
+    <hgroup><h2>{title}</h2><p>{subtitle}</p></hgroup>
+    children()
+    <button class="ghost icon" aria-label="Close" on.click={router.step("/jobs/{job}")}>
+      <Icon name={icons.x}/>
+    </button>
+  </header>
+}
+
+pub view NoteField() {
+  <div>
+    <label>
+      "What has to be fixed?"
+      <textarea name="note" rows="3" required autofocus></textarea>
+    </label>
+  </div>
+}

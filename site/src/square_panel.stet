@@ -1,0 +1,140 @@
+// One square: who has it, what can be done with it, and how its edges stand.
+import calls
+import icons { Icon }
+import widgets/dialog
+import widgets/relative_time { RelativeTime }
+import ../../src/board { Tile }
+import ../../src/squares { Fault, Side, SquareDetail }
+import ./job_frame { JobFrame }
+import ./panel_parts { NoteField, PanelHeader }
+import ./words
+
+view SquarePanel(job: Text, number: Int) at "/jobs/{job}/squares/{number}" in JobFrame {
+  live square = await Server.squares.detail(job, number)
+  live tile = @square.tile
+
+  <PanelHeader
+    job={job}
+    title="Square {number}"
+    subtitle="Row {@square.row}, column {@square.column}"
+  >
+    <span class="badge is-{@tile.status.name}">{words.status_title(@tile.status)}</span>
+  </PanelHeader>
+  <section>
+    <Standing tile={@tile}/>
+    if @square.fault is some(fault) { <FaultNote fault={fault}/> }
+    if @tile.is_blocked and @square.start_refusal is some(reason) { <p class="alert">{reason}</p> }
+    <Actions square={@square}/>
+  </section>
+  if not @square.sides.is_empty() {
+    <section>
+      <h3>"Edges"</h3>
+      <ul class="lines sides">
+        for side in @square.sides key side.neighbor.number {
+          <SideLine job={job} number={number} side={side}/>
+        }
+      </ul>
+    </section>
+  }
+}
+
+view Standing(tile: Tile) {
+  analyst = tile.analyst else return
+
+  <p class="standing">
+    match tile.status {
+      :in_progress => "Claimed by {analyst.name} "
+      :finished | :settled => "Finished by {analyst.name} "
+      :sent_back | :open => "Last traced by {analyst.name}, and reopened "
+    }
+    <RelativeTime at={analyst.since} is_past={true}/>
+  </p>
+}
+
+view FaultNote(fault: Fault) {
+  <blockquote class="fault">
+    <p class="written">{fault.note}</p>
+    <small>
+      "Sent back by {fault.reviewer}"
+      if fault.beside is some(beside) { ", at the seam with square {beside}" }
+    </small>
+  </blockquote>
+}
+
+view Actions(square: SquareDetail) {
+  live decision = calls.deciding_on(square.version)
+  live number = square.version.number
+  var is_sending_back = false
+
+  fn release() {
+    is_sure = await dialog.confirm(
+      "Release square {@number}?",
+      detail: "It won't count as finished, and anyone will be able to claim it.",
+      accept: "Release it",
+    )
+
+    if is_sure { await Server.squares.release(@decision.seen) }
+  }
+
+  fn finish() {
+    is_sure = await dialog.confirm(
+      "Is square {@number} fully traced?",
+      detail: "Its edges will go to review, and only a reviewer can reopen it.",
+      accept: "Yes, it's finished",
+    )
+
+    if is_sure { await Server.squares.finish(@decision.seen) }
+  }
+
+  if @is_sending_back and square.allowed.has(:send_back) {
+    <form
+      on.submit={
+        await Server.squares.send_back(@decision.seen, form)
+        @is_sending_back = false
+      }
+    >
+      <NoteField/>
+      <p class="muted">
+        {words.checks_lost(square.sides.count(side => side.seam is not :unready))}
+      </p>
+      <footer>
+        <button type="button" on.click={@is_sending_back = false}>"Cancel"</button>
+        <button class="danger">"Send back square {@number}"</button>
+      </footer>
+    </form>
+  } else if not square.allowed.is_empty() {
+    <div class="actions">
+      if square.allowed.has(:start) {
+        <button
+          class="primary"
+          on.click={await Server.squares.start(square.version.job_id, @number)}
+        >
+          "Claim square {@number}"
+        </button>
+      }
+      if square.allowed.has(:finish) {
+        <button class="primary" on.click={await finish()}>
+          <Icon name={icons.check}/>"Mark finished"
+        </button>
+      }
+      if square.allowed.has(:release) { <button on.click={await release()}>"Release"</button> }
+      if square.allowed.has(:send_back) {
+        <button on.click={@is_sending_back = true}><Icon name={icons.undo_2}/>"Send back…"</button>
+      }
+    </div>
+  }
+}
+
+view SideLine(job: Str, number: Int, side: Side) {
+  live other = side.neighbor.number
+
+  <li>
+    <span class="direction">{words.direction_title(side.direction)}</span>
+    <a href="/jobs/{job}/squares/{@other}">"Square {@other}"</a>
+    if side.seam is :unready {
+      <small>{words.status_title(side.neighbor.status)}</small>
+    } else {
+      <span class="badge is-{side.seam.name}">{words.seam_title(side.seam)}</span>
+    }
+  </li>
+}
