@@ -110,3 +110,9 @@ pub fn pass_refusal(db: State, caller: Caller, job_id: Text, edge: Edge) -> Call
 
   none
 }
+
+// The checks of a job that the caller may pass, in the order of their squares' numbers.
+pub fn passable_edges(db: State, caller: Caller, job_id: Text) -> List<Edge> {
+  waiting = db.seams.all_with_key(it => it.waiting, job_id).keys().map(key => key.1)
+  waiting.filter(edge => pass_refusal(db, caller, job_id, edge) is none)
+}

@@ -1,8 +1,10 @@
 // The check on one edge, which the screens call a seam.
 import calls { Seen }
 import server/backend { Tx, User }
-import ../share/grid { Edge }
-import ./access
+import ../share/grid { Edge, Grid, Spot }
+import ./access { Caller }
+import ./account { name_of }
+import ./board { Tile }
 import ./progress { SeamStatus }
 import ./records { Note }
 import ./state { State }
@@ -18,7 +20,19 @@ pub data SeamVersion {
   status: SeamStatus,
 }
 
-pub data SeamDetail { version: SeamVersion, may_pass: Bool }
+// One of a seam's squares, and how many checks would be canceled if it were sent back.
+pub data Half { tile: Tile, check_count: Int }
+
+pub data SeamDetail {
+  version: SeamVersion,
+  halves: (Half, Half),
+  is_stacked: Bool,  // whether one square is north of the other
+  since: Moment?,    // when the check was opened, or passed
+  passed_by: Text?,
+  pass_refusal: Text?,
+  may_send_back: Bool,
+  next: (Int, Int)?,  // the squares of another check that this person may pass
+}
 
 // Returns the edge between two squares, and its seam as it is now.
 fn find(db: State, job_id: Text, first: Int, second: Int) -> (Edge, SeamVersion) {
@@ -37,11 +51,35 @@ fn find(db: State, job_id: Text, first: Int, second: Int) -> (Edge, SeamVersion)
 }
 
 export query detail(user: User, db: State, job_id: Text, first: Int, second: Int) -> SeamDetail {
+  (caller, grid) = (access.reader(user), access.job(db, job_id).grid)
   (edge, version) = find(db, job_id, first, second)
+  seam = db.seams.get((job_id, edge))
   SeamDetail {
     version,
-    may_pass: access.pass_refusal(db, access.reader(user), job_id, edge) is none,
+    halves: (half(db, job_id, grid, edge.first), half(db, job_id, grid, edge.second)),
+    is_stacked: edge.first.column == edge.second.column,
+    since: seam.map(it => it.pass?.at else it.opened),
+    passed_by: seam?.pass.map(it => name_of(db, it.reviewer_id)),
+    pass_refusal: access.pass_refusal(db, caller, job_id, edge)?.message,
+    may_send_back: seam is not none
+      and access.square_refusal(db, caller, job_id, edge.first, :send_back) is none,
+    next: next_check(db, caller, job_id, edge)
+      .map(it => (grid.number_of(it.first), grid.number_of(it.second))),
   }
+}
+
+fn half(db: State, job_id: Text, grid: Grid, spot: Spot) -> Half {
+  Half {
+    tile: board.tile(db, job_id, grid, spot),
+    check_count: spot.neighbors().count(other => db.seams.has((job_id, Edge.between(spot, other)))),
+  }
+}
+
+// Goes across the map and then round to its start, so that a reviewer works on nearby ground, and
+// can skip a check without being led straight back to it.
+fn next_check(db: State, caller: Caller, job_id: Text, current: Edge) -> Edge? {
+  edges = access.passable_edges(db, caller, job_id).filter(edge => edge != current)
+  edges.first_where(edge => edge > current) else edges.first()
 }
 
 // The comparison comes last, since any other refusal says more. If it fails, nothing is saved.

@@ -1,5 +1,7 @@
 import tasks
-import server/scenarios
+import test_tabs { css }
+import server/scenarios { wait }
+import ./board { busy_team }
 import ./main { play }
 import ./people { invited }
 import ./team { Team, refusal }
@@ -154,5 +156,79 @@ test "only a reviewer sends back, and only a finished square of the seam that th
     expect refusal(team.rita, team.send_back(3, beside: 2)).starts_with("Square 3 isn't finished")
     expect refusal(team.rita, team.send_back(2, beside: 3)).starts_with("There's no check here")
     expect team.checks() == ["1-2 waiting"]
+  })
+}
+
+// ## Through the page
+
+test "a reviewer goes from check to check, passing one and sending a square back at another"
+    with test_tabs {
+  play(() => {
+    team = busy_team()
+    tab = team.rita.open_tab("/jobs/{team.job}")
+    tab.click("Seam 5–6: waiting")
+    expect tab.texts(css(".half > *")) == ["Square 5", "Ann", "Square 6", "Ann"]
+    expect tab.is_visible("The east edge of square 5") and tab.count(css(".ring")) == 2
+    tab.click("Pass: the roads meet")
+    expect tab.has_text(css(".standing"), "Passed by Rita")
+
+    tab.click("Next check: 2–3")
+    tab.click("Send back 2…")
+    expect tab.is_visible("This cancels the 3 checks on its edges, and no others.")
+    tab.click("Cancel")
+    tab.click("Send back 3…")
+    expect tab.is_visible("This cancels the check on its edge, and no other.")
+    tab.type("What has to be fixed?", "The dike road is 30 m too far north.")
+    tab.click("Send back square 3")
+    expect tab.texts(css(".half > *")) == ["Square 2", "Ann", "Square 3", "Sent back"]
+    expect team.checks() == ["1-2 passed", "1-5 passed", "2-6 passed", "5-6 passed"]
+    expect not tab.screen().contains("Next check") and tab.count(css(".actions")) == 0
+  })
+}
+
+test "the next check is further on, and is never one on the reviewer's own square" {
+  play(() => {
+    team = Team()
+    team.trace(team.ann, [1, 2, 3, 5])
+    team.trace(team.rita, [6])
+    for (first, second, next) in [(1, 2, (1, 5)), (1, 5, (2, 3)), (2, 3, (1, 2))] {
+      expect team.rita.send(Server.seams.detail(team.job, first, second)).next == next
+    }
+  })
+}
+
+test "someone who can't pass a check is told why" with test_tabs {
+  play(() => {
+    team = Team()
+    team.trace(team.ann, [1])
+    team.trace(team.rita, [5])
+    analyst = team.bo.open_tab("/jobs/{team.job}/squares/5")
+    analyst.click("Check waiting")
+    expect analyst.is_visible("The south edge of square 1")
+    expect analyst.is_visible("Only a reviewer or a lead can pass a check.")
+    expect analyst.count(css(".actions")) == 0
+
+    tracer = team.rita.open_tab(analyst.address())
+    expect tracer.has_text(css(".alert"), "You traced one of these squares")
+    expect tracer.texts(css(".actions button")) == ["Send back 1…", "Send back 5…"]
+  })
+}
+
+test "a reviewer who left a check open isn't taken to pass a square that was redone meanwhile"
+    with test_tabs {
+  play(() => {
+    team = Team()
+    team.trace(team.ann, [1, 2])
+    tab = team.rita.open_tab("/jobs/{team.job}/seams/1/2")
+    if each(true, false) { tab.hide() }
+    team.lead.send(team.send_back(2, beside: 1))
+    wait(1m)
+    team.trace(team.bo, [2])
+    tab.show()
+    wait(1m)
+    tab.click("Pass: the roads meet")
+    expect tab.screen().contains("has changed since") and team.checks() == ["1-2 waiting"]
+    tab.click("Pass: the roads meet")
+    expect team.checks() == ["1-2 passed"]
   })
 }

@@ -18,10 +18,18 @@ pub type State {
   pub squares: store.Table<(Text, Spot), Square> = store.Table(),
 
   // By job and edge. An edge has a row just while both of its squares are finished.
-  pub seams: store.Table<(Text, Edge), Seam> = store.Table(),
+  pub seams: store.Table<(Text, Edge), Seam, store.InMemory, SeamIndexes> = store.Table(),
 }
 
 pub State is store.Tables
+
+pub data SeamIndexes { waiting: store.Index<Text> }  // by job
+
+pub SeamIndexes is store.Indexes<(Text, Edge), Seam> {
+  fn add_keys(edit self, key: (Text, Edge), seam: Seam) {
+    if seam.pass is none { @waiting.add(key.0) }
+  }
+}
 
 pub fn State.stage(self, job_id: Text, spot: Spot) -> Stage {
   @squares.get((job_id, spot))?.stage else :open

@@ -8,6 +8,7 @@ import ./jobs_screen
 import ./overview_panel
 import ./people_screen
 import ./reset_screens
+import ./seam_panel
 import ./sign_in { SignInForm }
 import ./square_panel
 

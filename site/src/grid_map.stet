@@ -70,7 +70,12 @@ pub view GridMap(board: Board, my_id: Str) {
       <rect class="ring" x={x - 47} y={y - 47} width="94" height="94" rx="10"/>
     }
     for stitch in board.stitches key (stitch.first, stitch.second) {
-      <StitchShape stitch={stitch} grid={@grid}/>
+      <StitchShape
+        stitch={stitch}
+        grid={@grid}
+        role="button"
+        on.click={router.step("/jobs/{board.id}/seams/{stitch.first}/{stitch.second}")}
+      />
     }
   </svg>
 }

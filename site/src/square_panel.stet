@@ -134,7 +134,12 @@ view SideLine(job: Str, number: Int, side: Side) {
     if side.seam is :unready {
       <small>{words.status_title(side.neighbor.status)}</small>
     } else {
-      <span class="badge is-{side.seam.name}">{words.seam_title(side.seam)}</span>
+      <a
+        class="badge is-{side.seam.name}"
+        href="/jobs/{job}/seams/{min(number, @other)}/{max(number, @other)}"
+      >
+        {words.seam_title(side.seam)}
+      </a>
     }
   </li>
 }

@@ -1,0 +1,115 @@
+// One seam, where a reviewer passes its check or sends one of its two squares back.
+import calls
+import icons { Icon }
+import router
+import widgets/relative_time { RelativeTime }
+import ../../src/seams { Half, SeamDetail }
+import ./job_frame { JobFrame }
+import ./panel_parts { NoteField, PanelHeader }
+import ./words
+
+view SeamPanel(
+  job: Text,
+  first: Int,
+  second: Int,
+) at "/jobs/{job}/seams/{first}/{second}" in JobFrame {
+  live seam = await Server.seams.detail(job, first, second)
+  live status = @seam.version.status
+  live edge_name = if @seam.is_stacked { "south" } else { "east" }
+
+  <PanelHeader
+    job={job}
+    title="Seam {first}–{second}"
+    subtitle="The {@edge_name} edge of square {first}"
+  >
+    <span class="badge is-{@status.name}">{words.seam_title(@status)}</span>
+  </PanelHeader>
+  <div class="pair" class.stacked={@seam.is_stacked}>
+    <HalfCard job={job} half={@seam.halves.0}/>
+    <span class="joint is-{@status.name}"></span>
+    <HalfCard job={job} half={@seam.halves.1}/>
+  </div>
+  <section>
+    <Standing seam={@seam}/>
+    <Verdict seam={@seam}/>
+  </section>
+  if @seam.next is some((next_first, next_second)) {
+    <button
+      class={if @seam.pass_refusal is none { "ghost" } else { "primary" }}
+      on.click={router.step("/jobs/{job}/seams/{next_first}/{next_second}")}
+    >
+      "Next check: {next_first}–{next_second}"
+      <Icon name={icons.arrow_right}/>
+    </button>
+  }
+}
+
+view HalfCard(job: Str, half: Half) {
+  live tile = half.tile
+
+  <a class="half is-{@tile.status.name}" href="/jobs/{job}/squares/{@tile.number}">
+    <b>"Square {@tile.number}"</b>
+    <small>
+      if @tile.status is :finished | :settled and @tile.analyst is some(analyst) {
+        {analyst.name}
+      } else {
+        {words.status_title(@tile.status)}
+      }
+    </small>
+  </a>
+}
+
+view Standing(seam: SeamDetail) {
+  <p class="standing">
+    if seam.since is some(since) {
+      if seam.passed_by is some(reviewer) { "Passed by {reviewer} " } else { "Opened " }
+      <RelativeTime at={since} is_past={true}/>
+    } else {
+      "A check opens here when both squares are finished."
+    }
+  </p>
+}
+
+view Verdict(seam: SeamDetail) {
+  live decision = calls.deciding_on(seam.version)
+  live halves = [seam.halves.0, seam.halves.1]
+  var sending_back: Int? = none
+
+  if @halves.first_where(half => half.tile.number == @sending_back) is some(half)
+      and seam.may_send_back {
+    <form
+      on.submit={
+        await Server.seams.send_back(@decision.seen, half.tile.number, form)
+        @sending_back = none
+      }
+    >
+      <NoteField/>
+      <p class="muted">{words.checks_lost(half.check_count)}</p>
+      <footer>
+        <button type="button" on.click={@sending_back = none}>"Cancel"</button>
+        <button class="danger">"Send back square {half.tile.number}"</button>
+      </footer>
+    </form>
+  } else {
+    if seam.pass_refusal is none {
+      <div class="actions">
+        <button class="primary" on.click={await Server.seams.pass(@decision.seen)}>
+          <Icon name={icons.check}/>
+          "Pass: the roads meet"
+        </button>
+      </div>
+    } else if seam.version.status is :waiting and seam.pass_refusal is some(reason) {
+      <p class="alert">{reason}</p>
+    }
+    if seam.may_send_back {
+      <div class="actions">
+        for half in @halves key half.tile.number {
+          <button on.click={@sending_back = half.tile.number}>
+            <Icon name={icons.undo_2}/>
+            "Send back {half.tile.number}…"
+          </button>
+        }
+      </div>
+    }
+  }
+}
