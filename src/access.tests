@@ -17,6 +17,7 @@ test "each route keeps users apart" with scenarios {
     :shared("/_calls/account/join"),
     :shared("/_calls/reset/*"),
     :shared("/_calls/board/show"),
+    :shared("/_calls/history/*"),
     :shared("/_calls/jobs/list"),
     :shared("/_calls/seams/*"),
     :shared("/_calls/squares/detail"),

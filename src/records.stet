@@ -31,3 +31,13 @@ pub data Pass { reviewer_id: Text, at: Moment }
 
 // The check that the roads meet across one edge. It's waiting until it has a `pass`.
 pub data Seam { opened: Moment, pass: Pass? = none }
+
+// A pass is recorded at the first of its seam's squares, and `beside` is the second.
+pub type Step =
+  | claimed
+  | released(holder_id: Text)
+  | finished(checks_opened: Int)
+  | passed(beside: Spot)
+  | sent_back(rework: Rework, checks_canceled: Int)
+
+pub data Event { at: Moment, person_id: Text, spot: Spot, step: Step }

@@ -69,10 +69,7 @@ export query detail(user: User, db: State, job_id: Text, first: Int, second: Int
 }
 
 fn half(db: State, job_id: Text, grid: Grid, spot: Spot) -> Half {
-  Half {
-    tile: board.tile(db, job_id, grid, spot),
-    check_count: spot.neighbors().count(other => db.seams.has((job_id, Edge.between(spot, other)))),
-  }
+  Half { tile: board.tile(db, job_id, grid, spot), check_count: db.check_count(job_id, spot) }
 }
 
 // Goes across the map and then round to its start, so that a reviewer works on nearby ground, and

@@ -4,7 +4,7 @@ import server/members
 import server/saved_state
 import server/store
 import ../share/grid { Edge, Spot }
-import ./records { Job, Rework, Seam, Square, Stage, UserName }
+import ./records { Event, Job, Rework, Seam, Square, Stage, UserName }
 import ./roles { Role }
 import ./rules
 
@@ -19,6 +19,9 @@ pub type State {
 
   // By job and edge. An edge has a row just while both of its squares are finished.
   pub seams: store.Table<(Text, Edge), Seam, store.InMemory, SeamIndexes> = store.Table(),
+
+  // By job and id, so each job's are in the order that they happened.
+  pub events: store.Table<(Text, Text), Event, store.InMemory, EventIndexes> = store.Table(),
 }
 
 pub State is store.Tables
@@ -28,6 +31,15 @@ pub data SeamIndexes { waiting: store.Index<Text> }  // by job
 pub SeamIndexes is store.Indexes<(Text, Edge), Seam> {
   fn add_keys(edit self, key: (Text, Edge), seam: Seam) {
     if seam.pass is none { @waiting.add(key.0) }
+  }
+}
+
+pub data EventIndexes { square: store.Index<(Text, Spot)> }
+
+pub EventIndexes is store.Indexes<(Text, Text), Event> {
+  fn add_keys(edit self, key: (Text, Text), event: Event) {
+    @square.add((key.0, event.spot))
+    if event.step is :passed(beside) { @square.add((key.0, beside)) }
   }
 }
 
@@ -41,6 +53,11 @@ pub fn State.revision(self, job_id: Text, spot: Spot) -> Int {
 
 pub fn State.rework(self, job_id: Text, spot: Spot) -> Rework? {
   (try @squares.get((job_id, spot))).rework
+}
+
+// How many of a square's edges have a check, whether or not it has passed.
+pub fn State.check_count(self, job_id: Text, spot: Spot) -> Int {
+  spot.neighbors().count(other => @seams.has((job_id, Edge.between(spot, other))))
 }
 
 pub const database = saved_state.Database<State>.new()
@@ -63,7 +80,7 @@ pub State is saved_state.Stored {
   // saved if a rule is broken. Each `proved require` shows that no mutation can break its rule.
   fn rules(before: State, after: State, edit tx: saved_state.Tx) {
     // A new table won't compile until it's listed here.
-    State { names, jobs, squares: _, seams: _ } = after
+    State { names, jobs, squares: _, seams: _, events } = after
     is_lead = roles.is_lead(tx.role)
 
     only_own_name = names.all_changes(before.names, (member_id, _, _) => member_id == tx.user_id)
@@ -92,6 +109,14 @@ pub State is saved_state.Stored {
       rules.checks_stand(before, after),
     )
     proved require kept_checks
+
+    only_adds_own_events = events.all_changes(before.events, (_, old_event, new_event) => {
+      old_event is none and new_event?.person_id == tx.user_id
+    })
+
+    kept_history =
+      tx.keeps_rule("the history is only added to, in one's own name", only_adds_own_events)
+    proved require kept_history
   }
 
   // What's true of all the rows. A release also tests these on the rows that it starts with.

@@ -169,3 +169,19 @@ test "a check is canceled only by sending back one of its own squares" {
 
   expect outcome.contains("canceled only")
 }
+
+test "the history is only added to, in one's own name" {
+  event = Event { at: Moment.epoch(), person_id: "ann", spot: spot(1), step: :claimed }
+  key: (Text, Text) = ("delta", "1")
+  expect broken_rule("ann", :analyst, db => db.events.put(key, event)) == ""
+  expect broken_rule("lea", :lead, db => db.events.put(key, event)).contains("only added to")
+
+  var before = sample_state()
+  before.events.put(key, event)
+  expect broken_rule_from(before, "ann", :lead, db => db.events.remove(key))
+    .contains("only added to")
+  expect broken_rule_from(before, "ann", :lead, db => db.events.put(key, Event {
+    ..event,
+    spot: spot(2),
+  })).contains("only added to")
+}

@@ -3,17 +3,20 @@
 import server/backend { Tx }
 import ../share/grid { Edge, Spot }
 import ./access { SquareAction }
-import ./records { Note, Pass, Rework, Seam, Square, Stage }
+import ./records { Event, Note, Pass, Rework, Seam, Square, Stage, Step }
 import ./state { State }
 
 pub fn start(edit db: State, edit tx: Tx, job_id: Text, spot: Spot) {
   permit(db, tx, job_id, spot, :start)
   set_stage(edit db, tx, job_id, spot, :in_progress(tx.user_id), db.rework(job_id, spot))
+  record(edit db, edit tx, job_id, spot, :claimed)
 }
 
 pub fn release(edit db: State, edit tx: Tx, job_id: Text, spot: Spot) {
   permit(db, tx, job_id, spot, :release)
+  :in_progress(holder_id) = db.stage(job_id, spot) else panic("only a held square is permitted")
   set_stage(edit db, tx, job_id, spot, :open, db.rework(job_id, spot))
+  record(edit db, edit tx, job_id, spot, :released(holder_id))
 }
 
 pub fn finish(edit db: State, edit tx: Tx, job_id: Text, spot: Spot) {
@@ -24,6 +27,8 @@ pub fn finish(edit db: State, edit tx: Tx, job_id: Text, spot: Spot) {
       db.seams.insert((job_id, Edge.between(spot, other)), Seam { opened: tx.now })
     }
   })
+
+  record(edit db, edit tx, job_id, spot, :finished(db.check_count(job_id, spot)))
 }
 
 pub fn pass(edit db: State, edit tx: Tx, job_id: Text, edge: Edge) {
@@ -31,6 +36,8 @@ pub fn pass(edit db: State, edit tx: Tx, job_id: Text, edge: Edge) {
   _ = db.seams.update((job_id, edge), seam => {
     seam.pass = Pass { reviewer_id: tx.user_id, at: tx.now }
   })
+
+  record(edit db, edit tx, job_id, edge.first, :passed(edge.second))
 }
 
 // The square goes back to being open, and not to whoever traced it, since one of its neighbors may
@@ -50,6 +57,7 @@ pub fn send_back(edit db: State, edit tx: Tx, job_id: Text, spot: Spot, note: No
   permit(db, tx, job_id, spot, :send_back)
   :finished(tracer_id) = db.stage(job_id, spot) else panic("only a finished square is permitted")
   rework = Rework { note, reviewer_id: tx.user_id, tracer_id, beside }
+  record(edit db, edit tx, job_id, spot, :sent_back(rework, db.check_count(job_id, spot)))
   set_stage(edit db, tx, job_id, spot, :open, rework)
   spot.each_neighbor(other => db.seams.remove((job_id, Edge.between(spot, other))))
 }
@@ -70,4 +78,8 @@ fn set_stage(
 ) {
   revision = db.revision(job_id, spot) + 1
   db.squares.put((job_id, spot), Square { stage, since: tx.now, revision, rework })
+}
+
+fn record(edit db: State, edit tx: Tx, job_id: Text, spot: Spot, take step: Step) {
+  db.events.insert((job_id, tx.new_id()), Event { at: tx.now, person_id: tx.user_id, spot, step })
 }

@@ -4,6 +4,7 @@ import calls { CallError }
 import site
 import ./layout { Layout }
 import ./account_screen
+import ./history_screen
 import ./jobs_screen
 import ./overview_panel
 import ./people_screen

@@ -1,4 +1,5 @@
 // A job's map. The screens inside this layout are the panel beside it.
+import icons { Icon }
 import extra/zoomable { Zoomable }
 import ../../src/account
 import ../../src/board { Board }
@@ -44,6 +45,11 @@ view JobHeader(board: Board) {
       </p>
       <TallyBar statuses={@statuses}/>
     </div>
+    <nav class="row" aria-label="Job">
+      <a class="button ghost" href="/jobs/{board.id}/history">
+        <Icon name={icons.history}/>"History"
+      </a>
+    </nav>
   </header>
 }
 

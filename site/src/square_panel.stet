@@ -7,10 +7,13 @@ import ../../src/board { Tile }
 import ../../src/squares { Fault, Side, SquareDetail }
 import ./job_frame { JobFrame }
 import ./panel_parts { NoteField, PanelHeader }
+import ./timeline { Timeline }
 import ./words
+import ../../src/history
 
 view SquarePanel(job: Text, number: Int) at "/jobs/{job}/squares/{number}" in JobFrame {
   live square = await Server.squares.detail(job, number)
+  live entries = await Server.history.of_square(job, number)
   live tile = @square.tile
 
   <PanelHeader
@@ -35,6 +38,9 @@ view SquarePanel(job: Text, number: Int) at "/jobs/{job}/squares/{number}" in Jo
         }
       </ul>
     </section>
+  }
+  if not @entries.is_empty() {
+    <section><h3>"History"</h3><Timeline job={job} entries={@entries}/></section>
   }
 }
 

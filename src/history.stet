@@ -1,0 +1,52 @@
+// What has been done in a job, and by whom.
+import server/backend { User }
+import ../share/grid { Grid }
+import ./access
+import ./account { name_of }
+import ./records { Event }
+import ./state { State }
+
+// A step as the screens have it, with names and numbers in place of ids and spots.
+pub type Deed =
+  | claimed
+  | released(from: Text?)
+  | finished(checks_opened: Int)
+  | passed(beside: Int)
+  | sent_back(note: Text, checks_canceled: Int)
+
+pub data Entry { key id: Text, at: Moment, person: Text, number: Int, deed: Deed }
+
+// `older` is what to pass as `before` for the following page, if there is one.
+pub data HistoryPage { entries: List<Entry>, older: Text? }
+
+const page_size = 30
+
+// Gives the newest entries first.
+export query of_job(_: User, db: State, job_id: Text, before: Text?) -> HistoryPage {
+  grid = access.job(db, job_id).grid
+  newest_first = db.events.all().under(job_id).reversed()
+  page =
+    newest_first.page(before else "", page_size, ((_, id), event) => entry(db, grid, id, event))
+  HistoryPage { entries: page.items, older: page.next }
+}
+
+// Gives the newest entries first, including the passes of the square's seams.
+export query of_square(_: User, db: State, job_id: Text, number: Int) -> List<Entry> {
+  job = access.job(db, job_id)
+  rows = db.events.all_with_key(it => it.square, (job_id, access.spot(job, number))).reversed()
+  rows.map(row => entry(db, job.grid, row.key().1, row.value()))
+}
+
+fn entry(db: State, grid: Grid, id: Text, event: Event) -> Entry {
+  deed: Deed = match event.step {
+    :claimed => :claimed
+    :released(holder_id) if holder_id == event.person_id => :released(none)
+    :released(holder_id) => :released(name_of(db, holder_id))
+    :finished(checks_opened) => :finished(checks_opened)
+    :passed(beside) => :passed(grid.number_of(beside))
+    :sent_back(rework, checks_canceled) => :sent_back(rework.note, checks_canceled)
+  }
+
+  person = name_of(db, event.person_id)
+  Entry { id, at: event.at, person, number: grid.number_of(event.spot), deed }
+}
