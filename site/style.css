@@ -60,3 +60,6 @@ fieldset[name=code] { display: contents }
 .lines > li + li { border-block-start: 1px solid var(--border) }
 .lines > li > :last-child { margin-inline-start: auto; flex: none }
 .lines a { font-weight: 500; text-decoration: none }
+.lines div { min-width: 0; overflow-wrap: anywhere }
+.lines div small { display: block }
+.next-steps small { text-align: center }

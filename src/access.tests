@@ -23,6 +23,7 @@ test "each route keeps users apart" with scenarios {
     :shared("/_calls/squares/detail"),
     :shared("/_calls/squares/send_back"),
     :shared("/_calls/squares/start"),
+    :shared("/_calls/work/*"),
 
     // A refusal says who holds the square, as the grid does.
     :shared_reply("/_calls/squares/release /_calls/squares/finish"),

@@ -1,14 +1,90 @@
 // What's beside a job's map while nothing on it is chosen.
+import icons { Icon }
+import router
+import widgets/relative_time { RelativeTime }
+import ../../src/account
+import ../../src/board { Board, Tile }
+import ../../src/history
+import ../../src/work { Openings }
 import ./job_frame { JobFrame }
-import ../../src/board
+import ./timeline { Timeline }
+import ./words
+
+const latest_count = 5
 
 view OverviewPanel(job: Text) at "/jobs/{job}" in JobFrame {
   live board = await Server.board.show(job)
+  live me = await Server.account.me()
+  live openings = await Server.work.openings(job)
+  live latest = await Server.history.of_job(job, none)
 
+  // The squares that are with someone, or waiting for them. The longest wait comes first.
+  live pending = @board.tiles
+    .filter(tile => tile.status is :in_progress | :sent_back)
+    .sorted_by(tile => tile.analyst?.since else Moment.epoch())
+
+  <NextSteps board={@board} openings={@openings} is_analyst={@me.role is :analyst}/>
+  <TileList title="Your squares" job={job} tiles={@pending.filter(it => it.analyst?.id == @me.id)}/>
   if not @board.details.instructions.is_blank() {
     <section>
       <h3>"Instructions"</h3>
       <p class="written">{@board.details.instructions}</p>
     </section>
   }
+  <TileList title="With others" job={job} tiles={@pending.filter(it => it.analyst?.id != @me.id)}/>
+  <section>
+    <h3>"Latest"</h3>
+    <Timeline job={job} entries={@latest.entries[..min(latest_count, @latest.entries.size)]}/>
+  </section>
+}
+
+view NextSteps(board: Board, openings: Openings, is_analyst: Bool) {
+  <section class="next-steps">
+    if openings.first_check is some((first, second)) {
+      <a class="button primary" href="/jobs/{board.id}/seams/{first}/{second}">
+        <Icon name={icons.scan_search}/>
+        "Review {openings.check_count.with_noun("check", "checks")}"
+      </a>
+    }
+    if openings.has_free_square {
+      <button
+        class.primary={is_analyst}
+        on.click={
+          number = await Server.work.start_next(board.id)
+          router.step("/jobs/{board.id}/squares/{number}")
+        }
+      >
+        <Icon name={icons.square_pen}/>
+        "Claim the next square"
+      </button>
+      <small class="muted">"Or pick any square or seam on the map."</small>
+    } else if board.tiles.all(tile => tile.status is :settled) {
+      <p class="alert success">
+        "This job is settled. Every square is finished, and every seam has passed."
+      </p>
+    } else if board.tiles.any(tile => tile.is_blocked) {
+      <p class="alert">"Every square that's left is beside one that's in progress."</p>
+    } else {
+      <p class="alert">"There are no squares left to claim."</p>
+    }
+  </section>
+}
+
+view TileList(title: Str, job: Str, tiles: [Tile]) {
+  if tiles.is_empty() { return }
+  <section aria-label={title}>
+    <h3>{title}</h3>
+    <ul class="lines">
+      for tile in tiles {
+        analyst = tile.analyst else continue
+        <li>
+          <div>
+            <a href="/jobs/{job}/squares/{tile.number}">"Square {tile.number}"</a>
+            <small>"{analyst.name} · " <RelativeTime at={analyst.since} is_past={true}/></small>
+          </div>
+          <span class="badge is-{tile.status.name}">{words.status_title(tile.status)}</span>
+        </li>
+      }
+    </ul>
+  </section>
 }

@@ -1,0 +1,49 @@
+// What there is for one person to do.
+import calls
+import server/backend { Tx, User }
+import ../share/grid { Grid, Spot }
+import ./access { Caller }
+import ./state { State }
+import ./tracing
+
+// `first_check` has the squares of the first of the checks that this person may pass.
+pub data Openings { has_free_square: Bool, check_count: Int, first_check: (Int, Int)? }
+
+export query openings(user: User, db: State, job_id: Text) -> Openings {
+  (caller, grid) = (access.reader(user), access.job(db, job_id).grid)
+  edges = access.passable_edges(db, caller, job_id)
+  Openings {
+    has_free_square: grid.spots().any(spot => is_free(db, caller, job_id, spot)),
+    check_count: edges.size,
+    first_check: edges.first().map(it => (grid.number_of(it.first), grid.number_of(it.second))),
+  }
+}
+
+// Returns the square's number. The server chooses it, so that analysts who ask together each get
+// one, where they'd collide if their screens chose.
+export mutation start_next(edit db: State, edit tx: Tx, job_id: Text) -> Int {
+  grid = access.job(db, job_id).grid
+  spot = best_square(db, access.writer(tx), job_id, grid)
+    else fail calls.invalid("No square is free to claim just now.")
+  tracing.start(edit db, edit tx, job_id, spot)
+  grid.number_of(spot)
+}
+
+fn is_free(db: State, caller: Caller, job_id: Text, spot: Spot) -> Bool {
+  access.square_refusal(db, caller, job_id, spot, :start) is none
+}
+
+// Among equals, it's the one with the most finished neighbors, so that settled areas grow.
+fn best_square(db: State, caller: Caller, job_id: Text, grid: Grid) -> Spot? {
+  free = grid.spots().filter(spot => is_free(db, caller, job_id, spot))
+  free.min_by(spot => {
+    finished_neighbors = spot.neighbors().count(other => db.stage(job_id, other).is_finished())
+    (turn(db, caller, job_id, spot), -finished_neighbors, grid.number_of(spot))
+  })
+}
+
+// An analyst's own rework comes first, and other people's is left to them until nothing else is.
+fn turn(db: State, caller: Caller, job_id: Text, spot: Spot) -> Int {
+  rework = db.rework(job_id, spot) else return 2
+  if rework.tracer_id == caller.id { 1 } else { 3 }
+}
