@@ -19,20 +19,11 @@ pub view GridMap(board: Board, my_id: Str) {
     router.step("/jobs/{board.id}/squares/{number}")
   }
 
-  fn press(event: KeyEvent) {
-    if event.key is "Enter" | " " {
-      open_square(@cursor)
-    } else {
-      direction = direction_of(event.key) else return
-      if @grid.spot_of(@cursor)?.next(direction) is some(spot) and @grid.has(spot) {
-        @cursor = @grid.number_of(spot)
-        Window.focus("square-{@cursor}")
-      }
+  fn move_from(number: Int, direction: Direction) {
+    if @grid.spot_of(number)?.next(direction) is some(spot) and @grid.has(spot) {
+      @cursor = @grid.number_of(spot)
+      Window.focus("square-{@cursor}")
     }
-
-    // The frame round the map would pan at the same keys.
-    event.stop_propagation()
-    event.prevent_default()
   }
 
   <svg
@@ -41,7 +32,6 @@ pub view GridMap(board: Board, my_id: Str) {
     aria-label="Squares"
     viewBox="-8 -8 {@grid.columns * cell + 16} {@grid.rows * cell + 16}"
     style.max-width="{@grid.columns * 8}rem"
-    on.keydown={press(event)}
   >
     <defs>
       <pattern
@@ -59,10 +49,9 @@ pub view GridMap(board: Board, my_id: Str) {
         tile={tile}
         grid={@grid}
         my_id={my_id}
-        id="square-{tile.number}"
-        role="button"
-        tabindex={if tile.number == @cursor { 0 } else { -1 }}
-        on.click={open_square(tile.number)}
+        is_cursor={tile.number == @cursor}
+        on.open={open_square(tile.number)}
+        on.move={move_from(tile.number, value)}
       />
     }
     for number in chosen_squares() if @grid.spot_of(number) is not none {
@@ -73,8 +62,7 @@ pub view GridMap(board: Board, my_id: Str) {
       <StitchShape
         stitch={stitch}
         grid={@grid}
-        role="button"
-        on.click={router.step("/jobs/{board.id}/seams/{stitch.first}/{stitch.second}")}
+        on.open={router.step("/jobs/{board.id}/seams/{stitch.first}/{stitch.second}")}
       />
     }
   </svg>
@@ -94,19 +82,35 @@ fn chosen_squares() -> List<Int> {
   segments[min(3, segments.size)..].filter_map(segment => segment.to_int())
 }
 
-view TileShape(tile: Tile, grid: Grid, my_id: Str, ...g) {
+view TileShape(tile: Tile, grid: Grid, my_id: Str, is_cursor: Bool, on.open, on.move: Direction) {
   live middle = middle_of(grid, tile.number)
   live is_mine = tile.analyst?.id == my_id
 
   // Settled squares fill their cells, so that they run together into one area.
   live reach = if tile.status is :settled { 50 } else { 45 }
 
+  fn press(event: KeyEvent) {
+    if event.key is "Enter" | " " {
+      on.open()
+    } else {
+      on.move(direction_of(event.key) else return)
+    }
+
+    // The frame round the map would pan at the same keys.
+    event.stop_propagation()
+    event.prevent_default()
+  }
+
   <g
+    id="square-{tile.number}"
     class="tile is-{tile.status.name}"
     class.mine={@is_mine}
     transform="translate({@middle.0} {@middle.1})"
     aria-label="Square {tile.number}: {words.tile_summary(tile)}"
-    ...
+    role="button"
+    tabindex={if is_cursor { 0 } else { -1 }}
+    on.click={on.open()}
+    on.keydown={press(event)}
   >
     <rect
       class="ground"
@@ -145,7 +149,8 @@ fn initials(name: Str) -> Text {
   unicode.upper(letters)
 }
 
-view StitchShape(stitch: Stitch, grid: Grid, ...g) {
+// The Tab key skips these, since a square's panel has a link to each of its seams.
+view StitchShape(stitch: Stitch, grid: Grid, on.open) {
   live ends = (middle_of(grid, stitch.first), middle_of(grid, stitch.second))
   live turn = if @ends.0.0 == @ends.1.0 { 90 } else { 0 }
 
@@ -153,7 +158,10 @@ view StitchShape(stitch: Stitch, grid: Grid, ...g) {
     class="stitch is-{stitch.status.name}"
     transform="translate({(@ends.0.0 + @ends.1.0) / 2} {(@ends.0.1 + @ends.1.1) / 2}) rotate({@turn})"
     aria-label="Seam {stitch.first}–{stitch.second}: {stitch.status.name}"
-    ...
+    role="button"
+    tabindex="-1"
+    on.click={on.open()}
+    on.keydown.enter={on.open()}
   >
     <rect class="target" x="-14" y="-28" width="28" height="56"/>
     if stitch.status is :waiting {

@@ -79,8 +79,9 @@ view Verdict(seam: SeamDetail) {
       and seam.may_send_back {
     <form
       on.submit={
-        await Server.seams.send_back(@decision.seen, half.tile.number, form)
-        @sending_back = none
+        number = half.tile.number
+        await Server.seams.send_back(@decision.seen, number, form)
+        if @sending_back == number { @sending_back = none }
       }
     >
       <NoteField/>
