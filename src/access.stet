@@ -18,7 +18,9 @@ pub fn writer(tx: Tx) -> Caller { Caller { id: tx.user_id, role: tx.role } }
 // Everyone on the team sees every job, and all that's in it.
 
 // The newest comes first.
-pub fn jobs(db: State, _user: User) -> List<(Text, Job)> { db.jobs.all().reversed().to_list() }
+pub fn active_jobs(db: State) -> List<(Text, Job)> {
+  db.jobs.all().reversed().to_list().filter(((_, job)) => not job.is_archived)
+}
 
 pub fn job(db: State, id: Str) -> Job {
   db.jobs.get(id) else fail calls.not_found("There's no such job. It may have been deleted.")

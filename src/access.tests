@@ -63,7 +63,7 @@ fn set_up_users(name: Str) -> Customer {
   Customer {
     people: [team.rita, team.ann],
     staff: [lead],
-    staff_only: ["/_calls/people/*", "/_calls/jobs/create"],
+    staff_only: ["/_calls/people/*", "/_calls/jobs/* except /_calls/jobs/list"],
     refused: [
       (signed_out, "/_calls/account/me"),
       (team.bo, "/_calls/seams/pass /_calls/seams/send_back /_calls/squares/send_back"),

@@ -15,7 +15,7 @@ pub type State {
   pub jobs: store.Table<Text, Job> = store.Table(),  // by id
 
   // By job and spot. A square has no row until it's first claimed.
-  pub squares: store.Table<(Text, Spot), Square> = store.Table(),
+  pub squares: store.Table<(Text, Spot), Square, store.InMemory, SquareIndexes> = store.Table(),
 
   // By job and edge. An edge has a row just while both of its squares are finished.
   pub seams: store.Table<(Text, Edge), Seam, store.InMemory, SeamIndexes> = store.Table(),
@@ -25,6 +25,19 @@ pub type State {
 }
 
 pub State is store.Tables
+
+// By the analyst who holds the square, or whom it's waiting for after being sent back.
+pub data SquareIndexes { pending: store.Index<Text> }
+
+pub SquareIndexes is store.Indexes<(Text, Spot), Square> {
+  fn add_keys(edit self, _key: (Text, Spot), square: Square) {
+    match square.stage {
+      :in_progress(holder_id) => @pending.add(holder_id)
+      :open => if square.rework is some(rework) { @pending.add(rework.tracer_id) }
+      :finished(_) => {}
+    }
+  }
+}
 
 pub data SeamIndexes { waiting: store.Index<Text> }  // by job
 

@@ -6,6 +6,24 @@ import ./access { Caller }
 import ./state { State }
 import ./tracing
 
+// A square that this person holds, or one of theirs that was sent back with this `fault`.
+pub data OwnSquare { job_id: Text, job_name: Text, number: Int, since: Moment, fault: Text? }
+
+// The longest wait comes first.
+export query own_squares(user: User, db: State) -> List<OwnSquare> {
+  var found = List<OwnSquare>()
+  for row in db.squares.all_with_key(it => it.pending, user.id) {
+    ((job_id, spot), square) = (row.key(), row.value())
+    job = access.job(db, job_id)
+    if job.is_archived { continue }
+    fault: Text? = if square.stage is :open { square.rework?.note } else { none }
+    number = job.grid.number_of(spot)
+    found.push(OwnSquare { job_id, job_name: job.name, number, since: square.since, fault })
+  }
+
+  found.sorted_by(square => square.since)
+}
+
 // `first_check` has the squares of the first of the checks that this person may pass.
 pub data Openings { has_free_square: Bool, check_count: Int, first_check: (Int, Int)? }
 

@@ -6,6 +6,7 @@ import ./layout { Layout }
 import ./account_screen
 import ./history_screen
 import ./jobs_screen
+import ./new_job_screen
 import ./overview_panel
 import ./people_screen
 import ./reset_screens
