@@ -18,8 +18,8 @@ pub fn writer(tx: Tx) -> Caller { Caller { id: tx.user_id, role: tx.role } }
 // Everyone on the team sees every job, and all that's in it.
 
 // The newest comes first.
-pub fn active_jobs(db: State) -> List<(Text, Job)> {
-  db.jobs.all().reversed().to_list().filter(((_, job)) => not job.is_archived)
+pub fn jobs(db: State, is_archived: Bool) -> List<(Text, Job)> {
+  db.jobs.all().reversed().to_list().filter(((_, job)) => job.is_archived == is_archived)
 }
 
 pub fn job(db: State, id: Str) -> Job {
@@ -40,6 +40,10 @@ pub fn edge(job: Job, first: Int, second: Int) -> Edge {
   found
 }
 
+fn archived_refusal() -> CallError {
+  calls.invalid("This job is archived, so nothing in it can change until a lead restores it.")
+}
+
 // ## Squares
 
 pub type SquareAction = start | release | finish | send_back
@@ -54,6 +58,7 @@ pub fn square_refusal(
 ) -> CallError? {
   job = db.jobs.get(job_id) else return calls.not_found()
   if not job.grid.has(spot) { return calls.not_found() }
+  if job.is_archived { return archived_refusal() }
 
   number = job.grid.number_of(spot)
   match (action, db.stage(job_id, spot)) {
@@ -93,6 +98,7 @@ fn busy_neighbor_refusal(db: State, job_id: Text, grid: Grid, spot: Spot) -> Cal
 
 // Returns why the caller may not pass this edge's check, or none if they may.
 pub fn pass_refusal(db: State, caller: Caller, job_id: Text, edge: Edge) -> CallError? {
+  if db.is_archived(job_id) { return archived_refusal() }
   if not roles.may_review(caller.role) {
     return calls.forbidden("Only a reviewer or a lead can pass a check.")
   }

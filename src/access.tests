@@ -18,7 +18,7 @@ test "each route keeps users apart" with scenarios {
     :shared("/_calls/reset/*"),
     :shared("/_calls/board/show"),
     :shared("/_calls/history/*"),
-    :shared("/_calls/jobs/list"),
+    :shared("/_calls/jobs/list /_calls/jobs/archived"),
     :shared("/_calls/seams/*"),
     :shared("/_calls/squares/detail"),
     :shared("/_calls/squares/send_back"),
@@ -35,13 +35,15 @@ test "each route keeps users apart" with scenarios {
 test "only a lead can tell what a member's email address is" with scenarios {
   set_time_limit(5m)
   two_worlds.run(play, worlds => {
-    (lead, (bo, _)) = (signed_in("admin"), invited("bo", :reviewer))
+    team = Team()
     _ = worlds.secretly_either(
-      owner: lead,
-      outsiders: [bo, anonymous()],
-      () => lead.post_call(Server.people.invite("Ann", "ann@example.com", :analyst)),
-      () => lead.post_call(Server.people.invite("Ann", "amy@example.com", :analyst)),
+      owner: team.lead,
+      outsiders: [team.rita, team.ann, anonymous()],
+      () => team.lead.post_call(Server.people.invite("Cy", "cy@example.com", :analyst)),
+      () => team.lead.post_call(Server.people.invite("Cy", "cyrus@example.com", :analyst)),
     )
+
+    use_each_export(team)
   })
 }
 
@@ -63,7 +65,10 @@ fn set_up_users(name: Str) -> Customer {
   Customer {
     people: [team.rita, team.ann],
     staff: [lead],
-    staff_only: ["/_calls/people/*", "/_calls/jobs/* except /_calls/jobs/list"],
+    staff_only: [
+      "/_calls/people/*",
+      "/_calls/jobs/* except /_calls/jobs/list /_calls/jobs/archived",
+    ],
     refused: [
       (signed_out, "/_calls/account/me"),
       (team.bo, "/_calls/seams/pass /_calls/seams/send_back /_calls/squares/send_back"),
@@ -72,7 +77,7 @@ fn set_up_users(name: Str) -> Customer {
   }
 }
 
-// The test copies these calls, since it couldn't guess a square's revision.
+// The tests copy these calls, since they couldn't guess a square's revision.
 fn use_each_export(team: Team) {
   team.trace(team.ann, [1, 2])
   team.rita.send(team.pass(1, 2))

@@ -29,7 +29,7 @@ export query show(_: User, db: State, id: Text) -> Board {
   job = access.job(db, id)
   Board {
     id,
-    details: Details { name: job.name, instructions: job.instructions },
+    details: Details(job),
     grid: job.grid,
     is_archived: job.is_archived,
     tiles: job.grid.spots().map(spot => tile(db, id, job.grid, spot)),

@@ -4,6 +4,7 @@ import ./account { signed_in }
 import ./board { busy_team }
 import ./main { play }
 import ./people { invited }
+import ./team { Team, refusal }
 
 with scenarios, test_tabs
 
@@ -67,5 +68,76 @@ test "only a lead can create a job" {
     (ann, _) = invited("ann", each(:analyst, :reviewer))
     expect new_job(ann, "Delta", 2, 2) fails e and e.kind is :forbidden
     expect not ann.open_tab("/new-job").is_visible("Create job")
+  })
+}
+
+// ## Settings
+
+test "a lead renames a job, but not over another lead's change" {
+  play(() => {
+    team = Team()
+    tab = team.lead.open_tab("/jobs/{team.job}")
+    tab.click("Settings")
+    tab.type("Name", "Mekong Delta")
+    tab.click("Save")
+    expect tab.texts(css("h1")) == ["Mekong Delta"]
+
+    as_it_was = Details { name: "Delta", instructions: "" }
+    late_edit =
+      Server.jobs.update(team.job, Edit.of(as_it_was, Details { ..as_it_was, name: "Nile" }))
+    expect team.lead.send(late_edit) fails e and e.code == "changed_elsewhere"
+  })
+}
+
+test "an archived job leaves the first screen, and takes no work until it's restored" {
+  play(() => {
+    team = busy_team()
+    office = team.lead.open_tab("/jobs/{team.job}/settings")
+    expect office.has_text(css(".alert"), "2 squares in progress")
+    office.click("Archive job")
+    expect office.is_visible("This job is archived, so nothing in it can change.")
+
+    for call in [team.start(12), team.release(8), team.pass(2, 3), team.send_back(2, beside: 3)] {
+      expect refusal(team.lead, call).starts_with("This job is archived")
+    }
+
+    expect refusal(team.ann, team.finish(8)).starts_with("This job is archived")
+    home = team.ann.open_tab("/")
+    expect home.count(css(".card, .own-squares")) == 0 and home.is_visible("Archived (1)")
+
+    office.click("Settings")
+    office.click("Restore job")
+    team.ann.send(team.finish(8))
+  })
+}
+
+test "a job can be deleted until someone claims a square, even if they release it" {
+  play(() => {
+    team = Team()
+    tab = team.lead.open_tab("/jobs/{new_job(team.lead, "Mistake", 2, 2)}/settings")
+    tab.click("Delete job")
+    tab.click("Delete")
+    expect tab.texts(css(".card h2")) == ["Delta"]
+
+    team.ann.send(team.start(1))
+    team.ann.send(team.release(1))
+    expect refusal(team.lead, Server.jobs.delete(team.job))
+      .starts_with("Work on this job has begun")
+    tab.visit("/jobs/{team.job}/settings")
+    expect tab.is_visible("Archive job") and not tab.is_visible("Delete job")
+  })
+}
+
+test "only a lead can edit, archive or delete a job" {
+  play(() => {
+    team = Team()
+    details = Details { name: "Delta", instructions: "" }
+    for person in [team.ann, team.rita] {
+      expect person.send(Server.jobs.update(team.job, Edit.of(details, details))) fails e
+        and e.kind is :forbidden
+      expect person.send(Server.jobs.set_archived(team.job, true)) fails e and e.kind is :forbidden
+      expect person.send(Server.jobs.delete(team.job)) fails e and e.kind is :forbidden
+      expect not person.open_tab("/jobs/{team.job}").is_visible("Settings")
+    }
   })
 }

@@ -4,6 +4,20 @@ import ../share/grid { Edge, Spot }
 import ./roles
 import ./state { State }
 
+// ## Jobs
+
+pub fn jobs_keep_their_ground(before: State, after: State) -> Bool {
+  after.jobs.all_changes(before.jobs, (id, old_job, new_job) => {
+    previous = old_job else return true
+    if new_job is some(job) { job.grid == previous.grid } else { not before.has_work(id) }
+  })
+}
+
+pub fn archives_stay_still(before: State, after: State) -> Bool {
+  after.squares.all_changes(before.squares, ((job_id, _), _, _) => not before.is_archived(job_id))
+    and after.seams.all_changes(before.seams, ((job_id, _), _, _) => not before.is_archived(job_id))
+}
+
 // ## Squares
 
 pub fn claims_stay_apart(before: State, after: State) -> Bool {

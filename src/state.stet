@@ -56,6 +56,12 @@ pub EventIndexes is store.Indexes<(Text, Text), Event> {
   }
 }
 
+pub fn State.is_archived(self, job_id: Text) -> Bool { @jobs.get(job_id)?.is_archived == true }
+
+pub fn State.has_work(self, job_id: Text) -> Bool {
+  @squares.count_under(job_id) > 0 or @events.count_under(job_id) > 0
+}
+
 pub fn State.stage(self, job_id: Text, spot: Spot) -> Stage {
   @squares.get((job_id, spot))?.stage else :open
 }
@@ -104,6 +110,18 @@ pub State is saved_state.Stored {
       jobs.all_changes(before.jobs, (_, _, _) => is_lead),
     )
     proved require kept_jobs
+
+    kept_grids = tx.keeps_rule(
+      "a job keeps its size, and isn't deleted once work has begun",
+      rules.jobs_keep_their_ground(before, after),
+    )
+    proved require kept_grids
+
+    kept_archives = tx.keeps_rule(
+      "no square or check of an archived job changes",
+      rules.archives_stay_still(before, after),
+    )
+    proved require kept_archives
 
     kept_steps = tx.keeps_rule(
       "a square moves one step at a time, and only by someone who may take that step",

@@ -185,3 +185,18 @@ test "the history is only added to, in one's own name" {
     spot: spot(2),
   })).contains("only added to")
 }
+
+test "a job keeps its size, and isn't deleted once work has begun" {
+  wider = Job { ..sample_job(), grid: Grid { rows: 2, columns: 4 } }
+  expect broken_rule("lea", :lead, db => db.jobs.put("delta", wider)).contains("keeps its size")
+  expect broken_rule("lea", :lead, db => db.jobs.remove("delta")).contains("keeps its size")
+}
+
+test "no square or check of an archived job changes" {
+  var before = sample_state()
+  before.jobs.put("delta", Job { ..sample_job(), is_archived: true })
+  expect broken_rule_from(before, "lea", :lead, db => force_stage(edit db, 1, :open))
+    .contains("archived")
+  expect broken_rule_from(before, "lea", :lead, db => force_seam(edit db, 3, 6, "lea"))
+    .contains("archived")
+}

@@ -5,6 +5,7 @@ import site
 import ./layout { Layout }
 import ./account_screen
 import ./history_screen
+import ./job_settings_screen
 import ./jobs_screen
 import ./new_job_screen
 import ./overview_panel

@@ -15,7 +15,7 @@ pub view JobFrame(job: Text, children: view()) at "/jobs/{job}" in Shell {
   <title>{@board.details.name}</title>
   <main class="job">
     <section class="map-side">
-      <JobHeader board={@board}/>
+      <JobHeader board={@board} is_lead={@me.role is :lead}/>
       <div class="map">
         <Zoomable label="Map of the job" fills={true}>
           <GridMap board={@board} my_id={@me.id}/>
@@ -23,11 +23,16 @@ pub view JobFrame(job: Text, children: view()) at "/jobs/{job}" in Shell {
       </div>
       <MapKey board={@board}/>
     </section>
-    <aside class="panel">children()</aside>
+    <aside class="panel">
+      if @board.is_archived {
+        <p class="alert warning">"This job is archived, so nothing in it can change."</p>
+      }
+      children()
+    </aside>
   </main>
 }
 
-view JobHeader(board: Board) {
+view JobHeader(board: Board, is_lead: Bool) {
   live statuses = board.tiles.map(tile => tile.status)
   live passed = board.stitches.count(stitch => stitch.status is :passed)
 
@@ -49,6 +54,11 @@ view JobHeader(board: Board) {
       <a class="button ghost" href="/jobs/{board.id}/history">
         <Icon name={icons.history}/>"History"
       </a>
+      if is_lead {
+        <a class="button ghost" href="/jobs/{board.id}/settings">
+          <Icon name={icons.settings}/>"Settings"
+        </a>
+      }
     </nav>
   </header>
 }

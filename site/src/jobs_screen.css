@@ -1,7 +1,7 @@
 ul { display: grid; grid-template-columns: repeat(auto-fill, minmax(min(19rem, 100%), 1fr)); gap: 1rem; padding: 0; list-style: none }
-li { display: grid; min-width: 0; margin: 0 }
-li > a { min-width: 0; color: inherit; text-decoration: none }
-li > a:hover { border-color: var(--primary) }
+ul > li { display: grid; min-width: 0; margin: 0 }
+ul > li > a { min-width: 0; color: inherit; text-decoration: none }
+ul > li > a:hover { border-color: var(--primary) }
 small { color: var(--muted-foreground) }
 
 .own-squares a { display: flex; align-items: center; gap: 0.75rem; padding: 0.6rem; border: 1px solid var(--border); border-radius: var(--radius); background: var(--card) }

@@ -2,7 +2,7 @@
 import icons { Icon }
 import widgets/relative_time { RelativeTime }
 import ../../src/account
-import ../../src/jobs { JobSummary }
+import ../../src/jobs { ArchivedJob, JobSummary }
 import ../../src/work { OwnSquare }
 import ./layout { Shell }
 import ./mini_map { MiniMap }
@@ -12,6 +12,7 @@ import ./words
 view JobsScreen() at "/" in Shell {
   live me = await Server.account.me()
   live jobs = await Server.jobs.list()
+  live archived = await Server.jobs.archived()
   live own_squares = await Server.work.own_squares()
 
   <title>"Jobs"</title>
@@ -41,7 +42,19 @@ view JobsScreen() at "/" in Shell {
     <ul class="jobs">
       for job in @jobs { <JobCard job={job}/> }
     </ul>
+    if not @archived.is_empty() { <Archive jobs={@archived}/> }
   </main>
+}
+
+view Archive(jobs: [ArchivedJob]) {
+  <details>
+    <summary>"Archived ({jobs.size})"</summary>
+    <ol class="lines">
+      for job in jobs {
+        <li><a href="/jobs/{job.id}">{job.name}</a><small>{words.grid_size(job.grid)}</small></li>
+      }
+    </ol>
+  </details>
 }
 
 view OwnSquareLink(square: OwnSquare) {

@@ -15,6 +15,7 @@ view NewJobScreen() at "/new-job" in Shell {
   <title>"New job"</title>
   <main class="flow narrow">
     <h1>"New job"</h1>
+    // allow(unchecked-edit): the size that it starts with is only a suggestion.
     <form
       class="card"
       on.submit={

@@ -23,7 +23,9 @@ view OverviewPanel(job: Text) at "/jobs/{job}" in JobFrame {
     .filter(tile => tile.status is :in_progress | :sent_back)
     .sorted_by(tile => tile.analyst?.since else Moment.epoch())
 
-  <NextSteps board={@board} openings={@openings} is_analyst={@me.role is :analyst}/>
+  if not @board.is_archived {
+    <NextSteps board={@board} openings={@openings} is_analyst={@me.role is :analyst}/>
+  }
   <TileList title="Your squares" job={job} tiles={@pending.filter(it => it.analyst?.id == @me.id)}/>
   if not @board.details.instructions.is_blank() {
     <section>
