@@ -14,6 +14,14 @@ pub type Caller { pub readonly id: Text, pub readonly role: Int }
 pub fn reader(user: User) -> Caller { Caller { id: user.id, role: user.role } }
 pub fn writer(tx: Tx) -> Caller { Caller { id: tx.user_id, role: tx.role } }
 
+pub fn reviewer(user: User) -> Caller {
+  if not roles.may_review(user.role) {
+    fail calls.forbidden("Only a reviewer or a lead has checks to do.")
+  }
+
+  reader(user)
+}
+
 // ## Jobs
 // Everyone on the team sees every job, and all that's in it.
 
@@ -109,14 +117,18 @@ pub fn pass_refusal(db: State, caller: Caller, job_id: Text, edge: Edge) -> Call
     return calls.invalid("{name_of(db, pass.reviewer_id)} has already passed this check.")
   }
 
-  own_work = Stage.finished(caller.id)
-  if db.stage(job_id, edge.first) == own_work or db.stage(job_id, edge.second) == own_work {
+  if is_own_work(db, caller, job_id, edge) {
     return calls.forbidden(
       "You traced one of these squares, so someone else has to pass this check."
     )
   }
 
   none
+}
+
+pub fn is_own_work(db: State, caller: Caller, job_id: Text, edge: Edge) -> Bool {
+  own = Stage.finished(caller.id)
+  db.stage(job_id, edge.first) == own or db.stage(job_id, edge.second) == own
 }
 
 // The checks of a job that the caller may pass, in the order of their squares' numbers.

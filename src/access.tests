@@ -19,6 +19,7 @@ test "each route keeps users apart" with scenarios {
     :shared("/_calls/board/show"),
     :shared("/_calls/history/*"),
     :shared("/_calls/jobs/list /_calls/jobs/archived"),
+    :shared("/_calls/queue/*"),
     :shared("/_calls/seams/*"),
     :shared("/_calls/squares/detail"),
     :shared("/_calls/squares/send_back"),
@@ -47,6 +48,9 @@ test "only a lead can tell what a member's email address is" with scenarios {
   })
 }
 
+const for_reviewers =
+  "/_calls/queue/list /_calls/seams/pass /_calls/seams/send_back /_calls/squares/send_back"
+
 // This is called for each of two users, on one server. If the test can't make an export work, it
 // prints a line to add here, and a release waits for that.
 fn set_up_users(name: Str) -> Customer {
@@ -69,10 +73,7 @@ fn set_up_users(name: Str) -> Customer {
       "/_calls/people/*",
       "/_calls/jobs/* except /_calls/jobs/list /_calls/jobs/archived",
     ],
-    refused: [
-      (signed_out, "/_calls/account/me"),
-      (team.bo, "/_calls/seams/pass /_calls/seams/send_back /_calls/squares/send_back"),
-    ],
+    refused: [(signed_out, "/_calls/account/me"), (team.bo, for_reviewers)],
     leavers: [(leaver, lead.new_call(Server.people.set_disabled(leaver_id, true)))],
   }
 }

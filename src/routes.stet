@@ -7,6 +7,7 @@ import ./board
 import ./history
 import ./jobs
 import ./people
+import ./queue
 import ./reset
 import ./seams
 import ./squares
@@ -27,6 +28,7 @@ pub fn add(edit router: backend.Router) {
   history.add_routes(edit router)
   jobs.add_routes(edit router)
   people.add_routes(edit router)
+  queue.add_routes(edit router)
   reset.add_routes(edit router)
   seams.add_routes(edit router)
   squares.add_routes(edit router)

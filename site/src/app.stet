@@ -4,6 +4,7 @@ import calls { CallError }
 import site
 import ./layout { Layout }
 import ./account_screen
+import ./checks_screen
 import ./history_screen
 import ./job_settings_screen
 import ./jobs_screen

@@ -5,6 +5,7 @@ import router
 import widgets/dialog
 import widgets/toasts
 import ../../src/account
+import ../../src/queue
 import ./sign_in { SignInAgain }
 import ./words { role_title }
 
@@ -25,6 +26,7 @@ pub view Layout(children: view()) {
 // Goes around the screens that need an account.
 pub view Shell(children: view()) in Layout {
   live me = await Server.account.me()
+  live check_count = await Server.queue.count()
   live section = router.segments().first() else "jobs"
 
   // Shows what the rest of the team does, as they do it.
@@ -38,6 +40,15 @@ pub view Shell(children: view()) in Layout {
           <Icon name={icons.layout_grid}/>
           "Jobs"
         </a>
+        if @me.role is not :analyst {
+          <a href="/checks" aria-current={if @section == "checks" { "page" }}>
+            <Icon name={icons.scan_search}/>
+            "Checks"
+            if @check_count > 0 {
+              <span class="badge is-waiting">{@check_count.with_commas()}</span>
+            }
+          </a>
+        }
         if @me.role is :lead {
           <a href="/people" aria-current={if @section == "people" { "page" }}>
             <Icon name={icons.users}/>

@@ -1,0 +1,49 @@
+// Every check that's waiting, in all the jobs that are under way.
+import extra/data_table
+import widgets/relative_time { RelativeTime }
+import ../../src/queue { WaitingCheck }
+import ./layout { Shell }
+
+view ChecksScreen() at "/checks" in Shell {
+  live checks = await Server.queue.list()
+  live columns = [
+    data_table.column("first", "Seam", also_shows: ["second"]),
+    data_table.column("job_name", "Job", filter: true),
+    data_table.column("tracers", "Traced by"),
+    data_table.column("opened", "Opened"),
+    data_table.column("is_own_work", "Who can pass it"),
+  ]
+  live table = data_table.table(
+    @checks,
+    check => "{check.job_id}/{check.first}/{check.second}",
+    @columns,
+    default_sort: "opened",
+  )
+
+  <title>"Checks"</title>
+  <main class="flow">
+    <hgroup>
+      <h1>"Checks"</h1>
+      <p>"Each of these is an edge where two finished squares meet. Do their roads join up?"</p>
+    </hgroup>
+    <data_table.DataTable table={@table} label="Checks" empty="No checks are waiting.">
+      view cell(check, field) { <Cell check={check} field={field}/> }
+    </data_table.DataTable>
+  </main>
+}
+
+view Cell(check: WaitingCheck, field: Str) {
+  match field {
+    "first" => <a class="row-link" href="/jobs/{check.job_id}/seams/{check.first}/{check.second}">
+      "Seam {check.first}–{check.second}"
+    </a>
+    "job_name" => "{check.job_name}"
+    "tracers" => "{check.tracers}"
+    "opened" => <RelativeTime at={check.opened} is_past={true}/>
+    else => if check.is_own_work {
+      <span class="muted">"Not you: you traced it"</span>
+    } else {
+      "You"
+    }
+  }
+}

@@ -1,0 +1,46 @@
+import test_tabs { css }
+import server/scenarios { becomes_true, wait }
+import ./jobs { new_job }
+import ./main { play }
+import ./team { Team, refusal }
+
+with scenarios, test_tabs
+
+test "the queue has every job's waiting checks, oldest first, and its badge counts one's own share" {
+  play(() => {
+    team = Team()
+    team.trace(team.ann, [11, 12, 8])
+    team.rita.send(team.pass(8, 12))
+    wait(2h)
+    hills = Team { ..team, job: new_job(team.lead, "Highlands", 2, 2) }
+    hills.trace(team.bo, [1])
+    hills.trace(team.rita, [3])
+    wait(1h)
+    team.trace(team.ann, [1])
+    team.trace(team.bo, [2])
+    wait(5m)
+
+    tab = team.rita.open_tab("/checks")
+    expect tab.texts(css("tbody td")) == [
+      "Seam 11–12", "Delta", "Ann", "3 hours ago", "You",
+      "Seam 1–3", "Highlands", "Bo and Rita", "1 hour ago", "Not you: you traced it",
+      "Seam 1–2", "Delta", "Ann and Bo", "5 minutes ago", "You",
+    ]
+
+    expect tab.texts(css("nav .badge")) == ["2"]
+    team.lead.send(Server.jobs.set_archived(team.job, true))
+    expect becomes_true(5s, () => tab.texts(css("tbody a")) == ["Seam 1–3"])
+    expect tab.count(css("nav .badge")) == 0
+    tab.click("Seam 1–3")
+    expect tab.address() == "/jobs/{hills.job}/seams/1/3"
+  })
+}
+
+test "the queue is for reviewers, and says when it's empty" {
+  play(() => {
+    team = Team()
+    expect team.rita.open_tab("/checks").is_visible("No checks are waiting.")
+    expect not team.ann.open_tab("/").is_visible("Checks")
+    expect refusal(team.ann, Server.queue.list()) == "Only a reviewer or a lead has checks to do."
+  })
+}
