@@ -1,4 +1,5 @@
 // What has been done in a job, and by whom.
+import fields
 import server/backend { User }
 import ../share/grid { Grid }
 import ./access
@@ -49,4 +50,41 @@ fn entry(db: State, grid: Grid, id: Text, event: Event) -> Entry {
 
   person = name_of(db, event.person_id)
   Entry { id, at: event.at, person, number: grid.number_of(event.spot), deed }
+}
+
+// ## Who did what
+
+// Each figure counts steps, so a square that was finished twice counts twice. `sent_back` is how
+// often this person's own squares were.
+pub data Contribution {
+  id: Text,
+  name: Text,
+  finished: Int = 0,
+  sent_back: Int = 0,
+  reviews: Int = 0,
+}
+
+pub Contribution is fields.Fields
+
+export query contributions(_: User, db: State, job_id: Text) -> List<Contribution> {
+  _ = access.job(db, job_id)
+  var people = Map<Text, Contribution>()
+  for row in db.events.all().under(job_id) {
+    event = row.value()
+    match event.step {
+      :finished(_) => contribution(edit people, db, event.person_id).finished += 1
+      :passed(_) => contribution(edit people, db, event.person_id).reviews += 1
+      :sent_back(rework, _) => {
+        contribution(edit people, db, event.person_id).reviews += 1
+        contribution(edit people, db, rework.tracer_id).sent_back += 1
+      }
+      :claimed | :released(_) => {}
+    }
+  }
+
+  people.values()
+}
+
+fn contribution(edit people: Map<Text, Contribution>, db: State, id: Text) -> edit Contribution {
+  people.get_or_insert(id, Contribution { id, name: name_of(db, id) })
 }

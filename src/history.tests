@@ -69,3 +69,14 @@ test "the second page of a history starts where the first one ends" {
     expect tab.texts(css(".deed")) == ["Ann finished square 1", "Ann claimed square 1"]
   })
 }
+
+test "each person's figures count what they finished, what came back, and what they reviewed" {
+  play(() => {
+    team = eventful_team()
+    team.trace(team.ann, [3])
+    tab = team.bo.open_tab("/jobs/{team.job}/history")
+    expect tab.texts(css("tbody td:not(:first-child)"))
+      == ["3", "1", "0", "1", "0", "0", "0", "0", "2"]
+    expect tab.texts(css("tbody .person")).map(it => it.ends_with("Ann")) == [true, false, false]
+  })
+}
