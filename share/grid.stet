@@ -106,5 +106,9 @@ pub fn Edge.is_real(self) -> Bool {
   @first.next(:east) == @second or @first.next(:south) == @second
 }
 
+pub fn Grid.numbers_of(self, edge: Edge) -> (Int, Int) {
+  (@number_of(edge.first), @number_of(edge.second))
+}
+
 // How many edges are shared by two squares.
 pub fn Grid.edge_count(self) -> Int { @rows * (@columns - 1) + @columns * (@rows - 1) }

@@ -3,15 +3,16 @@
 /* The build works out the page's colors from this one. */
 @palette { color: #1f5f8b; gray: cool }
 
-.shell > header { padding-inline: 1.5rem }
+@media (width >= 52rem) { .shell > header { padding-inline: 1.5rem } }
 .logo { width: 1.5rem; height: 1.5rem; flex: none }
+main.narrow { max-width: 42rem; margin-inline: auto }
+main.narrow > form { max-width: none }
 .person { display: inline-flex; align-items: center; gap: 0.5rem }
 .me { color: inherit; text-decoration: none; line-height: 1.2 }
 .me small { display: block; color: var(--muted-foreground) }
 
 .sign-in { width: 100%; max-width: 24rem; margin-inline: auto }
-.sign-in .shell > header { padding-inline: 1.5rem }
-.logo { width: 2.5rem; height: 2.5rem }
+.sign-in .logo { width: 2.5rem; height: 2.5rem }
 main > .sign-in { margin-block-start: 12vh }
 .signed-out { visibility: hidden }
 .sign-in-again { width: 26rem; border: 0; background: none; box-shadow: none }
@@ -32,7 +33,7 @@ fieldset[name=code] { display: contents }
 .swatch { display: inline-block; flex: none; width: 0.9rem; height: 0.9rem; border: 1px solid var(--edge); border-radius: 3px; background-color: var(--fill) }
 .swatch.hatched { background-image: repeating-linear-gradient(135deg, var(--hatch) 0 2px, transparent 2px 4px) }
 .swatch.pill { width: 0.5rem; border-radius: 1rem }
-.key { display: flex; flex-wrap: wrap; justify-content: center; gap: 0.25rem 1.1rem; margin: 0; padding: 0; font-size: 0.85rem; color: var(--muted-foreground) }
+.key { display: flex; flex-wrap: wrap; gap: 0.25rem 0.8rem; margin: 0; padding: 0; font-size: 0.8rem; color: var(--muted-foreground) }
 .key li { display: flex; align-items: center; gap: 0.35rem; margin: 0 }
 .key b { color: var(--foreground) }
 .tally-bar { display: flex; height: 0.5rem; overflow: hidden; border-radius: 1rem }
@@ -41,6 +42,7 @@ fieldset[name=code] { display: contents }
 
 /* The panel beside a job's map. */
 .panel section { display: grid; gap: 0.5rem }
+.panel :is(p, h2, h3) { margin: 0 }
 .panel h3 { font-size: 0.75rem; letter-spacing: 0.05em; text-transform: uppercase; color: var(--muted-foreground) }
 .written { white-space: pre-wrap; overflow-wrap: anywhere }
 .badge[class*=is-] { border: 1px solid var(--edge); background: var(--fill); color: var(--ink); white-space: nowrap }
@@ -59,7 +61,7 @@ fieldset[name=code] { display: contents }
 .lines > li { display: flex; align-items: center; gap: 0.5rem; min-height: 2.25rem; margin: 0; padding-block: 0.3rem }
 .lines > li + li { border-block-start: 1px solid var(--border) }
 .lines > li > :last-child { margin-inline-start: auto; flex: none }
-.lines a { font-weight: 500; text-decoration: none }
+.lines a:not(.badge) { font-weight: 500 }
+.lines a { text-decoration: none }
 .lines div { min-width: 0; overflow-wrap: anywhere }
 .lines div small { display: block }
-.next-steps small { text-align: center }

@@ -9,6 +9,7 @@ import ./state { State }
 pub data WaitingCheck {
   job_id: Text,
   job_name: Text,
+  name: Text,
   first: Int,
   second: Int,
   tracers: Text,
@@ -24,11 +25,13 @@ export query list(user: User, db: State) -> List<WaitingCheck> {
   for (job_id, job) in access.jobs(db, is_archived: false) {
     for row in db.seams.all_with_key(it => it.waiting, job_id) {
       (_, edge) = row.key()
+      (first, second) = job.grid.numbers_of(edge)
       checks.push(WaitingCheck {
         job_id,
         job_name: job.name,
-        first: job.grid.number_of(edge.first),
-        second: job.grid.number_of(edge.second),
+        name: "Seam {first}–{second}",
+        first,
+        second,
         tracers: tracers(db, job_id, edge),
         opened: row.value().opened,
         is_own_work: access.is_own_work(db, caller, job_id, edge),

@@ -22,9 +22,9 @@ test "the queue has every job's waiting checks, oldest first, and its badge coun
 
     tab = team.rita.open_tab("/checks")
     expect tab.texts(css("tbody td")) == [
-      "Seam 11–12", "Delta", "Ann", "3 hours ago", "You",
-      "Seam 1–3", "Highlands", "Bo and Rita", "1 hour ago", "Not you: you traced it",
-      "Seam 1–2", "Delta", "Ann and Bo", "5 minutes ago", "You",
+      "Seam 11–12", "Delta", "Ann", "3 hours ago", "You to review",
+      "Seam 1–3", "Highlands", "Bo and Rita", "1 hour ago", "Someone else, since you traced it",
+      "Seam 1–2", "Delta", "Ann and Bo", "5 minutes ago", "You to review",
     ]
 
     expect tab.texts(css("nav .badge")) == ["2"]

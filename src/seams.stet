@@ -63,8 +63,7 @@ export query detail(user: User, db: State, job_id: Text, first: Int, second: Int
     pass_refusal: access.pass_refusal(db, caller, job_id, edge)?.message,
     may_send_back: seam is not none
       and access.square_refusal(db, caller, job_id, edge.first, :send_back) is none,
-    next: next_check(db, caller, job_id, edge)
-      .map(it => (grid.number_of(it.first), grid.number_of(it.second))),
+    next: next_check(db, caller, job_id, edge).map(it => grid.numbers_of(it)),
   }
 }
 

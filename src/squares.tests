@@ -123,7 +123,8 @@ test "an analyst picks a square, claims it and marks it finished" with test_tabs
     expect tab.texts(css(".standing")) == ["Claimed by Ann 2 hours ago"]
     tab.click("Mark finished")
     tab.click("Yes, it's finished")
-    expect team.checks() == ["2-3 waiting"] and offered(tab).is_empty()
+    expect team.checks() == ["2-3 waiting"]
+    expect tab.is_visible("Square 3 is finished.") and tab.is_visible("Claim the next square")
   })
 }
 
@@ -132,7 +133,7 @@ test "a square's panel has its fault, what holds it up, and each of its edges" w
     team = busy_team()
     tab = team.bo.open_tab("/jobs/{team.job}/squares/4")
     expect tab.texts(css(".fault > *"))
-      == ["The river road stops short.", "Sent back by Rita, at the seam with square 3"]
+      == ["The river road stops short.", "Sent back by Rita, from the seam with 3"]
     expect tab.is_visible("Square 4 has to wait, since Ann is tracing square 8 next to it.")
     expect offered(tab).is_empty()
 

@@ -33,7 +33,7 @@ export query openings(user: User, db: State, job_id: Text) -> Openings {
   Openings {
     has_free_square: grid.spots().any(spot => is_free(db, caller, job_id, spot)),
     check_count: edges.size,
-    first_check: edges.first().map(it => (grid.number_of(it.first), grid.number_of(it.second))),
+    first_check: edges.first().map(edge => grid.numbers_of(edge)),
   }
 }
 

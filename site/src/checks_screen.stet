@@ -7,11 +7,11 @@ import ./layout { Shell }
 view ChecksScreen() at "/checks" in Shell {
   live checks = await Server.queue.list()
   live columns = [
-    data_table.column("first", "Seam", also_shows: ["second"]),
+    data_table.column("name", "Check", sortable: false),
     data_table.column("job_name", "Job", filter: true),
     data_table.column("tracers", "Traced by"),
     data_table.column("opened", "Opened"),
-    data_table.column("is_own_work", "Who can pass it"),
+    data_table.column("is_own_work", "For"),
   ]
   live table = data_table.table(
     @checks,
@@ -34,16 +34,16 @@ view ChecksScreen() at "/checks" in Shell {
 
 view Cell(check: WaitingCheck, field: Str) {
   match field {
-    "first" => <a class="row-link" href="/jobs/{check.job_id}/seams/{check.first}/{check.second}">
-      "Seam {check.first}–{check.second}"
+    "name" => <a class="row-link" href="/jobs/{check.job_id}/seams/{check.first}/{check.second}">
+      {check.name}
     </a>
     "job_name" => "{check.job_name}"
     "tracers" => "{check.tracers}"
     "opened" => <RelativeTime at={check.opened} is_past={true}/>
     else => if check.is_own_work {
-      <span class="muted">"Not you: you traced it"</span>
+      <span class="muted">"Someone else, since you traced it"</span>
     } else {
-      "You"
+      <span class="status warning">"You to review"</span>
     }
   }
 }

@@ -5,7 +5,7 @@ pattern rect { fill: var(--hatch) }
 .blocked { fill: url(#hatch) }
 .tile text {
   fill: var(--ink);
-  font-size: 24px;
+  font-size: 28px;
   font-weight: 600;
   font-variant-numeric: tabular-nums;
   text-anchor: middle;

@@ -16,7 +16,7 @@ pub view JobFrame(job: Text, children: view()) at "/jobs/{job}" in Shell {
   <main class="job">
     <section class="map-side">
       <JobHeader board={@board} is_lead={@me.role is :lead}/>
-      <div class="map">
+      <div class="map" style.--shape={F64(@board.grid.rows) / F64(@board.grid.columns)}>
         <Zoomable label="Map of the job" fills={true}>
           <GridMap board={@board} my_id={@me.id}/>
         </Zoomable>

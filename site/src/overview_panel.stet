@@ -59,7 +59,6 @@ view NextSteps(board: Board, openings: Openings, is_analyst: Bool) {
         <Icon name={icons.square_pen}/>
         "Claim the next square"
       </button>
-      <small class="muted">"Or pick any square or seam on the map."</small>
     } else if board.tiles.all(tile => tile.status is :settled) {
       <p class="alert success">
         "This job is settled. Every square is finished, and every seam has passed."

@@ -1,8 +1,10 @@
 // One square: who has it, what can be done with it, and how its edges stand.
 import calls
 import icons { Icon }
+import router
 import widgets/dialog
 import widgets/relative_time { RelativeTime }
+import widgets/toasts
 import ../../src/board { Tile }
 import ../../src/squares { Fault, Side, SquareDetail }
 import ./job_frame { JobFrame }
@@ -62,7 +64,7 @@ view FaultNote(fault: Fault) {
     <p class="written">{fault.note}</p>
     <small>
       "Sent back by {fault.reviewer}"
-      if fault.beside is some(beside) { ", at the seam with square {beside}" }
+      if fault.beside is some(beside) { ", from the seam with {beside}" }
     </small>
   </blockquote>
 }
@@ -89,7 +91,10 @@ view Actions(square: SquareDetail) {
       accept: "Yes, it's finished",
     )
 
-    if is_sure { await Server.squares.finish(@decision.seen) }
+    if not is_sure { return }
+    await Server.squares.finish(@decision.seen)
+    toasts.show("Square {@number} is finished.", kind: :success)
+    router.step("/jobs/{square.version.job_id}")
   }
 
   if @is_sending_back and square.allowed.has(:send_back) {
