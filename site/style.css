@@ -65,3 +65,5 @@ fieldset[name=code] { display: contents }
 .lines a { text-decoration: none }
 .lines div { min-width: 0; overflow-wrap: anywhere }
 .lines div small { display: block }
+.finder { align-items: start }
+.finder > div { flex: 1 }

@@ -1,5 +1,5 @@
 import test_tabs { BrowserTab, css }
-import server/scenarios { anonymous, becomes_true }
+import server/scenarios { anonymous, becomes_true, wait }
 import ./jobs { new_job }
 import ./main { play }
 import ./team { Team }
@@ -99,5 +99,24 @@ test "the map follows what other people do" with test_tabs {
     tab = team.ann.open_tab("/jobs/{team.job}")
     team.bo.send(team.start(6))
     expect becomes_true(5s, () => tab.count(css(".blocked")) == 4)
+  })
+}
+
+test "in a real browser, a press opens a square, and dragging the zoomed map doesn't"
+    with test_tabs {
+  set_time_limit(2m)
+  play(() => {
+    team = Team()
+    tab = team.ann.open_tab("/jobs/{team.job}")
+    box = tab.bounding_box("Square 6: open")
+    tab.point_at("Square 6: open", box.width / 2.0, box.height / 2.0)
+    tab.pointer_down()
+    tab.pointer_up()
+    expect tab.address() == "/jobs/{team.job}/squares/6"
+
+    tab.click("Zoom in")
+    wait(1s)
+    tab.drag("Square 7: open", "Square 6: open")
+    expect tab.address() == "/jobs/{team.job}/squares/6"
   })
 }

@@ -87,3 +87,18 @@ test "the overview says why there's nothing to claim" with test_tabs {
     expect tab.is_visible("100% settled")
   })
 }
+
+test "a square can be found by its number" with test_tabs {
+  play(() => {
+    team = Team()
+    tab = team.ann.open_tab("/jobs/{team.job}")
+    tab.type("Square number", "13")
+    tab.click("Go")
+    expect tab.is_visible("Enter a number from 1 to 12.")
+    tab.type("Square number", "12")
+    tab.click("Go")
+    expect tab.is_visible("Row 3, column 4")
+    tab.click("Close")
+    expect tab.address() == "/jobs/{team.job}"
+  })
+}

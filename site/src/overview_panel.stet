@@ -1,7 +1,9 @@
 // What's beside a job's map while nothing on it is chosen.
+import calls
 import icons { Icon }
 import router
 import widgets/relative_time { RelativeTime }
+import ../../share/grid { Grid }
 import ../../src/account
 import ../../src/board { Board, Tile }
 import ../../src/history
@@ -26,6 +28,7 @@ view OverviewPanel(job: Text) at "/jobs/{job}" in JobFrame {
   if not @board.is_archived {
     <NextSteps board={@board} openings={@openings} is_analyst={@me.role is :analyst}/>
   }
+  <SquareFinder job={job} grid={@board.grid}/>
   <TileList title="Your squares" job={job} tiles={@pending.filter(it => it.analyst?.id == @me.id)}/>
   if not @board.details.instructions.is_blank() {
     <section>
@@ -69,6 +72,30 @@ view NextSteps(board: Board, openings: Openings, is_analyst: Bool) {
       <p class="alert">"There are no squares left to claim."</p>
     }
   </section>
+}
+
+// On a large map, a number is quicker to type than to find.
+view SquareFinder(job: Str, grid: Grid) {
+  fn go_to(number: Int) {
+    if grid.spot_of(number) is none {
+      fail calls.invalid("Enter a number from 1 to {grid.square_count()}.", field: "number")
+    }
+
+    router.step("/jobs/{job}/squares/{number}")
+  }
+
+  <form class="row finder" data-never-store="" on.submit={go_to(form)}>
+    <div>
+      <input
+        name="number"
+        inputmode="numeric"
+        aria-label="Square number"
+        placeholder="Pick on the map, or type a number"
+        required
+      />
+    </div>
+    <button>"Go"</button>
+  </form>
 }
 
 view TileList(title: Str, job: Str, tiles: [Tile]) {
