@@ -7,6 +7,18 @@ import ./records { Event, Note, Pass, Rework, Seam, Square, Stage, Step }
 import ./state { State }
 
 pub fn start(edit db: State, edit tx: Tx, job_id: Text, spot: Spot) {
+  // The rules would all hold if every claim were refused, so this says just when one is accepted.
+  claim succeeds
+    == ((old db).jobs.row(job_id) is some(job)
+      and not job.is_archived
+      and job.grid.has(spot)
+      and (old db).stage(job_id, spot) is :open
+      and every other: Spot {
+        if grid.share_an_edge(spot, other) { not (old db).stage(job_id, other).is_in_progress() }
+      })
+
+  claim if succeeds { db.stage(job_id, spot) == :in_progress(tx.user_id) }
+
   permit(db, tx, job_id, spot, :start)
   set_stage(edit db, tx, job_id, spot, :in_progress(tx.user_id), db.rework(job_id, spot))
   record(edit db, edit tx, job_id, spot, :claimed)
