@@ -1,5 +1,5 @@
-// Who may see and do what. Queries and mutations get their rows from these functions, and don't
-// test the user themselves. The screens ask them too, so they offer only what the server allows.
+// Who may see and do what. Every test of who the user is belongs here. The screens ask these
+// functions too, so they offer only what the server allows.
 import calls { CallError }
 import server/backend { Tx, User }
 import ../share/grid { Edge, Grid, Spot }

@@ -84,6 +84,11 @@ test "the map shows each square and check where it is, and the key counts them" 
     expect place_of(tab, "Seam 2–6: passed") == "translate(150 100) rotate(90)"
 
     expect tab.texts(css(".key b")) == ["1", "4", "2", "1", "4", "2"]
+    for (status, count) in [("settled", 1), ("finished", 4), ("in_progress", 2), ("open", 4)] {
+      style = tab.attribute(css(".tally-bar .is-{status}"), "style") else ""
+      expect style.contains("flex-grow: {count}")
+    }
+
     expect tab.texts(css(".headway p > *")) == ["8% settled", "3 of 17 seams passed"]
     expect tab.is_visible("12 squares, 4 across and 3 down")
   })

@@ -37,8 +37,9 @@ test "the first screen has what one holds and what was sent back to one, until i
 
     team.ann.send(team.finish(8))
     team.ann.send(team.start(4))
+    team.bo.send(team.start(7))
     tab.reload()
-    expect tab.texts(css(".own-squares b")) == ["10"]
+    expect tab.texts(css(".own-squares b")) == ["10", "7"]  // The longest wait comes first.
     expect team.ann.open_tab("/").texts(css(".own-squares :is(b, p)"))
       == ["4", "You're tracing this square"]
   })

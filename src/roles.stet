@@ -17,4 +17,10 @@ pub fn with_rank(rank: Int) -> Role {
 pub fn is_lead(rank: Int) -> Bool { rank >= Role.lead.rank() }
 pub fn may_review(rank: Int) -> Bool { rank >= Role.reviewer.rank() }
 
+// The store's rules and the mutations both call those two, so only this would notice a slip in one.
+pub proof fn ranks_mean_their_roles(role: Role) {
+  claim is_lead(role.rank()) == (role is :lead)
+  claim may_review(role.rank()) == (role is :reviewer | :lead)
+}
+
 expect Role.all.all(role => with_rank(role.rank()) == role)

@@ -38,16 +38,8 @@ pub data SeamDetail {
 fn find(db: State, job_id: Text, first: Int, second: Int) -> (Edge, SeamVersion) {
   edge = access.edge(access.job(db, job_id), first, second)
   revisions = (db.revision(job_id, edge.first), db.revision(job_id, edge.second))
-  (
-    edge,
-    SeamVersion {
-      job_id,
-      first,
-      second,
-      revisions,
-      status: progress.seam_status(db, job_id, edge),
-    },
-  )
+  status = progress.seam_status(db, job_id, edge)
+  (edge, SeamVersion { job_id, first, second, revisions, status })
 }
 
 export query detail(user: User, db: State, job_id: Text, first: Int, second: Int) -> SeamDetail {

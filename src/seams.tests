@@ -86,7 +86,7 @@ test "sending a square back cancels its own checks, passed or not, and leaves th
   })
 }
 
-test "a square that's finished again gets fresh checks" {
+test "a square that's finished again gets fresh checks, and loses its fault" {
   play(() => {
     team = Team()
     team.trace(team.ann, [1, 2, 3])
@@ -94,6 +94,7 @@ test "a square that's finished again gets fresh checks" {
     team.rita.send(team.send_back(2, beside: 3))
     team.trace(team.bo, [2])
     expect team.checks() == ["1-2 waiting", "2-3 waiting"]
+    expect team.bo.send(Server.squares.detail(team.job, 2)).fault is none
   })
 }
 
@@ -169,8 +170,11 @@ test "a reviewer goes from check to check, passing one and sending a square back
     tab.click("Seam 5–6: waiting")
     expect tab.texts(css(".half > *")) == ["Square 5", "Ann", "Square 6", "Ann"]
     expect tab.is_visible("The east edge of square 5") and tab.count(css(".ring")) == 2
+    wait(2h)
+    expect tab.texts(css(".standing")) == ["Opened 2 hours ago"]
     tab.click("Pass: the roads meet")
-    expect tab.has_text(css(".standing"), "Passed by Rita")
+    wait(5m)
+    expect tab.texts(css(".standing")) == ["Passed by Rita 5 minutes ago"]
 
     tab.click("Next check: 2–3")
     tab.click("Send back 2…")

@@ -95,6 +95,18 @@ test "a lead whose screen is behind doesn't release someone else's newer claim" 
   })
 }
 
+test "a finish that arrives late doesn't count for a later claim of the same square" {
+  play(() => {
+    team = Team()
+    team.ann.send(team.start(6))
+    late_finish = team.finish(6)
+    team.lead.send(team.release(6))
+    team.ann.send(team.start(6))
+    expect team.ann.send(late_finish) fails e and e.code == "changed_elsewhere"
+    expect team.board().tiles[5].status is :in_progress
+  })
+}
+
 test "a claim outlasts a crash, and sending it again isn't an error" {
   play(() => {
     team = Team()

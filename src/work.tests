@@ -53,6 +53,8 @@ test "the overview has one's own squares, and others' with the longest wait firs
     expect tab.texts(css("[aria-label='Your squares'] :is(a, .badge)")) == ["Square 2", "Sent back"]
     expect tab.texts(css("[aria-label='With others'] :is(a, small)"))
       == ["Square 12", "Bo · 3 hours ago", "Square 4", "Rita · 1 hour ago"]
+    expect tab.texts(css(".deed a"))
+      == ["square 4", "square 2", "square 12", "square 2", "square 2"]
 
     tab.click("Claim the next square")
     expect tab.address() == "/jobs/{team.job}/squares/2" and tab.is_visible("Mark finished")
