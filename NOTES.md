@@ -12,14 +12,14 @@ The brief is silent on these. Each has the answer that the app gives today.
 
 ### The grid
 1. Two squares that share an edge are never in progress at once, even if they're claimed together. Squares that only touch at a corner may be.
-2. A square is claimed only by the person who will trace it, and is never taken over while they hold it.
+2. People claim squares only for themselves, and nobody claims a square that someone holds.
 3. Only the person who holds a square can finish it. Only they or a lead can release it.
 4. Wherever two finished squares share an edge there's exactly one check, and there's none anywhere else.
-5. A check starts out waiting. Only a reviewer or a lead can pass it, and never one who traced either of its squares.
+5. A check starts out waiting. Only a reviewer or a lead can pass it, and never one who finished either square as it now stands.
 6. Only a reviewer or a lead can send a square back, and they have to say why.
 7. Sending a square back cancels the checks on its own edges, and leaves every other check as it was. Nothing else cancels a check.
 8. A square is settled just when it's finished, and the check on every edge that it shares has passed.
-9. Nobody passes or sends back work that has changed since their screen showed it.
+9. Nobody finishes, releases, passes or sends back something that has changed since their screen showed it.
 
 ### Jobs
 10. Only a lead can create, edit, archive or delete a job.
@@ -38,3 +38,15 @@ The brief is silent on these. Each has the answer that the app gives today.
 | See email addresses, invite people, give roles and disable accounts | | | yes |
 
 Nobody gets an account without an invitation, and someone who isn't signed in sees nothing.
+
+## Other rules that people will notice
+- A grid is 1 to 40 squares each way, numbered along each row from the north-west corner. A new job's form starts with the size of the newest job that isn't archived.
+- Someone may hold any number of squares, but not two that share an edge.
+- A reviewer can send back any finished square, even a settled one or their own, from its panel or from one of its seams. Its settled neighbors go back to being finished.
+- The reason for sending a square back stays on it until it's finished again, and stays in the history for good.
+- "Claim the next square" gives someone their own sent-back squares first, and other people's last. Among equals it takes the one with the most finished neighbors, and then the lowest number.
+- "Next check" goes across the map and round to its start, and skips checks on the reviewer's own squares.
+- A job's percentage counts settled squares and is rounded down, so it's only 100 when the job is done.
+- Archiving a job freezes its claims as they are, and takes it off the first screen's cards and the list of checks.
+- Disabling an account doesn't release its squares. A lead does that from each square's panel.
+- People can change their own name, and the history shows the current one.
