@@ -56,13 +56,28 @@ pub EventIndexes is store.Indexes<(Text, Text), Event> {
   }
 }
 
-pub fn State.is_archived(self, job_id: Text) -> Bool { @jobs.get(job_id)?.is_archived == true }
+// The rules and the mutations both call these three, so only their claims would notice a slip.
+pub fn State.is_archived(self, job_id: Text) -> Bool {
+  claim result == (@jobs.row(job_id) is some(job) and job.is_archived)
+
+  @jobs.get(job_id)?.is_archived == true
+}
 
 pub fn State.has_work(self, job_id: Text) -> Bool {
+  claim every spot: Spot {
+    if @squares.row((job_id, spot)) is not none { result }
+  }
+
   @squares.count_under(job_id) > 0 or @events.count_under(job_id) > 0
 }
 
 pub fn State.stage(self, job_id: Text, spot: Spot) -> Stage {
+  claim if @squares.row((job_id, spot)) is some(square) {
+    result == square.stage
+  } else {
+    result is :open
+  }
+
   @squares.get((job_id, spot))?.stage else :open
 }
 
