@@ -57,10 +57,10 @@ test "there's nothing to pass beside an unfinished square, or between squares th
 
 test "of two reviewers who pass a check together, one is told that it's done" {
   play(() => {
+    team = Team()
+    team.trace(team.ann, [1, 2])
+    (reviewers, call) = ([team.rita, team.lead], team.pass(1, 2))
     simulate(only: [], () => {
-      team = Team()
-      team.trace(team.ann, [1, 2])
-      (reviewers, call) = ([team.rita, team.lead], team.pass(1, 2))
       replies = tasks.map_index(2, i => reviewers[i].post_call(call))
       expect replies.count(reply => reply.status() == 200) == 1
       expect replies.count(reply => reply.contains("has already passed this check")) == 1
@@ -132,11 +132,11 @@ test "a decision about a square's earlier tracing doesn't count for its new one"
 
 test "of reviewers who decide on one seam together, just one does" {
   play(() => {
+    team = Team()
+    team.trace(team.ann, [1, 2])
+    calls = [team.pass(1, 2), team.send_back(1, beside: 2), team.send_back(2, beside: 1)]
+    reviewers = [team.rita, team.lead, invited("Rob", :reviewer).0]
     simulate(only: [], () => {
-      team = Team()
-      team.trace(team.ann, [1, 2])
-      calls = [team.pass(1, 2), team.send_back(1, beside: 2), team.send_back(2, beside: 1)]
-      reviewers = [team.rita, team.lead, invited("Rob", :reviewer).0]
       replies = tasks.map_index(3, i => reviewers[i].post_call(calls[i]))
       expect replies.count(reply => reply.status() == 200) == 1
       expect team.checks() == if replies[0].status() == 200 { ["1-2 passed"] } else { [] }

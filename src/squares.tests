@@ -42,9 +42,9 @@ test "finishing or releasing a square frees its neighbors" {
 
 test "of people who claim neighbors or the same square together, just one succeeds" {
   play(() => {
+    team = Team()
+    calls = [(team.ann, 6), (team.bo, 7), (team.rita, 6), (team.lead, 7)]
     simulate(only: [], () => {
-      team = Team()
-      calls = [(team.ann, 6), (team.bo, 7), (team.rita, 6), (team.lead, 7)]
       replies = tasks.map_index(calls.size, i => calls[i].0.post_call(team.start(calls[i].1)))
       expect replies.count(reply => reply.status() == 200) == 1
       expect replies.count(reply => reply.contains("has to wait")) == 2

@@ -30,9 +30,9 @@ test "the next square is one's own rework, then the best joined, and last someon
 
 test "people who ask for the next square together each get one, and no two are neighbors" {
   play(() => {
+    team = Team()
+    people = [team.ann, team.bo, team.rita, team.lead]
     simulate(only: [], () => {
-      team = Team()
-      people = [team.ann, team.bo, team.rita, team.lead]
       expect tasks.map_index(4, i => next_for(team, people[i])).sorted() == [1, 3, 6, 8]
     })
   })
