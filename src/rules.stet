@@ -46,6 +46,13 @@ pub fn squares_move_in_turn(before: State, after: State, user_id: Str, role: Int
   })
 }
 
+// No row is removed, since its revisions would then start again.
+pub fn revisions_go_up(before: State, after: State) -> Bool {
+  after.squares.all_changes(before.squares, (_, old_square, new_square) => {
+    new_square is some(square) and square.revision > (old_square?.revision else 0)
+  })
+}
+
 // ## Seams
 
 // A square that's newly finished has a check with each finished neighbor, and one that's no longer

@@ -56,7 +56,7 @@ pub EventIndexes is store.Indexes<(Text, Text), Event> {
   }
 }
 
-// The rules and the mutations both call these three, so only their claims would notice a slip.
+// The rules and the mutations both call these, so only their claims would notice a slip.
 pub fn State.is_archived(self, job_id: Text) -> Bool {
   claim result == (@jobs.row(job_id) is some(job) and job.is_archived)
 
@@ -82,6 +82,8 @@ pub fn State.stage(self, job_id: Text, spot: Spot) -> Stage {
 }
 
 pub fn State.revision(self, job_id: Text, spot: Spot) -> Int {
+  claim result == (@squares.row((job_id, spot))?.revision else 0)
+
   @squares.get((job_id, spot))?.revision else 0
 }
 
@@ -143,6 +145,12 @@ pub State is saved_state.Stored {
       rules.squares_move_in_turn(before, after, tx.user_id, tx.role),
     )
     proved require kept_steps
+
+    kept_revisions = tx.keeps_rule(
+      "a square's revision goes up with every change",
+      rules.revisions_go_up(before, after),
+    )
+    proved require kept_revisions
 
     kept_passes = tx.keeps_rule(
       "a check is passed once, by a reviewer who traced neither square",

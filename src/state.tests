@@ -25,7 +25,8 @@ fn sample_job() -> Job { Job { name: "Delta", instructions: "", grid: sample_gri
 fn spot(number: Int) -> Spot { sample_grid.spot_of(number) else panic("no such square") }
 
 fn force_stage(edit db: State, number: Int, stage: Stage) {
-  db.squares.put(("delta", spot(number)), Square { stage, since: Moment.epoch(), revision: 1 })
+  revision = db.revision("delta", spot(number)) + 1
+  db.squares.put(("delta", spot(number)), Square { stage, since: Moment.epoch(), revision })
 }
 
 fn seam_key(first: Int, second: Int) -> (Text, Edge) {
@@ -86,6 +87,21 @@ test "a square moves one step at a time, and only by someone who may take that s
   expect moving("ann", :analyst, 1, :finished("bo")).contains("one step")
   expect moving("lea", :lead, 5, each(Stage.in_progress("bo"), Stage.finished("lea")))
     .contains("one step")
+}
+
+test "a square's revision goes up with every change" {
+  key: (Text, Spot) = ("delta", spot(1))
+  released = Square { stage: :open, since: Moment.epoch(), revision: 2 }
+  expect broken_rule("ann", :analyst, db => db.squares.put(key, released)) == ""
+
+  stale = Square { ..released, revision: each(0, 1) }
+  expect broken_rule("ann", :analyst, db => db.squares.put(key, stale)).contains("revision")
+  expect broken_rule("ann", :analyst, db => db.squares.remove(key)).contains("revision")
+
+  // A square that has no row is at revision 0.
+  first_claim = Square { stage: :in_progress("bo"), since: Moment.epoch(), revision: 0 }
+  expect broken_rule("bo", :analyst, db => db.squares.put(("delta", spot(5)), first_claim))
+    .contains("revision")
 }
 
 test "every square is on its job's grid" {
