@@ -88,6 +88,8 @@ pub fn State.revision(self, job_id: Text, spot: Spot) -> Int {
 }
 
 pub fn State.rework(self, job_id: Text, spot: Spot) -> Rework? {
+  claim result == @squares.row((job_id, spot))?.rework
+
   (try @squares.get((job_id, spot))).rework
 }
 
@@ -151,6 +153,12 @@ pub State is saved_state.Stored {
       rules.revisions_go_up(before, after),
     )
     proved require kept_revisions
+
+    kept_reasons = tx.keeps_rule(
+      "a square that's sent back names its tracer, and keeps its reason until it's finished",
+      rules.reasons_stay_true(before, after),
+    )
+    proved require kept_reasons
 
     kept_passes = tx.keeps_rule(
       "a check is passed once, by a reviewer who traced neither square",

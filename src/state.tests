@@ -24,9 +24,9 @@ fn sample_job() -> Job { Job { name: "Delta", instructions: "", grid: sample_gri
 
 fn spot(number: Int) -> Spot { sample_grid.spot_of(number) else panic("no such square") }
 
-fn force_stage(edit db: State, number: Int, stage: Stage) {
+fn force_stage(edit db: State, number: Int, stage: Stage, rework: Rework? = none) {
   revision = db.revision("delta", spot(number)) + 1
-  db.squares.put(("delta", spot(number)), Square { stage, since: Moment.epoch(), revision })
+  db.squares.put(("delta", spot(number)), Square { stage, since: Moment.epoch(), revision, rework })
 }
 
 fn seam_key(first: Int, second: Int) -> (Text, Edge) {
@@ -149,16 +149,12 @@ test "a check is passed once, by a reviewer who traced neither square" {
     .contains("passed once")
 }
 
-// Sends square 6 back in Rob's name, and leaves its check alone.
-fn force_send_back(edit db: State) {
-  rework = Rework { note: "A gap.", reviewer_id: "rob", tracer_id: "rita", beside: none }
-  db.squares.put(("delta", spot(6)), Square {
-    stage: :open,
-    since: Moment.epoch(),
-    revision: 2,
-    rework,
-  })
+fn gap() -> Rework {
+  Rework { note: "A gap.", reviewer_id: "rob", tracer_id: "rita", beside: none }
 }
+
+// Sends square 6 back in Rob's name, and leaves its check alone.
+fn force_send_back(edit db: State) { force_stage(edit db, 6, :open, gap()) }
 
 test "a square is sent back by a reviewer, with a reason, and its checks go with it" {
   (user_id, role, broken) =
@@ -171,6 +167,33 @@ test "a square is sent back by a reviewer, with a reason, and its checks go with
   expect if broken { outcome.contains("one step") } else { outcome == "" }
   expect moving("rob", :reviewer, 6, :open).contains("one step")
   expect broken_rule("rob", :reviewer, db => force_send_back(edit db)).contains("just when both")
+}
+
+fn sending_back(rework: Rework) -> Text {
+  broken_rule("rob", :reviewer, db => {
+    force_stage(edit db, 6, :open, rework)
+    db.seams.remove(seam_key(3, 6))
+  })
+}
+
+test "a square that's sent back names who traced it, and only a seam that had a check" {
+  expect sending_back(Rework { ..gap(), beside: spot(3) }) == ""
+  expect sending_back(Rework { ..gap(), tracer_id: each("bo", "rob") }).contains("names its tracer")
+  expect sending_back(Rework { ..gap(), beside: spot(each(1, 5, 6)) }).contains("names its tracer")
+}
+
+test "a reason stays through a claim and a release, and goes when the square is finished" {
+  var before = State {}
+  before.jobs.put("delta", sample_job())
+  (reason, other_reason) = (some(gap()), some(Rework { ..gap(), note: "Nothing much." }))
+  (held, done) = (Stage.in_progress("bo"), Stage.finished("bo"))
+  (from, to) = each((Stage.open, held), (held, Stage.open), (held, done))
+  (had, has) = (each(none, reason), each(none, reason, other_reason))
+  force_stage(edit before, 6, from, had)
+  outcome = broken_rule_from(before, "bo", :analyst, db => force_stage(edit db, 6, to, has))
+
+  is_right = if to == done { has is none } else { has == had }
+  expect if is_right { outcome == "" } else { outcome.contains("keeps its reason") }
 }
 
 test "a check is canceled only by sending back one of its own squares" {
