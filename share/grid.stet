@@ -81,6 +81,7 @@ pub inline fn Spot.has_neighbor(self, is_it: fn(Spot) -> Bool) -> Bool {
 
 pub fn Spot.neighbors(self) -> List<Spot> {
   claim every other: Spot { result.has(other) == share_an_edge(self, other) }
+  claim every i in 0..result.size, j in 0..i { result[i] != result[j] }
 
   var found = List<Spot>()
   @each_neighbor(other => found.push(other))

@@ -1,6 +1,7 @@
 // The tests behind the rules in state.stet. Each compares the store before and after one change,
 // and reads only the rows that it touched and their neighbors.
 import ../share/grid { Edge, Spot }
+import ./records { Event }
 import ./roles
 import ./state { State }
 
@@ -119,4 +120,69 @@ pub fn checks_stand(before: State, after: State) -> Bool {
 
 fn was_sent_back(before: State, after: State, job_id: Text, spot: Spot) -> Bool {
   before.stage(job_id, spot).is_finished() and after.stage(job_id, spot) is :open
+}
+
+// ## The history
+
+pub fn entries_are_true(before: State, after: State, now: Moment) -> Bool {
+  after.events.all_changes(before.events, ((job_id, _), _, new_event) => {
+    new_event is some(event) and event.at == now and took_place(before, after, job_id, event)
+  })
+}
+
+fn took_place(before: State, after: State, job_id: Text, event: Event) -> Bool {
+  Event { person_id, spot, step, .. } = event
+  (from, to) = (before.stage(job_id, spot), after.stage(job_id, spot))
+  match step {
+    :claimed => from is :open and to == :in_progress(person_id)
+    :released(holder_id) => from == :in_progress(holder_id) and to is :open
+    :finished(checks_opened) => from.is_in_progress()
+      and to == :finished(person_id)
+      and checks_opened == after.check_count(job_id, spot)
+    :sent_back(rework, checks_canceled) => from.is_finished()
+      and to is :open
+      and after.rework(job_id, spot) == rework
+      and checks_canceled == before.check_count(job_id, spot)
+    :passed(beside) => {
+      key: (Text, Edge) = (job_id, Edge { first: spot, second: beside })
+      before.seams.get(key) is some(seam)
+        and seam.pass is none
+        and after.seams.get(key)?.pass?.reviewer_id == person_id
+    }
+  }
+}
+
+// Opening or canceling a check is part of a square's step, so it has no entry of its own.
+pub fn steps_are_recorded(before: State, after: State) -> Bool {
+  after.squares.all_changes(before.squares, ((job_id, spot), _, _) => {
+    has_new_entry(before, after, Subject { job_id, spot, beside: none })
+  })
+    and after.seams.all_changes(before.seams, ((job_id, edge), _, new_seam) => {
+      new_seam?.pass is none
+        or has_new_entry(before, after, Subject { job_id, spot: edge.first, beside: edge.second })
+    })
+}
+
+pub fn no_step_is_recorded_twice(before: State, after: State) -> Bool {
+  after.events.all_changes(before.events, (key, _, event) => {
+    after.events.all_changes(before.events, (other_key, _, other) => {
+      other_key == key or subject(other_key.0, other) != subject(key.0, event)
+    })
+  })
+}
+
+// What an entry is about: a square, or if there's a `beside`, the check between the two.
+data Subject { job_id: Text, spot: Spot, beside: Spot? }
+
+fn subject(job_id: Text, entry: Event?) -> Subject? {
+  event = try entry
+  Subject {
+    job_id,
+    spot: event.spot,
+    beside: if event.step is :passed(other) { other } else { none },
+  }
+}
+
+fn has_new_entry(before: State, after: State, wanted: Subject) -> Bool {
+  not after.events.all_changes(before.events, (key, _, event) => subject(key.0, event) != wanted)
 }

@@ -95,7 +95,15 @@ pub fn State.rework(self, job_id: Text, spot: Spot) -> Rework? {
 
 // How many of a square's edges have a check, whether or not it has passed.
 pub fn State.check_count(self, job_id: Text, spot: Spot) -> Int {
-  spot.neighbors().count(other => @seams.has((job_id, Edge.between(spot, other))))
+  claim result
+    == spot.neighbors().count(other => @seams.row((job_id, Edge.between(spot, other))) is not none)
+
+  var count = 0
+  spot.each_neighbor(other => {
+    if @seams.has((job_id, Edge.between(spot, other))) { count += 1 }
+  })
+
+  count
 }
 
 pub const database = saved_state.Database<State>.new()
@@ -179,6 +187,18 @@ pub State is saved_state.Stored {
     kept_history =
       tx.keeps_rule("the history is only added to, in one's own name", only_adds_own_events)
     proved require kept_history
+
+    kept_entries = tx.keeps_rule(
+      "each entry in the history is for a step that was taken",
+      rules.entries_are_true(before, after, tx.now),
+    )
+    proved require kept_entries
+
+    kept_record = tx.keeps_rule(
+      "each step has one entry in the history",
+      rules.steps_are_recorded(before, after) and rules.no_step_is_recorded_twice(before, after),
+    )
+    proved require kept_record
   }
 
   // What's true of all the rows. A release also tests these on the rows that it starts with.

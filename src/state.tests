@@ -1,7 +1,7 @@
 // These tests break each rule on purpose. The mutations never do, so nothing else would notice if
 // one were weakened or removed.
 import ../share/grid { Grid }
-import ./records { Pass }
+import ./records { Pass, Step }
 
 // A grid of this shape, in which Ann is tracing square 1. Bo has finished 3 and Rita has
 // finished 6, and the check between those is waiting.
@@ -43,7 +43,50 @@ fn broken_rule(user_id: Str, role: Role, make_edit: fn(edit State)) -> Text {
   broken_rule_from(sample_state(), user_id, role, make_edit)
 }
 
+// This writes the edit's history too, so that a test needn't.
 fn broken_rule_from(before: State, user_id: Str, role: Role, make_edit: fn(edit State)) -> Text {
+  broken_rule_as_edited(before, user_id, role, db => {
+    make_edit(edit db)
+    for (job_id, place, step) in steps_between(before, db) {
+      force_entry(edit db, user_id, place, step, job_id: job_id)
+    }
+  })
+}
+
+fn steps_between(before: State, after: State) -> List<(Text, Spot, Step)> {
+  var steps = List<(Text, Spot, Step)>()
+  for ((job_id, place), square) in after.squares.all().to_list() {
+    step: Step = match (before.stage(job_id, place), square.stage, square.rework) {
+      (:open, :in_progress(_), _) => :claimed
+      (:in_progress(holder), :open, _) => :released(holder)
+      (:in_progress(_), :finished(_), _) => :finished(after.check_count(job_id, place))
+      (:finished(_), :open, some(rework)) => :sent_back(rework, before.check_count(job_id, place))
+      else => continue
+    }
+
+    steps.push((job_id, place, step))
+  }
+
+  for ((job_id, edge), seam) in after.seams.all().to_list() {
+    if seam.pass != before.seams.get((job_id, edge))?.pass {
+      steps.push((job_id, edge.first, :passed(edge.second)))
+    }
+  }
+
+  steps
+}
+
+fn force_entry(edit db: State, person_id: Str, place: Spot, step: Step, job_id: Str = "delta") {
+  event = Event { at: Moment.epoch(), person_id, spot: place, step }
+  db.events.put((job_id, "entry {db.events.size()}"), event)
+}
+
+fn broken_rule_as_edited(
+  before: State,
+  user_id: Str,
+  role: Role,
+  make_edit: fn(edit State),
+) -> Text {
   var after = copy before, tx = saved_state.fake_tx(user_id, Moment.epoch(), role.rank())
   make_edit(edit after)
   saved_state.run_rules(before, after, edit tx)
@@ -212,7 +255,6 @@ test "a check is canceled only by sending back one of its own squares" {
 test "the history is only added to, in one's own name" {
   event = Event { at: Moment.epoch(), person_id: "ann", spot: spot(1), step: :claimed }
   key: (Text, Text) = ("delta", "1")
-  expect broken_rule("ann", :analyst, db => db.events.put(key, event)) == ""
   expect broken_rule("lea", :lead, db => db.events.put(key, event)).contains("only added to")
 
   var before = sample_state()
@@ -223,6 +265,112 @@ test "the history is only added to, in one's own name" {
     ..event,
     spot: spot(2),
   })).contains("only added to")
+}
+
+table Deed  | person_id: Str | number: Int {
+  claiming  | "bo"           | 5
+  releasing | "lea"          | 1
+  finishing | "ann"          | 2
+  passing   | "rob"          | 3
+  returning | "rob"          | 6
+}
+
+// The entry that the history should get.
+fn Deed.step(self) -> Step {
+  match self {
+    :claiming => :claimed
+    :releasing => :released("ann")
+    :finishing => :finished(1)
+    :passing => :passed(spot(6))
+    :returning => :sent_back(gap(), 1)
+  }
+}
+
+// A lead does the deed in the sample, and adds only what `write` does to the history.
+fn Deed.recorded_by(self, write: fn(edit State)) -> Text {
+  var before = sample_state()
+  if self is :finishing { force_stage(edit before, 2, :in_progress("ann")) }
+  broken_rule_as_edited(before, @person_id, :lead, db => {
+    match self {
+      :claiming => force_stage(edit db, 5, :in_progress("bo"))
+      :releasing => force_stage(edit db, 1, :open)
+      :finishing => {
+        force_stage(edit db, 2, :finished("ann"))
+        force_seam(edit db, 2, 3, none)
+      }
+      :passing => force_seam(edit db, 3, 6, "rob")
+      :returning => {
+        force_send_back(edit db)
+        db.seams.remove(seam_key(3, 6))
+      }
+    }
+
+    write(edit db)
+  })
+}
+
+fn Deed.force_entry(self, edit db: State) {
+  force_entry(edit db, @person_id, spot(@number), @step())
+}
+
+test "each step has one entry in the history" {
+  for deed in Deed.all {
+    expect deed.recorded_by(db => deed.force_entry(edit db)) == ""
+    expect deed.recorded_by(_ => {}).contains("has one entry")
+    expect deed
+      .recorded_by(db => {
+        deed.force_entry(edit db)
+        deed.force_entry(edit db)
+      })
+      .contains("has one entry")
+  }
+}
+
+test "one entry doesn't do for two steps" {
+  expect Deed.releasing
+    .recorded_by(db => {
+      Deed.releasing.force_entry(edit db)
+      force_stage(edit db, 5, :in_progress("lea"))
+    })
+    .contains("has one entry")
+}
+
+test "there's no entry for a step that wasn't taken" {
+  for deed in Deed.all {
+    expect broken_rule(deed.person_id, :lead, db => deed.force_entry(edit db)).contains("was taken")
+
+    for (job_id, number) in [("hills", deed.number), ("delta", 4)] {
+      expect deed
+        .recorded_by(db => {
+          force_entry(edit db, deed.person_id, spot(number), deed.step(), job_id: job_id)
+        })
+        .contains("was taken")
+    }
+  }
+}
+
+test "an entry says just what happened, and when" {
+  cases: List<(Deed, Step)> = [
+    (:claiming, :finished(0)),
+    (:releasing, :released("bo")),
+    (:finishing, :finished(2)),
+    (:finishing, :claimed),
+    (:passing, :passed(spot(2))),
+    (:returning, :sent_back(gap(), 0)),
+    (:returning, :sent_back(Rework { ..gap(), tracer_id: "bo" }, 1)),
+    (:returning, :released("rita")),
+  ]
+
+  for (deed, step) in cases {
+    expect deed
+      .recorded_by(db => force_entry(edit db, deed.person_id, spot(deed.number), step))
+      .contains("was taken")
+  }
+
+  backdated = Event { at: Moment.epoch() - 1h, person_id: "bo", spot: spot(5), step: :claimed }
+  expect Deed.claiming
+    .recorded_by(db => db.events.put(("delta", "1"), backdated))
+    .contains("was taken")
 }
 
 test "a job keeps its size, and isn't deleted once work has begun" {
