@@ -124,6 +124,10 @@ fn was_sent_back(before: State, after: State, job_id: Text, spot: Spot) -> Bool 
 
 // ## The history
 
+pub fn entries_have_jobs(before: State, after: State) -> Bool {
+  after.events.all_changes(before.events, ((job_id, _), _, _) => after.jobs.has(job_id))
+}
+
 pub fn entries_are_true(before: State, after: State, now: Moment) -> Bool {
   after.events.all_changes(before.events, ((job_id, _), _, new_event) => {
     new_event is some(event) and event.at == now and took_place(before, after, job_id, event)

@@ -64,9 +64,9 @@ pub fn State.is_archived(self, job_id: Text) -> Bool {
 }
 
 pub fn State.has_work(self, job_id: Text) -> Bool {
-  claim every spot: Spot {
-    if @squares.row((job_id, spot)) is not none { result }
-  }
+  claim result
+    == ((any spot: Spot { @squares.row((job_id, spot)) is not none })
+      or (any id: Text { @events.row((job_id, id)) is not none }))
 
   @squares.count_under(job_id) > 0 or @events.count_under(job_id) > 0
 }
@@ -213,6 +213,12 @@ pub State is saved_state.Stored {
       checks.keeps_rule("every square is on its job's grid", rules.squares_fit(before, after))
     proved require kept_on_grid
 
+    kept_in_jobs = checks.keeps_rule(
+      "every entry in the history belongs to a job",
+      rules.entries_have_jobs(before, after),
+    )
+    proved require kept_in_jobs
+
     kept_seams = checks.keeps_rule(
       "an edge has a check just when both of its squares are finished",
       rules.seams_follow_squares(before, after)
@@ -225,7 +231,9 @@ pub State is saved_state.Stored {
 }
 
 // What the invariants add up to, said of the whole store and without the code that they use.
-pub spec fn State.is_valid(self) -> Bool { @has_claims_apart() and @has_every_seam() }
+pub spec fn State.is_valid(self) -> Bool {
+  @has_claims_apart() and @has_every_seam() and @has_squares_on_grids() and @has_no_lost_history()
+}
 
 spec fn State.has_claims_apart(self) -> Bool {
   every job_id: Text, a: Spot, b: Spot {
@@ -244,6 +252,22 @@ spec fn State.has_every_seam(self) -> Bool {
         and a.column <= b.column
         and @squares.row((job_id, a))?.stage is some(:finished(_))
         and @squares.row((job_id, b))?.stage is some(:finished(_)))
+  }
+}
+
+spec fn State.has_squares_on_grids(self) -> Bool {
+  every job_id: Text, spot: Spot {
+    if @squares.row((job_id, spot)) is not none {
+      @jobs.row(job_id) is some(job)
+        and spot.row <= job.grid.rows
+        and spot.column <= job.grid.columns
+    }
+  }
+}
+
+spec fn State.has_no_lost_history(self) -> Bool {
+  every job_id: Text, id: Text {
+    if @events.row((job_id, id)) is not none { @jobs.row(job_id) is not none }
   }
 }
 

@@ -379,6 +379,25 @@ test "a job keeps its size, and isn't deleted once work has begun" {
   expect broken_rule("lea", :lead, db => db.jobs.remove("delta")).contains("keeps its size")
 }
 
+test "a square or an entry is enough to keep a job, but not if it's another job's" {
+  (has_square, has_entry) = (each(true, false), each(true, false))
+  var before = State {}
+  for id in ["delta", "delta 2", "delt"] { before.jobs.put(id, sample_job()) }
+  if has_square { force_stage(edit before, 1, :open) }
+  if has_entry { force_entry(edit before, "ann", spot(1), :claimed) }
+
+  outcome = broken_rule_from(before, "lea", :lead, db => db.jobs.remove("delta"))
+  expect if has_square or has_entry { outcome.contains("isn't deleted") } else { outcome == "" }
+  expect broken_rule_from(before, "lea", :lead, db => db.jobs.remove(each("delta 2", "delt"))) == ""
+}
+
+test "every entry in the history belongs to a job" {
+  var before = sample_state()
+  before.jobs.remove("delta")
+  expect broken_rule_from(before, "ann", :analyst, db => force_stage(edit db, 1, :open))
+    .contains("belongs to a job")
+}
+
 test "no square or check of an archived job changes" {
   var before = sample_state()
   before.jobs.put("delta", Job { ..sample_job(), is_archived: true })
