@@ -84,7 +84,9 @@ export mutation set_archived(_: Staff, edit db: State, id: Text, is_archived: Bo
 
 export mutation delete(_: Staff, edit db: State, id: Text) {
   claim succeeds == not (old db).has_work(id)
-  claim if succeeds { db.jobs.row(id) is none and db.jobs.differs_only_at((old db).jobs, id) }
+  claim if succeeds {
+    db.jobs.row(id) is none and db.jobs.differs_only_at((old db).jobs, id)
+  }
 
   if db.has_work(id) {
     fail calls.invalid("Work on this job has begun, so it can be archived but not deleted.")

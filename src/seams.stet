@@ -5,20 +5,10 @@ import ../share/grid { Edge, Grid, Spot }
 import ./access { Caller }
 import ./account { name_of }
 import ./board { Tile }
-import ./progress { SeamStatus }
 import ./records { Note }
 import ./state { State }
 import ./tracing
-
-// A seam as someone saw it when they decided on it. If a square is sent back and finished again,
-// the new check is told from the old one by that square's revision.
-pub data SeamVersion {
-  job_id: Text,
-  first: Int,
-  second: Int,
-  revisions: (Int, Int),
-  status: SeamStatus,
-}
+import ./versions { SeamVersion }
 
 // One of a seam's squares, and how many checks would be canceled if it were sent back.
 pub data Half { tile: Tile, check_count: Int }
@@ -34,17 +24,9 @@ pub data SeamDetail {
   next: (Int, Int)?,  // the squares of another check that this person may pass
 }
 
-// Returns the edge between two squares, and its seam as it is now.
-fn find(db: State, job_id: Text, first: Int, second: Int) -> (Edge, SeamVersion) {
-  edge = access.edge(access.job(db, job_id), first, second)
-  revisions = (db.revision(job_id, edge.first), db.revision(job_id, edge.second))
-  status = progress.seam_status(db, job_id, edge)
-  (edge, SeamVersion { job_id, first, second, revisions, status })
-}
-
 export query detail(user: User, db: State, job_id: Text, first: Int, second: Int) -> SeamDetail {
   (caller, grid) = (access.reader(user), access.job(db, job_id).grid)
-  (edge, version) = find(db, job_id, first, second)
+  (edge, version) = versions.of_seam(db, job_id, first, second)
   seam = db.seams.get((job_id, edge))
   SeamDetail {
     version,
@@ -70,12 +52,8 @@ fn next_check(db: State, caller: Caller, job_id: Text, current: Edge) -> Edge? {
   edges.first_where(edge => edge > current) else edges.first()
 }
 
-// The comparison comes last, since any other refusal says more. If it fails, nothing is saved.
 export mutation pass(edit db: State, edit tx: Tx, seen: Seen<SeamVersion>) {
-  SeamVersion { job_id, first, second, .. } = seen.value
-  (edge, current) = find(db, job_id, first, second)
-  tracing.pass(edit db, edit tx, job_id, edge)
-  seen.check_unchanged(current)
+  tracing.pass(edit db, edit tx, seen)
 }
 
 // Sends back the square with this number, which has to be one of the seam's two.
@@ -86,22 +64,5 @@ export mutation send_back(
   number: Int,
   note: Note,
 ) {
-  SeamVersion { job_id, first, second, .. } = seen.value
-  (edge, current) = find(db, job_id, first, second)
-  if number != first and number != second {
-    fail calls.invalid("Choose square {first} or square {second}.", field: "number")
-  }
-
-  (spot, beside) = if number == first {
-    (edge.first, edge.second)
-  } else {
-    (edge.second, edge.first)
-  }
-
-  tracing.send_back(edit db, edit tx, job_id, spot, note, beside)
-  if current.status is :unready {
-    fail calls.invalid("There's no check here now, since the other square isn't finished.")
-  }
-
-  seen.check_unchanged(current)
+  tracing.fail_check(edit db, edit tx, seen, number, note)
 }

@@ -9,9 +9,7 @@ import ./progress { SeamStatus }
 import ./records { Note }
 import ./state { State }
 import ./tracing
-
-// A square as someone saw it when they decided what to do with it.
-pub data SquareVersion { job_id: Text, number: Int, revision: Int }
+import ./versions { SquareVersion }
 
 // What a reviewer found wrong. `beside` is the square across the seam that failed, if one did.
 pub data Fault { note: Text, reviewer: Text, beside: Int? }
@@ -29,15 +27,9 @@ pub data SquareDetail {
   start_refusal: Text?,
 }
 
-// Returns where a square is, and how it is now.
-fn find(db: State, job_id: Text, number: Int) -> (Spot, SquareVersion) {
-  spot = access.spot(access.job(db, job_id), number)
-  (spot, SquareVersion { job_id, number, revision: db.revision(job_id, spot) })
-}
-
 export query detail(user: User, db: State, job_id: Text, number: Int) -> SquareDetail {
   (caller, grid) = (access.reader(user), access.job(db, job_id).grid)
-  (spot, version) = find(db, job_id, number)
+  (spot, version) = versions.of_square(db, job_id, number)
   SquareDetail {
     version,
     row: spot.row,
@@ -71,23 +63,15 @@ export mutation start(edit db: State, edit tx: Tx, job_id: Text, number: Int) {
   tracing.start(edit db, edit tx, job_id, access.spot(access.job(db, job_id), number))
 }
 
-// The comparison with what was seen comes last, since any other refusal says more. If it fails,
-// nothing is saved.
 export mutation release(edit db: State, edit tx: Tx, seen: Seen<SquareVersion>) {
-  (spot, current) = find(db, seen.value.job_id, seen.value.number)
-  tracing.release(edit db, edit tx, current.job_id, spot)
-  seen.check_unchanged(current)
+  tracing.release(edit db, edit tx, seen)
 }
 
 export mutation finish(edit db: State, edit tx: Tx, seen: Seen<SquareVersion>) {
-  (spot, current) = find(db, seen.value.job_id, seen.value.number)
-  tracing.finish(edit db, edit tx, current.job_id, spot)
-  seen.check_unchanged(current)
+  tracing.finish(edit db, edit tx, seen)
 }
 
 // For a fault that isn't at a seam, or a square that was marked finished by mistake.
 export mutation send_back(edit db: State, edit tx: Tx, seen: Seen<SquareVersion>, note: Note) {
-  (spot, current) = find(db, seen.value.job_id, seen.value.number)
-  tracing.send_back(edit db, edit tx, current.job_id, spot, note, none)
-  seen.check_unchanged(current)
+  tracing.send_back(edit db, edit tx, seen, note)
 }

@@ -4,7 +4,7 @@ import server/members
 import server/saved_state
 import server/store
 import ../share/grid { Edge, Spot }
-import ./records { Event, Job, Rework, Seam, Square, Stage, UserName }
+import ./records { Event, Job, Pass, Rework, Seam, Square, Stage, UserName }
 import ./roles { Role }
 import ./rules
 
@@ -15,13 +15,15 @@ pub type State {
   pub jobs: store.Table<Text, Job> = store.Table(),  // by id
 
   // By job and spot. A square has no row until it's first claimed.
-  pub squares: store.Table<(Text, Spot), Square, store.InMemory, SquareIndexes> = store.Table(),
+  pub readonly squares: store.Table<(Text, Spot), Square, store.InMemory, SquareIndexes> =
+    store.Table(),
 
   // By job and edge. An edge has a row just while both of its squares are finished.
-  pub seams: store.Table<(Text, Edge), Seam, store.InMemory, SeamIndexes> = store.Table(),
+  pub readonly seams: store.Table<(Text, Edge), Seam, store.InMemory, SeamIndexes> = store.Table(),
 
   // By job and id, so each job's are in the order that they happened.
-  pub events: store.Table<(Text, Text), Event, store.InMemory, EventIndexes> = store.Table(),
+  pub readonly events: store.Table<(Text, Text), Event, store.InMemory, EventIndexes> =
+    store.Table(),
 }
 
 pub State is store.Tables
@@ -104,6 +106,26 @@ pub fn State.check_count(self, job_id: Text, spot: Spot) -> Int {
   })
 
   count
+}
+
+// package.stet keeps these five for tracing.stet, so an export can't go round its steps, and forget
+// to compare a decision with what was seen.
+pub fn State.put_square(edit self, job_id: Text, spot: Spot, take square: Square) {
+  @squares.put((job_id, spot), square)
+}
+
+pub fn State.open_seam(edit self, job_id: Text, edge: Edge, now: Moment) {
+  @seams.insert((job_id, edge), Seam { opened: now })
+}
+
+pub fn State.pass_seam(edit self, job_id: Text, edge: Edge, pass: Pass) {
+  _ = @seams.update((job_id, edge), seam => { seam.pass = pass })
+}
+
+pub fn State.cancel_seam(edit self, job_id: Text, edge: Edge) { @seams.remove((job_id, edge)) }
+
+pub fn State.add_event(edit self, job_id: Text, id: Text, take event: Event) {
+  @events.insert((job_id, id), event)
 }
 
 pub const database = saved_state.Database<State>.new()

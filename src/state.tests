@@ -10,9 +10,15 @@ import ./records { Pass, Step }
 //     4 5 6
 const sample_grid = Grid { rows: 2, columns: 3 }
 
+// A store that has one job, and no work yet.
+pub fn with_job(id: Str, size: Grid) -> State {
+  var db = State {}
+  db.jobs.put(id, Job { ..sample_job(), grid: size })
+  db
+}
+
 fn sample_state() -> State {
-  var sample = State {}
-  sample.jobs.put("delta", sample_job())
+  var sample = with_job("delta", sample_grid)
   force_stage(edit sample, 1, :in_progress("ann"))
   force_stage(edit sample, 3, :finished("bo"))
   force_stage(edit sample, 6, :finished("rita"))
@@ -226,8 +232,7 @@ test "a square that's sent back names who traced it, and only a seam that had a 
 }
 
 test "a reason stays through a claim and a release, and goes when the square is finished" {
-  var before = State {}
-  before.jobs.put("delta", sample_job())
+  var before = with_job("delta", sample_grid)
   (reason, other_reason) = (some(gap()), some(Rework { ..gap(), note: "Nothing much." }))
   (held, done) = (Stage.in_progress("bo"), Stage.finished("bo"))
   (from, to) = each((Stage.open, held), (held, Stage.open), (held, done))

@@ -5,8 +5,9 @@ import ./account { signed_in }
 import ./board { Board }
 import ./jobs { new_job }
 import ./people { invited }
-import ./seams { SeamVersion }
-import ./squares { SquareVersion }
+import ./seams
+import ./squares
+import ./versions { SeamVersion, SquareVersion }
 
 // Ann and Bo are analysts, and Rita is a reviewer. Their job's squares are numbered like this:
 //

@@ -1,10 +1,13 @@
 // The steps that squares and their checks go through. Each asks access.stet first, and changes
-// nothing if it's refused.
+// nothing if it's refused. A decision is then compared with what its screen showed, which comes
+// last since any other refusal says more.
+import calls { Seen }
 import server/backend { Tx }
 import ../share/grid { Edge, Spot }
 import ./access { SquareAction }
-import ./records { Event, Note, Pass, Rework, Seam, Square, Stage, Step }
+import ./records { Event, Note, Pass, Rework, Square, Stage, Step }
 import ./state { State }
+import ./versions { SeamVersion, SquareVersion }
 
 pub fn start(edit db: State, edit tx: Tx, job_id: Text, spot: Spot) {
   // The rules would all hold if every claim were refused, so this says just when one is accepted.
@@ -24,37 +27,66 @@ pub fn start(edit db: State, edit tx: Tx, job_id: Text, spot: Spot) {
   record(edit db, edit tx, job_id, spot, :claimed)
 }
 
-pub fn release(edit db: State, edit tx: Tx, job_id: Text, spot: Spot) {
-  permit(db, tx, job_id, spot, :release)
+pub fn release(edit db: State, edit tx: Tx, seen: Seen<SquareVersion>) {
+  (job_id, spot) = permit_as_seen(db, tx, seen, :release)
   :in_progress(holder_id) = db.stage(job_id, spot) else panic("only a held square is permitted")
   set_stage(edit db, tx, job_id, spot, :open, db.rework(job_id, spot))
   record(edit db, edit tx, job_id, spot, :released(holder_id))
 }
 
-pub fn finish(edit db: State, edit tx: Tx, job_id: Text, spot: Spot) {
-  permit(db, tx, job_id, spot, :finish)
+pub fn finish(edit db: State, edit tx: Tx, seen: Seen<SquareVersion>) {
+  (job_id, spot) = permit_as_seen(db, tx, seen, :finish)
   set_stage(edit db, tx, job_id, spot, :finished(tx.user_id), none)
   spot.each_neighbor(other => {
     if db.stage(job_id, other).is_finished() {
-      db.seams.insert((job_id, Edge.between(spot, other)), Seam { opened: tx.now })
+      db.open_seam(job_id, Edge.between(spot, other), tx.now)
     }
   })
 
   record(edit db, edit tx, job_id, spot, :finished(db.check_count(job_id, spot)))
 }
 
-pub fn pass(edit db: State, edit tx: Tx, job_id: Text, edge: Edge) {
+pub fn pass(edit db: State, edit tx: Tx, seen: Seen<SeamVersion>) {
+  SeamVersion { job_id, first, second, .. } = seen.value
+  (edge, current) = versions.of_seam(db, job_id, first, second)
   if access.pass_refusal(db, access.writer(tx), job_id, edge) is some(refusal) { fail refusal }
-  _ = db.seams.update((job_id, edge), seam => {
-    seam.pass = Pass { reviewer_id: tx.user_id, at: tx.now }
-  })
+  seen.check_unchanged(current)
 
+  db.pass_seam(job_id, edge, Pass { reviewer_id: tx.user_id, at: tx.now })
   record(edit db, edit tx, job_id, edge.first, :passed(edge.second))
+}
+
+pub fn send_back(edit db: State, edit tx: Tx, seen: Seen<SquareVersion>, note: Note) {
+  (job_id, spot) = permit_as_seen(db, tx, seen, :send_back)
+  reopen(edit db, edit tx, job_id, spot, note, none)
+}
+
+// Sends back the square with this number, which has to be one of the seam's two.
+pub fn fail_check(edit db: State, edit tx: Tx, seen: Seen<SeamVersion>, number: Int, note: Note) {
+  SeamVersion { job_id, first, second, .. } = seen.value
+  (edge, current) = versions.of_seam(db, job_id, first, second)
+  if number != first and number != second {
+    fail calls.invalid("Choose square {first} or square {second}.", field: "number")
+  }
+
+  (spot, beside) = if number == first {
+    (edge.first, edge.second)
+  } else {
+    (edge.second, edge.first)
+  }
+
+  permit(db, tx, job_id, spot, :send_back)
+  if current.status is :unready {
+    fail calls.invalid("There's no check here now, since the other square isn't finished.")
+  }
+
+  seen.check_unchanged(current)
+  reopen(edit db, edit tx, job_id, spot, note, beside)
 }
 
 // The square goes back to being open, and not to whoever traced it, since one of its neighbors may
 // be in progress.
-pub fn send_back(edit db: State, edit tx: Tx, job_id: Text, spot: Spot, note: Note, beside: Spot?) {
+fn reopen(edit db: State, edit tx: Tx, job_id: Text, spot: Spot, note: Note, beside: Spot?) {
   // The checks on its own edges are canceled, and every other is just as it was.
   claim if succeeds {
     every id: Text, edge: Edge {
@@ -66,18 +98,30 @@ pub fn send_back(edit db: State, edit tx: Tx, job_id: Text, spot: Spot, note: No
   // No other square loses its work.
   claim if succeeds { db.squares.differs_only_at((old db).squares, (job_id, spot)) }
 
-  permit(db, tx, job_id, spot, :send_back)
   :finished(tracer_id) = db.stage(job_id, spot) else panic("only a finished square is permitted")
   rework = Rework { note, reviewer_id: tx.user_id, tracer_id, beside }
   record(edit db, edit tx, job_id, spot, :sent_back(rework, db.check_count(job_id, spot)))
   set_stage(edit db, tx, job_id, spot, :open, rework)
-  spot.each_neighbor(other => db.seams.remove((job_id, Edge.between(spot, other))))
+  spot.each_neighbor(other => db.cancel_seam(job_id, Edge.between(spot, other)))
 }
 
 fn permit(db: State, tx: Tx, job_id: Text, spot: Spot, action: SquareAction) {
   if access.square_refusal(db, access.writer(tx), job_id, spot, action) is some(refusal) {
     fail refusal
   }
+}
+
+// Returns the square's job, and where it is.
+fn permit_as_seen(
+  db: State,
+  tx: Tx,
+  seen: Seen<SquareVersion>,
+  action: SquareAction,
+) -> (Text, Spot) {
+  (spot, current) = versions.of_square(db, seen.value.job_id, seen.value.number)
+  permit(db, tx, current.job_id, spot, action)
+  seen.check_unchanged(current)
+  (current.job_id, spot)
 }
 
 fn set_stage(
@@ -89,9 +133,9 @@ fn set_stage(
   take rework: Rework?,
 ) {
   revision = db.revision(job_id, spot) + 1
-  db.squares.put((job_id, spot), Square { stage, since: tx.now, revision, rework })
+  db.put_square(job_id, spot, Square { stage, since: tx.now, revision, rework })
 }
 
 fn record(edit db: State, edit tx: Tx, job_id: Text, spot: Spot, take step: Step) {
-  db.events.insert((job_id, tx.new_id()), Event { at: tx.now, person_id: tx.user_id, spot, step })
+  db.add_event(job_id, tx.new_id(), Event { at: tx.now, person_id: tx.user_id, spot, step })
 }

@@ -4,8 +4,8 @@ import server/saved_state
 import ../share/grid { Grid }
 import ./board
 import ./progress { SquareStatus }
-import ./records { Job }
 import ./roles { Role }
+import ./state { with_job }
 
 //     1 2 3
 //     4 5 6
@@ -84,13 +84,21 @@ fn Model.status(self, number: Int) -> SquareStatus {
 fn at(number: Int) -> Spot { small.spot_of(number) else panic("no such square") }
 fn edge_at(edge: (Int, Int)) -> Edge { Edge { first: at(edge.0), second: at(edge.1) } }
 
+fn square_now(db: State, number: Int) -> Seen<SquareVersion> {
+  Seen.of(versions.of_square(db, "job", number).1)
+}
+
+fn seam_now(db: State, index: EdgeIndex) -> Seen<SeamVersion> {
+  Seen.of(versions.of_seam(db, "job", edges[index].0, edges[index].1).1)
+}
+
 fn make_real(edit db: State, edit tx: Tx, move: Move) {
   match move {
     :start(number) => start(edit db, edit tx, "job", at(number))
-    :release(number) => release(edit db, edit tx, "job", at(number))
-    :finish(number) => finish(edit db, edit tx, "job", at(number))
-    :send_back(number) => send_back(edit db, edit tx, "job", at(number), "A gap.", none)
-    :pass(index) => pass(edit db, edit tx, "job", edge_at(edges[index]))
+    :release(number) => release(edit db, edit tx, square_now(db, number))
+    :finish(number) => finish(edit db, edit tx, square_now(db, number))
+    :send_back(number) => send_back(edit db, edit tx, square_now(db, number), "A gap.")
+    :pass(index) => pass(edit db, edit tx, seam_now(db, index))
   }
 }
 
@@ -125,8 +133,7 @@ test "any moves by anyone do what the model does" (
   traced: List<(Person, Number)>,
   moves: List<(Person, Move)>,
 ) {
-  var db = State {}, model = Model {}
-  db.jobs.put("job", Job { name: "Job", instructions: "", grid: small })
+  var db = with_job("job", small), model = Model {}
   for (person, number) in traced {
     make_in_both(edit db, edit model, person, :start(number))
     make_in_both(edit db, edit model, person, :finish(number))

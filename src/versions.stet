@@ -1,0 +1,32 @@
+// What a screen showed of a square or a seam when someone decided on it. Each step in tracing.stet
+// compares that with how it is now.
+import ../share/grid { Edge, Spot }
+import ./access
+import ./progress { SeamStatus }
+import ./state { State }
+
+pub data SquareVersion { job_id: Text, number: Int, revision: Int }
+
+// If a square is sent back and finished again, the new check is told from the old one by that
+// square's revision.
+pub data SeamVersion {
+  job_id: Text,
+  first: Int,
+  second: Int,
+  revisions: (Int, Int),
+  status: SeamStatus,
+}
+
+// Returns where a square is, and how it is now.
+pub fn of_square(db: State, job_id: Text, number: Int) -> (Spot, SquareVersion) {
+  spot = access.spot(access.job(db, job_id), number)
+  (spot, SquareVersion { job_id, number, revision: db.revision(job_id, spot) })
+}
+
+// Returns the edge between two squares, and its seam as it is now.
+pub fn of_seam(db: State, job_id: Text, first: Int, second: Int) -> (Edge, SeamVersion) {
+  edge = access.edge(access.job(db, job_id), first, second)
+  revisions = (db.revision(job_id, edge.first), db.revision(job_id, edge.second))
+  status = progress.seam_status(db, job_id, edge)
+  (edge, SeamVersion { job_id, first, second, revisions, status })
+}
