@@ -5,7 +5,9 @@ import calls { Seen }
 import server/backend { Tx }
 import ../share/grid { Edge, Spot }
 import ./access { SquareAction }
+import ./meaning
 import ./records { Event, Note, Pass, Rework, Square, Stage, Step }
+import ./roles
 import ./state { State }
 import ./versions { SeamVersion, SquareVersion }
 
@@ -28,6 +30,12 @@ pub fn start(edit db: State, edit tx: Tx, job_id: Text, spot: Spot) {
 }
 
 pub fn release(edit db: State, edit tx: Tx, seen: Seen<SquareVersion>) {
+  spec shown = meaning.square_as_shown(old db, seen.value)
+  claim succeeds
+    == (shown is some(square)
+      and (old db).stage(seen.value.job_id, square) is :in_progress(holder)
+      and (holder == tx.user_id or roles.is_lead(tx.role)))
+
   (job_id, spot) = permit_as_seen(db, tx, seen, :release)
   :in_progress(holder_id) = db.stage(job_id, spot) else panic("only a held square is permitted")
   set_stage(edit db, tx, job_id, spot, :open, db.rework(job_id, spot))
@@ -35,6 +43,11 @@ pub fn release(edit db: State, edit tx: Tx, seen: Seen<SquareVersion>) {
 }
 
 pub fn finish(edit db: State, edit tx: Tx, seen: Seen<SquareVersion>) {
+  spec shown = meaning.square_as_shown(old db, seen.value)
+  claim succeeds
+    == (shown is some(square)
+      and (old db).stage(seen.value.job_id, square) == :in_progress(tx.user_id))
+
   (job_id, spot) = permit_as_seen(db, tx, seen, :finish)
   set_stage(edit db, tx, job_id, spot, :finished(tx.user_id), none)
   spot.each_neighbor(other => {
@@ -47,6 +60,14 @@ pub fn finish(edit db: State, edit tx: Tx, seen: Seen<SquareVersion>) {
 }
 
 pub fn pass(edit db: State, edit tx: Tx, seen: Seen<SeamVersion>) {
+  spec shown = meaning.check_as_shown(old db, seen.value)
+  claim succeeds
+    == (roles.may_review(tx.role)
+      and seen.value.status is :waiting
+      and shown is some(check)
+      and (old db).stage(seen.value.job_id, check.first) != :finished(tx.user_id)
+      and (old db).stage(seen.value.job_id, check.second) != :finished(tx.user_id))
+
   SeamVersion { job_id, first, second, .. } = seen.value
   (edge, current) = versions.of_seam(db, job_id, first, second)
   if access.pass_refusal(db, access.writer(tx), job_id, edge) is some(refusal) { fail refusal }
@@ -57,12 +78,27 @@ pub fn pass(edit db: State, edit tx: Tx, seen: Seen<SeamVersion>) {
 }
 
 pub fn send_back(edit db: State, edit tx: Tx, seen: Seen<SquareVersion>, note: Note) {
+  spec shown = meaning.square_as_shown(old db, seen.value)
+  claim succeeds
+    == (roles.may_review(tx.role)
+      and shown is some(square)
+      and (old db).stage(seen.value.job_id, square) is :finished(_))
+
   (job_id, spot) = permit_as_seen(db, tx, seen, :send_back)
   reopen(edit db, edit tx, job_id, spot, note, none)
 }
 
 // Sends back the square with this number, which has to be one of the seam's two.
 pub fn fail_check(edit db: State, edit tx: Tx, seen: Seen<SeamVersion>, number: Int, note: Note) {
+  spec shown = meaning.check_as_shown(old db, seen.value)
+  spec chosen = meaning.workable_square(old db, seen.value.job_id, number)
+  claim succeeds
+    == (roles.may_review(tx.role)
+      and shown is some(check)
+      and chosen is some(square)
+      and (square == check.first or square == check.second)
+      and (old db).stage(seen.value.job_id, square) is :finished(_))
+
   SeamVersion { job_id, first, second, .. } = seen.value
   (edge, current) = versions.of_seam(db, job_id, first, second)
   if number != first and number != second {
