@@ -1,6 +1,7 @@
 // The words that the claims are written in. They read the rows themselves, and are never built, so
 // keep them apart from the code that they judge, however alike the two look.
 import ../share/grid { Edge, Spot, share_an_edge }
+import ./records { Pass, Seam, Stage }
 import ./state { State }
 import ./versions { SeamVersion, SquareVersion }
 
@@ -25,12 +26,73 @@ pub spec fn check_as_shown(db: State, shown: SeamVersion) -> Edge? {
     try square_as_shown(db, SquareVersion { job_id, number: shown.first, revision: revisions.0 })
   second =
     try square_as_shown(db, SquareVersion { job_id, number: shown.second, revision: revisions.1 })
-  seam = try db.seams.row((job_id, Edge { first, second }))
+  edge = Edge { first, second }
+  seam = try db.seams.row((job_id, edge))
   is_as_shown = if seam.pass is none { status is :waiting } else { status is :passed }
-  is_in_order = first.row <= second.row and first.column <= second.column
-  if is_as_shown and is_in_order and share_an_edge(first, second) {
-    Edge { first, second }
-  } else {
-    none
+  if is_edge(edge) and is_as_shown { edge } else { none }
+}
+
+// ## What a step does
+
+// The square has this stage, as of `now`, and no other square or job has changed.
+pub spec fn moves_only(
+  before: State,
+  after: State,
+  job_id: Text,
+  spot: Spot,
+  stage: Stage,
+  now: Moment,
+) -> Bool {
+  after.squares.row((job_id, spot)) is some(square)
+    and square.stage == stage
+    and square.since == now
+    and after.squares.differs_only_at(before.squares, (job_id, spot))
+    and identical(after.jobs, before.jobs)
+}
+
+// The square has a waiting check with each finished neighbor, and every other check is as it was.
+pub spec fn opens_only_its_checks(
+  before: State,
+  after: State,
+  job_id: Text,
+  spot: Spot,
+  now: Moment,
+) -> Bool {
+  every id: Text, edge: Edge {
+    other = if edge.first == spot { edge.second } else { edge.first }
+    if id == job_id and is_edge_of(spot, edge) and before.stage(id, other) is :finished(_) {
+      after.seams.row((id, edge)) == Seam { opened: now, pass: none }
+    } else {
+      after.seams.row((id, edge)) == before.seams.row((id, edge))
+    }
   }
+}
+
+// The checks on the square's own edges are gone, and every other is as it was.
+pub spec fn cancels_only_its_checks(before: State, after: State, job_id: Text, spot: Spot) -> Bool {
+  every id: Text, edge: Edge {
+    is_own = id == job_id and is_edge_of(spot, edge)
+    after.seams.row((id, edge)) == if is_own { none } else { before.seams.row((id, edge)) }
+  }
+}
+
+// The check has this pass, and no other check, square or job has changed.
+pub spec fn passes_only(before: State, after: State, job_id: Text, edge: Edge, pass: Pass) -> Bool {
+  before.seams.row((job_id, edge)) is some(seam)
+    and after.seams.row((job_id, edge)) == Seam { opened: seam.opened, pass }
+    and after.seams.differs_only_at(before.seams, (job_id, edge))
+    and identical(after.squares, before.squares)
+    and identical(after.jobs, before.jobs)
+}
+
+// ## Edges
+
+// Its squares are neighbors, with the one to the north or the west first.
+spec fn is_edge(edge: Edge) -> Bool {
+  Edge { first, second } = edge
+  share_an_edge(first, second) and first.row <= second.row and first.column <= second.column
+}
+
+spec fn is_edge_of(spot: Spot, edge: Edge) -> Bool {
+  is_edge(edge) and (edge.first == spot or edge.second == spot)
 }

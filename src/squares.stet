@@ -5,6 +5,7 @@ import ../share/grid { Direction, Edge, Grid, Spot }
 import ./access { SquareAction }
 import ./account { name_of }
 import ./board { Tile }
+import ./meaning
 import ./progress { SeamStatus }
 import ./records { Note }
 import ./state { State }
@@ -60,6 +61,11 @@ fn side(db: State, job_id: Text, grid: Grid, spot: Spot, direction: Direction) -
 }
 
 export mutation start(edit db: State, edit tx: Tx, job_id: Text, number: Int) {
+  claim if succeeds {
+    meaning.workable_square(old db, job_id, number) is some(spot)
+      and meaning.moves_only(old db, db, job_id, spot, :in_progress(tx.user_id), tx.now)
+  }
+
   tracing.start(edit db, edit tx, job_id, access.spot(access.job(db, job_id), number))
 }
 

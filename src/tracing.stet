@@ -1,6 +1,9 @@
 // The steps that squares and their checks go through. Each asks access.stet first, and changes
 // nothing if it's refused. A decision is then compared with what its screen showed, which comes
 // last since any other refusal says more.
+//
+// The store's rules would all hold if every step were refused, or were taken on the wrong square.
+// So each step claims just when it's accepted, and what it then does and leaves alone.
 import calls { Seen }
 import server/backend { Tx }
 import ../share/grid { Edge, Spot }
@@ -12,7 +15,6 @@ import ./state { State }
 import ./versions { SeamVersion, SquareVersion }
 
 pub fn start(edit db: State, edit tx: Tx, job_id: Text, spot: Spot) {
-  // The rules would all hold if every claim were refused, so this says just when one is accepted.
   claim succeeds
     == ((old db).jobs.row(job_id) is some(job)
       and not job.is_archived
@@ -22,7 +24,11 @@ pub fn start(edit db: State, edit tx: Tx, job_id: Text, spot: Spot) {
         if grid.share_an_edge(spot, other) { not (old db).stage(job_id, other).is_in_progress() }
       })
 
-  claim if succeeds { db.stage(job_id, spot) == :in_progress(tx.user_id) }
+  claim if fails { identical(db, old db) }
+  claim if succeeds {
+    meaning.moves_only(old db, db, job_id, spot, :in_progress(tx.user_id), tx.now)
+      and identical(db.seams, (old db).seams)
+  }
 
   permit(db, tx, job_id, spot, :start)
   set_stage(edit db, tx, job_id, spot, :in_progress(tx.user_id), db.rework(job_id, spot))
@@ -36,6 +42,12 @@ pub fn release(edit db: State, edit tx: Tx, seen: Seen<SquareVersion>) {
       and (old db).stage(seen.value.job_id, square) is :in_progress(holder)
       and (holder == tx.user_id or roles.is_lead(tx.role)))
 
+  claim if fails { identical(db, old db) }
+  claim if succeeds and shown is some(square) {
+    meaning.moves_only(old db, db, seen.value.job_id, square, :open, tx.now)
+      and identical(db.seams, (old db).seams)
+  }
+
   (job_id, spot) = permit_as_seen(db, tx, seen, :release)
   :in_progress(holder_id) = db.stage(job_id, spot) else panic("only a held square is permitted")
   set_stage(edit db, tx, job_id, spot, :open, db.rework(job_id, spot))
@@ -47,6 +59,12 @@ pub fn finish(edit db: State, edit tx: Tx, seen: Seen<SquareVersion>) {
   claim succeeds
     == (shown is some(square)
       and (old db).stage(seen.value.job_id, square) == :in_progress(tx.user_id))
+
+  claim if fails { identical(db, old db) }
+  claim if succeeds and shown is some(square) {
+    meaning.moves_only(old db, db, seen.value.job_id, square, :finished(tx.user_id), tx.now)
+      and meaning.opens_only_its_checks(old db, db, seen.value.job_id, square, tx.now)
+  }
 
   (job_id, spot) = permit_as_seen(db, tx, seen, :finish)
   set_stage(edit db, tx, job_id, spot, :finished(tx.user_id), none)
@@ -68,6 +86,14 @@ pub fn pass(edit db: State, edit tx: Tx, seen: Seen<SeamVersion>) {
       and (old db).stage(seen.value.job_id, check.first) != :finished(tx.user_id)
       and (old db).stage(seen.value.job_id, check.second) != :finished(tx.user_id))
 
+  claim if fails { identical(db, old db) }
+  claim if succeeds and shown is some(check) {
+    meaning.passes_only(old db, db, seen.value.job_id, check, Pass {
+      reviewer_id: tx.user_id,
+      at: tx.now,
+    })
+  }
+
   SeamVersion { job_id, first, second, .. } = seen.value
   (edge, current) = versions.of_seam(db, job_id, first, second)
   if access.pass_refusal(db, access.writer(tx), job_id, edge) is some(refusal) { fail refusal }
@@ -84,6 +110,15 @@ pub fn send_back(edit db: State, edit tx: Tx, seen: Seen<SquareVersion>, note: N
       and shown is some(square)
       and (old db).stage(seen.value.job_id, square) is :finished(_))
 
+  claim if fails { identical(db, old db) }
+  claim if succeeds and shown is some(square) {
+    meaning.moves_only(old db, db, seen.value.job_id, square, :open, tx.now)
+      and meaning.cancels_only_its_checks(old db, db, seen.value.job_id, square)
+      and db.rework(seen.value.job_id, square) is some(rework)
+      and rework.note == note
+      and rework.beside is none
+  }
+
   (job_id, spot) = permit_as_seen(db, tx, seen, :send_back)
   reopen(edit db, edit tx, job_id, spot, note, none)
 }
@@ -98,6 +133,15 @@ pub fn fail_check(edit db: State, edit tx: Tx, seen: Seen<SeamVersion>, number: 
       and chosen is some(square)
       and (square == check.first or square == check.second)
       and (old db).stage(seen.value.job_id, square) is :finished(_))
+
+  claim if fails { identical(db, old db) }
+  claim if succeeds and shown is some(check) and chosen is some(square) {
+    meaning.moves_only(old db, db, seen.value.job_id, square, :open, tx.now)
+      and meaning.cancels_only_its_checks(old db, db, seen.value.job_id, square)
+      and db.rework(seen.value.job_id, square) is some(rework)
+      and rework.note == note
+      and rework.beside == if square == check.first { check.second } else { check.first }
+  }
 
   SeamVersion { job_id, first, second, .. } = seen.value
   (edge, current) = versions.of_seam(db, job_id, first, second)
@@ -123,17 +167,6 @@ pub fn fail_check(edit db: State, edit tx: Tx, seen: Seen<SeamVersion>, number: 
 // The square goes back to being open, and not to whoever traced it, since one of its neighbors may
 // be in progress.
 fn reopen(edit db: State, edit tx: Tx, job_id: Text, spot: Spot, note: Note, beside: Spot?) {
-  // The checks on its own edges are canceled, and every other is just as it was.
-  claim if succeeds {
-    every id: Text, edge: Edge {
-      is_own = id == job_id and edge.is_real() and edge.borders(spot)
-      db.seams.row((id, edge)) == if is_own { none } else { (old db).seams.row((id, edge)) }
-    }
-  }
-
-  // No other square loses its work.
-  claim if succeeds { db.squares.differs_only_at((old db).squares, (job_id, spot)) }
-
   :finished(tracer_id) = db.stage(job_id, spot) else panic("only a finished square is permitted")
   rework = Rework { note, reviewer_id: tx.user_id, tracer_id, beside }
   record(edit db, edit tx, job_id, spot, :sent_back(rework, db.check_count(job_id, spot)))

@@ -3,6 +3,7 @@ import calls
 import server/backend { Tx, User }
 import ../share/grid { Grid, Spot }
 import ./access { Caller }
+import ./meaning
 import ./state { State }
 import ./tracing
 
@@ -40,6 +41,11 @@ export query openings(user: User, db: State, job_id: Text) -> Openings {
 // Returns the square's number. The server chooses it, so that analysts who ask together each get
 // one, where they'd collide if their screens chose.
 export mutation start_next(edit db: State, edit tx: Tx, job_id: Text) -> Int {
+  claim if succeeds {
+    meaning.workable_square(old db, job_id, result) is some(spot)
+      and meaning.moves_only(old db, db, job_id, spot, :in_progress(tx.user_id), tx.now)
+  }
+
   grid = access.job(db, job_id).grid
   spot = best_square(db, access.writer(tx), job_id, grid)
     else fail calls.invalid("No square is free to claim just now.")
