@@ -38,6 +38,9 @@ pub fn Grid.spot_of(self, number: Int) -> Spot? {
 
 // Every square, in the order of their numbers.
 pub fn Grid.spots(self) -> List<Spot> {
+  claim result.size == @rows * @columns
+  claim every i, spot in result { @has(spot) and @number_of(spot) == i + 1 }
+
   var spots = List<Spot>()
   for row in 1..=@rows {
     for column in 1..=@columns { spots.push(Spot { row, column }) }

@@ -133,6 +133,10 @@ pub fn is_own_work(db: State, caller: Caller, job_id: Text, edge: Edge) -> Bool 
 
 // The checks of a job that the caller may pass, in the order of their squares' numbers.
 pub fn passable_edges(db: State, caller: Caller, job_id: Text) -> List<Edge> {
+  claim every edge: Edge {
+    result.has(edge) == (pass_refusal(db, caller, job_id, edge) is none)
+  }
+
   waiting = db.seams.all_with_key(it => it.waiting, job_id).keys().map(key => key.1)
   waiting.filter(edge => pass_refusal(db, caller, job_id, edge) is none)
 }

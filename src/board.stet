@@ -1,9 +1,10 @@
 // A job's whole grid, as its screen draws it.
 import server/backend { User }
-import ../share/grid { Grid, Spot }
+import ../share/grid { Edge, Grid, Spot }
 import ./access
 import ./account { name_of }
 import ./jobs { Details }
+import ./meaning
 import ./progress { SeamStatus, SquareStatus }
 import ./state { State }
 
@@ -26,6 +27,22 @@ pub data Board {
 
 // This is the same for everyone, so the server runs it once for all the screens that follow it.
 export query show(_: User, db: State, id: Text) -> Board {
+  claim succeeds == (db.jobs.row(id) is not none)
+  claim if succeeds {
+    db.jobs.row(id)?.grid == result.grid
+      and result.tiles.size == result.grid.rows * result.grid.columns
+  }
+
+  claim if succeeds {
+    every i, shown in result.tiles {
+      shown.number == i + 1
+        and shown.status == meaning.square_status(db, id, i + 1)
+        and shown.is_blocked == meaning.is_blocked(db, id, i + 1)
+    }
+  }
+
+  claim if succeeds { are_its_stitches(db, id, result.grid, result.stitches) }
+
   job = access.job(db, id)
   Board {
     id,
@@ -35,6 +52,26 @@ export query show(_: User, db: State, id: Text) -> Board {
     tiles: job.grid.spots().map(spot => tile(db, id, job.grid, spot)),
     stitches: stitches(db, id, job.grid),
   }
+}
+
+// Every check of this job is there once, with its true status, and nothing else is.
+spec fn are_its_stitches(db: State, job_id: Text, grid: Grid, shown: [Stitch]) -> Bool {
+  shown.size == db.seams.count_in(:under(job_id))
+    and (every edge: Edge {
+      if db.seams.row((job_id, edge)) is not none {
+        any one in shown { is_stitch_for(db, job_id, grid, edge, one) }
+      }
+    })
+    and every stitch in shown {
+      stitch.status is not :unready
+        and any edge: Edge { is_stitch_for(db, job_id, grid, edge, stitch) }
+    }
+}
+
+spec fn is_stitch_for(db: State, job_id: Text, grid: Grid, edge: Edge, stitch: Stitch) -> Bool {
+  stitch.first == grid.number_of(edge.first)
+    and stitch.second == grid.number_of(edge.second)
+    and stitch.status == meaning.seam_status(db, job_id, edge)
 }
 
 pub fn tile(db: State, job_id: Text, grid: Grid, spot: Spot) -> Tile {
@@ -57,13 +94,27 @@ fn analyst(db: State, job_id: Text, spot: Spot) -> Analyst? {
 }
 
 fn stitches(db: State, job_id: Text, grid: Grid) -> List<Stitch> {
-  db.seams.all().under(job_id).map(row => {
-    (_, edge) = row.key()
-    Stitch {
-      first: grid.number_of(edge.first),
-      second: grid.number_of(edge.second),
-      status: progress.seam_status(db, job_id, edge),
-      opened: row.value().opened,
-    }
-  })
+  claim are_its_stitches(db, job_id, grid, result)
+
+  keys = db.seams.all().under(job_id).keys()
+  prove keys.size == db.seams.count_in(:under(job_id))
+  prove every key in keys { key.0 == job_id and db.seams.row(key) is not none }
+  prove every edge: Edge {
+    if db.seams.row((job_id, edge)) is not none { keys.has((job_id, edge)) }
+  }
+
+  found = keys.map(((_, edge)) => stitch(db, job_id, grid, edge))
+  prove every i in 0..keys.size { is_stitch_for(db, job_id, grid, keys[i].1, found[i]) }
+  found
+}
+
+fn stitch(db: State, job_id: Text, grid: Grid, edge: Edge) -> Stitch {
+  claim is_stitch_for(db, job_id, grid, edge, result)
+
+  Stitch {
+    first: grid.number_of(edge.first),
+    second: grid.number_of(edge.second),
+    status: progress.seam_status(db, job_id, edge),
+    opened: db.seams.get((job_id, edge))?.opened else panic("only a check has a stitch"),
+  }
 }

@@ -1,8 +1,9 @@
 // Tracing jobs: the list that everyone sees, and what a lead does to them.
 import calls { Edit }
 import server/backend { Staff, Tx, User }
-import ../share/grid { Grid }
+import ../share/grid { Edge, Grid }
 import ./access
+import ./meaning
 import ./progress { SquareStatus }
 import ./records { Instructions, Job, JobName }
 import ./state { State }
@@ -23,13 +24,39 @@ pub data JobSummary {
 }
 
 export query list(_: User, db: State) -> List<JobSummary> {
-  access.jobs(db, is_archived: false).map(((id, job)) => JobSummary {
+  claim succeeds and every id: Text {
+    (db.jobs.row(id) is some(job) and not job.is_archived) == any card in result { card.id == id }
+  }
+
+  claim succeeds and every card in result { is_true_summary(db, card) }
+
+  access.jobs(db, is_archived: false).map(((id, job)) => summary(db, id, job))
+}
+
+spec fn is_true_summary(db: State, card: JobSummary) -> Bool {
+  db.jobs.row(card.id)?.grid == card.grid
+    and card.statuses.size == card.grid.rows * card.grid.columns
+    and (every i, status in card.statuses { status == meaning.square_status(db, card.id, i + 1) })
+    and card.checks_waiting == min(db.seams.rows_with(it => it.waiting, card.id).size(), 1 << 50)
+}
+
+fn summary(db: State, id: Text, job: Job) -> JobSummary {
+  claim result.id == id
+  claim if db.jobs.row(id) == job { is_true_summary(db, result) }
+
+  // The index that's counted has just this job's waiting checks.
+  claim every other_id: Text, edge: Edge {
+    db.seams.rows_with(it => it.waiting, id).has((other_id, edge))
+      == (other_id == id and meaning.seam_status(db, id, edge) is :waiting)
+  }
+
+  JobSummary {
     id,
     name: job.name,
     grid: job.grid,
     statuses: job.grid.spots().map(spot => progress.square_status(db, id, job.grid, spot)),
     checks_waiting: db.seams.count_by(it => it.waiting, id),
-  })
+  }
 }
 
 pub data ArchivedJob { key id: Text, name: Text, grid: Grid }

@@ -1,9 +1,50 @@
 // The words that the claims are written in. They read the rows themselves, and are never built, so
 // keep them apart from the code that they judge, however alike the two look.
 import ../share/grid { Edge, Spot, share_an_edge }
+import ./progress { SeamStatus, SquareStatus }
 import ./records { Pass, Seam, Stage }
 import ./state { State }
 import ./versions { SeamVersion, SquareVersion }
+
+// ## How things stand
+
+// The status of the square with this number, by its own job's grid. It's none if there's no such
+// square.
+pub spec fn square_status(db: State, job_id: Text, number: Int) -> SquareStatus? {
+  size = (try db.jobs.row(job_id)).grid
+  spot = try size.spot_of(number)
+  square = db.squares.row((job_id, spot)) else return :open
+  has_passed_all_round = every edge: Edge {
+    if is_edge_of(spot, edge)
+        and edge.second.row <= size.rows
+        and edge.second.column <= size.columns {
+      seam_status(db, job_id, edge) is :passed
+    }
+  }
+
+  match square.stage {
+    :open => if square.rework is none { :open } else { :sent_back }
+    :in_progress(_) => :in_progress
+    :finished(_) => if has_passed_all_round { :settled } else { :finished }
+  }
+}
+
+pub spec fn seam_status(db: State, job_id: Text, edge: Edge) -> SeamStatus {
+  match db.seams.row((job_id, edge)) {
+    none => :unready
+    some(Seam { pass: none, .. }) => :waiting
+    some(_) => :passed
+  }
+}
+
+// Whether the square with this number is open, but next to one that's in progress.
+pub spec fn is_blocked(db: State, job_id: Text, number: Int) -> Bool {
+  db.jobs.row(job_id)?.grid.spot_of(number) is some(spot)
+    and db.stage(job_id, spot) is :open
+    and any other: Spot {
+      share_an_edge(spot, other) and db.stage(job_id, other) is :in_progress(_)
+    }
+}
 
 // ## What may be decided on
 
@@ -27,8 +68,7 @@ pub spec fn check_as_shown(db: State, shown: SeamVersion) -> Edge? {
   second =
     try square_as_shown(db, SquareVersion { job_id, number: shown.second, revision: revisions.1 })
   edge = Edge { first, second }
-  seam = try db.seams.row((job_id, edge))
-  is_as_shown = if seam.pass is none { status is :waiting } else { status is :passed }
+  is_as_shown = status is not :unready and status == seam_status(db, job_id, edge)
   if is_edge(edge) and is_as_shown { edge } else { none }
 }
 

@@ -5,6 +5,7 @@ import ../share/grid { Edge, Grid, Spot }
 import ./access { Caller }
 import ./account { name_of }
 import ./board { Tile }
+import ./meaning
 import ./records { Note }
 import ./state { State }
 import ./tracing
@@ -25,6 +26,20 @@ pub data SeamDetail {
 }
 
 export query detail(user: User, db: State, job_id: Text, first: Int, second: Int) -> SeamDetail {
+  // The panel is given the seam's true status, in the version to decide by.
+  claim if succeeds {
+    db.jobs.row(job_id) is some(job)
+      and job.grid.spot_of(first) is some(a)
+      and job.grid.spot_of(second) is some(b)
+      and result.version == SeamVersion {
+        job_id,
+        first,
+        second,
+        revisions: (db.revision(job_id, a), db.revision(job_id, b)),
+        status: meaning.seam_status(db, job_id, Edge { first: a, second: b }),
+      }
+  }
+
   (caller, grid) = (access.reader(user), access.job(db, job_id).grid)
   (edge, version) = versions.of_seam(db, job_id, first, second)
   seam = db.seams.get((job_id, edge))

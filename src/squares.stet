@@ -29,6 +29,13 @@ pub data SquareDetail {
 }
 
 export query detail(user: User, db: State, job_id: Text, number: Int) -> SquareDetail {
+  // The panel is given the square's true status, and the version to decide by that goes with it.
+  claim if succeeds {
+    db.jobs.row(job_id)?.grid.spot_of(number) is some(square)
+      and result.tile.status == meaning.square_status(db, job_id, number)
+      and result.version == SquareVersion { job_id, number, revision: db.revision(job_id, square) }
+  }
+
   (caller, grid) = (access.reader(user), access.job(db, job_id).grid)
   (spot, version) = versions.of_square(db, job_id, number)
   SquareDetail {
