@@ -67,10 +67,45 @@ pub data Contribution {
 pub Contribution is fields.Fields
 
 export query contributions(_: User, db: State, job_id: Text) -> List<Contribution> {
+  spec entries = db.events.all().under(job_id).values()
+  claim if succeeds {
+    every person in result { has_true_figures(person, entries) }
+  }
+
+  // Whoever isn't listed has nothing to count.
+  claim if succeeds {
+    every id: Text {
+      result.any(person => person.id == id)
+        or has_true_figures(Contribution { id, name: "" }, entries)
+    }
+  }
+
   _ = access.job(db, job_id)
+  count_up(db, db.events.all().under(job_id).values()).values()
+}
+
+spec fn has_true_figures(person: Contribution, entries: [Event]) -> Bool {
+  person.finished == entries.count(it => it.person_id == person.id and it.step is :finished(_))
+    and person.reviews
+      == entries.count(it => it.person_id == person.id and it.step is :passed(_) | :sent_back(_, _))
+    and person.sent_back
+      == entries.count(it => it.step is :sent_back(rework, _) and rework.tracer_id == person.id)
+}
+
+spec fn counts_everyone(people: Map<Text, Contribution>, entries: [Event]) -> Bool {
+  every id: Text {
+    person = people.get(id) else Contribution { id, name: "" }
+    person.id == id and has_true_figures(person, entries)
+  }
+}
+
+fn count_up(db: State, entries: [Event]) -> Map<Text, Contribution> {
+  claim counts_everyone(result, entries)
+
   var people = Map<Text, Contribution>()
-  for row in db.events.all().under(job_id) {
-    event = row.value()
+  for done, event in entries {
+    invariant counts_everyone(people, entries[..done])
+
     match event.step {
       :finished(_) => contribution(edit people, db, event.person_id).finished += 1
       :passed(_) => contribution(edit people, db, event.person_id).reviews += 1
@@ -82,7 +117,7 @@ export query contributions(_: User, db: State, job_id: Text) -> List<Contributio
     }
   }
 
-  people.values()
+  people
 }
 
 fn contribution(edit people: Map<Text, Contribution>, db: State, id: Text) -> edit Contribution {
