@@ -1,0 +1,150 @@
+// A simulation only has time for a few orders of a race, since each run starts a server. These
+// tests share one server among all the orders in which the calls can arrive. Its disk is slow, so
+// every call comes while the first is still being saved.
+import calls { ExportCall }
+import tasks
+import server/scenarios { Reply, TestClient, set_disk_fault, wait }
+import ./jobs { new_job }
+import ./main { play }
+import ./team { Team }
+import ./work
+
+with scenarios
+
+// Each order lists the calls' indexes, from the first to arrive to the last.
+fn orders(count: Int) -> List<List<Int>> {
+  if count == 0 { return [[]] }
+  var found = List<List<Int>>()
+  for shorter in orders(count - 1) {
+    for at in 0..count { found.push(shorter[..at] + [count - 1] + shorter[at..]) }
+  }
+
+  found
+}
+
+expect orders(4).size == 24 and Set.of(orders(4)).size == 24
+
+// Runs `race` once for each order, on a new job each time.
+fn in_every_order(count: Int, race: fn(Team, [Int])) {
+  play(() => {
+    team = Team()
+    for order in orders(count) {
+      race(Team { ..team, job: new_job(team.lead, "Race", 3, 4) }, order)
+    }
+  })
+}
+
+fn arrive<T: Owned>(order: [Int], calls: [(TestClient, ExportCall<T>)]) -> List<Reply> {
+  set_disk_fault(:slow(1s))
+  replies = tasks.map_index(calls.size, i => {
+    wait(50ms * (order.find(i) else panic("an order has every call")))
+    sent = Clock.monotonic()
+    reply = calls[i].0.post_call(calls[i].1)
+    expect i != order[0] or Clock.monotonic() - sent >= 1s  // or else there was no race
+    reply
+  })
+
+  set_disk_fault(:ok)
+  expect replies.all(reply => reply.status() < 500)
+  replies
+}
+
+// The indexes of the calls that were accepted.
+fn winners(replies: [Reply]) -> List<Int> {
+  var found = List<Int>()
+  for i, reply in replies {
+    if reply.status() == 200 { found.push(i) }
+  }
+
+  found
+}
+
+fn in_progress(team: Team) -> List<Int> {
+  team.board().tiles.filter(tile => tile.status is :in_progress).map(tile => tile.number)
+}
+
+test "of claims for a square and its neighbor, the first to arrive wins" {
+  in_every_order(4, (team, order) => {
+    numbers = [6, 7, 6, 7]
+    people = [team.ann, team.bo, team.rita, team.lead]
+    replies = arrive(order, [0, 1, 2, 3].map(i => (people[i], team.start(numbers[i]))))
+    expect winners(replies) == [order[0]]
+    expect in_progress(team) == [numbers[order[0]]]
+  })
+}
+
+test "a claim that's refused doesn't hold up its other neighbor" {
+  in_every_order(3, (team, order) => {
+    _ = arrive(order, [
+      (team.ann, team.start(2)),
+      (team.bo, team.start(6)),
+      (team.rita, team.start(10)),
+    ])
+    expect in_progress(team) == if order[0] == 1 { [6] } else { [2, 10] }
+  })
+}
+
+test "people who ask for the next square get them in the order that they asked" {
+  in_every_order(4, (team, order) => {
+    people = [team.ann, team.bo, team.rita, team.lead]
+    replies = arrive(order, people.map(person => (person, Server.work.start_next(team.job))))
+    expect order.map(i => replies[i].body) == ["1", "3", "6", "8"]
+    expect in_progress(team) == [1, 3, 6, 8]
+  })
+}
+
+test "a square is either finished or released, by whoever is first" {
+  in_every_order(3, (team, order) => {
+    team.trace(team.bo, [2])
+    team.ann.send(team.start(6))
+    calls = [(team.ann, team.finish(6)), (team.ann, team.release(6)), (team.lead, team.release(6))]
+    expect winners(arrive(order, calls)) == [order[0]]
+    expect team.checks() == if order[0] == 0 { ["2-6 waiting"] } else { [] }
+  })
+}
+
+test "of the decisions on one seam, the first to arrive stands" {
+  in_every_order(4, (team, order) => {
+    team.trace(team.ann, [1, 2])
+    replies = arrive(order, [
+      (team.rita, team.pass(1, 2)),
+      (team.lead, team.pass(1, 2)),
+      (team.rita, team.send_back(1, beside: 2)),
+      (team.lead, team.send_back(2, beside: 1)),
+    ])
+
+    expect winners(replies) == [order[0]]
+    expect team.checks() == if order[0] < 2 { ["1-2 passed"] } else { [] }
+  })
+}
+
+test "sending a square back leaves it no check with a neighbor that's just being finished" {
+  in_every_order(3, (team, order) => {
+    team.trace(team.ann, [1, 2, 3])
+    team.bo.send(team.start(5))
+    replies = arrive(order, [
+      (team.rita, team.send_back(1, beside: 2)),
+      (team.bo, team.finish(5)),
+      (team.lead, team.pass(2, 3)),
+    ])
+
+    expect winners(replies) == [0, 1, 2]
+    expect team.checks() == ["2-3 passed"]
+  })
+}
+
+test "a job isn't deleted from under its first claim" {
+  in_every_order(2, (team, order) => {
+    calls = [(team.ann, team.start(6)), (team.lead, Server.jobs.delete(team.job))]
+    expect winners(arrive(order, calls)) == [order[0]]
+    expect team.lead.send(Server.jobs.list()).any(job => job.id == team.job) == (order[0] == 0)
+  })
+}
+
+test "a claim that arrives just after its job is archived is refused" {
+  in_every_order(2, (team, order) => {
+    calls = [(team.ann, team.start(6)), (team.lead, Server.jobs.set_archived(team.job, true))]
+    expect winners(arrive(order, calls)) == if order[0] == 0 { [0, 1] } else { [1] }
+    expect in_progress(team) == if order[0] == 0 { [6] } else { [] }
+  })
+}
