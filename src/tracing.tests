@@ -21,13 +21,24 @@ table Person | role: Role {
 
 type Number = Int where 1 <= it <= 6
 type EdgeIndex = Int where 0 <= it < 7
-type Move = start(Number) | release(Number) | finish(Number) | send_back(Number) | pass(EdgeIndex)
+
+type Move =
+  | start(Number)
+  | release(Number)
+  | finish(Number)
+  | send_back(Number)
+  | pass(EdgeIndex)
+  | fail_check(EdgeIndex, is_first: Bool)
 
 data Model {
   holders: Map<Int, Person> = Map(),
   tracers: Map<Int, Person> = Map(),
   sent_back: Set<Int> = Set(),
   passed: Set<(Int, Int)> = Set(),
+
+  // What has changed since the screens were last brought up to date.
+  moved: Set<Int> = Set(),
+  newly_passed: Set<(Int, Int)> = Set(),
 }
 
 fn edges_of(number: Int) -> List<(Int, Int)> {
@@ -51,10 +62,31 @@ fn Model.allows(self, person: Person, move: Move) -> Bool {
         and @tracers.get(a) != person
         and @tracers.get(b) != person
     }
+    :fail_check(index, _) => person is :rita | :lea and @has_check(edges[index])
   }
 }
 
+// A claim is judged by how things are now, whatever the screen showed.
+fn Model.is_behind(self, move: Move) -> Bool {
+  match move {
+    :start(_) => false
+    :release(number) | :finish(number) | :send_back(number) => @moved.has(number)
+    :pass(index) | :fail_check(index, _) => {
+      (a, b) = edges[index]
+      @moved.has(a) or @moved.has(b) or @newly_passed.has((a, b))
+    }
+  }
+}
+
+fn end_of(index: EdgeIndex, is_first: Bool) -> Number {
+  if is_first { edges[index].0 } else { edges[index].1 }
+}
+
 fn Model.make(edit self, person: Person, move: Move) {
+  if move is :start(number) | :release(number) | :finish(number) | :send_back(number) {
+    _ = @moved.add(number)
+  }
+
   match move {
     :start(number) => @holders[number] = person
     :release(number) => _ = @holders.swap_remove(number)
@@ -68,7 +100,11 @@ fn Model.make(edit self, person: Person, move: Move) {
       _ = @sent_back.add(number)
       for edge in edges_of(number) { _ = @passed.swap_remove(edge) }
     }
-    :pass(index) => _ = @passed.add(edges[index])
+    :pass(index) => {
+      _ = @passed.add(edges[index])
+      _ = @newly_passed.add(edges[index])
+    }
+    :fail_check(index, is_first) => @make(person, :send_back(end_of(index, is_first)))
   }
 }
 
@@ -84,32 +120,44 @@ fn Model.status(self, number: Int) -> SquareStatus {
 fn at(number: Int) -> Spot { small.spot_of(number) else panic("no such square") }
 fn edge_at(edge: (Int, Int)) -> Edge { Edge { first: at(edge.0), second: at(edge.1) } }
 
-fn square_now(db: State, number: Int) -> Seen<SquareVersion> {
-  Seen.of(versions.of_square(db, "job", number).1)
+fn seen_square(screen: State, number: Int) -> Seen<SquareVersion> {
+  Seen.of(versions.of_square(screen, "job", number).1)
 }
 
-fn seam_now(db: State, index: EdgeIndex) -> Seen<SeamVersion> {
-  Seen.of(versions.of_seam(db, "job", edges[index].0, edges[index].1).1)
+fn seen_seam(screen: State, index: EdgeIndex) -> Seen<SeamVersion> {
+  Seen.of(versions.of_seam(screen, "job", edges[index].0, edges[index].1).1)
 }
 
-fn make_real(edit db: State, edit tx: Tx, move: Move) {
+// `screen` is the store as the person last saw it.
+fn make_real(edit db: State, edit tx: Tx, screen: State, move: Move) {
   match move {
     :start(number) => start(edit db, edit tx, "job", at(number))
-    :release(number) => release(edit db, edit tx, square_now(db, number))
-    :finish(number) => finish(edit db, edit tx, square_now(db, number))
-    :send_back(number) => send_back(edit db, edit tx, square_now(db, number), "A gap.")
-    :pass(index) => pass(edit db, edit tx, seam_now(db, index))
+    :release(number) => release(edit db, edit tx, seen_square(screen, number))
+    :finish(number) => finish(edit db, edit tx, seen_square(screen, number))
+    :send_back(number) => send_back(edit db, edit tx, seen_square(screen, number), "A gap.")
+    :pass(index) => pass(edit db, edit tx, seen_seam(screen, index))
+    :fail_check(index, is_first) =>
+      fail_check(edit db, edit tx, seen_seam(screen, index), end_of(index, is_first), "A gap.")
   }
 }
 
-fn make_in_both(edit db: State, edit model: Model, person: Person, move: Move) {
+// Everyone decides from the same screen, as they would in a race, and this is the order in which
+// their moves reach the store.
+fn make_together(edit db: State, edit model: Model, moves: [(Person, Move)]) {
+  screen = copy db
+  model.moved = Set()
+  model.newly_passed = Set()
+  for (person, move) in moves { make_in_both(edit db, edit model, screen, person, move) }
+}
+
+fn make_in_both(edit db: State, edit model: Model, screen: State, person: Person, move: Move) {
   before = copy db
 
   // A fake Tx makes its ids from the time, so each step needs a later one.
   now = Moment.epoch() + 1s * db.events.size()
   var tx = saved_state.fake_tx(person.name, now, person.role.rank())
-  is_refused = make_real(edit db, edit tx, move) fails _
-  expect is_refused != model.allows(person, move)
+  is_refused = make_real(edit db, edit tx, screen, move) fails _
+  expect is_refused == (model.is_behind(move) or not model.allows(person, move))
   if not is_refused { model.make(person, move) }
   saved_state.run_rules(before, db, edit tx)
   expect tx.broken_rule is none
@@ -134,10 +182,52 @@ test "any moves by anyone do what the model does" (
   moves: List<(Person, Move)>,
 ) {
   var db = with_job("job", small), model = Model {}
-  for (person, number) in traced {
-    make_in_both(edit db, edit model, person, :start(number))
-    make_in_both(edit db, edit model, person, :finish(number))
+  for (person, number) in traced { trace_in_both(edit db, edit model, person, number) }
+  for one in moves { make_together(edit db, edit model, [one]) }
+}
+
+fn trace_in_both(edit db: State, edit model: Model, person: Person, number: Number) {
+  make_together(edit db, edit model, [(person, :start(number))])
+  make_together(edit db, edit model, [(person, :finish(number))])
+}
+
+// Square 1 is held, 2, 3, 5 and 6 are finished, and the check between 2 and 3 has passed.
+fn midway() -> (State, Model) {
+  var db = with_job("job", small), model = Model {}
+  for (person, number) in [(Person.ann, 2), (Person.ann, 3), (Person.bo, 5), (Person.rita, 6)] {
+    trace_in_both(edit db, edit model, person, number)
   }
 
-  for (person, move) in moves { make_in_both(edit db, edit model, person, move) }
+  make_together(edit db, edit model, [(:lea, :pass(2)), (:ann, :start(1))])
+  (db, model)
+}
+
+fn every_move() -> List<(Person, Move)> {
+  var moves = List<Move>()
+  for number in 1..=6 {
+    moves.extend([:start(number), :release(number), :finish(number), :send_back(number)])
+  }
+
+  for index in 0..7 {
+    moves.extend([:pass(index), :fail_check(index, true), :fail_check(index, false)])
+  }
+
+  Person.all.flat_map(person => moves.map(move => (person, move)))
+}
+
+test "every race of two moves does what the model does, in either order" {
+  set_time_limit(2m)
+  (start_db, start_model) = midway()
+  for first in every_move() {
+    if not start_model.allows(first.0, first.1) { continue }
+    for second in every_move() {
+      var db = copy start_db, model = copy start_model
+      make_together(edit db, edit model, [first, second])
+    }
+  }
+}
+
+test "any races, one after another, do what the model does" (races: List<List<(Person, Move)>>) {
+  var (db, model) = midway()
+  for moves in races { make_together(edit db, edit model, moves) }
 }
