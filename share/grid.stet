@@ -40,10 +40,20 @@ pub fn Grid.spot_of(self, number: Int) -> Spot? {
 pub fn Grid.spots(self) -> List<Spot> {
   claim result.size == @rows * @columns
   claim every i, spot in result { @has(spot) and @number_of(spot) == i + 1 }
+  claim every spot: Spot { result.has(spot) == @has(spot) }
 
   var spots = List<Spot>()
   for row in 1..=@rows {
-    for column in 1..=@columns { spots.push(Spot { row, column }) }
+    invariant every spot: Spot { spots.has(spot) == (@has(spot) and spot.row < row) }
+
+    for column in 1..=@columns {
+      invariant every spot: Spot {
+        spots.has(spot)
+          == (@has(spot) and (spot.row < row or (spot.row == row and spot.column < column)))
+      }
+
+      spots.push(Spot { row, column })
+    }
   }
 
   spots

@@ -41,6 +41,7 @@ export query openings(user: User, db: State, job_id: Text) -> Openings {
 // Returns the square's number. The server chooses it, so that analysts who ask together each get
 // one, where they'd collide if their screens chose.
 export mutation start_next(edit db: State, edit tx: Tx, job_id: Text) -> Int {
+  claim succeeds == any spot: Spot { is_free(old db, access.writer(old tx), job_id, spot) }
   claim if succeeds {
     meaning.workable_square(old db, job_id, result) is some(spot)
       and meaning.moves_only(old db, db, job_id, spot, :in_progress(tx.user_id), tx.now)
@@ -59,6 +60,11 @@ fn is_free(db: State, caller: Caller, job_id: Text, spot: Spot) -> Bool {
 
 // Among equals, it's the one with the most finished neighbors, so that settled areas grow.
 fn best_square(db: State, caller: Caller, job_id: Text, grid: Grid) -> Spot? {
+  claim if result is some(best) { is_free(db, caller, job_id, best) }
+  claim if result is none {
+    every spot: Spot { not (grid.has(spot) and is_free(db, caller, job_id, spot)) }
+  }
+
   free = grid.spots().filter(spot => is_free(db, caller, job_id, spot))
   free.min_by(spot => {
     finished_neighbors = spot.neighbors().count(other => db.stage(job_id, other).is_finished())
