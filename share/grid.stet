@@ -44,8 +44,6 @@ pub fn Grid.spots(self) -> List<Spot> {
 
   var spots = List<Spot>()
   for row in 1..=@rows {
-    invariant every spot: Spot { spots.has(spot) == (@has(spot) and spot.row < row) }
-
     for column in 1..=@columns {
       invariant every spot: Spot {
         spots.has(spot)

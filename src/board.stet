@@ -97,15 +97,11 @@ fn stitches(db: State, job_id: Text, grid: Grid) -> List<Stitch> {
   claim are_its_stitches(db, job_id, grid, result)
 
   keys = db.seams.all().under(job_id).keys()
-  prove keys.size == db.seams.count_in(:under(job_id))
-  prove every key in keys { key.0 == job_id and db.seams.row(key) is not none }
   prove every edge: Edge {
     if db.seams.row((job_id, edge)) is not none { keys.has((job_id, edge)) }
   }
 
-  found = keys.map(((_, edge)) => stitch(db, job_id, grid, edge))
-  prove every i in 0..keys.size { is_stitch_for(db, job_id, grid, keys[i].1, found[i]) }
-  found
+  keys.map(((_, edge)) => stitch(db, job_id, grid, edge))
 }
 
 fn stitch(db: State, job_id: Text, grid: Grid, edge: Edge) -> Stitch {
