@@ -111,8 +111,6 @@ pub fn Edge.between(a: Spot, b: Spot) -> Edge {
   if is_a_first { Edge { first: a, second: b } } else { Edge { first: b, second: a } }
 }
 
-pub fn Edge.borders(self, spot: Spot) -> Bool { @first == spot or @second == spot }
-
 // Whether the second square is just east of the first, or just south of it.
 pub fn Edge.is_real(self) -> Bool {
   @first.next(:east) == @second or @first.next(:south) == @second
