@@ -16,7 +16,7 @@ The brief is silent on these. Each has the answer that the app gives today.
 3. Only the person who holds a square can finish it. Only they or a lead can release it.
 4. Wherever two finished squares share an edge there's exactly one check, and there's none anywhere else.
 5. A check starts out waiting. Only a reviewer or a lead can pass it, and never one who finished either square as it now stands.
-6. Only a reviewer or a lead can send a square back, and they have to say why.
+6. Only a reviewer or a lead can send a square back, and they have to say why. The square then names whoever traced it, and keeps that reason until it's finished again.
 7. Sending a square back cancels the checks on its own edges, and leaves every other check as it was. Nothing else cancels a check.
 8. A square is settled just when it's finished, and the check on every edge that it shares has passed.
 9. Nobody finishes, releases, passes or sends back something that has changed since their screen showed it.
@@ -26,6 +26,7 @@ The brief is silent on these. Each has the answer that the app gives today.
 11. A job's grid keeps its size, so a square's number always means the same ground.
 12. No square or check of an archived job changes.
 13. A job's history is never rewritten, and a job that has any can't be deleted.
+14. The history has just one entry for each claim, release, finish, pass and sending back, and no others.
 
 ### Who sees and does what
 | | Analyst | Reviewer | Lead |
@@ -43,7 +44,8 @@ Nobody gets an account without an invitation, and someone who isn't signed in se
 - A grid is 1 to 40 squares each way, numbered along each row from the north-west corner. A new job's form starts with the size of the newest job that isn't archived.
 - Someone may hold any number of squares, but not two that share an edge.
 - A reviewer can send back any finished square, even a settled one or their own, from its panel or from one of its seams. Its settled neighbors go back to being finished.
-- The reason for sending a square back stays on it until it's finished again, and stays in the history for good.
+- The reason for sending a square back stays in the history for good.
+- A person's figures count steps, so a square that they finished twice counts twice.
 - "Claim the next square" gives someone their own sent-back squares first, and other people's last. Among equals it takes the one with the most finished neighbors, and then the lowest number.
 - "Next check" goes across the map and round to its start, and skips checks on the reviewer's own squares.
 - A job's percentage counts settled squares and is rounded down, so it's only 100 when the job is done.

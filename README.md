@@ -9,36 +9,54 @@ Open http://127.0.0.1:8081 and sign in with those, as the first lead. Create a j
 NOTES.md has the rules, who may do what, and what was decided where SPEC.md is silent.
 
 ## What's proved
-`stet prove` shows that no mutation can break these, including any that's added later. The server also tests them at every save.
+`stet prove` shows that no mutation can break these, including any that's added later, and none may opt out. The server also tests them at every save.
 
 - Two squares that share an edge are never in progress at once.
 - An edge has a check just when both of its squares are finished.
 - A check is canceled only by sending back one of its own two squares.
 - A square is claimed in one's own name, finished only by its holder, released only by them or a lead, and sent back only by a reviewer or a lead.
+- A square's revision, which tells whether a screen is behind, goes up with every change to it.
+- A square that's sent back names the person who traced it. Its reason stays as it was through every claim and release, and goes when it's finished again.
 - A check starts out waiting and is passed once, by a reviewer or a lead who didn't finish either square as it now stands.
-- Only a lead changes a job. Its grid keeps its size, it isn't deleted once work has begun, and its squares and checks don't change while it's archived.
-- The history is only added to, and only in one's own name.
+- Every claim, release, finish, pass and sending back adds just one entry to the history, which says who did what and when. No other entry is added, and none is changed or removed.
+- Only a lead changes a job. Its grid keeps its size, it isn't deleted once it has any history, and its squares and checks don't change while it's archived.
+- Only a lead sets someone else's name.
 
-These are proved of the functions that do the work. That the exports pass them the right square is only tested.
+These are proved of the five steps, in src/tracing.stet. The compiler lets no other file change a square, a check or the history.
 
-- Claiming succeeds for any open square of a job that isn't archived, unless a neighbor is in progress.
-- Sending a square back cancels every check on its edges, and leaves every other check and square as it was.
-- A square counts as settled just when it's finished and all of its seams have passed, so never beside an unfinished one.
+- Each step is accepted just when NOTES.md allows it, and changes nothing if it's refused.
+- Finishing, releasing, passing and sending back are refused if the square or the check isn't at the version that the browser sent.
+- A step changes only the square or the check that was asked for. Finishing also opens a check with each finished neighbor, and sending back cancels those on the square's own edges. Every other square and check is left as it was, in every job.
 
-The proofs trust Stet's store, and its sign-in to say who is calling.
+These are proved of the exports that the screens call.
+
+- The map and the job cards are sent every square's true status, by that job's own grid. A square is settled just when it's finished and all of its seams have passed, so never beside an unfinished one.
+- The map is sent each of the job's checks once, with its true status, and is told just which squares wait for a neighbor. There's a card for just the jobs that aren't archived, with its count of waiting checks.
+- A square's or a seam's panel is sent its true status and its current version.
+- Each person's figures are the counts of the job's history entries.
+- "Claim the next square" claims the square that it names, and is refused only if none is free.
+- A lead can delete any job in which no square was ever claimed.
+
+### Where the proofs stop
+- They trust Stet's store, and its sign-in to say who is calling and in what role.
+- They end at what the server sends. Nothing about the page is proved, not even that it sends back the version that it showed.
+- They say nothing of a call that panics, which saves nothing. That no valid step panics is only tested, and so is that each export calls the step that it's named for.
+- The rules about how rows change don't look back at what an earlier release saved. A new release does test the old rows for neighbors in progress, missing or stray checks, and squares or history with no job.
 
 ## What's only tested
-`stet test --thorough --scripts` covers the rest. Nothing about the page is proved.
+`stet test --thorough --scripts` covers the rest.
 
-- Finishing, releasing, passing and sending back are accepted whenever they should be, by comparison with a plain model.
-- A decision from a screen that's out of date is refused. So is all but one of several that clash, and a lost reply or a crash doesn't repeat or lose a claim.
-- The map, the figures, the lists and the history show the right things, and "Claim the next square" picks as NOTES.md says.
-- A visitor sees no job, and only a lead sees email addresses. No table is private, since the whole team may see every row.
-- The built server takes a job of 40 by 40 from its first claim to its last pass.
+- The steps agree with a plain model on generated moves and races, and on every race of two moves from one position.
+- Eight races go through the server in every order of arrival, while the first call is still being saved. Two are also run 200 times each on the built server. Four simulations shuffle the server's own tasks as well, though only in about ten orders each, unless you add `--for`.
+- A lost reply or a crash doesn't repeat or lose a claim.
+- The page draws what it's sent, and stops a decision about something that changed while it was open.
+- Squares are numbered along each row. The lists of checks, of one's own squares and of the history are right, and "Claim the next square" picks as NOTES.md says.
+- A visitor sees no job, nobody joins without an invitation, and only a lead manages people or sees email addresses. No table is private, since the whole team may see every row.
+- The built server takes a job of 40 by 40 from its first claim to its last pass, and the page is tried on one that size in a real browser.
 
 ## Finding your way
 - share/grid.stet is the geometry, which both sides use.
-- In src/, start with records.stet and state.stet, which have the saved rows and their rules. access.stet says who may do what, and tracing.stet has the steps. The files that routes.stet lists export what the screens call.
+- In src/, start with records.stet and state.stet, which have the saved rows and their rules. access.stet says who may do what, and tracing.stet has the steps. meaning.stet defines the words that the claims use. The files that routes.stet lists export what the screens call.
 - The page starts in site/src/app.stet. job_frame.stet is a job's map, and the `_panel` files are what's beside it.
 - The .tests files are the tests, and package.stet limits what the server and the page can access. Run `stet accept` after changing a saved type.
 
