@@ -22,7 +22,7 @@ NOTES.md has the rules, who may do what, and what was decided where SPEC.md is s
 - Only a lead changes a job. Its grid keeps its size, it isn't deleted once it has any history, and its squares and checks don't change while it's archived.
 - Only a lead sets someone else's name.
 
-These are proved of the five steps, in src/tracing.stet. The compiler lets no other file change a square, a check or the history.
+These are proved of the five steps, in src/tracing.stet. The compiler refuses an export that edits a square, a check or the history by itself.
 
 - Each step is accepted just when NOTES.md allows it, and changes nothing if it's refused.
 - Finishing, releasing, passing and sending back are refused if the square or the check isn't at the version that the browser sent.
