@@ -1,4 +1,4 @@
-import test_tabs { open_tab }
+import test_tabs { css, open_tab }
 import server/scenarios { TestClient, anonymous, checkpoint }
 import ./account { mailed_code, signed_in }
 import ./main { play }
@@ -61,5 +61,15 @@ test "a lead can disable another, even the first, but not themselves" with scena
     ann.send(Server.people.set_disabled(id_of(ann, "admin"), true))
     expect first.send(Server.people.list()) fails e and e.kind is :signed_out
     expect ann.send(Server.people.set_disabled(ann_id, true)) fails e and e.kind is :forbidden
+  })
+}
+
+test "a lead finds who has yet to accept by searching for that" with scenarios, test_tabs {
+  play(() => {
+    (lead, _) = (signed_in("admin"), invited("ann"))
+    lead.send(Server.people.invite("bo", "bo@example.com", :analyst))
+    office = lead.open_tab("/people")
+    office.type("Search", "invited")
+    expect office.texts(css("tbody .status")) == ["Invited"]
   })
 }

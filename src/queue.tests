@@ -44,3 +44,13 @@ test "the queue is for reviewers, and says when it's empty" {
     expect refusal(team.ann, Server.queue.list()) == "Only a reviewer or a lead has checks to do."
   })
 }
+
+test "a search for a square's number finds its checks, and no others" {
+  play(() => {
+    team = Team()
+    team.trace(team.ann, [1, 2, 3, 7, 11, 12])
+    tab = team.rita.open_tab("/checks")
+    tab.type("Search", "7")
+    expect tab.texts(css("tbody a")) == ["Seam 3–7", "Seam 7–11"]
+  })
+}
