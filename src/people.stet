@@ -26,13 +26,16 @@ pub fn add_first_lead() {
   )
 }
 
+pub type Standing = active | invited | disabled
+
+// Someone who is disabled before they accept still `is_invited`.
 pub data Person {
   key id: Text,
   name: Text,
   email: Text,
   role: Role,
+  standing: Standing,
   is_invited: Bool,
-  is_disabled: Bool,
   may_change: Bool,
 }
 
@@ -44,8 +47,8 @@ export query list(staff: Staff) -> List<Person> {
     name: account.name_of(database.state(), member.id),
     email: member.name,
     role: roles.with_rank(member.role),
+    standing: if member.disabled { :disabled } else if member.invited { :invited } else { :active },
     is_invited: member.invited,
-    is_disabled: member.disabled,
     may_change: member.id != staff.id,
   })
 }

@@ -10,8 +10,10 @@ view ChecksScreen() at "/checks" in Shell {
     data_table.column("name", "Check", sortable: false),
     data_table.column("job_name", "Job", filter: true),
     data_table.column("tracers", "Traced by"),
-    data_table.column("opened", "Opened"),
-    data_table.column("is_own_work", "For"),
+
+    // A search would read these fields' values, which aren't what their cells show.
+    data_table.column("opened", "Opened", searchable: false),
+    data_table.column("is_own_work", "For", searchable: false),
   ]
   live table = data_table.table(
     @checks,

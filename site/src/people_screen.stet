@@ -16,7 +16,7 @@ view PeopleScreen() at "/people" in Shell {
     data_table.column("name", "Name"),
     data_table.column("email", "Email"),
     data_table.column("role", "Role"),
-    data_table.column("standing", "Account", has_data: false),
+    data_table.column("standing", "Account"),
     data_table.actions_column("Actions"),
   ]
   live table = data_table.table(@everyone, person => person.id, @columns, default_sort: "name")
@@ -50,16 +50,16 @@ view PeopleScreen() at "/people" in Shell {
 }
 
 view Standing(person: Person) {
-  if person.is_disabled {
-    <span class="status danger">"Disabled"</span>
-  } else if person.is_invited {
-    <span class="status warning">"Invited"</span>
-  } else {
-    <span class="status success">"Active"</span>
+  match person.standing {
+    :active => <span class="status success">"Active"</span>
+    :invited => <span class="status warning">"Invited"</span>
+    :disabled => <span class="status danger">"Disabled"</span>
   }
 }
 
 view PersonMenu(person: Person) {
+  live is_disabled = person.standing is :disabled
+
   <menus.Menu class="ghost icon small" aria-label="Change {person.email}">
     view label() { <Icon name={icons.ellipsis}/> }
     for role in Role.all if role != person.role {
@@ -67,8 +67,8 @@ view PersonMenu(person: Person) {
         "Make {role.name}"
       </menus.MenuItem>
     }
-    <menus.MenuItem on.click={await Server.people.set_disabled(person.id, not person.is_disabled)}>
-      if person.is_disabled { "Enable account" } else { "Disable account" }
+    <menus.MenuItem on.click={await Server.people.set_disabled(person.id, not @is_disabled)}>
+      if @is_disabled { "Enable account" } else { "Disable account" }
     </menus.MenuItem>
     if person.is_invited {
       <menus.MenuItem on.click={await Server.people.withdraw(person.id)}>
