@@ -112,6 +112,19 @@ test "an archived job leaves the first screen, and takes no work until it's rest
   })
 }
 
+test "instructions that were typed before restoring a job can still be saved" {
+  play(() => {
+    team = Team()
+    team.lead.send(Server.jobs.set_archived(team.job, true))
+    tab = team.lead.open_tab("/jobs/{team.job}/settings")
+    tab.type("Instructions for analysts", "Use the March imagery.")
+    tab.click("Restore job")
+    expect not team.board().is_archived and tab.is_visible("Save")
+    tab.click("Save")
+    expect team.board().details.instructions == "Use the March imagery."
+  })
+}
+
 test "a job can be deleted until someone claims a square, even if they release it" {
   play(() => {
     team = Team()
