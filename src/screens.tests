@@ -1,9 +1,11 @@
 // What has to be true of every screen.
-import test_tabs { css }
+import test_tabs { BrowserTab, css }
 import server/scenarios { wait }
 import ./board { busy_team }
+import ./jobs { new_job }
 import ./main { play }
 import ./people { invited }
+import ./team { Team }
 
 with scenarios, test_tabs
 
@@ -29,6 +31,43 @@ test "a search finds just the rows that show what was typed" {
       tab.type("Search", "{letter}")
       found = tab.texts(cells).chunks(searched).map(row => row.join(" "))
       expect found == rows.filter(row => row.lower_ascii().contains("{letter}"))
+    }
+  })
+}
+
+// ## Typing
+
+// `opener` is the button that brings up the form, if it isn't there from the start.
+table Writing  | screen: Str | opener: Str?   | field: Str {
+  instructions | "settings"  | none           | "Instructions for analysts"
+  square_fault | "squares/1" | "Send back…"   | "What has to be fixed?"
+  seam_fault   | "seams/1/2" | "Send back 1…" | "What has to be fixed?"
+}
+
+const written = "Mind the dike roads."
+
+// Each tab has a job of its own, since a button may change that.
+fn tab_with_typing(team: Team, writing: Writing) -> BrowserTab {
+  own = Team { ..team, job: new_job(team.lead, "Coast", 1, 3) }
+  own.trace(team.ann, [1, 2, 3])
+  tab = team.lead.open_tab("/jobs/{own.job}/{writing.screen}")
+  if writing.opener is some(opener) { tab.click(opener) }
+  tab.type(writing.field, written)
+  tab
+}
+
+// The page quotes what it can't put back in its field.
+test "no button outside a form loses what was written in it" {
+  play(() => {
+    (team, writing) = (Team(), each(Writing.all))
+    outside = css("main button:not(form button)")
+    named = tab_with_typing(team, writing).texts(outside).filter(text => not text.is_empty())
+    for button in if writing is :instructions { named } else { named + ["Close"] } {
+      tab = tab_with_typing(team, writing)
+      address = tab.address()
+      tab.click(button)
+      if tab.address() != address { tab.back() }
+      expect tab.screen().contains(written)
     }
   })
 }
