@@ -1,5 +1,6 @@
 // Where a lead edits a job, archives it or deletes it.
 import editing { Draft }
+import form_state
 import router
 import widgets/dialog
 import ../../src/jobs { Settings }
@@ -13,6 +14,7 @@ view JobSettingsScreen(job: Text) at "/jobs/{job}/settings" in Shell {
   <main class="flow narrow">
     <h1>"Job settings"</h1>
     <form
+      id="details"
       class="card"
       edits={edit @draft}
       key={job}
@@ -53,7 +55,9 @@ view Archiving(job: Text, settings: Settings) {
       <button
         on.click={
           await Server.jobs.set_archived(job, not settings.is_archived)
-          router.push("/jobs/{job}")
+
+          // Leaving would throw away what has been typed above.
+          if not form_state.is_dirty("details") { router.push("/jobs/{job}") }
         }
       >
         if settings.is_archived { "Restore job" } else { "Archive job" }
