@@ -1,3 +1,4 @@
+import calls { Edit }
 import tasks
 import test_tabs { BrowserTab, css }
 import server/scenarios { TestClient, becomes_true, wait }
@@ -286,5 +287,19 @@ test "the arrow keys move over the map and stop at its sides, and Enter opens a 
     tab.focus("Square 1: open")
     for key in ["left", "down", "down", "down", "right", "up", "enter"] { tab.press(key) }
     expect tab.address() == "/jobs/{team.job}/squares/6"
+  })
+}
+
+test "a name in Arabic doesn't split the time that follows it" with test_tabs {
+  set_time_limit(2m)
+  play(() => {
+    team = Team()
+    team.ann.send(team.start(6))
+    wait(2h)
+    tab = team.bo.open_tab("/jobs/{team.job}/squares/6")
+    whole = tab.bounding_box(css(".standing time")).width
+    _ = team.ann.send(Server.account.rename(Edit.of("Ann", "ليلى حداد")))
+    tab.reload()
+    expect (tab.bounding_box(css(".standing time")).width - whole).abs() < 1.0
   })
 }
