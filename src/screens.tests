@@ -1,11 +1,13 @@
 // What has to be true of every screen.
+import calls { Edit }
 import test_tabs { BrowserTab, css }
 import server/scenarios { wait }
 import ./board { busy_team }
-import ./jobs { new_job }
+import ./jobs { Details, new_job }
 import ./main { play }
 import ./people { invited }
 import ./team { Team }
+import ./account
 
 with scenarios, test_tabs
 
@@ -69,5 +71,57 @@ test "no button outside a form loses what was written in it" {
       if tab.address() != address { tab.back() }
       expect tab.screen().contains(written)
     }
+  })
+}
+
+// ## Names
+
+// The screens that show a name, once `busy_team` has been at work.
+fn addresses(job: Str) -> List<Text> {
+  parts: List<Str> = [
+    "", "/squares/1", "/squares/4", "/squares/7", "/squares/8", "/seams/1/2", "/seams/2/3",
+    "/history", "/settings",
+  ]
+
+  parts.map(part => "/jobs/{job}{part}") + ["/", "/checks", "/people", "/account"]
+}
+
+// The lead holds a square too, so that their first screen lists it.
+fn named_team() -> Team {
+  team = busy_team()
+  team.lead.send(team.release(10))
+  team.lead.send(team.start(10))
+  wait(2h)
+  team
+}
+
+fn rename_all(team: Team, person_name: Str, job_name: Str) {
+  for person in [team.lead, team.ann, team.bo, team.rita] {
+    current = person.send(Server.account.me()).name
+    _ = person.send(Server.account.rename(Edit.of(current, person_name)))
+  }
+
+  details = team.board().details
+  change = Edit.of(details, Details { ..details, name: job_name })
+  _ = team.lead.send(Server.jobs.update(team.job, change))
+}
+
+// U+200F has no width, and acts as a letter that's written from right to left. So if anything
+// moves, a name in Arabic or Hebrew would have put it out of order.
+test "the direction of a name doesn't move what's beside it" {
+  set_time_limit(3m)
+  play(() => {
+    team = named_team()
+    tab = team.lead.open_tab("/")
+    var layouts = List<List<List<F64>>>()
+    for name in ["Noor", "Noor\u{200F}"] {
+      rename_all(team, name, name)
+      layouts.push(addresses(team.job).map(address => {
+        tab.visit(address)
+        tab.bounding_boxes(css("a, time, button")).map(box => box.x.round())
+      }))
+    }
+
+    expect layouts[0] == layouts[1]
   })
 }
