@@ -11,6 +11,9 @@ main.narrow > form { max-width: none }
 .me { color: inherit; text-decoration: none; line-height: 1.2 }
 .me small { display: block; color: var(--muted-foreground) }
 
+/* A name that's written from right to left would otherwise take the "2" from "2 hours ago". */
+time { unicode-bidi: isolate }
+
 .sign-in { width: 100%; max-width: 24rem; margin-inline: auto }
 .sign-in .logo { width: 2.5rem; height: 2.5rem }
 main > .sign-in { margin-block-start: 12vh }

@@ -114,7 +114,7 @@ test "the direction of a name doesn't move what's beside it" {
     team = named_team()
     tab = team.lead.open_tab("/")
     var layouts = List<List<List<F64>>>()
-    for name in ["Noor", "Noor\u{200F}"] {
+    for name in ["Salim", "Salim\u{200F}"] {
       rename_all(team, name, name)
       layouts.push(addresses(team.job).map(address => {
         tab.visit(address)
