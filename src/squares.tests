@@ -303,3 +303,17 @@ test "a name in Arabic doesn't split the time that follows it" with test_tabs {
     expect (tab.bounding_box(css(".standing time")).width - whole).abs() < 1.0
   })
 }
+
+test "a long name doesn't push a square's buttons off a phone's screen" with test_tabs {
+  set_time_limit(2m)
+  play(() => {
+    team = Team()
+    team.trace(team.ann, [6])
+    long_name = "annamaria.fernandezdelacruz@mapping.northernsatellite.example"
+    _ = team.ann.send(Server.account.rename(Edit.of("Ann", long_name)))
+    tab = team.rita.open_tab("/jobs/{team.job}/squares/6")
+    tab.resize(390, 800)
+    button = tab.bounding_box("Send back…")
+    expect button.x + button.width <= 390.0
+  })
+}
