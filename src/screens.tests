@@ -125,3 +125,25 @@ test "the direction of a name doesn't move what's beside it" {
     expect layouts[0] == layouts[1]
   })
 }
+
+// A table may scroll sideways inside its own frame.
+test "the longest names fit on every screen" {
+  set_time_limit(3m)
+  play(() => {
+    team = named_team()
+    rename_all(team, "W".repeat(100), "W".repeat(80))
+    tab = team.lead.open_tab("/")
+    var too_wide = List<Text>()
+    for width in [390, 1_280] {
+      tab.resize(width, 800)
+      for address in addresses(team.job) {
+        tab.visit(address)
+        if tab.overflows_horizontally(css("html, .shell > header, main, .panel")) {
+          too_wide.push("{address.replace(team.job, "JOB")} at {width}")
+        }
+      }
+    }
+
+    expect too_wide == []
+  })
+}
