@@ -9,7 +9,11 @@ main.narrow { max-width: 42rem; margin-inline: auto }
 main.narrow > form { max-width: none }
 .person { display: inline-flex; align-items: center; gap: 0.5rem }
 .me { color: inherit; text-decoration: none; line-height: 1.2 }
+.me > span:last-child { max-width: min(16rem, 35vw); overflow: hidden; text-overflow: ellipsis; white-space: nowrap }
 .me small { display: block; color: var(--muted-foreground) }
+
+/* A name can be wider than the screen, with no space to break at. */
+main :is(p, small, h1, h2) { overflow-wrap: anywhere }
 
 /* A name that's written from right to left would otherwise take the "2" from "2 hours ago". */
 time { unicode-bidi: isolate }

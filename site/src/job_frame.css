@@ -15,7 +15,7 @@
 header { display: flex; flex-wrap: wrap; align-items: center; gap: 0.5rem 1rem }
 nav { --gap: 0 }
 hgroup { flex: 1 1 14rem; min-width: 0 }
-h1 { font-size: 1.4rem; overflow-wrap: anywhere }
+h1 { font-size: 1.4rem }
 .headway { flex: 0 1 16rem; display: grid; gap: 0.35rem }
 .headway p { display: flex; justify-content: space-between; gap: 1rem; margin: 0 }
 .headway span { color: var(--muted-foreground) }

@@ -12,5 +12,5 @@ small { color: var(--muted-foreground) }
 .own-squares :is(p, small) { display: block; overflow: hidden; text-overflow: ellipsis; white-space: nowrap }
 
 .card { display: grid; grid-template-rows: auto 1fr; gap: 0.75rem }
-.card h2 { font-size: 1.05rem; overflow-wrap: anywhere }
+.card h2 { font-size: 1.05rem }
 .figures { display: flex; align-items: center; justify-content: space-between; min-height: 1.5rem }
