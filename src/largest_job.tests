@@ -88,7 +88,7 @@ test "the largest job's screens have the right figures, and its far corner can b
 
     tab.visit("/jobs/{team.job}/history")
     expect tab.texts(css("tbody td:not(:first-child)"))
-      == ["1599", "1", "0", "1", "0", "0", "0", "0", "82"]
+      == ["1,599", "1", "0", "1", "0", "0", "0", "0", "82"]
     expect tab.browser_messages().is_empty()
   })
 }
