@@ -48,10 +48,11 @@ view Contributions(people: List<Contribution>) {
 
   <data_table.Table table={@table} label="Who did what" empty="No square has been finished yet.">
     view cell(person, field) {
-      if field == "name" {
-        <span class="person"><Avatar name={person.name}/>{person.name}</span>
-      } else {
-        "{@table.cell_text(person, field)}"
+      match field {
+        "name" => <span class="person"><Avatar name={person.name}/>{person.name}</span>
+        "finished" => "{person.finished.with_commas()}"
+        "sent_back" => "{person.sent_back.with_commas()}"
+        else => "{person.reviews.with_commas()}"
       }
     }
   </data_table.Table>
