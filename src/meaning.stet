@@ -46,6 +46,18 @@ pub spec fn is_blocked(db: State, job_id: Text, number: Int) -> Bool {
     }
 }
 
+// Whether the square can be claimed, which is the same for everyone.
+pub spec fn is_free(db: State, job_id: Text, spot: Spot) -> Bool {
+  db.jobs.row(job_id) is some(job)
+    and not job.is_archived
+    and spot.row <= job.grid.rows
+    and spot.column <= job.grid.columns
+    and db.stage(job_id, spot) is :open
+    and every other: Spot {
+      if share_an_edge(spot, other) { db.stage(job_id, other) is not :in_progress(_) }
+    }
+}
+
 // ## What may be decided on
 
 // The square with this number, unless its job is archived.

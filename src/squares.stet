@@ -68,6 +68,10 @@ fn side(db: State, job_id: Text, grid: Grid, spot: Spot, direction: Direction) -
 }
 
 export mutation start(edit db: State, edit tx: Tx, job_id: Text, number: Int) {
+  claim succeeds
+    == (meaning.workable_square(old db, job_id, number) is some(spot)
+      and meaning.is_free(old db, job_id, spot))
+
   claim if succeeds {
     meaning.workable_square(old db, job_id, number) is some(spot)
       and meaning.moves_only(old db, db, job_id, spot, :in_progress(tx.user_id), tx.now)

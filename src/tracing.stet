@@ -15,15 +15,7 @@ import ./state { State }
 import ./versions { SeamVersion, SquareVersion }
 
 pub fn start(edit db: State, edit tx: Tx, job_id: Text, spot: Spot) {
-  claim succeeds
-    == ((old db).jobs.row(job_id) is some(job)
-      and not job.is_archived
-      and job.grid.has(spot)
-      and (old db).stage(job_id, spot) is :open
-      and every other: Spot {
-        if grid.share_an_edge(spot, other) { not (old db).stage(job_id, other).is_in_progress() }
-      })
-
+  claim succeeds == meaning.is_free(old db, job_id, spot)
   claim if fails { identical(db, old db) }
   claim if succeeds {
     meaning.moves_only(old db, db, job_id, spot, :in_progress(tx.user_id), tx.now)

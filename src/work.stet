@@ -29,6 +29,12 @@ export query own_squares(user: User, db: State) -> List<OwnSquare> {
 pub data Openings { has_free_square: Bool, check_count: Int, first_check: (Int, Int)? }
 
 export query openings(user: User, db: State, job_id: Text) -> Openings {
+  // The button is offered just when start_next would accept it.
+  claim succeeds == (db.jobs.row(job_id) is not none)
+  claim if succeeds {
+    result.has_free_square == any spot: Spot { meaning.is_free(db, job_id, spot) }
+  }
+
   (caller, grid) = (access.reader(user), access.job(db, job_id).grid)
   edges = access.passable_edges(db, caller, job_id)
   Openings {
@@ -41,7 +47,7 @@ export query openings(user: User, db: State, job_id: Text) -> Openings {
 // Returns the square's number. The server chooses it, so that analysts who ask together each get
 // one, where they'd collide if their screens chose.
 export mutation start_next(edit db: State, edit tx: Tx, job_id: Text) -> Int {
-  claim succeeds == any spot: Spot { is_free(old db, access.writer(old tx), job_id, spot) }
+  claim succeeds == any spot: Spot { meaning.is_free(old db, job_id, spot) }
   claim if succeeds {
     meaning.workable_square(old db, job_id, result) is some(spot)
       and meaning.moves_only(old db, db, job_id, spot, :in_progress(tx.user_id), tx.now)
@@ -55,6 +61,8 @@ export mutation start_next(edit db: State, edit tx: Tx, job_id: Text) -> Int {
 }
 
 fn is_free(db: State, caller: Caller, job_id: Text, spot: Spot) -> Bool {
+  claim result == meaning.is_free(db, job_id, spot)
+
   access.square_refusal(db, caller, job_id, spot, :start) is none
 }
 
