@@ -68,6 +68,7 @@ pub Contribution is fields.Fields
 
 export query contributions(_: User, db: State, job_id: Text) -> List<Contribution> {
   spec entries = db.events.all().under(job_id).values()
+  claim succeeds == (db.jobs.row(job_id) is not none)
   claim if succeeds {
     every person in result { has_true_figures(person, entries) }
   }

@@ -140,7 +140,7 @@ pub spec fn passes_only(before: State, after: State, job_id: Text, edge: Edge, p
 // ## Edges
 
 // Its squares are neighbors, with the one to the north or the west first.
-spec fn is_edge(edge: Edge) -> Bool {
+pub spec fn is_edge(edge: Edge) -> Bool {
   Edge { first, second } = edge
   share_an_edge(first, second) and first.row <= second.row and first.column <= second.column
 }

@@ -26,6 +26,12 @@ pub data SeamDetail {
 }
 
 export query detail(user: User, db: State, job_id: Text, first: Int, second: Int) -> SeamDetail {
+  claim succeeds
+    == (db.jobs.row(job_id)?.grid is some(size)
+      and size.spot_of(first) is some(a)
+      and size.spot_of(second) is some(b)
+      and meaning.is_edge(Edge { first: a, second: b }))
+
   // The panel is given the seam's true status, in the version to decide by.
   claim if succeeds {
     db.jobs.row(job_id) is some(job)

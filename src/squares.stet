@@ -29,6 +29,8 @@ pub data SquareDetail {
 }
 
 export query detail(user: User, db: State, job_id: Text, number: Int) -> SquareDetail {
+  claim succeeds == (db.jobs.row(job_id)?.grid.spot_of(number) is not none)
+
   // The panel is given the square's true status, and the version to decide by that goes with it.
   claim if succeeds {
     db.jobs.row(job_id)?.grid.spot_of(number) is some(square)
