@@ -5,8 +5,13 @@ The brief is silent on these. Each has the answer that the app gives today.
 
 - **Does sending a square back also cancel the checks on its edges that had already passed?** Yes. The square will be traced again, so an earlier pass says nothing about it.
 - **Who reworks a square that was sent back?** Anyone may claim it, and whoever traced it is offered it first. It isn't put straight back in their hands, since a neighbor may be in progress.
-- **May a reviewer trace?** Yes, but they can't then pass a check on their own square. A team needs a second reviewer or a lead for those.
+- **May a reviewer trace?** Yes, but they can't then pass a check on their own square. If a team's only reviewer and only lead finish neighboring squares, nobody can pass that seam, and nothing warns of it. The job can't settle until a third person may review, or an analyst finishes one of the two again. A lead could instead be allowed to pass such a check.
+- **Is a square someone's own if they only held it for a while?** No, it's whoever finished it. A reviewer who traces most of a square and releases it may later pass its checks. Everyone who has held it could instead be kept from that.
+- **Should sending back be stopped if the square's checks have changed since the form opened?** It isn't, as long as the square hasn't been traced again, and from a seam's panel, that seam is as it was. So a form that said "It has no checks to cancel" can cancel passes that were made meanwhile. It could instead ask for a second press whenever one of those checks opens or passes.
 - **Does a claim run out?** No, since the app can't see whether work is going on in the tracing tool. A lead sees how long each square has been held, and can release it.
+- **Is an analyst told when a lead releases their square?** No. It leaves their list, and the history says so. If they go on tracing it in the other tool, someone may be tracing it or its neighbor too. It could instead stay on their first screen as a notice.
+- **Do a lead's invitations end when they're disabled or demoted?** No. A lead who is leaving can invite another address of their own as a lead, and accept for up to a week. So whoever removes a lead should search People for "invited". Those invitations could instead be withdrawn.
+- **May two people have the same name?** Yes, and anyone can change theirs. An analyst who takes a colleague's name can't be told from them on the map or in the history, though their rights and figures stay apart. Names could instead be unique, or set only by a lead.
 
 ## Rules that always hold
 
@@ -19,7 +24,7 @@ The brief is silent on these. Each has the answer that the app gives today.
 6. Only a reviewer or a lead can send a square back, and they have to say why. The square then names whoever traced it, and keeps that reason until it's finished again.
 7. Sending a square back cancels the checks on its own edges, and leaves every other check as it was. Nothing else cancels a check.
 8. A square is settled just when it's finished, and the check on every edge that it shares has passed.
-9. Nobody finishes, releases, passes or sends back something that has changed since their screen showed it.
+9. Nobody finishes, releases, passes or sends back something that has changed since their screen showed it. A square changes when it's claimed, released, finished or sent back, and not when a check on its edge does.
 
 ### Jobs
 10. Only a lead can create, edit, archive or delete a job.
@@ -48,7 +53,8 @@ Nobody gets an account without an invitation, and someone who isn't signed in se
 - A person's figures count steps, so a square that they finished twice counts twice.
 - "Claim the next square" gives someone their own sent-back squares first, and other people's last. Among equals it takes the one with the most finished neighbors, and then the lowest number.
 - "Next check" goes across the map and round to its start, and skips checks on the reviewer's own squares.
+- The search on the list of checks goes by the seam, the job and who traced it.
 - A job's percentage counts settled squares and is rounded down, so it's only 100 when the job is done.
-- Archiving a job freezes its claims as they are, and takes it off the first screen's cards and the list of checks.
+- Archiving a job freezes its claims as they are, and takes it off the first screen's cards and the list of checks. Archiving or restoring it leads to its map, unless its settings have unsaved changes.
 - Disabling an account doesn't release its squares. A lead does that from each square's panel.
 - People can change their own name, and the history shows the current one.

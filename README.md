@@ -15,7 +15,7 @@ NOTES.md has the rules, who may do what, and what was decided where SPEC.md is s
 - An edge has a check just when both of its squares are finished.
 - A check is canceled only by sending back one of its own two squares.
 - A square is claimed in one's own name, finished only by its holder, released only by them or a lead, and sent back only by a reviewer or a lead.
-- A square's revision, which tells whether a screen is behind, goes up with every change to it.
+- A square's revision, which tells whether a screen is behind, goes up whenever it's claimed, released, finished or sent back.
 - A square that's sent back names the person who traced it. Its reason stays as it was through every claim and release, and goes when it's finished again.
 - A check starts out waiting and is passed once, by a reviewer or a lead who didn't finish either square as it now stands.
 - Every claim, release, finish, pass and sending back adds just one entry to the history, which says who did what and when. No other entry is added, and none is changed or removed.
@@ -25,16 +25,16 @@ NOTES.md has the rules, who may do what, and what was decided where SPEC.md is s
 These are proved of the five steps, in src/tracing.stet. The compiler refuses an export that edits a square, a check or the history by itself.
 
 - Each step is accepted just when NOTES.md allows it, and changes nothing if it's refused.
-- Finishing, releasing, passing and sending back are refused if the square or the check isn't at the version that the browser sent.
+- Finishing, releasing, passing and sending back are refused if the square or the check isn't at the version that the browser sent. A square's version leaves out the checks on its edges.
 - A step changes only the square or the check that was asked for. Finishing also opens a check with each finished neighbor, and sending back cancels those on the square's own edges. Every other square and check is left as it was, in every job.
 
 These are proved of the exports that the screens call.
 
 - The map and the job cards are sent every square's true status, by that job's own grid. A square is settled just when it's finished and all of its seams have passed, so never beside an unfinished one.
 - The map is sent each of the job's checks once, with its true status, and is told just which squares wait for a neighbor. There's a card for just the jobs that aren't archived, with its count of waiting checks.
-- A square's or a seam's panel is sent its true status and its current version.
+- Every square and seam has a panel, which is sent its true status and its current version.
 - Each person's figures are the counts of the job's history entries.
-- "Claim the next square" claims the square that it names, and is refused only if none is free.
+- "Claim the next square" claims the square that it names. It's offered and accepted just when a square is free.
 - A lead can delete any job in which no square was ever claimed.
 
 ### Where the proofs stop
@@ -49,7 +49,9 @@ These are proved of the exports that the screens call.
 - The steps agree with a plain model on generated moves and races, and on every race of two moves from one position.
 - Eight races go through the server in every order of arrival, while the first call is still being saved. Two are also run 200 times each on the built server. Four simulations shuffle the server's own tasks as well, though only in about ten orders each, unless you add `--for`.
 - A lost reply or a crash doesn't repeat or lose a claim.
-- The page draws what it's sent, and stops a decision about something that changed while it was open.
+- The page draws what it's sent, and stops a decision about a square or a check that changed while it was open.
+- The map and the panels name the right people, and offer the right buttons.
+- A search finds just the rows that show what was typed, and no button beside a job's settings or a reason for sending back loses what was written there. The longest names fit on a phone, and one that's written from right to left doesn't move what's beside it.
 - Squares are numbered along each row. The lists of checks, of one's own squares and of the history are right, and "Claim the next square" picks as NOTES.md says.
 - A visitor sees no job, nobody joins without an invitation, and only a lead manages people or sees email addresses. No table is private, since the whole team may see every row.
 - The built server takes a job of 40 by 40 from its first claim to its last pass, and the page is tried on one that size in a real browser.
@@ -58,7 +60,7 @@ These are proved of the exports that the screens call.
 - share/grid.stet is the geometry, which both sides use.
 - In src/, start with records.stet and state.stet, which have the saved rows and their rules. access.stet says who may do what, and tracing.stet has the steps. meaning.stet defines the words that the claims use. The files that routes.stet lists export what the screens call.
 - The page starts in site/src/app.stet. job_frame.stet is a job's map, and the `_panel` files are what's beside it.
-- The .tests files are the tests, and package.stet limits what the server and the page can access. Run `stet accept` after changing a saved type.
+- The .tests files are the tests. Add each new screen to src/screens.tests. package.stet limits what the server and the page can access. Run `stet accept` after changing a saved type.
 
 The page uses Stet's look, data tables, zoomable frame, dialogs, menus and toasts. It leaves out panes, since the panel has one useful width; tooltips, since a press shows more and works on a phone; shortcuts, since its only keys move the focus on the map; and tabs, since each panel has its own address.
 
