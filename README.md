@@ -34,7 +34,7 @@ These are proved of the exports that the screens call.
 - The map is sent each of the job's checks once, with its true status, and is told just which squares wait for a neighbor. There's a card for just the jobs that aren't archived, with its count of waiting checks.
 - Every square and seam has a panel, which is sent its true status and its current version.
 - Each person's figures are the counts of the job's history entries.
-- "Claim the next square" claims the square that it names. It's offered and accepted just when a square is free.
+- "Claim the next square" claims the square that it names. It's accepted just when a square is free, and the screen is told whether one is.
 - A lead can delete any job in which no square was ever claimed.
 
 ### Where the proofs stop
