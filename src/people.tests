@@ -1,3 +1,4 @@
+import calls { ExportCall }
 import test_tabs { css, open_tab }
 import server/scenarios { TestClient, anonymous, checkpoint }
 import ./account { mailed_code, signed_in }
@@ -8,13 +9,21 @@ import ./roles { Role }
 
 // Returns someone whom the first lead has invited, and their account's id.
 pub fn invited(name: Str, role: Role = :analyst) -> (TestClient, Text) {
-  (admin, since) = (signed_in("admin"), checkpoint())
-  admin.send(Server.people.invite(name, "{name.lower_ascii()}@example.com", role))
-  anonymous().send(Server.reset.set_password(mailed_code(name, since), "a-password"))
+  admin = signed_in("admin")
+  anonymous().send(accepting(invitation(admin, name, role)))
   (signed_in(name), id_of(admin, name))
 }
 
-fn id_of(lead: TestClient, name: Str) -> Text {
+// Has a lead invite someone, and returns the code in the link that they're mailed.
+pub fn invitation(lead: TestClient, name: Str, role: Role = :analyst) -> Text {
+  since = checkpoint()
+  lead.send(Server.people.invite(name, "{name.lower_ascii()}@example.com", role))
+  mailed_code(name, since)
+}
+
+pub fn accepting(code: Str) -> ExportCall<()> { Server.reset.set_password(code, "a-password") }
+
+pub fn id_of(lead: TestClient, name: Str) -> Text {
   everyone = lead.send(Server.people.list())
   copy (everyone.first_where(it => it.email == "{name.lower_ascii()}@example.com")
     else panic("not listed")).id
