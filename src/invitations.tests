@@ -3,13 +3,14 @@ import server/scenarios { TestClient, anonymous }
 import ./account { signed_in }
 import ./main { play }
 import ./people { accepting, id_of, invitation, invited }
+import ./roles { Role }
 
 with scenarios
 
 // This uses the link up, if it works.
 fn is_accepted(code: Str) -> Bool {
   reply = anonymous().post_call(accepting(code))
-  expect reply.status() == 200 or reply.contains("wrong or has expired")
+  expect reply.status() == 200 or reply.contains("This link has been used or has expired.")
   reply.status() == 200
 }
 
@@ -46,5 +47,89 @@ test "demoting a lead withdraws just the invitations that they were the last to 
     lee.send(Server.people.set_role(max_id, :reviewer))
     expect not is_accepted(nia)
     expect is_accepted(newer)
+  })
+}
+
+// ## Any changes to the team
+
+// They all start as leads. Lee makes the changes to the other two.
+type Sender = lee | max | kim
+type Guest = nia | oz | pat
+
+type Change =
+  | invite(Sender, Guest, Role)
+  | accept(Guest)
+  | withdraw(Guest)
+  | set_role(Sender, Role)
+  | set_disabled(Sender, Bool)
+  | restart
+
+type Changes = List<Change> where it.size <= 12
+
+data Sent { sender: Sender, code: Text }
+
+data Model {
+  open: Map<Guest, Sent> = Map(),
+  joined: Set<Guest> = Set(),
+  demoted: Set<Sender> = Set(),
+  disabled: Set<Sender> = Set(),
+  codes: List<Text> = [],  // every one that was mailed
+}
+
+fn Model.is_lead(self, sender: Sender) -> Bool {
+  not @demoted.has(sender) and not @disabled.has(sender)
+}
+
+// Makes the change on the server and in the model, unless it makes no sense just now.
+fn Model.make(edit self, lee: TestClient, change: Change) {
+  match change {
+    :invite(sender, guest, role) => if @is_lead(sender) and not @joined.has(guest) {
+      code = invitation(if sender is :lee { lee } else { signed_in(sender.name) }, guest.name, role)
+      @open[guest] = Sent { sender, code }
+      @codes.push(code)
+    }
+    :accept(guest) => if @open.swap_remove(guest) is some(sent) {
+      expect is_accepted(sent.code)
+      _ = @joined.add(guest)
+    }
+    :withdraw(guest) => if @open.swap_remove(guest) is not none {
+      lee.send(Server.people.withdraw(id_of(lee, guest.name)))
+    }
+    :set_role(:lee, _) | :set_disabled(:lee, _) => {}
+    :set_role(sender, role) => {
+      lee.send(Server.people.set_role(id_of(lee, sender.name), role))
+      if role is :lead { _ = @demoted.swap_remove(sender) } else { _ = @demoted.add(sender) }
+    }
+    :set_disabled(sender, is_disabled) => {
+      lee.send(Server.people.set_disabled(id_of(lee, sender.name), is_disabled))
+      if is_disabled { _ = @disabled.add(sender) } else { _ = @disabled.swap_remove(sender) }
+    }
+    :restart => {
+      scenarios.kill()
+      scenarios.start([])
+    }
+  }
+
+  leads = Sender.all.filter(sender => @is_lead(sender))
+  @open.retain((_, sent) => leads.has(sent.sender))
+}
+
+test "an invitation lasts just while whoever last sent it stays a lead" (changes: Changes) {
+  set_time_limit(3m)
+  play(() => {
+    lee = signed_in("admin")
+    for name in ["max", "kim"] { _ = invited(name, :lead) }
+    var model = Model {}
+    model.make(lee, :invite(:max, :nia, :lead))
+    model.make(lee, :invite(:kim, :oz, :analyst))
+    for change in changes {
+      model.make(lee, change)
+      guests = Guest.all.filter(guest => model.open.has(guest) or model.joined.has(guest))
+      expect listed(lee) == ["Lead", "kim", "max"] + guests.map(guest => Text(guest.name))
+    }
+
+    for code in model.codes {
+      expect is_accepted(code) == model.open.any((_, sent) => sent.code == code)
+    }
   })
 }
