@@ -10,7 +10,6 @@ The brief is silent on these. Each has the answer that the app gives today.
 - **Should sending back be stopped if the square's checks have changed since the form opened?** It isn't, as long as the square hasn't been traced again, and from a seam's panel, that seam is as it was. So a form that said "It has no checks to cancel" can cancel passes that were made meanwhile. It could instead ask for a second press whenever one of those checks opens or passes.
 - **Does a claim run out?** No, since the app can't see whether work is going on in the tracing tool. A lead sees how long each square has been held, and can release it.
 - **Is an analyst told when a lead releases their square?** No. It leaves their list, and the history says so. If they go on tracing it in the other tool, someone may be tracing it or its neighbor too. It could instead stay on their first screen as a notice.
-- **Do a lead's invitations end when they're disabled or demoted?** No. A lead who is leaving can invite another address of their own as a lead, and accept for up to a week. So whoever removes a lead should search People for "invited". Those invitations could instead be withdrawn.
 - **May two people have the same name?** Yes, and anyone can change theirs. An analyst who takes a colleague's name can't be told from them on the map or in the history, though their rights and figures stay apart. Names could instead be unique, or set only by a lead.
 
 ## Rules that always hold
@@ -32,6 +31,9 @@ The brief is silent on these. Each has the answer that the app gives today.
 12. No square or check of an archived job changes.
 13. A job's history is never rewritten, and a job that has any can't be deleted.
 14. The history has just one entry for each claim, release, finish, pass and sending back, and no others.
+
+### People
+15. No invitation can be accepted once the lead who last sent it has been disabled or demoted. The exception is one that was sent before the app recorded senders.
 
 ### Who sees and does what
 | | Analyst | Reviewer | Lead |
@@ -56,5 +58,6 @@ Nobody gets an account without an invitation, and someone who isn't signed in se
 - The search on the list of checks goes by the seam, the job and who traced it.
 - A job's percentage counts settled squares and is rounded down, so it's only 100 when the job is done.
 - Archiving a job freezes its claims as they are, and takes it off the first screen's cards and the list of checks. Archiving or restoring it leads to its map, unless its settings have unsaved changes.
+- Disabling or demoting a lead withdraws every unaccepted invitation that they were the last to send, whatever its role, just as "Withdraw invitation" does. Enabling or promoting them again brings none back. Changing an invited person's role doesn't count as sending their invitation.
 - Disabling an account doesn't release its squares. A lead does that from each square's panel.
 - People can change their own name, and the history shows the current one.

@@ -8,6 +8,13 @@ Open http://127.0.0.1:8081 and sign in with those, as the first lead. Create a j
 
 NOTES.md has the rules, who may do what, and what was decided where SPEC.md is silent.
 
+## Removing a lead
+Disable them or give them another role, under People. That withdraws the unaccepted invitations that they were the last to send. Check the rest by hand:
+- **Accounts that have been accepted stay,** and one could be a second address of theirs. Look through People for addresses that you don't know, and for roles that they gave or accounts that they enabled. Start with the leads.
+- **Some invitations stay:** those sent before the app recorded senders, and any of theirs that another lead has sent again. Search People for "invited", and withdraw those that you can't vouch for.
+- **Their squares stay claimed** until a lead releases them.
+- **If they can change the server's settings,** a new ADMIN_EMAIL would make them a lead again.
+
 ## What's proved
 `stet prove` shows that no mutation can break these, including any that's added later, and none may opt out. The server also tests them at every save.
 
@@ -47,7 +54,8 @@ These are proved of the exports that the screens call.
 `stet test --thorough --scripts` covers the rest.
 
 - The steps agree with a plain model on generated moves and races, and on every race of two moves from one position.
-- Eight races go through the server in every order of arrival, while the first call is still being saved. Two are also run 200 times each on the built server. Four simulations shuffle the server's own tasks as well, though only in about ten orders each, unless you add `--for`.
+- Nine races go through the server in every order of arrival, while the first call is still being saved. Two are also run 200 times each on the built server. Four simulations shuffle the server's own tasks as well, though only in about ten orders each, unless you add `--for`.
+- Disabling or demoting a lead withdraws just their invitations, as a plain model does on generated changes to the team. The server also checks at every save that no recorded invitation's sender has been disabled or demoted.
 - A lost reply or a crash doesn't repeat or lose a claim.
 - The page draws what it's sent, and stops a decision about a square or a check that changed while it was open.
 - The map and the panels name the right people, and offer the right buttons.

@@ -1,9 +1,10 @@
 // What becomes of a lead's invitations when they're disabled or demoted.
-import server/scenarios { TestClient, anonymous }
-import ./account { signed_in }
+import server/scenarios { TestClient, anonymous, checkpoint }
+import ./account { mailed_code, signed_in }
 import ./main { play }
 import ./people { accepting, id_of, invitation, invited }
 import ./roles { Role }
+import ./reset
 
 with scenarios
 
@@ -47,6 +48,36 @@ test "demoting a lead withdraws just the invitations that they were the last to 
     lee.send(Server.people.set_role(max_id, :reviewer))
     expect not is_accepted(nia)
     expect is_accepted(newer)
+  })
+}
+
+test "a withdrawn invitation doesn't come back by a forgotten password, or by being enabled" {
+  play(() => {
+    (lee, (max, max_id)) = (signed_in("admin"), invited("Max", :lead))
+    _ = [invitation(max, "Nia", :lead), invitation(max, "Oz", :lead)]
+    oz_id = id_of(lee, "Oz")
+    max.send(Server.people.set_disabled(oz_id, true))
+    scenarios.move_clock(1h)
+    since = checkpoint()
+    anonymous().send(Server.reset.send_link("nia@example.com"))
+    second_link = mailed_code("Nia", since)
+
+    lee.send(
+      each(Server.people.set_disabled(max_id, true), Server.people.set_role(max_id, :analyst))
+    )
+    expect listed(lee) == ["Lead", "Max"] and not is_accepted(second_link)
+    expect lee.send(Server.people.set_disabled(oz_id, false)) fails e and e.kind is :not_found
+  })
+}
+
+test "an invitation whose address is then made ADMIN_EMAIL doesn't keep its sender from being removed" {
+  play(() => {
+    (lee, (max, max_id)) = (signed_in("admin"), invited("Max", :lead))
+    nia = invitation(max, "Nia", :lead)
+    scenarios.kill()
+    scenarios.start(["ADMIN_EMAIL=nia@example.com"])
+    lee.send(Server.people.set_disabled(max_id, true))
+    expect listed(lee) == ["Lead", "Max"] and not is_accepted(nia)
   })
 }
 

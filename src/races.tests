@@ -3,9 +3,10 @@
 // every call comes while the first is still being saved.
 import calls { ExportCall }
 import tasks
-import server/scenarios { Reply, TestClient, set_disk_fault, wait }
+import server/scenarios { Reply, TestClient, anonymous, set_disk_fault, wait }
 import ./jobs { new_job }
 import ./main { play }
+import ./people { accepting, invitation, invited }
 import ./team { Team }
 import ./work
 
@@ -146,5 +147,30 @@ test "a claim that arrives just after its job is archived is refused" {
     calls = [(team.ann, team.start(6)), (team.lead, Server.jobs.set_archived(team.job, true))]
     expect winners(arrive(order, calls)) == if order[0] == 0 { [0, 1] } else { [1] }
     expect in_progress(team) == if order[0] == 0 { [6] } else { [] }
+  })
+}
+
+test "a lead who is being removed leaves no invitation, though one that's accepted first stands" {
+  is_demoted = each(true, false)
+  in_every_order(3, (team, order) => {
+    round = "{order[0]}{order[1]}"
+    (max, max_id) = invited("max{round}", :lead)
+    removal = if is_demoted {
+      Server.people.set_role(max_id, :analyst)
+    } else {
+      Server.people.set_disabled(max_id, true)
+    }
+
+    replies = arrive(order, [
+      (team.lead, removal),
+      (anonymous(), accepting(invitation(max, "nia{round}", :lead))),
+      (max, Server.people.invite("oz", "oz@example.com", :lead)),
+    ])
+
+    is_in_time = order.first_where(i => i != 2) == 1
+    everyone = team.lead.send(Server.people.list())
+    expect replies[0].status() == 200 and (replies[1].status() == 200) == is_in_time
+    expect everyone.any(person => person.name == "nia{round}") == is_in_time
+    expect not everyone.any(person => person.is_invited)
   })
 }

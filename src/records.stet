@@ -13,6 +13,9 @@ pub type Instructions = Text
 pub type Note = Text
   where not it.is_blank() and it.char_count() <= 500, "Say what's wrong, in up to 500 characters."
 
+// The lead who last sent an invitation that's still to be accepted.
+pub data Invitation { sender_id: Text }
+
 pub data Job { name: JobName, instructions: Instructions, grid: Grid, is_archived: Bool = false }
 
 pub type Stage = open | in_progress(analyst_id: Text) | finished(analyst_id: Text)

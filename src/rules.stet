@@ -1,9 +1,19 @@
 // The tests behind the rules in state.stet. Each compares the store before and after one change,
-// and reads only the rows that it touched and their neighbors.
+// and reads only the rows that it touched and their neighbors, unless it says otherwise.
+import server/members { Members }
 import ../share/grid { Edge, Spot }
 import ./records { Event }
 import ./roles
 import ./state { State }
+
+// ## People
+
+// This reads every invitation, since disabling or demoting a lead needn't touch any row.
+pub fn invitations_are_from_leads(after: State, team: Members) -> Bool {
+  after.invitations.all().values().all(invitation => {
+    team.get(invitation.sender_id) is some(sender) and roles.is_lead(sender.role) and not sender.disabled
+  })
+}
 
 // ## Jobs
 

@@ -4,11 +4,11 @@ import server/members
 import server/saved_state
 import server/store
 import ../share/grid { Edge, Spot }
-import ./records { Event, Job, Pass, Rework, Seam, Square, Stage, UserName }
+import ./records { Event, Invitation, Job, Pass, Rework, Seam, Square, Stage, UserName }
 import ./roles { Role }
 import ./rules
 
-// Everyone on the team may see all of these rows.
+// Everyone on the team may see these rows, unless a table says otherwise.
 pub type State {
   // By user id. Show these to others, and not email addresses.
   pub names: store.Table<Text, UserName> = store.Table(),
@@ -24,6 +24,10 @@ pub type State {
   // By job and id, so each job's are in the order that they happened.
   pub readonly events: store.Table<(Text, Text), Event, store.InMemory, EventIndexes> =
     store.Table(),
+
+  // By the id of whoever was invited, and never shown. The oldest invitations have no row, since
+  // their senders weren't recorded.
+  pub invitations: store.Table<Text, Invitation> = store.Table(),
 }
 
 pub State is store.Tables
@@ -148,12 +152,18 @@ pub State is saved_state.Stored {
   // saved if a rule is broken. Each `proved require` shows that no mutation can break its rule.
   fn rules(before: State, after: State, edit tx: saved_state.Tx) {
     // A new table won't compile until it's listed here.
-    State { names, jobs, squares: _, seams: _, events } = after
+    State { names, jobs, squares: _, seams: _, events, invitations: _ } = after
     is_lead = roles.is_lead(tx.role)
 
     only_own_name = names.all_changes(before.names, (member_id, _, _) => member_id == tx.user_id)
     kept_names = tx.keeps_rule("only a lead can set someone else's name", only_own_name or is_lead)
     proved require kept_names
+
+    // This isn't proved, since the prover can't see what a change does to the members.
+    tx.guard_rule(
+      "an invitation doesn't outlast the lead who last sent it",
+      rules.invitations_are_from_leads(after, tx.members),
+    )
 
     kept_jobs = tx.keeps_rule(
       "only a lead can change a job",

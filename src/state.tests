@@ -109,6 +109,15 @@ test "only a lead can set someone else's name" {
   expect broken_rule("bo", :reviewer, db => db.names.put("ann", "Ann")).contains("else's name")
 }
 
+// A fake Tx has no members, so the scenes in invitations.tests are what show that a lead's may
+// stay.
+test "an invitation doesn't outlast the lead who last sent it" {
+  var before = sample_state()
+  before.invitations.put("nia", Invitation { sender_id: "max" })
+  expect broken_rule_from(before, "lea", :lead, _ => {}).contains("outlast")
+  expect broken_rule_from(before, "lea", :lead, db => db.invitations.remove("nia")) == ""
+}
+
 test "only a lead can change a job" {
   expect broken_rule("lea", :lead, db => db.jobs.put("new", sample_job())) == ""
   expect broken_rule("bo", :reviewer, db => db.jobs.put("new", sample_job())).contains("a job")
