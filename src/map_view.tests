@@ -77,3 +77,95 @@ test "a zoomed map follows the arrow keys and the number box, and not other peop
     expect drawing(tab) == dragged
   })
 }
+
+// ## Every way to a square
+
+// Takes a step that leads to these squares. They have to end up in view at the same zoom, and the
+// map has to stay still if they were in view already. Returns whether it had to move.
+fn leads_to(tab: BrowserTab, numbers: [Int], step: fn()) -> Bool {
+  (before, was_in_view) = (drawing(tab), numbers.all(number => is_in_view(tab, number)))
+  step()
+  after = drawing(tab)
+  expect numbers.filter(number => not is_in_view(tab, number)) == []
+  expect if was_in_view { after == before } else { after.width == before.width }
+  not was_in_view
+}
+
+// The last two don't fill their frames.
+table Shape | rows: Int | columns: Int | window_width: Int {
+  square    | 14        | 14           | 1_280
+  phone     | 9         | 12           | 390
+  wide      | 2         | 16           | 1_280
+  tall      | 16        | 2            | 1_280
+}
+
+test "the arrow keys never take the focus out of view, whatever the map's shape" {
+  set_time_limit(5m)
+  play(() => {
+    shape = each(Shape.all)
+    team = team_on(shape.rows, shape.columns)
+    tab = team.ann.open_tab("/jobs/{team.job}")
+    tab.resize(shape.window_width, 800)
+    zoom_in_twice(tab)
+    tab.focus(css("#square-1"))
+
+    var number = 1, pans = 0
+    (across, down) = (shape.columns, shape.rows)
+    for (key, stride, length) in [
+      ("right", 1, across),
+      ("down", across, down),
+      ("left", -1, across),
+      ("up", -across, down),
+    ] {
+      for _ in 1..length {
+        number += stride
+        if leads_to(tab, [number], () => tab.press(key)) { pans += 1 }
+      }
+    }
+
+    expect number == 1 and 0 < pans < 2 * (across + down - 2)
+  })
+}
+
+// On a grid of 12 by 12, these squares are all in the north-west corner.
+test "every way to a square or a seam brings it into view, and moves nothing if it's there" {
+  set_time_limit(5m)
+  play(() => {
+    team = team_on(12, 12)
+    team.trace(team.ann, [1, 2, 13])
+    tab = team.rita.open_tab("/jobs/{team.job}")
+    zoom_in_twice(tab)
+    is_looking_away = each(true, false)
+    visit = Visit { tab, is_looking_away }
+
+    visit.goes([1], () => tab.press_in("Map of the job", "tab"))
+    visit.goes([1], () => tab.press_in("Zoom in", "shift+tab"))
+    visit.goes([1, 2], () => tab.click("Review 2 checks"))
+    visit.goes([1, 13], () => tab.click("Next check: 1–13"))
+    visit.goes([13], () => tab.click(css("a.half:last-child")))
+    visit.goes([14], () => tab.click(css(".sides a", text: "Square 14")))
+    visit.goes([13], () => tab.back())
+    visit.goes([1, 13], () => tab.click("Check waiting"))
+    tab.click("Close")
+    visit.goes([14], () => tab.click("Claim the next square"))
+    tab.click("Close")
+    visit.goes([14], () => tab.click(css(".deed a", text: "square 14")))
+    tab.click("Close")
+    team.lead.send(team.release(14))  // Back then finds that the panel has changed.
+    visit.goes([14], () => tab.back())
+    tab.click("Close")
+    tab.type("Square number", "2")
+    visit.goes([2], () => tab.click("Go"))
+  })
+}
+
+data Visit { tab: BrowserTab, is_looking_away: Bool }
+
+// Drags the map right to one corner or the other before it takes the step.
+fn Visit.goes(self, numbers: [Int], step: fn()) {
+  for _ in 0..4 {
+    if @is_looking_away { drag_map(@tab, 0.95, 0.05) } else { drag_map(@tab, 0.05, 0.95) }
+  }
+
+  expect leads_to(@tab, numbers, step) == @is_looking_away
+}
