@@ -56,6 +56,7 @@ Nobody gets an account without an invitation, and someone who isn't signed in se
 - "Claim the next square" gives someone their own sent-back squares first, and other people's last. Among equals it takes the one with the most finished neighbors, and then the lowest number.
 - "Next check" goes across the map and round to its start, and skips checks on the reviewer's own squares.
 - The search on the list of checks goes by the seam, the job and who traced it.
+- A zoomed map pans to a square when the keyboard moves the focus there, and to a square or a seam's two squares when their panel opens. It keeps its zoom, and stays still if they're wholly in view already. If they can't fit at that zoom, it centers them. Other people's work never moves it.
 - A job's percentage counts settled squares and is rounded down, so it's only 100 when the job is done.
 - Archiving a job freezes its claims as they are, and takes it off the first screen's cards and the list of checks. Archiving or restoring it leads to its map, unless its settings have unsaved changes.
 - Disabling or demoting a lead withdraws every unaccepted invitation that they were the last to send, whatever its role, just as "Withdraw invitation" does. Enabling or promoting them again brings none back. Changing an invited person's role doesn't count as sending their invitation.

@@ -59,6 +59,7 @@ These are proved of the exports that the screens call.
 - A lost reply or a crash doesn't repeat or lose a claim.
 - The page draws what it's sent, and stops a decision about a square or a check that changed while it was open.
 - The map and the panels name the right people, and offer the right buttons.
+- A zoomed map keeps the keyboard's square, and the square or the seam whose panel opens, in view.
 - A search finds just the rows that show what was typed, and no button beside a job's settings or a reason for sending back loses what was written there. The longest names fit on a phone, and one that's written from right to left doesn't move what's beside it.
 - Squares are numbered along each row. The lists of checks, of one's own squares and of the history are right, and "Claim the next square" picks as NOTES.md says.
 - A visitor sees no job, nobody joins without an invitation, and only a lead manages people or sees email addresses. No table is private, since the whole team may see every row.
@@ -67,7 +68,7 @@ These are proved of the exports that the screens call.
 ## Finding your way
 - share/grid.stet is the geometry, which both sides use.
 - In src/, start with records.stet and state.stet, which have the saved rows and their rules. access.stet says who may do what, and tracing.stet has the steps. meaning.stet defines the words that the claims use. The files that routes.stet lists export what the screens call.
-- The page starts in site/src/app.stet. job_frame.stet is a job's map, and the `_panel` files are what's beside it.
+- The page starts in site/src/app.stet. job_frame.stet is a job's map, panning.stet keeps one's place on it, and the `_panel` files are what's beside it.
 - The .tests files are the tests. Add each new screen to src/screens.tests. package.stet limits what the server and the page can access. Run `stet accept` after changing a saved type.
 
 The page uses Stet's look, data tables, zoomable frame, dialogs, menus and toasts. It leaves out panes, since the panel has one useful width; tooltips, since a press shows more and works on a phone; shortcuts, since its only keys move the focus on the map; and tabs, since each panel has its own address.

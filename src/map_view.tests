@@ -78,6 +78,24 @@ test "a zoomed map follows the arrow keys and the number box, and not other peop
   })
 }
 
+test "a drag that starts on a square that's partly in view doesn't jump, and a press brings it in" {
+  set_time_limit(3m)
+  play(() => {
+    team = team_on(12, 12)
+    tab = team.ann.open_tab("/jobs/{team.job}")
+    zoom_in_twice(tab)
+    (frame, box, before) =
+      (tab.bounding_box(css(".map")), tab.bounding_box(css("#square-81")), drawing(tab))
+    (x, y) = (box.x - frame.x + 10.0, box.y - frame.y + 10.0)
+    expect x < frame.width and not is_in_view(tab, 81)
+    tab.point_at(css(".map"), x, y)
+    tab.pointer_down()
+    expect drawing(tab) == before
+    tab.pointer_up()
+    expect tab.address() == "/jobs/{team.job}/squares/81" and is_in_view(tab, 81)
+  })
+}
+
 // ## Every way to a square
 
 // Takes a step that leads to these squares. They have to end up in view at the same zoom, and the
@@ -134,6 +152,7 @@ test "every way to a square or a seam brings it into view, and moves nothing if 
     team = team_on(12, 12)
     team.trace(team.ann, [1, 2, 13])
     tab = team.rita.open_tab("/jobs/{team.job}")
+    tab.resize(1_280, 1_050)  // The frame is then square, so that its corner has no blank margin.
     zoom_in_twice(tab)
     is_looking_away = each(true, false)
     visit = Visit { tab, is_looking_away }

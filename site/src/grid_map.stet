@@ -8,11 +8,20 @@ import ./words
 // In the drawing's own units, each square has a cell of this size, which includes the gap round it.
 const cell = 100
 
-pub view GridMap(board: Board, my_id: Str) {
+// `on.reach` is given the squares that the keyboard has moved to, or whose panel has opened.
+pub view GridMap(board: Board, my_id: Str, on.reach: List<Int>) {
   live grid = board.grid
+  live chosen = chosen_squares()
 
   // The Tab key stops at just this square, and the arrow keys move from it.
   var cursor = 1
+
+  task follow_panel {
+    restart on @chosen
+
+    await next_draw()
+    on.reach(@chosen)
+  }
 
   fn open_square(number: Int) {
     @cursor = number
@@ -23,6 +32,7 @@ pub view GridMap(board: Board, my_id: Str) {
     if @grid.spot_of(number)?.next(direction) is some(spot) and @grid.has(spot) {
       @cursor = @grid.number_of(spot)
       Window.focus("square-{@cursor}")
+      on.reach([@cursor])
     }
   }
 
@@ -52,9 +62,10 @@ pub view GridMap(board: Board, my_id: Str) {
         is_cursor={tile.number == @cursor}
         on.open={open_square(tile.number)}
         on.move={move_from(tile.number, value)}
+        on.tab_in={on.reach([tile.number])}
       />
     }
-    for number in chosen_squares() if @grid.spot_of(number) is not none {
+    for number in @chosen if @grid.spot_of(number) is not none {
       (x, y) = middle_of(@grid, number)
       <rect class="ring" x={x - 47} y={y - 47} width="94" height="94" rx="10"/>
     }
@@ -82,7 +93,7 @@ fn chosen_squares() -> List<Int> {
   segments[min(3, segments.size)..].filter_map(segment => segment.to_int())
 }
 
-view TileShape(tile: Tile, grid: Grid, my_id: Str, is_cursor: Bool, on.open, on.move: Direction) {
+view TileShape(tile: Tile, grid: Grid, my_id: Str, is_cursor: Bool, on.open, on.move: Direction, on.tab_in) {
   live middle = middle_of(grid, tile.number)
   live is_mine = tile.analyst?.id == my_id
 
@@ -101,6 +112,11 @@ view TileShape(tile: Tile, grid: Grid, my_id: Str, is_cursor: Bool, on.open, on.
     event.prevent_default()
   }
 
+  // This isn't `on.focus`, which would also hear the start of a drag, or a return from another window.
+  fn lift(event: KeyEvent) {
+    if event.key == "Tab" and not (event.ctrl or event.alt or event.meta) { on.tab_in() }
+  }
+
   <g
     id="square-{tile.number}"
     class="tile is-{tile.status.name}"
@@ -111,6 +127,7 @@ view TileShape(tile: Tile, grid: Grid, my_id: Str, is_cursor: Bool, on.open, on.
     tabindex={if is_cursor { 0 } else { -1 }}
     on.click={on.open()}
     on.keydown={press(event)}
+    on.keyup={lift(event)}
   >
     <rect
       class="ground"

@@ -1,24 +1,26 @@
 // A job's map. The screens inside this layout are the panel beside it.
 import icons { Icon }
-import extra/zoomable { Zoomable }
+import extra/zoomable { Zoom, Zoomable }
 import ../../src/account
 import ../../src/board { Board }
 import ./grid_map { GridMap }
 import ./layout { Shell }
+import ./panning
 import ./tally { TallyBar, TallyKey }
 import ./words
 
 pub view JobFrame(job: Text, children: view()) at "/jobs/{job}" in Shell {
   live board = await Server.board.show(job)
   live me = await Server.account.me()
+  var zoom = Zoom()
 
   <title>{@board.details.name}</title>
   <main class="job">
     <section class="map-side">
       <JobHeader board={@board} is_lead={@me.role is :lead}/>
       <div class="map" style.--shape={F64(@board.grid.rows) / F64(@board.grid.columns)}>
-        <Zoomable label="Map of the job" fills={true}>
-          <GridMap board={@board} my_id={@me.id}/>
+        <Zoomable label="Map of the job" fills={true} zoom={edit @zoom}>
+          <GridMap board={@board} my_id={@me.id} on.reach={@zoom = panning.showing(@zoom, value)}/>
         </Zoomable>
       </div>
       <MapKey board={@board}/>
