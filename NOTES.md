@@ -1,16 +1,14 @@
 # Notes
 
 ## Open questions
-The brief is silent on these. Each has the answer that the app gives today.
+There are none. The owner has decided these, on which the brief is silent.
 
-- **Does sending a square back also cancel the checks on its edges that had already passed?** Yes. The square will be traced again, so an earlier pass says nothing about it.
-- **Who reworks a square that was sent back?** Anyone may claim it, and whoever traced it is offered it first. It isn't put straight back in their hands, since a neighbor may be in progress.
-- **May a reviewer trace?** Yes, but they can't then pass a check on their own square. If a team's only reviewer and only lead finish neighboring squares, nobody can pass that seam, and nothing warns of it. The job can't settle until a third person may review, or an analyst finishes one of the two again. A lead could instead be allowed to pass such a check.
-- **Is a square someone's own if they only held it for a while?** No, it's whoever finished it. A reviewer who traces most of a square and releases it may later pass its checks. Everyone who has held it could instead be kept from that.
-- **Should sending back be stopped if the square's checks have changed since the form opened?** It isn't, as long as the square hasn't been traced again, and from a seam's panel, that seam is as it was. So a form that said "It has no checks to cancel" can cancel passes that were made meanwhile. It could instead ask for a second press whenever one of those checks opens or passes.
-- **Does a claim run out?** No, since the app can't see whether work is going on in the tracing tool. A lead sees how long each square has been held, and can release it.
-- **Is an analyst told when a lead releases their square?** No. It leaves their list, and the history says so. If they go on tracing it in the other tool, someone may be tracing it or its neighbor too. It could instead stay on their first screen as a notice.
-- **May two people have the same name?** Yes, and anyone can change theirs. An analyst who takes a colleague's name can't be told from them on the map or in the history, though their rights and figures stay apart. Names could instead be unique, or set only by a lead.
+- **Sending a square back cancels its passed checks too.** It needs no second press if the square's checks changed while the form was open, since the fault is in the square.
+- **Anyone may rework a square,** and whoever traced it is offered it first.
+- **A square is the own work only of whoever finished it,** and not of someone who held it and released it.
+- **Nobody passes a check on their own square, even a lead.** The app says when that leaves nobody who can.
+- **Claims don't run out.** A lead can release one, and its holder is told.
+- **Two people may share a name.**
 
 ## Rules that always hold
 
@@ -34,6 +32,7 @@ The brief is silent on these. Each has the answer that the app gives today.
 
 ### People
 15. No invitation can be accepted once the lead who last sent it has been disabled or demoted. The exception is one that was sent before the app recorded senders.
+16. Whoever loses a square to a lead's release has a notice until they dismiss it or claim that square again. Only they see it or can dismiss it.
 
 ### Who sees and does what
 | | Analyst | Reviewer | Lead |
@@ -55,6 +54,10 @@ Nobody gets an account without an invitation, and someone who isn't signed in se
 - A person's figures count steps, so a square that they finished twice counts twice.
 - "Claim the next square" gives someone their own sent-back squares first, and other people's last. Among equals it takes the one with the most finished neighbors, and then the lowest number.
 - "Next check" goes across the map and round to its start, and skips checks on the reviewer's own squares.
+- A notice of a release is on its holder's first screen, and beside that job's map whichever panel is open, with the newest first. It names the lead, the square, the job and the time, says to stop tracing, and links to the square. It stays if the job is archived.
+- Releasing one's own square leaves no notice, and nor did releases before the app had notices. Dismissing one adds nothing to the history, and doesn't dismiss a newer one for the same square.
+- A waiting check is stuck when every active reviewer and lead finished one of its two squares. Invited and disabled people aren't active. A stuck check still counts as waiting, and archiving a job changes nothing about which are stuck.
+- A stuck check's panel and its row in the list of checks say "Nobody on the team can pass this". Beside the job's map, while nothing is chosen, reviewers and leads see how many are stuck, a link to the one with the lowest numbers, and that a lead can add another reviewer. These follow changes to the team within a few seconds.
 - The search on the list of checks goes by the seam, the job and who traced it.
 - A zoomed map pans to a square when the keyboard moves the focus there, and to a square or a seam's two squares when their panel opens. It keeps its zoom, and stays still if they're wholly in view already. If they can't fit at that zoom, it centers them. Other people's work never moves it.
 - A job's percentage counts settled squares and is rounded down, so it's only 100 when the job is done.
