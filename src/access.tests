@@ -4,6 +4,7 @@ import server/two_worlds
 import ./account { signed_in }
 import ./jobs { new_job }
 import ./main { play }
+import ./notices { dismissal }
 import ./people { invited }
 import ./team { Team }
 import ./squares
@@ -25,6 +26,9 @@ test "each route keeps users apart" with scenarios {
     :shared("/_calls/squares/send_back"),
     :shared("/_calls/squares/start"),
     :shared("/_calls/work/*"),
+
+    // Anyone may name any job, and that only reaches their own notices in it.
+    :shared_input("POST /_calls/notices/dismiss", "job_id"),
 
     // A refusal says who holds the square, as the grid does.
     :shared_reply("/_calls/squares/release /_calls/squares/finish"),
@@ -86,4 +90,6 @@ fn use_each_export(team: Team) {
   team.rita.send(Server.squares.send_back(team.square(1), "The tracks are missing."))
   team.ann.send(team.start(3))
   team.ann.send(team.release(3))
+  for number in [9, 11] { team.take_from(team.ann, number) }
+  team.ann.send(dismissal(team.ann))
 }

@@ -6,6 +6,7 @@ import tasks
 import server/scenarios { Reply, TestClient, anonymous, set_disk_fault, wait }
 import ./jobs { new_job }
 import ./main { play }
+import ./notices
 import ./people { accepting, invitation, invited }
 import ./team { Team }
 import ./work
@@ -101,6 +102,8 @@ test "a square is either finished or released, by whoever is first" {
     calls = [(team.ann, team.finish(6)), (team.ann, team.release(6)), (team.lead, team.release(6))]
     expect winners(arrive(order, calls)) == [order[0]]
     expect team.checks() == if order[0] == 0 { ["2-6 waiting"] } else { [] }
+    is_told = team.ann.send(Server.notices.list()).any(lost => lost.version.job_id == team.job)
+    expect is_told == (order[0] == 2)
   })
 }
 

@@ -30,6 +30,9 @@ pub data Rework { note: Note, reviewer_id: Text, tracer_id: Text, beside: Spot? 
 // the square has come back to the same stage. `rework` stays until it's finished again.
 pub data Square { stage: Stage, since: Moment, revision: Int, rework: Rework? = none }
 
+// That a lead released someone's square. `revision` is the one that this gave the square.
+pub data Notice { lead_id: Text, at: Moment, revision: Int }
+
 pub data Pass { reviewer_id: Text, at: Moment }
 
 // The check that the roads meet across one edge. It's waiting until it has a `pass`.

@@ -6,6 +6,7 @@ import ./account_mail
 import ./board
 import ./history
 import ./jobs
+import ./notices
 import ./people
 import ./queue
 import ./reset
@@ -27,6 +28,7 @@ pub fn add(edit router: backend.Router) {
   board.add_routes(edit router)
   history.add_routes(edit router)
   jobs.add_routes(edit router)
+  notices.add_routes(edit router)
   people.add_routes(edit router)
   queue.add_routes(edit router)
   reset.add_routes(edit router)

@@ -2,7 +2,7 @@
 // and reads only the rows that it touched and their neighbors, unless it says otherwise.
 import server/members { Members }
 import ../share/grid { Edge, Spot }
-import ./records { Event }
+import ./records { Event, Notice }
 import ./roles
 import ./state { State }
 
@@ -11,7 +11,9 @@ import ./state { State }
 // This reads every invitation, since disabling or demoting a lead needn't touch any row.
 pub fn invitations_are_from_leads(after: State, team: Members) -> Bool {
   after.invitations.all().values().all(invitation => {
-    team.get(invitation.sender_id) is some(sender) and roles.is_lead(sender.role) and not sender.disabled
+    team.get(invitation.sender_id) is some(sender)
+      and roles.is_lead(sender.role)
+      and not sender.disabled
   })
 }
 
@@ -76,6 +78,34 @@ pub fn reasons_stay_true(before: State, after: State) -> Bool {
           or before.seams.has((job_id, Edge.between(spot, other))))
       else => rework == old_square?.rework
     }
+  })
+}
+
+// ## Notices
+
+pub fn notices_follow_squares(before: State, after: State, user_id: Text, now: Moment) -> Bool {
+  after.squares.all_changes(before.squares, ((job_id, spot), _, _) => {
+    match (before.stage(job_id, spot), after.stage(job_id, spot)) {
+      (:in_progress(holder), :open) if holder != user_id => after.notices.get(
+        (holder, job_id, spot)
+      ) == Notice { lead_id: user_id, at: now, revision: after.revision(job_id, spot) }
+      (:open, :in_progress(holder)) => not after.notices.has((holder, job_id, spot))
+      else => true
+    }
+  })
+}
+
+// Every step adds to the history, and a dismissal doesn't, so no other step can pass for one.
+pub fn notices_stand(before: State, after: State, user_id: Text) -> Bool {
+  after.notices.all_changes(before.notices, ((holder, job_id, spot), _, new_notice) => {
+    (from, to) = (before.stage(job_id, spot), after.stage(job_id, spot))
+    if new_notice is not none {
+      return holder != user_id and from == :in_progress(holder) and to is :open
+    }
+
+    is_claimed = from is :open and to == :in_progress(holder)
+    holder == user_id
+      and (is_claimed or after.events.all_changes(before.events, (_, _, _) => false))
   })
 }
 

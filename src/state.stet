@@ -4,7 +4,7 @@ import server/members
 import server/saved_state
 import server/store
 import ../share/grid { Edge, Spot }
-import ./records { Event, Invitation, Job, Pass, Rework, Seam, Square, Stage, UserName }
+import ./records { Event, Invitation, Job, Notice, Pass, Rework, Seam, Square, Stage, UserName }
 import ./roles { Role }
 import ./rules
 
@@ -28,6 +28,9 @@ pub type State {
   // By the id of whoever was invited, and never shown. The oldest invitations have no row, since
   // their senders weren't recorded.
   pub invitations: store.Table<Text, Invitation> = store.Table(),
+
+  // By whoever lost the square, and then by job and spot. Only they are shown it.
+  pub readonly notices: store.Table<(Text, Text, Spot), Notice> = store.Table(),
 }
 
 pub State is store.Tables
@@ -132,6 +135,15 @@ pub fn State.add_event(edit self, job_id: Text, id: Text, take event: Event) {
   @events.insert((job_id, id), event)
 }
 
+// package.stet keeps these for tracing.stet too, though notices.stet may remove one.
+pub fn State.put_notice(edit self, holder_id: Text, job_id: Text, spot: Spot, take notice: Notice) {
+  @notices.put((holder_id, job_id, spot), notice)
+}
+
+pub fn State.remove_notice(edit self, holder_id: Text, job_id: Text, spot: Spot) {
+  @notices.remove((holder_id, job_id, spot))
+}
+
 pub const database = saved_state.Database<State>.new()
 
 // Users sign in with an email address that they've shown is theirs. Their session is in a cookie.
@@ -152,7 +164,7 @@ pub State is saved_state.Stored {
   // saved if a rule is broken. Each `proved require` shows that no mutation can break its rule.
   fn rules(before: State, after: State, edit tx: saved_state.Tx) {
     // A new table won't compile until it's listed here.
-    State { names, jobs, squares: _, seams: _, events, invitations: _ } = after
+    State { names, jobs, squares: _, seams: _, events, invitations: _, notices: _ } = after
     is_lead = roles.is_lead(tx.role)
 
     only_own_name = names.all_changes(before.names, (member_id, _, _) => member_id == tx.user_id)
@@ -232,6 +244,18 @@ pub State is saved_state.Stored {
       rules.steps_are_recorded(before, after) and rules.no_step_is_recorded_twice(before, after),
     )
     proved require kept_record
+
+    kept_told = tx.keeps_rule(
+      "whoever loses a square to a lead gets a notice, and loses that by claiming it again",
+      rules.notices_follow_squares(before, after, tx.user_id, tx.now),
+    )
+    proved require kept_told
+
+    kept_notices = tx.keeps_rule(
+      "a notice comes only from a release, and goes only by its holder's claim or dismissal",
+      rules.notices_stand(before, after, tx.user_id),
+    )
+    proved require kept_notices
   }
 
   // What's true of all the rows. A release also tests these on the rows that it starts with.

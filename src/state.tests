@@ -49,12 +49,15 @@ fn broken_rule(user_id: Str, role: Role, make_edit: fn(edit State)) -> Text {
   broken_rule_from(sample_state(), user_id, role, make_edit)
 }
 
-// This writes the edit's history too, so that a test needn't.
+// This writes the edit's history and its notices too, so that a test needn't.
 fn broken_rule_from(before: State, user_id: Str, role: Role, make_edit: fn(edit State)) -> Text {
   broken_rule_as_edited(before, user_id, role, db => {
     make_edit(edit db)
     for (job_id, place, step) in steps_between(before, db) {
       force_entry(edit db, user_id, place, step, job_id: job_id)
+      if step is :released(holder) and holder != user_id {
+        force_notice(edit db, holder, place, user_id)
+      }
     }
   })
 }
@@ -85,6 +88,11 @@ fn steps_between(before: State, after: State) -> List<(Text, Spot, Step)> {
 fn force_entry(edit db: State, person_id: Str, place: Spot, step: Step, job_id: Str = "delta") {
   event = Event { at: Moment.epoch(), person_id, spot: place, step }
   db.events.put((job_id, "entry {db.events.size()}"), event)
+}
+
+fn force_notice(edit db: State, holder: Str, place: Spot, lead_id: Str) {
+  notice = Notice { lead_id, at: Moment.epoch(), revision: db.revision("delta", place) }
+  db.notices.put((holder, "delta", place), notice)
 }
 
 fn broken_rule_as_edited(
@@ -307,7 +315,10 @@ fn Deed.recorded_by(self, write: fn(edit State)) -> Text {
   broken_rule_as_edited(before, @person_id, :lead, db => {
     match self {
       :claiming => force_stage(edit db, 5, :in_progress("bo"))
-      :releasing => force_stage(edit db, 1, :open)
+      :releasing => {
+        force_stage(edit db, 1, :open)
+        force_notice(edit db, "ann", spot(1), "lea")
+      }
       :finishing => {
         force_stage(edit db, 2, :finished("ann"))
         force_seam(edit db, 2, 3, none)
@@ -385,6 +396,45 @@ test "an entry says just what happened, and when" {
   expect Deed.claiming
     .recorded_by(db => db.events.put(("delta", "1"), backdated))
     .contains("was taken")
+}
+
+// Someone releases Ann's square 1, and adds only what `write` does to the notices.
+fn releasing(user_id: Str, write: fn(edit State)) -> Text {
+  broken_rule_as_edited(sample_state(), user_id, :lead, db => {
+    force_stage(edit db, 1, :open)
+    force_entry(edit db, user_id, spot(1), :released("ann"))
+    write(edit db)
+  })
+}
+
+test "whoever loses a square to a lead gets a true notice, and nobody else gets one" {
+  expect releasing("lea", db => force_notice(edit db, "ann", spot(1), "lea")) == ""
+  expect releasing("lea", _ => {}).contains("gets a notice")
+  expect releasing("lea", db => force_notice(edit db, "ann", spot(1), "rob"))
+    .contains("gets a notice")
+
+  expect releasing("ann", _ => {}) == ""
+  (holder, number) = each(("ann", 1), ("bo", 1), ("bo", 5))
+  expect releasing("ann", db => force_notice(edit db, holder, spot(number), "ann"))
+    .contains("only from a release")
+}
+
+test "a notice goes just when its holder dismisses it, or claims that square" {
+  var before = sample_state()
+  force_stage(edit before, 1, :open)
+  force_notice(edit before, "bo", spot(5), "lea")
+  (user_id, claimed, is_removed) =
+    (each("bo", "lea"), each(none, some(1), some(5)), each(true, false))
+  outcome = broken_rule_from(before, user_id, :lead, db => {
+    if claimed is some(number) { force_stage(edit db, number, :in_progress(user_id)) }
+    if is_removed { db.notices.remove(("bo", "delta", spot(5))) }
+  })
+
+  match (user_id, claimed, is_removed) {
+    ("bo", some(5), false) => expect outcome.contains("claiming it again")
+    ("bo", none | some(5), true) | (_, _, false) => expect outcome == ""
+    else => expect outcome.contains("claim or dismissal")
+  }
 }
 
 test "a job keeps its size, and isn't deleted once work has begun" {

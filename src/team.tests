@@ -60,6 +60,12 @@ pub fn Team.trace(self, analyst: TestClient, numbers: [Int]) {
   }
 }
 
+// Has someone claim a square, and the lead release it.
+pub fn Team.take_from(self, holder: TestClient, number: Int) {
+  holder.send(@start(number))
+  @lead.send(@release(number))
+}
+
 // Returns what the person is told when the server refuses the call.
 pub fn refusal<T: Owned>(person: TestClient, call: ExportCall<T>) -> Text {
   _ = person.send(call) catch refused { return refused.message }

@@ -9,7 +9,7 @@ import server/backend { Tx }
 import ../share/grid { Edge, Spot }
 import ./access { SquareAction }
 import ./meaning
-import ./records { Event, Note, Pass, Rework, Square, Stage, Step }
+import ./records { Event, Note, Notice, Pass, Rework, Square, Stage, Step }
 import ./roles
 import ./state { State }
 import ./versions { SeamVersion, SquareVersion }
@@ -25,6 +25,7 @@ pub fn start(edit db: State, edit tx: Tx, job_id: Text, spot: Spot) {
   permit(db, tx, job_id, spot, :start)
   set_stage(edit db, tx, job_id, spot, :in_progress(tx.user_id), db.rework(job_id, spot))
   record(edit db, edit tx, job_id, spot, :claimed)
+  db.remove_notice(tx.user_id, job_id, spot)
 }
 
 pub fn release(edit db: State, edit tx: Tx, seen: Seen<SquareVersion>) {
@@ -44,6 +45,10 @@ pub fn release(edit db: State, edit tx: Tx, seen: Seen<SquareVersion>) {
   :in_progress(holder_id) = db.stage(job_id, spot) else panic("only a held square is permitted")
   set_stage(edit db, tx, job_id, spot, :open, db.rework(job_id, spot))
   record(edit db, edit tx, job_id, spot, :released(holder_id))
+  if holder_id != tx.user_id {
+    notice = Notice { lead_id: tx.user_id, at: tx.now, revision: db.revision(job_id, spot) }
+    db.put_notice(holder_id, job_id, spot, notice)
+  }
 }
 
 pub fn finish(edit db: State, edit tx: Tx, seen: Seen<SquareVersion>) {

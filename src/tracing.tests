@@ -35,6 +35,7 @@ data Model {
   tracers: Map<Int, Person> = Map(),
   sent_back: Set<Int> = Set(),
   passed: Set<(Int, Int)> = Set(),
+  notices: Set<(Person, Int)> = Set(),
 
   // What has changed since the screens were last brought up to date.
   moved: Set<Int> = Set(),
@@ -88,8 +89,13 @@ fn Model.make(edit self, person: Person, move: Move) {
   }
 
   match move {
-    :start(number) => @holders[number] = person
-    :release(number) => _ = @holders.swap_remove(number)
+    :start(number) => {
+      @holders[number] = person
+      _ = @notices.swap_remove((person, number))
+    }
+    :release(number) => if @holders.swap_remove(number) is some(holder) and holder != person {
+      _ = @notices.add((holder, number))
+    }
     :finish(number) => {
       _ = @holders.swap_remove(number)
       _ = @sent_back.swap_remove(number)
@@ -167,6 +173,9 @@ fn make_in_both(edit db: State, edit model: Model, screen: State, person: Person
     expect tile.status == model.status(number)
     is_unclaimed = tile.status is :open | :sent_back
     expect tile.is_blocked == (is_unclaimed and not model.allows(person, :start(number)))
+    for holder in Person.all {
+      expect db.notices.has((holder.name, "job", at(number))) == model.notices.has((holder, number))
+    }
   }
 
   for edge in edges {

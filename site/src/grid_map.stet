@@ -93,7 +93,15 @@ fn chosen_squares() -> List<Int> {
   segments[min(3, segments.size)..].filter_map(segment => segment.to_int())
 }
 
-view TileShape(tile: Tile, grid: Grid, my_id: Str, is_cursor: Bool, on.open, on.move: Direction, on.tab_in) {
+view TileShape(
+  tile: Tile,
+  grid: Grid,
+  my_id: Str,
+  is_cursor: Bool,
+  on.open,
+  on.move: Direction,
+  on.tab_in,
+) {
   live middle = middle_of(grid, tile.number)
   live is_mine = tile.analyst?.id == my_id
 
@@ -112,7 +120,8 @@ view TileShape(tile: Tile, grid: Grid, my_id: Str, is_cursor: Bool, on.open, on.
     event.prevent_default()
   }
 
-  // This isn't `on.focus`, which would also hear the start of a drag, or a return from another window.
+  // This isn't `on.focus`, which would also hear the start of a drag, or a return from another
+  // window.
   fn lift(event: KeyEvent) {
     if event.key == "Tab" and not (event.ctrl or event.alt or event.meta) { on.tab_in() }
   }

@@ -1,0 +1,89 @@
+import calls { ExportCall }
+import server/scenarios { TestClient, wait }
+import ./jobs { new_job }
+import ./main { play }
+import ./people { id_of, invited }
+import ./team { Team }
+import ./work
+import ./squares
+
+with scenarios
+
+// Someone's notices, as in "Delta 6".
+fn lost_by(person: TestClient) -> List<Text> {
+  person.send(Server.notices.list()).map(lost => "{lost.job_name} {lost.version.number}")
+}
+
+// Dismisses the newest of this person's notices, as their screen has it now.
+pub fn dismissal(person: TestClient) -> ExportCall<()> {
+  Server.notices.dismiss(Seen.of(person.send(Server.notices.list())[0].version))
+}
+
+test "a notice goes when its square is claimed again, and can be dismissed in an archived job" {
+  play(() => {
+    team = Team()
+    for number in [1, 3] { team.ann.send(team.start(number)) }
+    team.lead.send(team.release(1))
+    wait(1m)
+    team.lead.send(team.release(3))
+    expect lost_by(team.ann) == ["Delta 3", "Delta 1"]
+
+    if each(true, false) {
+      team.ann.send(team.start(1))
+    } else {
+      expect team.ann.send(Server.work.start_next(team.job)) == 1
+    }
+
+    expect lost_by(team.ann) == ["Delta 3"]
+    team.ann.send(team.release(1))
+    team.lead.send(Server.jobs.set_archived(team.job, true))
+    expect lost_by(team.ann) == ["Delta 3"]
+    team.ann.send(dismissal(team.ann))
+    expect lost_by(team.ann).is_empty()
+  })
+}
+
+test "a lead who releases their own square gets no notice, and one who loses theirs does" {
+  play(() => {
+    (team, (max, _)) = (Team(), invited("Max", :lead))
+    team.take_from(team.lead, 6)
+    team.take_from(max, 6)
+    expect lost_by(team.lead).is_empty() and lost_by(max) == ["Delta 6"]
+  })
+}
+
+test "a notice outlasts whatever else happens to its square and its holder" {
+  play(() => {
+    team = Team()
+    team.take_from(team.ann, 6)
+    team.take_from(team.bo, 6)
+    team.trace(team.bo, [6])
+    team.trace(team.ann, [7])
+    team.rita.send(team.send_back(6, beside: 7))
+    team.ann.send(Server.squares.start(new_job(team.lead, "Highlands", 3, 4), 6))
+    team.lead.send(Server.people.set_role(id_of(team.lead, "Ann"), :reviewer))
+    team.bo.send(team.start(2))
+    expect team.ann.send(team.start(6)) fails _  // A claim that's refused doesn't count.
+    expect lost_by(team.ann) == ["Delta 6"] and lost_by(team.bo).is_empty()
+  })
+}
+
+test "only its holder dismisses a notice, and a late dismissal leaves a newer one" {
+  play(() => {
+    team = Team()
+    team.take_from(team.ann, 6)
+    late = dismissal(team.ann)
+    for other in [team.bo, team.rita, team.lead] {
+      other.send(late)
+      expect lost_by(other).is_empty() and lost_by(team.ann) == ["Delta 6"]
+    }
+
+    team.take_from(team.ann, 6)
+    expect team.ann.send(late) fails e and e.code == "changed_elsewhere"
+    expect lost_by(team.ann) == ["Delta 6"]
+
+    current = dismissal(team.ann)
+    for _ in 0..2 { team.ann.send(current) }
+    expect lost_by(team.ann).is_empty()
+  })
+}
