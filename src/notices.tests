@@ -1,11 +1,13 @@
-import calls { ExportCall }
-import server/scenarios { TestClient, wait }
+import calls { Edit, ExportCall }
+import test_tabs { BrowserTab, css }
+import server/scenarios { TestClient, becomes_true, wait }
 import ./jobs { new_job }
 import ./main { play }
 import ./people { id_of, invited }
 import ./team { Team }
 import ./work
 import ./squares
+import ./history
 
 with scenarios
 
@@ -85,5 +87,61 @@ test "only its holder dismisses a notice, and a late dismissal leaves a newer on
     current = dismissal(team.ann)
     for _ in 0..2 { team.ann.send(current) }
     expect lost_by(team.ann).is_empty()
+  })
+}
+
+// ## Through the page
+
+fn shown(tab: BrowserTab) -> List<Text> { tab.texts(css(".releases p")) }
+
+test "an analyst is told at once of a release, until she dismisses it in any tab" with test_tabs {
+  play(() => {
+    team = Team()
+    _ = team.lead.send(Server.account.rename(Edit.of("Lead", "Lee")))
+    team.ann.send(team.start(6))
+    panel = team.ann.open_tab("/jobs/{team.job}/squares/6")
+    team.lead.send(team.release(6))
+    told: List<Text> = ["Lee released square 6 of Delta. Stop tracing it."]
+    expect becomes_true(1s, () => shown(panel) == told)
+
+    team.trace(team.bo, [6])
+    scenarios.kill()
+    scenarios.start([])
+    wait(2h)
+    first_screen = team.ann.open_tab("/")
+    expect shown(first_screen) == told and shown(panel) == told
+    expect first_screen.texts(css(".releases time")) == ["2 hours ago"]
+    for other in [team.bo, team.lead] { expect shown(other.open_tab("/")).is_empty() }
+
+    first_screen.click("Dismiss the notice for square 6 of Delta")
+    expect shown(first_screen).is_empty() and becomes_true(5s, () => shown(panel).is_empty())
+    expect team.ann.send(Server.history.of_job(team.job, none)).entries.size == 4
+  })
+}
+
+test "a notice is beside its own job's map whichever panel is open, and links to its square"
+    with test_tabs {
+  play(() => {
+    team = Team()
+    team.take_from(team.ann, 3)
+    hills = Team { ..team, job: new_job(team.lead, "Highlands", 2, 2) }
+    hills.take_from(team.ann, 4)
+    team.lead.send(Server.jobs.set_archived(team.job, true))
+
+    tab = team.ann.open_tab("/")
+    (in_delta, in_hills) = (
+      "Lead released square 3 of Delta. Stop tracing it.",
+      "Lead released square 4 of Highlands. Stop tracing it.",
+    )
+    expect shown(tab).sorted() == [in_delta, in_hills]
+    tab.click("square 3")
+    expect tab.address() == "/jobs/{team.job}/squares/3"
+    for panel in ["", "/squares/12", "/seams/1/2"] {
+      tab.visit("/jobs/{team.job}{panel}")
+      expect shown(tab) == [in_delta]
+    }
+
+    tab.click("Dismiss the notice for square 3 of Delta")
+    expect shown(tab).is_empty() and lost_by(team.ann) == ["Highlands 4"]
   })
 }

@@ -5,7 +5,7 @@ import server/scenarios { wait }
 import ./board { busy_team }
 import ./jobs { Details, new_job }
 import ./main { play }
-import ./people { invited }
+import ./people { id_of, invited }
 import ./team { Team }
 import ./account
 
@@ -86,10 +86,13 @@ fn addresses(job: Str) -> List<Text> {
   parts.map(part => "/jobs/{job}{part}") + ["/", "/checks", "/people", "/account"]
 }
 
-// The lead holds a square too, so that their first screen lists it.
+// The lead holds a square too, and has lost another, so that their screens show those.
 fn named_team() -> Team {
   team = busy_team()
   team.lead.send(team.release(10))
+  team.lead.send(Server.people.set_role(id_of(team.lead, "Bo"), :lead))
+  team.lead.send(team.start(11))
+  team.bo.send(team.release(11))
   team.lead.send(team.start(10))
   wait(2h)
   team

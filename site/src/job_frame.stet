@@ -3,15 +3,18 @@ import icons { Icon }
 import extra/zoomable { Zoom, Zoomable }
 import ../../src/account
 import ../../src/board { Board }
+import ../../src/notices
 import ./grid_map { GridMap }
 import ./layout { Shell }
 import ./panning
+import ./release_notices { ReleaseNotices }
 import ./tally { TallyBar, TallyKey }
 import ./words
 
 pub view JobFrame(job: Text, children: view()) at "/jobs/{job}" in Shell {
   live board = await Server.board.show(job)
   live me = await Server.account.me()
+  live lost_squares = await Server.notices.list()
   var zoom = Zoom()
 
   <title>{@board.details.name}</title>
@@ -26,6 +29,7 @@ pub view JobFrame(job: Text, children: view()) at "/jobs/{job}" in Shell {
       <MapKey board={@board}/>
     </section>
     <aside class="panel">
+      <ReleaseNotices squares={@lost_squares.filter(lost => lost.version.job_id == job)}/>
       if @board.is_archived {
         <p class="alert warning">"This job is archived, so nothing in it can change."</p>
       }

@@ -3,9 +3,11 @@ import icons { Icon }
 import widgets/relative_time { RelativeTime }
 import ../../src/account
 import ../../src/jobs { ArchivedJob, JobSummary }
+import ../../src/notices
 import ../../src/work { OwnSquare }
 import ./layout { Shell }
 import ./mini_map { MiniMap }
+import ./release_notices { ReleaseNotices }
 import ./tally { TallyBar }
 import ./words
 
@@ -14,6 +16,7 @@ view JobsScreen() at "/" in Shell {
   live jobs = await Server.jobs.list()
   live archived = await Server.jobs.archived()
   live own_squares = await Server.work.own_squares()
+  live lost_squares = await Server.notices.list()
 
   <title>"Jobs"</title>
   <main class="flow">
@@ -23,6 +26,7 @@ view JobsScreen() at "/" in Shell {
         <a class="button primary" href="/new-job"><Icon name={icons.plus}/>"New job"</a>
       }
     </header>
+    <ReleaseNotices squares={@lost_squares}/>
     if @jobs.is_empty() {
       <p class="empty">
         if @me.role is :lead {
