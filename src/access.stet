@@ -2,8 +2,10 @@
 // functions too, so they offer only what the server allows.
 import calls { CallError }
 import server/backend { Tx, User }
+import server/members { Member }
 import ../share/grid { Edge, Grid, Spot }
 import ./account { name_of }
+import ./meaning
 import ./records { Job, Stage }
 import ./roles
 import ./state { State }
@@ -139,4 +141,26 @@ pub fn passable_edges(db: State, caller: Caller, job_id: Text) -> List<Edge> {
 
   waiting = db.seams.all_with_key(it => it.waiting, job_id).keys().map(key => key.1)
   waiting.filter(edge => pass_refusal(db, caller, job_id, edge) is none)
+}
+
+// The checks of a job that nobody on the team may pass, in the order of their squares' numbers.
+pub fn stuck_edges(db: State, team: [Member], job_id: Text) -> List<Edge> {
+  claim every edge: Edge { result.has(edge) == meaning.is_stuck(db, team, job_id, edge) }
+
+  // No job stops short with no warning, and there's no warning about a check that can be passed.
+  claim every edge: Edge {
+    if meaning.seam_status(db, job_id, edge) is :waiting and not db.is_archived(job_id) {
+      result.has(edge) != any member in team {
+        not member.invited
+          and not member.disabled
+          and pass_refusal(db, Caller { id: member.id, role: member.role }, job_id, edge) is none
+      }
+    }
+  }
+
+  reviewers = team
+    .filter(it => roles.may_review(it.role) and not it.invited and not it.disabled)
+    .map(it => Caller { id: it.id, role: it.role })
+  waiting = db.seams.all_with_key(it => it.waiting, job_id).keys().map(key => key.1)
+  waiting.filter(edge => reviewers.all(one => is_own_work(db, one, job_id, edge)))
 }

@@ -25,6 +25,7 @@ test "each route keeps users apart" with scenarios {
     :shared("/_calls/squares/detail"),
     :shared("/_calls/squares/send_back"),
     :shared("/_calls/squares/start"),
+    :shared("/_calls/stuck/*"),
     :shared("/_calls/work/*"),
 
     // Anyone may name any job, and that only reaches their own notices in it.
@@ -52,8 +53,7 @@ test "only a lead can tell what a member's email address is" with scenarios {
   })
 }
 
-const for_reviewers =
-  "/_calls/queue/list /_calls/seams/pass /_calls/seams/send_back /_calls/squares/send_back"
+const for_reviewers = "/_calls/queue/list /_calls/seams/pass /_calls/seams/send_back /_calls/squares/send_back /_calls/stuck/by_job"
 
 // This is called for each of two users, on one server. If the test can't make an export work, it
 // prints a line to add here, and a release waits for that.

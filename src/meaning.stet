@@ -1,8 +1,10 @@
 // The words that the claims are written in. They read the rows themselves, and are never built, so
 // keep them apart from the code that they judge, however alike the two look.
+import server/members { Member }
 import ../share/grid { Edge, Spot, share_an_edge }
 import ./progress { SeamStatus, SquareStatus }
 import ./records { Pass, Seam, Stage }
+import ./roles { Role }
 import ./state { State }
 import ./versions { SeamVersion, SquareVersion }
 
@@ -43,6 +45,17 @@ pub spec fn is_blocked(db: State, job_id: Text, number: Int) -> Bool {
     and db.stage(job_id, spot) is :open
     and any other: Spot {
       share_an_edge(spot, other) and db.stage(job_id, other) is :in_progress(_)
+    }
+}
+
+// Whether the check is waiting, and every active reviewer and lead finished one of its squares.
+pub spec fn is_stuck(db: State, team: [Member], job_id: Text, edge: Edge) -> Bool {
+  seam_status(db, job_id, edge) is :waiting
+    and every member in team {
+      if member.role >= Role.reviewer.rank() and not member.invited and not member.disabled {
+        db.stage(job_id, edge.first) == :finished(member.id)
+          or db.stage(job_id, edge.second) == :finished(member.id)
+      }
     }
 }
 

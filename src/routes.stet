@@ -13,6 +13,7 @@ import ./reset
 import ./seams
 import ./squares
 import ./state { database }
+import ./stuck
 import ./work
 
 // To keep one user from filling the server, add `calls_per_tenant` (`stet doc OVERLOAD`).
@@ -34,6 +35,7 @@ pub fn add(edit router: backend.Router) {
   reset.add_routes(edit router)
   seams.add_routes(edit router)
   squares.add_routes(edit router)
+  stuck.add_routes(edit router)
   work.add_routes(edit router)
   backend.add_sign_out(edit router, database)
   router.background(() => account_mail.send_codes(database))

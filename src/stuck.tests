@@ -1,0 +1,72 @@
+import server/scenarios { anonymous }
+import ./jobs { new_job }
+import ./main { play }
+import ./people { accepting, id_of, invitation }
+import ./roles { Role }
+import ./team { Team, refusal }
+
+with scenarios
+
+// The job's stuck checks, on which both queries have to agree.
+fn stuck_in(team: Team) -> List<(Int, Int)> {
+  found = team.bo.send(Server.stuck.of_job(team.job))
+  expect team.lead.send(Server.stuck.by_job()).get(team.job) == found
+  found
+}
+
+fn give_role(team: Team, name: Str, role: Role) {
+  team.lead.send(Server.people.set_role(id_of(team.lead, name), role))
+}
+
+test "a check is stuck until someone who traced neither square is an active reviewer" {
+  play(() => {
+    team = Team()
+    team.trace(team.rita, [1])
+    team.trace(team.lead, [2])
+    team.trace(team.ann, [3, 5])
+    expect team.checks() == ["1-2 waiting", "1-5 waiting", "2-3 waiting"]
+    expect stuck_in(team) == [(1, 2)]
+    expect team.lead.send(Server.jobs.list())[0].checks_waiting == 3
+    expect refusal(team.lead, team.pass(1, 2)).starts_with("You traced one of these squares")
+    team.rita.send(team.pass(2, 3))
+    team.lead.send(team.pass(1, 5))
+
+    link = invitation(team.lead, "Sam", :reviewer)
+    expect stuck_in(team) == [(1, 2)]
+    anonymous().send(accepting(link))
+    expect stuck_in(team).is_empty()
+    team.lead.send(Server.people.set_disabled(id_of(team.lead, "Sam"), true))
+    expect stuck_in(team) == [(1, 2)]
+  })
+}
+
+test "which checks are stuck follows people's roles" {
+  play(() => {
+    team = Team()
+    give_role(team, "Rita", :analyst)
+    team.trace(team.lead, [6])
+    team.trace(team.ann, [2, 3, 7])
+    expect team.checks().size == 4 and stuck_in(team) == [(2, 6), (6, 7)]
+    give_role(team, "Ann", :reviewer)
+    expect stuck_in(team) == [(2, 6), (6, 7)]
+    give_role(team, "Bo", :reviewer)
+    expect stuck_in(team).is_empty()
+  })
+}
+
+test "a check that has passed isn't stuck, nor is another job's, and archiving changes neither" {
+  play(() => {
+    team = Team()
+    hills = Team { ..team, job: new_job(team.lead, "Highlands", 3, 4) }
+    team.trace(team.lead, [1, 2, 3])
+    team.trace(team.ann, [4, 8])
+    hills.trace(team.ann, [2, 3])
+    team.rita.send(team.pass(1, 2))
+    give_role(team, "Rita", :analyst)
+    expect stuck_in(team) == [(2, 3), (3, 4)] and stuck_in(hills).is_empty()
+
+    team.lead.send(Server.jobs.set_archived(team.job, true))
+    expect team.ann.send(Server.stuck.of_job(team.job)) == [(2, 3), (3, 4)]
+    expect team.lead.send(Server.stuck.by_job()).keys() == [hills.job]
+  })
+}
