@@ -50,13 +50,12 @@ pub spec fn is_blocked(db: State, job_id: Text, number: Int) -> Bool {
 
 // Whether the check is waiting, and every active reviewer and lead finished one of its squares.
 pub spec fn is_stuck(db: State, team: [Member], job_id: Text, edge: Edge) -> Bool {
-  seam_status(db, job_id, edge) is :waiting
-    and every member in team {
-      if member.role >= Role.reviewer.rank() and not member.invited and not member.disabled {
-        db.stage(job_id, edge.first) == :finished(member.id)
-          or db.stage(job_id, edge.second) == :finished(member.id)
-      }
+  seam_status(db, job_id, edge) is :waiting and every member in team {
+    if member.role >= Role.reviewer.rank() and not member.invited and not member.disabled {
+      db.stage(job_id, edge.first) == :finished(member.id)
+        or db.stage(job_id, edge.second) == :finished(member.id)
     }
+  }
 }
 
 // Whether the square can be claimed, which is the same for everyone.

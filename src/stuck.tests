@@ -1,7 +1,8 @@
-import server/scenarios { anonymous }
+import test_tabs { BrowserTab, css }
+import server/scenarios { anonymous, becomes_true }
 import ./jobs { new_job }
 import ./main { play }
-import ./people { accepting, id_of, invitation }
+import ./people { accepting, id_of, invitation, invited }
 import ./roles { Role }
 import ./team { Team, refusal }
 
@@ -68,5 +69,63 @@ test "a check that has passed isn't stuck, nor is another job's, and archiving c
     team.lead.send(Server.jobs.set_archived(team.job, true))
     expect team.ann.send(Server.stuck.of_job(team.job)) == [(2, 3), (3, 4)]
     expect team.lead.send(Server.stuck.by_job()).keys() == [hills.job]
+  })
+}
+
+// ## Through the page
+
+const warning = "Nobody on the team can pass this"
+
+fn summary(tab: BrowserTab) -> List<Text> { tab.texts(css(".stuck")) }
+
+test "a stuck check's panel, its row and the overview say so, and follow the team" with test_tabs {
+  play(() => {
+    team = Team()
+    team.trace(team.rita, [1])
+    team.trace(team.lead, [2])
+    team.trace(team.ann, [3, 5])
+    Team { ..team, job: new_job(team.lead, "Highlands", 3, 4) }.trace(team.ann, [1, 2])
+    panel = team.ann.open_tab("/jobs/{team.job}/seams/1/2")
+    (list, overview) = (team.rita.open_tab("/checks"), team.lead.open_tab("/jobs/{team.job}"))
+    expect panel.is_visible(warning)
+    expect not team.lead.open_tab("/jobs/{team.job}/seams/2/3").is_visible(warning)
+    expect list.texts(css("tbody td:is(:first-child, :last-child)")) == [
+      "Seam 1–2", warning,
+      "Seam 2–3", "You to review",
+      "Seam 1–5", "Someone else, since you traced it",
+      "Seam 1–2", "You to review",
+    ]
+    expect summary(overview) == [
+      "1 check is stuck, at seam 1–2. Nobody on the team can pass it. A lead can add another reviewer.",
+    ]
+    expect overview.texts(css(".key .pill ~ b")) == ["3"]
+
+    (tabs, (_, sam_id)) = ([panel, list, overview], invited("Sam", :reviewer))
+    expect becomes_true(5s, () => tabs.all(tab => not tab.screen().contains("Nobody on the team")))
+    team.lead.send(Server.people.set_disabled(sam_id, true))
+    expect becomes_true(5s, () => tabs.all(tab => tab.screen().contains("Nobody on the team")))
+    team.lead.send(team.send_back(1, beside: 2))
+    expect becomes_true(5s, () => tabs.all(tab => not tab.screen().contains("Nobody on the team")))
+  })
+}
+
+test "reviewers and leads see how many checks are stuck, with a link to the first" with test_tabs {
+  play(() => {
+    team = Team()
+    give_role(team, "Rita", :analyst)
+    team.trace(team.lead, [6])
+    team.trace(team.ann, [7, 3, 2])
+    (lee, ann) = (team.lead.open_tab("/jobs/{team.job}"), team.ann.open_tab("/jobs/{team.job}"))
+    two: List<Text> = [
+      "2 checks are stuck, starting with seam 2–6. Nobody on the team can pass them. A lead can add another reviewer.",
+    ]
+    expect summary(lee) == two and summary(ann).is_empty()
+
+    give_role(team, "Ann", :reviewer)
+    expect becomes_true(5s, () => summary(ann) == two)
+    lee.click("seam 2–6")
+    expect lee.address() == "/jobs/{team.job}/seams/2/6" and summary(lee).is_empty()
+    give_role(team, "Bo", :reviewer)
+    expect becomes_true(5s, () => summary(ann).is_empty() and not lee.is_visible(warning))
   })
 }

@@ -2,10 +2,13 @@
 import extra/data_table
 import widgets/relative_time { RelativeTime }
 import ../../src/queue { WaitingCheck }
+import ../../src/stuck
 import ./layout { Shell }
+import ./words
 
 view ChecksScreen() at "/checks" in Shell {
   live checks = await Server.queue.list()
+  live stuck_checks = await Server.stuck.by_job()
   live columns = [
     data_table.column("name", "Check", sortable: false),
     data_table.column("job_name", "Job", filter: true),
@@ -29,12 +32,18 @@ view ChecksScreen() at "/checks" in Shell {
       <p>"Each of these is an edge where two finished squares meet. Do their roads join up?"</p>
     </hgroup>
     <data_table.DataTable table={@table} label="Checks" empty="No checks are waiting.">
-      view cell(check, field) { <Cell check={check} field={field}/> }
+      view cell(check, field) {
+        <Cell
+          check={check}
+          field={field}
+          is_stuck={@stuck_checks.get(check.job_id)?.has((check.first, check.second)) == true}
+        />
+      }
     </data_table.DataTable>
   </main>
 }
 
-view Cell(check: WaitingCheck, field: Str) {
+view Cell(check: WaitingCheck, field: Str, is_stuck: Bool) {
   match field {
     "name" => <a class="row-link" href="/jobs/{check.job_id}/seams/{check.first}/{check.second}">
       {check.name}
@@ -42,7 +51,9 @@ view Cell(check: WaitingCheck, field: Str) {
     "job_name" => "{check.job_name}"
     "tracers" => "{check.tracers}"
     "opened" => <RelativeTime at={check.opened} is_past={true}/>
-    else => if check.is_own_work {
+    else => if is_stuck {
+      <span class="status danger">{words.stuck_check}</span>
+    } else if check.is_own_work {
       <span class="muted">"Someone else, since you traced it"</span>
     } else {
       <span class="status warning">"You to review"</span>

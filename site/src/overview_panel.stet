@@ -7,6 +7,7 @@ import ../../share/grid { Grid }
 import ../../src/account
 import ../../src/board { Board, Tile }
 import ../../src/history
+import ../../src/stuck
 import ../../src/work { Openings }
 import ./job_frame { JobFrame }
 import ./timeline { Timeline }
@@ -18,6 +19,7 @@ view OverviewPanel(job: Text) at "/jobs/{job}" in JobFrame {
   live board = await Server.board.show(job)
   live me = await Server.account.me()
   live openings = await Server.work.openings(job)
+  live stuck_checks = await Server.stuck.of_job(job)
   live latest = await Server.history.of_job(job, none)
 
   // The squares that are with someone, or waiting for them. The longest wait comes first.
@@ -28,6 +30,7 @@ view OverviewPanel(job: Text) at "/jobs/{job}" in JobFrame {
   if not @board.is_archived {
     <NextSteps board={@board} openings={@openings} is_analyst={@me.role is :analyst}/>
   }
+  if @me.role is not :analyst { <StuckWarning job={job} checks={@stuck_checks}/> }
   <SquareFinder job={job} grid={@board.grid}/>
   <TileList title="Your squares" job={job} tiles={@pending.filter(it => it.analyst?.id == @me.id)}/>
   if not @board.details.instructions.is_blank() {
@@ -72,6 +75,20 @@ view NextSteps(board: Board, openings: Openings, is_analyst: Bool) {
       <p class="alert">"There are no squares left to claim."</p>
     }
   </section>
+}
+
+view StuckWarning(job: Str, checks: [(Int, Int)]) {
+  (first, second) = checks.first() else return
+
+  <div class="alert warning stuck">
+    <p>
+      <b>"{checks.size.with_noun("check is", "checks are")} stuck"</b>
+      if checks.size == 1 { ", at " } else { ", starting with " }
+      <a href="/jobs/{job}/seams/{first}/{second}">"seam {first}–{second}"</a>
+      ". Nobody on the team can pass {if checks.size == 1 { "it" } else { "them" }}. "
+      "A lead can add another reviewer."
+    </p>
+  </div>
 }
 
 // On a large map, a number is quicker to type than to find.

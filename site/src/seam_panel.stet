@@ -4,6 +4,7 @@ import icons { Icon }
 import router
 import widgets/relative_time { RelativeTime }
 import ../../src/seams { Half, SeamDetail }
+import ../../src/stuck
 import ./job_frame { JobFrame }
 import ./panel_parts { NoteField, PanelHeader }
 import ./words
@@ -14,6 +15,7 @@ view SeamPanel(
   second: Int,
 ) at "/jobs/{job}/seams/{first}/{second}" in JobFrame {
   live seam = await Server.seams.detail(job, first, second)
+  live stuck_checks = await Server.stuck.of_job(job)
   live status = @seam.version.status
   live edge_name = if @seam.is_stacked { "south" } else { "east" }
 
@@ -31,6 +33,10 @@ view SeamPanel(
   </div>
   <section>
     <Standing seam={@seam}/>
+    // The list can be a moment behind the seam.
+    if @status is :waiting and @stuck_checks.has((first, second)) {
+      <p class="alert warning">{words.stuck_check}</p>
+    }
     <Verdict seam={@seam}/>
   </section>
   if @seam.next is some((next_first, next_second)) {

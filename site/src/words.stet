@@ -30,6 +30,8 @@ pub table seam_title(status: SeamStatus) -> Str {
   :passed  => "Passed"
 }
 
+pub const stuck_check = "Nobody on the team can pass this"
+
 pub table direction_title(direction: Direction) -> Str {
   :north => "North"
   :east  => "East"
