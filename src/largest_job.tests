@@ -4,6 +4,7 @@ import test_tabs { BrowserTab, css }
 import server/scenarios { becomes_true, wait }
 import ./jobs { new_job }
 import ./main { play }
+import ./people { id_of }
 import ./team { Team }
 import ./versions { SeamVersion, SquareVersion }
 import ./squares
@@ -90,5 +91,16 @@ test "the largest job's screens have the right figures, and its far corner can b
     expect tab.texts(css("tbody td:not(:first-child)"))
       == ["1,599", "1", "0", "1", "0", "0", "0", "0", "82"]
     expect tab.browser_messages().is_empty()
+
+    // Once Ann is the only one who may review, every waiting check is on a square of hers.
+    team.lead.send(Server.people.set_role(id_of(team.lead, "Ann"), :lead))
+    for name in ["Rita", "admin"] {
+      team.ann.send(Server.people.set_role(id_of(team.ann, name), :analyst))
+    }
+
+    office = team.ann.open_tab("/jobs/{team.job}")
+    expect office.texts(css(".stuck :is(b, a)")) == ["3,037 checks are stuck", "seam 41–42"]
+    office.visit("/checks")
+    expect office.count(css("tbody .status.danger")) == 25
   })
 }
