@@ -139,8 +139,7 @@ pub fn passable_edges(db: State, caller: Caller, job_id: Text) -> List<Edge> {
     result.has(edge) == (pass_refusal(db, caller, job_id, edge) is none)
   }
 
-  waiting = db.seams.all_with_key(it => it.waiting, job_id).keys().map(key => key.1)
-  waiting.filter(edge => pass_refusal(db, caller, job_id, edge) is none)
+  waiting_edges(db, job_id).filter(edge => pass_refusal(db, caller, job_id, edge) is none)
 }
 
 // The checks of a job that nobody on the team may pass, in the order of their squares' numbers.
@@ -158,9 +157,16 @@ pub fn stuck_edges(db: State, team: [Member], job_id: Text) -> List<Edge> {
     }
   }
 
-  reviewers = team
-    .filter(it => roles.may_review(it.role) and not it.invited and not it.disabled)
-    .map(it => Caller { id: it.id, role: it.role })
-  waiting = db.seams.all_with_key(it => it.waiting, job_id).keys().map(key => key.1)
-  waiting.filter(edge => reviewers.all(one => is_own_work(db, one, job_id, edge)))
+  reviewers = team.filter(it => roles.may_review(it.role) and not it.invited and not it.disabled)
+  waiting_edges(db, job_id).filter(edge => {
+    reviewers.all(it => is_own_work(db, Caller { id: it.id, role: it.role }, job_id, edge))
+  })
+}
+
+fn waiting_edges(db: State, job_id: Text) -> List<Edge> {
+  claim every edge: Edge {
+    result.has(edge) == (meaning.seam_status(db, job_id, edge) is :waiting)
+  }
+
+  db.seams.all_with_key(it => it.waiting, job_id).keys().map(key => key.1)
 }

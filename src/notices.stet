@@ -14,6 +14,7 @@ pub data LostSquare { version: SquareVersion, job_name: Text, lead: Text, at: Mo
 // The newest comes first.
 export query list(user: User, db: State) -> List<LostSquare> {
   // Everyone is sent all of their own notices, and nobody else's.
+  claim succeeds
   claim if succeeds {
     every job_id: Text, spot: Spot {
       if db.notices.row((user.id, job_id, spot)) is not none {
