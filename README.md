@@ -26,10 +26,11 @@ Disable them or give them another role, under People. That withdraws the unaccep
 - A square that's sent back names the person who traced it. Its reason stays as it was through every claim and release, and goes when it's finished again.
 - A check starts out waiting and is passed once, by a reviewer or a lead who didn't finish either square as it now stands.
 - Every claim, release, finish, pass and sending back adds just one entry to the history, which says who did what and when. No other entry is added, and none is changed or removed.
+- Whoever loses a square to a lead's release gets a notice of who released it and when, and nobody gets one otherwise. It goes when they claim that square again. No other step removes it, and nobody else can.
 - Only a lead changes a job. Its grid keeps its size, it isn't deleted once it has any history, and its squares and checks don't change while it's archived.
 - Only a lead sets someone else's name.
 
-These are proved of the five steps, in src/tracing.stet. The compiler refuses an export that edits a square, a check or the history by itself.
+These are proved of the five steps, in src/tracing.stet. The compiler refuses an export that edits a square, a check or the history by itself, and only src/notices.stet may remove a notice outside a step.
 
 - Each step is accepted just when NOTES.md allows it, and changes nothing if it's refused.
 - Finishing, releasing, passing and sending back are refused if the square or the check isn't at the version that the browser sent. A square's version leaves out the checks on its edges.
@@ -43,6 +44,8 @@ These are proved of the exports that the screens call.
 - Each person's figures are the counts of the job's history entries.
 - "Claim the next square" claims the square that it names. It's accepted just when a square is free, and the screen is told whether one is.
 - A lead can delete any job in which no square was ever claimed.
+- Everyone is sent all of their own notices, each with its true square and time, and nobody else's. Dismissing one removes just that notice, never a newer one for the same square, and adds nothing to the history.
+- Given the list of members, the checks that are found to be stuck are just those that NOTES.md calls so. In a job that isn't archived, those are just the waiting checks that no active member may pass. Reading the members, and sending the answer, are only tested.
 
 ### Where the proofs stop
 - They trust Stet's store, and its sign-in to say who is calling and in what role.
@@ -58,11 +61,11 @@ These are proved of the exports that the screens call.
 - Disabling or demoting a lead withdraws just their invitations, as a plain model does on generated changes to the team. The server also checks at every save that no recorded invitation's sender has been disabled or demoted.
 - A lost reply or a crash doesn't repeat or lose a claim.
 - The page draws what it's sent, and stops a decision about a square or a check that changed while it was open.
-- The map and the panels name the right people, and offer the right buttons.
+- The map, the panels and the notices name the right people, and offer the right buttons. A notice outlasts a restart, and the warnings about stuck checks follow changes to the team.
 - A zoomed map keeps the keyboard's square, and the square or the seam whose panel opens, in view.
 - A search finds just the rows that show what was typed, and no button beside a job's settings or a reason for sending back loses what was written there. The longest names fit on a phone, and one that's written from right to left doesn't move what's beside it.
 - Squares are numbered along each row. The lists of checks, of one's own squares and of the history are right, and "Claim the next square" picks as NOTES.md says.
-- A visitor sees no job, nobody joins without an invitation, and only a lead manages people or sees email addresses. No table is private, since the whole team may see every row.
+- A visitor sees no job, nobody joins without an invitation, and only a lead manages people or sees email addresses. No table is `Private`, since the whole team may see every square, check and entry, and a notice says no more than the history does.
 - The built server takes a job of 40 by 40 from its first claim to its last pass, and the page is tried on one that size in a real browser.
 
 ## Finding your way
@@ -71,7 +74,7 @@ These are proved of the exports that the screens call.
 - The page starts in site/src/app.stet. job_frame.stet is a job's map, panning.stet keeps one's place on it, and the `_panel` files are what's beside it.
 - The .tests files are the tests. Add each new screen to src/screens.tests. package.stet limits what the server and the page can access. Run `stet accept` after changing a saved type.
 
-The page uses Stet's look, data tables, zoomable frame, dialogs, menus and toasts. It leaves out panes, since the panel has one useful width; tooltips, since a press shows more and works on a phone; shortcuts, since its only keys move the focus on the map; and tabs, since each panel has its own address.
+The page uses Stet's look, data tables, zoomable frame, dialogs, menus and toasts. A notice of a release isn't a toast, since it has to last until it's dismissed. It leaves out panes, since the panel has one useful width; tooltips, since a press shows more and works on a phone; shortcuts, since its only keys move the focus on the map; and tabs, since each panel has its own address.
 
 ## Putting it online
 Stet's pages are experimental.
