@@ -283,6 +283,11 @@ pub State is saved_state.Stored {
     )
     proved require kept_seams
 
+    // The prover finds these parts of the last line one at a time, but not always all at once.
+    proved require if before.is_valid() and checks.have_passed() { after.has_claims_apart() }
+    proved require if before.is_valid() and checks.have_passed() { after.has_every_seam() }
+    proved require if before.is_valid() and checks.have_passed() { after.has_squares_on_grids() }
+    proved require if before.is_valid() and checks.have_passed() { after.has_no_lost_history() }
     proved require if before.is_valid() and checks.have_passed() { after.is_valid() }
   }
 }
