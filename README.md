@@ -62,7 +62,7 @@ These are proved of the exports that the screens call.
 - A lost reply or a crash doesn't repeat or lose a claim.
 - The page draws what it's sent, and stops a decision about a square or a check that changed while it was open.
 - The map, the panels and the notices name the right people, and offer the right buttons. A notice outlasts a restart, and the warnings about stuck checks follow changes to the team.
-- A zoomed map keeps the keyboard's square, and the square or the seam whose panel opens, in view.
+- A zoomed map pans to the keyboard's square, and to the square or the seam whose panel opens, and not for other people's work.
 - A search finds just the rows that show what was typed, and no button beside a job's settings or a reason for sending back loses what was written there. The longest names fit on a phone, and one that's written from right to left doesn't move what's beside it.
 - Squares are numbered along each row. The lists of checks, of one's own squares and of the history are right, and "Claim the next square" picks as NOTES.md says.
 - A visitor sees no job, nobody joins without an invitation, and only a lead manages people or sees email addresses. No table is `Private`, since the whole team may see every square, check and entry, and a notice says no more than the history does.
