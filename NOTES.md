@@ -20,19 +20,25 @@ There are none. The owner has decided these, on which the brief is silent.
 5. A check starts out waiting. Only a reviewer or a lead can pass it, and never one who finished either square as it now stands.
 6. Only a reviewer or a lead can send a square back, and they have to say why. The square then names whoever traced it, and keeps that reason until it's finished again.
 7. Sending a square back cancels the checks on its own edges, and leaves every other check as it was. Nothing else cancels a check.
-8. A square is settled just when it's finished, and the check on every edge that it shares has passed.
-9. Nobody finishes, releases, passes or sends back something that has changed since their screen showed it. A square changes when it's claimed, released, finished or sent back, and not when a check on its edge does.
+8. A square is settled just when it's finished, and the check on every edge that it shares with a square in the job has passed. So none is settled beside an unfinished square that's in the job.
+9. Nobody finishes, releases, passes or sends back something that has changed since their screen showed it. A square changes when it's claimed, released, finished or sent back, and not when a check on its edge does. A claim, or a request to leave out or bring back, is judged by the squares as they are when it arrives.
 
 ### Jobs
 10. Only a lead can create, edit, archive or delete a job.
 11. A job's grid keeps its size, so a square's number always means the same ground.
-12. No square or check of an archived job changes.
-13. A job's history is never rewritten, and a job that has any can't be deleted.
-14. The history has just one entry for each claim, release, finish, pass and sending back, and no others.
+12. No square or check of an archived job changes, and none of its squares is left out or brought back.
+13. A job's history is never rewritten. A job can be deleted only if no square of it was ever claimed, and its history then goes with it.
+14. The history has just one entry for each claim, release, finish, pass, sending back and accepted request to leave out or bring back, and no others.
 
 ### People
 15. No invitation can be accepted once the lead who last sent it has been disabled or demoted. The exception is one that was sent before the app recorded senders.
 16. Whoever loses a square to a lead's release has a notice until they dismiss it or claim that square again. Only they see it or can dismiss it.
+
+### Left-out squares
+17. Only a lead can leave squares out or bring them back, and leaving out needs a reason. A request is done whole or not at all.
+18. A left-out square is never in progress or finished, and has no check, even if someone claims it just as it's left out.
+19. Leaving out and bringing back never open, cancel or alter a check, or take away anyone's claim. A square comes back as it was: open, or sent back with its tracer and reason.
+20. A job always has at least one square in it.
 
 ### Who sees and does what
 | | Analyst | Reviewer | Lead |
@@ -42,6 +48,7 @@ There are none. The owner has decided these, on which the brief is silent.
 | Pass a check, or send a square back | | yes | yes |
 | Release someone else's square | | | yes |
 | Create, edit, archive and delete jobs | | | yes |
+| Leave squares out, and bring them back | | | yes |
 | See email addresses, invite people, give roles and disable accounts | | | yes |
 
 Nobody gets an account without an invitation, and someone who isn't signed in sees nothing.
@@ -60,7 +67,14 @@ Nobody gets an account without an invitation, and someone who isn't signed in se
 - A stuck check's panel and its row in the list of checks say "Nobody on the team can pass this". Beside the job's map, while nothing is chosen, reviewers and leads see how many are stuck, a link to the one with the lowest numbers, and that a lead can add another reviewer. These follow changes to the team within a few seconds.
 - The search on the list of checks goes by the seam, the job and who traced it.
 - A zoomed map pans to a square when the keyboard moves the focus there, and to a square or a seam's two squares when their panel opens. It keeps its zoom, and stays still if they're wholly in view already. If they can't fit at that zoom, it centers them. Other people's work never moves it.
-- A job's percentage counts settled squares and is rounded down, so it's only 100 when the job is done.
+- A job's percentage counts settled squares and is rounded down, so it's only 100 when the job is done. Percentages, bars, totals of squares and seams, and "This job is settled" count only what's in the job.
+- A lead chooses squares to leave out or bring back by picking them on the map, singly or as a block between two opposite corners, or by typing numbers and ranges such as "1-4, 9". The choice is marked and counted before they confirm. Picking a chosen square, or a block that's all chosen, takes it off the choice.
+- Commas separate what's typed, and a spare one is ignored. A range may have a hyphen or an en dash. Picking on the map rewrites the text, without any part that couldn't be read.
+- Squares that are already as asked are skipped, and keep their reasons. A request is refused if it would change nothing or leave no square, or has an unknown number, a backward range or unreadable text. Leaving out is also refused if a square is in progress, finished or settled, and the lowest such is named. A refusal keeps the choice and the reason, which is up to 500 characters, on the screen.
+- A left-out square keeps its number and place, and recedes on the map and the job's card. It can't be claimed, is never offered, and is on nobody's list of squares, though a notice about it stays. Its panel says who left it out, when and why. It has no seams, and the address of one says so.
+- A request's line in the history names just the squares that it changed, as ranges. It's in each of their histories too, and counts in nobody's figures.
+- The map shows numbers only while they're large enough to read. It marks a passed seam, except between two settled squares, where the seam can still be pressed.
+- On the first screen, a sent-back square says when it's waiting for a neighbor that's in progress.
 - Archiving a job freezes its claims as they are, and takes it off the first screen's cards and the list of checks. Archiving or restoring it leads to its map, unless its settings have unsaved changes.
 - Disabling or demoting a lead withdraws every unaccepted invitation that they were the last to send, whatever its role, just as "Withdraw invitation" does. Enabling or promoting them again brings none back. Changing an invited person's role doesn't count as sending their invitation.
 - Disabling an account doesn't release its squares. A lead does that from each square's panel.
