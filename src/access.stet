@@ -71,6 +71,10 @@ pub fn square_refusal(
   if job.is_archived { return archived_refusal() }
 
   number = job.grid.number_of(spot)
+  if db.is_left_out(job_id, spot) {
+    return calls.invalid("Square {number} is left out of this job.")
+  }
+
   match (action, db.stage(job_id, spot)) {
     (:start, :open) => busy_neighbor_refusal(db, job_id, job.grid, spot)
     (:start, :in_progress(holder)) =>
@@ -102,6 +106,19 @@ fn busy_neighbor_refusal(db: State, job_id: Text, grid: Grid, spot: Spot) -> Cal
   }
 
   none
+}
+
+// ## Leaving out and bringing back
+
+// Returns the grid of a job whose squares the caller may leave out or bring back.
+pub fn grid_to_reshape(db: State, caller: Caller, job_id: Text) -> Grid {
+  if not roles.is_lead(caller.role) {
+    fail calls.forbidden("Only a lead can leave squares out or bring them back.")
+  }
+
+  found = job(db, job_id)
+  if found.is_archived { fail archived_refusal() }
+  found.grid
 }
 
 // ## Seams

@@ -75,6 +75,7 @@ fn set_up_users(name: Str) -> Customer {
     staff: [lead],
     staff_only: [
       "/_calls/people/*",
+      "/_calls/omissions/*",
       "/_calls/jobs/* except /_calls/jobs/list /_calls/jobs/archived",
     ],
     refused: [(signed_out, "/_calls/account/me"), (team.bo, for_reviewers)],
@@ -92,4 +93,6 @@ fn use_each_export(team: Team) {
   team.ann.send(team.release(3))
   for number in [1, 3] { team.take_from(team.ann, number) }
   team.ann.send(dismissal(team.ann))
+  _ = team.lead.send(team.leave_out("2-3"))
+  _ = team.lead.send(team.bring_back("3"))
 }

@@ -83,7 +83,7 @@ test "the map shows each square and check where it is, and the key counts them" 
     expect place_of(tab, "Seam 2–3: waiting") == "translate(200 50) rotate(0)"
     expect place_of(tab, "Seam 2–6: passed") == "translate(150 100) rotate(90)"
 
-    expect tab.texts(css(".key b")) == ["1", "4", "2", "1", "4", "2"]
+    expect tab.texts(css(".key b")) == ["1", "4", "2", "1", "4", "0", "2"]
     for (status, count) in [("settled", 1), ("finished", 4), ("in_progress", 2), ("open", 4)] {
       style = tab.attribute(css(".tally-bar .is-{status}"), "style") else ""
       expect style.contains("flex-grow: {count}")

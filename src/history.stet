@@ -1,19 +1,23 @@
 // What has been done in a job, and by whom.
 import fields
 import server/backend { User }
-import ../share/grid { Grid }
+import ../share/grid { Grid, Spot }
+import ../share/ranges
 import ./access
 import ./account { name_of }
 import ./records { Event }
 import ./state { State }
 
-// A step as the screens have it, with names and numbers in place of ids and spots.
+// A step as the screens have it, with names and numbers in place of ids and spots. `squares` is
+// written as ranges.
 pub type Deed =
   | claimed
   | released(from: Text?)
   | finished(checks_opened: Int)
   | passed(beside: Int)
   | sent_back(note: Text, checks_canceled: Int)
+  | left_out(squares: Text, count: Int, reason: Text)
+  | brought_back(squares: Text, count: Int)
 
 pub data Entry { key id: Text, at: Moment, person: Text, number: Int, deed: Deed }
 
@@ -46,10 +50,16 @@ fn entry(db: State, grid: Grid, id: Text, event: Event) -> Entry {
     :finished(checks_opened) => :finished(checks_opened)
     :passed(beside) => :passed(grid.number_of(beside))
     :sent_back(rework, checks_canceled) => :sent_back(rework.note, checks_canceled)
+    :left_out(spots, reason) => :left_out(as_ranges(grid, spots), spots.size, reason)
+    :brought_back(spots) => :brought_back(as_ranges(grid, spots), spots.size)
   }
 
   person = name_of(db, event.person_id)
   Entry { id, at: event.at, person, number: grid.number_of(event.spot), deed }
+}
+
+fn as_ranges(grid: Grid, spots: [Spot]) -> Text {
+  ranges.format(spots.map(spot => grid.number_of(spot)), "–")
 }
 
 // ## Who did what
@@ -114,7 +124,7 @@ fn count_up(db: State, entries: [Event]) -> Map<Text, Contribution> {
         contribution(edit people, db, event.person_id).reviews += 1
         contribution(edit people, db, rework.tracer_id).sent_back += 1
       }
-      :claimed | :released(_) => {}
+      :claimed | :released(_) | :left_out(_, _) | :brought_back(_) => {}
     }
   }
 

@@ -56,7 +56,7 @@ test "the largest job's screens have the right figures, and its far corner can b
       == ["Largest", "2% settled", "3,039 checks waiting", "Delta", "0% settled"]
     tab.visit("/jobs/{team.job}")
     expect tab.texts(css(".headway p > *")) == ["2% settled", "79 of 3,120 seams passed"]
-    expect tab.texts(css(".key b")) == ["40", "1,559", "0", "0", "1", "3,039"]
+    expect tab.texts(css(".key b")) == ["40", "1,559", "0", "0", "1", "0", "3,039"]
     expect tab.count(css(".tile")) == 1_600 and tab.count(css(".stitch")) == 3_118
 
     press_middle(tab, css("#square-1600"))
@@ -68,11 +68,11 @@ test "the largest job's screens have the right figures, and its far corner can b
       tab.click("Pass: the roads meet")
     }
 
-    expect tab.texts(css(".key b")) == ["41", "1,559", "0", "0", "0", "3,039"]
+    expect tab.texts(css(".key b")) == ["41", "1,559", "0", "0", "0", "0", "3,039"]
     tab.click("Send back 1599…")
     tab.type("What has to be fixed?", "The coast road is missing.")
     tab.click("Send back square 1599")
-    expect tab.texts(css(".key b")) == ["40", "1,559", "0", "1", "0", "3,037"]
+    expect tab.texts(css(".key b")) == ["40", "1,559", "0", "1", "0", "0", "3,037"]
     expect tab.texts(css(".tile.is-sent_back text")) == ["1599", "Redo"]
 
     tab.resize(390, 800)

@@ -15,11 +15,14 @@ import ./versions { SeamVersion, SquareVersion }
 pub spec fn square_status(db: State, job_id: Text, number: Int) -> SquareStatus? {
   size = (try db.jobs.row(job_id)).grid
   spot = try size.spot_of(number)
+  if db.is_left_out(job_id, spot) { return :left_out }
   square = db.squares.row((job_id, spot)) else return :open
   has_passed_all_round = every edge: Edge {
     if is_edge_of(spot, edge)
         and edge.second.row <= size.rows
-        and edge.second.column <= size.columns {
+        and edge.second.column <= size.columns
+        and not db.is_left_out(job_id, edge.first)
+        and not db.is_left_out(job_id, edge.second) {
       seam_status(db, job_id, edge) is :passed
     }
   }
@@ -42,6 +45,7 @@ pub spec fn seam_status(db: State, job_id: Text, edge: Edge) -> SeamStatus {
 // Whether the square with this number is open, but next to one that's in progress.
 pub spec fn is_blocked(db: State, job_id: Text, number: Int) -> Bool {
   db.jobs.row(job_id)?.grid.spot_of(number) is some(spot)
+    and not db.is_left_out(job_id, spot)
     and db.stage(job_id, spot) is :open
     and any other: Spot {
       share_an_edge(spot, other) and db.stage(job_id, other) is :in_progress(_)
@@ -64,6 +68,7 @@ pub spec fn is_free(db: State, job_id: Text, spot: Spot) -> Bool {
     and not job.is_archived
     and spot.row <= job.grid.rows
     and spot.column <= job.grid.columns
+    and not db.is_left_out(job_id, spot)
     and db.stage(job_id, spot) is :open
     and every other: Spot {
       if share_an_edge(spot, other) { db.stage(job_id, other) is not :in_progress(_) }
@@ -72,10 +77,11 @@ pub spec fn is_free(db: State, job_id: Text, spot: Spot) -> Bool {
 
 // ## What may be decided on
 
-// The square with this number, unless its job is archived.
+// The square with this number, unless it's left out or its job is archived.
 pub spec fn workable_square(db: State, job_id: Text, number: Int) -> Spot? {
   job = try db.jobs.row(job_id)
-  if job.is_archived { none } else { job.grid.spot_of(number) }
+  spot = try job.grid.spot_of(number)
+  if job.is_archived or db.is_left_out(job_id, spot) { none } else { spot }
 }
 
 // The square that a screen showed, unless it has changed since.

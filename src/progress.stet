@@ -3,21 +3,25 @@
 import ../share/grid { Edge, Grid, Spot }
 import ./state { State }
 
-pub type SquareStatus = settled | finished | in_progress | sent_back | open
+pub type SquareStatus = settled | finished | in_progress | sent_back | open | left_out
 
 // A seam is `unready`, and has no check, until both of its squares are finished.
 pub type SeamStatus = unready | waiting | passed
 
 pub fn square_status(db: State, job_id: Text, size: Grid, spot: Spot) -> SquareStatus {
   claim (result is :settled)
-    == (db.squares.row((job_id, spot))?.stage is some(:finished(_)) and every other: Spot {
-      if grid.share_an_edge(spot, other)
-          and other.row <= size.rows
-          and other.column <= size.columns {
-        db.seams.row((job_id, Edge.between(spot, other))) is some(seam) and seam.pass is not none
-      }
-    })
+    == (not db.is_left_out(job_id, spot)
+      and db.squares.row((job_id, spot))?.stage is some(:finished(_))
+      and every other: Spot {
+        if grid.share_an_edge(spot, other)
+            and other.row <= size.rows
+            and other.column <= size.columns
+            and not db.is_left_out(job_id, other) {
+          db.seams.row((job_id, Edge.between(spot, other))) is some(seam) and seam.pass is not none
+        }
+      })
 
+  if db.is_left_out(job_id, spot) { return :left_out }
   match db.stage(job_id, spot) {
     :open => if db.rework(job_id, spot) is none { :open } else { :sent_back }
     :in_progress(_) => :in_progress
@@ -27,7 +31,9 @@ pub fn square_status(db: State, job_id: Text, size: Grid, spot: Spot) -> SquareS
 
 fn has_unpassed_seam(db: State, job_id: Text, size: Grid, spot: Spot) -> Bool {
   spot.has_neighbor(other => {
-    size.has(other) and seam_status(db, job_id, Edge.between(spot, other)) is not :passed
+    size.has(other)
+      and seam_status(db, job_id, Edge.between(spot, other)) is not :passed
+      and not db.is_left_out(job_id, other)
   })
 }
 
@@ -42,7 +48,7 @@ pub proof fn settled_squares_have_finished_neighbors(
 ) {
   require db.is_valid() and size.has(other) and grid.share_an_edge(spot, other)
   claim if square_status(db, job_id, size, spot) is :settled {
-    db.stage(job_id, other).is_finished()
+    db.stage(job_id, other).is_finished() or db.is_left_out(job_id, other)
   }
 }
 
@@ -55,4 +61,5 @@ pub fn seam_status(db: State, job_id: Text, edge: Edge) -> SeamStatus {
 pub fn is_blocked(db: State, job_id: Text, spot: Spot) -> Bool {
   db.stage(job_id, spot) is :open
     and spot.has_neighbor(other => db.stage(job_id, other).is_in_progress())
+    and not db.is_left_out(job_id, spot)
 }

@@ -13,6 +13,9 @@ pub type Instructions = Text
 pub type Note = Text
   where not it.is_blank() and it.char_count() <= 500, "Say what's wrong, in up to 500 characters."
 
+pub type Reason = Text
+  where not it.is_blank() and it.char_count() <= 500, "Say why, in up to 500 characters."
+
 // The lead who last sent an invitation that's still to be accepted.
 pub data Invitation { sender_id: Text }
 
@@ -30,6 +33,9 @@ pub data Rework { note: Note, reviewer_id: Text, tracer_id: Text, beside: Spot? 
 // the square has come back to the same stage. `rework` stays until it's finished again.
 pub data Square { stage: Stage, since: Moment, revision: Int, rework: Rework? = none }
 
+// That a lead left a square out of its job.
+pub data Omission { lead_id: Text, at: Moment, reason: Reason }
+
 // That a lead released someone's square. `revision` is the one that this gave the square.
 pub data Notice { lead_id: Text, at: Moment, revision: Int }
 
@@ -38,12 +44,15 @@ pub data Pass { reviewer_id: Text, at: Moment }
 // The check that the roads meet across one edge. It's waiting until it has a `pass`.
 pub data Seam { opened: Moment, pass: Pass? = none }
 
-// A pass is recorded at the first of its seam's squares, and `beside` is the second.
+// A pass is recorded at the first of its seam's squares, and `beside` is the second. Leaving out
+// and bringing back are recorded at the first of their `spots`, which are all that they changed.
 pub type Step =
   | claimed
   | released(holder_id: Text)
   | finished(checks_opened: Int)
   | passed(beside: Spot)
   | sent_back(rework: Rework, checks_canceled: Int)
+  | left_out(spots: List<Spot>, reason: Reason)
+  | brought_back(spots: List<Spot>)
 
 pub data Event { at: Moment, person_id: Text, spot: Spot, step: Step }

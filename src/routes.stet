@@ -7,6 +7,7 @@ import ./board
 import ./history
 import ./jobs
 import ./notices
+import ./omissions
 import ./people
 import ./queue
 import ./reset
@@ -30,6 +31,7 @@ pub fn add(edit router: backend.Router) {
   history.add_routes(edit router)
   jobs.add_routes(edit router)
   notices.add_routes(edit router)
+  omissions.add_routes(edit router)
   people.add_routes(edit router)
   queue.add_routes(edit router)
   reset.add_routes(edit router)

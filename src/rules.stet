@@ -2,7 +2,7 @@
 // and reads only the rows that it touched and their neighbors, unless it says otherwise.
 import server/members { Members }
 import ../share/grid { Edge, Spot }
-import ./records { Event, Notice }
+import ./records { Event, Notice, Omission }
 import ./roles
 import ./state { State }
 
@@ -175,7 +175,7 @@ pub fn entries_are_true(before: State, after: State, now: Moment) -> Bool {
 }
 
 fn took_place(before: State, after: State, job_id: Text, event: Event) -> Bool {
-  Event { person_id, spot, step, .. } = event
+  Event { at, person_id, spot, step } = event
   (from, to) = (before.stage(job_id, spot), after.stage(job_id, spot))
   match step {
     :claimed => from is :open and to == :in_progress(person_id)
@@ -193,7 +193,27 @@ fn took_place(before: State, after: State, job_id: Text, event: Event) -> Bool {
         and seam.pass is none
         and after.seams.get(key)?.pass?.reviewer_id == person_id
     }
+    :left_out(spots, reason) => spots.first() == spot
+      and were_left_out(before, after, job_id, spots, Omission { lead_id: person_id, at, reason })
+    :brought_back(spots) =>
+      spots.first() == spot and were_brought_back(before, after, job_id, spots)
   }
+}
+
+fn were_left_out(
+  before: State,
+  after: State,
+  job_id: Text,
+  spots: [Spot],
+  omission: Omission,
+) -> Bool {
+  spots.all(spot => {
+    not before.is_left_out(job_id, spot) and after.omissions.get((job_id, spot)) == omission
+  })
+}
+
+fn were_brought_back(before: State, after: State, job_id: Text, spots: [Spot]) -> Bool {
+  spots.all(spot => before.is_left_out(job_id, spot) and not after.is_left_out(job_id, spot))
 }
 
 // Opening or canceling a check is part of a square's step, so it has no entry of its own.

@@ -4,7 +4,9 @@ import server/members
 import server/saved_state
 import server/store
 import ../share/grid { Edge, Spot }
-import ./records { Event, Invitation, Job, Notice, Pass, Rework, Seam, Square, Stage, UserName }
+import ./records {
+  Event, Invitation, Job, Notice, Omission, Pass, Rework, Seam, Square, Stage, UserName,
+}
 import ./roles { Role }
 import ./rules
 
@@ -31,6 +33,10 @@ pub type State {
 
   // By whoever lost the square, and then by job and spot. Only they are shown it.
   pub readonly notices: store.Table<(Text, Text, Spot), Notice> = store.Table(),
+
+  // By job and spot, for each square that's left out. Its row in `squares` stays as it was, ready
+  // for when it's brought back.
+  pub readonly omissions: store.Table<(Text, Spot), Omission> = store.Table(),
 }
 
 pub State is store.Tables
@@ -60,8 +66,12 @@ pub data EventIndexes { square: store.Index<(Text, Spot)> }
 
 pub EventIndexes is store.Indexes<(Text, Text), Event> {
   fn add_keys(edit self, key: (Text, Text), event: Event) {
-    @square.add((key.0, event.spot))
-    if event.step is :passed(beside) { @square.add((key.0, beside)) }
+    if event.step is :left_out(spots, _) | :brought_back(spots) {
+      for spot in spots { @square.add((key.0, spot)) }
+    } else {
+      @square.add((key.0, event.spot))
+      if event.step is :passed(beside) { @square.add((key.0, beside)) }
+    }
   }
 }
 
@@ -90,6 +100,12 @@ pub fn State.stage(self, job_id: Text, spot: Spot) -> Stage {
   @squares.get((job_id, spot))?.stage else :open
 }
 
+pub fn State.is_left_out(self, job_id: Text, spot: Spot) -> Bool {
+  claim result == (@omissions.row((job_id, spot)) is not none)
+
+  @omissions.has((job_id, spot))
+}
+
 pub fn State.revision(self, job_id: Text, spot: Spot) -> Int {
   claim result == (@squares.row((job_id, spot))?.revision else 0)
 
@@ -115,7 +131,7 @@ pub fn State.check_count(self, job_id: Text, spot: Spot) -> Int {
   count
 }
 
-// package.stet keeps these five for tracing.stet, so an export can't go round its steps, and forget
+// package.stet keeps these for tracing.stet, so an export can't go round its steps, and forget
 // to compare a decision with what was seen.
 pub fn State.put_square(edit self, job_id: Text, spot: Spot, take square: Square) {
   @squares.put((job_id, spot), square)
@@ -130,6 +146,14 @@ pub fn State.pass_seam(edit self, job_id: Text, edge: Edge, pass: Pass) {
 }
 
 pub fn State.cancel_seam(edit self, job_id: Text, edge: Edge) { @seams.remove((job_id, edge)) }
+
+pub fn State.put_omission(edit self, job_id: Text, spot: Spot, take omission: Omission) {
+  @omissions.put((job_id, spot), omission)
+}
+
+pub fn State.remove_omission(edit self, job_id: Text, spot: Spot) {
+  @omissions.remove((job_id, spot))
+}
 
 pub fn State.add_event(edit self, job_id: Text, id: Text, take event: Event) {
   @events.insert((job_id, id), event)
@@ -164,7 +188,8 @@ pub State is saved_state.Stored {
   // saved if a rule is broken. Each `proved require` shows that no mutation can break its rule.
   fn rules(before: State, after: State, edit tx: saved_state.Tx) {
     // A new table won't compile until it's listed here.
-    State { names, jobs, squares: _, seams: _, events, invitations: _, notices: _ } = after
+    State { names, jobs, squares: _, seams: _, events, invitations: _, notices: _, omissions: _ } =
+      after
     is_lead = roles.is_lead(tx.role)
 
     only_own_name = names.all_changes(before.names, (member_id, _, _) => member_id == tx.user_id)

@@ -4,7 +4,9 @@ import server/scenarios { TestClient }
 import ./account { signed_in }
 import ./board { Board }
 import ./jobs { new_job }
+import ./omissions
 import ./people { invited }
+import ./progress { SquareStatus }
 import ./seams
 import ./squares
 import ./versions { SeamVersion, SquareVersion }
@@ -45,7 +47,20 @@ pub fn Team.send_back(self, number: Int, beside: Int) -> ExportCall<()> {
   Server.seams.send_back(seen, number, "The river road stops short.")
 }
 
+pub fn Team.leave_out(self, chosen: Str, reason: Str = "Sea") -> ExportCall<Int> {
+  Server.omissions.leave_out(@job, chosen, reason)
+}
+
+pub fn Team.bring_back(self, chosen: Str) -> ExportCall<Int> {
+  Server.omissions.bring_back(@job, chosen)
+}
+
 pub fn Team.board(self) -> Board { @lead.send(Server.board.show(@job)) }
+
+// The numbers of the squares that have this status.
+pub fn Team.with_status(self, status: SquareStatus) -> List<Int> {
+  @board().tiles.filter(tile => tile.status == status).map(tile => tile.number)
+}
 
 // Every check of the job, as in "1-2 waiting".
 pub fn Team.checks(self) -> List<Text> {

@@ -9,7 +9,7 @@ import server/backend { Tx }
 import ../share/grid { Edge, Spot }
 import ./access { SquareAction }
 import ./meaning
-import ./records { Event, Note, Notice, Pass, Rework, Square, Stage, Step }
+import ./records { Event, Note, Notice, Omission, Pass, Reason, Rework, Square, Stage, Step }
 import ./roles
 import ./state { State }
 import ./versions { SeamVersion, SquareVersion }
@@ -169,6 +169,45 @@ fn reopen(edit db: State, edit tx: Tx, job_id: Text, spot: Spot, note: Note, bes
   record(edit db, edit tx, job_id, spot, :sent_back(rework, db.check_count(job_id, spot)))
   set_stage(edit db, tx, job_id, spot, :open, rework)
   spot.each_neighbor(other => db.cancel_seam(job_id, Edge.between(spot, other)))
+}
+
+// Returns how many squares changed. It's judged by how they are now, so it takes no `Seen`.
+pub fn leave_out(
+  edit db: State,
+  edit tx: Tx,
+  job_id: Text,
+  asked: Set<Spot>,
+  reason: Reason,
+) -> Int {
+  grid = access.grid_to_reshape(db, access.writer(tx), job_id)
+  in_job = grid.spots().filter(spot => not db.is_left_out(job_id, spot))
+  spots = in_job.filter(spot => asked.has(spot))
+  first = spots.first() else fail calls.invalid("All that you chose is left out already.")
+  if spots.first_where(spot => db.stage(job_id, spot) is not :open) is some(taken) {
+    status = if db.stage(job_id, taken).is_finished() { "finished" } else { "in progress" }
+    fail calls.invalid("Square {grid.number_of(taken)} is {status}, so it can't be left out.")
+  }
+
+  if in_job.all(spot => asked.has(spot)) {
+    fail calls.invalid("At least one square has to stay in the job.")
+  }
+
+  for spot in spots {
+    db.put_omission(job_id, spot, Omission { lead_id: tx.user_id, at: tx.now, reason })
+  }
+
+  record(edit db, edit tx, job_id, first, :left_out(spots, reason))
+  spots.size
+}
+
+// Returns how many squares changed.
+pub fn bring_back(edit db: State, edit tx: Tx, job_id: Text, asked: Set<Spot>) -> Int {
+  grid = access.grid_to_reshape(db, access.writer(tx), job_id)
+  spots = grid.spots().filter(spot => asked.has(spot) and db.is_left_out(job_id, spot))
+  first = spots.first() else fail calls.invalid("All that you chose is in the job already.")
+  for spot in spots { db.remove_omission(job_id, spot) }
+  record(edit db, edit tx, job_id, first, :brought_back(spots))
+  spots.size
 }
 
 fn permit(db: State, tx: Tx, job_id: Text, spot: Spot, action: SquareAction) {

@@ -16,7 +16,7 @@ export query own_squares(user: User, db: State) -> List<OwnSquare> {
   for row in db.squares.all_with_key(it => it.pending, user.id) {
     ((job_id, spot), square) = (row.key(), row.value())
     job = access.job(db, job_id)
-    if job.is_archived { continue }
+    if job.is_archived or db.is_left_out(job_id, spot) { continue }
     fault: Text? = if square.stage is :open { square.rework?.note } else { none }
     number = job.grid.number_of(spot)
     found.push(OwnSquare { job_id, job_name: job.name, number, since: square.since, fault })

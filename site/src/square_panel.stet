@@ -53,7 +53,7 @@ view Standing(tile: Tile) {
     match tile.status {
       :in_progress => "Claimed by {analyst.name} "
       :finished | :settled => "Finished by {analyst.name} "
-      :sent_back | :open => "Last traced by {analyst.name}, and reopened "
+      :sent_back | :open | :left_out => "Last traced by {analyst.name}, and reopened "
     }
     <RelativeTime at={analyst.since} is_past={true}/>
   </p>

@@ -10,7 +10,9 @@ pub view Timeline(job: Str, entries: [Entry]) {
         <span class="swatch {tone(entry)}"></span>
         <div>
           <p class="deed"><b>{entry.person}</b> <Sentence job={job} entry={entry}/></p>
-          if entry.deed is :sent_back(note, _) { <q class="written">{note}</q> }
+          if entry.deed is :sent_back(note, _) | :left_out(_, _, note) {
+            <q class="written">{note}</q>
+          }
           <small><RelativeTime at={entry.at} is_past={true}/></small>
         </div>
       </li>
@@ -42,6 +44,14 @@ view Sentence(job: Str, entry: Entry) {
       <SquareLink job={job} number={@number}/>
       if canceled > 0 { ", canceling {canceled.with_noun("check", "checks")}" }
     }
+    :left_out(squares, count, _) => {
+      " left out "
+      if count == 1 { <SquareLink job={job} number={@number}/> } else { "squares {squares}" }
+    }
+    :brought_back(squares, count) => {
+      " brought back "
+      if count == 1 { <SquareLink job={job} number={@number}/> } else { "squares {squares}" }
+    }
   }
 }
 
@@ -53,9 +63,10 @@ view SquareLink(job: Str, number: Int) {
 fn tone(entry: Entry) -> Literal {
   match entry.deed {
     :claimed => "is-in_progress"
-    :released(_) => "is-open"
+    :released(_) | :brought_back(_, _) => "is-open"
     :finished(_) => "is-finished"
     :passed(_) => "is-passed"
     :sent_back(_, _) => "is-sent_back"
+    :left_out(_, _, _) => "is-left_out"
   }
 }

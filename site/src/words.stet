@@ -22,6 +22,7 @@ pub table status_title(status: SquareStatus) -> Str {
   :in_progress => "In progress"
   :sent_back   => "Sent back"
   :open        => "Open"
+  :left_out    => "Left out"
 }
 
 pub table seam_title(status: SeamStatus) -> Str {
