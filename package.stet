@@ -14,6 +14,7 @@ limits src/main.stet
   only src/tracing may use src/state.State.open_seam, src/state.State.pass_seam, src/state.State.cancel_seam
   only src/tracing may use src/state.State.put_omission, src/state.State.remove_omission
   only src/tracing may use src/state.State.put_notice
+  only src/jobs may use src/state.State.remove_job
   only src/tracing, src/notices may use src/state.State.remove_notice
 
 // The sites that the page may load from or send to. It checks each address against this as it runs (stet doc NEEDS, Pages).

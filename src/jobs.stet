@@ -1,7 +1,7 @@
 // Tracing jobs: the list that everyone sees, and what a lead does to them.
 import calls { Edit }
 import server/backend { Staff, Tx, User }
-import ../share/grid { Edge, Grid }
+import ../share/grid { Edge, Grid, Spot }
 import ./access
 import ./meaning
 import ./progress { SquareStatus }
@@ -115,9 +115,24 @@ export mutation delete(_: Staff, edit db: State, id: Text) {
     db.jobs.row(id) is none and db.jobs.differs_only_at((old db).jobs, id)
   }
 
+  // Its history and its left-out squares go with it, and no other job's do.
+  claim if succeeds {
+    every job_id: Text, entry_id: Text {
+      db.events.row((job_id, entry_id))
+        == if job_id == id { none } else { (old db).events.row((job_id, entry_id)) }
+    }
+  }
+
+  claim if succeeds {
+    every job_id: Text, spot: Spot {
+      db.omissions.row((job_id, spot))
+        == if job_id == id { none } else { (old db).omissions.row((job_id, spot)) }
+    }
+  }
+
   if db.has_work(id) {
     fail calls.invalid("Work on this job has begun, so it can be archived but not deleted.")
   }
 
-  db.jobs.remove(id)
+  db.remove_job(id)
 }

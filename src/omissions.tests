@@ -4,6 +4,7 @@ import ./jobs { new_job }
 import ./main { play }
 import ./notices { dismissal }
 import ./team { Team, refusal }
+import ./history
 
 with scenarios, test_tabs
 
@@ -101,5 +102,27 @@ test "leaving out the squares of one job leaves those of another" {
     expect team.lead.send(other.leave_out("12")) == 1
     expect team.lead.send(other.bring_back("1-12")) == 1
     expect team.with_status(:open) == [12]
+  })
+}
+
+test "a job can be deleted with its left-out squares, even if it's archived, until one is claimed" {
+  play(() => {
+    team = Team()
+    other = Team { ..team, job: new_job(team.lead, "Highlands", 3, 4) }
+    for job in [team, other] {
+      _ = team.lead.send(job.leave_out("3-4"))
+      _ = team.lead.send(job.bring_back("3"))
+    }
+
+    other.take_from(team.ann, 3)
+    _ = team.lead.send(other.leave_out("3"))
+    expect refusal(team.lead, Server.jobs.delete(other.job))
+      .starts_with("Work on this job has begun")
+
+    team.lead.send(Server.jobs.set_archived(team.job, each(true, false)))
+    team.lead.send(Server.jobs.delete(team.job))
+    expect team.board() fails e and e.kind is :not_found
+    expect other.with_status(:left_out) == [3, 4]
+    expect team.lead.send(Server.history.of_job(other.job, none)).entries.size == 5
   })
 }

@@ -165,12 +165,18 @@ fn was_sent_back(before: State, after: State, job_id: Text, spot: Spot) -> Bool 
 // ## The history
 
 pub fn entries_have_jobs(before: State, after: State) -> Bool {
-  after.events.all_changes(before.events, ((job_id, _), _, _) => after.jobs.has(job_id))
+  after.events.all_changes(before.events, ((job_id, _), _, new_event) => {
+    new_event is none or after.jobs.has(job_id)
+  })
+    and after.jobs.all_changes(before.jobs, (id, _, new_job) => {
+      new_job is not none or after.events.count_under(id) == 0
+    })
 }
 
 pub fn entries_are_true(before: State, after: State, now: Moment) -> Bool {
   after.events.all_changes(before.events, ((job_id, _), _, new_event) => {
-    new_event is some(event) and event.at == now and took_place(before, after, job_id, event)
+    event = new_event else return true
+    event.at == now and took_place(before, after, job_id, event)
   })
 }
 
@@ -229,7 +235,7 @@ pub fn steps_are_recorded(before: State, after: State) -> Bool {
 
 pub fn no_step_is_recorded_twice(before: State, after: State) -> Bool {
   after.events.all_changes(before.events, (key, _, event) => {
-    after.events.all_changes(before.events, (other_key, _, other) => {
+    event is none or after.events.all_changes(before.events, (other_key, _, other) => {
       other_key == key or subject(other_key.0, other) != subject(key.0, event)
     })
   })

@@ -85,9 +85,12 @@ pub fn State.is_archived(self, job_id: Text) -> Bool {
 pub fn State.has_work(self, job_id: Text) -> Bool {
   claim result
     == ((any spot: Spot { @squares.row((job_id, spot)) is not none })
-      or (any id: Text { @events.row((job_id, id)) is not none }))
+      or (any id: Text {
+        @events.row((job_id, id)) is some(event) and not event.step.is_reshaping()
+      }))
 
-  @squares.count_under(job_id) > 0 or @events.count_under(job_id) > 0
+  @squares.count_under(job_id) > 0
+    or @events.all().under(job_id).values().any(event => not event.step.is_reshaping())
 }
 
 pub fn State.stage(self, job_id: Text, spot: Spot) -> Stage {
@@ -166,6 +169,13 @@ pub fn State.put_notice(edit self, holder_id: Text, job_id: Text, spot: Spot, ta
 
 pub fn State.remove_notice(edit self, holder_id: Text, job_id: Text, spot: Spot) {
   @notices.remove((holder_id, job_id, spot))
+}
+
+// This is only for a job that has had no work, and so has no square, check or notice.
+pub fn State.remove_job(edit self, id: Text) {
+  @jobs.remove(id)
+  _ = @omissions.remove_range(:under(id))
+  _ = @events.remove_range(:under(id))
 }
 
 pub const database = saved_state.Database<State>.new()
@@ -250,12 +260,16 @@ pub State is saved_state.Stored {
     )
     proved require kept_checks
 
-    only_adds_own_events = events.all_changes(before.events, (_, old_event, new_event) => {
-      old_event is none and new_event?.person_id == tx.user_id
-    })
+    only_adds_own_events = events.all_changes(
+      before.events,
+      ((job_id, _), old_event, new_event) => {
+        event = new_event else return before.jobs.has(job_id) and not jobs.has(job_id)
+        old_event is none and event.person_id == tx.user_id
+      },
+    )
 
     kept_history =
-      tx.keeps_rule("the history is only added to, in one's own name", only_adds_own_events)
+      tx.keeps_rule("a job's history is only added to, in one's own name", only_adds_own_events)
     proved require kept_history
 
     kept_entries = tx.keeps_rule(

@@ -455,6 +455,20 @@ test "a square or an entry is enough to keep a job, but not if it's another job'
   expect broken_rule_from(before, "lea", :lead, db => db.jobs.remove(each("delta 2", "delt"))) == ""
 }
 
+test "a deleted job takes its lines about left-out squares with it" {
+  var before = with_job("delta", sample_grid)
+  force_entry(edit before, "lea", spot(1), :left_out([spot(1)], "Sea"))
+  force_entry(edit before, "lea", spot(1), :brought_back([spot(1)]))
+  expect broken_rule_from(before, "lea", :lead, db => db.remove_job("delta")) == ""
+  expect broken_rule_from(before, "lea", :lead, db => db.jobs.remove("delta"))
+    .contains("belongs to a job")
+  expect broken_rule_from(before, "lea", :lead, db => db.events.clear()).contains("only added to")
+
+  force_entry(edit before, "ann", spot(1), :claimed)
+  expect broken_rule_from(before, "lea", :lead, db => db.remove_job("delta"))
+    .contains("isn't deleted")
+}
+
 test "every entry in the history belongs to a job" {
   var before = sample_state()
   before.jobs.remove("delta")
