@@ -29,6 +29,9 @@ pub fn jobs_keep_their_ground(before: State, after: State) -> Bool {
 pub fn archives_stay_still(before: State, after: State) -> Bool {
   after.squares.all_changes(before.squares, ((job_id, _), _, _) => not before.is_archived(job_id))
     and after.seams.all_changes(before.seams, ((job_id, _), _, _) => not before.is_archived(job_id))
+    and after.omissions.all_changes(before.omissions, ((job_id, _), _, _) => {
+      not before.is_archived(job_id) or not after.jobs.has(job_id)
+    })
 }
 
 // ## Squares
@@ -78,6 +81,39 @@ pub fn reasons_stay_true(before: State, after: State) -> Bool {
           or before.seams.has((job_id, Edge.between(spot, other))))
       else => rework == old_square?.rework
     }
+  })
+}
+
+// ## Left-out squares
+
+pub fn omissions_are_open(before: State, after: State) -> Bool {
+  after.omissions.all_changes(before.omissions, ((job_id, spot), _, new_omission) => {
+    new_omission is none or after.stage(job_id, spot) is :open
+  })
+    and after.squares.all_changes(before.squares, ((job_id, spot), _, _) => {
+      after.stage(job_id, spot) is :open or not after.is_left_out(job_id, spot)
+    })
+}
+
+pub fn omissions_fit(before: State, after: State) -> Bool {
+  after.omissions.all_changes(before.omissions, ((job_id, spot), _, new_omission) => {
+    new_omission is none or (after.jobs.get(job_id) is some(job) and job.grid.has(spot))
+  })
+    and after.jobs.all_changes(before.jobs, (id, _, new_job) => {
+      new_job is not none or after.omissions.count_under(id) == 0
+    })
+}
+
+pub fn reshaping_leaves_work_alone(before: State, after: State) -> Bool {
+  after.omissions.all_changes(before.omissions, (_, _, _) => false)
+    or (after.squares.all_changes(before.squares, (_, _, _) => false)
+      and after.seams.all_changes(before.seams, (_, _, _) => false))
+}
+
+pub fn jobs_keep_a_square(before: State, after: State) -> Bool {
+  after.omissions.all_changes(before.omissions, ((job_id, _), _, _) => {
+    job = after.jobs.get(job_id) else return true
+    after.omissions.count_under(job_id) < job.grid.square_count()
   })
 }
 
@@ -225,12 +261,22 @@ fn were_brought_back(before: State, after: State, job_id: Text, spots: [Spot]) -
 // Opening or canceling a check is part of a square's step, so it has no entry of its own.
 pub fn steps_are_recorded(before: State, after: State) -> Bool {
   after.squares.all_changes(before.squares, ((job_id, spot), _, _) => {
-    has_new_entry(before, after, Subject { job_id, spot, beside: none })
+    has_new_entry(before, after, :square(job_id, spot))
   })
     and after.seams.all_changes(before.seams, ((job_id, edge), _, new_seam) => {
       new_seam?.pass is none
-        or has_new_entry(before, after, Subject { job_id, spot: edge.first, beside: edge.second })
+        or has_new_entry(before, after, :check(job_id, edge))
     })
+    and after.omissions.all_changes(before.omissions, ((job_id, spot), _, _) => {
+      not after.jobs.has(job_id)
+        or not after.events.all_changes(before.events, (key, _, event) => {
+          key.0 != job_id or not names_as_reshaped(event, spot)
+        })
+    })
+}
+
+fn names_as_reshaped(entry: Event?, spot: Spot) -> Bool {
+  entry is some(event) and event.step is :left_out(spots, _) | :brought_back(spots) and spots.has(spot)
 }
 
 pub fn no_step_is_recorded_twice(before: State, after: State) -> Bool {
@@ -241,15 +287,15 @@ pub fn no_step_is_recorded_twice(before: State, after: State) -> Bool {
   })
 }
 
-// What an entry is about: a square, or if there's a `beside`, the check between the two.
-data Subject { job_id: Text, spot: Spot, beside: Spot? }
+// What an entry is about, in the job that has this id. Its shape is which squares are left out.
+type Subject = square(Text, Spot) | check(Text, Edge) | shape(Text)
 
 fn subject(job_id: Text, entry: Event?) -> Subject? {
   event = try entry
-  Subject {
-    job_id,
-    spot: event.spot,
-    beside: if event.step is :passed(other) { other } else { none },
+  match event.step {
+    :passed(beside) => Subject.check(job_id, Edge { first: event.spot, second: beside })
+    :left_out(_, _) | :brought_back(_) => Subject.shape(job_id)
+    else => Subject.square(job_id, event.spot)
   }
 }
 

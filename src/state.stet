@@ -198,7 +198,7 @@ pub State is saved_state.Stored {
   // saved if a rule is broken. Each `proved require` shows that no mutation can break its rule.
   fn rules(before: State, after: State, edit tx: saved_state.Tx) {
     // A new table won't compile until it's listed here.
-    State { names, jobs, squares: _, seams: _, events, invitations: _, notices: _, omissions: _ } =
+    State { names, jobs, squares: _, seams: _, events, invitations: _, notices: _, omissions } =
       after
     is_lead = roles.is_lead(tx.role)
 
@@ -259,6 +259,21 @@ pub State is saved_state.Stored {
       rules.checks_stand(before, after),
     )
     proved require kept_checks
+
+    kept_shapes = tx.keeps_rule(
+      "only a lead can leave a square out or bring it back",
+      omissions.all_changes(before.omissions, (_, _, _) => is_lead),
+    )
+    proved require kept_shapes
+
+    kept_work = tx.keeps_rule(
+      "leaving out and bringing back change no claim and no check",
+      rules.reshaping_leaves_work_alone(before, after),
+    )
+    proved require kept_work
+
+    // This goes by counting, so it's proved of tracing.leave_out instead.
+    tx.guard_rule("a job has at least one square in it", rules.jobs_keep_a_square(before, after))
 
     only_adds_own_events = events.all_changes(
       before.events,
@@ -322,18 +337,35 @@ pub State is saved_state.Stored {
     )
     proved require kept_seams
 
+    kept_idle = checks.keeps_rule(
+      "a left-out square is never in progress or finished",
+      rules.omissions_are_open(before, after),
+    )
+    proved require kept_idle
+
+    kept_omissions = checks.keeps_rule(
+      "every left-out square is on its job's grid",
+      rules.omissions_fit(before, after),
+    )
+    proved require kept_omissions
+
     // The prover finds these parts of the last line one at a time, but not always all at once.
     proved require if before.is_valid() and checks.have_passed() { after.has_claims_apart() }
     proved require if before.is_valid() and checks.have_passed() { after.has_every_seam() }
     proved require if before.is_valid() and checks.have_passed() { after.has_squares_on_grids() }
     proved require if before.is_valid() and checks.have_passed() { after.has_no_lost_history() }
+    proved require if before.is_valid() and checks.have_passed() { after.has_no_work_left_out() }
     proved require if before.is_valid() and checks.have_passed() { after.is_valid() }
   }
 }
 
 // What the invariants add up to, said of the whole store and without the code that they use.
 pub spec fn State.is_valid(self) -> Bool {
-  @has_claims_apart() and @has_every_seam() and @has_squares_on_grids() and @has_no_lost_history()
+  @has_claims_apart()
+    and @has_every_seam()
+    and @has_squares_on_grids()
+    and @has_no_lost_history()
+    and @has_no_work_left_out()
 }
 
 spec fn State.has_claims_apart(self) -> Bool {
@@ -370,6 +402,19 @@ spec fn State.has_no_lost_history(self) -> Bool {
   every job_id: Text, id: Text {
     if @events.row((job_id, id)) is not none { @jobs.row(job_id) is not none }
   }
+}
+
+spec fn State.has_no_work_left_out(self) -> Bool {
+  every job_id: Text, spot: Spot {
+    if @omissions.row((job_id, spot)) is not none {
+      @squares.row((job_id, spot))?.stage is none | some(:open)
+    }
+  }
+}
+
+pub proof fn left_out_squares_have_no_checks(db: State, job_id: Text, edge: Edge) {
+  require db.is_valid() and db.seams.row((job_id, edge)) is not none
+  claim not db.is_left_out(job_id, edge.first) and not db.is_left_out(job_id, edge.second)
 }
 
 pub proof fn new_state_is_valid() { claim State {}.is_valid() }

@@ -484,3 +484,110 @@ test "no square or check of an archived job changes" {
   expect broken_rule_from(before, "lea", :lead, db => force_seam(edit db, 3, 6, "lea"))
     .contains("archived")
 }
+
+// ## Left-out squares
+
+fn sea() -> Omission {
+  Omission { lead_id: "lea", at: Moment.epoch(), reason: "Sea" }
+}
+
+fn force_omission(edit db: State, number: Int) { db.omissions.put(("delta", spot(number)), sea()) }
+
+// Lea leaves these out, with the entry that the history should get.
+fn force_leave_out(edit db: State, numbers: [Int]) {
+  for number in numbers { force_omission(edit db, number) }
+  force_entry(edit db, "lea", spot(numbers[0]), :left_out(numbers.map(spot), "Sea"))
+}
+
+fn force_bring_back(edit db: State, number: Int) {
+  db.omissions.remove(("delta", spot(number)))
+  force_entry(edit db, "lea", spot(number), :brought_back([spot(number)]))
+}
+
+fn without_square_5() -> State {
+  var db = sample_state()
+  force_omission(edit db, 5)
+  db
+}
+
+test "only a lead leaves out or brings back, and not in an archived job" {
+  var before = without_square_5()
+  (role, is_archived, is_back) = (each(Role.all), each(true, false), each(true, false))
+  before.jobs.put("delta", Job { ..sample_job(), is_archived })
+  outcome = broken_rule_from(before, "lea", role, db => {
+    if is_back { force_bring_back(edit db, 5) } else { force_leave_out(edit db, [2, 4]) }
+  })
+
+  match (role, is_archived) {
+    (_, true) => expect outcome.contains("archived")
+    (:lead, false) => expect outcome == ""
+    else => expect outcome.contains("only a lead")
+  }
+}
+
+test "a left-out square is never in progress or finished" {
+  expect broken_rule("lea", :lead, db => force_leave_out(edit db, [2, each(1, 3)]))
+    .contains("never in progress")
+  expect broken_rule_from(without_square_5(), "bo", :analyst, db => {
+    force_stage(edit db, 5, :in_progress("bo"))
+  }).contains("never in progress")
+}
+
+test "leaving out and bringing back change no claim and no check" {
+  (is_back, is_release) = (each(true, false), each(true, false))
+  outcome = broken_rule_from(without_square_5(), "lea", :lead, db => {
+    if is_back { force_bring_back(edit db, 5) } else { force_leave_out(edit db, [2]) }
+    if is_release { force_stage(edit db, 1, :open) } else { force_seam(edit db, 3, 6, "lea") }
+  })
+
+  expect outcome.contains("no claim and no check")
+}
+
+test "a job has at least one square in it" {
+  before = with_job("delta", sample_grid)
+  expect broken_rule_from(before, "lea", :lead, db => force_leave_out(edit db, [1, 2, 3, 4, 5]))
+    == ""
+  expect broken_rule_from(before, "lea", :lead, db => force_leave_out(edit db, [1, 2, 3, 4, 5, 6]))
+    .contains("at least one square")
+}
+
+test "every left-out square is on its job's grid" {
+  var before = with_job("delta", Grid { rows: 1, columns: 3 })
+  expect broken_rule_from(before, "lea", :lead, db => force_leave_out(edit db, [4]))
+    .contains("left-out square is on")
+
+  force_omission(edit before, 2)
+  expect broken_rule_from(before, "lea", :lead, db => db.jobs.remove("delta"))
+    .contains("left-out square is on")
+}
+
+test "a request has one entry, which has just the squares that it changed, and its reason" {
+  cases: List<(List<(Int, Step)>, Text)> = [
+    ([], "has one entry"),
+    ([(2, :left_out([spot(2)], "Sea"))], "has one entry"),
+    ([(2, :left_out([spot(2)], "Sea")), (4, :left_out([spot(4)], "Sea"))], "has one entry"),
+    ([(2, :left_out([2, 4, 5].map(spot), "Sea"))], "was taken"),
+    ([(2, :left_out([2, 3, 4].map(spot), "Sea"))], "was taken"),
+    ([(2, :left_out([2, 4].map(spot), "Cloud"))], "was taken"),
+    ([(1, :left_out([2, 4].map(spot), "Sea"))], "was taken"),
+    ([(2, :brought_back([2, 4].map(spot)))], "was taken"),
+  ]
+
+  for (entries, broken) in cases {
+    outcome = broken_rule_from(without_square_5(), "lea", :lead, db => {
+      for number in [2, 4] { force_omission(edit db, number) }
+      for (number, step) in entries { force_entry(edit db, "lea", spot(number), step) }
+    })
+
+    expect outcome.contains(broken)
+  }
+}
+
+test "a left-out square doesn't come back or get another reason without an entry" {
+  key: (Text, Spot) = ("delta", spot(5))
+  expect broken_rule_from(without_square_5(), "lea", :lead, db => db.omissions.remove(key))
+    .contains("has one entry")
+  expect broken_rule_from(without_square_5(), "lea", :lead, db => {
+    db.omissions.put(key, Omission { ..sea(), reason: "Cloud" })
+  }).contains("has one entry")
+}
