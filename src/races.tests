@@ -37,11 +37,16 @@ fn in_every_order(count: Int, race: fn(Team, [Int])) {
 }
 
 fn arrive<T: Owned>(order: [Int], calls: [(TestClient, ExportCall<T>)]) -> List<Reply> {
+  arrive_by(order, i => calls[i].0.post_call(calls[i].1))
+}
+
+// For calls whose results have different types. `send` makes the one with that index.
+fn arrive_by(order: [Int], send: fn(Int) -> Reply) -> List<Reply> {
   set_disk_fault(:slow(1s))
-  replies = tasks.map_index(calls.size, i => {
+  replies = tasks.map_index(order.size, i => {
     wait(50ms * (order.find(i) else panic("an order has every call")))
     sent = Clock.monotonic()
-    reply = calls[i].0.post_call(calls[i].1)
+    reply = send(i)
     expect i != order[0] or Clock.monotonic() - sent >= 1s  // or else there was no race
     reply
   })
@@ -150,6 +155,30 @@ test "a claim that arrives just after its job is archived is refused" {
     calls = [(team.ann, team.start(6)), (team.lead, Server.jobs.set_archived(team.job, true))]
     expect winners(arrive(order, calls)) == if order[0] == 0 { [0, 1] } else { [1] }
     expect in_progress(team) == if order[0] == 0 { [6] } else { [] }
+  })
+}
+
+test "a square is either claimed or left out with the rest, by whoever is first" {
+  in_every_order(2, (team, order) => {
+    replies = arrive_by(order, i => {
+      if i == 0 {
+        team.ann.post_call(team.start(6))
+      } else {
+        team.lead.post_call(team.leave_out("5-7"))
+      }
+    })
+
+    expect winners(replies) == [order[0]]
+    expect in_progress(team) == if order[0] == 0 { [6] } else { [] }
+    expect team.with_status(:left_out) == if order[0] == 0 { [] } else { [5, 6, 7] }
+  })
+}
+
+test "two requests that would together leave no square don't both go through" {
+  in_every_order(2, (team, order) => {
+    calls = [(team.lead, team.leave_out("1-8")), (team.lead, team.leave_out("5-12"))]
+    expect winners(arrive(order, calls)) == [order[0]]
+    expect team.with_status(:open) == if order[0] == 0 { [9, 10, 11, 12] } else { [1, 2, 3, 4] }
   })
 }
 

@@ -264,19 +264,19 @@ pub fn steps_are_recorded(before: State, after: State) -> Bool {
     has_new_entry(before, after, :square(job_id, spot))
   })
     and after.seams.all_changes(before.seams, ((job_id, edge), _, new_seam) => {
-      new_seam?.pass is none
-        or has_new_entry(before, after, :check(job_id, edge))
+      new_seam?.pass is none or has_new_entry(before, after, :check(job_id, edge))
     })
     and after.omissions.all_changes(before.omissions, ((job_id, spot), _, _) => {
-      not after.jobs.has(job_id)
-        or not after.events.all_changes(before.events, (key, _, event) => {
-          key.0 != job_id or not names_as_reshaped(event, spot)
-        })
+      not after.jobs.has(job_id) or not after.events.all_changes(before.events, (key, _, event) => {
+        key.0 != job_id or not names_as_reshaped(event, spot)
+      })
     })
 }
 
 fn names_as_reshaped(entry: Event?, spot: Spot) -> Bool {
-  entry is some(event) and event.step is :left_out(spots, _) | :brought_back(spots) and spots.has(spot)
+  entry is some(event)
+    and event.step is :left_out(spots, _) | :brought_back(spots)
+    and spots.has(spot)
 }
 
 pub fn no_step_is_recorded_twice(before: State, after: State) -> Bool {

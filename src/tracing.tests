@@ -29,6 +29,8 @@ type Move =
   | send_back(Number)
   | pass(EdgeIndex)
   | fail_check(EdgeIndex, is_first: Bool)
+  | leave_out(List<Number>)
+  | bring_back(List<Number>)
 
 data Model {
   holders: Map<Int, Person> = Map(),
@@ -36,6 +38,7 @@ data Model {
   sent_back: Set<Int> = Set(),
   passed: Set<(Int, Int)> = Set(),
   notices: Set<(Person, Int)> = Set(),
+  left_out: Set<Int> = Set(),
 
   // What has changed since the screens were last brought up to date.
   moved: Set<Int> = Set(),
@@ -51,6 +54,7 @@ fn Model.has_check(self, edge: (Int, Int)) -> Bool { @tracers.has(edge.0) and @t
 fn Model.allows(self, person: Person, move: Move) -> Bool {
   match move {
     :start(number) => not @tracers.has(number)
+      and not @left_out.has(number)
       and edges_of(number).all(((a, b)) => not @holders.has(a) and not @holders.has(b))
     :release(number) => @holders.get(number) == person or (@holders.has(number) and person is :lea)
     :finish(number) => @holders.get(number) == person
@@ -64,13 +68,19 @@ fn Model.allows(self, person: Person, move: Move) -> Bool {
         and @tracers.get(b) != person
     }
     :fail_check(index, _) => person is :rita | :lea and @has_check(edges[index])
+    :leave_out(numbers) => person is :lea
+      and numbers.all(number => not @holders.has(number) and not @tracers.has(number))
+      and numbers.any(number => not @left_out.has(number))
+      and [1, 2, 3, 4, 5, 6].any(number => not numbers.has(number) and not @left_out.has(number))
+    :bring_back(numbers) => person is :lea and numbers.any(number => @left_out.has(number))
   }
 }
 
-// A claim is judged by how things are now, whatever the screen showed.
+// A claim, a leaving out and a bringing back are judged by how things are now, whatever the screen
+// showed.
 fn Model.is_behind(self, move: Move) -> Bool {
   match move {
-    :start(_) => false
+    :start(_) | :leave_out(_) | :bring_back(_) => false
     :release(number) | :finish(number) | :send_back(number) => @moved.has(number)
     :pass(index) | :fail_check(index, _) => {
       (a, b) = edges[index]
@@ -111,14 +121,18 @@ fn Model.make(edit self, person: Person, move: Move) {
       _ = @newly_passed.add(edges[index])
     }
     :fail_check(index, is_first) => @make(person, :send_back(end_of(index, is_first)))
+    :leave_out(numbers) => for number in numbers { _ = @left_out.add(number) }
+    :bring_back(numbers) => for number in numbers { _ = @left_out.swap_remove(number) }
   }
 }
 
 fn Model.status(self, number: Int) -> SquareStatus {
+  if @left_out.has(number) { return :left_out }
   if @holders.has(number) { return :in_progress }
   if @sent_back.has(number) { return :sent_back }
   if not @tracers.has(number) { return :open }
-  if edges_of(number).all(edge => @passed.has(edge)) { :settled } else { :finished }
+  seams = edges_of(number).filter(((a, b)) => not @left_out.has(a) and not @left_out.has(b))
+  if seams.all(edge => @passed.has(edge)) { :settled } else { :finished }
 }
 
 // ## The real thing
@@ -144,6 +158,10 @@ fn make_real(edit db: State, edit tx: Tx, screen: State, move: Move) {
     :pass(index) => pass(edit db, edit tx, seen_seam(screen, index))
     :fail_check(index, is_first) =>
       fail_check(edit db, edit tx, seen_seam(screen, index), end_of(index, is_first), "A gap.")
+    :leave_out(numbers) =>
+      _ = leave_out(edit db, edit tx, "job", Set.of(numbers.map(it => at(it))), "Sea")
+    :bring_back(numbers) =>
+      _ = bring_back(edit db, edit tx, "job", Set.of(numbers.map(it => at(it))))
   }
 }
 
@@ -195,6 +213,27 @@ test "any moves by anyone do what the model does" (
   for one in moves { make_together(edit db, edit model, [one]) }
 }
 
+// These are mostly accepted, so they reach the odd shapes that moves by anyone seldom do.
+type Turn =
+  | traced(Number)
+  | passed(EdgeIndex)
+  | returned(Number)
+  | out(Number, Number)
+  | back(Number)
+
+test "work on a job whose shape keeps changing does what the model does" (turns: List<Turn>) {
+  var db = with_job("job", small), model = Model {}
+  for turn in turns {
+    match turn {
+      :traced(number) => trace_in_both(edit db, edit model, :ann, number)
+      :passed(index) => make_together(edit db, edit model, [(:rita, :pass(index))])
+      :returned(number) => make_together(edit db, edit model, [(:rita, :send_back(number))])
+      :out(a, b) => make_together(edit db, edit model, [(:lea, :leave_out([a, b]))])
+      :back(number) => make_together(edit db, edit model, [(:lea, :bring_back([number]))])
+    }
+  }
+}
+
 fn trace_in_both(edit db: State, edit model: Model, person: Person, number: Number) {
   make_together(edit db, edit model, [(person, :start(number))])
   make_together(edit db, edit model, [(person, :finish(number))])
@@ -215,6 +254,7 @@ fn every_move() -> List<(Person, Move)> {
   var moves = List<Move>()
   for number in 1..=6 {
     moves.extend([:start(number), :release(number), :finish(number), :send_back(number)])
+    moves.extend([:leave_out([number]), :leave_out([number, 4]), :bring_back([number, 4])])
   }
 
   for index in 0..7 {

@@ -2,6 +2,7 @@
 """Takes the largest job from its first claim to its last pass, on the built server.
 
 Four analysts work at once. The server is then killed, and has to come back with the job settled.
+Another job that size is all but left out, in the longest requests, and then deleted.
 """
 import tempfile
 from concurrent.futures import ThreadPoolExecutor
@@ -42,14 +43,30 @@ def settle_largest_job(folder):
     return job
 
 
+def leave_out_nearly_all(lead):
+    job = lead.call("jobs/create", details={"name": "Island", "instructions": ""}, grid={"rows": SIDE, "columns": SIDE})
+    every_other = ", ".join(str(number) for number in range(2, SIDE * SIDE + 1, 2))
+    for squares, count in [(every_other, 800), ("2-1600," * 100_000, 799)]:
+        assert lead.call("omissions/leave_out", job_id=job, squares=squares, reason="🌊" * 500) == count
+    return job
+
+
 def main():
     with tempfile.TemporaryDirectory() as folder:
         with running_server(folder):
             job = settle_largest_job(folder)
+            island = leave_out_nearly_all(signed_in("lead"))
 
         with running_server(folder):
             tiles = signed_in("ann").call("board/show", id=job)["tiles"]
             assert [tile["status"] for tile in tiles] == ["settled"] * SIDE * SIDE
+
+            lead = signed_in("lead")
+            tiles = lead.call("board/show", id=island)["tiles"]
+            assert [tile["status"] for tile in tiles] == ["open"] + ["left_out"] * 1599
+            assert lead.call("omissions/bring_back", job_id=island, squares="1-1600") == 1599
+            assert len(lead.call("history/of_square", job_id=island, number=1600)) == 2
+            lead.call("jobs/delete", id=island)
 
 
 main()

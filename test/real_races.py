@@ -60,12 +60,24 @@ def play_round(pool, lead, analysts):
     assert len(lead.call("history/of_job", job_id=job, before=None)["entries"]) == 5
 
 
+def race_to_leave_out(pool, lead, analyst):
+    job = lead.call("jobs/create", details={"name": "Coast", "instructions": ""}, grid={"rows": 1, "columns": 4})
+    winner = race(pool, [
+        (analyst, "squares/start", {"job_id": job, "number": 2}),
+        (lead, "omissions/leave_out", {"job_id": job, "squares": "1-3", "reason": "Sea"}),
+    ])
+    statuses = [tile["status"] for tile in lead.call("board/show", id=job)["tiles"]]
+    assert statuses == [["open", "in_progress", "open", "open"], ["left_out"] * 3 + ["open"]][winner]
+    assert len(lead.call("history/of_job", job_id=job, before=None)["entries"]) == 1
+
+
 def main():
     with tempfile.TemporaryDirectory() as folder, running_server(folder), ThreadPoolExecutor(4) as pool:
         lead = signed_in("lead")
         analysts = [invited(lead, name, folder) for name in ["ann", "bo", "cy", "di"]]
         for _ in range(ROUNDS):
             play_round(pool, lead, analysts)
+            race_to_leave_out(pool, lead, analysts[0])
 
 
 main()
