@@ -35,10 +35,12 @@ fieldset[name=code] { display: contents }
 .is-sent_back { --fill: light-dark(#fcd5d0, #5c2420); --edge: light-dark(#e0665a, #d9685d); --ink: light-dark(#8f1d12, #ffdad5) }
 .is-finished { --fill: light-dark(#cdeadb, #1d3b30); --edge: light-dark(#93ccb0, #35674f); --ink: light-dark(#17583f, #b5e3cc) }
 .is-settled, .is-passed { --fill: #1c7f5b; --edge: #2d916c; --ink: #fff }
+.is-left_out { --fill: transparent; --edge: light-dark(#c9d1da, #333e4b); --ink: var(--muted-foreground) }
 .is-waiting { --fill: #f7b52c; --edge: light-dark(#8a5a00, #2b1d00); --ink: #3d2800 }
 
 .swatch { display: inline-block; flex: none; width: 0.9rem; height: 0.9rem; border: 1px solid var(--edge); border-radius: 3px; background-color: var(--fill) }
 .swatch.hatched { background-image: repeating-linear-gradient(135deg, var(--hatch) 0 2px, transparent 2px 4px) }
+:is(.swatch, .badge).is-left_out { border-style: dashed }
 .swatch.pill { width: 0.5rem; border-radius: 1rem }
 .key { display: flex; flex-wrap: wrap; gap: 0.25rem 0.8rem; margin: 0; padding: 0; font-size: 0.8rem; color: var(--muted-foreground) }
 .key li { display: flex; align-items: center; gap: 0.35rem; margin: 0 }
@@ -60,6 +62,7 @@ fieldset[name=code] { display: contents }
 .actions { display: flex; gap: 0.5rem; margin-block-start: 0.25rem }
 .actions > * { flex: 1 1 auto }
 .fault { margin: 0; padding: 0.6rem 0.8rem; border: 0; border-inline-start: 3px solid #e0665a; border-radius: 0 var(--radius) var(--radius) 0; background: light-dark(#fdf0ee, #33201e); color: inherit }
+.reason { margin: 0; padding: 0.6rem 0.8rem; border: 0; border-radius: var(--radius); background: var(--muted); color: inherit }
 .fault small, .lines small, .direction { color: var(--muted-foreground) }
 .direction { width: 3rem }
 

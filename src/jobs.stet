@@ -59,12 +59,16 @@ fn summary(db: State, id: Text, job: Job) -> JobSummary {
   }
 }
 
-pub data ArchivedJob { key id: Text, name: Text, grid: Grid }
+pub data ArchivedJob { key id: Text, name: Text, grid: Grid, left_out: Int }
 
 // These have no pictures, so that the first screen doesn't slow down as the years go by.
 export query archived(_: User, db: State) -> List<ArchivedJob> {
-  access.jobs(db, is_archived: true)
-    .map(((id, job)) => ArchivedJob { id, name: job.name, grid: job.grid })
+  access.jobs(db, is_archived: true).map(((id, job)) => ArchivedJob {
+    id,
+    name: job.name,
+    grid: job.grid,
+    left_out: db.omissions.count_under(id),
+  })
 }
 
 // ## For leads

@@ -15,6 +15,9 @@ import ./versions { SquareVersion }
 // What a reviewer found wrong. `beside` is the square across the seam that failed, if one did.
 pub data Fault { note: Text, reviewer: Text, beside: Int? }
 
+// Who left a square out, when and why.
+pub data LeftOut { lead: Text, at: Moment, reason: Text }
+
 pub data Side { direction: Direction, neighbor: Tile, seam: SeamStatus }
 
 pub data SquareDetail {
@@ -23,6 +26,7 @@ pub data SquareDetail {
   column: Int,
   tile: Tile,
   fault: Fault?,
+  left_out: LeftOut?,
   sides: List<Side>,
   allowed: List<SquareAction>,
   start_refusal: Text?,
@@ -50,6 +54,11 @@ export query detail(user: User, db: State, job_id: Text, number: Int) -> SquareD
       reviewer: name_of(db, rework.reviewer_id),
       beside: rework.beside.map(other => grid.number_of(other)),
     }),
+    left_out: db.omissions.get((job_id, spot)).map(omission => LeftOut {
+      lead: name_of(db, omission.lead_id),
+      at: omission.at,
+      reason: omission.reason,
+    }),
     sides: Direction.all.filter_map(direction => side(db, job_id, grid, spot, direction)),
     allowed: SquareAction.all.filter(action => {
       access.square_refusal(db, caller, job_id, spot, action) is none
@@ -58,10 +67,10 @@ export query detail(user: User, db: State, job_id: Text, number: Int) -> SquareD
   }
 }
 
-// Returns none at the side of the grid.
+// Returns none at the side of the grid, and all round a square that's left out.
 fn side(db: State, job_id: Text, grid: Grid, spot: Spot, direction: Direction) -> Side? {
   other = try spot.next(direction)
-  if not grid.has(other) { return none }
+  if not grid.has(other) or db.is_left_out(job_id, spot) { return none }
   Side {
     direction,
     neighbor: board.tile(db, job_id, grid, other),

@@ -13,6 +13,8 @@ pattern rect { fill: var(--hatch) }
 }
 .tile .caption { font-size: 20px; font-weight: 500 }
 .tile.is-in_progress.mine { --fill: var(--mine); --edge: var(--mine); --ink: #fff }
+.is-left_out .ground { stroke-dasharray: 6 8; stroke-opacity: 0.7 }
+.is-left_out text { font-weight: 400; opacity: 0.55 }
 
 .target { fill: transparent }
 .thread { fill: var(--fill) }

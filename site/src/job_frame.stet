@@ -41,18 +41,17 @@ pub view JobFrame(job: Text, children: view()) at "/jobs/{job}" in Shell {
 view JobHeader(board: Board, is_lead: Bool) {
   live statuses = board.tiles.map(tile => tile.status)
   live passed = board.stitches.count(stitch => stitch.status is :passed)
+  live seams = tally.seam_count(board.grid, @statuses)
 
   <header>
     <hgroup>
       <h1>{board.details.name}</h1>
-      <p>{words.grid_size(board.grid)}</p>
+      <p>{words.job_size(board.grid, tally.count(@statuses, :left_out))}</p>
     </hgroup>
     <div class="headway">
       <p>
         <b>{tally.settled_share(@statuses)}</b>
-        <span>
-          "{@passed.with_commas()} of {board.grid.edge_count().with_noun("seam", "seams")} passed"
-        </span>
+        <span>"{@passed.with_commas()} of {@seams.with_noun("seam", "seams")} passed"</span>
       </p>
       <TallyBar statuses={@statuses}/>
     </div>

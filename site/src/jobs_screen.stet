@@ -55,7 +55,10 @@ view Archive(jobs: [ArchivedJob]) {
     <summary>"Archived ({jobs.size})"</summary>
     <ol class="lines">
       for job in jobs {
-        <li><a href="/jobs/{job.id}">{job.name}</a><small>{words.grid_size(job.grid)}</small></li>
+        <li>
+          <a href="/jobs/{job.id}">{job.name}</a>
+          <small>{words.job_size(job.grid, job.left_out)}</small>
+        </li>
       }
     </ol>
   </details>
@@ -87,7 +90,7 @@ view JobCard(job: JobSummary) {
       <MiniMap grid={job.grid} statuses={job.statuses}/>
       <div>
         <h2>{job.name}</h2>
-        <small>{words.grid_size(job.grid)}</small>
+        <small>{words.job_size(job.grid, tally.count(job.statuses, :left_out))}</small>
       </div>
       <TallyBar statuses={job.statuses}/>
       <p class="figures">

@@ -65,9 +65,9 @@ view NextSteps(board: Board, openings: Openings, is_analyst: Bool) {
         <Icon name={icons.square_pen}/>
         "Claim the next square"
       </button>
-    } else if board.tiles.all(tile => tile.status is :settled) {
+    } else if board.tiles.all(tile => tile.status is :settled | :left_out) {
       <p class="alert success">
-        "This job is settled. Every square is finished, and every seam has passed."
+        "This job is settled. Every square in it is finished, and every seam has passed."
       </p>
     } else if board.tiles.any(tile => tile.is_blocked) {
       <p class="alert">"Every square that's left is beside one that's in progress."</p>

@@ -16,6 +16,7 @@
   text-decoration: none;
   overflow-wrap: anywhere;
 }
+.half.is-left_out { border-style: dashed }
 .half small { color: inherit }
 .stacked .half { padding-block: 0.6rem }
 

@@ -18,13 +18,18 @@ view SeamPanel(
   live stuck_checks = await Server.stuck.of_job(job)
   live status = @seam.version.status
   live edge_name = if @seam.is_stacked { "south" } else { "east" }
+  live left_out = [@seam.halves.0.tile, @seam.halves.1.tile]
+    .filter(tile => tile.status is :left_out)
+    .map(tile => tile.number)
 
   <PanelHeader
     job={job}
     title="Seam {first}–{second}"
     subtitle="The {@edge_name} edge of square {first}"
   >
-    <span class="badge is-{@status.name}">{words.seam_title(@status)}</span>
+    <span class="badge is-{@status.name}">
+      if @left_out.is_empty() { {words.seam_title(@status)} } else { "No seam" }
+    </span>
   </PanelHeader>
   <div class="pair" class.stacked={@seam.is_stacked}>
     <HalfCard job={job} half={@seam.halves.0}/>
@@ -32,7 +37,7 @@ view SeamPanel(
     <HalfCard job={job} half={@seam.halves.1}/>
   </div>
   <section>
-    <Standing seam={@seam}/>
+    <Standing seam={@seam} left_out={@left_out}/>
     // The list can be a moment behind the seam.
     if @status is :waiting and @stuck_checks.has((first, second)) {
       <p class="alert warning">{words.stuck_check}</p>
@@ -65,11 +70,16 @@ view HalfCard(job: Str, half: Half) {
   </a>
 }
 
-view Standing(seam: SeamDetail) {
+// `left_out` has the numbers of those of its squares that are.
+view Standing(seam: SeamDetail, left_out: [Int]) {
   <p class="standing">
     if seam.since is some(since) {
       if seam.passed_by is some(reviewer) { "Passed by {reviewer} " } else { "Opened " }
       <RelativeTime at={since} is_past={true}/>
+    } else if left_out is [number] {
+      "There's no seam here, since square {number} is left out."
+    } else if left_out is [first, second] {
+      "There's no seam here, since squares {first} and {second} are left out."
     } else {
       "A check opens here when both squares are finished."
     }

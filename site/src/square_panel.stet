@@ -6,7 +6,7 @@ import widgets/dialog
 import widgets/relative_time { RelativeTime }
 import widgets/toasts
 import ../../src/board { Tile }
-import ../../src/squares { Fault, Side, SquareDetail }
+import ../../src/squares { Fault, LeftOut, Side, SquareDetail }
 import ./job_frame { JobFrame }
 import ./panel_parts { NoteField, PanelHeader }
 import ./timeline { Timeline }
@@ -26,8 +26,12 @@ view SquarePanel(job: Text, number: Int) at "/jobs/{job}/squares/{number}" in Jo
     <span class="badge is-{@tile.status.name}">{words.status_title(@tile.status)}</span>
   </PanelHeader>
   <section>
-    <Standing tile={@tile}/>
-    if @square.fault is some(fault) { <FaultNote fault={fault}/> }
+    if @square.left_out is some(left_out) {
+      <LeftOutNote left_out={left_out}/>
+    } else {
+      <Standing tile={@tile}/>
+      if @square.fault is some(fault) { <FaultNote fault={fault}/> }
+    }
     if @tile.is_blocked and @square.start_refusal is some(reason) { <p class="alert">{reason}</p> }
     <Actions square={@square}/>
   </section>
@@ -67,6 +71,13 @@ view FaultNote(fault: Fault) {
       if fault.beside is some(beside) { ", from the seam with {beside}" }
     </small>
   </blockquote>
+}
+
+view LeftOutNote(left_out: LeftOut) {
+  <p class="standing">
+    "Left out by {left_out.lead} " <RelativeTime at={left_out.at} is_past={true}/>
+  </p>
+  <blockquote class="reason"><p class="written">{left_out.reason}</p></blockquote>
 }
 
 view Actions(square: SquareDetail) {

@@ -60,7 +60,8 @@ pub fn tile_summary(tile: Tile) -> Text {
   status
 }
 
-pub fn grid_size(grid: Grid) -> Text {
-  squares = grid.square_count().with_noun("square", "squares")
-  "{squares}, {grid.columns} across and {grid.rows} down"
+pub fn job_size(grid: Grid, left_out: Int) -> Text {
+  squares = (grid.square_count() - left_out).with_noun("square", "squares")
+  sides = "{grid.columns} across and {grid.rows} down"
+  if left_out == 0 { "{squares}, {sides}" } else { "{squares}, on a grid {sides}" }
 }
