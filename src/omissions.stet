@@ -2,12 +2,15 @@
 // as "1-4, 9". Each mutation returns how many squares it changed.
 import calls
 import server/backend { Staff, Tx }
-import ../share/grid { Spot }
+import ../share/grid { Grid, Spot }
 import ../share/ranges
 import ./access
 import ./records { Reason }
 import ./state { State }
 import ./tracing
+
+// The panels for choosing await this, so that they open only for a lead.
+export query grid_of(_: Staff, db: State, job_id: Text) -> Grid { access.job(db, job_id).grid }
 
 export mutation leave_out(
   _: Staff,

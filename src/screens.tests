@@ -44,6 +44,7 @@ table Writing  | screen: Str | opener: Str?   | field: Str {
   instructions | "settings"  | none           | "Instructions for analysts"
   square_fault | "squares/1" | "Send back…"   | "What has to be fixed?"
   seam_fault   | "seams/1/2" | "Send back 1…" | "What has to be fixed?"
+  omission     | "leave-out" | none           | "Why are they left out?"
 }
 
 const written = "Mind the dike roads."
@@ -80,7 +81,7 @@ test "no button outside a form loses what was written in it" {
 fn addresses(job: Str) -> List<Text> {
   parts: List<Str> = [
     "", "/squares/1", "/squares/4", "/squares/7", "/squares/8", "/seams/1/2", "/seams/2/3",
-    "/history", "/settings",
+    "/history", "/settings", "/leave-out", "/bring-back", "/squares/12",
   ]
 
   parts.map(part => "/jobs/{job}{part}") + ["/", "/checks", "/people", "/account"]
@@ -94,6 +95,7 @@ fn named_team() -> Team {
   team.lead.send(team.start(11))
   team.bo.send(team.release(11))
   team.lead.send(team.start(10))
+  _ = team.lead.send(team.leave_out("9, 12", reason: "W".repeat(500)))
   wait(2h)
   team
 }

@@ -16,6 +16,11 @@ pattern rect { fill: var(--hatch) }
 .is-left_out .ground { stroke-dasharray: 6 8; stroke-opacity: 0.7 }
 .is-left_out text { font-weight: 400; opacity: 0.55 }
 
+/* A chosen square keeps a tint of its status, which shows why a request would be refused. */
+.tile[aria-pressed=true] { --ink: #fff }
+.tile[aria-pressed=true] .ground { fill: color-mix(in srgb, var(--picked) 75%, var(--fill)); stroke: var(--picked); stroke-dasharray: none; stroke-opacity: 1 }
+.tile[aria-pressed=true] text { opacity: 1 }
+
 .target { fill: transparent }
 .thread { fill: var(--fill) }
 .is-waiting .thread { stroke: var(--edge); stroke-width: 2.5 }

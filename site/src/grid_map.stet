@@ -3,6 +3,7 @@ import router
 import unicode
 import ../../share/grid { Direction, Grid, Spot }
 import ../../src/board { Board, Stitch, Tile }
+import ./picking
 import ./words
 
 // In the drawing's own units, each square has a cell of this size, which includes the gap round it.
@@ -12,6 +13,8 @@ const cell = 100
 pub view GridMap(board: Board, my_id: Str, on.reach: List<Int>) {
   live grid = board.grid
   live chosen = chosen_squares()
+  live is_picking = picking.is_on()
+  live picked = if @is_picking { Set.of(picking.reading(@grid).numbers) } else { Set<Int>() }
 
   // The Tab key stops at just this square, and the arrow keys move from it.
   var cursor = 1
@@ -60,6 +63,7 @@ pub view GridMap(board: Board, my_id: Str, on.reach: List<Int>) {
         grid={@grid}
         my_id={my_id}
         is_cursor={tile.number == @cursor}
+        is_picked={if @is_picking { @picked.has(tile.number) } else { none }}
         on.open={open_square(tile.number)}
         on.move={move_from(tile.number, value)}
         on.tab_in={on.reach([tile.number])}
@@ -93,11 +97,13 @@ fn chosen_squares() -> List<Int> {
   segments[min(3, segments.size)..].filter_map(segment => segment.to_int())
 }
 
+// `is_picked` is none unless a lead is choosing squares.
 view TileShape(
   tile: Tile,
   grid: Grid,
   my_id: Str,
   is_cursor: Bool,
+  is_picked: Bool?,
   on.open,
   on.move: Direction,
   on.tab_in,
@@ -133,6 +139,7 @@ view TileShape(
     transform="translate({@middle.0} {@middle.1})"
     aria-label="Square {tile.number}: {words.tile_summary(tile)}"
     role="button"
+    aria-pressed={is_picked}
     tabindex={if is_cursor { 0 } else { -1 }}
     on.click={on.open()}
     on.keydown={press(event)}

@@ -10,6 +10,7 @@ import ../../src/history
 import ../../src/stuck
 import ../../src/work { Openings }
 import ./job_frame { JobFrame }
+import ./picking
 import ./timeline { Timeline }
 import ./words
 
@@ -32,6 +33,7 @@ view OverviewPanel(job: Text) at "/jobs/{job}" in JobFrame {
   }
   if @me.role is not :analyst { <StuckWarning job={job} checks={@stuck_checks}/> }
   <SquareFinder job={job} grid={@board.grid}/>
+  if @me.role is :lead and not @board.is_archived { <Reshaping board={@board}/> }
   <TileList title="Your squares" job={job} tiles={@pending.filter(it => it.analyst?.id == @me.id)}/>
   if not @board.details.instructions.is_blank() {
     <section>
@@ -113,6 +115,15 @@ view SquareFinder(job: Str, grid: Grid) {
     </div>
     <button>"Go"</button>
   </form>
+}
+
+view Reshaping(board: Board) {
+  <div class="actions">
+    <button on.click={picking.begin(board.id, "leave-out", "")}>"Leave out squares…"</button>
+    if board.tiles.any(tile => tile.status is :left_out) {
+      <button on.click={picking.begin(board.id, "bring-back", "")}>"Bring back…"</button>
+    }
+  </div>
 }
 
 view TileList(title: Str, job: Str, tiles: [Tile]) {

@@ -1,0 +1,39 @@
+// The squares that a lead is choosing to leave out or bring back. These vars aren't a view's, since
+// the map and its panel share them, and a layout can pass nothing to its screens.
+import router
+import ../../share/grid { Grid }
+import ../../share/ranges { Reading }
+
+// The choice is just what this says, so the field and the map can't disagree.
+pub var typed = ""
+
+// The panel that the choice was made in, as its address's segments.
+var panel: List<Text> = []
+
+// Whether the panel beside the map is one for choosing squares.
+pub fn is_on() -> Bool { router.segments() is [_, _, "leave-out" | "bring-back"] }
+
+pub fn reading(grid: Grid) -> Reading { ranges.parse(@typed, grid) }
+
+pub fn enter(text: Str) { @typed = text }
+
+// Opens a panel for choosing, with these squares chosen.
+pub fn begin(job: Str, page: Literal, squares: Str) {
+  start_over(["jobs", job, page], squares)
+  router.step("/jobs/{job}/{page}")
+}
+
+// Keeps the choice if it was made in the panel that's now showing, as after a link and Back.
+pub fn resume() {
+  if @panel != router.segments() { start_over(router.segments(), "") }
+}
+
+pub fn end(job: Str) {
+  start_over([], "")
+  router.step("/jobs/{job}")
+}
+
+fn start_over(segments: List<Text>, squares: Str) {
+  @panel = segments
+  @typed = squares
+}
