@@ -57,6 +57,21 @@ pub fn Grid.spots(self) -> List<Spot> {
   spots
 }
 
+// The squares of the block that has these two at opposite corners, in the order of their numbers.
+pub fn Grid.block(self, a: Spot, b: Spot) -> List<Spot> {
+  claim every spot: Spot {
+    result.has(spot)
+      == (@has(spot)
+        and (a.row <= spot.row <= b.row or b.row <= spot.row <= a.row)
+        and (a.column <= spot.column <= b.column or b.column <= spot.column <= a.column))
+  }
+
+  @spots().filter(spot => {
+    min(a.row, b.row) <= spot.row <= max(a.row, b.row)
+      and min(a.column, b.column) <= spot.column <= max(a.column, b.column)
+  })
+}
+
 // ## Neighbors
 
 // Whether two squares share an edge. Meeting at a corner doesn't count.

@@ -29,7 +29,7 @@ main > .sign-in { margin-block-start: 12vh }
 fieldset[name=code] { display: contents }
 
 /* Each status of a square or a seam has its colors, for the map, its key and the panels. */
-:root { --hatch: light-dark(#2f6fe038, #7eaaf640); --mine: #1d56c4; --picked: light-dark(#5b21b6, #8b5cf6) }
+:root { --hatch: light-dark(#2f6fe038, #7eaaf640); --mine: #1d56c4; --picked: #7444d6 }
 .is-open, .is-unready { --fill: light-dark(#f1f4f7, #1b222b); --edge: light-dark(#d5dce4, #333e4b); --ink: light-dark(#5b6876, #94a1b0) }
 .is-in_progress { --fill: light-dark(#a9c7fb, #27477d); --edge: light-dark(#5f93ee, #5f93ee); --ink: light-dark(#0f2f6b, #e3edff) }
 .is-sent_back { --fill: light-dark(#fcd5d0, #5c2420); --edge: light-dark(#e0665a, #d9685d); --ink: light-dark(#8f1d12, #ffdad5) }

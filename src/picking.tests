@@ -1,9 +1,9 @@
 // How a lead chooses the squares to leave out or bring back.
-import test_tabs { BrowserTab, css }
-import server/scenarios { becomes_true, wait }
+import test_tabs { BrowserTab, css, open_blank_tab }
+import server/scenarios { becomes_true, kill, start, wait }
 import ./jobs { new_job }
 import ./main { play }
-import ./team { Team }
+import ./team { Team, refusal }
 
 with scenarios, test_tabs
 
@@ -18,7 +18,7 @@ fn leaving_out(team: Team) -> BrowserTab {
 
 // The numbers of the squares that are marked on the map.
 fn marked(tab: BrowserTab) -> List<Text> {
-  tab.texts(css("[aria-pressed=true] text:not(.caption)"))
+  tab.texts(css(".tile[aria-pressed=true] text:not(.caption)"))
 }
 
 test "what's typed is marked on the map and counted, and then left out or brought back" {
@@ -71,7 +71,8 @@ test "a choice outlasts a link and Back, but not Cancel, and never reaches anoth
     tab.click("Jobs")
     tab.click("Delta")
     tab.click("Leave out squares…")
-    tab.type(numbers_field, "1-2")
+    tab.type(numbers_field, "1")
+    tab.click("Square 2: open")
     tab.type(reason_field, "Sea")
     tab.click("History")
     tab.back()
@@ -104,5 +105,114 @@ test "only a lead is offered the panels, and not in an archived job" {
     expect office.is_visible("Bring back…")
     team.lead.send(Server.jobs.set_archived(team.job, true))
     expect becomes_true(5s, () => office.count(css(".actions")) == 0)
+  })
+}
+
+// ## On the map
+
+fn pick(tab: BrowserTab, numbers: [Int]) {
+  for number in numbers { tab.click(css("#square-{number}")) }
+}
+
+test "a block is left out, and everyone sees that, even after a restart" {
+  play(() => {
+    team = Team()
+    anns = team.ann.open_tab("/jobs/{team.job}")
+    tab = leaving_out(team)
+    tab.click("Blocks")
+    pick(tab, [8])
+    expect tab.is_visible("The block starts at 8. Pick its opposite corner.")
+    pick(tab, [3])
+    expect marked(tab) == ["3", "4", "7", "8"] and tab.is_visible("4 squares chosen")
+    tab.type(reason_field, "Sea")
+    tab.click("Leave out")
+    expect becomes_true(5s, () => anns.count(css(".tile.is-left_out")) == 4)
+
+    if each(true, false) {
+      kill()
+      start([])
+      anns.reload()
+    }
+
+    expect anns.texts(css(".tile.is-left_out")) == ["3", "4", "7", "8"]
+    expect anns.is_visible("0 of 9 seams passed")
+    expect anns.texts(css(".deed")) == ["Lead left out squares 3–4, 7–8"]
+    anns.click("Square 7: left out")
+    expect anns.has_text(css(".standing"), "Left out by Lead")
+      and anns.has_text(css(".reason"), "Sea")
+    expect anns.texts(css(".deed")) == ["Lead left out squares 3–4, 7–8"]
+    expect refusal(team.ann, team.start(7)) == "Square 7 is left out of this job."
+
+    tab.click("Settings")
+    tab.click("Delete job")
+    tab.click("Delete")
+    expect tab.address() == "/" and tab.count(css(".card")) == 0
+  })
+}
+
+test "picks add to what's typed, and picking what's all chosen takes it off" {
+  play(() => {
+    tab = leaving_out(Team())
+    tab.type(numbers_field, "12, 1-2")
+    pick(tab, [3, 1, 5])
+    expect tab.value(numbers_field) == "2-3, 5, 12"
+
+    tab.click("Blocks")
+    pick(tab, each([2, 7], [7, 2], [3, 6], [6, 3]))
+    expect tab.value(numbers_field) == "2-3, 5-7, 12"
+    pick(tab, [7, 3])
+    expect tab.value(numbers_field) == "2, 5-6, 12"
+
+    pick(tab, [1])
+    tab.click("Single squares")  // This drops the corner.
+    pick(tab, [11])
+    expect marked(tab) == ["2", "5", "6", "11", "12"] and tab.count(css(".corner")) == 0
+  })
+}
+
+test "squares and blocks can be picked by keyboard" {
+  play(() => {
+    team = Team()
+    tab = leaving_out(team)
+    tab.focus(css("#square-1"))
+    tab.press("space")
+    tab.press_in("Blocks", "enter")
+    tab.focus(css("#square-1"))
+    for key in ["right", "right", "enter", "right", "down", "enter"] { tab.press(key) }
+    expect marked(tab) == ["1", "3", "4", "7", "8"] and tab.is_focused(css("#square-8"))
+    tab.type(reason_field, "Sea")
+    tab.press_in(numbers_field, "enter")
+    expect team.with_status(:left_out) == [1, 3, 4, 7, 8]
+  })
+}
+
+test "on a phone, taps pick squares, and the map and the count are in view together" {
+  set_time_limit(2m)
+  play(() => {
+    team = Team()
+    team.trace(team.ann, [1, 2])
+    team.lead.open_tab("/").close()  // This signs the lead's browser in.
+    tab = open_blank_tab(browser: team.lead.name)
+    tab.add_touch_screen()
+    tab.resize(390, 800)
+    tab.visit("/jobs/{team.job}")
+    tab.tap("Leave out squares…")
+    (map, count) = (tab.bounding_box(css(".map")), tab.bounding_box(css(".chosen")))
+    expect map.y >= 0.0 and count.y + count.height < 700.0
+
+    for target in [
+      css("#square-9"), css("#square-10"), "Blocks", css("#square-8"), css("#square-3"),
+    ] {
+      tab.tap(target)
+    }
+
+    expect tab.value(numbers_field) == "3-4, 7-10"
+
+    // A tap on a seam goes to the square under it, and doesn't leave the panel.
+    tab.tap("Single squares")
+    box = tab.bounding_box(css("#square-2"))
+    tab.finger_down(css("#square-2"), 3.0, box.height / 2.0)
+    tab.finger_up()
+    expect tab.value(numbers_field) == "2-4, 7-10"
   })
 }

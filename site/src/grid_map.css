@@ -16,9 +16,9 @@ pattern rect { fill: var(--hatch) }
 .is-left_out .ground { stroke-dasharray: 6 8; stroke-opacity: 0.7 }
 .is-left_out text { font-weight: 400; opacity: 0.55 }
 
-/* A chosen square keeps a tint of its status, which shows why a request would be refused. */
+/* The squares that a lead has chosen to leave out or bring back. */
 .tile[aria-pressed=true] { --ink: #fff }
-.tile[aria-pressed=true] .ground { fill: color-mix(in srgb, var(--picked) 75%, var(--fill)); stroke: var(--picked); stroke-dasharray: none; stroke-opacity: 1 }
+.tile[aria-pressed=true] .ground { fill: var(--picked); stroke: var(--picked); stroke-dasharray: none; stroke-opacity: 1 }
 .tile[aria-pressed=true] text { opacity: 1 }
 
 .target { fill: transparent }
@@ -28,4 +28,6 @@ pattern rect { fill: var(--hatch) }
 [role=button] { cursor: pointer; outline: none }
 [role=button]:hover :is(.ground, .thread) { filter: brightness(0.94) }
 .ring { fill: none; stroke: var(--foreground); stroke-width: 5; pointer-events: none }
-.tile:focus-visible .ground { stroke: var(--foreground); stroke-width: 4; stroke-dasharray: 8 6 }
+.ring.corner { fill: var(--picked); fill-opacity: 0.3; stroke: var(--picked); stroke-width: 10 }
+.picking .stitch { pointer-events: none }
+.grid-map .tile:focus-visible .ground { stroke: var(--foreground); stroke-width: 4; stroke-dasharray: 8 6 }

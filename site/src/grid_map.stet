@@ -26,9 +26,13 @@ pub view GridMap(board: Board, my_id: Str, on.reach: List<Int>) {
     on.reach(@chosen)
   }
 
-  fn open_square(number: Int) {
+  fn press_square(number: Int) {
     @cursor = number
-    router.step("/jobs/{board.id}/squares/{number}")
+    if @is_picking {
+      picking.pick(@grid, spot_of(@grid, number))
+    } else {
+      router.step("/jobs/{board.id}/squares/{number}")
+    }
   }
 
   fn move_from(number: Int, direction: Direction) {
@@ -41,6 +45,7 @@ pub view GridMap(board: Board, my_id: Str, on.reach: List<Int>) {
 
   <svg
     class="grid-map"
+    class.picking={@is_picking}
     role="group"
     aria-label="Squares"
     viewBox="-8 -8 {@grid.columns * cell + 16} {@grid.rows * cell + 16}"
@@ -64,7 +69,7 @@ pub view GridMap(board: Board, my_id: Str, on.reach: List<Int>) {
         my_id={my_id}
         is_cursor={tile.number == @cursor}
         is_picked={if @is_picking { @picked.has(tile.number) } else { none }}
-        on.open={open_square(tile.number)}
+        on.open={press_square(tile.number)}
         on.move={move_from(tile.number, value)}
         on.tab_in={on.reach([tile.number])}
       />
@@ -72,6 +77,10 @@ pub view GridMap(board: Board, my_id: Str, on.reach: List<Int>) {
     for number in @chosen if @grid.spot_of(number) is not none {
       (x, y) = middle_of(@grid, number)
       <rect class="ring" x={x - 47} y={y - 47} width="94" height="94" rx="10"/>
+    }
+    if @is_picking and picking.corner is some(corner) and @grid.has(corner) {
+      (x, y) = middle_of(@grid, @grid.number_of(corner))
+      <rect class="ring corner" x={x - 44} y={y - 44} width="88" height="88" rx="10"/>
     }
     for stitch in board.stitches key (stitch.first, stitch.second) {
       <StitchShape
@@ -205,7 +214,11 @@ view StitchShape(stitch: Stitch, grid: Grid, on.open) {
   </g>
 }
 
+fn spot_of(grid: Grid, number: Int) -> Spot {
+  grid.spot_of(number) else panic("the server numbers by the same grid")
+}
+
 fn middle_of(grid: Grid, number: Int) -> (Int, Int) {
-  Spot { row, column } = grid.spot_of(number) else panic("the server numbers by the same grid")
+  Spot { row, column } = spot_of(grid, number)
   (column * cell - cell / 2, row * cell - cell / 2)
 }

@@ -18,7 +18,7 @@ pub view JobFrame(job: Text, children: view()) at "/jobs/{job}" in Shell {
   var zoom = Zoom()
 
   <title>{@board.details.name}</title>
-  <main class="job">
+  <main id="job" class="job">
     <section class="map-side">
       <JobHeader board={@board} is_lead={@me.role is :lead}/>
       <div class="map" style.--shape={F64(@board.grid.rows) / F64(@board.grid.columns)}>

@@ -63,10 +63,29 @@ fn finish(job: Str, deed: Str, count: Int) {
 view Choice(grid: Grid) {
   live reading = picking.reading(grid)
 
-  task resume { picking.resume() }
+  task appear {
+    picking.resume()
 
+    // On a phone the map is above the panel, and may have been scrolled away.
+    await next_draw()
+    Window.scroll_to("job")
+  }
+
+  <div class="segmented" role="group" aria-label="How to pick on the map">
+    <button type="button" aria-pressed={not picking.is_by_block} on.click={picking.set_by_block(false)}>"Single squares"</button>
+    <button type="button" aria-pressed={picking.is_by_block} on.click={picking.set_by_block(true)}>"Blocks"</button>
+  </div>
   <p class="chosen" role="status">
     <b>"{@reading.numbers.size.with_noun("square", "squares")} chosen"</b>
+    <small>
+      if picking.corner is some(corner) {
+        "The block starts at {grid.number_of(corner)}. Pick its opposite corner."
+      } else if picking.is_by_block {
+        "Pick one corner of a block on the map."
+      } else {
+        "Pick squares on the map, and again to take them off."
+      }
+    </small>
   </p>
   <div>
     <label>
