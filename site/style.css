@@ -29,8 +29,8 @@ main > .sign-in { margin-block-start: 12vh }
 fieldset[name=code] { display: contents }
 
 /* Each status of a square or a seam has its colors, for the map, its key and the panels. */
-:root { --hatch: light-dark(#2f6fe038, #7eaaf640); --mine: #1d56c4; --picked: #7444d6 }
-.is-open, .is-unready { --fill: light-dark(#f1f4f7, #1b222b); --edge: light-dark(#d5dce4, #333e4b); --ink: light-dark(#5b6876, #94a1b0) }
+:root { --hatch: light-dark(#2f6fe038, #7eaaf640); --mine: #1d56c4; --joined: #4fae87; --picked: #7444d6 }
+.is-open, .is-unready { --fill: light-dark(#e9eef3, #212a35); --edge: light-dark(#bcc7d3, #414e5e); --ink: light-dark(#53606e, #94a1b0) }
 .is-in_progress { --fill: light-dark(#a9c7fb, #27477d); --edge: light-dark(#5f93ee, #5f93ee); --ink: light-dark(#0f2f6b, #e3edff) }
 .is-sent_back { --fill: light-dark(#fcd5d0, #5c2420); --edge: light-dark(#e0665a, #d9685d); --ink: light-dark(#8f1d12, #ffdad5) }
 .is-finished { --fill: light-dark(#cdeadb, #1d3b30); --edge: light-dark(#93ccb0, #35674f); --ink: light-dark(#17583f, #b5e3cc) }
@@ -41,6 +41,7 @@ fieldset[name=code] { display: contents }
 .swatch { display: inline-block; flex: none; width: 0.9rem; height: 0.9rem; border: 1px solid var(--edge); border-radius: 3px; background-color: var(--fill) }
 .swatch.hatched { background-image: repeating-linear-gradient(135deg, var(--hatch) 0 2px, transparent 2px 4px) }
 :is(.swatch, .badge).is-left_out { border-style: dashed }
+.swatch.joined { width: 0.25rem; border: 0; border-radius: 0; background: var(--joined) }
 .swatch.pill { width: 0.5rem; border-radius: 1rem }
 .key { display: flex; flex-wrap: wrap; gap: 0.25rem 0.8rem; margin: 0; padding: 0; font-size: 0.8rem; color: var(--muted-foreground) }
 .key li { display: flex; align-items: center; gap: 0.35rem; margin: 0 }

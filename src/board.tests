@@ -94,6 +94,20 @@ test "the map shows each square and check where it is, and the key counts them" 
   })
 }
 
+test "a passed seam is in the key, and has no mark inside a settled area" with test_tabs {
+  play(() => {
+    team = Team()
+    strip = Team { ..team, job: new_job(team.lead, "Coast", 1, 5) }
+    strip.trace(team.ann, [1, 2, 3, 4, 5])
+    for first in [1, 2] { team.rita.send(strip.pass(first, first + 1)) }
+    tab = team.ann.open_tab("/jobs/{strip.job}")
+    expect tab.texts(css(".key li")).has("Seam passed") and settled(strip) == [1, 2]
+    expect tab.attribute(css(".stitch.is-passed:has(.thread)"), "aria-label") == "Seam 2–3: passed"
+    tab.click("Seam 1–2: passed")
+    expect tab.address() == "/jobs/{strip.job}/seams/1/2"
+  })
+}
+
 fn place_of(tab: BrowserTab, label: Str) -> Text? {
   tab.attribute(css("[aria-label='{label}']"), "transform")
 }

@@ -96,6 +96,28 @@ test "a drag that starts on a square that's partly in view doesn't jump, and a p
   })
 }
 
+// How many pixels high a square's number and its caption are drawn.
+fn text_heights(tab: BrowserTab, number: Int) -> List<F64> {
+  wait(1s)
+  tab.bounding_boxes(css("#square-{number} text")).map(box => box.height).filter(it => it > 0.0)
+}
+
+test "a square's number and caption are shown just while they're large enough to read" {
+  set_time_limit(3m)
+  play(() => {
+    team = team_on(40, 40)
+    team.ann.send(team.start(820))
+    tab = team.ann.open_tab("/jobs/{team.job}/squares/820")
+    (width, shown) = each((1_280, [0, 1, 2, 2]), (390, [0, 0, 1, 2]))
+    tab.resize(width, 800)
+    for zooms, count in shown {
+      if zooms > 0 { tab.click("Zoom in") }
+      heights = text_heights(tab, 820)
+      expect heights.size == count and heights.all(height => height >= 9.0)
+    }
+  })
+}
+
 // ## Every way to a square
 
 // Takes a step that leads to these squares. They have to end up in view at the same zoom, and the

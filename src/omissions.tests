@@ -185,7 +185,14 @@ test "a sent-back square is off its tracer's list while it's left out, and comes
     tab.click("Claim the next square")
     expect tab.address() == "/jobs/{team.job}/squares/6"
 
+    tab.visit("/")
     _ = team.lead.send(team.bring_back("2"))
+    waiting = "Waiting for a neighbor that's in progress"
+    expect becomes_true(5s, () => tab.is_visible(waiting))
+    expect tab.texts(css(".own-squares li:has(small + small) b")) == ["2"]
+    team.ann.send(team.release(6))
+    expect becomes_true(5s, () => not tab.is_visible(waiting))
+
     tab.visit("/jobs/{team.job}/squares/2")
     expect tab.has_text(css(".standing"), "Last traced by Ann")
     expect tab.texts(css(".fault :is(p, small)"))

@@ -75,6 +75,19 @@ test "no button outside a form loses what was written in it" {
   })
 }
 
+// ## Spacing
+
+test "a notice on the first screen keeps clear of what's below it" {
+  set_time_limit(2m)
+  play(() => {
+    team = Team()
+    team.take_from(team.ann, 6)
+    tab = team.ann.open_tab("/")
+    (notice, card) = (tab.bounding_box(css(".releases")), tab.bounding_box(css(".card")))
+    expect card.y - (notice.y + notice.height) >= 16.0
+  })
+}
+
 // ## Names
 
 // The screens that show a name, once `busy_team` has been at work.

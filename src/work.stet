@@ -4,11 +4,19 @@ import server/backend { Tx, User }
 import ../share/grid { Grid, Spot }
 import ./access { Caller }
 import ./meaning
+import ./progress
 import ./state { State }
 import ./tracing
 
 // A square that this person holds, or one of theirs that was sent back with this `fault`.
-pub data OwnSquare { job_id: Text, job_name: Text, number: Int, since: Moment, fault: Text? }
+pub data OwnSquare {
+  job_id: Text,
+  job_name: Text,
+  number: Int,
+  since: Moment,
+  fault: Text?,
+  is_blocked: Bool,
+}
 
 // The longest wait comes first.
 export query own_squares(user: User, db: State) -> List<OwnSquare> {
@@ -19,7 +27,15 @@ export query own_squares(user: User, db: State) -> List<OwnSquare> {
     if job.is_archived or db.is_left_out(job_id, spot) { continue }
     fault: Text? = if square.stage is :open { square.rework?.note } else { none }
     number = job.grid.number_of(spot)
-    found.push(OwnSquare { job_id, job_name: job.name, number, since: square.since, fault })
+    is_blocked = progress.is_blocked(db, job_id, spot)
+    found.push(OwnSquare {
+      job_id,
+      job_name: job.name,
+      number,
+      since: square.since,
+      fault,
+      is_blocked,
+    })
   }
 
   found.sorted_by(square => square.since)

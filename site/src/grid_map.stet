@@ -9,8 +9,9 @@ import ./words
 // In the drawing's own units, each square has a cell of this size, which includes the gap round it.
 const cell = 100
 
-// `on.reach` is given the squares that the keyboard has moved to, or whose panel has opened.
-pub view GridMap(board: Board, my_id: Str, on.reach: List<Int>) {
+// `scale` is how far it's zoomed in. `on.reach` is given the squares that the keyboard has moved
+// to, or whose panel has opened.
+pub view GridMap(board: Board, my_id: Str, scale: F64, on.reach: List<Int>) {
   live grid = board.grid
   live chosen = chosen_squares()
   live is_picking = picking.is_on()
@@ -35,6 +36,8 @@ pub view GridMap(board: Board, my_id: Str, on.reach: List<Int>) {
     }
   }
 
+  fn is_settled(number: Int) -> Bool { board.tiles[number - 1].status is :settled }
+
   fn move_from(number: Int, direction: Direction) {
     if @grid.spot_of(number)?.next(direction) is some(spot) and @grid.has(spot) {
       @cursor = @grid.number_of(spot)
@@ -50,6 +53,9 @@ pub view GridMap(board: Board, my_id: Str, on.reach: List<Int>) {
     aria-label="Squares"
     viewBox="-8 -8 {@grid.columns * cell + 16} {@grid.rows * cell + 16}"
     style.max-width="{@grid.columns * 8}rem"
+    style.--rows={@grid.rows}
+    style.--columns={@grid.columns}
+    style.--scale={scale}
   >
     <defs>
       <pattern
@@ -85,6 +91,7 @@ pub view GridMap(board: Board, my_id: Str, on.reach: List<Int>) {
     for stitch in board.stitches key (stitch.first, stitch.second) {
       <StitchShape
         stitch={stitch}
+        is_settled={(is_settled(stitch.first), is_settled(stitch.second))}
         grid={@grid}
         on.open={router.step("/jobs/{board.id}/seams/{stitch.first}/{stitch.second}")}
       />
@@ -166,8 +173,8 @@ view TileShape(
       <rect class="blocked" x="-45" y="-45" width="90" height="90" rx="8"/>
     }
     if caption(tile, @is_mine) is some(text) {
-      <text y="-10">{tile.number}</text>
-      <text class="caption" y="20">{text}</text>
+      <text class="captioned">{tile.number}</text>
+      <text class="caption" y="21">{text}</text>
     } else {
       <text>{tile.number}</text>
     }
@@ -192,7 +199,7 @@ fn initials(name: Str) -> Text {
 }
 
 // The Tab key skips these, since a square's panel has a link to each of its seams.
-view StitchShape(stitch: Stitch, grid: Grid, on.open) {
+view StitchShape(stitch: Stitch, is_settled: (Bool, Bool), grid: Grid, on.open) {
   live ends = (middle_of(grid, stitch.first), middle_of(grid, stitch.second))
   live turn = if @ends.0.0 == @ends.1.0 { 90 } else { 0 }
 
@@ -208,8 +215,10 @@ view StitchShape(stitch: Stitch, grid: Grid, on.open) {
     <rect class="target" x="-14" y="-28" width="28" height="56"/>
     if stitch.status is :waiting {
       <rect class="thread" x="-9" y="-22" width="18" height="44" rx="9"/>
-    } else {
-      <rect class="thread" x="-7" y="-26" width="14" height="52" rx="3"/>
+    } else if not (is_settled.0 and is_settled.1) {
+      // This closes the gap between the squares. A settled one has filled its half already.
+      (from, to) = (if is_settled.0 { 0 } else { -5 }, if is_settled.1 { 0 } else { 5 })
+      <rect class="thread" x={from} y="-34" width={to - from} height="68"/>
     }
   </g>
 }

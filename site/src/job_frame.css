@@ -5,7 +5,7 @@
 }
 
 .map-side { display: flex; flex-direction: column; gap: 0.75rem; padding: 1.25rem 1.5rem 1rem }
-.map { flex: 1; min-height: 0 }
+.map { flex: 1; min-height: 0; container-type: size }
 
 /* The zoom buttons go below the map, where they can't cover a square. */
 .map :global(.zoomable) { overflow: visible }

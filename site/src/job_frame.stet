@@ -23,7 +23,12 @@ pub view JobFrame(job: Text, children: view()) at "/jobs/{job}" in Shell {
       <JobHeader board={@board} is_lead={@me.role is :lead}/>
       <div class="map" style.--shape={F64(@board.grid.rows) / F64(@board.grid.columns)}>
         <Zoomable label="Map of the job" fills={true} zoom={edit @zoom}>
-          <GridMap board={@board} my_id={@me.id} on.reach={@zoom = panning.showing(@zoom, value)}/>
+          <GridMap
+            board={@board}
+            my_id={@me.id}
+            scale={@zoom.scale}
+            on.reach={@zoom = panning.showing(@zoom, value)}
+          />
         </Zoomable>
       </div>
       <MapKey board={@board}/>
@@ -77,5 +82,6 @@ view MapKey(board: Board) {
     <li>
       <span class="swatch pill is-waiting"></span>"Checks waiting " <b>{@waiting.with_commas()}</b>
     </li>
+    <li><span class="swatch joined"></span>"Seam passed"</li>
   </ul>
 }

@@ -5,6 +5,8 @@ ul > li > a:hover { border-color: var(--primary) }
 p, h2 { margin: 0 }
 small { color: var(--muted-foreground) }
 
+main > :global(.releases) { margin-block-end: 1.25rem }
+
 .own-squares { grid-template-columns: repeat(auto-fill, minmax(min(26rem, 100%), 1fr)); gap: 0.6rem 1rem; margin-block-end: 1.75rem }
 .own-squares a { display: flex; align-items: center; gap: 0.75rem; padding: 0.6rem; border: 1px solid var(--border); border-radius: var(--radius); background: var(--card) }
 .own-squares b { display: grid; flex: none; place-content: center; width: 2.9rem; height: 2.9rem; border: 1px solid var(--edge); border-radius: 0.35rem; background: var(--fill); color: var(--ink) }

@@ -79,6 +79,7 @@ view OwnSquareLink(square: OwnSquare) {
           }
         </p>
         <small>"{square.job_name} · " <RelativeTime at={square.since} is_past={true}/></small>
+        if square.is_blocked { <small>"Waiting for a neighbor that's in progress"</small> }
       </div>
     </a>
   </li>

@@ -72,8 +72,16 @@ view Choice(grid: Grid) {
   }
 
   <div class="segmented" role="group" aria-label="How to pick on the map">
-    <button type="button" aria-pressed={not picking.is_by_block} on.click={picking.set_by_block(false)}>"Single squares"</button>
-    <button type="button" aria-pressed={picking.is_by_block} on.click={picking.set_by_block(true)}>"Blocks"</button>
+    <button
+      type="button"
+      aria-pressed={not picking.is_by_block}
+      on.click={picking.set_by_block(false)}
+    >
+      "Single squares"
+    </button>
+    <button type="button" aria-pressed={picking.is_by_block} on.click={picking.set_by_block(true)}>
+      "Blocks"
+    </button>
   </div>
   <p class="chosen" role="status">
     <b>"{@reading.numbers.size.with_noun("square", "squares")} chosen"</b>
