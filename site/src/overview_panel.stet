@@ -119,9 +119,9 @@ view SquareFinder(job: Str, grid: Grid) {
 
 view Reshaping(board: Board) {
   <div class="actions">
-    <button on.click={picking.begin(board.id, "leave-out", "")}>"Leave out squares…"</button>
+    <button on.click={picking.begin(board.id, "leave-out")}>"Leave out squares…"</button>
     if board.tiles.any(tile => tile.status is :left_out) {
-      <button on.click={picking.begin(board.id, "bring-back", "")}>"Bring back…"</button>
+      <button on.click={picking.begin(board.id, "bring-back")}>"Bring back…"</button>
     }
   </div>
 }

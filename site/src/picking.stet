@@ -42,24 +42,24 @@ pub fn pick(grid: Grid, spot: Spot) {
   @corner = none
 }
 
-// Opens a panel for choosing, with these squares chosen.
-pub fn begin(job: Str, page: Literal, squares: Str) {
-  start_over(["jobs", job, page], squares)
+// Opens a panel for choosing, with nothing chosen.
+pub fn begin(job: Str, page: Literal) {
+  start_over(["jobs", job, page])
   router.step("/jobs/{job}/{page}")
 }
 
 // Keeps the choice if it was made in the panel that's now showing, as after a link and Back.
 pub fn resume() {
-  if @panel != router.segments() { start_over(router.segments(), "") }
+  if @panel != router.segments() { start_over(router.segments()) }
 }
 
 pub fn end(job: Str) {
-  start_over([], "")
+  start_over([])
   router.step("/jobs/{job}")
 }
 
-fn start_over(segments: List<Text>, squares: Str) {
+fn start_over(segments: List<Text>) {
   @panel = segments
-  @typed = squares
+  @typed = ""
   set_by_block(false)
 }

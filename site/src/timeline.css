@@ -5,5 +5,6 @@ li > div { display: grid; gap: 0.1rem; min-width: 0; overflow-wrap: anywhere }
 p { margin: 0 }
 b { font-weight: 500 }
 a { text-decoration: none; white-space: nowrap }
+.range { white-space: nowrap }
 q { font-style: italic }
 small { color: var(--muted-foreground) }

@@ -46,12 +46,21 @@ view Sentence(job: Str, entry: Entry) {
     }
     :left_out(squares, count, _) => {
       " left out "
-      if count == 1 { <SquareLink job={job} number={@number}/> } else { "squares {squares}" }
+      <Squares job={job} first={@number} count={count} ranges={squares}/>
     }
     :brought_back(squares, count) => {
       " brought back "
-      if count == 1 { <SquareLink job={job} number={@number}/> } else { "squares {squares}" }
+      <Squares job={job} first={@number} count={count} ranges={squares}/>
     }
+  }
+}
+
+view Squares(job: Str, first: Int, count: Int, ranges: Str) {
+  if count == 1 {
+    <SquareLink job={job} number={first}/>
+  } else {
+    "squares"
+    for range in ranges.words().list() { " " <span class="range">{range}</span> }
   }
 }
 
