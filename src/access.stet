@@ -71,11 +71,9 @@ pub fn square_refusal(
   if job.is_archived { return archived_refusal() }
 
   number = job.grid.number_of(spot)
-  if db.is_left_out(job_id, spot) {
-    return calls.invalid("Square {number} is left out of this job.")
-  }
-
   match (action, db.stage(job_id, spot)) {
+    (_, :open) if db.is_left_out(job_id, spot) =>
+      calls.invalid("Square {number} is left out of this job.")
     (:start, :open) => busy_neighbor_refusal(db, job_id, job.grid, spot)
     (:start, :in_progress(holder)) =>
       calls.invalid("{name_of(db, holder)} has already claimed square {number}.")

@@ -3,7 +3,7 @@
 import server/members { Member }
 import ../share/grid { Edge, Spot, share_an_edge }
 import ./progress { SeamStatus, SquareStatus }
-import ./records { Pass, Seam, Stage }
+import ./records { Omission, Pass, Seam, Stage }
 import ./roles { Role }
 import ./state { State }
 import ./versions { SeamVersion, SquareVersion }
@@ -62,13 +62,18 @@ pub spec fn is_stuck(db: State, team: [Member], job_id: Text, edge: Edge) -> Boo
   }
 }
 
+pub spec fn is_on_grid(db: State, job_id: Text, spot: Spot) -> Bool {
+  db.jobs.row(job_id) is some(job) and spot.row <= job.grid.rows and spot.column <= job.grid.columns
+}
+
+pub spec fn is_in_job(db: State, job_id: Text, spot: Spot) -> Bool {
+  is_on_grid(db, job_id, spot) and not db.is_left_out(job_id, spot)
+}
+
 // Whether the square can be claimed, which is the same for everyone.
 pub spec fn is_free(db: State, job_id: Text, spot: Spot) -> Bool {
-  db.jobs.row(job_id) is some(job)
-    and not job.is_archived
-    and spot.row <= job.grid.rows
-    and spot.column <= job.grid.columns
-    and not db.is_left_out(job_id, spot)
+  is_in_job(db, job_id, spot)
+    and not db.is_archived(job_id)
     and db.stage(job_id, spot) is :open
     and every other: Spot {
       if share_an_edge(spot, other) { db.stage(job_id, other) is not :in_progress(_) }
@@ -77,11 +82,10 @@ pub spec fn is_free(db: State, job_id: Text, spot: Spot) -> Bool {
 
 // ## What may be decided on
 
-// The square with this number, unless it's left out or its job is archived.
+// The square with this number, unless its job is archived.
 pub spec fn workable_square(db: State, job_id: Text, number: Int) -> Spot? {
   job = try db.jobs.row(job_id)
-  spot = try job.grid.spot_of(number)
-  if job.is_archived or db.is_left_out(job_id, spot) { none } else { spot }
+  if job.is_archived { none } else { job.grid.spot_of(number) }
 }
 
 // The square that a screen showed, unless it has changed since.
@@ -152,6 +156,42 @@ pub spec fn passes_only(before: State, after: State, job_id: Text, edge: Edge, p
     and after.seams.row((job_id, edge)) == Seam { opened: seam.opened, pass }
     and after.seams.differs_only_at(before.seams, (job_id, edge))
     and identical(after.squares, before.squares)
+    and identical(after.jobs, before.jobs)
+}
+
+// Those of the squares that were in the job have this omission, and every other is as it was.
+pub spec fn leaves_out_only(
+  before: State,
+  after: State,
+  job_id: Text,
+  asked: Set<Spot>,
+  omission: Omission,
+) -> Bool {
+  every id: Text, spot: Spot {
+    if id == job_id and asked.has(spot) and is_in_job(before, id, spot) {
+      after.omissions.row((id, spot)) == omission
+    } else {
+      after.omissions.row((id, spot)) == before.omissions.row((id, spot))
+    }
+  }
+}
+
+// Those of the squares that are on the grid are in the job, and every other is as it was.
+pub spec fn brings_back_only(before: State, after: State, job_id: Text, asked: Set<Spot>) -> Bool {
+  every id: Text, spot: Spot {
+    if id == job_id and asked.has(spot) and is_on_grid(before, id, spot) {
+      after.omissions.row((id, spot)) is none
+    } else {
+      after.omissions.row((id, spot)) == before.omissions.row((id, spot))
+    }
+  }
+}
+
+// No claim, reason for sending back, check, notice or job has changed.
+pub spec fn leaves_work_alone(before: State, after: State) -> Bool {
+  identical(after.squares, before.squares)
+    and identical(after.seams, before.seams)
+    and identical(after.notices, before.notices)
     and identical(after.jobs, before.jobs)
 }
 

@@ -56,10 +56,6 @@ pub type Step =
   | brought_back(spots: List<Spot>)
 
 // Whether it changed which squares are in the job, and so was no work on any of them.
-pub fn Step.is_reshaping(self) -> Bool {
-  claim result == (self is :left_out(_, _) | :brought_back(_))
-
-  self is :left_out(_, _) | :brought_back(_)
-}
+pub fn Step.is_reshaping(self) -> Bool { self is :left_out(_, _) | :brought_back(_) }
 
 pub data Event { at: Moment, person_id: Text, spot: Spot, step: Step }

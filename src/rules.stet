@@ -91,7 +91,8 @@ pub fn omissions_are_open(before: State, after: State) -> Bool {
     new_omission is none or after.stage(job_id, spot) is :open
   })
     and after.squares.all_changes(before.squares, ((job_id, spot), _, _) => {
-      after.stage(job_id, spot) is :open or not after.is_left_out(job_id, spot)
+      is_taken_up = before.stage(job_id, spot) is :open and after.stage(job_id, spot) is not :open
+      not (is_taken_up and after.is_left_out(job_id, spot))
     })
 }
 

@@ -86,11 +86,17 @@ pub fn State.has_work(self, job_id: Text) -> Bool {
   claim result
     == ((any spot: Spot { @squares.row((job_id, spot)) is not none })
       or (any id: Text {
-        @events.row((job_id, id)) is some(event) and not event.step.is_reshaping()
+        @events.row((job_id, id)) is some(event)
+          and event.step is not :left_out(_, _) | :brought_back(_)
       }))
 
-  @squares.count_under(job_id) > 0
-    or @events.all().under(job_id).values().any(event => not event.step.is_reshaping())
+  if @squares.count_under(job_id) > 0 { return true }
+  keys = @events.all().under(job_id).keys()
+  prove every id: Text {
+    if @events.row((job_id, id)) is not none { keys.has((job_id, id)) }
+  }
+
+  keys.any(((_, id)) => @events.get((job_id, id)) is some(event) and not event.step.is_reshaping())
 }
 
 pub fn State.stage(self, job_id: Text, spot: Spot) -> Stage {
@@ -150,12 +156,28 @@ pub fn State.pass_seam(edit self, job_id: Text, edge: Edge, pass: Pass) {
 
 pub fn State.cancel_seam(edit self, job_id: Text, edge: Edge) { @seams.remove((job_id, edge)) }
 
-pub fn State.put_omission(edit self, job_id: Text, spot: Spot, take omission: Omission) {
-  @omissions.put((job_id, spot), omission)
+pub fn State.put_omissions(edit self, job_id: Text, spots: [Spot], omission: Omission) {
+  for done, spot in spots {
+    invariant every id: Text, other: Spot {
+      is_done = id == job_id and spots[..done].has(other)
+      @omissions.row((id, other))
+        == if is_done { omission } else { (old self).omissions.row((id, other)) }
+    }
+
+    @omissions.put((job_id, spot), omission)
+  }
 }
 
-pub fn State.remove_omission(edit self, job_id: Text, spot: Spot) {
-  @omissions.remove((job_id, spot))
+pub fn State.remove_omissions(edit self, job_id: Text, spots: [Spot]) {
+  for done, spot in spots {
+    invariant every id: Text, other: Spot {
+      is_done = id == job_id and spots[..done].has(other)
+      @omissions.row((id, other))
+        == if is_done { none } else { (old self).omissions.row((id, other)) }
+    }
+
+    @omissions.remove((job_id, spot))
+  }
 }
 
 pub fn State.add_event(edit self, job_id: Text, id: Text, take event: Event) {
@@ -278,7 +300,7 @@ pub State is saved_state.Stored {
     only_adds_own_events = events.all_changes(
       before.events,
       ((job_id, _), old_event, new_event) => {
-        event = new_event else return before.jobs.has(job_id) and not jobs.has(job_id)
+        event = new_event else return not jobs.has(job_id)
         old_event is none and event.person_id == tx.user_id
       },
     )

@@ -179,9 +179,39 @@ pub fn leave_out(
   asked: Set<Spot>,
   reason: Reason,
 ) -> Int {
+  claim succeeds
+    == (roles.is_lead(tx.role)
+      and not (old db).is_archived(job_id)
+      and (any spot: Spot { meaning.is_in_job(old db, job_id, spot) and asked.has(spot) })
+      and (any spot: Spot {
+        meaning.is_in_job(old db, job_id, spot) and not asked.has(spot)
+      })
+      and every spot: Spot {
+        if meaning.is_in_job(old db, job_id, spot) and asked.has(spot) {
+          (old db).stage(job_id, spot) is :open
+        }
+      })
+
+  claim if fails { identical(db, old db) }
+  claim if succeeds {
+    meaning.leaves_out_only(old db, db, job_id, asked, Omission {
+      lead_id: tx.user_id,
+      at: tx.now,
+      reason,
+    }) and meaning.leaves_work_alone(old db, db)
+  }
+
+  claim if succeeds {
+    any spot: Spot { meaning.is_in_job(db, job_id, spot) }
+  }
+
   grid = access.grid_to_reshape(db, access.writer(tx), job_id)
   in_job = grid.spots().filter(spot => not db.is_left_out(job_id, spot))
   spots = in_job.filter(spot => asked.has(spot))
+  prove every spot: Spot {
+    spots.has(spot) == (asked.has(spot) and meaning.is_in_job(db, job_id, spot))
+  }
+
   first = spots.first() else fail calls.invalid("All that you chose is left out already.")
   if spots.first_where(spot => db.stage(job_id, spot) is not :open) is some(taken) {
     status = if db.stage(job_id, taken).is_finished() { "finished" } else { "in progress" }
@@ -192,20 +222,29 @@ pub fn leave_out(
     fail calls.invalid("At least one square has to stay in the job.")
   }
 
-  for spot in spots {
-    db.put_omission(job_id, spot, Omission { lead_id: tx.user_id, at: tx.now, reason })
-  }
-
+  db.put_omissions(job_id, spots, Omission { lead_id: tx.user_id, at: tx.now, reason })
   record(edit db, edit tx, job_id, first, :left_out(spots, reason))
   spots.size
 }
 
 // Returns how many squares changed.
 pub fn bring_back(edit db: State, edit tx: Tx, job_id: Text, asked: Set<Spot>) -> Int {
+  claim succeeds
+    == (roles.is_lead(tx.role) and not (old db).is_archived(job_id) and any spot: Spot {
+      asked.has(spot)
+        and meaning.is_on_grid(old db, job_id, spot)
+        and (old db).is_left_out(job_id, spot)
+    })
+
+  claim if fails { identical(db, old db) }
+  claim if succeeds {
+    meaning.brings_back_only(old db, db, job_id, asked) and meaning.leaves_work_alone(old db, db)
+  }
+
   grid = access.grid_to_reshape(db, access.writer(tx), job_id)
   spots = grid.spots().filter(spot => asked.has(spot) and db.is_left_out(job_id, spot))
   first = spots.first() else fail calls.invalid("All that you chose is in the job already.")
-  for spot in spots { db.remove_omission(job_id, spot) }
+  db.remove_omissions(job_id, spots)
   record(edit db, edit tx, job_id, first, :brought_back(spots))
   spots.size
 }

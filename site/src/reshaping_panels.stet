@@ -17,6 +17,7 @@ view LeaveOutPanel(job: Text) at "/jobs/{job}/leave-out" in JobFrame {
   <form
     key={job}
     on.submit={
+      // allow(unchecked-edit): the field starts from the lead's own choice, and nothing saved.
       count = await Server.omissions.leave_out(job, form)
       finish(job, "Left out", count)
     }
@@ -43,6 +44,7 @@ view BringBackPanel(job: Text) at "/jobs/{job}/bring-back" in JobFrame {
   <form
     key={job}
     on.submit={
+      // allow(unchecked-edit): the field starts from the lead's own choice, and nothing saved.
       count = await Server.omissions.bring_back(job, form)
       finish(job, "Brought back", count)
     }
