@@ -69,7 +69,7 @@ Nobody gets an account without an invitation, and someone who isn't signed in se
 - A zoomed map pans to a square when the keyboard moves the focus there, and to a square or a seam's two squares when their panel opens. It keeps its zoom, and stays still if they're wholly in view already. If they can't fit at that zoom, it centers them. Other people's work never moves it.
 - A job's percentage counts settled squares and is rounded down, so it's only 100 when the job is done. Percentages, bars, totals of squares and seams, and "This job is settled" count only what's in the job.
 - A lead chooses squares to leave out or bring back by picking them on the map, singly or as a block between two opposite corners, or by typing numbers and ranges such as "1-4, 9". The choice is marked and counted before they confirm. Picking a chosen square, or a block that's all chosen, takes it off the choice.
-- Commas separate what's typed, and a spare one is ignored. A range may have a hyphen or an en dash. Picking on the map rewrites the text, without any part that couldn't be read.
+- Commas separate what's typed, and a spare one is ignored. A range may have a hyphen or an en dash. Picking on the map rewrites the text, without any part that couldn't be read. A reload drops the choice.
 - Squares that are already as asked are skipped, and keep their reasons. A request is refused if it would change nothing or leave no square, or has an unknown number, a backward range or unreadable text. Leaving out is also refused if a square is in progress, finished or settled, and the lowest such is named. A refusal keeps the choice and the reason, which is up to 500 characters, on the screen.
 - A left-out square keeps its number and place, and recedes on the map and the job's card. It can't be claimed, is never offered, and is on nobody's list of squares, though a notice about it stays. Its panel says who left it out, when and why. It has no seams, and the address of one says so.
 - A request's line in the history names just the squares that it changed, as ranges. It's in each of their histories too, and counts in nobody's figures.

@@ -1,6 +1,6 @@
 # Tiles and Their Seams
 
-A work grid for tracing roads from satellite images. A lead divides a job into numbered squares. Analysts claim a square, trace it in their own tool and mark it finished, and its neighbors wait meanwhile. Wherever two finished squares meet, a check opens on their shared edge, or *seam*. A reviewer passes it or sends one square back, and the map shows the settled areas growing as everyone works.
+A work grid for tracing roads from satellite images. A lead divides a job into numbered squares. Analysts claim a square, trace it in their own tool and mark it finished, and its neighbors wait meanwhile. Wherever two finished squares meet, a check opens on their shared edge, or *seam*. A reviewer passes it or sends one square back, and the map shows the settled areas growing as everyone works. Where the ground needs no tracing, such as sea, a lead can leave squares out of the job, and bring them back later.
 
     ADMIN_EMAIL=you@example.com ADMIN_PASSWORD=… stet run --watch
 
@@ -25,25 +25,28 @@ Disable them or give them another role, under People. That withdraws the unaccep
 - A square's revision, which tells whether a screen is behind, goes up whenever it's claimed, released, finished or sent back.
 - A square that's sent back names the person who traced it. Its reason stays as it was through every claim and release, and goes when it's finished again.
 - A check starts out waiting and is passed once, by a reviewer or a lead who didn't finish either square as it now stands.
-- Every claim, release, finish, pass and sending back adds just one entry to the history, which says who did what and when. No other entry is added, and none is changed or removed.
+- A left-out square is never in progress or finished, and has no check.
+- Only a lead leaves squares out or brings them back, and never in an archived job. Doing so changes no claim, no check and no reason for sending back.
+- Every claim, release, finish, pass and sending back adds just one entry to the history, which says who did what and when. So does every leaving out and bringing back, whose entry has just the squares that changed, and any reason. No other entry is added, none is changed, and none is removed unless its job is deleted.
 - Whoever loses a square to a lead's release gets a notice of who released it and when, and nobody gets one otherwise. It goes when they claim that square again. No other step removes it, and nobody else can.
-- Only a lead changes a job. Its grid keeps its size, it isn't deleted once it has any history, and its squares and checks don't change while it's archived.
+- Only a lead changes a job. Its grid keeps its size, it isn't deleted once a square has been claimed, and its squares and checks don't change while it's archived.
 - Only a lead sets someone else's name.
 
-These are proved of the five steps, in src/tracing.stet. The compiler refuses an export that edits a square, a check or the history by itself, and only src/notices.stet may remove a notice outside a step.
+These are proved of the seven steps, in src/tracing.stet. The compiler refuses an export that edits a square, a check, what's left out or the history by itself. Outside a step, only src/notices.stet may remove a notice, and only src/jobs.stet may delete a job's rows.
 
 - Each step is accepted just when NOTES.md allows it, and changes nothing if it's refused.
 - Finishing, releasing, passing and sending back are refused if the square or the check isn't at the version that the browser sent. A square's version leaves out the checks on its edges.
-- A step changes only the square or the check that was asked for. Finishing also opens a check with each finished neighbor, and sending back cancels those on the square's own edges. Every other square and check is left as it was, in every job.
+- Leaving out and bringing back change all of the chosen squares that aren't already as asked, and no others, and leave at least one square in the job. Reading what was typed, and which square a refusal names, are only tested.
+- Each other step changes only the square or the check that was asked for. Finishing also opens a check with each finished neighbor, and sending back cancels those on the square's own edges. Every other square and check is left as it was, in every job.
 
 These are proved of the exports that the screens call.
 
-- The map and the job cards are sent every square's true status, by that job's own grid. A square is settled just when it's finished and all of its seams have passed, so never beside an unfinished one.
+- The map and the job cards are sent every square's true status, by that job's own grid. A square is settled just when it's finished and its seams with the squares that are in the job have all passed, so never beside an unfinished one that's in the job.
 - The map is sent each of the job's checks once, with its true status, and is told just which squares wait for a neighbor. There's a card for just the jobs that aren't archived, with its count of waiting checks.
 - Every square and seam has a panel, which is sent its true status and its current version.
 - Each person's figures are the counts of the job's history entries.
 - "Claim the next square" claims the square that it names. It's accepted just when a square is free, and the screen is told whether one is.
-- A lead can delete any job in which no square was ever claimed.
+- A lead can delete any job in which no square was ever claimed. Its history and its left-out squares go with it, and no other job's do.
 - Everyone is sent all of their own notices, each with its true square and time, and nobody else's. Dismissing one removes just that notice, never a newer one for the same square, and adds nothing to the history.
 - Given the list of members, the checks that are found to be stuck are just those that NOTES.md calls so. In a job that isn't archived, those are just the waiting checks that no active member may pass. Reading the members, and sending the answer, are only tested.
 
@@ -51,27 +54,29 @@ These are proved of the exports that the screens call.
 - They trust Stet's store, and its sign-in to say who is calling and in what role.
 - They end at what the server sends. Nothing about the page is proved, not even that it sends back the version that it showed.
 - They say nothing of a call that panics, which saves nothing. That no valid step panics is only tested, and so is that each export calls the step that it's named for.
-- The rules about how rows change don't look back at what an earlier release saved. A new release does test the old rows for neighbors in progress, missing or stray checks, and squares or history with no job.
+- The rules about how rows change don't look back at what an earlier release saved. A new release does test the old rows for neighbors in progress, missing or stray checks, work on left-out squares, and squares or history with no job.
 
 ## What's only tested
 `stet test --thorough --scripts` covers the rest.
 
 - The steps agree with a plain model on generated moves and races, and on every race of two moves from one position.
-- Nine races go through the server in every order of arrival, while the first call is still being saved. Two are also run 200 times each on the built server. Four simulations shuffle the server's own tasks as well, though only in about ten orders each, unless you add `--for`.
+- Eleven races go through the server in every order of arrival, while the first call is still being saved. Three are also run 200 times each on the built server. Four simulations shuffle the server's own tasks as well, though only in about ten orders each, unless you add `--for`.
 - Disabling or demoting a lead withdraws just their invitations, as a plain model does on generated changes to the team. The server also checks at every save that no recorded invitation's sender has been disabled or demoted.
 - A lost reply or a crash doesn't repeat or lose a claim.
 - The page draws what it's sent, and stops a decision about a square or a check that changed while it was open.
+- Typed numbers and ranges are read as a plain model reads them. Picking squares and blocks works by pointer, keyboard and touch, and a refusal keeps the choice and the reason.
+- Percentages and totals count only what's in the job, a left-out square is on nobody's list, and the history writes the right ranges. The map's numbers show only while they can be read, which is tested in Chromium alone.
 - The map, the panels and the notices name the right people, and offer the right buttons. A notice outlasts a restart, and the warnings about stuck checks follow changes to the team.
 - A zoomed map pans to the keyboard's square, and to the square or the seam whose panel opens, and not for other people's work.
 - A search finds just the rows that show what was typed, and no button beside a job's settings or a reason for sending back loses what was written there. The longest names fit on a phone, and one that's written from right to left doesn't move what's beside it.
 - Squares are numbered along each row. The lists of checks, of one's own squares and of the history are right, and "Claim the next square" picks as NOTES.md says.
 - A visitor sees no job, nobody joins without an invitation, and only a lead manages people or sees email addresses. No table is `Private`, since the whole team may see every square, check and entry, and a notice says no more than the history does.
-- The built server takes a job of 40 by 40 from its first claim to its last pass, and the page is tried on one that size in a real browser.
+- The built server takes a job of 40 by 40 from its first claim to its last pass, and leaves out all but one square of another. The page is tried on one that size in a real browser.
 
 ## Finding your way
-- share/grid.stet is the geometry, which both sides use.
+- share/grid.stet is the geometry, and share/ranges.stet reads and writes a choice such as "1-4, 9". Both sides use them.
 - In src/, start with records.stet and state.stet, which have the saved rows and their rules. access.stet says who may do what, and tracing.stet has the steps. meaning.stet defines the words that the claims use. The files that routes.stet lists export what the screens call.
-- The page starts in site/src/app.stet. job_frame.stet is a job's map, panning.stet keeps one's place on it, and the `_panel` files are what's beside it.
+- The page starts in site/src/app.stet. job_frame.stet is a job's map, panning.stet keeps one's place on it, picking.stet has the squares that a lead is choosing on it, and the `_panel` and `_panels` files are what's beside it.
 - The .tests files are the tests. Add each new screen to src/screens.tests. package.stet limits what the server and the page can access. Run `stet accept` after changing a saved type.
 
 The page uses Stet's look, data tables, zoomable frame, dialogs, menus and toasts. A notice of a release isn't a toast, since it has to last until it's dismissed. It leaves out panes, since the panel has one useful width; tooltips, since a press shows more and works on a phone; shortcuts, since its only keys move the focus on the map; and tabs, since each panel has its own address.

@@ -9,7 +9,7 @@ limits src/main.stet
   may edit ($DATA or data) including $MORE_DATA
   // A change that called this would be left out of the proofs of the store's rules.
   nobody may use saved_state.Tx.skip_proof
-  // Squares, checks and the history change only by the steps in tracing.stet.
+  // Squares, checks and the history change only by the steps in tracing.stet, or go with their job.
   only src/tracing may use src/state.State.put_square, src/state.State.add_event
   only src/tracing may use src/state.State.open_seam, src/state.State.pass_seam, src/state.State.cancel_seam
   only src/tracing may use src/state.State.put_omissions, src/state.State.remove_omissions

@@ -193,7 +193,8 @@ pub fn State.remove_notice(edit self, holder_id: Text, job_id: Text, spot: Spot)
   @notices.remove((holder_id, job_id, spot))
 }
 
-// This is only for a job that has had no work, and so has no square, check or notice.
+// package.stet keeps this for jobs.stet. It's only for a job that has had no work, and so has no
+// square, check or notice.
 pub fn State.remove_job(edit self, id: Text) {
   @jobs.remove(id)
   _ = @omissions.remove_range(:under(id))
