@@ -1,7 +1,9 @@
 # Notes
 
 ## Open questions
-There are none. The owner has decided these, on which the brief is silent.
+- **Is it right to refuse "Send back and fix it myself" beside a square that's in progress?** Its ticket offers it on any finished square, but that would put two neighbors in progress, against rule 1. So it's refused whole there, even if the neighbor is the presser's own. The form says who is tracing which square, and the plain "Send back" still works.
+
+The owner has decided these, on which the brief is silent.
 
 - **Sending a square back cancels its passed checks too.** It needs no second press if the square's checks changed while the form was open, since the fault is in the square.
 - **Anyone may rework a square,** and whoever traced it is offered it first.
@@ -40,12 +42,16 @@ There are none. The owner has decided these, on which the brief is silent.
 19. Leaving out and bringing back never open, cancel or alter a check, or take away anyone's claim. A square comes back as it was: open, or sent back with its tracer and reason.
 20. A job always has at least one square in it.
 
+### Sending back to fix oneself
+21. "Send back and fix it myself" is a sending back and then a claim by the same person, and every rule about either holds for it. So it's refused whenever sending back would be, and while a neighbor is in progress.
+22. It's done whole or not at all, and nobody else can get the square between its two parts.
+
 ### Who sees and does what
 | | Analyst | Reviewer | Lead |
 |-|-|-|-|
 | See every job, its grid, its checks and its history | yes | yes | yes |
 | Claim a square, and finish or release their own | yes | yes | yes |
-| Pass a check, or send a square back | | yes | yes |
+| Pass a check, or send a square back, for anyone or themselves to fix | | yes | yes |
 | Release someone else's square | | | yes |
 | Create, edit, archive and delete jobs | | | yes |
 | Leave squares out, and bring them back | | | yes |
@@ -57,6 +63,8 @@ Nobody gets an account without an invitation, and someone who isn't signed in se
 - A grid is 1 to 40 squares each way, numbered along each row from the north-west corner. A new job's form starts with the size of the newest job that isn't archived.
 - Someone may hold any number of squares, but not two that share an edge.
 - A reviewer can send back any finished square, even a settled one or their own, from its panel or from one of its seams. Its settled neighbors go back to being finished.
+- "Send back and fix it myself" comes after the plain button in both forms, and says that whoever finishes the square can't pass its checks. It opens the square's panel. While a neighbor is in progress it's disabled, and says why.
+- That press has two lines in the history, the sending back and then the claim, and counts in the figures as any sending back does. The square is then on its holder's list and not its tracer's. If it's released, it's sent back again, with its tracer's name and the reason.
 - The reason for sending a square back stays in the history for good.
 - A person's figures count steps, so a square that they finished twice counts twice.
 - "Claim the next square" gives someone their own sent-back squares first, and other people's last. Among equals it takes the one with the most finished neighbors, and then the lowest number.
@@ -74,6 +82,7 @@ Nobody gets an account without an invitation, and someone who isn't signed in se
 - A left-out square keeps its number and place, and recedes on the map and the job's card. It can't be claimed, is never offered, and is on nobody's list of squares, though a notice about it stays. Its panel says who left it out, when and why. It has no seams, and the address of one says so.
 - A request's line in the history names just the squares that it changed, as ranges. It's in each of their histories too, and counts in nobody's figures.
 - The map shows numbers only while they're large enough to read. It marks a passed seam, except between two settled squares, where the seam can still be pressed.
+- The outline of the square whose panel is open, or of an open seam's two squares, shows whole, over the marks of any seams.
 - On the first screen, a sent-back square says when it's waiting for a neighbor that's in progress.
 - Archiving a job freezes its claims as they are, and takes it off the first screen's cards and the list of checks. Archiving or restoring it leads to its map, unless its settings have unsaved changes.
 - Disabling or demoting a lead withdraws every unaccepted invitation that they were the last to send, whatever its role, just as "Withdraw invitation" does. Enabling or promoting them again brings none back. Changing an invited person's role doesn't count as sending their invitation.
