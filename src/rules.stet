@@ -2,7 +2,7 @@
 // and reads only the rows that it touched and their neighbors, unless it says otherwise.
 import server/members { Members }
 import ../share/grid { Edge, Spot }
-import ./records { Event, Notice, Omission }
+import ./records { Event, Notice, Omission, Stage }
 import ./roles
 import ./state { State }
 
@@ -55,11 +55,17 @@ pub fn squares_move_in_turn(before: State, after: State, user_id: Str, role: Int
       (:open, :in_progress(holder)) => holder == user_id
       (:in_progress(holder), :open) => holder == user_id or roles.is_lead(role)
       (:in_progress(holder), :finished(tracer)) => holder == user_id and tracer == user_id
-      (:finished(_), :open) =>
-        roles.may_review(role) and after.rework(job_id, spot)?.reviewer_id == user_id
+      (:finished(_), to) => roles.may_review(role)
+        and after.rework(job_id, spot)?.reviewer_id == user_id
+        and is_reopened_by(user_id, to)
       else => false
     }
   })
+}
+
+// A square that's sent back is open, unless whoever sent it claimed it in the same change.
+fn is_reopened_by(reviewer_id: Str, stage: Stage) -> Bool {
+  stage is :open or stage == :in_progress(reviewer_id)
 }
 
 // No row is removed, since its revisions would then start again.
@@ -126,7 +132,7 @@ pub fn notices_follow_squares(before: State, after: State, user_id: Text, now: M
       (:in_progress(holder), :open) if holder != user_id => after.notices.get(
         (holder, job_id, spot)
       ) == Notice { lead_id: user_id, at: now, revision: after.revision(job_id, spot) }
-      (:open, :in_progress(holder)) => not after.notices.has((holder, job_id, spot))
+      (_, :in_progress(holder)) => not after.notices.has((holder, job_id, spot))
       else => true
     }
   })
@@ -140,7 +146,7 @@ pub fn notices_stand(before: State, after: State, user_id: Text) -> Bool {
       return holder != user_id and from == :in_progress(holder) and to is :open
     }
 
-    is_claimed = from is :open and to == :in_progress(holder)
+    is_claimed = not from.is_in_progress() and to == :in_progress(holder)
     holder == user_id
       and (is_claimed or after.events.all_changes(before.events, (_, _, _) => false))
   })
@@ -196,7 +202,7 @@ pub fn checks_stand(before: State, after: State) -> Bool {
 }
 
 fn was_sent_back(before: State, after: State, job_id: Text, spot: Spot) -> Bool {
-  before.stage(job_id, spot).is_finished() and after.stage(job_id, spot) is :open
+  before.stage(job_id, spot).is_finished() and not after.stage(job_id, spot).is_finished()
 }
 
 // ## The history
@@ -221,13 +227,13 @@ fn took_place(before: State, after: State, job_id: Text, event: Event) -> Bool {
   Event { at, person_id, spot, step } = event
   (from, to) = (before.stage(job_id, spot), after.stage(job_id, spot))
   match step {
-    :claimed => from is :open and to == :in_progress(person_id)
+    :claimed => not from.is_in_progress() and to == :in_progress(person_id)
     :released(holder_id) => from == :in_progress(holder_id) and to is :open
     :finished(checks_opened) => from.is_in_progress()
       and to == :finished(person_id)
       and checks_opened == after.check_count(job_id, spot)
     :sent_back(rework, checks_canceled) => from.is_finished()
-      and to is :open
+      and is_reopened_by(person_id, to)
       and after.rework(job_id, spot) == rework
       and checks_canceled == before.check_count(job_id, spot)
     :passed(beside) => {
@@ -259,10 +265,13 @@ fn were_brought_back(before: State, after: State, job_id: Text, spots: [Spot]) -
   spots.all(spot => before.is_left_out(job_id, spot) and not after.is_left_out(job_id, spot))
 }
 
-// Opening or canceling a check is part of a square's step, so it has no entry of its own.
+// Opening or canceling a check is part of a square's step, so it has no entry of its own. A square
+// that goes from finished to in progress has taken two steps, and needs an entry for each.
 pub fn steps_are_recorded(before: State, after: State) -> Bool {
   after.squares.all_changes(before.squares, ((job_id, spot), _, _) => {
-    has_new_entry(before, after, :square(job_id, spot))
+    (from, to) = (before.stage(job_id, spot), after.stage(job_id, spot))
+    (from is :open or has_new_entry(before, after, :square(job_id, spot)))
+      and (not to.is_in_progress() or has_new_entry(before, after, :claim(job_id, spot)))
   })
     and after.seams.all_changes(before.seams, ((job_id, edge), _, new_seam) => {
       new_seam?.pass is none or has_new_entry(before, after, :check(job_id, edge))
@@ -288,12 +297,14 @@ pub fn no_step_is_recorded_twice(before: State, after: State) -> Bool {
   })
 }
 
-// What an entry is about, in the job that has this id. Its shape is which squares are left out.
-type Subject = square(Text, Spot) | check(Text, Edge) | shape(Text)
+// What an entry is about, in the job that has this id. `square` is any of its steps but a claim,
+// and a job's shape is which squares are left out.
+type Subject = claim(Text, Spot) | square(Text, Spot) | check(Text, Edge) | shape(Text)
 
 fn subject(job_id: Text, entry: Event?) -> Subject? {
   event = try entry
   match event.step {
+    :claimed => Subject.claim(job_id, event.spot)
     :passed(beside) => Subject.check(job_id, Edge { first: event.spot, second: beside })
     :left_out(_, _) | :brought_back(_) => Subject.shape(job_id)
     else => Subject.square(job_id, event.spot)

@@ -70,6 +70,10 @@ fn steps_between(before: State, after: State) -> List<(Text, Spot, Step)> {
       (:in_progress(holder), :open, _) => :released(holder)
       (:in_progress(_), :finished(_), _) => :finished(after.check_count(job_id, place))
       (:finished(_), :open, some(rework)) => :sent_back(rework, before.check_count(job_id, place))
+      (:finished(_), :in_progress(_), some(rework)) => {
+        steps.push((job_id, place, :sent_back(rework, before.check_count(job_id, place))))
+        :claimed
+      }
       else => continue
     }
 
@@ -483,6 +487,85 @@ test "no square or check of an archived job changes" {
     .contains("archived")
   expect broken_rule_from(before, "lea", :lead, db => force_seam(edit db, 3, 6, "lea"))
     .contains("archived")
+}
+
+// ## Sending back to fix oneself
+
+// Sends square 6 back in Rob's name, and puts it in progress.
+fn force_take_over(edit db: State, holder: Str = "rob", rework: Rework? = gap()) {
+  force_stage(edit db, 6, :in_progress(holder), rework)
+  db.seams.remove(seam_key(3, 6))
+}
+
+test "a finished square goes straight to being held only by the reviewer who sends it back" {
+  expect broken_rule("rob", each(Role.reviewer, Role.lead), db => force_take_over(edit db)) == ""
+  expect broken_rule("rob", :analyst, db => force_take_over(edit db)).contains("one step")
+  expect broken_rule("rob", :lead, db => force_take_over(edit db, holder: "rita"))
+    .contains("one step")
+  expect broken_rule("lea", :lead, db => force_take_over(edit db, holder: "lea"))
+    .contains("one step")
+  expect broken_rule("rob", :lead, db => force_take_over(edit db, rework: none))
+    .contains("one step")
+  expect broken_rule("rob", :lead, db => {
+    force_take_over(edit db, rework: Rework { ..gap(), tracer_id: "rob" })
+  }).contains("names its tracer")
+}
+
+test "a square that's taken over has no neighbor in progress, and loses just its own checks" {
+  var busy = sample_state()
+  force_stage(edit busy, 5, :in_progress(each("bo", "rob")))
+  expect broken_rule_from(busy, "rob", :reviewer, db => force_take_over(edit db))
+    .contains("at once")
+  expect broken_rule("rob", :reviewer, db => force_stage(edit db, 6, :in_progress("rob"), gap()))
+    .contains("just when both")
+
+  var checked = sample_state()
+  force_stage(edit checked, 2, :finished("bo"))
+  force_seam(edit checked, 2, 3, none)
+  expect broken_rule_from(checked, "rob", :reviewer, db => {
+    force_take_over(edit db)
+    db.seams.remove(seam_key(2, 3))
+  }).contains("canceled only")
+}
+
+test "a square that's taken over has one entry for the sending back, and one for the claim" {
+  (sendings, claims) = (each(0..3), each(0..3))
+  outcome = broken_rule_as_edited(sample_state(), "rob", :reviewer, db => {
+    force_take_over(edit db)
+    for _ in 0..sendings { force_entry(edit db, "rob", spot(6), :sent_back(gap(), 1)) }
+    for _ in 0..claims { force_entry(edit db, "rob", spot(6), :claimed) }
+  })
+
+  expect if (sendings, claims) == (1, 1) { outcome == "" } else { outcome.contains("one entry") }
+}
+
+test "a plain claim or sending back doesn't get the other's entry too" {
+  (deed, extra) = each((Deed.returning, Step.claimed), (Deed.claiming, Step.sent_back(gap(), 0)))
+  outcome = deed.recorded_by(db => {
+    deed.force_entry(edit db)
+    force_entry(edit db, deed.person_id, spot(deed.number), extra)
+  })
+
+  expect outcome.contains("was taken")
+}
+
+test "whoever takes a square over loses their notice about it, and its tracer keeps theirs" {
+  var before = sample_state()
+  for holder in ["rob", "rita"] { force_notice(edit before, holder, spot(6), "lea") }
+  cases: List<(List<Text>, Text)> = [
+    (["rob"], ""),
+    ([], "claiming it again"),
+    (["rob", "rita"], "claim or dismissal"),
+  ]
+
+  for (holders, broken) in cases {
+    outcome = broken_rule_from(before, "rob", :reviewer, db => {
+      force_take_over(edit db)
+      for holder in holders { db.notices.remove((holder, "delta", spot(6))) }
+    })
+
+    expect if broken == "" { outcome == "" } else { outcome.contains(broken) }
+  }
 }
 
 // ## Left-out squares
