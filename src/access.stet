@@ -56,7 +56,8 @@ fn archived_refusal() -> CallError {
 
 // ## Squares
 
-pub type SquareAction = start | release | finish | send_back
+// To take a square over is to send it back and claim it, in one step.
+pub type SquareAction = start | release | finish | send_back | take_over
 
 // Returns why the caller may not do `action` to this square, or none if they may.
 pub fn square_refusal(
@@ -74,7 +75,8 @@ pub fn square_refusal(
   match (action, db.stage(job_id, spot)) {
     (_, :open) if db.is_left_out(job_id, spot) =>
       calls.invalid("Square {number} is left out of this job.")
-    (:start, :open) => busy_neighbor_refusal(db, job_id, job.grid, spot)
+    (:start, :open) => busy_neighbor(db, job_id, job.grid, spot)
+      .map(reason => calls.invalid("Square {number} has to wait, since {reason}."))
     (:start, :in_progress(holder)) =>
       calls.invalid("{name_of(db, holder)} has already claimed square {number}.")
     (:release, :in_progress(_)) if roles.is_lead(caller.role) => none
@@ -82,24 +84,24 @@ pub fn square_refusal(
     (:release | :finish, :in_progress(holder)) =>
       calls.forbidden("Square {number} is with {name_of(db, holder)}, and not with you.")
     (:release | :finish, :open) => calls.invalid("Nobody holds square {number} now.")
-    (:send_back, _) if not roles.may_review(caller.role) =>
+    (:send_back | :take_over, _) if not roles.may_review(caller.role) =>
       calls.forbidden("Only a reviewer or a lead can send a square back.")
     (:send_back, :finished(_)) => none
-    (:send_back, _) =>
+    (:take_over, :finished(_)) => busy_neighbor(db, job_id, job.grid, spot)
+      .map(reason => calls.invalid("You can't fix square {number} yourself yet, since {reason}."))
+    (:send_back | :take_over, _) =>
       calls.invalid("Square {number} isn't finished now. It may have been sent back already.")
     (_, :finished(_)) => calls.invalid("Square {number} is already finished.")
   }
 }
 
-fn busy_neighbor_refusal(db: State, job_id: Text, grid: Grid, spot: Spot) -> CallError? {
+// Says who is tracing a neighbor of this square, if anyone is.
+fn busy_neighbor(db: State, job_id: Text, grid: Grid, spot: Spot) -> Text? {
   claim (result is none) == spot.neighbors().all(it => not db.stage(job_id, it).is_in_progress())
 
   for other in spot.neighbors() {
     if db.stage(job_id, other) is :in_progress(holder) {
-      (number, busy) = (grid.number_of(spot), grid.number_of(other))
-      return calls.invalid(
-        "Square {number} has to wait, since {name_of(db, holder)} is tracing square {busy} next to it."
-      )
+      return "{name_of(db, holder)} is tracing square {grid.number_of(other)} next to it"
     }
   }
 

@@ -75,9 +75,13 @@ pub spec fn is_free(db: State, job_id: Text, spot: Spot) -> Bool {
   is_in_job(db, job_id, spot)
     and not db.is_archived(job_id)
     and db.stage(job_id, spot) is :open
-    and every other: Spot {
-      if share_an_edge(spot, other) { db.stage(job_id, other) is not :in_progress(_) }
-    }
+    and has_idle_neighbors(db, job_id, spot)
+}
+
+pub spec fn has_idle_neighbors(db: State, job_id: Text, spot: Spot) -> Bool {
+  every other: Spot {
+    if share_an_edge(spot, other) { db.stage(job_id, other) is not :in_progress(_) }
+  }
 }
 
 // ## What may be decided on

@@ -8,7 +8,7 @@ import ./board { Tile }
 import ./meaning
 import ./records { Note }
 import ./state { State }
-import ./tracing
+import ./tracing { Fixer }
 import ./versions { SeamVersion }
 
 // One of a seam's squares, and how many checks would be canceled if it were sent back.
@@ -84,6 +84,7 @@ export mutation send_back(
   seen: Seen<SeamVersion>,
   number: Int,
   note: Note,
+  fixer: Fixer = :anyone,
 ) {
-  tracing.fail_check(edit db, edit tx, seen, number, note)
+  tracing.fail_check(edit db, edit tx, seen, number, note, fixer)
 }

@@ -9,7 +9,7 @@ import ./meaning
 import ./progress { SeamStatus }
 import ./records { Note }
 import ./state { State }
-import ./tracing
+import ./tracing { Fixer }
 import ./versions { SquareVersion }
 
 // What a reviewer found wrong. `beside` is the square across the seam that failed, if one did.
@@ -100,6 +100,12 @@ export mutation finish(edit db: State, edit tx: Tx, seen: Seen<SquareVersion>) {
 }
 
 // For a fault that isn't at a seam, or a square that was marked finished by mistake.
-export mutation send_back(edit db: State, edit tx: Tx, seen: Seen<SquareVersion>, note: Note) {
-  tracing.send_back(edit db, edit tx, seen, note)
+export mutation send_back(
+  edit db: State,
+  edit tx: Tx,
+  seen: Seen<SquareVersion>,
+  note: Note,
+  fixer: Fixer = :anyone,
+) {
+  tracing.send_back(edit db, edit tx, seen, note, fixer)
 }

@@ -7,8 +7,10 @@ import ./jobs { new_job }
 import ./omissions
 import ./people { invited }
 import ./progress { SquareStatus }
+import ./records { Note }
 import ./seams
 import ./squares
+import ./tracing { Fixer }
 import ./versions { SeamVersion, SquareVersion }
 
 // Ann and Bo are analysts, and Rita is a reviewer. Their job's squares are numbered like this:
@@ -42,9 +44,14 @@ pub fn Team.pass(self, first: Int, second: Int) -> ExportCall<()> {
 }
 
 // Sends back square `number`, from its seam with `beside`.
-pub fn Team.send_back(self, number: Int, beside: Int) -> ExportCall<()> {
+pub fn Team.send_back(self, number: Int, beside: Int, fixer: Fixer = :anyone) -> ExportCall<()> {
   seen = @seam(min(number, beside), max(number, beside))
-  Server.seams.send_back(seen, number, "The river road stops short.")
+  Server.seams.send_back(seen, number, "The river road stops short.", fixer: fixer)
+}
+
+// "Send back and fix it myself", from the square's own panel.
+pub fn Team.take_over(self, number: Int, note: Note = "A track is missing.") -> ExportCall<()> {
+  Server.squares.send_back(@square(number), note, fixer: :myself)
 }
 
 pub fn Team.leave_out(self, chosen: Str, reason: Str = "Sea") -> ExportCall<Int> {

@@ -23,6 +23,10 @@ pub fn start(edit db: State, edit tx: Tx, job_id: Text, spot: Spot) {
   }
 
   permit(db, tx, job_id, spot, :start)
+  hold(edit db, edit tx, job_id, spot)
+}
+
+fn hold(edit db: State, edit tx: Tx, job_id: Text, spot: Spot) {
   set_stage(edit db, tx, job_id, spot, :in_progress(tx.user_id), db.rework(job_id, spot))
   record(edit db, edit tx, job_id, spot, :claimed)
   db.remove_notice(tx.user_id, job_id, spot)
@@ -100,40 +104,54 @@ pub fn pass(edit db: State, edit tx: Tx, seen: Seen<SeamVersion>) {
   record(edit db, edit tx, job_id, edge.first, :passed(edge.second))
 }
 
-pub fn send_back(edit db: State, edit tx: Tx, seen: Seen<SquareVersion>, note: Note) {
+// Who is to fix a square that's sent back. With `myself`, whoever sends it back claims it too.
+pub type Fixer = anyone | myself
+
+pub fn send_back(edit db: State, edit tx: Tx, seen: Seen<SquareVersion>, note: Note, fixer: Fixer) {
   spec shown = meaning.square_as_shown(old db, seen.value)
+  spec stage = if fixer is :myself { Stage.in_progress((old tx).user_id) } else { Stage.open }
   claim succeeds
     == (roles.may_review(tx.role)
       and shown is some(square)
-      and (old db).stage(seen.value.job_id, square) is :finished(_))
+      and (old db).stage(seen.value.job_id, square) is :finished(_)
+      and (fixer is :anyone or meaning.has_idle_neighbors(old db, seen.value.job_id, square)))
 
   claim if fails { identical(db, old db) }
   claim if succeeds and shown is some(square) {
-    meaning.moves_only(old db, db, seen.value.job_id, square, :open, tx.now)
+    meaning.moves_only(old db, db, seen.value.job_id, square, stage, tx.now)
       and meaning.cancels_only_its_checks(old db, db, seen.value.job_id, square)
       and db.rework(seen.value.job_id, square) is some(rework)
       and rework.note == note
       and rework.beside is none
   }
 
-  (job_id, spot) = permit_as_seen(db, tx, seen, :send_back)
-  reopen(edit db, edit tx, job_id, spot, note, none)
+  (job_id, spot) = permit_as_seen(db, tx, seen, action_for(fixer))
+  reopen(edit db, edit tx, job_id, spot, note, none, fixer)
 }
 
 // Sends back the square with this number, which has to be one of the seam's two.
-pub fn fail_check(edit db: State, edit tx: Tx, seen: Seen<SeamVersion>, number: Int, note: Note) {
+pub fn fail_check(
+  edit db: State,
+  edit tx: Tx,
+  seen: Seen<SeamVersion>,
+  number: Int,
+  note: Note,
+  fixer: Fixer,
+) {
   spec shown = meaning.check_as_shown(old db, seen.value)
   spec chosen = meaning.workable_square(old db, seen.value.job_id, number)
+  spec stage = if fixer is :myself { Stage.in_progress((old tx).user_id) } else { Stage.open }
   claim succeeds
     == (roles.may_review(tx.role)
       and shown is some(check)
       and chosen is some(square)
       and (square == check.first or square == check.second)
-      and (old db).stage(seen.value.job_id, square) is :finished(_))
+      and (old db).stage(seen.value.job_id, square) is :finished(_)
+      and (fixer is :anyone or meaning.has_idle_neighbors(old db, seen.value.job_id, square)))
 
   claim if fails { identical(db, old db) }
   claim if succeeds and shown is some(check) and chosen is some(square) {
-    meaning.moves_only(old db, db, seen.value.job_id, square, :open, tx.now)
+    meaning.moves_only(old db, db, seen.value.job_id, square, stage, tx.now)
       and meaning.cancels_only_its_checks(old db, db, seen.value.job_id, square)
       and db.rework(seen.value.job_id, square) is some(rework)
       and rework.note == note
@@ -152,23 +170,37 @@ pub fn fail_check(edit db: State, edit tx: Tx, seen: Seen<SeamVersion>, number: 
     (edge.second, edge.first)
   }
 
-  permit(db, tx, job_id, spot, :send_back)
+  permit(db, tx, job_id, spot, action_for(fixer))
   if current.status is :unready {
     fail calls.invalid("There's no check here now, since the other square isn't finished.")
   }
 
   seen.check_unchanged(current)
-  reopen(edit db, edit tx, job_id, spot, note, beside)
+  reopen(edit db, edit tx, job_id, spot, note, beside, fixer)
+}
+
+table action_for(fixer: Fixer) -> SquareAction {
+  :anyone => :send_back
+  :myself => :take_over
 }
 
 // The square goes back to being open, and not to whoever traced it, since one of its neighbors may
-// be in progress.
-fn reopen(edit db: State, edit tx: Tx, job_id: Text, spot: Spot, note: Note, beside: Spot?) {
+// be in progress. A claim that follows is in the same change, so nobody can get the square first.
+fn reopen(
+  edit db: State,
+  edit tx: Tx,
+  job_id: Text,
+  spot: Spot,
+  note: Note,
+  beside: Spot?,
+  fixer: Fixer,
+) {
   :finished(tracer_id) = db.stage(job_id, spot) else panic("only a finished square is permitted")
   rework = Rework { note, reviewer_id: tx.user_id, tracer_id, beside }
   record(edit db, edit tx, job_id, spot, :sent_back(rework, db.check_count(job_id, spot)))
   set_stage(edit db, tx, job_id, spot, :open, rework)
   spot.each_neighbor(other => db.cancel_seam(job_id, Edge.between(spot, other)))
+  if fixer is :myself { hold(edit db, edit tx, job_id, spot) }
 }
 
 // Returns how many squares changed. It's judged by how they are now, so it takes no `Seen`.

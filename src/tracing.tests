@@ -26,9 +26,9 @@ type Move =
   | start(Number)
   | release(Number)
   | finish(Number)
-  | send_back(Number)
+  | send_back(Number, Fixer)
   | pass(EdgeIndex)
-  | fail_check(EdgeIndex, is_first: Bool)
+  | fail_check(EdgeIndex, is_first: Bool, Fixer)
   | leave_out(List<Number>)
   | bring_back(List<Number>)
 
@@ -51,14 +51,19 @@ fn edges_of(number: Int) -> List<(Int, Int)> {
 
 fn Model.has_check(self, edge: (Int, Int)) -> Bool { @tracers.has(edge.0) and @tracers.has(edge.1) }
 
+fn Model.has_room_for(self, number: Int) -> Bool {
+  edges_of(number).all(((a, b)) => not @holders.has(a) and not @holders.has(b))
+}
+
 fn Model.allows(self, person: Person, move: Move) -> Bool {
   match move {
-    :start(number) => not @tracers.has(number)
-      and not @left_out.has(number)
-      and edges_of(number).all(((a, b)) => not @holders.has(a) and not @holders.has(b))
+    :start(number) =>
+      not @tracers.has(number) and not @left_out.has(number) and @has_room_for(number)
     :release(number) => @holders.get(number) == person or (@holders.has(number) and person is :lea)
     :finish(number) => @holders.get(number) == person
-    :send_back(number) => person is :rita | :lea and @tracers.has(number)
+    :send_back(number, fixer) => person is :rita | :lea
+      and @tracers.has(number)
+      and (fixer is :anyone or @has_room_for(number))
     :pass(index) => {
       (a, b) = edges[index]
       person is :rita | :lea
@@ -67,7 +72,8 @@ fn Model.allows(self, person: Person, move: Move) -> Bool {
         and @tracers.get(a) != person
         and @tracers.get(b) != person
     }
-    :fail_check(index, _) => person is :rita | :lea and @has_check(edges[index])
+    :fail_check(index, is_first, fixer) =>
+      @has_check(edges[index]) and @allows(person, :send_back(end_of(index, is_first), fixer))
     :leave_out(numbers) => person is :lea
       and numbers.all(number => not @holders.has(number) and not @tracers.has(number))
       and numbers.any(number => not @left_out.has(number))
@@ -81,8 +87,8 @@ fn Model.allows(self, person: Person, move: Move) -> Bool {
 fn Model.is_behind(self, move: Move) -> Bool {
   match move {
     :start(_) | :leave_out(_) | :bring_back(_) => false
-    :release(number) | :finish(number) | :send_back(number) => @moved.has(number)
-    :pass(index) | :fail_check(index, _) => {
+    :release(number) | :finish(number) | :send_back(number, _) => @moved.has(number)
+    :pass(index) | :fail_check(index, _, _) => {
       (a, b) = edges[index]
       @moved.has(a) or @moved.has(b) or @newly_passed.has((a, b))
     }
@@ -94,7 +100,7 @@ fn end_of(index: EdgeIndex, is_first: Bool) -> Number {
 }
 
 fn Model.make(edit self, person: Person, move: Move) {
-  if move is :start(number) | :release(number) | :finish(number) | :send_back(number) {
+  if move is :start(number) | :release(number) | :finish(number) | :send_back(number, _) {
     _ = @moved.add(number)
   }
 
@@ -111,16 +117,17 @@ fn Model.make(edit self, person: Person, move: Move) {
       _ = @sent_back.swap_remove(number)
       @tracers[number] = person
     }
-    :send_back(number) => {
+    :send_back(number, fixer) => {
       _ = @tracers.swap_remove(number)
       _ = @sent_back.add(number)
       for edge in edges_of(number) { _ = @passed.swap_remove(edge) }
+      if fixer is :myself { @make(person, :start(number)) }
     }
     :pass(index) => {
       _ = @passed.add(edges[index])
       _ = @newly_passed.add(edges[index])
     }
-    :fail_check(index, is_first) => @make(person, :send_back(end_of(index, is_first)))
+    :fail_check(index, is_first, fixer) => @make(person, :send_back(end_of(index, is_first), fixer))
     :leave_out(numbers) => for number in numbers { _ = @left_out.add(number) }
     :bring_back(numbers) => for number in numbers { _ = @left_out.swap_remove(number) }
   }
@@ -154,10 +161,17 @@ fn make_real(edit db: State, edit tx: Tx, screen: State, move: Move) {
     :start(number) => start(edit db, edit tx, "job", at(number))
     :release(number) => release(edit db, edit tx, seen_square(screen, number))
     :finish(number) => finish(edit db, edit tx, seen_square(screen, number))
-    :send_back(number) => send_back(edit db, edit tx, seen_square(screen, number), "A gap.")
+    :send_back(number, fixer) =>
+      send_back(edit db, edit tx, seen_square(screen, number), "A gap.", fixer)
     :pass(index) => pass(edit db, edit tx, seen_seam(screen, index))
-    :fail_check(index, is_first) =>
-      fail_check(edit db, edit tx, seen_seam(screen, index), end_of(index, is_first), "A gap.")
+    :fail_check(index, is_first, fixer) => fail_check(
+      edit db,
+      edit tx,
+      seen_seam(screen, index),
+      end_of(index, is_first),
+      "A gap.",
+      fixer,
+    )
     :leave_out(numbers) =>
       _ = leave_out(edit db, edit tx, "job", Set.of(numbers.map(it => at(it))), "Sea")
     :bring_back(numbers) =>
@@ -189,6 +203,7 @@ fn make_in_both(edit db: State, edit model: Model, screen: State, person: Person
   for number in 1..=6 {
     tile = board.tile(db, "job", small, at(number))
     expect tile.status == model.status(number)
+    if model.holders.get(number) is some(holder) { expect tile.analyst?.id == holder.name }
     is_unclaimed = tile.status is :open | :sent_back
     expect tile.is_blocked == (is_unclaimed and not model.allows(person, :start(number)))
     for holder in Person.all {
@@ -218,6 +233,7 @@ type Turn =
   | traced(Number)
   | passed(EdgeIndex)
   | returned(Number)
+  | fixed(Number)
   | out(Number, Number)
   | back(Number)
 
@@ -227,7 +243,12 @@ test "work on a job whose shape keeps changing does what the model does" (turns:
     match turn {
       :traced(number) => trace_in_both(edit db, edit model, :ann, number)
       :passed(index) => make_together(edit db, edit model, [(:rita, :pass(index))])
-      :returned(number) => make_together(edit db, edit model, [(:rita, :send_back(number))])
+      :returned(number) =>
+        make_together(edit db, edit model, [(:rita, :send_back(number, :anyone))])
+      :fixed(number) => {
+        make_together(edit db, edit model, [(:lea, :send_back(number, :myself))])
+        make_together(edit db, edit model, [(:lea, :finish(number))])
+      }
       :out(a, b) => make_together(edit db, edit model, [(:lea, :leave_out([a, b]))])
       :back(number) => make_together(edit db, edit model, [(:lea, :bring_back([number]))])
     }
@@ -253,12 +274,16 @@ fn midway() -> (State, Model) {
 fn every_move() -> List<(Person, Move)> {
   var moves = List<Move>()
   for number in 1..=6 {
-    moves.extend([:start(number), :release(number), :finish(number), :send_back(number)])
+    moves.extend([:start(number), :release(number), :finish(number)])
+    for fixer in Fixer.all { moves.push(:send_back(number, fixer)) }
     moves.extend([:leave_out([number]), :leave_out([number, 4]), :bring_back([number, 4])])
   }
 
   for index in 0..7 {
-    moves.extend([:pass(index), :fail_check(index, true), :fail_check(index, false)])
+    moves.push(:pass(index))
+    for fixer in Fixer.all {
+      moves.extend([:fail_check(index, true, fixer), :fail_check(index, false, fixer)])
+    }
   }
 
   Person.all.flat_map(person => moves.map(move => (person, move)))
