@@ -10,6 +10,8 @@ import ./notices
 import ./people { accepting, invitation, invited }
 import ./team { Team }
 import ./work
+import ./squares
+import ./history
 
 with scenarios
 
@@ -139,6 +141,46 @@ test "sending a square back leaves it no check with a neighbor that's just being
 
     expect winners(replies) == [0, 1, 2]
     expect team.checks() == ["2-3 passed"]
+  })
+}
+
+test "of two who take a square over together, the first holds it, and a claim can't get between" {
+  in_every_order(3, (team, order) => {
+    team.trace(team.ann, [1])
+    (names, notes) = (["Rita", "Lead"], ["A road is missing.", "A track is missing."])
+    replies = arrive(order, [
+      (team.rita, team.take_over(1, note: notes[0])),
+      (team.lead, team.take_over(1, note: notes[1])),
+      (team.bo, team.start(1)),
+    ])
+
+    first = order.first_where(i => i != 2) else panic("an order has every call")
+    expect winners(replies) == [first]
+    square = team.bo.send(Server.squares.detail(team.job, 1))
+    expect square.tile.status is :in_progress and square.tile.analyst?.name == names[first]
+    expect square.fault?.note == notes[first]
+    entries = team.bo.send(Server.history.of_job(team.job, none)).entries
+    expect entries.map(entry => (entry.person, entry.deed)) == [
+      (names[first], :claimed),
+      (names[first], :sent_back(notes[first], 0)),
+      ("Ann", :finished(0)),
+      ("Ann", :claimed),
+    ]
+  })
+}
+
+test "a square is taken over or a neighbor is, or is claimed, by whoever is first" {
+  in_every_order(3, (team, order) => {
+    team.trace(team.ann, [1, 2])
+    replies = arrive(order, [
+      (team.rita, team.take_over(2)),
+      (team.lead, team.take_over(1)),
+      (team.bo, team.start(3)),
+    ])
+
+    expect winners(replies) == if order[0] == 0 { [0] } else { [1, 2] }
+    expect in_progress(team) == if order[0] == 0 { [2] } else { [1, 3] }
+    expect team.with_status(:finished) == if order[0] == 0 { [1] } else { [2] }
   })
 }
 

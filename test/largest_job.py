@@ -2,6 +2,7 @@
 """Takes the largest job from its first claim to its last pass, on the built server.
 
 Four analysts work at once. The server is then killed, and has to come back with the job settled.
+The lead then takes over as many of its squares as can be in progress, with the longest reasons.
 Another job that size is all but left out, in the longest requests, and then deleted.
 """
 import tempfile
@@ -43,6 +44,15 @@ def settle_largest_job(folder):
     return job
 
 
+def take_over_every_other(lead, job):
+    numbers = [row * SIDE + column + 1 for row in range(SIDE) for column in range(row % 2, SIDE, 2)]
+    for number in numbers:
+        seen = lead.call("squares/detail", job_id=job, number=number)["version"]
+        lead.call("squares/send_back", seen=seen, note="🚧" * 500, fixer="myself")
+    assert sorted(square["number"] for square in lead.call("work/own_squares")) == numbers
+    assert lead.call("board/show", id=job)["stitches"] == []
+
+
 def leave_out_nearly_all(lead):
     job = lead.call("jobs/create", details={"name": "Island", "instructions": ""}, grid={"rows": SIDE, "columns": SIDE})
     every_other = ", ".join(str(number) for number in range(2, SIDE * SIDE + 1, 2))
@@ -62,6 +72,8 @@ def main():
             assert [tile["status"] for tile in tiles] == ["settled"] * SIDE * SIDE
 
             lead = signed_in("lead")
+            take_over_every_other(lead, job)
+
             tiles = lead.call("board/show", id=island)["tiles"]
             assert [tile["status"] for tile in tiles] == ["open"] + ["left_out"] * 1599
             assert lead.call("omissions/bring_back", job_id=island, squares="1-1600") == 1599

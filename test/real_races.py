@@ -71,6 +71,24 @@ def race_to_leave_out(pool, lead, analyst):
     assert len(lead.call("history/of_job", job_id=job, before=None)["entries"]) == 1
 
 
+def race_to_take_over(pool, lead, ann, bo):
+    """Bo claims the square and its neighbor, just as the lead sends it back to fix."""
+    job = lead.call("jobs/create", details={"name": "Fix", "instructions": ""}, grid={"rows": 1, "columns": 2})
+    ann.call("squares/start", job_id=job, number=1)
+    ann.call("squares/finish", seen=ann.call("squares/detail", job_id=job, number=1)["version"])
+
+    seen = lead.call("squares/detail", job_id=job, number=1)["version"]
+    winner = race(pool, [
+        (lead, "squares/send_back", {"seen": seen, "note": "A gap.", "fixer": "myself"}),
+        (lead, "squares/send_back", {"seen": seen, "note": "A kink.", "fixer": "myself"}),
+        (bo, "squares/start", {"job_id": job, "number": 2}),
+        (bo, "squares/start", {"job_id": job, "number": 1}),
+    ])
+    statuses = [tile["status"] for tile in lead.call("board/show", id=job)["tiles"]]
+    assert statuses == [["in_progress", "open"], ["in_progress", "open"], ["finished", "in_progress"]][winner]
+    assert len(lead.call("history/of_job", job_id=job, before=None)["entries"]) == [4, 4, 3][winner]
+
+
 def main():
     with tempfile.TemporaryDirectory() as folder, running_server(folder), ThreadPoolExecutor(4) as pool:
         lead = signed_in("lead")
@@ -78,6 +96,7 @@ def main():
         for _ in range(ROUNDS):
             play_round(pool, lead, analysts)
             race_to_leave_out(pool, lead, analysts[0])
+            race_to_take_over(pool, lead, analysts[0], analysts[1])
 
 
 main()
