@@ -12,7 +12,7 @@ import ./tracing { Fixer }
 import ./versions { SeamVersion }
 
 // One of a seam's squares, and how many checks would be canceled if it were sent back.
-pub data Half { tile: Tile, check_count: Int }
+pub data Half { tile: Tile, check_count: Int, take_over_refusal: Text? }
 
 pub data SeamDetail {
   version: SeamVersion,
@@ -51,7 +51,10 @@ export query detail(user: User, db: State, job_id: Text, first: Int, second: Int
   seam = db.seams.get((job_id, edge))
   SeamDetail {
     version,
-    halves: (half(db, job_id, grid, edge.first), half(db, job_id, grid, edge.second)),
+    halves: (
+      half(db, caller, job_id, grid, edge.first),
+      half(db, caller, job_id, grid, edge.second),
+    ),
     is_stacked: edge.first.column == edge.second.column,
     since: seam.map(it => it.pass?.at else it.opened),
     passed_by: seam?.pass.map(it => name_of(db, it.reviewer_id)),
@@ -62,8 +65,12 @@ export query detail(user: User, db: State, job_id: Text, first: Int, second: Int
   }
 }
 
-fn half(db: State, job_id: Text, grid: Grid, spot: Spot) -> Half {
-  Half { tile: board.tile(db, job_id, grid, spot), check_count: db.check_count(job_id, spot) }
+fn half(db: State, caller: Caller, job_id: Text, grid: Grid, spot: Spot) -> Half {
+  Half {
+    tile: board.tile(db, job_id, grid, spot),
+    check_count: db.check_count(job_id, spot),
+    take_over_refusal: access.square_refusal(db, caller, job_id, spot, :take_over)?.message,
+  }
 }
 
 // Goes across the map and then round to its start, so that a reviewer works on nearby ground, and

@@ -30,6 +30,7 @@ pub data SquareDetail {
   sides: List<Side>,
   allowed: List<SquareAction>,
   start_refusal: Text?,
+  take_over_refusal: Text?,
 }
 
 export query detail(user: User, db: State, job_id: Text, number: Int) -> SquareDetail {
@@ -64,6 +65,7 @@ export query detail(user: User, db: State, job_id: Text, number: Int) -> SquareD
       access.square_refusal(db, caller, job_id, spot, action) is none
     }),
     start_refusal: access.square_refusal(db, caller, job_id, spot, :start)?.message,
+    take_over_refusal: access.square_refusal(db, caller, job_id, spot, :take_over)?.message,
   }
 }
 

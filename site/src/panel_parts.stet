@@ -21,3 +21,20 @@ pub view NoteField() {
     </label>
   </div>
 }
+
+// The second way to submit a form for sending back. `refusal` says why it can't be used just now.
+pub view TakeOverButton(refusal: Text?) {
+  <div class="take-over">
+    <button
+      name="fixer"
+      value="myself"
+      disabled={refusal is not none}
+      aria-describedby="take-over-hint"
+    >
+      "Send back and fix it myself"
+    </button>
+    <small id="take-over-hint">
+      {refusal else "Whoever finishes it can't pass its checks, so someone else will have to."}
+    </small>
+  </div>
+}

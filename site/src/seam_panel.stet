@@ -3,10 +3,12 @@ import calls
 import icons { Icon }
 import router
 import widgets/relative_time { RelativeTime }
+import ../../src/records { Note }
 import ../../src/seams { Half, SeamDetail }
 import ../../src/stuck
+import ../../src/tracing { Fixer }
 import ./job_frame { JobFrame }
-import ./panel_parts { NoteField, PanelHeader }
+import ./panel_parts { NoteField, PanelHeader, TakeOverButton }
 import ./words
 
 view SeamPanel(
@@ -91,21 +93,22 @@ view Verdict(seam: SeamDetail) {
   live halves = [seam.halves.0, seam.halves.1]
   var sending_back: Int? = none
 
+  fn send_back(number: Int, note: Note, fixer: Fixer = :anyone) {
+    await Server.seams.send_back(@decision.seen, number, note, fixer: fixer)
+    if @sending_back == number { @sending_back = none }
+    if fixer is :myself { router.step("/jobs/{seam.version.job_id}/squares/{number}") }
+  }
+
   if @halves.first_where(half => half.tile.number == @sending_back) is some(half)
       and seam.may_send_back {
-    <form
-      on.submit={
-        number = half.tile.number
-        await Server.seams.send_back(@decision.seen, number, form)
-        if @sending_back == number { @sending_back = none }
-      }
-    >
+    <form on.submit={await send_back(half.tile.number, form)}>
       <NoteField/>
       <p class="muted">{words.checks_lost(half.check_count)}</p>
       <footer>
         <button type="button" on.click={@sending_back = none}>"Cancel"</button>
         <button class="danger">"Send back square {half.tile.number}"</button>
       </footer>
+      <TakeOverButton refusal={half.take_over_refusal}/>
     </form>
   } else {
     if seam.pass_refusal is none {

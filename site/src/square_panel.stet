@@ -8,7 +8,7 @@ import widgets/toasts
 import ../../src/board { Tile }
 import ../../src/squares { Fault, LeftOut, Side, SquareDetail }
 import ./job_frame { JobFrame }
-import ./panel_parts { NoteField, PanelHeader }
+import ./panel_parts { NoteField, PanelHeader, TakeOverButton }
 import ./timeline { Timeline }
 import ./words
 import ../../src/history
@@ -123,6 +123,7 @@ view Actions(square: SquareDetail) {
         <button type="button" on.click={@is_sending_back = false}>"Cancel"</button>
         <button class="danger">"Send back square {@number}"</button>
       </footer>
+      <TakeOverButton refusal={square.take_over_refusal}/>
     </form>
   } else if not square.allowed.is_empty() {
     <div class="actions">

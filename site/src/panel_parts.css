@@ -1,0 +1,2 @@
+.take-over { display: grid; gap: 0.35rem }
+.take-over small { color: var(--muted-foreground) }
