@@ -82,7 +82,7 @@ Nobody gets an account without an invitation, and someone who isn't signed in se
 - A left-out square keeps its number and place, and recedes on the map and the job's card. It can't be claimed, is never offered, and is on nobody's list of squares, though a notice about it stays. Its panel says who left it out, when and why. It has no seams, and the address of one says so.
 - A request's line in the history names just the squares that it changed, as ranges. It's in each of their histories too, and counts in nobody's figures.
 - The map shows numbers only while they're large enough to read. It marks a passed seam, except between two settled squares, where the seam can still be pressed.
-- The outline of the square whose panel is open, or of an open seam's two squares, shows whole, over the marks of any seams.
+- The outline of the square whose panel is open, or of an open seam's two squares, shows whole, over the marks of passed seams. A waiting check's pill sits on top of it, so that it can still be seen.
 - On the first screen, a sent-back square says when it's waiting for a neighbor that's in progress.
 - Archiving a job freezes its claims as they are, and takes it off the first screen's cards and the list of checks. Archiving or restoring it leads to its map, unless its settings have unsaved changes.
 - Disabling or demoting a lead withdraws every unaccepted invitation that they were the last to send, whatever its role, just as "Withdraw invitation" does. Enabling or promoting them again brings none back. Changing an invited person's role doesn't count as sending their invitation.

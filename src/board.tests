@@ -4,6 +4,7 @@ import ./jobs { new_job }
 import ./main { play }
 import ./team { Team }
 import ./squares
+import ./work
 
 with scenarios
 
@@ -137,5 +138,28 @@ test "in a real browser, a press opens a square, and dragging the zoomed map doe
     wait(1s)
     tab.drag("Square 7: open", "Square 6: open")
     expect tab.address() == "/jobs/{team.job}/squares/6"
+  })
+}
+
+// What comes later in a drawing is painted on top.
+test "an open square's outline is over the passed seams, and under the waiting checks"
+    with test_tabs {
+  play(() => {
+    team = Team()
+    team.trace(team.ann, [1, 2, 5, 6])
+    for (first, second) in [(1, 5), (5, 6)] { team.rita.send(team.pass(first, second)) }
+    tab = team.rita.open_tab("/jobs/{team.job}")
+    for (target, rings) in [("Seam 5–6: passed", 2), ("Square 5: finished", 1)] {
+      tab.click(target)
+      expect tab.count(css(".stitch.is-passed ~ .ring")) == rings
+      expect tab.count(css(".ring ~ :is(.tile, .stitch.is-passed)")) == 0
+      expect tab.count(css(".ring ~ .stitch.is-waiting")) == 2
+    }
+
+    tab.click("Send back…")
+    tab.type("What has to be fixed?", "A bridge is missing.")
+    tab.click("Send back square 5")
+    expect tab.is_visible("Square 5: sent back") and team.with_status(:in_progress) == []
+    expect team.ann.send(Server.work.own_squares()).map(square => square.number) == [5]
   })
 }

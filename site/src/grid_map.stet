@@ -3,6 +3,7 @@ import router
 import unicode
 import ../../share/grid { Direction, Grid, Spot }
 import ../../src/board { Board, Stitch, Tile }
+import ../../src/progress { SeamStatus }
 import ./picking
 import ./words
 
@@ -35,8 +36,6 @@ pub view GridMap(board: Board, my_id: Str, scale: F64, on.reach: List<Int>) {
       router.step("/jobs/{board.id}/squares/{number}")
     }
   }
-
-  fn is_settled(number: Int) -> Bool { board.tiles[number - 1].status is :settled }
 
   fn move_from(number: Int, direction: Direction) {
     if @grid.spot_of(number)?.next(direction) is some(spot) and @grid.has(spot) {
@@ -80,6 +79,8 @@ pub view GridMap(board: Board, my_id: Str, scale: F64, on.reach: List<Int>) {
         on.tab_in={on.reach([tile.number])}
       />
     }
+    // The rings go over the passed seams, but under the waiting ones, which they'd all but hide.
+    <Stitches board={board} status={:passed}/>
     for number in @chosen if @grid.spot_of(number) is not none {
       (x, y) = middle_of(@grid, number)
       <rect class="ring" x={x - 47} y={y - 47} width="94" height="94" rx="10"/>
@@ -88,15 +89,21 @@ pub view GridMap(board: Board, my_id: Str, scale: F64, on.reach: List<Int>) {
       (x, y) = middle_of(@grid, @grid.number_of(corner))
       <rect class="ring corner" x={x - 44} y={y - 44} width="88" height="88" rx="10"/>
     }
-    for stitch in board.stitches key (stitch.first, stitch.second) {
-      <StitchShape
-        stitch={stitch}
-        is_settled={(is_settled(stitch.first), is_settled(stitch.second))}
-        grid={@grid}
-        on.open={router.step("/jobs/{board.id}/seams/{stitch.first}/{stitch.second}")}
-      />
-    }
+    <Stitches board={board} status={:waiting}/>
   </svg>
+}
+
+view Stitches(board: Board, status: SeamStatus) {
+  fn is_settled(number: Int) -> Bool { board.tiles[number - 1].status is :settled }
+
+  for stitch in board.stitches if stitch.status == status key (stitch.first, stitch.second) {
+    <StitchShape
+      stitch={stitch}
+      is_settled={(is_settled(stitch.first), is_settled(stitch.second))}
+      grid={board.grid}
+      on.open={router.step("/jobs/{board.id}/seams/{stitch.first}/{stitch.second}")}
+    />
+  }
 }
 
 table direction_of(key: Str) -> Direction? {
