@@ -1,5 +1,5 @@
 // One seam, where a reviewer passes its check or sends one of its two squares back.
-import calls
+import calls { Seen }
 import icons { Icon }
 import router
 import widgets/relative_time { RelativeTime }
@@ -7,6 +7,7 @@ import ../../src/records { Note }
 import ../../src/seams { Half, SeamDetail }
 import ../../src/stuck
 import ../../src/tracing { Fixer }
+import ../../src/versions { SeamVersion }
 import ./job_frame { JobFrame }
 import ./panel_parts { NoteField, PanelHeader, TakeOverButton }
 import ./words
@@ -93,15 +94,15 @@ view Verdict(seam: SeamDetail) {
   live halves = [seam.halves.0, seam.halves.1]
   var sending_back: Int? = none
 
-  fn send_back(number: Int, note: Note, fixer: Fixer = :anyone) {
-    await Server.seams.send_back(@decision.seen, number, note, fixer: fixer)
+  fn send_back(seen: Seen<SeamVersion>, number: Int, note: Note, fixer: Fixer = :anyone) {
+    await Server.seams.send_back(seen, number, note, fixer: fixer)
     if @sending_back == number { @sending_back = none }
-    if fixer is :myself { router.step("/jobs/{seam.version.job_id}/squares/{number}") }
+    if fixer is :myself { router.step("/jobs/{seen.value.job_id}/squares/{number}") }
   }
 
   if @halves.first_where(half => half.tile.number == @sending_back) is some(half)
       and seam.may_send_back {
-    <form on.submit={await send_back(half.tile.number, form)}>
+    <form on.submit={await send_back(@decision.seen, half.tile.number, form)}>
       <NoteField/>
       <p class="muted">{words.checks_lost(half.check_count)}</p>
       <footer>
