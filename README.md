@@ -1,6 +1,6 @@
 # Tiles and Their Seams
 
-A work grid for tracing roads from satellite images. A lead divides a job into numbered squares. Analysts claim a square, trace it in their own tool and mark it finished, and its neighbors wait meanwhile. Wherever two finished squares meet, a check opens on their shared edge, or *seam*. A reviewer passes it or sends one square back, and the map shows the settled areas growing as everyone works. Where the ground needs no tracing, such as sea, a lead can leave squares out of the job, and bring them back later.
+A work grid for tracing roads from satellite images. A lead divides a job into numbered squares. Analysts claim a square, trace it in their own tool and mark it finished, and its neighbors wait meanwhile. Wherever two finished squares meet, a check opens on their shared edge, or *seam*. A reviewer passes it or sends one square back, for anyone or themselves to fix, and the map shows the settled areas growing as everyone works. Where the ground needs no tracing, such as sea, a lead can leave squares out of the job, and bring them back later.
 
     ADMIN_EMAIL=you@example.com ADMIN_PASSWORD=… stet run --watch
 
@@ -21,13 +21,13 @@ Disable them or give them another role, under People. That withdraws the unaccep
 - Two squares that share an edge are never in progress at once.
 - An edge has a check just when both of its squares are finished.
 - A check is canceled only by sending back one of its own two squares.
-- A square is claimed in one's own name, finished only by its holder, released only by them or a lead, and sent back only by a reviewer or a lead.
+- A square is claimed in one's own name, finished only by its holder, released only by them or a lead, and sent back only by a reviewer or a lead. A finished square goes straight to being in progress only in the name of whoever sends it back.
 - A square's revision, which tells whether a screen is behind, goes up whenever it's claimed, released, finished or sent back.
 - A square that's sent back names the person who traced it. Its reason stays as it was through every claim and release, and goes when it's finished again.
 - A check starts out waiting and is passed once, by a reviewer or a lead who didn't finish either square as it now stands.
 - A left-out square is never in progress or finished, and has no check.
 - Only a lead leaves squares out or brings them back, and never in an archived job. Doing so changes no claim, no check and no reason for sending back.
-- Every claim, release, finish, pass and sending back adds just one entry to the history, which says who did what and when. So does every leaving out and bringing back, whose entry has just the squares that changed, and any reason. No other entry is added, none is changed, and none is removed unless its job is deleted.
+- Every claim, release, finish, pass and sending back adds just one entry to the history, which says who did what and when. So does every leaving out and bringing back, whose entry has just the squares that changed, and any reason. "Send back and fix it myself" adds one for the sending back and one for the claim, though their order is only tested. No other entry is added, none is changed, and none is removed unless its job is deleted.
 - Whoever loses a square to a lead's release gets a notice of who released it and when, and nobody gets one otherwise. It goes when they claim that square again. No other step removes it, and nobody else can.
 - Only a lead changes a job. Its grid keeps its size, it isn't deleted once a square has been claimed, and its squares and checks don't change while it's archived.
 - Only a lead sets someone else's name.
@@ -36,6 +36,7 @@ These are proved of the seven steps, in src/tracing.stet. The compiler refuses a
 
 - Each step is accepted just when NOTES.md allows it, and changes nothing if it's refused.
 - Finishing, releasing, passing and sending back are refused if the square or the check isn't at the version that the browser sent. A square's version leaves out the checks on its edges.
+- "Send back and fix it myself" is accepted just when sending back would be and no neighbor is in progress. In one step, it cancels the same checks, saves the same reason, and leaves the square held by whoever pressed it.
 - Leaving out and bringing back change all of the chosen squares that aren't already as asked, and no others, and leave at least one square in the job. Reading what was typed, and which square a refusal names, are only tested.
 - Each other step changes only the square or the check that was asked for. Finishing also opens a check with each finished neighbor, and sending back cancels those on the square's own edges. Every other square and check is left as it was, in every job.
 
@@ -60,9 +61,10 @@ These are proved of the exports that the screens call.
 `stet test --thorough --scripts` covers the rest.
 
 - The steps agree with a plain model on generated moves and races, and on every race of two moves from one position.
-- Eleven races go through the server in every order of arrival, while the first call is still being saved. Three are also run 200 times each on the built server. Four simulations shuffle the server's own tasks as well, though only in about ten orders each, unless you add `--for`.
+- Thirteen races go through the server in every order of arrival, while the first call is still being saved. Four are also run 200 times each on the built server. Four simulations shuffle the server's own tasks as well, though only in about ten orders each, unless you add `--for`.
 - Disabling or demoting a lead withdraws just their invitations, as a plain model does on generated changes to the team. The server also checks at every save that no recorded invitation's sender has been disabled or demoted.
 - A lost reply or a crash doesn't repeat or lose a claim.
+- "Send back and fix it myself" opens the square's panel, is disabled beside a square that's in progress, comes after the plain button by keyboard, and fits on a phone. The outline of an open square is drawn after the marks of passed seams.
 - The page draws what it's sent, and stops a decision about a square or a check that changed while it was open.
 - Typed numbers and ranges are read as a plain model reads them. Picking squares and blocks works by pointer, keyboard and touch, and a refusal keeps the choice and the reason.
 - Percentages and totals count only what's in the job, a left-out square is on nobody's list, and the history writes the right ranges. The map's numbers show only while they can be read, which is tested in Chromium alone.
@@ -71,11 +73,11 @@ These are proved of the exports that the screens call.
 - A search finds just the rows that show what was typed, and no button beside a job's settings or a reason for sending back loses what was written there. The longest names fit on a phone, and one that's written from right to left doesn't move what's beside it.
 - Squares are numbered along each row. The lists of checks, of one's own squares and of the history are right, and "Claim the next square" picks as NOTES.md says.
 - A visitor sees no job, nobody joins without an invitation, and only a lead manages people or sees email addresses. No table is `Private`, since the whole team may see every square, check and entry, and a notice says no more than the history does.
-- The built server takes a job of 40 by 40 from its first claim to its last pass, and leaves out all but one square of another. The page is tried on one that size in a real browser.
+- The built server takes a job of 40 by 40 from its first claim to its last pass, sends back half of its squares for the lead to fix, and leaves out all but one square of another. The page is tried on one that size in a real browser.
 
 ## Finding your way
 - share/grid.stet is the geometry, and share/ranges.stet reads and writes a choice such as "1-4, 9". Both sides use them.
-- In src/, start with records.stet and state.stet, which have the saved rows and their rules. access.stet says who may do what, and tracing.stet has the steps. meaning.stet defines the words that the claims use. The files that routes.stet lists export what the screens call.
+- In src/, start with records.stet and state.stet, which have the saved rows and their rules. access.stet says who may do what, and tracing.stet has the steps. They call "Send back and fix it myself" *taking over*. meaning.stet defines the words that the claims use. The files that routes.stet lists export what the screens call.
 - The page starts in site/src/app.stet. job_frame.stet is a job's map, panning.stet keeps one's place on it, picking.stet has the squares that a lead is choosing on it, and the `_panel` and `_panels` files are what's beside it.
 - The .tests files are the tests. Add each new screen to src/screens.tests. package.stet limits what the server and the page can access. Run `stet accept` after changing a saved type.
 
