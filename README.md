@@ -16,46 +16,56 @@ Disable them or give them another role, under People. That withdraws the unaccep
 - **If they can change the server's settings,** a new ADMIN_EMAIL would make them a lead again.
 
 ## What's proved
-`stet prove` shows that no mutation can break these, including any that's added later, and none may opt out. The server also tests them at every save.
+`stet prove` shows three groups of things about the server. "Where the proofs stop" says what they leave out.
+
+### What's saved
+No request can break these rules, even by code that's added later. The server also tests them at every save.
 
 - Two squares that share an edge are never in progress at once.
 - An edge has a check just when both of its squares are finished.
 - A check is canceled only by sending back one of its own two squares.
-- A square is claimed in one's own name, finished only by its holder, released only by them or a lead, and sent back only by a reviewer or a lead. A finished square goes straight to being in progress only in the name of whoever sends it back.
-- A square's revision, which tells whether a screen is behind, goes up whenever it's claimed, released, finished or sent back.
-- A square that's sent back names the person who traced it. Its reason stays as it was through every claim and release, and goes when it's finished again.
 - A check starts out waiting and is passed once, by a reviewer or a lead who didn't finish either square as it now stands.
+- People claim squares only for themselves. Only its holder finishes a square, and only they or a lead release it.
+- Only a reviewer or a lead sends a square back. If it goes straight to being in progress, that person holds it.
+- A square that's sent back names the person who traced it, and keeps its reason until it's finished again.
+- A square gets a new version whenever it's claimed, released, finished or sent back. That's how the server tells that a screen is behind.
 - A left-out square is never in progress or finished, and has no check.
-- Only a lead leaves squares out or brings them back, and never in an archived job. Doing so changes no claim, no check and no reason for sending back.
-- Every claim, release, finish, pass and sending back adds just one entry to the history, which says who did what and when. So does every leaving out and bringing back, whose entry has just the squares that changed, and any reason. "Send back and fix it myself" adds one for the sending back and one for the claim, though their order is only tested. No other entry is added, none is changed, and none is removed unless its job is deleted.
-- Whoever loses a square to a lead's release gets a notice of who released it and when, and nobody gets one otherwise. It goes when they claim that square again. No other step removes it, and nobody else can.
-- Only a lead changes a job. Its grid keeps its size, it isn't deleted once a square has been claimed, and its squares and checks don't change while it's archived.
+- Only a lead leaves squares out or brings them back. That changes no claim, no check and no reason for sending back.
+- Every claim, release, finish, pass, sending back, leaving out and bringing back adds just one entry to the history, which says who did what and when. "Send back and fix it myself" adds two, for the sending back and the claim. An entry for leaving out or bringing back lists just the squares that changed.
+- The history gets no other entries. None is changed, and none is removed unless its job is deleted.
+- Whoever loses a square to a lead's release gets a notice of who released it and when, and nobody gets one otherwise. It stays until they dismiss it or claim that square again.
+- Only a lead changes a job. Its grid keeps its size, and it isn't deleted once a square has been claimed.
+- While a job is archived, none of its squares or checks changes, and no square is left out or brought back.
 - Only a lead sets someone else's name.
 
-These are proved of the seven steps, in src/tracing.stet. The compiler refuses an export that edits a square, a check, what's left out or the history by itself. Outside a step, only src/notices.stet may remove a notice, and only src/jobs.stet may delete a job's rows.
+### What each step does
+The steps are claiming, releasing, finishing, passing, sending back, leaving out and bringing back. They're in src/tracing.stet, and the compiler refuses any other code that edits a square, a check, what's left out or the history, apart from deleting a job.
 
-- Each step is accepted just when NOTES.md allows it, and changes nothing if it's refused.
-- Finishing, releasing, passing and sending back are refused if the square or the check isn't at the version that the browser sent. A square's version leaves out the checks on its edges.
-- "Send back and fix it myself" is accepted just when sending back would be and no neighbor is in progress. In one step, it cancels the same checks, saves the same reason, and leaves the square held by whoever pressed it.
-- Leaving out and bringing back change all of the chosen squares that aren't already as asked, and no others, and leave at least one square in the job. Reading what was typed, and which square a refusal names, are only tested.
-- Each other step changes only the square or the check that was asked for. Finishing also opens a check with each finished neighbor, and sending back cancels those on the square's own edges. Every other square and check is left as it was, in every job.
+- A step is accepted just when NOTES.md's rules about roles, squares and checks allow it, and changes nothing if it's refused.
+- Finishing, releasing and sending back are refused if the browser sends an old version of the square. A change to the checks on its edges doesn't make it old.
+- Passing or sending back from a seam's panel is refused if that check, or either of its squares, has changed from the version that the browser sends. So there, someone else's pass does stop a sending back, which NOTES.md doesn't mention.
+- "Send back and fix it myself" is accepted just when sending back would be and no neighbor is in progress. It cancels the same checks and saves the same reason, and whoever pressed it holds the square at once.
+- Leaving out and bringing back change all of the chosen squares that aren't already as asked, and no others. At least one square stays in the job.
+- Every other step changes only the square or the check that was asked for. Finishing also opens a check with each finished neighbor, and sending back cancels those on the square's own edges. All other squares and checks stay as they were, in every job.
 
-These are proved of the exports that the screens call.
-
-- The map and the job cards are sent every square's true status, by that job's own grid. A square is settled just when it's finished and its seams with the squares that are in the job have all passed, so never beside an unfinished one that's in the job.
-- The map is sent each of the job's checks once, with its true status, and is told just which squares wait for a neighbor. There's a card for just the jobs that aren't archived, with its count of waiting checks.
-- Every square and seam has a panel, which is sent its true status and its current version.
+### What the screens get
+- The map and the job cards are sent every square's true status. A square is settled just when it's finished and its seams with the squares that are in the job have all passed. So none is settled beside an unfinished square that's in the job.
+- The map is sent each of the job's checks once, with its true status, and is told just which squares wait for a neighbor.
+- Each job that isn't archived has a card, with its true count of waiting checks. No other job has one.
+- Every square and seam has a panel, which is sent its own true status and current version.
 - Each person's figures are the counts of the job's history entries.
 - "Claim the next square" claims the square that it names. It's accepted just when a square is free, and the screen is told whether one is.
 - A lead can delete any job in which no square was ever claimed. Its history and its left-out squares go with it, and no other job's do.
 - Everyone is sent all of their own notices, each with its true square and time, and nobody else's. Dismissing one removes just that notice, never a newer one for the same square, and adds nothing to the history.
-- Given the list of members, the checks that are found to be stuck are just those that NOTES.md calls so. In a job that isn't archived, those are just the waiting checks that no active member may pass. Reading the members, and sending the answer, are only tested.
+- Given the list of the team's members, a waiting check is found to be stuck just when every active reviewer and lead finished one of its squares.
 
 ### Where the proofs stop
-- They trust Stet's store, and its sign-in to say who is calling and in what role.
-- They end at what the server sends. Nothing about the page is proved, not even that it sends back the version that it showed.
-- They say nothing of a call that panics, which saves nothing. That no valid step panics is only tested, and so is that each export calls the step that it's named for.
-- The rules about how rows change don't look back at what an earlier release saved. A new release does test the old rows for neighbors in progress, missing or stray checks, work on left-out squares, and squares or history with no job.
+- **Nothing about the page is proved.** An open panel follows other people's changes, and so sends the newest version. It's then the page that stops a decision on something that changed meanwhile. That's only tested, and REVIEWS.md has a case that it misses.
+- **The rest of what the screens get is only tested.** That includes who holds or traced a square, the reasons that are shown, the lines of the history and their order, and what a panel says of the squares and seams beside it. So are reading the team's members and sending the list of stuck checks.
+- **Reading what people type is only tested.** That covers a choice such as "1-4, 9", and refusing a reason that's blank or too long. So is the wording of a refusal, and which square it names.
+- **Who has which role isn't proved.** The proofs trust Stet's store, and its sign-in to say who is calling and in what role. Inviting people, giving roles and disabling accounts are only tested.
+- **A request that panics saves nothing, and the proofs don't cover it.** It's only tested that no valid step panics, and that each request runs the step that it's named for.
+- **What an earlier release saved isn't proved.** A new release does test it for neighbors in progress, missing or stray checks, work on left-out squares, and squares or history with no job.
 
 ## What's only tested
 `stet test --thorough --scripts` covers the rest.
