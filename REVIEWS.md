@@ -32,3 +32,40 @@ These gaps are as README.md and NOTES.md describe them, and could still hurt som
 - A half-written reason, through a link, the map, Back, a reload and someone else's sending back. It was always kept or quoted.
 - Odd ranges, blank and overlong reasons, odd names, grids of 1 by 40 and 40 by 1, and a phone's screen.
 - Twenty jobs of 40 by 40, with 24,960 checks waiting. The first screen, the list of checks and a map each opened in under 1.5 s, and a pass showed in about 0.1 s.
+
+## 2027-01-09, a second review, of e0ee077
+This looked where the review above didn't: sessions, window sizes, scrolling, mail, upgrades and damaged files. It found three more bugs, all on the page. Each was seen in Chromium, on the built server. The job and the people are as above.
+
+### Bugs
+**1. After signing in again, a reviewer can pass or send back a tracing that was redone while their panel was open.**
+- Input: Ann finishes 1 and 2. Rita presses square 1 on the map, presses "Send back…" and writes "Old fault". Her session ends, since she changes her password on another device, and the page asks her to sign in again. Lee sends 1 back, and Ann claims and finishes it again. Rita signs in there, finds her form as she left it, and presses "Send back and fix it myself".
+- Right answer: that press is stopped with "has changed since", as it is if she was only offline meanwhile. The ticket's case 5 refuses a form "that she opened before Lee sent 1 back and Ann claimed and finished it again". README.md says that the page "stops a decision about a square or a check that changed while it was open".
+- What happened: the first press sent Ann's new tracing back with "Old fault", canceled its check and gave Rita the square, with no warning. On seam 1–2, opened by "Review 1 check", the plain "Send back square 1" and "Pass: the roads meet" each went through too. Unlike the earlier review's first bug, this needs no notice and no wait. Every session ends 30 days after its sign-in, and in a scene that had the same result.
+
+**2. On a large phone that's held sideways, the map shrinks to a sliver or disappears.**
+- Input: Lee opens Delta on a touch screen of 844 by 390, and then of 844 by 340, which leaves room for a browser's bars.
+- Right answer: a map that can be read and pressed, even if the page has to scroll. It's the app's main screen, and on a smaller phone, of 667 by 375, each square is 48 pixels wide.
+- What happened: at 844 by 390 the whole map is 32 pixels high, with squares of under 8 and no numbers. Zooming doesn't enlarge that frame. At 844 by 340 there's no map at all, just its key and its zoom buttons. The page can't be scrolled to more, and opening a panel doesn't help. An analyst gets 26 pixels at that size. At 915 by 356, a job of 6 rows of 8 named "Mekong Delta, north sheet" has squares of 2 pixels.
+
+**3. A square that's pressed on the map opens its panel as far down as the last panel was scrolled.**
+- Input: Delta has 1,000 characters of instructions. Ann finishes every square. Rita passes 7's four seams and sends 7 back, Ann finishes it again, and Rita sends it back again. In a window of 1366 by 650, Ann scrolls the panel beside the map to its end, and presses 7 on the map.
+- Right answer: the panel opens at its top, as it does from a link to that square.
+- What happened: it opened 391 pixels down, showing only the history. Its title, its status, the box with the reason and "Claim square 7" were all out of sight until she scrolled up. With no instructions and a shorter history, just the title was hidden.
+
+### For the owner to decide
+- **Should a notice of a release bring itself into view?** Ann holds 7, and has scrolled the panel down to read the instructions. Lee releases 7. "Stop tracing it" is added above what she can see, and nothing in the panel scrolls to it, so she may go on tracing.
+- **Should a lead be told when an invitation can't be delivered?** If the mail relay refuses the address, as for a typo, People goes on showing "Invited". Only the server's log says that it gave up.
+- **Should the list of checks keep its search?** Rita searches, opens a check and goes Back. The search is empty, and every check is listed again.
+- **Is it enough to rely on backups if the data is cut short after a crash?** I killed the server and cut its journal in half. It started as usual, without the job that had been saved. After a clean stop it notices such a cut and refuses to start. That's Stet's store, and not this app's code.
+- **Should the oldest invitations still outlast their sender?** This gap is as README.md describes it. Max invited Nia as a lead on a release that didn't record senders. After the upgrade Lee disabled him, and her invitation stayed.
+
+### What else was tried, and held
+- Upgrading from two earlier commits, with pages open. The squares, history, figures and people were kept, and a half-written reason was still saved. A page that was too old asked to be reloaded.
+- A second server on the same data, a changed byte in the journal, an empty journal and a missing folder with DATA_THERE. Each refused to start. Restarting with a disabled lead's or an analyst's address as ADMIN_EMAIL gave neither any more access.
+- Mail through a relay on this machine that refused, deferred or was down, with a restart. The waiting invitation arrived once, and a withdrawn one didn't. Odd, repeated and capitalized addresses, and no mail settings at all.
+- A stale decision after a restart, after being offline, after archiving and restoring, and a release of a square that had changed hands. Each was stopped. So was the later of two leads' edits to one job's instructions.
+- Typing and picking squares together, through Back, a reload and refusals, by mouse and by touch. Huge numbers in fields and addresses, and reasons of only Unicode spaces.
+- Paging the history while work went on, the list of checks shrinking under its second page, searching for "1-2" with a hyphen, eight tabs in one browser, and dark mode.
+- Sixteen people, each with the map open, claiming and finishing on a job of 40 by 40. No claim took over 25 ms, and every map had caught up within a second of the last step.
+
+Not tried: `stet deploy docker`, restoring a backup, a proxy with TLS, and any browser but Chromium. The phones were Chromium's emulation.
