@@ -1,8 +1,9 @@
 // Decisions from a panel that was open while its square or its seam changed.
 import test_tabs { BrowserTab, css }
-import server/scenarios { wait }
+import server/scenarios { TestClient, wait }
 import ./account { sign_in_by_form, signed_in }
 import ./main { play }
+import ./people { invited }
 import ./team { Team }
 import ./history
 import ./squares
@@ -113,4 +114,129 @@ test "a colleague's pass stops the first press in that seam's form, and not in a
     team.lead.send(team.pass(1, 2))
     expect presses(team, tab, "Send back square 1") == count
   })
+}
+
+// ## Whatever happens while a panel is open
+
+// Every way to decide on square 1. `opener` brings up a form, and `answer` is a dialog's button.
+table Choice     | panel: Str  | opener: Str?   | button: Str          | answer: Str? {
+  pass           | "seams/1/2" | none           | pass                 | none
+  seam_send_back | "seams/1/2" | "Send back 1…" | "Send back square 1" | none
+  seam_take_over | "seams/1/2" | "Send back 1…" | take_over            | none
+  send_back      | "squares/1" | "Send back…"   | "Send back square 1" | none
+  take_over      | "squares/1" | "Send back…"   | take_over            | none
+  release        | "squares/1" | none           | "Release"            | "Release it"
+  finish         | "squares/1" | none           | "Mark finished"      | "Yes, it's finished"
+}
+
+fn Choice.press(self, tab: BrowserTab) {
+  tab.click(@button)
+  if @answer is some(answer) { tab.click(answer) }
+}
+
+// Brings square 1 to where the choice can be made. Lee is the lead who makes it.
+fn Choice.prepare(self, team: Team, lee: TestClient) {
+  match self {
+    :release => team.bo.send(team.start(1))
+    :finish => lee.send(team.start(1))
+    else => team.trace(team.ann, [1])
+  }
+}
+
+fn Choice.undo(self, team: Team) {
+  team.lead.send(if self is :release | :finish { team.release(1) } else { team.send_back(1, 2) })
+}
+
+// Only the first of these changes square 1.
+type Happening =
+  | redone
+  | work_elsewhere
+  | minutes_pass
+  | notice_dismissed
+  | square_pressed
+  | network_lost
+  | comes_back
+  | tab_hidden
+  | session_ends
+
+type Happenings = List<Happening> where it.size <= 6
+
+// Puts Lee in front of a page that's signed in and up to date.
+fn come_back(tab: BrowserTab) {
+  tab.show()
+  tab.set_network(:ok)
+  wait(1m)
+  if tab.is_visible("Your session has ended.") { sign_in_by_form(tab, "lee", "a-password") }
+  wait(1s)
+}
+
+fn check_first_press(choice: Choice, happenings: [Happening]) {
+  team = Team()
+  (first_device, lee_id) = invited("Lee", :lead)
+  var lee = signed_in("lee")
+  team.trace(team.ann, [2])
+  choice.prepare(team, lee)
+  tab = first_device.open_tab("/jobs/{team.job}/{choice.panel}")
+  if choice.opener is some(opener) { write_reason(tab, opener) }
+
+  for happening in happenings {
+    match happening {
+      :redone => {
+        choice.undo(team)
+        wait(5s)
+        choice.prepare(team, lee)
+      }
+      :work_elsewhere => team.take_from(team.bo, 8)
+      :minutes_pass => wait(11m)
+      :session_ends => {
+        for is_disabled in [true, false] {
+          team.lead.send(Server.people.set_disabled(lee_id, is_disabled))
+        }
+
+        lee = signed_in("lee")
+      }
+      :tab_hidden => tab.hide()
+      :network_lost => tab.set_network(:offline)
+      :comes_back => come_back(tab)
+      :notice_dismissed => {
+        team.take_from(lee, 12)
+        come_back(tab)
+        tab.click("Dismiss the notice for square 12 of Delta")
+      }
+      :square_pressed => {
+        come_back(tab)
+        tab.click(if choice.panel == "squares/1" { css("#square-1") } else { "Seam 1–2: waiting" })
+      }
+    }
+
+    wait(5s)
+  }
+
+  come_back(tab)
+  if choice.opener is not none { expect tab.value(field) == "Old fault" }
+  was_stopped = is_stopped(team, tab, () => choice.press(tab))
+  expect was_stopped == happenings.has(:redone)
+  if was_stopped { expect not is_stopped(team, tab, () => choice.press(tab)) }
+}
+
+test "a first press is stopped just if its square was redone, whatever else happened" (
+  choice: Choice,
+  happenings: Happenings,
+) {
+  set_time_limit(5m)
+  play(() => check_first_press(choice, happenings))
+}
+
+// Few generated cases are run, so these two try every choice with every happening.
+test "nothing that happens round a change counts as being told of it" {
+  set_time_limit(5m)
+  play(() => {
+    (choice, other) = (each(Choice.all), each(Happening.all))
+    check_first_press(choice, [other, :redone, other])
+  })
+}
+
+test "a change still stops a press after all else has happened, and nothing else does" {
+  set_time_limit(5m)
+  play(() => check_first_press(each(Choice.all), Happening.all[each(0, 1)..]))
 }
