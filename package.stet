@@ -20,8 +20,10 @@ limits src/main.stet
 // The sites that the page may load from or send to. It checks each address against this as it runs (stet doc NEEDS, Pages).
 limits site
   may connect to self
-  // This forgives a change once anything else is saved, even a sign-in.
+  // Decisions go through deciding.stet. Stet's own helper forgives a change once anything else is
+  // saved, even a sign-in.
   nobody may use calls.deciding_on
+  only site/src/deciding, site/src/release_notices may use calls.Seen.of
 
 ui site/
 shared share/  // Both the server and the page may import these files, so anyone can read them.

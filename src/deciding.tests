@@ -6,7 +6,6 @@ import ./main { play }
 import ./people { invited }
 import ./team { Team }
 import ./history
-import ./squares
 
 with scenarios, test_tabs
 
@@ -21,11 +20,12 @@ fn team_with_check() -> Team {
   team
 }
 
-fn redo(team: Team) {
+// The pauses let a page that's following changes show each step.
+fn redo(team: Team, pause: Duration = 5s) {
   team.lead.send(team.send_back(1, beside: 2))
-  wait(5s)
+  wait(pause)
   team.trace(team.ann, [1])
-  wait(5s)
+  wait(pause)
 }
 
 // A change of password ends someone's sessions on their other devices.
@@ -90,6 +90,7 @@ test "signing in again doesn't let an old form send back what was redone meanwhi
 }
 
 test "dismissing a notice doesn't let a reviewer decide on what was redone long before" {
+  set_time_limit(2m)
   play(() => {
     (team, is_redone) = (team_with_check(), each(true, false))
     team.take_from(team.rita, 12)
@@ -97,7 +98,13 @@ test "dismissing a notice doesn't let a reviewer decide on what was redone long 
     tab = team.rita.open_tab("/jobs/{team.job}/{panel}")
     if button != pass { write_reason(tab, "Send back…") }
     if is_redone { redo(team) }
-    wait(each(11m, 24h))
+    wait(11m)
+    if each(false, true) {
+      tab.hide()  // A day of following changes would be slow to simulate.
+      wait(24h)
+      tab.show()
+    }
+
     tab.click("Dismiss the notice for square 12 of Delta")
     expect tab.count(css(".releases")) == 0
     if button != pass { expect tab.value(field) == "Old fault" }
@@ -113,6 +120,110 @@ test "a colleague's pass stops the first press in that seam's form, and not in a
     write_reason(tab, opener)
     team.lead.send(team.pass(1, 2))
     expect presses(team, tab, "Send back square 1") == count
+  })
+}
+
+test "a Pass that a seam's first check has brought takes one press, unless a square was redone" {
+  play(() => {
+    team = Team()
+    team.trace(team.ann, [1])
+    tab = team.rita.open_tab("/jobs/{team.job}/seams/1/2")
+    if each(true, false) { tab.hide() }
+    team.take_from(team.bo, 2)
+    team.trace(team.ann, [2])
+    redone = each(none, some(1), some(2))
+    if redone is some(number) {
+      wait(5s)
+      team.lead.send(team.send_back(number, beside: 3 - number))
+      team.trace(team.ann, [number])
+    }
+
+    tab.show()
+    expect presses(team, tab, pass) == if redone is none { 1 } else { 2 }
+  })
+}
+
+test "a Release that a claim has brought takes one press, unless the square changed hands" {
+  play(() => {
+    (team, has_changed_hands) = (Team(), each(true, false))
+    tab = team.lead.open_tab("/jobs/{team.job}/squares/1")
+    if each(true, false) { tab.hide() }
+    if has_changed_hands { team.take_from(team.ann, 1) }
+    team.bo.send(team.start(1))
+    tab.show()
+    expect is_stopped(team, tab, () => Choice.release.press(tab)) == has_changed_hands
+  })
+}
+
+test "someone's own steps in a panel don't stop their next one" {
+  play(() => {
+    team = team_with_check()
+    tab = team.rita.open_tab("/jobs/{team.job}/seams/1/2")
+    expect presses(team, tab, pass) == 1
+    write_reason(tab, "Send back 2…")
+    expect presses(team, tab, "Send back square 2") == 1
+
+    tab.click("Square 1: finished")
+    write_reason(tab, "Send back…")
+    expect presses(team, tab, take_over) == 1
+    expect not is_stopped(team, tab, () => Choice.release.press(tab))
+    team.take_from(team.bo, 1)
+    expect presses(team, tab, "Claim square 1") == 1
+    expect not is_stopped(team, tab, () => Choice.finish.press(tab))
+  })
+}
+
+test "a change that comes with the answer to one's own step isn't taken for part of it" {
+  play(() => {
+    team = team_with_check()
+    tab = team.rita.open_tab("/jobs/{team.job}/seams/1/2")
+    tab.set_network(:late_reply(2s))
+    tab.click(pass)
+    expect team.checks() == ["1-2 passed"]
+    redo(team, pause: 0s)
+    wait(10s)
+    expect presses(team, tab, pass) == 2
+  })
+}
+
+test "a double click isn't a second press, and each change needs a warning of its own" {
+  play(() => {
+    team = team_with_check()
+    tab = team.rita.open_tab("/jobs/{team.job}/seams/1/2")
+    redo(team)
+    expect is_stopped(team, tab, () => tab.double_click(pass))
+    redo(team)
+    expect presses(team, tab, pass) == 2
+  })
+}
+
+test "a page that's behind is stopped once, and not again when it has caught up" {
+  play(() => {
+    team = team_with_check()
+    tab = team.rita.open_tab("/jobs/{team.job}/seams/1/2")
+    tab.set_network(:late_request(2s))
+    tab.click(pass)
+    redo(team, pause: 0s)
+    wait(10s)
+    expect tab.screen().contains("has changed since") and team.checks() == ["1-2 waiting"]
+    expect presses(team, tab, pass) == 1
+  })
+}
+
+test "a reason is quoted while its square is sent back, and is dropped by Cancel" {
+  play(() => {
+    team = team_with_check()
+    (panel, opener) = each(("squares/1", "Send back…"), ("seams/1/2", "Send back 1…"))
+    tab = team.rita.open_tab("/jobs/{team.job}/{panel}")
+    write_reason(tab, opener)
+    team.lead.send(team.send_back(1, beside: 2))
+    wait(5s)
+    expect tab.has_text(css("#notices"), "Old fault")
+    team.trace(team.ann, [1])
+    wait(5s)
+    tab.click("Cancel")
+    tab.click(opener)
+    expect tab.value(field) == ""
   })
 }
 

@@ -22,6 +22,7 @@ pub data SeamDetail {
   passed_by: Text?,
   pass_refusal: Text?,
   may_send_back: Bool,
+  send_backs: Int,    // how often its squares have been sent back, in all
   next: (Int, Int)?,  // the squares of another check that this person may pass
 }
 
@@ -61,6 +62,7 @@ export query detail(user: User, db: State, job_id: Text, first: Int, second: Int
     pass_refusal: access.pass_refusal(db, caller, job_id, edge)?.message,
     may_send_back: seam is not none
       and access.square_refusal(db, caller, job_id, edge.first, :send_back) is none,
+    send_backs: send_backs(db, job_id, edge.first) + send_backs(db, job_id, edge.second),
     next: next_check(db, caller, job_id, edge).map(it => grid.numbers_of(it)),
   }
 }
@@ -71,6 +73,11 @@ fn half(db: State, caller: Caller, job_id: Text, grid: Grid, spot: Spot) -> Half
     check_count: db.check_count(job_id, spot),
     take_over_refusal: access.square_refusal(db, caller, job_id, spot, :take_over)?.message,
   }
+}
+
+fn send_backs(db: State, job_id: Text, spot: Spot) -> Int {
+  events = db.events.all_with_key(it => it.square, (job_id, spot)).values()
+  events.count(event => event.step is :sent_back(_, _))
 }
 
 // Goes across the map and then round to its start, so that a reviewer works on nearby ground, and

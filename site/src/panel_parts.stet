@@ -13,11 +13,19 @@ pub view PanelHeader(job: Str, title: Str, subtitle: Str, children: view()) {
   </header>
 }
 
-pub view NoteField() {
+// The caller keeps `note`, since the form goes while someone else has the square sent back.
+pub view NoteField(edit note: Text) {
   <div>
     <label>
       "What has to be fixed?"
-      <textarea name="note" rows="3" required autofocus></textarea>
+      <textarea
+        name="note"
+        rows="3"
+        value={@note}
+        on.input={@note = value}
+        required
+        autofocus
+      ></textarea>
     </label>
   </div>
 }

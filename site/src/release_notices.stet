@@ -1,5 +1,5 @@
 // Tells someone to stop tracing the squares that a lead has released from them.
-import calls
+import calls { Seen }
 import widgets/relative_time { RelativeTime }
 import ../../src/notices { LostSquare }
 
@@ -13,7 +13,6 @@ pub view ReleaseNotices(squares: [LostSquare]) {
 }
 
 view ReleaseNotice(lost: LostSquare) {
-  live decision = calls.deciding_on(lost.version)
   live number = lost.version.number
 
   <li class="alert danger">
@@ -29,7 +28,10 @@ view ReleaseNotice(lost: LostSquare) {
     <button
       class="small"
       aria-label="Dismiss the notice for square {@number} of {lost.job_name}"
-      on.click={await Server.notices.dismiss(@decision.seen)}
+      on.click={
+        // allow(unchecked-edit): a newer release gets a row of its own.
+        await Server.notices.dismiss(Seen.of(lost.version))
+      }
     >
       "Dismiss"
     </button>

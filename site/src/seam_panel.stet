@@ -1,5 +1,4 @@
 // One seam, where a reviewer passes its check or sends one of its two squares back.
-import calls { Seen }
 import icons { Icon }
 import router
 import widgets/relative_time { RelativeTime }
@@ -8,6 +7,7 @@ import ../../src/seams { Half, SeamDetail }
 import ../../src/stuck
 import ../../src/tracing { Fixer }
 import ../../src/versions { SeamVersion }
+import ./deciding { deciding_on }
 import ./job_frame { JobFrame }
 import ./panel_parts { NoteField, PanelHeader, TakeOverButton }
 import ./words
@@ -90,23 +90,38 @@ view Standing(seam: SeamDetail, left_out: [Int]) {
 }
 
 view Verdict(seam: SeamDetail) {
-  live decision = calls.deciding_on(seam.version)
+  live decision = deciding_on(seam.version)
   live halves = [seam.halves.0, seam.halves.1]
   var sending_back: Int? = none
+  var reason = ""
+  var send_backs_at_start = seam.send_backs
 
-  fn send_back(seen: Seen<SeamVersion>, number: Int, note: Note, fixer: Fixer = :anyone) {
-    await Server.seams.send_back(seen, number, note, fixer: fixer)
-    if @sending_back == number { @sending_back = none }
-    if fixer is :myself { router.step("/jobs/{seen.value.job_id}/squares/{number}") }
+  fn pass() {
+    is_first_check = @decision.known.status is :unready and seam.send_backs == @send_backs_at_start
+    passed = SeamVersion { ..seam.version, status: :passed }
+    await @decision.send(seen => await Server.seams.pass(seen), is_new: is_first_check)
+    @decision.accept(passed)
+  }
+
+  fn send_back(number: Int, note: Note, fixer: Fixer = :anyone) {
+    await @decision.send(seen => await Server.seams.send_back(seen, number, note, fixer: fixer))
+    if @sending_back == number { close_form() }
+    if fixer is :myself { router.step("/jobs/{seam.version.job_id}/squares/{number}") }
+  }
+
+  fn close_form() {
+    @sending_back = none
+    @reason = ""
   }
 
   if @halves.first_where(half => half.tile.number == @sending_back) is some(half)
       and seam.may_send_back {
-    <form on.submit={await send_back(@decision.seen, half.tile.number, form)}>
-      <NoteField/>
+    // allow(unchecked-edit): the field starts from the reviewer's own words, and nothing saved.
+    <form on.submit={await send_back(half.tile.number, form)}>
+      <NoteField note={edit @reason}/>
       <p class="muted">{words.checks_lost(half.check_count)}</p>
       <footer>
-        <button type="button" on.click={@sending_back = none}>"Cancel"</button>
+        <button type="button" on.click={close_form()}>"Cancel"</button>
         <button class="danger">"Send back square {half.tile.number}"</button>
       </footer>
       <TakeOverButton refusal={half.take_over_refusal}/>
@@ -114,13 +129,13 @@ view Verdict(seam: SeamDetail) {
   } else {
     if seam.pass_refusal is none {
       <div class="actions">
-        <button class="primary" on.click={await Server.seams.pass(@decision.seen)}>
+        <button class="primary" on.click={await pass()}>
           <Icon name={icons.check}/>
           "Pass: the roads meet"
         </button>
       </div>
-    } else if seam.version.status is :waiting and seam.pass_refusal is some(reason) {
-      <p class="alert">{reason}</p>
+    } else if seam.version.status is :waiting and seam.pass_refusal is some(refusal) {
+      <p class="alert">{refusal}</p>
     }
     if seam.may_send_back {
       <div class="actions">

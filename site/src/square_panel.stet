@@ -1,5 +1,4 @@
 // One square: who has it, what can be done with it, and how its edges stand.
-import calls
 import icons { Icon }
 import router
 import widgets/dialog
@@ -7,6 +6,9 @@ import widgets/relative_time { RelativeTime }
 import widgets/toasts
 import ../../src/board { Tile }
 import ../../src/squares { Fault, LeftOut, Side, SquareDetail }
+import ../../src/records { Note }
+import ../../src/tracing { Fixer }
+import ./deciding { deciding_on }
 import ./job_frame { JobFrame }
 import ./panel_parts { NoteField, PanelHeader, TakeOverButton }
 import ./timeline { Timeline }
@@ -81,9 +83,38 @@ view LeftOutNote(left_out: LeftOut) {
 }
 
 view Actions(square: SquareDetail) {
-  live decision = calls.deciding_on(square.version)
+  live decision = deciding_on(square.version)
   live number = square.version.number
   var is_sending_back = false
+  var reason = ""
+  var has_claimed = false
+
+  // If a square that's in progress has changed just once, that was the claim.
+  live is_new_claim = square.version.revision == @decision.known.revision + 1
+
+  // A square that's held by whoever claimed it here has had no change since that.
+  task accept_own_claim {
+    run while @has_claimed and square.allowed.has(:finish)
+
+    @decision.accept(square.version)
+    @has_claimed = false
+  }
+
+  fn claim_square() {
+    await Server.squares.start(square.version.job_id, @number)
+    @has_claimed = true
+  }
+
+  fn send_back(note: Note, fixer: Fixer = :anyone) {
+    await @decision.send(seen => await Server.squares.send_back(seen, note, fixer: fixer))
+    if fixer is :myself { @has_claimed = true }
+    close_form()
+  }
+
+  fn close_form() {
+    @is_sending_back = false
+    @reason = ""
+  }
 
   fn release() {
     is_sure = await dialog.confirm(
@@ -92,7 +123,8 @@ view Actions(square: SquareDetail) {
       accept: "Release it",
     )
 
-    if is_sure { await Server.squares.release(@decision.seen) }
+    if not is_sure { return }
+    await @decision.send(seen => await Server.squares.release(seen), is_new: @is_new_claim)
   }
 
   fn finish() {
@@ -103,24 +135,20 @@ view Actions(square: SquareDetail) {
     )
 
     if not is_sure { return }
-    await Server.squares.finish(@decision.seen)
+    await @decision.send(seen => await Server.squares.finish(seen), is_new: @is_new_claim)
     toasts.show("Square {@number} is finished.", kind: :success)
     router.step("/jobs/{square.version.job_id}")
   }
 
   if @is_sending_back and square.allowed.has(:send_back) {
-    <form
-      on.submit={
-        await Server.squares.send_back(@decision.seen, form)
-        @is_sending_back = false
-      }
-    >
-      <NoteField/>
+    // allow(unchecked-edit): the field starts from the reviewer's own words, and nothing saved.
+    <form on.submit={await send_back(form)}>
+      <NoteField note={edit @reason}/>
       <p class="muted">
         {words.checks_lost(square.sides.count(side => side.seam is not :unready))}
       </p>
       <footer>
-        <button type="button" on.click={@is_sending_back = false}>"Cancel"</button>
+        <button type="button" on.click={close_form()}>"Cancel"</button>
         <button class="danger">"Send back square {@number}"</button>
       </footer>
       <TakeOverButton refusal={square.take_over_refusal}/>
@@ -128,12 +156,7 @@ view Actions(square: SquareDetail) {
   } else if not square.allowed.is_empty() {
     <div class="actions">
       if square.allowed.has(:start) {
-        <button
-          class="primary"
-          on.click={await Server.squares.start(square.version.job_id, @number)}
-        >
-          "Claim square {@number}"
-        </button>
+        <button class="primary" on.click={await claim_square()}>"Claim square {@number}"</button>
       }
       if square.allowed.has(:finish) {
         <button class="primary" on.click={await finish()}>
