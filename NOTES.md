@@ -1,16 +1,17 @@
 # Notes
 
 ## Open questions
-- **Is it right to refuse "Send back and fix it myself" beside a square that's in progress?** Its ticket offers it on any finished square, but that would put two neighbors in progress, against rule 1. So it's refused whole there, even if the neighbor is the presser's own. The form says who is tracing which square, and the plain "Send back" still works.
+There are none. The owner has decided these, on which the brief is silent.
 
-The owner has decided these, on which the brief is silent.
-
-- **Sending a square back cancels its passed checks too.** It needs no second press if the square's checks changed while the form was open, since the fault is in the square.
+- **Sending a square back cancels its passed checks too.** A square's form needs no second press if its checks changed while it was open, since the fault is in the square.
+- **Someone else's pass stops the first press in that seam's own form,** since a colleague disagrees.
+- **"Send back and fix it myself" is refused beside a square that's in progress,** even the presser's own. The form says who is tracing which square, and the plain "Send back" still works.
 - **Anyone may rework a square,** and whoever traced it is offered it first.
 - **A square is the own work only of whoever finished it,** and not of someone who held it and released it.
 - **Nobody passes a check on their own square, even a lead.** The app says when that leaves nobody who can.
 - **Claims don't run out.** A lead can release one, and its holder is told.
 - **Two people may share a name.**
+- **The other questions and gaps in REVIEWS.md stay as the app works today.**
 
 ## Rules that always hold
 

@@ -43,7 +43,7 @@ The steps are claiming, releasing, finishing, passing, sending back, leaving out
 
 - A step is accepted just when NOTES.md's rules about roles, squares and checks allow it, and changes nothing if it's refused.
 - Finishing, releasing and sending back are refused if the browser sends an old version of the square. A change to the checks on its edges doesn't make it old.
-- Passing or sending back from a seam's panel is refused if that check, or either of its squares, has changed from the version that the browser sends. So there, someone else's pass does stop a sending back, which NOTES.md doesn't mention.
+- Passing or sending back from a seam's panel is refused if that check, or either of its squares, has changed from the version that the browser sends. So there, someone else's pass does stop a sending back.
 - "Send back and fix it myself" is accepted just when sending back would be and no neighbor is in progress. It cancels the same checks and saves the same reason, and whoever pressed it holds the square at once.
 - Leaving out and bringing back change all of the chosen squares that aren't already as asked, and no others. At least one square stays in the job.
 - Every other step changes only the square or the check that was asked for. Finishing also opens a check with each finished neighbor, and sending back cancels those on the square's own edges. All other squares and checks stay as they were, in every job.
