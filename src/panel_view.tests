@@ -64,3 +64,61 @@ test "a panel that's opened from the map starts at its top, and stays where it's
     expect is_in_view(tab, css(".panel h2", text: "Seam 5–6"))
   })
 }
+
+// Takes a step from the end of a panel. It has to scroll just if it opens another, and to the top.
+fn check_step(tab: BrowserTab, step: fn()) {
+  scroll_to_end(tab)
+  (address, scrolled) = (tab.address(), offset(tab))
+  step()
+  expect offset(tab) == if tab.address() == address { scrolled } else { panel_padding }
+}
+
+const panel_padding = 20.0
+
+test "every way to another panel starts it at its top, and nothing else scrolls one" {
+  set_time_limit(5m)
+  play(() => {
+    team = team_with_long_panels()
+    tab = team.lead.open_tab("/jobs/{team.job}")
+    tab.resize(1_366, 400)  // Every panel is then too long to fit.
+    check_step(tab, () => tab.click(css("#square-7")))
+    check_step(tab, () => tab.click(css("#square-7")))
+    check_step(tab, () => team.rita.send(team.pass(1, 2)))
+    check_step(tab, () => tab.click("Zoom in"))
+    check_step(tab, () => tab.click("Show all"))
+    check_step(tab, () => tab.press_in(css("#square-6"), "enter"))
+    check_step(tab, () => tab.back())
+    check_step(tab, () => tab.forward())
+    check_step(tab, () => {
+      tab.set_network(:late_request(2s), only: "squares/detail")
+      tab.click(css("#square-2"))
+      scroll_to_end(tab)  // The last panel is still showing.
+      wait(2s)
+    })
+
+    check_step(tab, () => tab.back())
+    check_step(tab, () => tab.click(css(".sides a", text: "Square 5")))
+    check_step(tab, () => tab.click("Seam 5–6: waiting"))
+    check_step(tab, () => tab.click("Next check: 5–9"))
+    check_step(tab, () => {
+      tab.click("Send back 9…")
+      tab.type("What has to be fixed?", "A gap.")
+      tab.click("Send back and fix it myself")
+    })
+
+    check_step(tab, () => {
+      tab.click("Mark finished")
+      tab.click("Yes, it's finished")
+    })
+
+    check_step(tab, () => tab.click("Leave out squares…"))
+    check_step(tab, () => tab.click("Cancel"))
+    check_step(tab, () => {
+      tab.type("Square number", "2")
+      tab.click("Go")
+    })
+
+    check_step(tab, () => tab.click("Close"))
+    check_step(tab, () => tab.click("Claim the next square"))
+  })
+}
