@@ -1,5 +1,6 @@
 // A job's map. The screens inside this layout are the panel beside it.
 import icons { Icon }
+import router
 import extra/zoomable { Zoom, Zoomable }
 import ../../src/account
 import ../../src/board { Board }
@@ -15,7 +16,16 @@ pub view JobFrame(job: Text, children: view()) at "/jobs/{job}" in Shell {
   live board = await Server.board.show(job)
   live me = await Server.account.me()
   live lost_squares = await Server.notices.list()
+  live panel_address = router.shown_url()
   var zoom = Zoom()
+
+  // The panels take turns in one element, which would stay scrolled.
+  task start_at_top {
+    restart on @panel_address
+
+    _ = await Window.next_frame()  // By then, Back has restored where it was scrolled to.
+    Window.scroll("panel", 0, 0)
+  }
 
   <title>{@board.details.name}</title>
   <main id="job" class="job">
@@ -33,7 +43,7 @@ pub view JobFrame(job: Text, children: view()) at "/jobs/{job}" in Shell {
       </div>
       <MapKey board={@board}/>
     </section>
-    <aside class="panel">
+    <aside id="panel" class="panel">
       <ReleaseNotices squares={@lost_squares.filter(lost => lost.version.job_id == job)}/>
       if @board.is_archived {
         <p class="alert warning">"This job is archived, so nothing in it can change."</p>
