@@ -1,5 +1,5 @@
-// Which part of a zoomed map is in view. These run in a real browser.
-import test_tabs { BoundingBox, BrowserTab, css }
+// How large a map is, and which part of it is in view. These run in a real browser.
+import test_tabs { BoundingBox, BrowserTab, css, open_blank_tab }
 import server/scenarios { becomes_true, wait }
 import ./jobs { new_job }
 import ./main { play }
@@ -209,4 +209,53 @@ fn Visit.goes(self, numbers: [Int], step: fn()) {
   }
 
   expect leads_to(@tab, numbers, step) == @is_looking_away
+}
+
+// ## Low windows
+
+fn touch_screen(team: Team, width: Int, height: Int) -> BrowserTab {
+  team.lead.open_tab("/").close()  // This signs the lead's browser in.
+  tab = open_blank_tab(browser: team.lead.name)
+  tab.add_touch_screen()
+  tab.resize(width, height)
+  tab.visit("/jobs/{team.job}")
+  tab
+}
+
+fn square_width(tab: BrowserTab) -> F64 {
+  wait(1s)
+  tab.bounding_box(css("#square-7")).width
+}
+
+fn check_readable(tab: BrowserTab) {
+  expect square_width(tab) >= 40.0 and text_heights(tab, 7).any(height => height >= 9.0)
+  parts = tab.bounding_boxes(css(".map-side > header, .map, .key li, .zoomable-buttons, .panel"))
+  for i, part in parts { expect not parts[..i].any(other => other.overlaps(part)) }
+  expect not tab.overflows_horizontally(css("html"))
+}
+
+test "a large phone that's held sideways has a map that can be read, pressed and zoomed" {
+  set_time_limit(3m)
+  play(() => {
+    (team, (width, height)) = (Team(), each((844, 390), (844, 340), (915, 356)))
+    tab = touch_screen(team, width, height)
+    check_readable(tab)
+    tab.tap(css("#square-7"))
+    check_readable(tab)
+
+    unzoomed = square_width(tab)
+    tab.tap("Zoom in")
+    expect square_width(tab) > 1.9 * unzoomed
+    tab.tap("Claim square 7")
+    expect team.with_status(:in_progress) == [7]
+  })
+}
+
+test "a job of the usual size has squares to press on a phone that's held sideways" {
+  set_time_limit(2m)
+  play(() => {
+    small = Team()
+    team = Team { ..small, job: new_job(small.lead, "Mekong Delta, north sheet", 6, 8) }
+    expect square_width(touch_screen(team, 915, 356)) >= 20.0
+  })
 }
