@@ -259,3 +259,36 @@ test "a job of the usual size has squares to press on a phone that's held sidewa
     expect square_width(touch_screen(team, 915, 356)) >= 20.0
   })
 }
+
+// Whether it's all in the window, and clear of the bar at the top.
+fn is_on_screen(tab: BrowserTab, target: Str, height: Int) -> Bool {
+  (bar, box) = (tab.bounding_box(css(".shell > header")), tab.bounding_box(target))
+  max(bar.y + bar.height, 0.0) <= box.y + 1.0 and box.y + box.height <= F64(height) + 1.0
+}
+
+// The widths are on both sides of 832, where the panel moves to the side.
+test "the map can be read in a window of any shape, however much room the job's name takes" {
+  set_time_limit(5m)
+  play(() => {
+    small = Team()
+    team = Team { ..small, job: new_job(small.lead, each("Delta", "W".repeat(80)), 3, 4) }
+    tab = touch_screen(team, 1_280, 800)
+    for width in [320, 667, 831, 832, 915, 1_366] {
+      for height in [280, 340, 420, 520, 800] {
+        tab.resize(width, height)
+        tab.visit("/jobs/{team.job}")
+        check_readable(tab)
+        tab.tap(css("#square-7"))
+        check_readable(tab)
+
+        // A panel at the side has to be in view from every part of the map.
+        if width < 832 { continue }
+        tab.scroll_by(css("#square-7"), 0.0, 5_000.0)
+        wait(1s)
+        for target in ["Zoom in", css(".panel h2"), "Claim square 7"] {
+          expect is_on_screen(tab, target, height)
+        }
+      }
+    }
+  })
+}
