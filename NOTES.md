@@ -82,6 +82,7 @@ Nobody gets an account without an invitation, and someone who isn't signed in se
 - A stuck check's panel and its row in the list of checks say "Nobody on the team can pass this". Beside the job's map, while nothing is chosen, reviewers and leads see how many are stuck, a link to the one with the lowest numbers, and that a lead can add another reviewer. These follow changes to the team within a few seconds.
 - The search on the list of checks goes by the seam, the job and who traced it.
 - A panel beside the map starts at its top, however it's opened, even by Back. Other people's work doesn't scroll it.
+- In a window that's too low for a readable map, the map keeps its size and the page scrolls. A panel at its side stays in view.
 - A zoomed map pans to a square when the keyboard moves the focus there, and to a square or a seam's two squares when their panel opens. It keeps its zoom, and stays still if they're wholly in view already. If they can't fit at that zoom, it centers them. Other people's work never moves it.
 - A job's percentage counts settled squares and is rounded down, so it's only 100 when the job is done. Percentages, bars, totals of squares and seams, and "This job is settled" count only what's in the job.
 - A lead chooses squares to leave out or bring back by picking them on the map, singly or as a block between two opposite corners, or by typing numbers and ranges such as "1-4, 9". The choice is marked and counted before they confirm. Picking a chosen square, or a block that's all chosen, takes it off the choice.

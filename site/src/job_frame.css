@@ -1,11 +1,9 @@
-.job {
-  display: grid;
-  grid-template: minmax(0, 1fr) / minmax(0, 1fr) 23rem;
-  height: calc(100dvh - var(--look-bars));
-}
+/* The panel fills the window's height, and so does the map's side unless that would leave the map
+   too small. The page then scrolls, and the panel stays in view. */
+.job { display: grid; grid-template-columns: minmax(0, 1fr) 23rem }
 
 .map-side { display: flex; flex-direction: column; gap: 0.75rem; padding: 1.25rem 1.5rem 1rem }
-.map { flex: 1; min-height: 0; container-type: size }
+.map { flex: 1; min-height: 14rem; container-type: size }
 
 /* The zoom buttons go below the map, where they can't cover a square. */
 .map :global(.zoomable) { overflow: visible }
@@ -21,6 +19,9 @@ h1 { font-size: 1.4rem }
 .headway span { color: var(--muted-foreground) }
 
 .panel {
+  position: sticky;
+  top: var(--look-bars);
+  height: calc(100dvh - var(--look-bars));
   display: flex;
   flex-direction: column;
   gap: 1.25rem;
@@ -31,11 +32,11 @@ h1 { font-size: 1.4rem }
 }
 
 @media (width < 52rem) {
-  .job { display: block; height: auto }
+  .job { display: block }
   .map-side { padding: 1rem }
-  .map { flex: none; height: clamp(9rem, var(--shape) * (100vw - 2rem), 45dvh) }
+  .map { flex: none; min-height: 0; height: clamp(9rem, var(--shape) * (100vw - 2rem), 45dvh) }
   .headway { flex-grow: 1 }
-  .panel { padding: 1rem; border-inline-start: 0; border-block-start: 1px solid var(--border) }
+  .panel { position: static; height: auto; padding: 1rem; border-inline-start: 0; border-block-start: 1px solid var(--border) }
 
   /* Once something is chosen, these make way, so that its buttons are in view below the map. */
   .job:has(:global(.panel-header)) :is(.headway, nav, hgroup p, .key > :global(li)) { display: none }
