@@ -1,12 +1,12 @@
 // What has to be true of every screen.
 import calls { Edit }
 import test_tabs { BrowserTab, css }
-import server/scenarios { wait }
+import server/scenarios { TestClient, wait }
 import ./board { busy_team }
 import ./jobs { Details, new_job }
 import ./main { play }
 import ./people { id_of, invited }
-import ./team { Team }
+import ./team { Team, refusal }
 import ./account
 
 with scenarios, test_tabs
@@ -114,11 +114,7 @@ fn named_team() -> Team {
 }
 
 fn rename_all(team: Team, person_name: Str, job_name: Str) {
-  for person in [team.lead, team.ann, team.bo, team.rita] {
-    current = person.send(Server.account.me()).name
-    _ = person.send(Server.account.rename(Edit.of(current, person_name)))
-  }
-
+  for person in [team.lead, team.ann, team.bo, team.rita] { rename(person, person_name) }
   details = team.board().details
   change = Edit.of(details, Details { ..details, name: job_name })
   _ = team.lead.send(Server.jobs.update(team.job, change))
@@ -141,6 +137,56 @@ test "the direction of a name doesn't move what's beside it" {
     }
 
     expect layouts[0] == layouts[1]
+  })
+}
+
+fn rename(person: TestClient, name: Str) {
+  current = person.send(Server.account.me()).name
+  _ = person.send(Server.account.rename(Edit.of(current, name)))
+}
+
+// Whether the first is drawn wholly to the left of the second, or on a line above it.
+fn reads_before(tab: BrowserTab, first: Str, second: Str) -> Bool {
+  (a, b) = (tab.bounding_boxes(first)[0], tab.bounding_boxes(second)[0])
+  a.x + a.width <= b.x or a.y + a.height <= b.y
+}
+
+test "an override at the end of a name doesn't reverse the sentences about that person" {
+  set_time_limit(2m)
+  play(() => {
+    small = Team()
+    team = Team { ..small, job: new_job(small.lead, "Coast", 5, 5) }
+    rename(team.bo, "Bo\u{202E}")
+    team.trace(team.bo, [12])
+    team.bo.send(team.start(13))
+    tab = team.lead.open_tab("/jobs/{team.job}/history")
+    expect tab.texts(css(".deed"))
+      == ["Bo claimed square 13", "Bo finished square 12", "Bo claimed square 12"]
+    tab.visit("/jobs/{team.job}/squares/14")
+    expect tab.is_visible("Square 14 has to wait, since Bo is tracing square 13 next to it.")
+    expect refusal(team.ann, team.start(13)) == "Bo has already claimed square 13."
+  })
+}
+
+test "a name in Arabic comes first in its line, even if it was pasted with an embedding" {
+  set_time_limit(2m)
+  play(() => {
+    team = Team()
+    rename(team.ann, each("ليلى", "\u{202B}ليلى"))
+    team.ann.send(team.start(7))
+    tab = team.lead.open_tab("/jobs/{team.job}/history")
+    expect reads_before(tab, css(".deed b"), css(".deed a"))
+    expect tab.texts(css(".deed")) == ["ليلى claimed square 7"]
+  })
+}
+
+test "an override at the end of a job's name doesn't reverse a notice" {
+  play(() => {
+    small = Team()
+    team = Team { ..small, job: new_job(small.lead, "Coast\u{202E}", 3, 4) }
+    team.take_from(team.ann, 7)
+    expect team.ann.open_tab("/").texts(css(".releases p"))
+      == ["Lead released square 7 of Coast. Stop tracing it."]
   })
 }
 
