@@ -121,14 +121,16 @@ fn rename_all(team: Team, person_name: Str, job_name: Str) {
 }
 
 // U+200F has no width, and acts as a letter that's written from right to left. So if anything
-// moves, a name in Arabic or Hebrew would have put it out of order.
+// moves, a name in Arabic or Hebrew would have put it out of order. The rest have no width either,
+// and set the direction of whatever follows them.
 test "the direction of a name doesn't move what's beside it" {
   set_time_limit(3m)
   play(() => {
     team = named_team()
     tab = team.lead.open_tab("/")
+    mark = each("\u{200F}", "\u{202E}", "\u{202B}", "\u{2067}", "\u{2069}\u{202C}\u{202E}")
     var layouts = List<List<List<F64>>>()
-    for name in ["Salim", "Salim\u{200F}"] {
+    for name in ["Salim", "Salim{mark}"] {
       rename_all(team, name, name)
       layouts.push(addresses(team.job).map(address => {
         tab.visit(address)
@@ -143,6 +145,31 @@ test "the direction of a name doesn't move what's beside it" {
 fn rename(person: TestClient, name: Str) {
   current = person.send(Server.account.me()).name
   _ = person.send(Server.account.rename(Edit.of(current, name)))
+}
+
+// These are all of Unicode's embeddings, overrides and isolates, and the characters that end them.
+const direction_codes = [0x202A, 0x202B, 0x202C, 0x202D, 0x202E, 0x2066, 0x2067, 0x2068, 0x2069]
+
+test "no screen is sent a name that could set the direction of the text round it" {
+  set_time_limit(2m)
+  play(() => {
+    (team, controls) = (named_team(), direction_codes.map(code => "{Char(code)}"))
+    all = controls.join("")
+    (name, shown) = each(("{all}Sal{all}im{all}", "Salim"), (" {all}", "\u{FFFD}"))
+    rename_all(team, name, name)
+    team.lead.send(Server.jobs.set_archived(new_job(team.lead, name, 1, 1), true))
+    team.lead.send(Server.people.invite(name, "cy@example.com", :analyst))
+    tab = team.lead.open_tab("/")
+    for address in addresses(team.job) {
+      tab.visit(address)
+      expect tab.count(css(".me")) == 1
+    }
+
+    sent = tab.received_text().lower_ascii()
+    expect controls.filter(control => sent.contains(control)) == []
+    expect direction_codes.filter(code => sent.contains(`\u` + code.hex(4))) == []
+    expect tab.has_text(css(".me"), shown)
+  })
 }
 
 // Whether the first is drawn wholly to the left of the second, or on a line above it.
