@@ -49,6 +49,7 @@ There are none. The owner has decided these, on which the brief is silent.
 
 ### On the page
 23. Nobody passes, sends back, releases or finishes work that was redone or changed hands while its panel was open, without being told first. Signing in again, waiting or pressing something unrelated doesn't count as being told.
+24. No name of a person or a job changes how the text around it reads.
 
 ### Who sees and does what
 | | Analyst | Reviewer | Lead |
@@ -96,4 +97,5 @@ Nobody gets an account without an invitation, and someone who isn't signed in se
 - Archiving a job freezes its claims as they are, and takes it off the first screen's cards and the list of checks. Archiving or restoring it leads to its map, unless its settings have unsaved changes.
 - Disabling or demoting a lead withdraws every unaccepted invitation that they were the last to send, whatever its role, just as "Withdraw invitation" does. Enabling or promoting them again brings none back. Changing an invited person's role doesn't count as sending their invitation.
 - Disabling an account doesn't release its squares. A lead does that from each square's panel.
+- Any name can be saved, but it's shown without Unicode's invisible embeddings, overrides and isolates. One with nothing else in it is shown as "�".
 - People can change their own name, and the history shows the current one.

@@ -3,16 +3,19 @@ import calls { Edit }
 import server/backend { Password, Session, Tx, User }
 import ../share/joining { anyone_may_join }
 import ./account_mail
+import ./names
 import ./records
 import ./roles { Role }
 import ./state { database, State }
 
 pub type UserName = records.UserName
 
-pub fn name_of(db: State, user_id: Str) -> Text { db.names.get(user_id) else "" }
+pub fn name_of(db: State, user_id: Str) -> Text {
+  db.names.get(user_id).map(name => names.shown(name)) else ""
+}
 
 fn own_name(db: State, user_id: Str) -> UserName {
-  db.names.get(user_id) else panic("every account is given a name")
+  names.shown(db.names.get(user_id) else panic("every account is given a name"))
 }
 
 pub data Me { id: Text, name: UserName, role: Role }
@@ -23,9 +26,8 @@ export query me(user: User, db: State) -> Me {
 
 // The first lead starts out as "Lead", and others are named by whoever invited them.
 export mutation rename(edit db: State, edit tx: Tx, name: Edit<UserName>) -> UserName {
-  new_name = name.over(own_name(db, tx.user_id))
-  db.names.put(tx.user_id, new_name)
-  new_name
+  db.names.put(tx.user_id, name.over(own_name(db, tx.user_id)))
+  own_name(db, tx.user_id)
 }
 
 // The page calls this twice: the first call mails a code, and the second brings it. Without that, a

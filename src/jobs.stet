@@ -4,6 +4,7 @@ import server/backend { Staff, Tx, User }
 import ../share/grid { Edge, Grid, Spot }
 import ./access
 import ./meaning
+import ./names
 import ./progress { SquareStatus }
 import ./records { Instructions, Job, JobName }
 import ./state { State }
@@ -11,7 +12,7 @@ import ./state { State }
 pub data Details { name: JobName, instructions: Instructions }
 
 pub fn Details.new(job: Job) -> Details {
-  Details { name: job.name, instructions: job.instructions }
+  Details { name: names.shown(job.name), instructions: job.instructions }
 }
 
 // `statuses` is in the order of the squares' numbers.
@@ -52,7 +53,7 @@ fn summary(db: State, id: Text, job: Job) -> JobSummary {
 
   JobSummary {
     id,
-    name: job.name,
+    name: names.shown(job.name),
     grid: job.grid,
     statuses: job.grid.spots().map(spot => progress.square_status(db, id, job.grid, spot)),
     checks_waiting: db.seams.count_by(it => it.waiting, id),
@@ -65,7 +66,7 @@ pub data ArchivedJob { key id: Text, name: Text, grid: Grid, left_out: Int }
 export query archived(_: User, db: State) -> List<ArchivedJob> {
   access.jobs(db, is_archived: true).map(((id, job)) => ArchivedJob {
     id,
-    name: job.name,
+    name: names.shown(job.name),
     grid: job.grid,
     left_out: db.omissions.count_under(id),
   })
@@ -106,7 +107,7 @@ export mutation update(_: Staff, edit db: State, id: Text, change: Edit<Details>
   job = access.job(db, id)
   details = change.over(Details(job))
   db.jobs.put(id, Job { ..job, name: details.name, instructions: details.instructions })
-  details
+  Details(access.job(db, id))
 }
 
 export mutation set_archived(_: Staff, edit db: State, id: Text, is_archived: Bool) {

@@ -4,6 +4,7 @@ import server/backend { Tx, User }
 import ../share/grid { Spot }
 import ./access
 import ./account { name_of }
+import ./names
 import ./records { Notice }
 import ./state { State }
 import ./versions { SquareVersion }
@@ -55,7 +56,7 @@ fn lost_square(db: State, job_id: Text, spot: Spot, notice: Notice) -> LostSquar
   job = db.jobs.get(job_id) else panic("a job isn't deleted once work has begun")
   LostSquare {
     version: SquareVersion { job_id, number: job.grid.number_of(spot), revision: notice.revision },
-    job_name: job.name,
+    job_name: names.shown(job.name),
     lead: name_of(db, notice.lead_id),
     at: notice.at,
   }

@@ -4,6 +4,7 @@ import server/backend { User }
 import ../share/grid { Edge }
 import ./access
 import ./account { name_of }
+import ./names
 import ./state { State }
 
 pub data WaitingCheck {
@@ -28,7 +29,7 @@ export query list(user: User, db: State) -> List<WaitingCheck> {
       (first, second) = job.grid.numbers_of(edge)
       checks.push(WaitingCheck {
         job_id,
-        job_name: job.name,
+        job_name: names.shown(job.name),
         name: "Seam {first}–{second}",
         first,
         second,

@@ -217,6 +217,23 @@ test "an override at the end of a job's name doesn't reverse a notice" {
   })
 }
 
+test "a name that's pasted with such a character is saved with no fuss, and can be changed again" {
+  play(() => {
+    team = Team()
+    (address, field, button) =
+      each(("/account", "Your name", "Save name"), ("/jobs/{team.job}/settings", "Name", "Save"))
+    tab = team.lead.open_tab(address)
+    for (typed, shown) in [("\u{202B}ليلى", "ليلى"), ("Salim\u{202E}", "Salim")] {
+      tab.type(field, typed)
+      tab.click(button)
+      wait(1s)
+      expect [team.lead.send(Server.account.me()).name, team.board().details.name].has(shown)
+      if tab.address() != address { tab.click("Settings") }
+      expect tab.value(field) == shown
+    }
+  })
+}
+
 // A table may scroll sideways inside its own frame.
 test "the longest names fit on every screen" {
   set_time_limit(3m)

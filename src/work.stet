@@ -4,6 +4,7 @@ import server/backend { Tx, User }
 import ../share/grid { Grid, Spot }
 import ./access { Caller }
 import ./meaning
+import ./names
 import ./progress
 import ./state { State }
 import ./tracing
@@ -30,7 +31,7 @@ export query own_squares(user: User, db: State) -> List<OwnSquare> {
     is_blocked = progress.is_blocked(db, job_id, spot)
     found.push(OwnSquare {
       job_id,
-      job_name: job.name,
+      job_name: names.shown(job.name),
       number,
       since: square.since,
       fault,
