@@ -1,5 +1,5 @@
 // Decisions from a panel that was open while its square or its seam changed.
-import test_tabs { BrowserTab, css }
+import test_tabs { BrowserTab, css, open_tab }
 import server/scenarios { TestClient, wait }
 import ./account { sign_in_by_form, signed_in }
 import ./main { play }
@@ -67,7 +67,13 @@ test "signing in again doesn't let a reviewer pass what was redone meanwhile" {
     tab.click("Review 1 check")
     end_session("rita")
     if is_redone { redo(team) }
-    sign_in_by_form(tab, "rita", "a-password")
+    if each(true, false) {
+      sign_in_by_form(tab, "rita", "a-password")
+    } else {
+      sign_in_by_form(open_tab("/", browser: team.rita.name), "rita", "a-password")
+      wait(1m)
+    }
+
     expect presses(team, tab, pass) == if is_redone { 2 } else { 1 }
     expect team.checks() == ["1-2 passed"]
   })
@@ -86,6 +92,29 @@ test "signing in again doesn't let an old form send back what was redone meanwhi
     expect team.checks() == ["1-2 waiting"] and tab.value(field) == "Old fault"
     expect not is_stopped(team, tab, () => tab.click(button))
     expect tab.has_text(css(".fault"), "Old fault")
+  })
+}
+
+// With --browser, as in real use, a page that nobody has touched reloads when its session ends.
+test "signing in again is no warning, even if the page was reloaded for it" {
+  play(() => {
+    (team, is_redone) = (Team(), each(true, false))
+    team.trace(team.ann, [1])
+    has_check = each(true, false)
+    if has_check { team.trace(team.ann, [2]) }
+    tab = team.rita.open_tab("/jobs/{team.job}/seams/1/2")
+    end_session("rita")
+    if tab.is_visible("Continue as a visitor") { tab.click("Continue as a visitor") }
+    expect not tab.screen().contains("Your session has ended.")
+    if not has_check { team.trace(team.ann, [2]) }
+    if is_redone { redo(team) }
+    sign_in_by_form(tab, "rita", "a-password")
+    expect presses(team, tab, pass) == if is_redone { 2 } else { 1 }
+
+    // A reload that she asks for opens the panel afresh.
+    redo(team)
+    tab.reload()
+    expect presses(team, tab, pass) == 1
   })
 }
 
@@ -277,7 +306,7 @@ fn come_back(tab: BrowserTab) {
   tab.show()
   tab.set_network(:ok)
   wait(1m)
-  if tab.is_visible("Your session has ended.") { sign_in_by_form(tab, "lee", "a-password") }
+  if tab.is_visible("Sign in") { sign_in_by_form(tab, "lee", "a-password") }
   wait(1s)
 }
 
