@@ -70,7 +70,7 @@ Nobody gets an account without an invitation, and someone who isn't signed in se
 - A reviewer can send back any finished square, even a settled one or their own, from its panel or from one of its seams. Its settled neighbors go back to being finished.
 - "Send back and fix it myself" comes after the plain button in both forms, and says that whoever finishes the square can't pass its checks. It opens the square's panel. While a neighbor is in progress it's disabled, and says why.
 - That press has two lines in the history, the sending back and then the claim, and counts in the figures as any sending back does. The square is then on its holder's list and not its tracer's. If it's released, it's sent back again, with its tracer's name and the reason.
-- A press that's stopped with "has changed since" saves nothing, and the next one works unless there's been another change. One's own pass or claim in that panel isn't a change.
+- A press that's stopped with "has changed since" saves nothing, and the next one works unless there's been another change. One's own pass or claim in that panel isn't a change. A reload opens the panel afresh, unless it leads to signing in there.
 - "Pass" takes one press when a seam's first check opens in its panel, unless either square has been sent back since the panel opened. "Release" and "Mark finished" do when the square's only change was the claim that brought them.
 - A half-written reason is quoted if someone else sends that square back, and is in its form again once the square is finished. Cancel drops it.
 - The reason for sending a square back stays in the history for good.

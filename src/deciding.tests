@@ -172,6 +172,21 @@ test "a Pass that a seam's first check has brought takes one press, unless a squ
   })
 }
 
+test "a sending back from before a panel opened doesn't stop the Pass that its fix brings" {
+  play(() => {
+    team = Team()
+    _ = team.lead.send(team.leave_out("1"))
+    _ = team.lead.send(team.bring_back("1"))
+    team.take_from(team.bo, 1)
+    team.trace(team.ann, [1, 2])
+    team.lead.send(team.pass(1, 2))
+    team.lead.send(team.send_back(1, beside: 2))
+    tab = team.rita.open_tab("/jobs/{team.job}/seams/1/2")
+    team.trace(team.ann, [1])
+    expect presses(team, tab, pass) == 1
+  })
+}
+
 test "a Release that a claim has brought takes one press, unless the square changed hands" {
   play(() => {
     (team, has_changed_hands) = (Team(), each(true, false))

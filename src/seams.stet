@@ -22,8 +22,8 @@ pub data SeamDetail {
   passed_by: Text?,
   pass_refusal: Text?,
   may_send_back: Bool,
-  send_backs: Int,    // how often its squares have been sent back, in all
-  next: (Int, Int)?,  // the squares of another check that this person may pass
+  last_sent_back: (Int, Int),  // as a revision of each square
+  next: (Int, Int)?,           // the squares of another check that this person may pass
 }
 
 export query detail(user: User, db: State, job_id: Text, first: Int, second: Int) -> SeamDetail {
@@ -62,7 +62,10 @@ export query detail(user: User, db: State, job_id: Text, first: Int, second: Int
     pass_refusal: access.pass_refusal(db, caller, job_id, edge)?.message,
     may_send_back: seam is not none
       and access.square_refusal(db, caller, job_id, edge.first, :send_back) is none,
-    send_backs: send_backs(db, job_id, edge.first) + send_backs(db, job_id, edge.second),
+    last_sent_back: (
+      last_sent_back(db, job_id, edge.first),
+      last_sent_back(db, job_id, edge.second),
+    ),
     next: next_check(db, caller, job_id, edge).map(it => grid.numbers_of(it)),
   }
 }
@@ -75,9 +78,13 @@ fn half(db: State, caller: Caller, job_id: Text, grid: Grid, spot: Spot) -> Half
   }
 }
 
-fn send_backs(db: State, job_id: Text, spot: Spot) -> Int {
+// The revision that a square got when it was last sent back, or 0 if it never was. Each of these
+// four steps adds one to it.
+fn last_sent_back(db: State, job_id: Text, spot: Spot) -> Int {
   events = db.events.all_with_key(it => it.square, (job_id, spot)).values()
-  events.count(event => event.step is :sent_back(_, _))
+  revisions =
+    events.filter(it => it.step is :claimed | :released(_) | :finished(_) | :sent_back(_, _))
+  revisions.find_last_where(it => it.step is :sent_back(_, _)).map(index => index + 1) else 0
 }
 
 // Goes across the map and then round to its start, so that a reviewer works on nearby ground, and

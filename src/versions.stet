@@ -1,11 +1,14 @@
 // What a screen showed of a square or a seam when someone decided on it. Each step in tracing.stet
 // compares that with how it is now.
+import json { Json }
 import ../share/grid { Edge, Spot }
 import ./access
 import ./progress { SeamStatus }
 import ./state { State }
 
 pub data SquareVersion { job_id: Text, number: Int, revision: Int }
+
+pub SquareVersion is Json
 
 // If a square is sent back and finished again, the new check is told from the old one by that
 // square's revision.
@@ -16,6 +19,8 @@ pub data SeamVersion {
   revisions: (Int, Int),
   status: SeamStatus,
 }
+
+pub SeamVersion is Json
 
 // Returns where a square is, and how it is now.
 pub fn of_square(db: State, job_id: Text, number: Int) -> (Spot, SquareVersion) {

@@ -5,6 +5,7 @@ import site
 import ./layout { Layout }
 import ./account_screen
 import ./checks_screen
+import ./deciding
 import ./history_screen
 import ./job_settings_screen
 import ./jobs_screen
@@ -23,6 +24,12 @@ const config = site.Config {}
 // This takes a screen's place if there's no such address, or if a query that the screen awaits is
 // refused.
 view ErrorPage(error: CallError) at else in Layout {
+  task before_sign_in {
+    run while error.kind is :signed_out
+
+    deciding.note_sign_in()
+  }
+
   <main class="flow narrow">
     // If a session has just ended, the layout is already offering a sign-in.
     if error.kind is :signed_out and not Server.session_ended {

@@ -94,10 +94,12 @@ view Verdict(seam: SeamDetail) {
   live halves = [seam.halves.0, seam.halves.1]
   var sending_back: Int? = none
   var reason = ""
-  var send_backs_at_start = seam.send_backs
 
   fn pass() {
-    is_first_check = @decision.known.status is :unready and seam.send_backs == @send_backs_at_start
+    known = @decision.known
+    is_first_check = known.status is :unready
+      and seam.last_sent_back.0 <= known.revisions.0
+      and seam.last_sent_back.1 <= known.revisions.1
     passed = SeamVersion { ..seam.version, status: :passed }
     await @decision.send(seen => await Server.seams.pass(seen), is_new: is_first_check)
     @decision.accept(passed)
