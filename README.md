@@ -60,7 +60,7 @@ The steps are claiming, releasing, finishing, passing, sending back, leaving out
 - Given the list of the team's members, a waiting check is found to be stuck just when every active reviewer and lead finished one of its squares.
 
 ### Where the proofs stop
-- **Nothing about the page is proved.** An open panel follows other people's changes, and so sends the newest version. It's then the page that stops a decision on something that changed meanwhile. That's only tested, and REVIEWS.md has a case that it misses.
+- **Nothing about the page is proved.** An open panel follows other people's changes, but sends the version that its reader knows of, so that the server refuses a decision on something that changed meanwhile. Choosing that version is only tested.
 - **The rest of what the screens get is only tested.** That includes who holds or traced a square, the reasons that are shown, the lines of the history and their order, and what a panel says of the squares and seams beside it. So are reading the team's members and sending the list of stuck checks.
 - **Reading what people type is only tested.** That covers a choice such as "1-4, 9", and refusing a reason that's blank or too long. So is the wording of a refusal, and which square it names.
 - **Who has which role isn't proved.** The proofs trust Stet's store, and its sign-in to say who is calling and in what role. Inviting people, giving roles and disabling accounts are only tested.
@@ -75,23 +75,25 @@ The steps are claiming, releasing, finishing, passing, sending back, leaving out
 - Disabling or demoting a lead withdraws just their invitations, as a plain model does on generated changes to the team. The server also checks at every save that no recorded invitation's sender has been disabled or demoted.
 - A lost reply or a crash doesn't repeat or lose a claim.
 - "Send back and fix it myself" opens the square's panel, is disabled beside a square that's in progress, comes after the plain button by keyboard, and fits on a phone. The outline of an open square is drawn after the marks of passed seams.
-- The page draws what it's sent, and stops a decision about a square or a check that changed while it was open.
+- The page draws what it's sent. Every decision's first press is stopped just if its square was redone while the panel was open, through sign-ins, waits, outages and dismissed notices. The reason stays, and a second press works.
+- Each panel starts at its top, however it's opened. The map can be read in thirty sizes of window, from 320 by 280 up, and on a phone held sideways.
 - Typed numbers and ranges are read as a plain model reads them. Picking squares and blocks works by pointer, keyboard and touch, and a refusal keeps the choice and the reason.
 - Percentages and totals count only what's in the job, a left-out square is on nobody's list, and the history writes the right ranges. The map's numbers show only while they can be read, which is tested in Chromium alone.
 - The map, the panels and the notices name the right people, and offer the right buttons. A notice outlasts a restart, and the warnings about stuck checks follow changes to the team.
 - A zoomed map pans to the keyboard's square, and to the square or the seam whose panel opens, and not for other people's work.
-- A search finds just the rows that show what was typed, and no button beside a job's settings or a reason for sending back loses what was written there. The longest names fit on a phone, and one that's written from right to left doesn't move what's beside it.
+- A search finds just the rows that show what was typed, and no button beside a job's settings or a reason for sending back loses what was written there.
+- The longest names fit on a phone, and one that's written from right to left doesn't move what's beside it. No screen is sent a name with a character that could reorder the text round it.
 - Squares are numbered along each row. The lists of checks, of one's own squares and of the history are right, and "Claim the next square" picks as NOTES.md says.
 - A visitor sees no job, nobody joins without an invitation, and only a lead manages people or sees email addresses. No table is `Private`, since the whole team may see every square, check and entry, and a notice says no more than the history does.
 - The built server takes a job of 40 by 40 from its first claim to its last pass, sends back half of its squares for the lead to fix, and leaves out all but one square of another. The page is tried on one that size in a real browser.
 
 ## Finding your way
 - share/grid.stet is the geometry, and share/ranges.stet reads and writes a choice such as "1-4, 9". Both sides use them.
-- In src/, start with records.stet and state.stet, which have the saved rows and their rules. access.stet says who may do what, and tracing.stet has the steps. They call "Send back and fix it myself" *taking over*. meaning.stet defines the words that the claims use. The files that routes.stet lists export what the screens call.
-- The page starts in site/src/app.stet. job_frame.stet is a job's map, panning.stet keeps one's place on it, picking.stet has the squares that a lead is choosing on it, and the `_panel` and `_panels` files are what's beside it.
+- In src/, start with records.stet and state.stet, which have the saved rows and their rules. access.stet says who may do what, and tracing.stet has the steps. They call "Send back and fix it myself" *taking over*. meaning.stet defines the words that the claims use, and names.stet makes a name safe to show. The files that routes.stet lists export what the screens call.
+- The page starts in site/src/app.stet. job_frame.stet is a job's map, panning.stet keeps one's place on it, picking.stet has the squares that a lead is choosing on it, and the `_panel` and `_panels` files are what's beside it. They send their decisions through deciding.stet.
 - The .tests files are the tests. Add each new screen to src/screens.tests. package.stet limits what the server and the page can access. Run `stet accept` after changing a saved type.
 
-The page uses Stet's look, data tables, zoomable frame, dialogs, menus and toasts. A notice of a release isn't a toast, since it has to last until it's dismissed. It leaves out panes, since the panel has one useful width; tooltips, since a press shows more and works on a phone; shortcuts, since its only keys move the focus on the map; and tabs, since each panel has its own address.
+The page uses Stet's look, data tables, zoomable frame, dialogs, menus and toasts. A notice of a release isn't a toast, since it has to last until it's dismissed. The page doesn't use `calls.deciding_on`, which forgives a change once anything else is saved. It leaves out panes, since the panel has one useful width; tooltips, since a press shows more and works on a phone; shortcuts, since its only keys move the focus on the map; and tabs, since each panel has its own address.
 
 ## Putting it online
 Stet's pages are experimental.

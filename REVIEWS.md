@@ -1,4 +1,5 @@
 # Reviews
+All five bugs below have been fixed, and NOTES.md has the owner's answers to the questions.
 
 ## 2027-01-09, of 0cfae07
 Two bugs, both on the page and both narrow. Each was seen in Chromium, on the built server. In the examples, the job Delta has 3 rows of 4 squares, Lee is a lead, Rita is a reviewer, and Ann and Bo are analysts.
