@@ -24,7 +24,10 @@ pub helper deciding_on<T: Owned + Copy + Equal + Json>(shown: T) {
   var warnings = 0
 
   task resume {
-    if stored_before_sign_in() is some(stored) { @known = json.decode<T>(stored) catch _ { shown } }
+    if stored_before_sign_in() is some(stored) {
+      @known = json.decode<T>(stored) catch _ { shown }
+    }
+
     _ = Storage.set(:tab, sign_in_key, none)
   }
 
