@@ -2,11 +2,9 @@ import server/access_test { Customer }
 import server/scenarios { anonymous }
 import server/two_worlds
 import ./account { signed_in }
-import ./jobs { new_job }
 import ./main { play }
-import ./notices { dismissal }
 import ./people { invited }
-import ./team { Team }
+import ./team { Team, dismissal, new_job }
 import ./squares
 
 // This fails if a user can see or change what's another's, or use what's only for a lead or a

@@ -1,40 +1,37 @@
 import test_tabs { BrowserTab, css }
 import server/scenarios { anonymous, becomes_true, wait }
-import ./jobs { new_job }
 import ./main { play }
-import ./team { Team }
+import ./team { Team, busy_team }
 import ./squares
 import ./work
 
 with scenarios
-
-fn settled(team: Team) -> List<Int> {
-  team.board().tiles.filter(tile => tile.status is :settled).map(tile => tile.number)
-}
 
 test "a square is settled once all of its seams have passed, until a neighbor is sent back" {
   play(() => {
     team = Team()
     team.trace(team.ann, [1, 2])
     team.rita.send(team.pass(1, 2))
-    expect settled(team).is_empty()  // Square 1's only check has passed, but 5 isn't traced.
+
+    // Square 1's only check has passed, but 5 isn't traced.
+    expect team.with_status(:settled).is_empty()
 
     team.trace(team.ann, [5])
-    expect settled(team).is_empty()
+    expect team.with_status(:settled).is_empty()
     team.rita.send(team.pass(1, 5))
-    expect settled(team) == [1]
+    expect team.with_status(:settled) == [1]
 
     team.rita.send(Server.squares.send_back(team.square(5), "A bridge is missing."))
-    expect settled(team).is_empty()
+    expect team.with_status(:settled).is_empty()
   })
 }
 
 test "a job of one square has no seams, so it's settled when it's finished" {
   play(() => {
     team = Team()
-    island = Team { ..team, job: new_job(team.lead, "Island", 1, 1) }
+    island = team.on_new_job("Island", 1, 1)
     island.trace(team.ann, [1])
-    expect settled(island) == [1]
+    expect island.with_status(:settled) == [1]
   })
 }
 
@@ -55,18 +52,6 @@ test "a visitor can't see a job" {
 }
 
 // ## Through the page
-
-// Gives each status a different count. Ann has 8, and Bo has 10.
-pub fn busy_team() -> Team {
-  team = Team()
-  team.trace(team.ann, [1, 2, 3, 5, 6])
-  team.trace(team.bo, [4])
-  for (first, second) in [(1, 2), (1, 5), (2, 6)] { team.rita.send(team.pass(first, second)) }
-  team.rita.send(team.send_back(4, beside: 3))
-  team.ann.send(team.start(8))
-  team.bo.send(team.start(10))
-  team
-}
 
 test "the map shows each square and check where it is, and the key counts them" with test_tabs {
   play(() => {
@@ -98,11 +83,11 @@ test "the map shows each square and check where it is, and the key counts them" 
 test "a passed seam is in the key, and has no mark inside a settled area" with test_tabs {
   play(() => {
     team = Team()
-    strip = Team { ..team, job: new_job(team.lead, "Coast", 1, 5) }
+    strip = team.on_new_job("Coast", 1, 5)
     strip.trace(team.ann, [1, 2, 3, 4, 5])
     for first in [1, 2] { team.rita.send(strip.pass(first, first + 1)) }
     tab = team.ann.open_tab("/jobs/{strip.job}")
-    expect tab.texts(css(".key li")).has("Seam passed") and settled(strip) == [1, 2]
+    expect tab.texts(css(".key li")).has("Seam passed") and strip.with_status(:settled) == [1, 2]
     expect tab.attribute(css(".stitch.is-passed:has(.thread)"), "aria-label") == "Seam 2–3: passed"
     tab.click("Seam 1–2: passed")
     expect tab.address() == "/jobs/{strip.job}/seams/1/2"

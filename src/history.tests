@@ -1,8 +1,7 @@
 import test_tabs { css }
 import server/scenarios
-import ./jobs { new_job }
 import ./main { play }
-import ./team { Team, refusal }
+import ./team { Team, new_job, refusal }
 import ./squares
 
 with scenarios, test_tabs
@@ -61,7 +60,7 @@ test "a square's history has its own steps, and the passes on either side of it"
 test "the second page of a history starts where the first one ends" {
   play(() => {
     team = Team()
-    strip = Team { ..team, job: new_job(team.lead, "Coast", 1, 16) }
+    strip = team.on_new_job("Coast", 1, 16)
     for number in 1..=16 { strip.trace(team.ann, [number]) }
     tab = team.ann.open_tab("/jobs/{strip.job}/history")
     expect tab.texts(css(".deed")).last() == "Ann claimed square 2"

@@ -1,16 +1,11 @@
 import test_tabs { css }
 import server/scenarios { TestClient }
 import ./account { signed_in }
-import ./board { busy_team }
 import ./main { play }
 import ./people { invited }
-import ./team { Team, refusal }
+import ./team { Team, busy_team, new_job, refusal }
 
 with scenarios, test_tabs
-
-pub fn new_job(lead: TestClient, name: Str, rows: Int, columns: Int) -> Text {
-  lead.send(Server.jobs.create(Details { name, instructions: "" }, Grid { rows, columns }))
-}
 
 test "each job's card has its own picture and figures, and the newest is first" {
   play(() => {

@@ -2,7 +2,6 @@
 import calls { Seen }
 import test_tabs { BrowserTab, css }
 import server/scenarios { becomes_true, wait }
-import ./jobs { new_job }
 import ./main { play }
 import ./people { id_of }
 import ./team { Team }
@@ -15,8 +14,7 @@ with scenarios, test_tabs
 // Ann has finished every square but the last, and Rita has passed the checks of the first row.
 // These calls work out their own versions, since asking for each would take as long again.
 fn nearly_traced() -> Team {
-  small = Team()
-  team = Team { ..small, job: new_job(small.lead, "Largest", 40, 40) }
+  team = Team().on_new_job("Largest", 40, 40)
   job_id = team.job
   for number in 1..1_600 {
     team.ann.send(team.start(number))

@@ -1,16 +1,10 @@
 // How large a map is, and which part of it is in view. These run in a real browser.
-import test_tabs { BoundingBox, BrowserTab, css, open_blank_tab }
+import test_tabs { BoundingBox, BrowserTab, css }
 import server/scenarios { becomes_true, wait }
-import ./jobs { new_job }
 import ./main { play }
 import ./team { Team }
 
 with scenarios, test_tabs
-
-fn team_on(rows: Int, columns: Int) -> Team {
-  small = Team()
-  Team { ..small, job: new_job(small.lead, "Large", rows, columns) }
-}
 
 fn zoom_in_twice(tab: BrowserTab) {
   for _ in 0..2 {
@@ -54,7 +48,7 @@ fn drag_map(tab: BrowserTab, from: F64, to: F64) {
 test "a zoomed map follows the arrow keys and the number box, and not other people's work" {
   set_time_limit(3m)
   play(() => {
-    team = team_on(40, 40)
+    team = Team().on_new_job("Large", 40, 40)
     tab = team.ann.open_tab("/jobs/{team.job}")
     zoom_in_twice(tab)
     width = drawing(tab).width
@@ -81,7 +75,7 @@ test "a zoomed map follows the arrow keys and the number box, and not other peop
 test "a drag that starts on a square that's partly in view doesn't jump, and a press brings it in" {
   set_time_limit(3m)
   play(() => {
-    team = team_on(12, 12)
+    team = Team().on_new_job("Large", 12, 12)
     tab = team.ann.open_tab("/jobs/{team.job}")
     zoom_in_twice(tab)
     (frame, box, before) =
@@ -105,7 +99,7 @@ fn text_heights(tab: BrowserTab, number: Int) -> List<F64> {
 test "a square's number and caption are shown just while they're large enough to read" {
   set_time_limit(3m)
   play(() => {
-    team = team_on(40, 40)
+    team = Team().on_new_job("Large", 40, 40)
     team.ann.send(team.start(820))
     tab = team.ann.open_tab("/jobs/{team.job}/squares/820")
     (width, shown) = each((1_280, [0, 1, 2, 2]), (390, [0, 0, 1, 2]))
@@ -143,7 +137,7 @@ test "the arrow keys never take the focus out of view, whatever the map's shape"
   set_time_limit(5m)
   play(() => {
     shape = each(Shape.all)
-    team = team_on(shape.rows, shape.columns)
+    team = Team().on_new_job("Large", shape.rows, shape.columns)
     tab = team.ann.open_tab("/jobs/{team.job}")
     tab.resize(shape.window_width, 800)
     zoom_in_twice(tab)
@@ -171,7 +165,7 @@ test "the arrow keys never take the focus out of view, whatever the map's shape"
 test "every way to a square or a seam brings it into view, and moves nothing if it's there" {
   set_time_limit(5m)
   play(() => {
-    team = team_on(12, 12)
+    team = Team().on_new_job("Large", 12, 12)
     team.trace(team.ann, [1, 2, 13])
     tab = team.rita.open_tab("/jobs/{team.job}")
     tab.resize(1_280, 1_050)  // The frame is then square, so that its corner has no blank margin.
@@ -213,15 +207,6 @@ fn Visit.goes(self, numbers: [Int], step: fn()) {
 
 // ## Low windows
 
-fn touch_screen(team: Team, width: Int, height: Int) -> BrowserTab {
-  team.lead.open_tab("/").close()  // This signs the lead's browser in.
-  tab = open_blank_tab(browser: team.lead.name)
-  tab.add_touch_screen()
-  tab.resize(width, height)
-  tab.visit("/jobs/{team.job}")
-  tab
-}
-
 fn square_width(tab: BrowserTab) -> F64 {
   wait(1s)
   tab.bounding_box(css("#square-7")).width
@@ -238,7 +223,7 @@ test "a large phone that's held sideways has a map that can be read, pressed and
   set_time_limit(3m)
   play(() => {
     (team, (width, height)) = (Team(), each((844, 390), (844, 340), (915, 356)))
-    tab = touch_screen(team, width, height)
+    tab = team.touch_screen(width, height)
     check_readable(tab)
     tab.tap(css("#square-7"))
     check_readable(tab)
@@ -254,9 +239,8 @@ test "a large phone that's held sideways has a map that can be read, pressed and
 test "a job of the usual size has squares to press on a phone that's held sideways" {
   set_time_limit(2m)
   play(() => {
-    small = Team()
-    team = Team { ..small, job: new_job(small.lead, "Mekong Delta, north sheet", 6, 8) }
-    expect square_width(touch_screen(team, 915, 356)) >= 20.0
+    team = Team().on_new_job("Mekong Delta, north sheet", 6, 8)
+    expect square_width(team.touch_screen(915, 356)) >= 20.0
   })
 }
 
@@ -270,9 +254,8 @@ fn is_on_screen(tab: BrowserTab, target: Str, height: Int) -> Bool {
 test "the map can be read in a window of any shape, however much room the job's name takes" {
   set_time_limit(5m)
   play(() => {
-    small = Team()
-    team = Team { ..small, job: new_job(small.lead, each("Delta", "W".repeat(80)), 3, 4) }
-    tab = touch_screen(team, 1_280, 800)
+    team = Team().on_new_job(each("Delta", "W".repeat(80)), 3, 4)
+    tab = team.touch_screen(1_280, 800)
     for width in [320, 667, 831, 832, 915, 1_366] {
       for height in [280, 340, 420, 520, 800] {
         tab.resize(width, height)

@@ -1,24 +1,19 @@
-import calls { Edit, ExportCall }
+import calls { Edit }
 import test_tabs { BrowserTab, css }
 import server/scenarios { TestClient, becomes_true, wait }
-import ./jobs { new_job }
 import ./main { play }
 import ./people { id_of, invited }
-import ./team { Team }
+import ./team { Team, dismissal, new_job }
 import ./work
 import ./squares
 import ./history
+import ./jobs
 
 with scenarios
 
 // Someone's notices, as in "Delta 6".
 fn lost_by(person: TestClient) -> List<Text> {
   person.send(Server.notices.list()).map(lost => "{lost.job_name} {lost.version.number}")
-}
-
-// Dismisses the newest of this person's notices, as their screen has it now.
-pub fn dismissal(person: TestClient) -> ExportCall<()> {
-  Server.notices.dismiss(Seen.of(person.send(Server.notices.list())[0].version))
 }
 
 test "a notice goes when its square is claimed again, and can be dismissed in an archived job" {
@@ -124,7 +119,7 @@ test "a notice is beside its own job's map whichever panel is open, and links to
   play(() => {
     team = Team()
     team.take_from(team.ann, 3)
-    hills = Team { ..team, job: new_job(team.lead, "Highlands", 2, 2) }
+    hills = team.on_new_job("Highlands", 2, 2)
     hills.take_from(team.ann, 4)
     team.lead.send(Server.jobs.set_archived(team.job, true))
 

@@ -1,10 +1,10 @@
 import test_tabs { BrowserTab, css }
 import server/scenarios { becomes_true, wait }
-import ./jobs { new_job }
 import ./main { play }
-import ./notices { dismissal }
-import ./team { Team, refusal }
+import ./team { Team, dismissal, refusal }
 import ./history
+import ./jobs
+import ./notices
 
 with scenarios, test_tabs
 
@@ -96,7 +96,7 @@ test "a notice stays when its square is left out, and can be dismissed" {
 test "leaving out the squares of one job leaves those of another" {
   play(() => {
     team = Team()
-    other = Team { ..team, job: new_job(team.lead, "Highlands", 3, 4) }
+    other = team.on_new_job("Highlands", 3, 4)
     _ = team.lead.send(team.leave_out("1-11"))
     expect other.with_status(:left_out).is_empty()
     expect team.lead.send(other.leave_out("12")) == 1
@@ -108,7 +108,7 @@ test "leaving out the squares of one job leaves those of another" {
 test "a job can be deleted with its left-out squares, even if it's archived, until one is claimed" {
   play(() => {
     team = Team()
-    other = Team { ..team, job: new_job(team.lead, "Highlands", 3, 4) }
+    other = team.on_new_job("Highlands", 3, 4)
     for job in [team, other] {
       _ = team.lead.send(job.leave_out("3-4"))
       _ = team.lead.send(job.bring_back("3"))
@@ -243,8 +243,7 @@ test "a job's card shows its shape, and counts only what's in it, as the archive
 test "all but one square of the largest job go out and come back, in a line each" {
   set_time_limit(3m)
   play(() => {
-    small = Team()
-    team = Team { ..small, job: new_job(small.lead, "Largest", 40, 40) }
+    team = Team().on_new_job("Largest", 40, 40)
     tab = team.ann.open_tab("/jobs/{team.job}")
     expect team.lead.send(team.leave_out("2-1600")) == 1_599
     team.trace(team.ann, [1])

@@ -1,9 +1,9 @@
 // How a lead chooses the squares to leave out or bring back.
-import test_tabs { BrowserTab, css, open_blank_tab }
+import test_tabs { BrowserTab, css }
 import server/scenarios { becomes_true, kill, start, wait }
-import ./jobs { new_job }
 import ./main { play }
-import ./team { Team, refusal }
+import ./team { Team, new_job, refusal }
+import ./jobs
 
 with scenarios, test_tabs
 
@@ -191,11 +191,7 @@ test "on a phone, taps pick squares, and the map and the count are in view toget
   play(() => {
     team = Team()
     team.trace(team.ann, [1, 2])
-    team.lead.open_tab("/").close()  // This signs the lead's browser in.
-    tab = open_blank_tab(browser: team.lead.name)
-    tab.add_touch_screen()
-    tab.resize(390, 800)
-    tab.visit("/jobs/{team.job}")
+    tab = team.touch_screen(390, 800)
     tab.tap("Leave out squares…")
     (map, count) = (tab.bounding_box(css(".map")), tab.bounding_box(css(".chosen")))
     expect map.y >= 0.0 and count.y + count.height < 700.0

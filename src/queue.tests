@@ -1,8 +1,8 @@
 import test_tabs { css }
 import server/scenarios { becomes_true, wait }
-import ./jobs { new_job }
 import ./main { play }
 import ./team { Team, refusal }
+import ./jobs
 
 with scenarios, test_tabs
 
@@ -12,7 +12,7 @@ test "the queue has every job's waiting checks, oldest first, and its badge coun
     team.trace(team.ann, [11, 12, 8])
     team.rita.send(team.pass(8, 12))
     wait(2h)
-    hills = Team { ..team, job: new_job(team.lead, "Highlands", 2, 2) }
+    hills = team.on_new_job("Highlands", 2, 2)
     hills.trace(team.bo, [1])
     hills.trace(team.rita, [3])
     wait(1h)

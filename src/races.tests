@@ -4,7 +4,6 @@
 import calls { ExportCall }
 import tasks
 import server/scenarios { Reply, TestClient, anonymous, set_disk_fault, wait }
-import ./jobs { new_job }
 import ./main { play }
 import ./notices
 import ./people { accepting, invitation, invited }
@@ -12,6 +11,7 @@ import ./team { Team }
 import ./work
 import ./squares
 import ./history
+import ./jobs
 
 with scenarios
 
@@ -32,9 +32,7 @@ expect orders(4).size == 24 and Set.of(orders(4)).size == 24
 fn in_every_order(count: Int, race: fn(Team, [Int])) {
   play(() => {
     team = Team()
-    for order in orders(count) {
-      race(Team { ..team, job: new_job(team.lead, "Race", 3, 4) }, order)
-    }
+    for order in orders(count) { race(team.on_new_job("Race", 3, 4), order) }
   })
 }
 
@@ -68,17 +66,13 @@ fn winners(replies: [Reply]) -> List<Int> {
   found
 }
 
-fn in_progress(team: Team) -> List<Int> {
-  team.board().tiles.filter(tile => tile.status is :in_progress).map(tile => tile.number)
-}
-
 test "of claims for a square and its neighbor, the first to arrive wins" {
   in_every_order(4, (team, order) => {
     numbers = [6, 7, 6, 7]
     people = [team.ann, team.bo, team.rita, team.lead]
     replies = arrive(order, [0, 1, 2, 3].map(i => (people[i], team.start(numbers[i]))))
     expect winners(replies) == [order[0]]
-    expect in_progress(team) == [numbers[order[0]]]
+    expect team.with_status(:in_progress) == [numbers[order[0]]]
   })
 }
 
@@ -89,7 +83,7 @@ test "a claim that's refused doesn't hold up its other neighbor" {
       (team.bo, team.start(6)),
       (team.rita, team.start(10)),
     ])
-    expect in_progress(team) == if order[0] == 1 { [6] } else { [2, 10] }
+    expect team.with_status(:in_progress) == if order[0] == 1 { [6] } else { [2, 10] }
   })
 }
 
@@ -98,7 +92,7 @@ test "people who ask for the next square get them in the order that they asked" 
     people = [team.ann, team.bo, team.rita, team.lead]
     replies = arrive(order, people.map(person => (person, Server.work.start_next(team.job))))
     expect order.map(i => replies[i].body) == ["1", "3", "6", "8"]
-    expect in_progress(team) == [1, 3, 6, 8]
+    expect team.with_status(:in_progress) == [1, 3, 6, 8]
   })
 }
 
@@ -179,7 +173,7 @@ test "a square is taken over or a neighbor is, or is claimed, by whoever is firs
     ])
 
     expect winners(replies) == if order[0] == 0 { [0] } else { [1, 2] }
-    expect in_progress(team) == if order[0] == 0 { [2] } else { [1, 3] }
+    expect team.with_status(:in_progress) == if order[0] == 0 { [2] } else { [1, 3] }
     expect team.with_status(:finished) == if order[0] == 0 { [1] } else { [2] }
   })
 }
@@ -196,7 +190,7 @@ test "a claim that arrives just after its job is archived is refused" {
   in_every_order(2, (team, order) => {
     calls = [(team.ann, team.start(6)), (team.lead, Server.jobs.set_archived(team.job, true))]
     expect winners(arrive(order, calls)) == if order[0] == 0 { [0, 1] } else { [1] }
-    expect in_progress(team) == if order[0] == 0 { [6] } else { [] }
+    expect team.with_status(:in_progress) == if order[0] == 0 { [6] } else { [] }
   })
 }
 
@@ -211,7 +205,7 @@ test "a square is either claimed or left out with the rest, by whoever is first"
     })
 
     expect winners(replies) == [order[0]]
-    expect in_progress(team) == if order[0] == 0 { [6] } else { [] }
+    expect team.with_status(:in_progress) == if order[0] == 0 { [6] } else { [] }
     expect team.with_status(:left_out) == if order[0] == 0 { [] } else { [5, 6, 7] }
   })
 }

@@ -2,11 +2,10 @@
 import calls { Edit }
 import test_tabs { BrowserTab, css }
 import server/scenarios { TestClient, wait }
-import ./board { busy_team }
-import ./jobs { Details, new_job }
+import ./jobs { Details }
 import ./main { play }
 import ./people { id_of, invited }
-import ./team { Team, refusal }
+import ./team { Team, busy_team, new_job, refusal }
 import ./account
 
 with scenarios, test_tabs
@@ -51,7 +50,7 @@ const written = "Mind the dike roads."
 
 // Each tab has a job of its own, since a button may change that.
 fn tab_with_typing(team: Team, writing: Writing) -> BrowserTab {
-  own = Team { ..team, job: new_job(team.lead, "Coast", 1, 3) }
+  own = team.on_new_job("Coast", 1, 3)
   own.trace(team.ann, [1, 2, 3])
   tab = team.lead.open_tab("/jobs/{own.job}/{writing.screen}")
   if writing.opener is some(opener) { tab.click(opener) }
@@ -181,8 +180,7 @@ fn reads_before(tab: BrowserTab, first: Str, second: Str) -> Bool {
 test "an override at the end of a name doesn't reverse the sentences about that person" {
   set_time_limit(2m)
   play(() => {
-    small = Team()
-    team = Team { ..small, job: new_job(small.lead, "Coast", 5, 5) }
+    team = Team().on_new_job("Coast", 5, 5)
     rename(team.bo, "Bo\u{202E}")
     team.trace(team.bo, [12])
     team.bo.send(team.start(13))
@@ -209,8 +207,7 @@ test "a name in Arabic comes first in its line, even if it was pasted with an em
 
 test "an override at the end of a job's name doesn't reverse a notice" {
   play(() => {
-    small = Team()
-    team = Team { ..small, job: new_job(small.lead, "Coast\u{202E}", 3, 4) }
+    team = Team().on_new_job("Coast\u{202E}", 3, 4)
     team.take_from(team.ann, 7)
     expect team.ann.open_tab("/").texts(css(".releases p"))
       == ["Lead released square 7 of Coast. Stop tracing it."]

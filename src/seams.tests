@@ -1,10 +1,9 @@
 import tasks
 import test_tabs { css }
 import server/scenarios { wait }
-import ./board { busy_team }
 import ./main { play }
 import ./people { invited }
-import ./team { Team, refusal }
+import ./team { Team, busy_team, refusal }
 import ./squares
 
 with scenarios

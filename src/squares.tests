@@ -2,10 +2,8 @@ import calls { Edit }
 import tasks
 import test_tabs { BrowserTab, css }
 import server/scenarios { TestClient, becomes_true, wait }
-import ./board { busy_team }
-import ./jobs { new_job }
 import ./main { play }
-import ./team { Team, refusal }
+import ./team { Team, busy_team, new_job, refusal }
 
 with scenarios
 

@@ -1,10 +1,10 @@
 import test_tabs { BrowserTab, css }
 import server/scenarios { anonymous, becomes_true }
-import ./jobs { new_job }
 import ./main { play }
 import ./people { accepting, id_of, invitation, invited }
 import ./roles { Role }
 import ./team { Team, refusal }
+import ./jobs
 
 with scenarios
 
@@ -58,7 +58,7 @@ test "which checks are stuck follows people's roles" {
 test "a check that has passed isn't stuck, nor is another job's, and archiving changes neither" {
   play(() => {
     team = Team()
-    hills = Team { ..team, job: new_job(team.lead, "Highlands", 3, 4) }
+    hills = team.on_new_job("Highlands", 3, 4)
     team.trace(team.lead, [1, 2, 3])
     team.trace(team.ann, [4, 8])
     hills.trace(team.ann, [2, 3])
@@ -84,7 +84,7 @@ test "a stuck check's panel, its row and the overview say so, and follow the tea
     team.trace(team.rita, [1])
     team.trace(team.lead, [2])
     team.trace(team.ann, [3, 5])
-    Team { ..team, job: new_job(team.lead, "Highlands", 3, 4) }.trace(team.ann, [1, 2])
+    team.on_new_job("Highlands", 3, 4).trace(team.ann, [1, 2])
     panel = team.ann.open_tab("/jobs/{team.job}/seams/1/2")
     (list, overview) = (team.rita.open_tab("/checks"), team.lead.open_tab("/jobs/{team.job}"))
     expect panel.is_visible(warning)

@@ -1,9 +1,13 @@
-// Helpers for the scenes about squares and seams.
+// The helpers that scenes share. Those that sign someone in or invite them are in account.tests
+// and people.tests.
 import calls { CallError, ExportCall, Seen }
+import test_tabs { BrowserTab, open_blank_tab }
 import server/scenarios { TestClient }
+import ../share/grid { Grid }
 import ./account { signed_in }
 import ./board { Board }
-import ./jobs { new_job }
+import ./jobs { Details }
+import ./notices
 import ./omissions
 import ./people { invited }
 import ./progress { SquareStatus }
@@ -12,6 +16,8 @@ import ./seams
 import ./squares
 import ./tracing { Fixer }
 import ./versions { SeamVersion, SquareVersion }
+
+// ## Teams and jobs
 
 // Ann and Bo are analysts, and Rita is a reviewer. Their job's squares are numbered like this:
 //
@@ -25,6 +31,29 @@ pub fn Team.new() -> Team {
   job = new_job(lead, "Delta", 3, 4)
   Team { lead, ann: invited("Ann").0, bo: invited("Bo").0, rita: invited("Rita", :reviewer).0, job }
 }
+
+// Gives each status a different count. Ann has 8, and Bo has 10.
+pub fn busy_team() -> Team {
+  team = Team()
+  team.trace(team.ann, [1, 2, 3, 5, 6])
+  team.trace(team.bo, [4])
+  for (first, second) in [(1, 2), (1, 5), (2, 6)] { team.rita.send(team.pass(first, second)) }
+  team.rita.send(team.send_back(4, beside: 3))
+  team.ann.send(team.start(8))
+  team.bo.send(team.start(10))
+  team
+}
+
+// The same people, at work on another job.
+pub fn Team.on_new_job(self, name: Str, rows: Int, columns: Int) -> Team {
+  Team { ..self, job: new_job(@lead, name, rows, columns) }
+}
+
+pub fn new_job(lead: TestClient, name: Str, rows: Int, columns: Int) -> Text {
+  lead.send(Server.jobs.create(Details { name, instructions: "" }, Grid { rows, columns }))
+}
+
+// ## Calls, for someone to send
 
 // The square as a screen that's up to date would have it.
 pub fn Team.square(self, number: Int) -> Seen<SquareVersion> {
@@ -62,17 +91,12 @@ pub fn Team.bring_back(self, chosen: Str) -> ExportCall<Int> {
   Server.omissions.bring_back(@job, chosen)
 }
 
-pub fn Team.board(self) -> Board { @lead.send(Server.board.show(@job)) }
-
-// The numbers of the squares that have this status.
-pub fn Team.with_status(self, status: SquareStatus) -> List<Int> {
-  @board().tiles.filter(tile => tile.status == status).map(tile => tile.number)
+// Dismisses the newest of this person's notices, as their screen has it now.
+pub fn dismissal(person: TestClient) -> ExportCall<()> {
+  Server.notices.dismiss(Seen.of(person.send(Server.notices.list())[0].version))
 }
 
-// Every check of the job, as in "1-2 waiting".
-pub fn Team.checks(self) -> List<Text> {
-  @board().stitches.map(stitch => "{stitch.first}-{stitch.second} {stitch.status.name}")
-}
+// ## Several steps at once
 
 // Has someone claim and finish each of these squares in turn.
 pub fn Team.trace(self, analyst: TestClient, numbers: [Int]) {
@@ -88,8 +112,34 @@ pub fn Team.take_from(self, holder: TestClient, number: Int) {
   @lead.send(@release(number))
 }
 
+// ## What came of it
+
+pub fn Team.board(self) -> Board { @lead.send(Server.board.show(@job)) }
+
+// The numbers of the squares that have this status.
+pub fn Team.with_status(self, status: SquareStatus) -> List<Int> {
+  @board().tiles.filter(tile => tile.status == status).map(tile => tile.number)
+}
+
+// Every check of the job, as in "1-2 waiting".
+pub fn Team.checks(self) -> List<Text> {
+  @board().stitches.map(stitch => "{stitch.first}-{stitch.second} {stitch.status.name}")
+}
+
 // Returns what the person is told when the server refuses the call.
 pub fn refusal<T: Owned>(person: TestClient, call: ExportCall<T>) -> Text {
   _ = person.send(call) catch refused { return refused.message }
   panic("the call wasn't refused")
+}
+
+// ## The page
+
+// The job's map, on the lead's phone or tablet.
+pub fn Team.touch_screen(self, width: Int, height: Int) -> BrowserTab {
+  @lead.open_tab("/").close()  // This signs the lead's browser in.
+  tab = open_blank_tab(browser: @lead.name)
+  tab.add_touch_screen()
+  tab.resize(width, height)
+  tab.visit("/jobs/{@job}")
+  tab
 }

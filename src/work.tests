@@ -1,10 +1,8 @@
 import tasks
 import test_tabs { css }
 import server/scenarios { TestClient, becomes_true, wait }
-import ./board { busy_team }
-import ./jobs { new_job }
 import ./main { play }
-import ./team { Team, refusal }
+import ./team { Team, busy_team, refusal }
 
 with scenarios
 
@@ -77,7 +75,7 @@ test "a reviewer is offered the checks that they may pass, and an analyst none" 
 test "the overview says why there's nothing to claim" with test_tabs {
   play(() => {
     team = Team()
-    pair = Team { ..team, job: new_job(team.lead, "Ferry", 1, 2) }
+    pair = team.on_new_job("Ferry", 1, 2)
     tab = team.bo.open_tab("/jobs/{pair.job}")
     team.ann.send(pair.start(1))
     expect becomes_true(5s, () => tab.screen().contains("is beside one that's in progress."))
