@@ -1,7 +1,7 @@
 import test_tabs { BrowserTab, css }
 import server/scenarios { anonymous, becomes_true, wait }
 import ./main { play }
-import ./team { Team, busy_team }
+import ./team { Team, busy_team, note_field }
 import ./squares
 import ./work
 
@@ -142,7 +142,7 @@ test "an open square's outline is over the passed seams, and under the waiting c
     }
 
     tab.click("Send back…")
-    tab.type("What has to be fixed?", "A bridge is missing.")
+    tab.type(note_field, "A bridge is missing.")
     tab.click("Send back square 5")
     expect tab.is_visible("Square 5: sent back") and team.with_status(:in_progress) == []
     expect team.ann.send(Server.work.own_squares()).map(square => square.number) == [5]

@@ -4,14 +4,16 @@ import server/scenarios { TestClient, wait }
 import ./account { sign_in_by_form, signed_in }
 import ./main { play }
 import ./people { invited }
-import ./team { Team }
-import ./history
+import ./team { Panel, Team, both_panels, fix_myself_button, note_field }
 
 with scenarios, test_tabs
 
-const field = "What has to be fixed?"
 const pass = "Pass: the roads meet"
-const take_over = "Send back and fix it myself"
+const old_note = "Old fault"
+
+// The two panels where square 1 is decided on.
+const square_panel = Panel.square(1)
+const seam_panel = Panel.seam(1, beside: 2)
 
 // Ann has finished squares 1 and 2.
 fn team_with_check() -> Team {
@@ -34,22 +36,12 @@ fn end_session(name: Str) {
   wait(1m)
 }
 
-fn write_reason(tab: BrowserTab, opener: Str) {
-  tab.click(opener)
-  tab.type(field, "Old fault")
-}
-
-fn newest_entry(team: Team) -> Text {
-  copy team.lead.send(Server.history.of_job(team.job, none)).entries[0].id
-}
-
 // Either the press is saved, or it's stopped with a warning and saves nothing.
 fn is_stopped(team: Team, tab: BrowserTab, press: fn()) -> Bool {
   wait(1s)
-  (board, entry) = (team.board(), newest_entry(team))
-  press()
+  is_unchanged = team.is_unchanged_by(press)
   is_warned = tab.screen().contains("has changed since")
-  expect is_warned == (team.board() == board and newest_entry(team) == entry)
+  expect is_warned == is_unchanged
   is_warned
 }
 
@@ -81,17 +73,17 @@ test "signing in again doesn't let a reviewer pass what was redone meanwhile" {
 
 test "signing in again doesn't let an old form send back what was redone meanwhile" {
   play(() => {
-    (team, button) = (team_with_check(), each(take_over, "Send back square 1"))
+    (team, button) = (team_with_check(), each(fix_myself_button, "Send back square 1"))
     tab = team.rita.open_tab("/jobs/{team.job}")
     tab.click("Square 1: finished")
-    write_reason(tab, "Send back…")
+    square_panel.write_note(tab, old_note)
     end_session("rita")
     redo(team)
     sign_in_by_form(tab, "rita", "a-password")
     expect is_stopped(team, tab, () => tab.click(button))
-    expect team.checks() == ["1-2 waiting"] and tab.value(field) == "Old fault"
+    expect team.checks() == ["1-2 waiting"] and tab.value(note_field) == old_note
     expect not is_stopped(team, tab, () => tab.click(button))
-    expect tab.has_text(css(".fault"), "Old fault")
+    expect tab.has_text(css(".fault"), old_note)
   })
 }
 
@@ -123,9 +115,9 @@ test "dismissing a notice doesn't let a reviewer decide on what was redone long 
   play(() => {
     (team, is_redone) = (team_with_check(), each(true, false))
     team.take_from(team.rita, 12)
-    (panel, button) = each(("seams/1/2", pass), ("squares/1", "Send back square 1"))
-    tab = team.rita.open_tab("/jobs/{team.job}/{panel}")
-    if button != pass { write_reason(tab, "Send back…") }
+    (panel, button) = each((seam_panel, pass), (square_panel, "Send back square 1"))
+    tab = team.rita.open_tab(team.address(panel))
+    if button != pass { panel.write_note(tab, old_note) }
     if is_redone { redo(team) }
     wait(11m)
     if each(false, true) {
@@ -136,7 +128,7 @@ test "dismissing a notice doesn't let a reviewer decide on what was redone long 
 
     tab.click("Dismiss the notice for square 12 of Delta")
     expect tab.count(css(".releases")) == 0
-    if button != pass { expect tab.value(field) == "Old fault" }
+    if button != pass { expect tab.value(note_field) == old_note }
     expect presses(team, tab, button) == if is_redone { 2 } else { 1 }
   })
 }
@@ -144,9 +136,9 @@ test "dismissing a notice doesn't let a reviewer decide on what was redone long 
 test "a colleague's pass stops the first press in that seam's form, and not in a square's" {
   play(() => {
     team = team_with_check()
-    (panel, opener, count) = each(("squares/1", "Send back…", 1), ("seams/1/2", "Send back 1…", 2))
-    tab = team.rita.open_tab("/jobs/{team.job}/{panel}")
-    write_reason(tab, opener)
+    (panel, count) = each((square_panel, 1), (seam_panel, 2))
+    tab = team.rita.open_tab(team.address(panel))
+    panel.write_note(tab, old_note)
     team.lead.send(team.pass(1, 2))
     expect presses(team, tab, "Send back square 1") == count
   })
@@ -204,12 +196,12 @@ test "someone's own steps in a panel don't stop their next one" {
     team = team_with_check()
     tab = team.rita.open_tab("/jobs/{team.job}/seams/1/2")
     expect presses(team, tab, pass) == 1
-    write_reason(tab, "Send back 2…")
+    Panel.seam(2, beside: 1).write_note(tab, old_note)
     expect presses(team, tab, "Send back square 2") == 1
 
     tab.click("Square 1: finished")
-    write_reason(tab, "Send back…")
-    expect presses(team, tab, take_over) == 1
+    square_panel.write_note(tab, old_note)
+    expect presses(team, tab, fix_myself_button) == 1
     expect not is_stopped(team, tab, () => Choice.release.press(tab))
     team.take_from(team.bo, 1)
     expect presses(team, tab, "Claim square 1") == 1
@@ -257,31 +249,31 @@ test "a page that's behind is stopped once, and not again when it has caught up"
 test "a reason is quoted while its square is sent back, and is dropped by Cancel" {
   play(() => {
     team = team_with_check()
-    (panel, opener) = each(("squares/1", "Send back…"), ("seams/1/2", "Send back 1…"))
-    tab = team.rita.open_tab("/jobs/{team.job}/{panel}")
-    write_reason(tab, opener)
+    panel = each(both_panels(1, beside: 2))
+    tab = team.rita.open_tab(team.address(panel))
+    panel.write_note(tab, old_note)
     team.lead.send(team.send_back(1, beside: 2))
     wait(5s)
-    expect tab.has_text(css("#notices"), "Old fault")
+    expect tab.has_text(css("#notices"), old_note)
     team.trace(team.ann, [1])
     wait(5s)
     tab.click("Cancel")
-    tab.click(opener)
-    expect tab.value(field) == ""
+    panel.open_form(tab)
+    expect tab.value(note_field) == ""
   })
 }
 
 // ## Whatever happens while a panel is open
 
-// Every way to decide on square 1. `opener` brings up a form, and `answer` is a dialog's button.
-table Choice     | panel: Str  | opener: Str?   | button: Str          | answer: Str? {
-  pass           | "seams/1/2" | none           | pass                 | none
-  seam_send_back | "seams/1/2" | "Send back 1…" | "Send back square 1" | none
-  seam_take_over | "seams/1/2" | "Send back 1…" | take_over            | none
-  send_back      | "squares/1" | "Send back…"   | "Send back square 1" | none
-  take_over      | "squares/1" | "Send back…"   | take_over            | none
-  release        | "squares/1" | none           | "Release"            | "Release it"
-  finish         | "squares/1" | none           | "Mark finished"      | "Yes, it's finished"
+// Every way to decide on square 1. `answer` is a dialog's button.
+table Choice     | panel: Panel | has_note: Bool | button: Str          | answer: Str? {
+  pass           | seam_panel   | false          | pass                 | none
+  seam_send_back | seam_panel   | true           | "Send back square 1" | none
+  seam_take_over | seam_panel   | true           | fix_myself_button    | none
+  send_back      | square_panel | true           | "Send back square 1" | none
+  take_over      | square_panel | true           | fix_myself_button    | none
+  release        | square_panel | false          | "Release"            | "Release it"
+  finish         | square_panel | false          | "Mark finished"      | "Yes, it's finished"
 }
 
 fn Choice.press(self, tab: BrowserTab) {
@@ -331,8 +323,8 @@ fn check_first_press(choice: Choice, happenings: [Happening]) {
   var lee = signed_in("lee")
   team.trace(team.ann, [2])
   choice.prepare(team, lee)
-  tab = first_device.open_tab("/jobs/{team.job}/{choice.panel}")
-  if choice.opener is some(opener) { write_reason(tab, opener) }
+  tab = first_device.open_tab(team.address(choice.panel))
+  if choice.has_note { choice.panel.write_note(tab, old_note) }
 
   for happening in happenings {
     match happening {
@@ -360,7 +352,7 @@ fn check_first_press(choice: Choice, happenings: [Happening]) {
       }
       :square_pressed => {
         come_back(tab)
-        tab.click(if choice.panel == "squares/1" { css("#square-1") } else { "Seam 1–2: waiting" })
+        tab.click(if choice.panel is :square(_) { css("#square-1") } else { "Seam 1–2: waiting" })
       }
     }
 
@@ -368,7 +360,7 @@ fn check_first_press(choice: Choice, happenings: [Happening]) {
   }
 
   come_back(tab)
-  if choice.opener is not none { expect tab.value(field) == "Old fault" }
+  if choice.has_note { expect tab.value(note_field) == old_note }
   was_stopped = is_stopped(team, tab, () => choice.press(tab))
   expect was_stopped == happenings.has(:redone)
   if was_stopped { expect not is_stopped(team, tab, () => choice.press(tab)) }

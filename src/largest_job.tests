@@ -4,7 +4,7 @@ import test_tabs { BrowserTab, css }
 import server/scenarios { becomes_true, wait }
 import ./main { play }
 import ./people { id_of }
-import ./team { Team }
+import ./team { Team, note_field }
 import ./versions { SeamVersion, SquareVersion }
 import ./squares
 import ./seams
@@ -68,7 +68,7 @@ test "the largest job's screens have the right figures, and its far corner can b
 
     expect tab.texts(css(".key b")) == ["41", "1,559", "0", "0", "0", "0", "3,039"]
     tab.click("Send back 1599…")
-    tab.type("What has to be fixed?", "The coast road is missing.")
+    tab.type(note_field, "The coast road is missing.")
     tab.click("Send back square 1599")
     expect tab.texts(css(".key b")) == ["40", "1,559", "0", "1", "0", "0", "3,037"]
     expect tab.texts(css(".tile.is-sent_back text")) == ["1599", "Redo"]

@@ -6,7 +6,6 @@ import ./people { id_of, invited }
 import ./team { Team, dismissal, new_job }
 import ./work
 import ./squares
-import ./history
 import ./jobs
 
 with scenarios
@@ -110,7 +109,7 @@ test "an analyst is told at once of a release, until she dismisses it in any tab
 
     first_screen.click("Dismiss the notice for square 6 of Delta")
     expect shown(first_screen).is_empty() and becomes_true(5s, () => shown(panel).is_empty())
-    expect team.ann.send(Server.history.of_job(team.job, none)).entries.size == 4
+    expect team.entries().size == 4
   })
 }
 

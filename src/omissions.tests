@@ -2,7 +2,6 @@ import test_tabs { BrowserTab, css }
 import server/scenarios { becomes_true, wait }
 import ./main { play }
 import ./team { Team, dismissal, refusal }
-import ./history
 import ./jobs
 import ./notices
 
@@ -123,7 +122,7 @@ test "a job can be deleted with its left-out squares, even if it's archived, unt
     team.lead.send(Server.jobs.delete(team.job))
     expect team.board() fails e and e.kind is :not_found
     expect other.with_status(:left_out) == [3, 4]
-    expect team.lead.send(Server.history.of_job(other.job, none)).entries.size == 5
+    expect other.entries().size == 5
   })
 }
 

@@ -4,7 +4,7 @@ import test_tabs { BrowserTab, css }
 import server/scenarios { becomes_true, wait }
 import ./jobs { Details }
 import ./main { play }
-import ./team { Team }
+import ./team { Team, fix_myself_button, note_field }
 
 with scenarios, test_tabs
 
@@ -102,8 +102,8 @@ test "every way to another panel starts it at its top, and nothing else scrolls 
     check_step(tab, () => tab.click("Next check: 5–9"))
     check_step(tab, () => {
       tab.click("Send back 9…")
-      tab.type("What has to be fixed?", "A gap.")
-      tab.click("Send back and fix it myself")
+      tab.type(note_field, "A gap.")
+      tab.click(fix_myself_button)
     })
 
     check_step(tab, () => {

@@ -10,7 +10,6 @@ import ./people { accepting, invitation, invited }
 import ./team { Team }
 import ./work
 import ./squares
-import ./history
 import ./jobs
 
 with scenarios
@@ -153,7 +152,7 @@ test "of two who take a square over together, the first holds it, and a claim ca
     square = team.bo.send(Server.squares.detail(team.job, 1))
     expect square.tile.status is :in_progress and square.tile.analyst?.name == names[first]
     expect square.fault?.note == notes[first]
-    entries = team.bo.send(Server.history.of_job(team.job, none)).entries
+    entries = team.entries()
     expect entries.map(entry => (entry.person, entry.deed)) == [
       (names[first], :claimed),
       (names[first], :sent_back(notes[first], 0)),

@@ -5,7 +5,7 @@ import server/scenarios { TestClient, wait }
 import ./jobs { Details }
 import ./main { play }
 import ./people { id_of, invited }
-import ./team { Team, busy_team, new_job, refusal }
+import ./team { Panel, Team, both_panels, busy_team, new_job, refusal }
 import ./account
 
 with scenarios, test_tabs
@@ -38,13 +38,7 @@ test "a search finds just the rows that show what was typed" {
 
 // ## Typing
 
-// `opener` is the button that brings up the form, if it isn't there from the start.
-table Writing  | screen: Str | opener: Str?   | field: Str {
-  instructions | "settings"  | none           | "Instructions for analysts"
-  square_fault | "squares/1" | "Send back…"   | "What has to be fixed?"
-  seam_fault   | "seams/1/2" | "Send back 1…" | "What has to be fixed?"
-  omission     | "leave-out" | none           | "Why are they left out?"
-}
+type Writing = instructions | reason | note(Panel)
 
 const written = "Mind the dike roads."
 
@@ -52,16 +46,26 @@ const written = "Mind the dike roads."
 fn tab_with_typing(team: Team, writing: Writing) -> BrowserTab {
   own = team.on_new_job("Coast", 1, 3)
   own.trace(team.ann, [1, 2, 3])
-  tab = team.lead.open_tab("/jobs/{own.job}/{writing.screen}")
-  if writing.opener is some(opener) { tab.click(opener) }
-  tab.type(writing.field, written)
+  tab = team.lead.open_tab(match writing {
+    :instructions => "/jobs/{own.job}/settings"
+    :reason => "/jobs/{own.job}/leave-out"
+    :note(panel) => own.address(panel)
+  })
+
+  match writing {
+    :instructions => tab.type("Instructions for analysts", written)
+    :reason => tab.type("Why are they left out?", written)
+    :note(panel) => panel.write_note(tab, written)
+  }
+
   tab
 }
 
 // The page quotes what it can't put back in its field.
 test "no button outside a form loses what was written in it" {
   play(() => {
-    (team, writing) = (Team(), each(Writing.all))
+    notes = both_panels(1, beside: 2).map(panel => Writing.note(panel))
+    (team, writing) = (Team(), each(notes + [:instructions, :reason]))
     outside = css("main button:not(form button)")
     named = tab_with_typing(team, writing).texts(outside).filter(text => not text.is_empty())
     for button in if writing is :instructions { named } else { named + ["Close"] } {

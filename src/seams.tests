@@ -3,7 +3,7 @@ import test_tabs { css }
 import server/scenarios { wait }
 import ./main { play }
 import ./people { invited }
-import ./team { Team, busy_team, refusal }
+import ./team { Team, busy_team, note_field, refusal }
 import ./squares
 
 with scenarios
@@ -181,7 +181,7 @@ test "a reviewer goes from check to check, passing one and sending a square back
     tab.click("Cancel")
     tab.click("Send back 3…")
     expect tab.is_visible("This cancels the check on its edge, and no other.")
-    tab.type("What has to be fixed?", "The dike road is 30 m too far north.")
+    tab.type(note_field, "The dike road is 30 m too far north.")
     tab.click("Send back square 3")
     expect tab.texts(css(".half > *")) == ["Square 2", "Ann", "Square 3", "Sent back"]
     expect team.checks() == ["1-2 passed", "1-5 passed", "2-6 passed", "5-6 passed"]

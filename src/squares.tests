@@ -3,7 +3,7 @@ import tasks
 import test_tabs { BrowserTab, css }
 import server/scenarios { TestClient, becomes_true, wait }
 import ./main { play }
-import ./team { Team, busy_team, new_job, refusal }
+import ./team { Team, busy_team, new_job, note_field, refusal }
 
 with scenarios
 
@@ -193,10 +193,10 @@ test "a lead releases someone's square, and a reviewer sends one back with a rea
     tab = team.rita.open_tab("/jobs/{team.job}/squares/2")
     tab.click("Send back…")
     expect tab.is_visible("This cancels the 3 checks on its edges, and no others.")
-    tab.type("What has to be fixed?", " ")
+    tab.type(note_field, " ")
     tab.click("Send back square 2")
     expect tab.is_visible("Say what's wrong, in up to 500 characters.")
-    tab.type("What has to be fixed?", "The bypass is missing.")
+    tab.type(note_field, "The bypass is missing.")
     tab.click("Send back square 2")
     expect tab.is_visible("Sent back by Rita") and team.checks() == ["1-5 passed", "5-6 waiting"]
   })
@@ -258,7 +258,7 @@ test "a square that's redone while a reviewer's form is open isn't sent back" wi
     team.trace(team.bo, [2])
     tab.show()
     wait(1m)
-    tab.type("What has to be fixed?", "The bypass is missing.")
+    tab.type(note_field, "The bypass is missing.")
     tab.click("Send back square 2")
     expect team.checks() == ["1-2 waiting"]
     expect tab.screen().contains("has changed since")

@@ -2,9 +2,9 @@
 import calls { ExportCall }
 import test_tabs { BrowserTab, css }
 import server/scenarios { TestClient, becomes_true, wait }
-import ./history { Entry }
+import ./history
 import ./main { play }
-import ./team { Team, refusal }
+import ./team { Panel, Team, both_panels, fix_myself_button, note_field, refusal }
 import ./notices
 import ./squares
 import ./work
@@ -24,15 +24,10 @@ fn list_of(person: TestClient) -> List<Int> {
   person.send(Server.work.own_squares()).map(square => square.number)
 }
 
-fn entries(team: Team) -> List<Entry> {
-  team.lead.send(Server.history.of_job(team.job, none)).entries
-}
-
 // Returns what the person is told. The job has to be as it was.
 fn refusal_in(team: Team, person: TestClient, call: ExportCall<()>) -> Text {
-  before = (team.board(), entries(team))
-  message = refusal(person, call)
-  expect (team.board(), entries(team)) == before
+  var message = ""
+  expect team.is_unchanged_by(() => { message = refusal(person, call) })
   message
 }
 
@@ -125,28 +120,21 @@ test "a square beside one that's in progress isn't taken over, though it can be 
 
 // ## Through the page
 
-const field = "What has to be fixed?"
-const button = "Send back and fix it myself"
+const panels = both_panels(2, beside: 6)
 
-// The two forms for sending square 2 back.
-table Form | panel: Str  | opener: Str {
-  square   | "squares/2" | "Send back…"
-  seam     | "seams/2/6" | "Send back 2…"
-}
-
-fn Form.filled_in(self, team: Team, note: Str = "The river road stops short") -> BrowserTab {
-  tab = team.rita.open_tab("/jobs/{team.job}/{@panel}")
-  tab.click(@opener)
-  tab.type(field, note)
+// Rita's tab, with the form for sending square 2 back.
+fn filled_in(team: Team, panel: Panel, note: Str = "The river road stops short") -> BrowserTab {
+  tab = team.rita.open_tab(team.address(panel))
+  panel.write_note(tab, note)
   tab
 }
 
 test "one press at a seam sends a square back, claims it and opens its panel" with test_tabs {
   play(() => {
     team = corner_team()
-    earlier = entries(team).size
-    tab = Form.seam.filled_in(team)
-    tab.click(button)
+    earlier = team.entries().size
+    tab = filled_in(team, :seam(2, beside: 6))
+    tab.click(fix_myself_button)
     for is_restarted in [false, true] {
       if is_restarted {
         scenarios.kill()
@@ -160,7 +148,7 @@ test "one press at a seam sends a square back, claims it and opens its panel" wi
         == ["The river road stops short", "Sent back by Rita, from the seam with 6"]
       expect tab.texts(css(".deed"))[..2]
         == ["Rita claimed square 2", "Rita sent back square 2, canceling 2 checks"]
-      expect entries(team).size == earlier + 2
+      expect team.entries().size == earlier + 2
       expect team.checks() == ["1-5 passed", "5-6 passed"]
       expect team.with_status(:finished) == [1, 5, 6]
       expect list_of(team.rita) == [2] and list_of(team.ann) == []
@@ -178,8 +166,8 @@ test "a lead takes over a settled square from its panel, and settles the job aga
 
     tab = team.lead.open_tab("/jobs/{team.job}/squares/1")
     tab.click("Send back…")
-    tab.type(field, "A track is missing")
-    tab.click(button)
+    tab.type(note_field, "A track is missing")
+    tab.click(fix_myself_button)
     expect tab.has_text(css(".standing"), "Claimed by Lead")
     expect tab.texts(css(".fault > *")) == ["A track is missing", "Sent back by Lead"]
     expect becomes_true(5s, () => ann.texts(css(".headway b")) == ["0% settled"])
@@ -193,28 +181,26 @@ test "a lead takes over a settled square from its panel, and settles the job aga
 test "a reason that's blank or too long is refused, and the plain button then claims nothing"
     with test_tabs {
   play(() => {
-    (team, form) = (corner_team(), each(Form.all))
-    before = (team.board(), entries(team))
-    tab = form.filled_in(team, note: each(" ", "x".repeat(501)))
-    tab.click(button)
+    (team, panel) = (corner_team(), each(panels))
+    tab = filled_in(team, panel, note: each(" ", "x".repeat(501)))
+    expect team.is_unchanged_by(() => tab.click(fix_myself_button))
     expect tab.is_visible("Say what's wrong, in up to 500 characters.")
-    expect (team.board(), entries(team)) == before
 
-    tab.type(field, "x".repeat(500))
+    tab.type(note_field, "x".repeat(500))
     tab.click("Send back square 2")
     expect team.with_status(:sent_back) == [2] and list_of(team.ann) == [2]
-    expect tab.address() == "/jobs/{team.job}/{form.panel}"
+    expect tab.address() == team.address(panel)
   })
 }
 
 test "an analyst isn't offered the button, and nor is anyone in an archived job" with test_tabs {
   play(() => {
-    (team, form) = (corner_team(), each(Form.all))
+    (team, panel) = (corner_team(), each(panels))
     for analyst in [team.ann, team.bo] {
-      expect not analyst.open_tab("/jobs/{team.job}/{form.panel}").screen().contains("Send back")
+      expect not analyst.open_tab(team.address(panel)).screen().contains("Send back")
     }
 
-    tab = form.filled_in(team)
+    tab = filled_in(team, panel)
     team.lead.send(Server.jobs.set_archived(team.job, true))
     expect becomes_true(5s, () => not tab.screen().contains("Send back"))
   })
@@ -222,8 +208,8 @@ test "an analyst isn't offered the button, and nor is anyone in an archived job"
 
 test "a square that's redone while the form is open isn't taken over" with test_tabs {
   play(() => {
-    (team, form) = (corner_team(), each(Form.all))
-    tab = form.filled_in(team)
+    (team, panel) = (corner_team(), each(panels))
+    tab = filled_in(team, panel)
     if each(true, false) { tab.hide() }
     team.lead.send(team.send_back(2, beside: 1))
     wait(1m)
@@ -231,31 +217,30 @@ test "a square that's redone while the form is open isn't taken over" with test_
     tab.show()
     wait(1m)
 
-    before = (team.board(), entries(team))
-    tab.type(field, "The bypass is missing.")
-    tab.click(button)
-    expect tab.screen().contains("has changed since") and (team.board(), entries(team)) == before
-    expect tab.address() == "/jobs/{team.job}/{form.panel}"
+    tab.type(note_field, "The bypass is missing.")
+    expect team.is_unchanged_by(() => tab.click(fix_myself_button))
+    expect tab.screen().contains("has changed since")
+    expect tab.address() == team.address(panel)
   })
 }
 
 test "the button waits for a neighbor that's in progress, and keeps the reason" with test_tabs {
   play(() => {
-    (team, form) = (corner_team(), each(Form.all))
-    tab = form.filled_in(team)
+    (team, panel) = (corner_team(), each(panels))
+    tab = filled_in(team, panel)
     tab.set_network(:late_request(2s))
-    tab.click(button)
+    tab.click(fix_myself_button)
     team.bo.send(team.start(3))
     wait(10s)
     tab.set_network(:ok)
     refused = "You can't fix square 2 yourself yet, since Bo is tracing square 3 next to it."
     expect tab.texts(css(".form-error")) == [refused]
-    expect tab.is_disabled(button) and tab.texts(css(".take-over small")) == [refused]
+    expect tab.is_disabled(fix_myself_button) and tab.texts(css(".take-over small")) == [refused]
     expect tab.is_enabled("Send back square 2") and team.with_status(:in_progress) == [3]
 
     team.bo.send(team.release(3))
-    expect becomes_true(5s, () => tab.is_enabled(button))
-    tab.click(button)
+    expect becomes_true(5s, () => tab.is_enabled(fix_myself_button))
+    tab.click(fix_myself_button)
     expect tab.has_text(css(".fault"), "The river road stops short")
     expect list_of(team.rita) == [2]
   })
@@ -263,13 +248,13 @@ test "the button waits for a neighbor that's in progress, and keeps the reason" 
 
 test "a square is taken over once and shown as held, whatever the network does" with test_tabs {
   play(() => {
-    (team, form) = (corner_team(), each(Form.all))
-    earlier = entries(team).size
-    tab = form.filled_in(team)
+    (team, panel) = (corner_team(), each(panels))
+    earlier = team.entries().size
+    tab = filled_in(team, panel)
     tab.set_network(each(:lost_request(1), :lost_reply(1), :repeat(5s)))
-    tab.click(button)
+    tab.click(fix_myself_button)
     wait(45s)
-    expect entries(team).size == earlier + 2 and tab.is_visible("Mark finished")
+    expect team.entries().size == earlier + 2 and tab.is_visible("Mark finished")
     expect not tab.screen().contains("isn't finished now")
   })
 }
@@ -277,13 +262,13 @@ test "a square is taken over once and shown as held, whatever the network does" 
 test "the plain button comes first by keyboard, and both fit on a phone" with test_tabs {
   set_time_limit(2m)
   play(() => {
-    tab = each(Form.all).filled_in(corner_team())
+    tab = filled_in(corner_team(), each(panels))
     tab.resize(320, 700)
     expect tab.texts(css(".take-over small"))
       == ["Whoever finishes it can't pass its checks, so someone else will have to."]
 
-    tab.focus(field)
-    for label in ["Cancel", "Send back square 2", button] {
+    tab.focus(note_field)
+    for label in ["Cancel", "Send back square 2", fix_myself_button] {
       tab.press("tab")
       box = tab.bounding_box(label)
       expect tab.is_focused(label) and box.x >= 0.0 and box.x + box.width <= 320.0

@@ -6,6 +6,7 @@ import server/scenarios { TestClient }
 import ../share/grid { Grid }
 import ./account { signed_in }
 import ./board { Board }
+import ./history { Entry }
 import ./jobs { Details }
 import ./notices
 import ./omissions
@@ -126,6 +127,16 @@ pub fn Team.checks(self) -> List<Text> {
   @board().stitches.map(stitch => "{stitch.first}-{stitch.second} {stitch.status.name}")
 }
 
+// The first page of the job's history, newest first.
+pub fn Team.entries(self) -> List<Entry> { @lead.send(Server.history.of_job(@job, none)).entries }
+
+// Whether the job's map and history are as they were, once the step has been taken.
+pub fn Team.is_unchanged_by(self, step: fn()) -> Bool {
+  before = (@board(), @entries())
+  step()
+  (@board(), @entries()) == before
+}
+
 // Returns what the person is told when the server refuses the call.
 pub fn refusal<T: Owned>(person: TestClient, call: ExportCall<T>) -> Text {
   _ = person.send(call) catch refused { return refused.message }
@@ -142,4 +153,33 @@ pub fn Team.touch_screen(self, width: Int, height: Int) -> BrowserTab {
   tab.resize(width, height)
   tab.visit("/jobs/{@job}")
   tab
+}
+
+pub const note_field = "What has to be fixed?"
+pub const fix_myself_button = "Send back and fix it myself"
+
+// A panel that has a form for sending square `number` back.
+pub type Panel = square(number: Int) | seam(number: Int, beside: Int)
+
+pub fn both_panels(number: Int, beside: Int) -> List<Panel> {
+  [:square(number), :seam(number, beside)]
+}
+
+pub fn Team.address(self, panel: Panel) -> Text {
+  match panel {
+    :square(number) => "/jobs/{@job}/squares/{number}"
+    :seam(number, beside) => "/jobs/{@job}/seams/{min(number, beside)}/{max(number, beside)}"
+  }
+}
+
+pub fn Panel.open_form(self, tab: BrowserTab) {
+  match self {
+    :square(_) => tab.click("Send back…")
+    :seam(number, _) => tab.click("Send back {number}…")
+  }
+}
+
+pub fn Panel.write_note(self, tab: BrowserTab, note: Str) {
+  @open_form(tab)
+  tab.type(note_field, note)
 }
