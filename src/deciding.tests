@@ -246,6 +246,64 @@ test "a page that's behind is stopped once, and not again when it has caught up"
   })
 }
 
+// Most scenes here have Ann redo square 1, which is its seam's first, after the note is written.
+test "a press is stopped for either square of a seam, whoever redid it, though the note is newer" {
+  set_time_limit(2m)
+  play(() => {
+    team = team_with_check()
+    team.trace(team.ann, [6])
+    (panel, button) = each(
+      (Panel.square(2), "Send back square 2"),
+      (Panel.square(2), fix_myself_button),
+      (Panel.seam(2, beside: 1), "Send back square 2"),
+      (Panel.seam(2, beside: 6), fix_myself_button),
+      (Panel.seam(2, beside: 1), pass),
+    )
+
+    tab = team.rita.open_tab(team.address(panel))
+    if button != pass { panel.open_form(tab) }
+    if each(true, false) { tab.hide() }
+    team.lead.send(team.send_back(2, beside: 1))
+    wait(1m)
+    team.trace(each(team.ann, team.bo), [2])
+    tab.show()
+    wait(1m)
+
+    if button != pass { tab.type(note_field, "The bypass is missing.") }
+    expect is_stopped(team, tab, () => tab.click(button))
+    expect tab.address() == team.address(panel) and team.checks() == ["1-2 waiting", "2-6 waiting"]
+    expect not is_stopped(team, tab, () => tab.click(button))
+    expect team.checks() == if button == pass { ["1-2 passed", "2-6 waiting"] } else { [] }
+  })
+}
+
+test "a square that changes hands while its dialog is open isn't finished or released" {
+  play(() => {
+    team = Team()
+    team.ann.send(team.start(6))
+    (person, button, answer) =
+      each((team.ann, "Mark finished", "Yes, it's finished"), (team.lead, "Release", "Release it"))
+    tab = person.open_tab("/jobs/{team.job}/squares/6")
+    tab.click(button)
+    is_watching = each(true, false)
+    if not is_watching { tab.hide() }
+    team.lead.send(team.release(6))
+    wait(1m)
+    team.ann.send(team.start(6))
+    tab.show()
+    wait(1m)
+
+    // A page that saw the square released has withdrawn its question.
+    expect tab.is_visible(answer) != is_watching
+    if not is_watching {
+      tab.click(answer)
+      expect tab.screen().contains("has changed since")
+    }
+
+    expect team.board().tiles[5].status is :in_progress
+  })
+}
+
 test "a reason is quoted while its square is sent back, and is dropped by Cancel" {
   play(() => {
     team = team_with_check()

@@ -216,22 +216,3 @@ test "someone who can't pass a check is told why" with test_tabs {
     expect tracer.texts(css(".actions button")) == ["Send back 1…", "Send back 5…"]
   })
 }
-
-test "a reviewer who left a check open isn't taken to pass a square that was redone meanwhile"
-    with test_tabs {
-  play(() => {
-    team = Team()
-    team.trace(team.ann, [1, 2])
-    tab = team.rita.open_tab("/jobs/{team.job}/seams/1/2")
-    if each(true, false) { tab.hide() }
-    team.lead.send(team.send_back(2, beside: 1))
-    wait(1m)
-    team.trace(team.bo, [2])
-    tab.show()
-    wait(1m)
-    tab.click("Pass: the roads meet")
-    expect tab.screen().contains("has changed since") and team.checks() == ["1-2 waiting"]
-    tab.click("Pass: the roads meet")
-    expect team.checks() == ["1-2 passed"]
-  })
-}

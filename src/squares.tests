@@ -217,54 +217,6 @@ test "of two analysts who both see their squares as free, the second is told why
   })
 }
 
-test "a square that changes hands while its dialog is open isn't finished or released"
-    with test_tabs {
-  play(() => {
-    team = Team()
-    team.ann.send(team.start(6))
-    (person, button, answer) =
-      each((team.ann, "Mark finished", "Yes, it's finished"), (team.lead, "Release", "Release it"))
-    tab = person.open_tab("/jobs/{team.job}/squares/6")
-    tab.click(button)
-    is_watching = each(true, false)
-    if not is_watching { tab.hide() }
-    team.lead.send(team.release(6))
-    wait(1m)
-    team.ann.send(team.start(6))
-    tab.show()
-    wait(1m)
-
-    // A page that saw the square released has withdrawn its question.
-    expect tab.is_visible(answer) != is_watching
-    if not is_watching {
-      tab.click(answer)
-      expect tab.screen().contains("has changed since")
-    }
-
-    expect team.board().tiles[5].status is :in_progress
-  })
-}
-
-test "a square that's redone while a reviewer's form is open isn't sent back" with test_tabs {
-  play(() => {
-    team = Team()
-    team.trace(team.ann, [1, 2])
-    (panel, button) = each(("squares/2", "Send back…"), ("seams/1/2", "Send back 2…"))
-    tab = team.rita.open_tab("/jobs/{team.job}/{panel}")
-    tab.click(button)
-    if each(true, false) { tab.hide() }
-    team.lead.send(team.send_back(2, beside: 1))
-    wait(1m)
-    team.trace(team.bo, [2])
-    tab.show()
-    wait(1m)
-    tab.type(note_field, "The bypass is missing.")
-    tab.click("Send back square 2")
-    expect team.checks() == ["1-2 waiting"]
-    expect tab.screen().contains("has changed since")
-  })
-}
-
 test "a claim is made once and shown as made, whatever the network does" with test_tabs {
   play(() => {
     team = Team()

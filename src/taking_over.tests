@@ -206,24 +206,6 @@ test "an analyst isn't offered the button, and nor is anyone in an archived job"
   })
 }
 
-test "a square that's redone while the form is open isn't taken over" with test_tabs {
-  play(() => {
-    (team, panel) = (corner_team(), each(panels))
-    tab = filled_in(team, panel)
-    if each(true, false) { tab.hide() }
-    team.lead.send(team.send_back(2, beside: 1))
-    wait(1m)
-    team.trace(team.ann, [2])
-    tab.show()
-    wait(1m)
-
-    tab.type(note_field, "The bypass is missing.")
-    expect team.is_unchanged_by(() => tab.click(fix_myself_button))
-    expect tab.screen().contains("has changed since")
-    expect tab.address() == team.address(panel)
-  })
-}
-
 test "the button waits for a neighbor that's in progress, and keeps the reason" with test_tabs {
   play(() => {
     (team, panel) = (corner_team(), each(panels))
