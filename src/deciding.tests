@@ -5,6 +5,7 @@ import ./account { sign_in_by_form, signed_in }
 import ./main { play }
 import ./people { invited }
 import ./team { Panel, Team, both_panels, fix_myself_button, note_field }
+import ./notices
 
 with scenarios, test_tabs
 
@@ -179,6 +180,29 @@ test "a sending back from before a panel opened doesn't stop the Pass that its f
   })
 }
 
+test "a lead's own fix doesn't stop the Pass that it brings, if it began before the panel opened" {
+  play(() => {
+    team = team_with_check()
+    team.lead.send(team.take_over(1))
+    tab = team.rita.open_tab("/jobs/{team.job}/seams/1/2")
+    team.lead.send(team.finish(1))
+    expect presses(team, tab, pass) == 1 and team.checks() == ["1-2 passed"]
+  })
+}
+
+test "a lead's own fix stops the Pass of a seam's first check, if it began while the panel was open" {
+  play(() => {
+    team = Team()
+    team.trace(team.ann, [1])
+    tab = team.rita.open_tab("/jobs/{team.job}/seams/1/2")
+    team.lead.send(team.take_over(1))
+    team.lead.send(team.finish(1))
+    team.trace(team.ann, [2])
+    expect is_stopped(team, tab, () => tab.click(pass)) and team.checks() == ["1-2 waiting"]
+    expect not is_stopped(team, tab, () => tab.click(pass)) and team.checks() == ["1-2 passed"]
+  })
+}
+
 test "a Release that a claim has brought takes one press, unless the square changed hands" {
   play(() => {
     (team, has_changed_hands) = (Team(), each(true, false))
@@ -188,6 +212,25 @@ test "a Release that a claim has brought takes one press, unless the square chan
     team.bo.send(team.start(1))
     tab.show()
     expect is_stopped(team, tab, () => Choice.release.press(tab)) == has_changed_hands
+  })
+}
+
+test "a Release that a reviewer's own fix has brought is stopped, since that was two changes" {
+  play(() => {
+    team = Team()
+    team.trace(team.ann, [1])
+    tab = team.lead.open_tab("/jobs/{team.job}/squares/1")
+    team.rita.send(team.take_over(1, note: "A track is missing."))
+    expect is_stopped(team, tab, () => Choice.release.press(tab))
+    expect tab.has_text(css(".standing"), "Claimed by Rita")
+
+    expect not is_stopped(team, tab, () => Choice.release.press(tab))
+    expect team.with_status(:sent_back) == [1]
+      and tab.has_text(css(".standing"), "Last traced by Ann")
+    expect tab.texts(css(".fault > *")) == ["A track is missing.", "Sent back by Rita"]
+    expect team.rita.send(Server.notices.list()).map(lost => lost.version.number) == [1]
+    expect team.ann.send(Server.notices.list()).is_empty()
+    expect team.ann.open_tab("/").is_visible("Sent back to you: A track is missing.")
   })
 }
 

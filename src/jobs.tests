@@ -1,4 +1,4 @@
-import test_tabs { css }
+import test_tabs { BrowserTab, css }
 import server/scenarios { TestClient }
 import ./account { signed_in }
 import ./main { play }
@@ -56,6 +56,25 @@ test "a lead divides a job into squares, and is told if there are too many" {
     tab.click("Create job")
     expect tab.is_visible("10 squares, 5 across and 2 down")
       and tab.is_visible("Leave out footpaths.")
+  })
+}
+
+fn size_in_form(tab: BrowserTab) -> (Text, Text) {
+  tab.visit("/new-job")
+  (tab.value("Squares across"), tab.value("Squares down"))
+}
+
+test "a new job starts at the size of the newest that isn't archived, or else 8 by 6" {
+  play(() => {
+    team = Team()
+    highlands = new_job(team.lead, "Highlands", 5, 7)
+    tab = team.lead.open_tab("/")
+    expect size_in_form(tab) == ("7", "5")
+    team.lead.send(Server.jobs.set_archived(highlands, true))
+    expect size_in_form(tab) == ("4", "3")
+    team.lead.send(Server.jobs.set_archived(team.job, true))
+    expect size_in_form(tab) == ("8", "6")
+    expect tab.has_text(css(".preview"), "That makes 48 squares and 82 seams.")
   })
 }
 

@@ -170,6 +170,29 @@ test "picks add to what's typed, and picking what's all chosen takes it off" {
   })
 }
 
+test "bringing back asks for no reason, and a refusal keeps the choice to add to" {
+  play(() => {
+    team = Team()
+    _ = team.lead.send(team.leave_out("3-4, 7-8"))
+    tab = team.lead.open_tab("/jobs/{team.job}")
+    tab.click("Bring back…")
+    expect not tab.is_visible(reason_field) and tab.count(css("textarea")) == 0
+    tab.click("Blocks")
+    pick(tab, [1, 6])
+    tab.click("Bring back")
+    expect tab.is_visible("All that you chose is in the job already.")
+    expect tab.value(numbers_field) == "1-2, 5-6" and tab.is_visible("4 squares chosen")
+
+    tab.click("Single squares")
+    pick(tab, [3])
+    expect tab.value(numbers_field) == "1-3, 5-6"
+    tab.click("Bring back")
+    expect tab.is_visible("Brought back 1 square.")
+    expect tab.texts(css(".deed")).first() == "Lead brought back square 3"
+    expect team.with_status(:left_out) == [4, 7, 8]
+  })
+}
+
 test "squares and blocks can be picked by keyboard" {
   play(() => {
     team = Team()

@@ -3,7 +3,7 @@ import tasks
 import test_tabs { BrowserTab, css }
 import server/scenarios { TestClient, becomes_true, wait }
 import ./main { play }
-import ./team { Team, busy_team, new_job, note_field, refusal }
+import ./team { Panel, Team, busy_team, new_job, note_field, refusal }
 
 with scenarios
 
@@ -199,6 +199,23 @@ test "a lead releases someone's square, and a reviewer sends one back with a rea
     tab.type(note_field, "The bypass is missing.")
     tab.click("Send back square 2")
     expect tab.is_visible("Sent back by Rita") and team.checks() == ["1-5 passed", "5-6 waiting"]
+  })
+}
+
+test "a form and its note stay behind when another square's panel opens" with test_tabs {
+  play(() => {
+    team = Team()
+    team.trace(team.ann, [1, 2, 3])
+    tab = team.rita.open_tab("/jobs/{team.job}/squares/1")
+    Panel.square(1).write_note(tab, "Old fault")
+    tab.click("Square 3: finished")
+    expect offered(tab) == ["Send back…"] and not tab.is_visible(note_field)
+    tab.click("Send back…")
+    expect tab.value(note_field) == ""
+    tab.type(note_field, "A gap")
+    tab.click("Send back square 3")
+    expect tab.texts(css(".fault p")) == ["A gap"] and team.with_status(:sent_back) == [3]
+    expect team.with_status(:finished) == [1, 2] and team.checks() == ["1-2 waiting"]
   })
 }
 

@@ -206,6 +206,31 @@ test "an analyst isn't offered the button, and nor is anyone in an archived job"
   })
 }
 
+test "each of a seam's forms has its own square's checks and neighbors" with test_tabs {
+  play(() => {
+    team = Team()
+    team.trace(team.ann, [1, 2, 3])
+    team.bo.send(team.start(4))
+    tab = team.rita.open_tab("/jobs/{team.job}/seams/2/3")
+    tab.click("Send back 3…")
+    expect tab.is_visible("This cancels the check on its edge, and no other.")
+    expect tab.is_disabled(fix_myself_button)
+    expect tab.is_visible(
+      "You can't fix square 3 yourself yet, since Bo is tracing square 4 next to it."
+    )
+
+    tab.click("Cancel")
+    tab.click("Send back 2…")
+    expect tab.is_visible("This cancels the 2 checks on its edges, and no others.")
+    expect tab.is_enabled(fix_myself_button)
+    tab.type(note_field, "A gap")
+    tab.click(fix_myself_button)
+    expect tab.address() == "/jobs/{team.job}/squares/2"
+    expect tab.texts(css(".fault > *")) == ["A gap", "Sent back by Rita, from the seam with 3"]
+    expect team.with_status(:in_progress) == [2, 4] and team.checks().is_empty()
+  })
+}
+
 test "the button waits for a neighbor that's in progress, and keeps the reason" with test_tabs {
   play(() => {
     (team, panel) = (corner_team(), each(panels))
