@@ -22,7 +22,7 @@ pub data SeamDetail {
   passed_by: Text?,
   pass_refusal: Text?,
   may_send_back: Bool,
-  last_sent_back: (Int, Int),  // as a revision of each square
+  last_sent_back: (Int, Int),  // as each square's revision, for site/src/deciding.stet
   next: (Int, Int)?,           // the squares of another check that this person may pass
 }
 
@@ -63,8 +63,8 @@ export query detail(user: User, db: State, job_id: Text, first: Int, second: Int
     may_send_back: seam is not none
       and access.square_refusal(db, caller, job_id, edge.first, :send_back) is none,
     last_sent_back: (
-      last_sent_back(db, job_id, edge.first),
-      last_sent_back(db, job_id, edge.second),
+      versions.last_sent_back(db, job_id, edge.first),
+      versions.last_sent_back(db, job_id, edge.second),
     ),
     next: next_check(db, caller, job_id, edge).map(it => grid.numbers_of(it)),
   }
@@ -76,15 +76,6 @@ fn half(db: State, caller: Caller, job_id: Text, grid: Grid, spot: Spot) -> Half
     check_count: db.check_count(job_id, spot),
     take_over_refusal: access.square_refusal(db, caller, job_id, spot, :take_over)?.message,
   }
-}
-
-// The revision that a square got when it was last sent back, or 0 if it never was. Each of these
-// four steps adds one to it.
-fn last_sent_back(db: State, job_id: Text, spot: Spot) -> Int {
-  events = db.events.all_with_key(it => it.square, (job_id, spot)).values()
-  revisions =
-    events.filter(it => it.step is :claimed | :released(_) | :finished(_) | :sent_back(_, _))
-  revisions.find_last_where(it => it.step is :sent_back(_, _)).map(index => index + 1) else 0
 }
 
 // Goes across the map and then round to its start, so that a reviewer works on nearby ground, and

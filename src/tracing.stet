@@ -308,7 +308,7 @@ fn set_stage(
   take stage: Stage,
   take rework: Rework?,
 ) {
-  revision = db.revision(job_id, spot) + 1
+  revision = versions.next_revision(db, job_id, spot)
   db.put_square(job_id, spot, Square { stage, since: tx.now, revision, rework })
 }
 

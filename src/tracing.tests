@@ -40,6 +40,10 @@ data Model {
   notices: Set<(Person, Int)> = Set(),
   left_out: Set<Int> = Set(),
 
+  // By square, how often it has changed, and how often it had when it was last sent back.
+  changes: Map<Int, Int> = Map(),
+  changes_at_sending_back: Map<Int, Int> = Map(),
+
   // What has changed since the screens were last brought up to date.
   moved: Set<Int> = Set(),
   newly_passed: Set<(Int, Int)> = Set(),
@@ -102,6 +106,7 @@ fn end_of(index: EdgeIndex, is_first: Bool) -> Number {
 fn Model.make(edit self, person: Person, move: Move) {
   if move is :start(number) | :release(number) | :finish(number) | :send_back(number, _) {
     _ = @moved.add(number)
+    @changes.get_or_insert(number, 0) += 1
   }
 
   match move {
@@ -120,6 +125,7 @@ fn Model.make(edit self, person: Person, move: Move) {
     :send_back(number, fixer) => {
       _ = @tracers.swap_remove(number)
       _ = @sent_back.add(number)
+      @changes_at_sending_back[number] = @changes.get(number) else panic("it has just changed")
       for edge in edges_of(number) { _ = @passed.swap_remove(edge) }
       if fixer is :myself { @make(person, :start(number)) }
     }
@@ -204,6 +210,9 @@ fn make_in_both(edit db: State, edit model: Model, screen: State, person: Person
     tile = board.tile(db, "job", small, at(number))
     expect tile.status == model.status(number)
     if model.holders.get(number) is some(holder) { expect tile.analyst?.id == holder.name }
+    expect db.revision("job", at(number)) == (model.changes.get(number) else 0)
+    expect versions.last_sent_back(db, "job", at(number))
+      == (model.changes_at_sending_back.get(number) else 0)
     is_unclaimed = tile.status is :open | :sent_back
     expect tile.is_blocked == (is_unclaimed and not model.allows(person, :start(number)))
     for holder in Person.all {

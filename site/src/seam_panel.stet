@@ -6,8 +6,7 @@ import ../../src/records { Note }
 import ../../src/seams { Half, SeamDetail }
 import ../../src/stuck
 import ../../src/tracing { Fixer }
-import ../../src/versions { SeamVersion }
-import ./deciding { deciding_on }
+import ./deciding { seam_decisions }
 import ./job_frame { JobFrame }
 import ./panel_parts { NoteField, PanelHeader, TakeOverButton }
 import ./words
@@ -90,23 +89,13 @@ view Standing(seam: SeamDetail, left_out: [Int]) {
 }
 
 view Verdict(seam: SeamDetail) {
-  live decision = deciding_on(seam.version)
+  live decisions = seam_decisions(seam)
   live halves = [seam.halves.0, seam.halves.1]
   var sending_back: Int? = none
   var reason = ""
 
-  fn pass() {
-    known = @decision.known
-    is_first_check = known.status is :unready
-      and seam.last_sent_back.0 <= known.revisions.0
-      and seam.last_sent_back.1 <= known.revisions.1
-    passed = SeamVersion { ..seam.version, status: :passed }
-    await @decision.send(seen => await Server.seams.pass(seen), is_new: is_first_check)
-    @decision.accept(passed)
-  }
-
   fn send_back(number: Int, note: Note, fixer: Fixer = :anyone) {
-    await @decision.send(seen => await Server.seams.send_back(seen, number, note, fixer: fixer))
+    await @decisions.send_back(number, note, fixer)
     if @sending_back == number { close_form() }
     if fixer is :myself { router.step("/jobs/{seam.version.job_id}/squares/{number}") }
   }
@@ -131,7 +120,7 @@ view Verdict(seam: SeamDetail) {
   } else {
     if seam.pass_refusal is none {
       <div class="actions">
-        <button class="primary" on.click={await pass()}>
+        <button class="primary" on.click={await @decisions.pass()}>
           <Icon name={icons.check}/>
           "Pass: the roads meet"
         </button>

@@ -8,7 +8,7 @@ import ../../src/board { Tile }
 import ../../src/squares { Fault, LeftOut, Side, SquareDetail }
 import ../../src/records { Note }
 import ../../src/tracing { Fixer }
-import ./deciding { deciding_on }
+import ./deciding { square_decisions }
 import ./job_frame { JobFrame }
 import ./panel_parts { NoteField, PanelHeader, TakeOverButton }
 import ./timeline { Timeline }
@@ -83,31 +83,13 @@ view LeftOutNote(left_out: LeftOut) {
 }
 
 view Actions(square: SquareDetail) {
-  live decision = deciding_on(square.version)
+  live decisions = square_decisions(square)
   live number = square.version.number
   var is_sending_back = false
   var reason = ""
-  var has_claimed = false
-
-  // If a square that's in progress has changed just once, that was the claim.
-  live is_new_claim = square.version.revision == @decision.known.revision + 1
-
-  // A square that's held by whoever claimed it here has had no change since that.
-  task accept_own_claim {
-    run while @has_claimed and square.allowed.has(:finish)
-
-    @decision.accept(square.version)
-    @has_claimed = false
-  }
-
-  fn claim_square() {
-    await Server.squares.start(square.version.job_id, @number)
-    @has_claimed = true
-  }
 
   fn send_back(note: Note, fixer: Fixer = :anyone) {
-    await @decision.send(seen => await Server.squares.send_back(seen, note, fixer: fixer))
-    if fixer is :myself { @has_claimed = true }
+    await @decisions.send_back(note, fixer)
     close_form()
   }
 
@@ -123,8 +105,7 @@ view Actions(square: SquareDetail) {
       accept: "Release it",
     )
 
-    if not is_sure { return }
-    await @decision.send(seen => await Server.squares.release(seen), is_new: @is_new_claim)
+    if is_sure { await @decisions.release() }
   }
 
   fn finish() {
@@ -135,7 +116,7 @@ view Actions(square: SquareDetail) {
     )
 
     if not is_sure { return }
-    await @decision.send(seen => await Server.squares.finish(seen), is_new: @is_new_claim)
+    await @decisions.finish()
     toasts.show("Square {@number} is finished.", kind: :success)
     router.step("/jobs/{square.version.job_id}")
   }
@@ -156,7 +137,9 @@ view Actions(square: SquareDetail) {
   } else if not square.allowed.is_empty() {
     <div class="actions">
       if square.allowed.has(:start) {
-        <button class="primary" on.click={await claim_square()}>"Claim square {@number}"</button>
+        <button class="primary" on.click={await @decisions.claim_square()}>
+          "Claim square {@number}"
+        </button>
       }
       if square.allowed.has(:finish) {
         <button class="primary" on.click={await finish()}>
