@@ -242,7 +242,7 @@ test "the button waits for a neighbor that's in progress, and keeps the reason" 
     tab.set_network(:ok)
     refused = "You can't fix square 2 yourself yet, since Bo is tracing square 3 next to it."
     expect tab.texts(css(".form-error")) == [refused]
-    expect tab.is_disabled(fix_myself_button) and tab.texts(css(".take-over small")) == [refused]
+    expect tab.is_disabled(fix_myself_button) and tab.texts(css(".fix-myself small")) == [refused]
     expect tab.is_enabled("Send back square 2") and team.with_status(:in_progress) == [3]
 
     team.bo.send(team.release(3))
@@ -271,7 +271,7 @@ test "the plain button comes first by keyboard, and both fit on a phone" with te
   play(() => {
     tab = filled_in(corner_team(), each(panels))
     tab.resize(320, 700)
-    expect tab.texts(css(".take-over small"))
+    expect tab.texts(css(".fix-myself small"))
       == ["Whoever finishes it can't pass its checks, so someone else will have to."]
 
     tab.focus(note_field)

@@ -3,7 +3,7 @@ import widgets/toasts
 import ../../share/grid { Grid }
 import ../../src/omissions
 import ./job_frame { JobFrame }
-import ./panel_parts { PanelHeader }
+import ./panel_header { PanelHeader }
 import ./picking
 
 view LeaveOutPanel(job: Text) at "/jobs/{job}/leave-out" in JobFrame {

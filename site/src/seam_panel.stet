@@ -2,13 +2,12 @@
 import icons { Icon }
 import router
 import widgets/relative_time { RelativeTime }
-import ../../src/records { Note }
 import ../../src/seams { Half, SeamDetail }
 import ../../src/stuck
-import ../../src/tracing { Fixer }
 import ./deciding { seam_decisions }
 import ./job_frame { JobFrame }
-import ./panel_parts { NoteField, PanelHeader, TakeOverButton }
+import ./panel_header { PanelHeader }
+import ./sending_back { Candidate, Request, SendingBack }
 import ./words
 
 view SeamPanel(
@@ -90,34 +89,22 @@ view Standing(seam: SeamDetail, left_out: [Int]) {
 
 view Verdict(seam: SeamDetail) {
   live decisions = seam_decisions(seam)
-  live halves = [seam.halves.0, seam.halves.1]
-  var sending_back: Int? = none
-  var reason = ""
+  live candidates = [seam.halves.0, seam.halves.1].map(half => Candidate {
+    number: half.tile.number,
+    check_count: half.check_count,
+    fix_myself_refusal: half.take_over_refusal,
+  })
 
-  fn send_back(number: Int, note: Note, fixer: Fixer = :anyone) {
+  fn send_back(request: Request) {
+    Request { number, note, fixer } = request
     await @decisions.send_back(number, note, fixer)
-    if @sending_back == number { close_form() }
     if fixer is :myself { router.step("/jobs/{seam.version.job_id}/squares/{number}") }
   }
 
-  fn close_form() {
-    @sending_back = none
-    @reason = ""
-  }
-
-  if @halves.first_where(half => half.tile.number == @sending_back) is some(half)
-      and seam.may_send_back {
-    // allow(unchecked-edit): the field starts from the reviewer's own words, and nothing saved.
-    <form on.submit={await send_back(half.tile.number, form)}>
-      <NoteField note={edit @reason}/>
-      <p class="muted">{words.checks_lost(half.check_count)}</p>
-      <footer>
-        <button type="button" on.click={close_form()}>"Cancel"</button>
-        <button class="danger">"Send back square {half.tile.number}"</button>
-      </footer>
-      <TakeOverButton refusal={half.take_over_refusal}/>
-    </form>
-  } else {
+  <SendingBack
+    candidates={if seam.may_send_back { @candidates } else { [] }}
+    on.send={await send_back(value)}
+  >
     if seam.pass_refusal is none {
       <div class="actions">
         <button class="primary" on.click={await @decisions.pass()}>
@@ -128,15 +115,5 @@ view Verdict(seam: SeamDetail) {
     } else if seam.version.status is :waiting and seam.pass_refusal is some(refusal) {
       <p class="alert">{refusal}</p>
     }
-    if seam.may_send_back {
-      <div class="actions">
-        for half in @halves key half.tile.number {
-          <button on.click={@sending_back = half.tile.number}>
-            <Icon name={icons.undo_2}/>
-            "Send back {half.tile.number}…"
-          </button>
-        }
-      </div>
-    }
-  }
+  </SendingBack>
 }

@@ -6,11 +6,10 @@ import widgets/relative_time { RelativeTime }
 import widgets/toasts
 import ../../src/board { Tile }
 import ../../src/squares { Fault, LeftOut, Side, SquareDetail }
-import ../../src/records { Note }
-import ../../src/tracing { Fixer }
 import ./deciding { square_decisions }
 import ./job_frame { JobFrame }
-import ./panel_parts { NoteField, PanelHeader, TakeOverButton }
+import ./panel_header { PanelHeader }
+import ./sending_back { Candidate, SendingBack }
 import ./timeline { Timeline }
 import ./words
 import ../../src/history
@@ -85,17 +84,10 @@ view LeftOutNote(left_out: LeftOut) {
 view Actions(square: SquareDetail) {
   live decisions = square_decisions(square)
   live number = square.version.number
-  var is_sending_back = false
-  var reason = ""
-
-  fn send_back(note: Note, fixer: Fixer = :anyone) {
-    await @decisions.send_back(note, fixer)
-    close_form()
-  }
-
-  fn close_form() {
-    @is_sending_back = false
-    @reason = ""
+  live candidate = Candidate {
+    number: @number,
+    check_count: square.sides.count(side => side.seam is not :unready),
+    fix_myself_refusal: square.take_over_refusal,
   }
 
   fn release() {
@@ -121,37 +113,26 @@ view Actions(square: SquareDetail) {
     router.step("/jobs/{square.version.job_id}")
   }
 
-  if @is_sending_back and square.allowed.has(:send_back) {
-    // allow(unchecked-edit): the field starts from the reviewer's own words, and nothing saved.
-    <form on.submit={await send_back(form)}>
-      <NoteField note={edit @reason}/>
-      <p class="muted">
-        {words.checks_lost(square.sides.count(side => side.seam is not :unready))}
-      </p>
-      <footer>
-        <button type="button" on.click={close_form()}>"Cancel"</button>
-        <button class="danger">"Send back square {@number}"</button>
-      </footer>
-      <TakeOverButton refusal={square.take_over_refusal}/>
-    </form>
-  } else if not square.allowed.is_empty() {
-    <div class="actions">
-      if square.allowed.has(:start) {
-        <button class="primary" on.click={await @decisions.claim_square()}>
-          "Claim square {@number}"
-        </button>
-      }
-      if square.allowed.has(:finish) {
-        <button class="primary" on.click={await finish()}>
-          <Icon name={icons.check}/>"Mark finished"
-        </button>
-      }
-      if square.allowed.has(:release) { <button on.click={await release()}>"Release"</button> }
-      if square.allowed.has(:send_back) {
-        <button on.click={@is_sending_back = true}><Icon name={icons.undo_2}/>"Send back…"</button>
-      }
-    </div>
-  }
+  <SendingBack
+    candidates={if square.allowed.has(:send_back) { [@candidate] } else { [] }}
+    on.send={await @decisions.send_back(value.note, value.fixer)}
+  >
+    if square.allowed.any(action => action is :start | :finish | :release) {
+      <div class="actions">
+        if square.allowed.has(:start) {
+          <button class="primary" on.click={await @decisions.claim_square()}>
+            "Claim square {@number}"
+          </button>
+        }
+        if square.allowed.has(:finish) {
+          <button class="primary" on.click={await finish()}>
+            <Icon name={icons.check}/>"Mark finished"
+          </button>
+        }
+        if square.allowed.has(:release) { <button on.click={await release()}>"Release"</button> }
+      </div>
+    }
+  </SendingBack>
 }
 
 view SideLine(job: Str, number: Int, side: Side) {
