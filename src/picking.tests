@@ -50,6 +50,7 @@ test "a refusal keeps the choice and the reason on the screen" {
       ("5-6", "Sea", "Square 6 is in progress, so it can't be left out."),
       ("5-6, 13", "Sea", "This job has no square 13."),
       ("5-6", " ", "Say why, in up to 500 characters."),
+      ("5-6", "", "Say why, in up to 500 characters."),
     )
 
     tab.type(numbers_field, typed)

@@ -9,56 +9,56 @@ import ./picking
 view LeaveOutPanel(job: Text) at "/jobs/{job}/leave-out" in JobFrame {
   live grid = await Server.omissions.grid_of(job)
 
-  <PanelHeader
+  <ChoiceForm
     job={job}
-    title="Leave out squares"
-    subtitle="For ground that needs no tracing"
-  ></PanelHeader>
-  <form
-    key={job}
+    grid={@grid}
+    request={:leave_out}
     on.submit={
       // allow(unchecked-edit): the field starts from the lead's own choice, and nothing saved.
-      count = await Server.omissions.leave_out(job, form)
-      finish(job, "Left out", count)
+      finish(job, :leave_out, await Server.omissions.leave_out(job, form))
     }
   >
-    <Choice grid={@grid}/>
     <div>
       <label>"Why are they left out?" <textarea name="reason" rows="2" required></textarea></label>
     </div>
-    <footer>
-      <button type="button" on.click={picking.end(job)}>"Cancel"</button>
-      <button class="primary">"Leave out"</button>
-    </footer>
-  </form>
+  </ChoiceForm>
 }
 
 view BringBackPanel(job: Text) at "/jobs/{job}/bring-back" in JobFrame {
   live grid = await Server.omissions.grid_of(job)
 
-  <PanelHeader
+  <ChoiceForm
     job={job}
-    title="Bring back squares"
-    subtitle="Each comes back as it was"
-  ></PanelHeader>
-  <form
-    key={job}
+    grid={@grid}
+    request={:bring_back}
     on.submit={
       // allow(unchecked-edit): the field starts from the lead's own choice, and nothing saved.
-      count = await Server.omissions.bring_back(job, form)
-      finish(job, "Brought back", count)
+      finish(job, :bring_back, await Server.omissions.bring_back(job, form))
     }
-  >
-    <Choice grid={@grid}/>
+  ></ChoiceForm>
+}
+
+table Request | title: Str           | subtitle: Str                      | button: Str  | done: Str {
+  leave_out   | "Leave out squares"  | "For ground that needs no tracing" | "Leave out"  | "Left out"
+  bring_back  | "Bring back squares" | "Each comes back as it was"        | "Bring back" | "Brought back"
+}
+
+// `children` is any other fields. Each panel makes its own call, since a handler that chose between
+// two would give an empty reason the browser's "This is required." in place of its own message.
+view ChoiceForm(job: Text, grid: Grid, request: Request, children: view(), ...form) {
+  <PanelHeader job={job} title={request.title} subtitle={request.subtitle}></PanelHeader>
+  <form key={job} ...>
+    <Choice grid={grid}/>
+    children()
     <footer>
       <button type="button" on.click={picking.end(job)}>"Cancel"</button>
-      <button class="primary">"Bring back"</button>
+      <button class="primary">{request.button}</button>
     </footer>
   </form>
 }
 
-fn finish(job: Str, deed: Str, count: Int) {
-  toasts.show("{deed} {count.with_noun("square", "squares")}.", kind: :success)
+fn finish(job: Str, request: Request, count: Int) {
+  toasts.show("{request.done} {count.with_noun("square", "squares")}.", kind: :success)
   picking.end(job)
 }
 
