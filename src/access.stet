@@ -56,7 +56,8 @@ fn archived_refusal() -> CallError {
 
 // ## Squares
 
-// To take a square over is to send it back and claim it, in one step.
+// A call returns these names. `start` is claiming, and `take_over` is "Send back and fix it
+// myself".
 pub type SquareAction = start | release | finish | send_back | take_over
 
 // Returns why the caller may not do `action` to this square, or none if they may.

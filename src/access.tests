@@ -87,7 +87,7 @@ fn use_each_export(team: Team) {
   team.rita.send(team.pass(1, 2))
   team.rita.send(team.send_back(2, beside: 1))
   team.rita.send(Server.squares.send_back(team.square(1), "The tracks are missing."))
-  team.ann.send(team.start(3))
+  team.ann.send(team.claim(3))
   team.ann.send(team.release(3))
   for number in [1, 3] { team.take_from(team.ann, number) }
   team.ann.send(dismissal(team.ann))

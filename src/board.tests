@@ -39,8 +39,8 @@ test "the squares that are shown as blocked are the open ones beside a claim" {
   play(() => {
     team = Team()
     team.trace(team.ann, [3])
-    team.bo.send(team.start(4))
-    team.bo.send(team.start(5))
+    team.bo.send(team.claim(4))
+    team.bo.send(team.claim(5))
     expect team.board().tiles.filter(tile => tile.is_blocked).map(it => it.number) == [1, 6, 8, 9]
   })
 }
@@ -102,7 +102,7 @@ test "the map follows what other people do" with test_tabs {
   play(() => {
     team = Team()
     tab = team.ann.open_tab("/jobs/{team.job}")
-    team.bo.send(team.start(6))
+    team.bo.send(team.claim(6))
     expect becomes_true(5s, () => tab.count(css(".blocked")) == 4)
   })
 }

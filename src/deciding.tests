@@ -209,7 +209,7 @@ test "a Release that a claim has brought takes one press, unless the square chan
     tab = team.lead.open_tab("/jobs/{team.job}/squares/1")
     if each(true, false) { tab.hide() }
     if has_changed_hands { team.take_from(team.ann, 1) }
-    team.bo.send(team.start(1))
+    team.bo.send(team.claim(1))
     tab.show()
     expect is_stopped(team, tab, () => Choice.release.press(tab)) == has_changed_hands
   })
@@ -323,7 +323,7 @@ test "a press is stopped for either square of a seam, whoever redid it, though t
 test "a square that changes hands while its dialog is open isn't finished or released" {
   play(() => {
     team = Team()
-    team.ann.send(team.start(6))
+    team.ann.send(team.claim(6))
     (person, button, answer) =
       each((team.ann, "Mark finished", "Yes, it's finished"), (team.lead, "Release", "Release it"))
     tab = person.open_tab("/jobs/{team.job}/squares/6")
@@ -332,7 +332,7 @@ test "a square that changes hands while its dialog is open isn't finished or rel
     if not is_watching { tab.hide() }
     team.lead.send(team.release(6))
     wait(1m)
-    team.ann.send(team.start(6))
+    team.ann.send(team.claim(6))
     tab.show()
     wait(1m)
 
@@ -385,8 +385,8 @@ fn Choice.press(self, tab: BrowserTab) {
 // Brings square 1 to where the choice can be made. Lee is the lead who makes it.
 fn Choice.prepare(self, team: Team, lee: TestClient) {
   match self {
-    :release => team.bo.send(team.start(1))
-    :finish => lee.send(team.start(1))
+    :release => team.bo.send(team.claim(1))
+    :finish => lee.send(team.claim(1))
     else => team.trace(team.ann, [1])
   }
 }

@@ -12,10 +12,10 @@ fn eventful_team() -> Team {
   team.trace(team.bo, [2])
   team.rita.send(team.pass(1, 2))
   team.rita.send(team.send_back(3, beside: 2))
-  team.bo.send(team.start(3))
-  _ = refusal(team.ann, team.start(4))
+  team.bo.send(team.claim(3))
+  _ = refusal(team.ann, team.claim(4))
   team.lead.send(team.release(3))
-  team.ann.send(team.start(4))
+  team.ann.send(team.claim(4))
   team.ann.send(team.release(4))
   team.ann.send(Server.squares.start(new_job(team.lead, "Highlands", 2, 2), 2))
   team

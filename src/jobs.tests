@@ -31,8 +31,8 @@ test "the first screen has what one holds and what was sent back to one, until i
       == ["4", "Sent back to you: The river road stops short.", "10", "You're tracing this square"]
 
     team.ann.send(team.finish(8))
-    team.ann.send(team.start(4))
-    team.bo.send(team.start(7))
+    team.ann.send(team.claim(4))
+    team.bo.send(team.claim(7))
     tab.reload()
     expect tab.texts(css(".own-squares b")) == ["10", "7"]  // The longest wait comes first.
     expect team.ann.open_tab("/").texts(css(".own-squares :is(b, p)"))
@@ -112,7 +112,7 @@ test "an archived job leaves the first screen, and takes no work until it's rest
     office.click("Archive job")
     expect office.is_visible("This job is archived, so nothing in it can change.")
 
-    for call in [team.start(12), team.release(8), team.pass(2, 3), team.send_back(2, beside: 3)] {
+    for call in [team.claim(12), team.release(8), team.pass(2, 3), team.send_back(2, beside: 3)] {
       expect refusal(team.lead, call).starts_with("This job is archived")
     }
 
@@ -147,7 +147,7 @@ test "a job can be deleted until someone claims a square, even if they release i
     tab.click("Delete")
     expect tab.texts(css(".card h2")) == ["Delta"]
 
-    team.ann.send(team.start(1))
+    team.ann.send(team.claim(1))
     team.ann.send(team.release(1))
     expect refusal(team.lead, Server.jobs.delete(team.job))
       .starts_with("Work on this job has begun")

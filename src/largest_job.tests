@@ -17,7 +17,7 @@ fn nearly_traced() -> Team {
   team = Team().on_new_job("Largest", 40, 40)
   job_id = team.job
   for number in 1..1_600 {
-    team.ann.send(team.start(number))
+    team.ann.send(team.claim(number))
     team.ann.send(Server.squares.finish(Seen.of(SquareVersion { job_id, number, revision: 1 })))
   }
 

@@ -64,9 +64,9 @@ test "a zoomed map follows the arrow keys and the number box, and not other peop
     drag_map(tab, 0.1, 0.9)
     dragged = drawing(tab)
     expect not is_in_view(tab, 1_600)
-    team.bo.send(team.start(1))
+    team.bo.send(team.claim(1))
     expect becomes_true(5s, () => tab.count(css(".tile.is-in_progress")) == 1)
-    team.bo.send(team.start(1_600))
+    team.bo.send(team.claim(1_600))
     expect becomes_true(5s, () => tab.has_text(css(".standing"), "Claimed by Bo"))
     expect drawing(tab) == dragged
   })
@@ -100,7 +100,7 @@ test "a square's number and caption are shown just while they're large enough to
   set_time_limit(3m)
   play(() => {
     team = Team().on_new_job("Large", 40, 40)
-    team.ann.send(team.start(820))
+    team.ann.send(team.claim(820))
     tab = team.ann.open_tab("/jobs/{team.job}/squares/820")
     (width, shown) = each((1_280, [0, 1, 2, 2]), (390, [0, 0, 1, 2]))
     tab.resize(width, 800)

@@ -18,14 +18,14 @@ fn lost_by(person: TestClient) -> List<Text> {
 test "a notice goes when its square is claimed again, and can be dismissed in an archived job" {
   play(() => {
     team = Team()
-    for number in [1, 3] { team.ann.send(team.start(number)) }
+    for number in [1, 3] { team.ann.send(team.claim(number)) }
     team.lead.send(team.release(1))
     wait(1m)
     team.lead.send(team.release(3))
     expect lost_by(team.ann) == ["Delta 3", "Delta 1"]
 
     if each(true, false) {
-      team.ann.send(team.start(1))
+      team.ann.send(team.claim(1))
     } else {
       expect team.ann.send(Server.work.start_next(team.job)) == 1
     }
@@ -58,8 +58,8 @@ test "a notice outlasts whatever else happens to its square and its holder" {
     team.rita.send(team.send_back(6, beside: 7))
     team.ann.send(Server.squares.start(new_job(team.lead, "Highlands", 3, 4), 6))
     team.lead.send(Server.people.set_role(id_of(team.lead, "Ann"), :reviewer))
-    team.bo.send(team.start(2))
-    expect team.ann.send(team.start(6)) fails _  // A claim that's refused doesn't count.
+    team.bo.send(team.claim(2))
+    expect team.ann.send(team.claim(6)) fails _  // A claim that's refused doesn't count.
     expect lost_by(team.ann) == ["Delta 6"] and lost_by(team.bo).is_empty()
   })
 }
@@ -92,7 +92,7 @@ test "an analyst is told at once of a release, until she dismisses it in any tab
   play(() => {
     team = Team()
     _ = team.lead.send(Server.account.rename(Edit.of("Lead", "Lee")))
-    team.ann.send(team.start(6))
+    team.ann.send(team.claim(6))
     panel = team.ann.open_tab("/jobs/{team.job}/squares/6")
     team.lead.send(team.release(6))
     told: List<Text> = ["Lee released square 6 of Delta. Stop tracing it."]

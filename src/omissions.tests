@@ -14,7 +14,7 @@ test "a square that's in progress or finished stops the whole request, and the l
   play(() => {
     team = Team()
     team.trace(team.bo, [4])
-    team.ann.send(team.start(6))
+    team.ann.send(team.claim(6))
     expect refusal(team.lead, team.leave_out(each("3-6", "6, 5, 4, 3")))
       == "Square 4 is finished, so it can't be left out."
     expect refusal(team.lead, team.leave_out("5, 6"))
@@ -23,11 +23,11 @@ test "a square that's in progress or finished stops the whole request, and the l
 
     expect team.lead.send(team.leave_out("5, 7")) == 2
     expect team.with_status(:left_out) == [5, 7] and team.with_status(:in_progress) == [6]
-    expect refusal(team.bo, team.start(5)) == "Square 5 is left out of this job."
+    expect refusal(team.bo, team.claim(5)) == "Square 5 is left out of this job."
 
     expect team.lead.send(team.bring_back("5")) == 1
     expect team.with_status(:open).has(5)
-    expect refusal(team.bo, team.start(5)).starts_with("Square 5 has to wait, since Ann")
+    expect refusal(team.bo, team.claim(5)).starts_with("Square 5 has to wait, since Ann")
   })
 }
 
@@ -207,7 +207,7 @@ test "a left-out square's panel says who left it out, when and why, and offers n
     _ = team.lead.send(team.leave_out("1-2"))
     wait(2h)
     _ = team.lead.send(team.leave_out("2-3", reason: "Cloud"))
-    team.bo.send(team.start(6))
+    team.bo.send(team.claim(6))
     tab = team.rita.open_tab("/jobs/{team.job}")
     tab.click("Square 2: left out")
     expect tab.texts(css(".panel :is(.badge, .standing, .reason, .actions, .sides)"))

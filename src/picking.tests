@@ -55,7 +55,7 @@ test "a refusal keeps the choice and the reason on the screen" {
 
     tab.type(numbers_field, typed)
     tab.type(reason_field, reason)
-    team.ann.send(team.start(6))
+    team.ann.send(team.claim(6))
     wait(5s)
     tab.click("Leave out")
     expect tab.is_visible(message) and team.with_status(:left_out).is_empty()
@@ -142,7 +142,7 @@ test "a block is left out, and everyone sees that, even after a restart" {
     expect anns.has_text(css(".standing"), "Left out by Lead")
       and anns.has_text(css(".reason"), "Sea")
     expect anns.texts(css(".deed")) == ["Lead left out squares 3–4, 7–8"]
-    expect refusal(team.ann, team.start(7)) == "Square 7 is left out of this job."
+    expect refusal(team.ann, team.claim(7)) == "Square 7 is left out of this job."
 
     tab.click("Settings")
     tab.click("Delete job")

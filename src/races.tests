@@ -69,7 +69,7 @@ test "of claims for a square and its neighbor, the first to arrive wins" {
   in_every_order(4, (team, order) => {
     numbers = [6, 7, 6, 7]
     people = [team.ann, team.bo, team.rita, team.lead]
-    replies = arrive(order, [0, 1, 2, 3].map(i => (people[i], team.start(numbers[i]))))
+    replies = arrive(order, [0, 1, 2, 3].map(i => (people[i], team.claim(numbers[i]))))
     expect winners(replies) == [order[0]]
     expect team.with_status(:in_progress) == [numbers[order[0]]]
   })
@@ -78,9 +78,9 @@ test "of claims for a square and its neighbor, the first to arrive wins" {
 test "a claim that's refused doesn't hold up its other neighbor" {
   in_every_order(3, (team, order) => {
     _ = arrive(order, [
-      (team.ann, team.start(2)),
-      (team.bo, team.start(6)),
-      (team.rita, team.start(10)),
+      (team.ann, team.claim(2)),
+      (team.bo, team.claim(6)),
+      (team.rita, team.claim(10)),
     ])
     expect team.with_status(:in_progress) == if order[0] == 1 { [6] } else { [2, 10] }
   })
@@ -98,7 +98,7 @@ test "people who ask for the next square get them in the order that they asked" 
 test "a square is either finished or released, by whoever is first" {
   in_every_order(3, (team, order) => {
     team.trace(team.bo, [2])
-    team.ann.send(team.start(6))
+    team.ann.send(team.claim(6))
     calls = [(team.ann, team.finish(6)), (team.ann, team.release(6)), (team.lead, team.release(6))]
     expect winners(arrive(order, calls)) == [order[0]]
     expect team.checks() == if order[0] == 0 { ["2-6 waiting"] } else { [] }
@@ -125,7 +125,7 @@ test "of the decisions on one seam, the first to arrive stands" {
 test "sending a square back leaves it no check with a neighbor that's just being finished" {
   in_every_order(3, (team, order) => {
     team.trace(team.ann, [1, 2, 3])
-    team.bo.send(team.start(5))
+    team.bo.send(team.claim(5))
     replies = arrive(order, [
       (team.rita, team.send_back(1, beside: 2)),
       (team.bo, team.finish(5)),
@@ -144,7 +144,7 @@ test "of two who take a square over together, the first holds it, and a claim ca
     replies = arrive(order, [
       (team.rita, team.take_over(1, note: notes[0])),
       (team.lead, team.take_over(1, note: notes[1])),
-      (team.bo, team.start(1)),
+      (team.bo, team.claim(1)),
     ])
 
     first = order.first_where(i => i != 2) else panic("an order has every call")
@@ -168,7 +168,7 @@ test "a square is taken over or a neighbor is, or is claimed, by whoever is firs
     replies = arrive(order, [
       (team.rita, team.take_over(2)),
       (team.lead, team.take_over(1)),
-      (team.bo, team.start(3)),
+      (team.bo, team.claim(3)),
     ])
 
     expect winners(replies) == if order[0] == 0 { [0] } else { [1, 2] }
@@ -179,7 +179,7 @@ test "a square is taken over or a neighbor is, or is claimed, by whoever is firs
 
 test "a job isn't deleted from under its first claim" {
   in_every_order(2, (team, order) => {
-    calls = [(team.ann, team.start(6)), (team.lead, Server.jobs.delete(team.job))]
+    calls = [(team.ann, team.claim(6)), (team.lead, Server.jobs.delete(team.job))]
     expect winners(arrive(order, calls)) == [order[0]]
     expect team.lead.send(Server.jobs.list()).any(job => job.id == team.job) == (order[0] == 0)
   })
@@ -187,7 +187,7 @@ test "a job isn't deleted from under its first claim" {
 
 test "a claim that arrives just after its job is archived is refused" {
   in_every_order(2, (team, order) => {
-    calls = [(team.ann, team.start(6)), (team.lead, Server.jobs.set_archived(team.job, true))]
+    calls = [(team.ann, team.claim(6)), (team.lead, Server.jobs.set_archived(team.job, true))]
     expect winners(arrive(order, calls)) == if order[0] == 0 { [0, 1] } else { [1] }
     expect team.with_status(:in_progress) == if order[0] == 0 { [6] } else { [] }
   })
@@ -197,7 +197,7 @@ test "a square is either claimed or left out with the rest, by whoever is first"
   in_every_order(2, (team, order) => {
     replies = arrive_by(order, i => {
       if i == 0 {
-        team.ann.post_call(team.start(6))
+        team.ann.post_call(team.claim(6))
       } else {
         team.lead.post_call(team.leave_out("5-7"))
       }

@@ -108,9 +108,9 @@ fn named_team() -> Team {
   team = busy_team()
   team.lead.send(team.release(10))
   team.lead.send(Server.people.set_role(id_of(team.lead, "Bo"), :lead))
-  team.lead.send(team.start(11))
+  team.lead.send(team.claim(11))
   team.bo.send(team.release(11))
-  team.lead.send(team.start(10))
+  team.lead.send(team.claim(10))
   _ = team.lead.send(team.leave_out("9, 12", reason: "W".repeat(500)))
   wait(2h)
   team
@@ -187,13 +187,13 @@ test "an override at the end of a name doesn't reverse the sentences about that 
     team = Team().on_new_job("Coast", 5, 5)
     rename(team.bo, "Bo\u{202E}")
     team.trace(team.bo, [12])
-    team.bo.send(team.start(13))
+    team.bo.send(team.claim(13))
     tab = team.lead.open_tab("/jobs/{team.job}/history")
     expect tab.texts(css(".deed"))
       == ["Bo claimed square 13", "Bo finished square 12", "Bo claimed square 12"]
     tab.visit("/jobs/{team.job}/squares/14")
     expect tab.is_visible("Square 14 has to wait, since Bo is tracing square 13 next to it.")
-    expect refusal(team.ann, team.start(13)) == "Bo has already claimed square 13."
+    expect refusal(team.ann, team.claim(13)) == "Bo has already claimed square 13."
   })
 }
 
@@ -202,7 +202,7 @@ test "a name in Arabic comes first in its line, even if it was pasted with an em
   play(() => {
     team = Team()
     rename(team.ann, each("ليلى", "\u{202B}ليلى"))
-    team.ann.send(team.start(7))
+    team.ann.send(team.claim(7))
     tab = team.lead.open_tab("/jobs/{team.job}/history")
     expect reads_before(tab, css(".deed b"), css(".deed a"))
     expect tab.texts(css(".deed")) == ["ليلى claimed square 7"]

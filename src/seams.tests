@@ -12,7 +12,7 @@ test "a check opens wherever two finished squares share an edge, and nowhere els
   play(() => {
     team = Team()
     team.trace(team.ann, [2, 4, 5, 7, 10])
-    team.bo.send(team.start(6))
+    team.bo.send(team.claim(6))
     expect team.checks().is_empty()
     team.bo.send(team.finish(6))
     expect team.checks() == ["2-6 waiting", "5-6 waiting", "6-7 waiting", "6-10 waiting"]
@@ -101,9 +101,9 @@ test "a square that's sent back waits for a neighbor that's in progress" {
   play(() => {
     team = Team()
     team.trace(team.ann, [1, 2])
-    team.bo.send(team.start(3))
+    team.bo.send(team.claim(3))
     team.rita.send(team.send_back(2, beside: 1))
-    expect refusal(team.ann, team.start(2)).contains("Bo is tracing square 3")
+    expect refusal(team.ann, team.claim(2)).contains("Bo is tracing square 3")
   })
 }
 

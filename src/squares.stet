@@ -90,7 +90,7 @@ export mutation start(edit db: State, edit tx: Tx, job_id: Text, number: Int) {
       and meaning.moves_only(old db, db, job_id, spot, :in_progress(tx.user_id), tx.now)
   }
 
-  tracing.start(edit db, edit tx, job_id, access.spot(access.job(db, job_id), number))
+  tracing.claim_square(edit db, edit tx, job_id, access.spot(access.job(db, job_id), number))
 }
 
 export mutation release(edit db: State, edit tx: Tx, seen: Seen<SquareVersion>) {

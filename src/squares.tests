@@ -10,22 +10,22 @@ with scenarios
 test "a claim holds up the four squares beside it, and not those at its corners" {
   play(() => {
     team = Team()
-    team.ann.send(team.start(6))
+    team.ann.send(team.claim(6))
     for number in [2, 5, 7, 10] {
       reason = "Square {number} has to wait, since Ann is tracing square 6 next to it."
-      expect refusal(team.bo, team.start(number)) == reason
-      expect refusal(team.ann, team.start(number)) == reason
+      expect refusal(team.bo, team.claim(number)) == reason
+      expect refusal(team.ann, team.claim(number)) == reason
     }
 
-    for number in [1, 3, 8, 9, 11] { team.bo.send(team.start(number)) }
+    for number in [1, 3, 8, 9, 11] { team.bo.send(team.claim(number)) }
   })
 }
 
 test "a claim doesn't reach round the end of a row, or into another job" {
   play(() => {
     team = Team()
-    team.ann.send(team.start(4))
-    team.bo.send(team.start(5))
+    team.ann.send(team.claim(4))
+    team.bo.send(team.claim(5))
     team.bo.send(Server.squares.start(new_job(team.lead, "Highlands", 3, 4), 3))
   })
 }
@@ -33,9 +33,9 @@ test "a claim doesn't reach round the end of a row, or into another job" {
 test "finishing or releasing a square frees its neighbors" {
   play(() => {
     team = Team()
-    team.ann.send(team.start(6))
+    team.ann.send(team.claim(6))
     team.ann.send(each(team.finish(6), team.release(6)))
-    team.bo.send(team.start(7))
+    team.bo.send(team.claim(7))
   })
 }
 
@@ -44,7 +44,7 @@ test "of people who claim neighbors or the same square together, just one succee
     team = Team()
     calls = [(team.ann, 6), (team.bo, 7), (team.rita, 6), (team.lead, 7)]
     simulate(only: [], () => {
-      replies = tasks.map_index(calls.size, i => calls[i].0.post_call(team.start(calls[i].1)))
+      replies = tasks.map_index(calls.size, i => calls[i].0.post_call(team.claim(calls[i].1)))
       expect replies.count(reply => reply.status() == 200) == 1
       expect replies.count(reply => reply.contains("has to wait")) == 2
       expect replies.count(reply => reply.contains("has already claimed")) == 1
@@ -55,7 +55,7 @@ test "of people who claim neighbors or the same square together, just one succee
 test "only its holder can finish a square, and only they or a lead can release it" {
   play(() => {
     team = Team()
-    team.ann.send(team.start(6))
+    team.ann.send(team.claim(6))
     for other in [team.bo, team.rita, team.lead] {
       expect refusal(other, team.finish(6)) == "Square 6 is with Ann, and not with you."
     }
@@ -74,10 +74,10 @@ test "a finished square can't be claimed or released, and nor can one that's off
   play(() => {
     team = Team()
     team.trace(team.ann, [6])
-    expect refusal(team.bo, team.start(6)) == "Square 6 is already finished."
+    expect refusal(team.bo, team.claim(6)) == "Square 6 is already finished."
     expect refusal(team.lead, team.release(6)) == "Square 6 is already finished."
     for number in [0, 13] {
-      expect refusal(team.bo, team.start(number)) == "This job has no square {number}."
+      expect refusal(team.bo, team.claim(number)) == "This job has no square {number}."
     }
   })
 }
@@ -85,10 +85,10 @@ test "a finished square can't be claimed or released, and nor can one that's off
 test "a lead whose screen is behind doesn't release someone else's newer claim" {
   play(() => {
     team = Team()
-    team.ann.send(team.start(6))
+    team.ann.send(team.claim(6))
     late_release = team.release(6)
     team.ann.send(team.release(6))
-    team.bo.send(team.start(6))
+    team.bo.send(team.claim(6))
     expect team.lead.send(late_release) fails e and e.code == "changed_elsewhere"
     team.bo.send(team.finish(6))
   })
@@ -97,10 +97,10 @@ test "a lead whose screen is behind doesn't release someone else's newer claim" 
 test "a finish that arrives late doesn't count for a later claim of the same square" {
   play(() => {
     team = Team()
-    team.ann.send(team.start(6))
+    team.ann.send(team.claim(6))
     late_finish = team.finish(6)
     team.lead.send(team.release(6))
-    team.ann.send(team.start(6))
+    team.ann.send(team.claim(6))
     expect team.ann.send(late_finish) fails e and e.code == "changed_elsewhere"
     expect team.board().tiles[5].status is :in_progress
   })
@@ -110,11 +110,11 @@ test "a claim outlasts a crash, and sending it again isn't an error" {
   play(() => {
     team = Team()
     same_call = team.ann.with_header("idempotency-key", "first-claim")
-    _ = simulate(() => same_call.post_call(team.start(6)))
-    same_call.send(team.start(6))
+    _ = simulate(() => same_call.post_call(team.claim(6)))
+    same_call.send(team.claim(6))
     scenarios.kill()
     scenarios.start([])
-    expect refusal(team.bo, team.start(7)).contains("Ann is tracing square 6")
+    expect refusal(team.bo, team.claim(7)).contains("Ann is tracing square 6")
   })
 }
 
@@ -261,7 +261,7 @@ test "a name in Arabic doesn't split the time that follows it" with test_tabs {
   set_time_limit(2m)
   play(() => {
     team = Team()
-    team.ann.send(team.start(6))
+    team.ann.send(team.claim(6))
     wait(2h)
     tab = team.bo.open_tab("/jobs/{team.job}/squares/6")
     whole = tab.bounding_box(css(".standing time")).width

@@ -106,7 +106,7 @@ test "a square beside one that's in progress isn't taken over, though it can be 
   play(() => {
     team = corner_team()
     (holder, name) = each((team.bo, "Bo"), (team.rita, "Rita"))
-    holder.send(team.start(3))
+    holder.send(team.claim(3))
     for call in [team.take_over(2), team.send_back(2, beside: 6, fixer: :myself)] {
       expect refusal_in(team, team.rita, call)
         == "You can't fix square 2 yourself yet, since {name} is tracing square 3 next to it."
@@ -210,7 +210,7 @@ test "each of a seam's forms has its own square's checks and neighbors" with tes
   play(() => {
     team = Team()
     team.trace(team.ann, [1, 2, 3])
-    team.bo.send(team.start(4))
+    team.bo.send(team.claim(4))
     tab = team.rita.open_tab("/jobs/{team.job}/seams/2/3")
     tab.click("Send back 3…")
     expect tab.is_visible("This cancels the check on its edge, and no other.")
@@ -237,7 +237,7 @@ test "the button waits for a neighbor that's in progress, and keeps the reason" 
     tab = filled_in(team, panel)
     tab.set_network(:late_request(2s))
     tab.click(fix_myself_button)
-    team.bo.send(team.start(3))
+    team.bo.send(team.claim(3))
     wait(10s)
     tab.set_network(:ok)
     refused = "You can't fix square 2 yourself yet, since Bo is tracing square 3 next to it."

@@ -40,8 +40,8 @@ pub fn busy_team() -> Team {
   team.trace(team.bo, [4])
   for (first, second) in [(1, 2), (1, 5), (2, 6)] { team.rita.send(team.pass(first, second)) }
   team.rita.send(team.send_back(4, beside: 3))
-  team.ann.send(team.start(8))
-  team.bo.send(team.start(10))
+  team.ann.send(team.claim(8))
+  team.bo.send(team.claim(10))
   team
 }
 
@@ -61,7 +61,7 @@ pub fn Team.square(self, number: Int) -> Seen<SquareVersion> {
   Seen.of(@lead.send(Server.squares.detail(@job, number)).version)
 }
 
-pub fn Team.start(self, number: Int) -> ExportCall<()> { Server.squares.start(@job, number) }
+pub fn Team.claim(self, number: Int) -> ExportCall<()> { Server.squares.start(@job, number) }
 pub fn Team.release(self, number: Int) -> ExportCall<()> { Server.squares.release(@square(number)) }
 pub fn Team.finish(self, number: Int) -> ExportCall<()> { Server.squares.finish(@square(number)) }
 
@@ -102,14 +102,14 @@ pub fn dismissal(person: TestClient) -> ExportCall<()> {
 // Has someone claim and finish each of these squares in turn.
 pub fn Team.trace(self, analyst: TestClient, numbers: [Int]) {
   for number in numbers {
-    analyst.send(@start(number))
+    analyst.send(@claim(number))
     analyst.send(@finish(number))
   }
 }
 
 // Has someone claim a square, and the lead release it.
 pub fn Team.take_from(self, holder: TestClient, number: Int) {
-  holder.send(@start(number))
+  holder.send(@claim(number))
   @lead.send(@release(number))
 }
 

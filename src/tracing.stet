@@ -14,7 +14,7 @@ import ./roles
 import ./state { State }
 import ./versions { SeamVersion, SquareVersion }
 
-pub fn start(edit db: State, edit tx: Tx, job_id: Text, spot: Spot) {
+pub fn claim_square(edit db: State, edit tx: Tx, job_id: Text, spot: Spot) {
   claim succeeds == meaning.is_free(old db, job_id, spot)
   claim if fails { identical(db, old db) }
   claim if succeeds {

@@ -23,7 +23,7 @@ type Number = Int where 1 <= it <= 6
 type EdgeIndex = Int where 0 <= it < 7
 
 type Move =
-  | start(Number)
+  | claim(Number)
   | release(Number)
   | finish(Number)
   | send_back(Number, Fixer)
@@ -61,7 +61,7 @@ fn Model.has_room_for(self, number: Int) -> Bool {
 
 fn Model.allows(self, person: Person, move: Move) -> Bool {
   match move {
-    :start(number) =>
+    :claim(number) =>
       not @tracers.has(number) and not @left_out.has(number) and @has_room_for(number)
     :release(number) => @holders.get(number) == person or (@holders.has(number) and person is :lea)
     :finish(number) => @holders.get(number) == person
@@ -90,7 +90,7 @@ fn Model.allows(self, person: Person, move: Move) -> Bool {
 // showed.
 fn Model.is_behind(self, move: Move) -> Bool {
   match move {
-    :start(_) | :leave_out(_) | :bring_back(_) => false
+    :claim(_) | :leave_out(_) | :bring_back(_) => false
     :release(number) | :finish(number) | :send_back(number, _) => @moved.has(number)
     :pass(index) | :fail_check(index, _, _) => {
       (a, b) = edges[index]
@@ -104,13 +104,13 @@ fn end_of(index: EdgeIndex, is_first: Bool) -> Number {
 }
 
 fn Model.make(edit self, person: Person, move: Move) {
-  if move is :start(number) | :release(number) | :finish(number) | :send_back(number, _) {
+  if move is :claim(number) | :release(number) | :finish(number) | :send_back(number, _) {
     _ = @moved.add(number)
     @changes.get_or_insert(number, 0) += 1
   }
 
   match move {
-    :start(number) => {
+    :claim(number) => {
       @holders[number] = person
       _ = @notices.swap_remove((person, number))
     }
@@ -127,7 +127,7 @@ fn Model.make(edit self, person: Person, move: Move) {
       _ = @sent_back.add(number)
       @changes_at_sending_back[number] = @changes.get(number) else panic("it has just changed")
       for edge in edges_of(number) { _ = @passed.swap_remove(edge) }
-      if fixer is :myself { @make(person, :start(number)) }
+      if fixer is :myself { @make(person, :claim(number)) }
     }
     :pass(index) => {
       _ = @passed.add(edges[index])
@@ -164,7 +164,7 @@ fn seen_seam(screen: State, index: EdgeIndex) -> Seen<SeamVersion> {
 // `screen` is the store as the person last saw it.
 fn make_real(edit db: State, edit tx: Tx, screen: State, move: Move) {
   match move {
-    :start(number) => start(edit db, edit tx, "job", at(number))
+    :claim(number) => claim_square(edit db, edit tx, "job", at(number))
     :release(number) => release(edit db, edit tx, seen_square(screen, number))
     :finish(number) => finish(edit db, edit tx, seen_square(screen, number))
     :send_back(number, fixer) =>
@@ -214,7 +214,7 @@ fn make_in_both(edit db: State, edit model: Model, screen: State, person: Person
     expect versions.last_sent_back(db, "job", at(number))
       == (model.changes_at_sending_back.get(number) else 0)
     is_unclaimed = tile.status is :open | :sent_back
-    expect tile.is_blocked == (is_unclaimed and not model.allows(person, :start(number)))
+    expect tile.is_blocked == (is_unclaimed and not model.allows(person, :claim(number)))
     for holder in Person.all {
       expect db.notices.has((holder.name, "job", at(number))) == model.notices.has((holder, number))
     }
@@ -265,7 +265,7 @@ test "work on a job whose shape keeps changing does what the model does" (turns:
 }
 
 fn trace_in_both(edit db: State, edit model: Model, person: Person, number: Number) {
-  make_together(edit db, edit model, [(person, :start(number))])
+  make_together(edit db, edit model, [(person, :claim(number))])
   make_together(edit db, edit model, [(person, :finish(number))])
 }
 
@@ -276,14 +276,14 @@ fn midway() -> (State, Model) {
     trace_in_both(edit db, edit model, person, number)
   }
 
-  make_together(edit db, edit model, [(:lea, :pass(2)), (:ann, :start(1))])
+  make_together(edit db, edit model, [(:lea, :pass(2)), (:ann, :claim(1))])
   (db, model)
 }
 
 fn every_move() -> List<(Person, Move)> {
   var moves = List<Move>()
   for number in 1..=6 {
-    moves.extend([:start(number), :release(number), :finish(number)])
+    moves.extend([:claim(number), :release(number), :finish(number)])
     for fixer in Fixer.all { moves.push(:send_back(number, fixer)) }
     moves.extend([:leave_out([number]), :leave_out([number, 4]), :bring_back([number, 4])])
   }

@@ -73,7 +73,7 @@ export mutation start_next(edit db: State, edit tx: Tx, job_id: Text) -> Int {
   grid = access.job(db, job_id).grid
   spot = best_square(db, access.writer(tx), job_id, grid)
     else fail calls.invalid("No square is free to claim just now.")
-  tracing.start(edit db, edit tx, job_id, spot)
+  tracing.claim_square(edit db, edit tx, job_id, spot)
   grid.number_of(spot)
 }
 

@@ -42,10 +42,10 @@ test "the overview has one's own squares, and others' with the longest wait firs
   play(() => {
     team = Team()
     team.trace(team.ann, [1, 2])
-    team.bo.send(team.start(12))
+    team.bo.send(team.claim(12))
     wait(2h)
     team.rita.send(team.send_back(2, beside: 1))
-    team.rita.send(team.start(4))
+    team.rita.send(team.claim(4))
     wait(1h)
     tab = team.ann.open_tab("/jobs/{team.job}")
     expect tab.texts(css("[aria-label='Your squares'] :is(a, .badge)")) == ["Square 2", "Sent back"]
@@ -77,7 +77,7 @@ test "the overview says why there's nothing to claim" with test_tabs {
     team = Team()
     pair = team.on_new_job("Ferry", 1, 2)
     tab = team.bo.open_tab("/jobs/{pair.job}")
-    team.ann.send(pair.start(1))
+    team.ann.send(pair.claim(1))
     expect becomes_true(5s, () => tab.screen().contains("is beside one that's in progress."))
     team.ann.send(pair.finish(1))
     pair.trace(team.ann, [2])
