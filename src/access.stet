@@ -56,8 +56,7 @@ fn archived_refusal() -> CallError {
 
 // ## Squares
 
-// A call returns these names. `start` is claiming, and `take_over` is "Send back and fix it
-// myself".
+// These keep the names that a call returns, which AGENTS.md explains.
 pub type SquareAction = start | release | finish | send_back | take_over
 
 // Returns why the caller may not do `action` to this square, or none if they may.
@@ -77,7 +76,7 @@ pub fn square_refusal(
     (_, :open) if db.is_left_out(job_id, spot) =>
       calls.invalid("Square {number} is left out of this job.")
     (:start, :open) => busy_neighbor(db, job_id, job.grid, spot)
-      .map(reason => calls.invalid("Square {number} has to wait, since {reason}."))
+      .map(busy => calls.invalid("Square {number} has to wait, since {busy}."))
     (:start, :in_progress(holder)) =>
       calls.invalid("{name_of(db, holder)} has already claimed square {number}.")
     (:release, :in_progress(_)) if roles.is_lead(caller.role) => none
@@ -89,7 +88,7 @@ pub fn square_refusal(
       calls.forbidden("Only a reviewer or a lead can send a square back.")
     (:send_back, :finished(_)) => none
     (:take_over, :finished(_)) => busy_neighbor(db, job_id, job.grid, spot)
-      .map(reason => calls.invalid("You can't fix square {number} yourself yet, since {reason}."))
+      .map(busy => calls.invalid("You can't fix square {number} yourself yet, since {busy}."))
     (:send_back | :take_over, _) =>
       calls.invalid("Square {number} isn't finished now. It may have been sent back already.")
     (_, :finished(_)) => calls.invalid("Square {number} is already finished.")

@@ -183,7 +183,7 @@ test "a sending back from before a panel opened doesn't stop the Pass that its f
 test "a lead's own fix doesn't stop the Pass that it brings, if it began before the panel opened" {
   play(() => {
     team = team_with_check()
-    team.lead.send(team.take_over(1))
+    team.lead.send(team.fix_myself(1))
     tab = team.rita.open_tab("/jobs/{team.job}/seams/1/2")
     team.lead.send(team.finish(1))
     expect presses(team, tab, pass) == 1 and team.checks() == ["1-2 passed"]
@@ -195,7 +195,7 @@ test "a lead's own fix stops the Pass of a seam's first check, if it began while
     team = Team()
     team.trace(team.ann, [1])
     tab = team.rita.open_tab("/jobs/{team.job}/seams/1/2")
-    team.lead.send(team.take_over(1))
+    team.lead.send(team.fix_myself(1))
     team.lead.send(team.finish(1))
     team.trace(team.ann, [2])
     expect is_stopped(team, tab, () => tab.click(pass)) and team.checks() == ["1-2 waiting"]
@@ -220,7 +220,7 @@ test "a Release that a reviewer's own fix has brought is stopped, since that was
     team = Team()
     team.trace(team.ann, [1])
     tab = team.lead.open_tab("/jobs/{team.job}/squares/1")
-    team.rita.send(team.take_over(1, note: "A track is missing."))
+    team.rita.send(team.fix_myself(1, note: "A track is missing."))
     expect is_stopped(team, tab, () => Choice.release.press(tab))
     expect tab.has_text(css(".standing"), "Claimed by Rita")
 
@@ -347,7 +347,7 @@ test "a square that changes hands while its dialog is open isn't finished or rel
   })
 }
 
-test "a reason is quoted while its square is sent back, and is dropped by Cancel" {
+test "a note is quoted while its square is sent back, and is dropped by Cancel" {
   play(() => {
     team = team_with_check()
     panel = each(both_panels(1, beside: 2))
@@ -367,14 +367,14 @@ test "a reason is quoted while its square is sent back, and is dropped by Cancel
 // ## Whatever happens while a panel is open
 
 // Every way to decide on square 1. `answer` is a dialog's button.
-table Choice     | panel: Panel | has_note: Bool | button: Str          | answer: Str? {
-  pass           | seam_panel   | false          | pass                 | none
-  seam_send_back | seam_panel   | true           | "Send back square 1" | none
-  seam_take_over | seam_panel   | true           | fix_myself_button    | none
-  send_back      | square_panel | true           | "Send back square 1" | none
-  take_over      | square_panel | true           | fix_myself_button    | none
-  release        | square_panel | false          | "Release"            | "Release it"
-  finish         | square_panel | false          | "Mark finished"      | "Yes, it's finished"
+table Choice      | panel: Panel | has_note: Bool | button: Str          | answer: Str? {
+  pass            | seam_panel   | false          | pass                 | none
+  seam_send_back  | seam_panel   | true           | "Send back square 1" | none
+  seam_fix_myself | seam_panel   | true           | fix_myself_button    | none
+  send_back       | square_panel | true           | "Send back square 1" | none
+  fix_myself      | square_panel | true           | fix_myself_button    | none
+  release         | square_panel | false          | "Release"            | "Release it"
+  finish          | square_panel | false          | "Mark finished"      | "Yes, it's finished"
 }
 
 fn Choice.press(self, tab: BrowserTab) {

@@ -191,7 +191,7 @@ pub spec fn brings_back_only(before: State, after: State, job_id: Text, asked: S
   }
 }
 
-// No claim, reason for sending back, check, notice or job has changed.
+// No claim, note, check, notice or job has changed.
 pub spec fn leaves_work_alone(before: State, after: State) -> Bool {
   identical(after.squares, before.squares)
     and identical(after.seams, before.seams)

@@ -7,7 +7,7 @@ import ./notices
 
 with scenarios, test_tabs
 
-// Each line of a history, followed by its reason if it has one.
+// Each line of a history, followed by its note or reason if it has one.
 const history_lines = ".timeline :is(.deed, q)"
 
 test "a square that's in progress or finished stops the whole request, and the lowest is named" {

@@ -137,13 +137,13 @@ test "sending a square back leaves it no check with a neighbor that's just being
   })
 }
 
-test "of two who take a square over together, the first holds it, and a claim can't get between" {
+test "of two who ask to fix a square together, the first holds it, and a claim can't get between" {
   in_every_order(3, (team, order) => {
     team.trace(team.ann, [1])
     (names, notes) = (["Rita", "Lead"], ["A road is missing.", "A track is missing."])
     replies = arrive(order, [
-      (team.rita, team.take_over(1, note: notes[0])),
-      (team.lead, team.take_over(1, note: notes[1])),
+      (team.rita, team.fix_myself(1, note: notes[0])),
+      (team.lead, team.fix_myself(1, note: notes[1])),
       (team.bo, team.claim(1)),
     ])
 
@@ -162,12 +162,12 @@ test "of two who take a square over together, the first holds it, and a claim ca
   })
 }
 
-test "a square is taken over or a neighbor is, or is claimed, by whoever is first" {
+test "a fix of a square races a fix or a claim of its neighbor, and the first to arrive wins" {
   in_every_order(3, (team, order) => {
     team.trace(team.ann, [1, 2])
     replies = arrive(order, [
-      (team.rita, team.take_over(2)),
-      (team.lead, team.take_over(1)),
+      (team.rita, team.fix_myself(2)),
+      (team.lead, team.fix_myself(1)),
       (team.bo, team.claim(3)),
     ])
 

@@ -10,9 +10,11 @@ pub type JobName = Text
 pub type Instructions = Text
   where it.char_count() <= 2_000, "Keep the instructions to 2,000 characters."
 
+// What has to be fixed in a square that's sent back.
 pub type Note = Text
   where not it.is_blank() and it.char_count() <= 500, "Say what's wrong, in up to 500 characters."
 
+// Why squares are left out.
 pub type Reason = Text
   where not it.is_blank() and it.char_count() <= 500, "Say why, in up to 500 characters."
 

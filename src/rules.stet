@@ -75,15 +75,15 @@ pub fn revisions_go_up(before: State, after: State) -> Bool {
   })
 }
 
-// A reason is given when a square is sent back, and is then left alone until it's finished again.
-pub fn reasons_stay_true(before: State, after: State) -> Bool {
+// A note is written when a square is sent back, and is then left alone until it's finished again.
+pub fn notes_stay_true(before: State, after: State) -> Bool {
   after.squares.all_changes(before.squares, ((job_id, spot), old_square, new_square) => {
     rework = new_square?.rework
     match (before.stage(job_id, spot), after.stage(job_id, spot)) {
       (_, :finished(_)) => rework is none
-      (:finished(tracer), _) => rework is some(reason)
-        and reason.tracer_id == tracer
-        and (reason.beside is not some(other)
+      (:finished(tracer), _) => rework is some(written)
+        and written.tracer_id == tracer
+        and (written.beside is not some(other)
           or before.seams.has((job_id, Edge.between(spot, other))))
       else => rework == old_square?.rework
     }

@@ -98,5 +98,5 @@ export mutation send_back(
   note: Note,
   fixer: Fixer = :anyone,
 ) {
-  tracing.fail_check(edit db, edit tx, seen, number, note, fixer)
+  tracing.send_back_from_seam(edit db, edit tx, seen, number, note, fixer)
 }

@@ -85,7 +85,7 @@ test "sending a square back cancels its own checks, passed or not, and leaves th
   })
 }
 
-test "a square that's finished again gets fresh checks, and loses its fault" {
+test "a square that's finished again gets fresh checks, and loses its note" {
   play(() => {
     team = Team()
     team.trace(team.ann, [1, 2, 3])

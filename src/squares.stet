@@ -12,7 +12,7 @@ import ./state { State }
 import ./tracing { Fixer }
 import ./versions { SquareVersion }
 
-// What a reviewer found wrong. `beside` is the square across the seam that failed, if one did.
+// The note on a square that was sent back, and the square across the seam that failed, if one did.
 pub data Fault { note: Text, reviewer: Text, beside: Int? }
 
 // Who left a square out, when and why.
@@ -101,7 +101,7 @@ export mutation finish(edit db: State, edit tx: Tx, seen: Seen<SquareVersion>) {
   tracing.finish(edit db, edit tx, seen)
 }
 
-// For a fault that isn't at a seam, or a square that was marked finished by mistake.
+// For a mistake that isn't at a seam, or a square that was marked finished too soon.
 export mutation send_back(
   edit db: State,
   edit tx: Tx,

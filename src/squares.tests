@@ -12,9 +12,9 @@ test "a claim holds up the four squares beside it, and not those at its corners"
     team = Team()
     team.ann.send(team.claim(6))
     for number in [2, 5, 7, 10] {
-      reason = "Square {number} has to wait, since Ann is tracing square 6 next to it."
-      expect refusal(team.bo, team.claim(number)) == reason
-      expect refusal(team.ann, team.claim(number)) == reason
+      message = "Square {number} has to wait, since Ann is tracing square 6 next to it."
+      expect refusal(team.bo, team.claim(number)) == message
+      expect refusal(team.ann, team.claim(number)) == message
     }
 
     for number in [1, 3, 8, 9, 11] { team.bo.send(team.claim(number)) }
@@ -139,7 +139,7 @@ test "an analyst picks a square, claims it and marks it finished" with test_tabs
   })
 }
 
-test "a square's panel has its fault, what holds it up, and each of its edges" with test_tabs {
+test "a square's panel has its note, what holds it up, and each of its edges" with test_tabs {
   play(() => {
     team = busy_team()
     tab = team.bo.open_tab("/jobs/{team.job}/squares/4")
@@ -181,8 +181,7 @@ test "each person is offered just what the server allows them" with test_tabs {
   })
 }
 
-test "a lead releases someone's square, and a reviewer sends one back with a reason"
-    with test_tabs {
+test "a lead releases someone's square, and a reviewer sends one back with a note" with test_tabs {
   play(() => {
     team = busy_team()
     office = team.lead.open_tab("/jobs/{team.job}/squares/8")

@@ -265,11 +265,11 @@ pub State is saved_state.Stored {
     )
     proved require kept_revisions
 
-    kept_reasons = tx.keeps_rule(
-      "a square that's sent back names its tracer, and keeps its reason until it's finished",
-      rules.reasons_stay_true(before, after),
+    kept_notes = tx.keeps_rule(
+      "a square that's sent back names its tracer, and keeps its note until it's finished",
+      rules.notes_stay_true(before, after),
     )
-    proved require kept_reasons
+    proved require kept_notes
 
     kept_passes = tx.keeps_rule(
       "a check is passed once, by a reviewer who traced neither square",

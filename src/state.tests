@@ -226,7 +226,7 @@ fn gap() -> Rework {
 // Sends square 6 back in Rob's name, and leaves its check alone.
 fn force_send_back(edit db: State) { force_stage(edit db, 6, :open, gap()) }
 
-test "a square is sent back by a reviewer, with a reason, and its checks go with it" {
+test "a square is sent back by a reviewer, with a note, and its checks go with it" {
   (user_id, role, broken) =
     each(("rob", Role.reviewer, false), ("rob", Role.analyst, true), ("lea", Role.lead, true))
   outcome = broken_rule(user_id, role, db => {
@@ -252,17 +252,17 @@ test "a square that's sent back names who traced it, and only a seam that had a 
   expect sending_back(Rework { ..gap(), beside: spot(each(1, 5, 6)) }).contains("names its tracer")
 }
 
-test "a reason stays through a claim and a release, and goes when the square is finished" {
+test "a note stays through a claim and a release, and goes when the square is finished" {
   var before = with_job("delta", sample_grid)
-  (reason, other_reason) = (some(gap()), some(Rework { ..gap(), note: "Nothing much." }))
+  (noted, other_noted) = (some(gap()), some(Rework { ..gap(), note: "Nothing much." }))
   (held, done) = (Stage.in_progress("bo"), Stage.finished("bo"))
   (from, to) = each((Stage.open, held), (held, Stage.open), (held, done))
-  (had, has) = (each(none, reason), each(none, reason, other_reason))
+  (had, has) = (each(none, noted), each(none, noted, other_noted))
   force_stage(edit before, 6, from, had)
   outcome = broken_rule_from(before, "bo", :analyst, db => force_stage(edit db, 6, to, has))
 
   is_right = if to == done { has is none } else { has == had }
-  expect if is_right { outcome == "" } else { outcome.contains("keeps its reason") }
+  expect if is_right { outcome == "" } else { outcome.contains("keeps its note") }
 }
 
 test "a check is canceled only by sending back one of its own squares" {
@@ -492,29 +492,29 @@ test "no square or check of an archived job changes" {
 // ## Sending back to fix oneself
 
 // Sends square 6 back in Rob's name, and puts it in progress.
-fn force_take_over(edit db: State, holder: Str = "rob", rework: Rework? = gap()) {
+fn force_fix_myself(edit db: State, holder: Str = "rob", rework: Rework? = gap()) {
   force_stage(edit db, 6, :in_progress(holder), rework)
   db.seams.remove(seam_key(3, 6))
 }
 
 test "a finished square goes straight to being held only by the reviewer who sends it back" {
-  expect broken_rule("rob", each(Role.reviewer, Role.lead), db => force_take_over(edit db)) == ""
-  expect broken_rule("rob", :analyst, db => force_take_over(edit db)).contains("one step")
-  expect broken_rule("rob", :lead, db => force_take_over(edit db, holder: "rita"))
+  expect broken_rule("rob", each(Role.reviewer, Role.lead), db => force_fix_myself(edit db)) == ""
+  expect broken_rule("rob", :analyst, db => force_fix_myself(edit db)).contains("one step")
+  expect broken_rule("rob", :lead, db => force_fix_myself(edit db, holder: "rita"))
     .contains("one step")
-  expect broken_rule("lea", :lead, db => force_take_over(edit db, holder: "lea"))
+  expect broken_rule("lea", :lead, db => force_fix_myself(edit db, holder: "lea"))
     .contains("one step")
-  expect broken_rule("rob", :lead, db => force_take_over(edit db, rework: none))
+  expect broken_rule("rob", :lead, db => force_fix_myself(edit db, rework: none))
     .contains("one step")
   expect broken_rule("rob", :lead, db => {
-    force_take_over(edit db, rework: Rework { ..gap(), tracer_id: "rob" })
+    force_fix_myself(edit db, rework: Rework { ..gap(), tracer_id: "rob" })
   }).contains("names its tracer")
 }
 
-test "a square that's taken over has no neighbor in progress, and loses just its own checks" {
+test "a square that's sent back to fix has no neighbor in progress, and loses just its own checks" {
   var busy = sample_state()
   force_stage(edit busy, 5, :in_progress(each("bo", "rob")))
-  expect broken_rule_from(busy, "rob", :reviewer, db => force_take_over(edit db))
+  expect broken_rule_from(busy, "rob", :reviewer, db => force_fix_myself(edit db))
     .contains("at once")
   expect broken_rule("rob", :reviewer, db => force_stage(edit db, 6, :in_progress("rob"), gap()))
     .contains("just when both")
@@ -523,15 +523,15 @@ test "a square that's taken over has no neighbor in progress, and loses just its
   force_stage(edit checked, 2, :finished("bo"))
   force_seam(edit checked, 2, 3, none)
   expect broken_rule_from(checked, "rob", :reviewer, db => {
-    force_take_over(edit db)
+    force_fix_myself(edit db)
     db.seams.remove(seam_key(2, 3))
   }).contains("canceled only")
 }
 
-test "a square that's taken over has one entry for the sending back, and one for the claim" {
+test "fixing a square oneself has one entry for the sending back, and one for the claim" {
   (sendings, claims) = (each(0..3), each(0..3))
   outcome = broken_rule_as_edited(sample_state(), "rob", :reviewer, db => {
-    force_take_over(edit db)
+    force_fix_myself(edit db)
     for _ in 0..sendings { force_entry(edit db, "rob", spot(6), :sent_back(gap(), 1)) }
     for _ in 0..claims { force_entry(edit db, "rob", spot(6), :claimed) }
   })
@@ -549,7 +549,7 @@ test "a plain claim or sending back doesn't get the other's entry too" {
   expect outcome.contains("was taken")
 }
 
-test "whoever takes a square over loses their notice about it, and its tracer keeps theirs" {
+test "a square's fixer loses their notice about it, and its tracer keeps theirs" {
   var before = sample_state()
   for holder in ["rob", "rita"] { force_notice(edit before, holder, spot(6), "lea") }
   cases: List<(List<Text>, Text)> = [
@@ -560,7 +560,7 @@ test "whoever takes a square over loses their notice about it, and its tracer ke
 
   for (holders, broken) in cases {
     outcome = broken_rule_from(before, "rob", :reviewer, db => {
-      force_take_over(edit db)
+      force_fix_myself(edit db)
       for holder in holders { db.notices.remove((holder, "delta", spot(6))) }
     })
 

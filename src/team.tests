@@ -80,7 +80,7 @@ pub fn Team.send_back(self, number: Int, beside: Int, fixer: Fixer = :anyone) ->
 }
 
 // "Send back and fix it myself", from the square's own panel.
-pub fn Team.take_over(self, number: Int, note: Note = "A track is missing.") -> ExportCall<()> {
+pub fn Team.fix_myself(self, number: Int, note: Note = "A track is missing.") -> ExportCall<()> {
   Server.squares.send_back(@square(number), note, fixer: :myself)
 }
 

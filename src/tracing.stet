@@ -130,7 +130,7 @@ pub fn send_back(edit db: State, edit tx: Tx, seen: Seen<SquareVersion>, note: N
 }
 
 // Sends back the square with this number, which has to be one of the seam's two.
-pub fn fail_check(
+pub fn send_back_from_seam(
   edit db: State,
   edit tx: Tx,
   seen: Seen<SeamVersion>,

@@ -28,7 +28,7 @@ type Move =
   | finish(Number)
   | send_back(Number, Fixer)
   | pass(EdgeIndex)
-  | fail_check(EdgeIndex, is_first: Bool, Fixer)
+  | send_back_from_seam(EdgeIndex, is_first: Bool, Fixer)
   | leave_out(List<Number>)
   | bring_back(List<Number>)
 
@@ -76,7 +76,7 @@ fn Model.allows(self, person: Person, move: Move) -> Bool {
         and @tracers.get(a) != person
         and @tracers.get(b) != person
     }
-    :fail_check(index, is_first, fixer) =>
+    :send_back_from_seam(index, is_first, fixer) =>
       @has_check(edges[index]) and @allows(person, :send_back(end_of(index, is_first), fixer))
     :leave_out(numbers) => person is :lea
       and numbers.all(number => not @holders.has(number) and not @tracers.has(number))
@@ -92,7 +92,7 @@ fn Model.is_behind(self, move: Move) -> Bool {
   match move {
     :claim(_) | :leave_out(_) | :bring_back(_) => false
     :release(number) | :finish(number) | :send_back(number, _) => @moved.has(number)
-    :pass(index) | :fail_check(index, _, _) => {
+    :pass(index) | :send_back_from_seam(index, _, _) => {
       (a, b) = edges[index]
       @moved.has(a) or @moved.has(b) or @newly_passed.has((a, b))
     }
@@ -133,7 +133,8 @@ fn Model.make(edit self, person: Person, move: Move) {
       _ = @passed.add(edges[index])
       _ = @newly_passed.add(edges[index])
     }
-    :fail_check(index, is_first, fixer) => @make(person, :send_back(end_of(index, is_first), fixer))
+    :send_back_from_seam(index, is_first, fixer) =>
+      @make(person, :send_back(end_of(index, is_first), fixer))
     :leave_out(numbers) => for number in numbers { _ = @left_out.add(number) }
     :bring_back(numbers) => for number in numbers { _ = @left_out.swap_remove(number) }
   }
@@ -170,7 +171,7 @@ fn make_real(edit db: State, edit tx: Tx, screen: State, move: Move) {
     :send_back(number, fixer) =>
       send_back(edit db, edit tx, seen_square(screen, number), "A gap.", fixer)
     :pass(index) => pass(edit db, edit tx, seen_seam(screen, index))
-    :fail_check(index, is_first, fixer) => fail_check(
+    :send_back_from_seam(index, is_first, fixer) => send_back_from_seam(
       edit db,
       edit tx,
       seen_seam(screen, index),
@@ -291,7 +292,10 @@ fn every_move() -> List<(Person, Move)> {
   for index in 0..7 {
     moves.push(:pass(index))
     for fixer in Fixer.all {
-      moves.extend([:fail_check(index, true, fixer), :fail_check(index, false, fixer)])
+      moves.extend([
+        :send_back_from_seam(index, true, fixer),
+        :send_back_from_seam(index, false, fixer),
+      ])
     }
   }
 

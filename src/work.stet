@@ -9,7 +9,7 @@ import ./progress
 import ./state { State }
 import ./tracing
 
-// A square that this person holds, or one of theirs that was sent back with this `fault`.
+// A square that this person holds, or one of theirs that was sent back. `fault` is then its note.
 pub data OwnSquare {
   job_id: Text,
   job_name: Text,
@@ -26,7 +26,7 @@ export query own_squares(user: User, db: State) -> List<OwnSquare> {
     ((job_id, spot), square) = (row.key(), row.value())
     job = access.job(db, job_id)
     if job.is_archived or db.is_left_out(job_id, spot) { continue }
-    fault: Text? = if square.stage is :open { square.rework?.note } else { none }
+    note: Text? = if square.stage is :open { square.rework?.note } else { none }
     number = job.grid.number_of(spot)
     is_blocked = progress.is_blocked(db, job_id, spot)
     found.push(OwnSquare {
@@ -34,7 +34,7 @@ export query own_squares(user: User, db: State) -> List<OwnSquare> {
       job_name: names.shown(job.name),
       number,
       since: square.since,
-      fault,
+      fault: note,
       is_blocked,
     })
   }

@@ -2,7 +2,7 @@
 """Takes the largest job from its first claim to its last pass, on the built server.
 
 Four analysts work at once. The server is then killed, and has to come back with the job settled.
-The lead then takes over as many of its squares as can be in progress, with the longest reasons.
+The lead then sends back as many of its squares to fix as can be in progress, with the longest notes.
 Another job that size is all but left out, in the longest requests, and then deleted.
 """
 import tempfile
@@ -44,7 +44,7 @@ def settle_largest_job(folder):
     return job
 
 
-def take_over_every_other(lead, job):
+def fix_every_other(lead, job):
     numbers = [row * SIDE + column + 1 for row in range(SIDE) for column in range(row % 2, SIDE, 2)]
     for number in numbers:
         seen = lead.call("squares/detail", job_id=job, number=number)["version"]
@@ -72,7 +72,7 @@ def main():
             assert [tile["status"] for tile in tiles] == ["settled"] * SIDE * SIDE
 
             lead = signed_in("lead")
-            take_over_every_other(lead, job)
+            fix_every_other(lead, job)
 
             tiles = lead.call("board/show", id=island)["tiles"]
             assert [tile["status"] for tile in tiles] == ["open"] + ["left_out"] * 1599

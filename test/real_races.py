@@ -71,7 +71,7 @@ def race_to_leave_out(pool, lead, analyst):
     assert len(lead.call("history/of_job", job_id=job, before=None)["entries"]) == 1
 
 
-def race_to_take_over(pool, lead, ann, bo):
+def race_to_fix_myself(pool, lead, ann, bo):
     """Bo claims the square and its neighbor, just as the lead sends it back to fix."""
     job = lead.call("jobs/create", details={"name": "Fix", "instructions": ""}, grid={"rows": 1, "columns": 2})
     ann.call("squares/start", job_id=job, number=1)
@@ -96,7 +96,7 @@ def main():
         for _ in range(ROUNDS):
             play_round(pool, lead, analysts)
             race_to_leave_out(pool, lead, analysts[0])
-            race_to_take_over(pool, lead, analysts[0], analysts[1])
+            race_to_fix_myself(pool, lead, analysts[0], analysts[1])
 
 
 main()

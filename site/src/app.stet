@@ -27,7 +27,7 @@ view ErrorPage(error: CallError) at else in Layout {
   task before_sign_in {
     run while error.kind is :signed_out
 
-    deciding.note_sign_in()
+    deciding.remember_sign_in()
   }
 
   <main class="flow narrow">

@@ -129,7 +129,7 @@ helper knowing_of<T: Owned + Copy + Equal + Json>(shown: T) {
 const panel_key = "panel"
 const sign_in_key = "sign-in"
 
-pub fn note_sign_in() { _ = Storage.set(:tab, sign_in_key, router.url) }
+pub fn remember_sign_in() { _ = Storage.set(:tab, sign_in_key, router.url) }
 
 // What this panel stored, if it's only opening again because of a sign-in.
 fn stored_before_sign_in() -> Text? {

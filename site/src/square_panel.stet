@@ -28,12 +28,14 @@ view SquarePanel(job: Text, number: Int) at "/jobs/{job}/squares/{number}" in Jo
   </PanelHeader>
   <section>
     if @square.left_out is some(left_out) {
-      <LeftOutNote left_out={left_out}/>
+      <LeftOutReason left_out={left_out}/>
     } else {
       <Standing tile={@tile}/>
-      if @square.fault is some(fault) { <FaultNote fault={fault}/> }
+      if @square.fault is some(fault) { <SentBackNote fault={fault}/> }
     }
-    if @tile.is_blocked and @square.start_refusal is some(reason) { <p class="alert">{reason}</p> }
+    if @tile.is_blocked and @square.start_refusal is some(refusal) {
+      <p class="alert">{refusal}</p>
+    }
     <Actions square={@square}/>
   </section>
   if not @square.sides.is_empty() {
@@ -64,7 +66,7 @@ view Standing(tile: Tile) {
   </p>
 }
 
-view FaultNote(fault: Fault) {
+view SentBackNote(fault: Fault) {
   <blockquote class="fault">
     <p class="written">{fault.note}</p>
     <small>
@@ -74,7 +76,7 @@ view FaultNote(fault: Fault) {
   </blockquote>
 }
 
-view LeftOutNote(left_out: LeftOut) {
+view LeftOutReason(left_out: LeftOut) {
   <p class="standing">
     "Left out by {left_out.lead} " <RelativeTime at={left_out.at} is_past={true}/>
   </p>

@@ -10,8 +10,8 @@ pub view Timeline(job: Str, entries: [Entry]) {
         <span class="swatch {tone(entry)}"></span>
         <div>
           <p class="deed"><b>{entry.person}</b> <Sentence job={job} entry={entry}/></p>
-          if entry.deed is :sent_back(note, _) | :left_out(_, _, note) {
-            <q class="written">{note}</q>
+          if entry.deed is :sent_back(why, _) | :left_out(_, _, why) {
+            <q class="written">{why}</q>
           }
           <small><RelativeTime at={entry.at} is_past={true}/></small>
         </div>

@@ -1,4 +1,4 @@
-// "Send back and fix it myself", which the code calls taking a square over.
+// "Send back and fix it myself", which sends a square back and claims it in one step.
 import calls { ExportCall }
 import test_tabs { BrowserTab, css }
 import server/scenarios { TestClient, becomes_true, wait }
@@ -49,7 +49,7 @@ test "someone else passes the checks of a square that a reviewer has fixed" {
   })
 }
 
-test "a square that's taken over and released is its tracer's to redo" {
+test "a square whose fixer releases it is its tracer's to redo" {
   play(() => {
     team = corner_team()
     team.rita.send(team.send_back(2, beside: 6, fixer: :myself))
@@ -68,12 +68,12 @@ test "a square that's taken over and released is its tracer's to redo" {
   })
 }
 
-test "taking a square over clears one's notice about it, and losing it leaves another" {
+test "fixing a square oneself clears one's notice about it, and losing it leaves another" {
   play(() => {
     team = Team()
     team.take_from(team.rita, 1)
     team.trace(team.ann, [1])
-    team.rita.send(team.take_over(1))
+    team.rita.send(team.fix_myself(1))
     expect team.rita.send(Server.notices.list()).is_empty()
     team.lead.send(team.release(1))
     expect team.rita.send(Server.notices.list()).size == 1
@@ -81,12 +81,17 @@ test "taking a square over clears one's notice about it, and losing it leaves an
   })
 }
 
-test "taking over is refused whenever sending back is, and changes nothing" {
+test "fixing a square oneself is refused whenever sending back is, and changes nothing" {
   play(() => {
     team = Team()
     team.trace(team.ann, [1, 2])
     is_at_seam = each(true, false)
-    late = if is_at_seam { team.send_back(1, beside: 2, fixer: :myself) } else { team.take_over(1) }
+    late = if is_at_seam {
+      team.send_back(1, beside: 2, fixer: :myself)
+    } else {
+      team.fix_myself(1)
+    }
+
     for analyst in [team.ann, team.bo] {
       expect refusal_in(team, analyst, late) == "Only a reviewer or a lead can send a square back."
     }
@@ -102,17 +107,17 @@ test "taking over is refused whenever sending back is, and changes nothing" {
   })
 }
 
-test "a square beside one that's in progress isn't taken over, though it can be sent back" {
+test "a square beside one that's in progress can be sent back, but not to fix oneself" {
   play(() => {
     team = corner_team()
     (holder, name) = each((team.bo, "Bo"), (team.rita, "Rita"))
     holder.send(team.claim(3))
-    for call in [team.take_over(2), team.send_back(2, beside: 6, fixer: :myself)] {
+    for call in [team.fix_myself(2), team.send_back(2, beside: 6, fixer: :myself)] {
       expect refusal_in(team, team.rita, call)
         == "You can't fix square 2 yourself yet, since {name} is tracing square 3 next to it."
     }
 
-    team.rita.send(team.take_over(6))  // It only meets 3 at a corner.
+    team.rita.send(team.fix_myself(6))  // It only meets 3 at a corner.
     team.rita.send(Server.squares.send_back(team.square(2), "A gap."))
     expect team.with_status(:in_progress) == [3, 6] and team.with_status(:sent_back) == [2]
   })
@@ -156,7 +161,7 @@ test "one press at a seam sends a square back, claims it and opens its panel" wi
   })
 }
 
-test "a lead takes over a settled square from its panel, and settles the job again" with test_tabs {
+test "a lead fixes a settled square from its panel, and settles the job again" with test_tabs {
   play(() => {
     team = Team()
     _ = team.lead.send(team.leave_out("2-12"))
@@ -178,7 +183,7 @@ test "a lead takes over a settled square from its panel, and settles the job aga
   })
 }
 
-test "a reason that's blank or too long is refused, and the plain button then claims nothing"
+test "a note that's blank or too long is refused, and the plain button then claims nothing"
     with test_tabs {
   play(() => {
     (team, panel) = (corner_team(), each(panels))
@@ -231,7 +236,7 @@ test "each of a seam's forms has its own square's checks and neighbors" with tes
   })
 }
 
-test "the button waits for a neighbor that's in progress, and keeps the reason" with test_tabs {
+test "the button waits for a neighbor that's in progress, and keeps the note" with test_tabs {
   play(() => {
     (team, panel) = (corner_team(), each(panels))
     tab = filled_in(team, panel)
@@ -253,7 +258,8 @@ test "the button waits for a neighbor that's in progress, and keeps the reason" 
   })
 }
 
-test "a square is taken over once and shown as held, whatever the network does" with test_tabs {
+test "the button works once and the square is shown as held, whatever the network does"
+    with test_tabs {
   play(() => {
     (team, panel) = (corner_team(), each(panels))
     earlier = team.entries().size
