@@ -12,7 +12,7 @@ limits src/main.stet
   // Squares, checks and the history change only by the steps in tracing.stet, or go with their job.
   only src/tracing may use src/state.State.put_square, src/state.State.add_event
   only src/tracing may use src/state.State.open_seam, src/state.State.pass_seam, src/state.State.cancel_seam
-  only src/tracing may use src/state.State.put_omissions, src/state.State.remove_omissions
+  only src/tracing may use src/state.State.put_left_out, src/state.State.remove_left_out
   only src/tracing may use src/state.State.put_notice
   only src/jobs may use src/state.State.remove_job
   only src/tracing, src/notices may use src/state.State.remove_notice

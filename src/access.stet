@@ -111,7 +111,7 @@ fn busy_neighbor(db: State, job_id: Text, grid: Grid, spot: Spot) -> Text? {
 // ## Leaving out and bringing back
 
 // Returns the grid of a job whose squares the caller may leave out or bring back.
-pub fn grid_to_reshape(db: State, caller: Caller, job_id: Text) -> Grid {
+pub fn grid_for_leaving_out(db: State, caller: Caller, job_id: Text) -> Grid {
   if not roles.is_lead(caller.role) {
     fail calls.forbidden("Only a lead can leave squares out or bring them back.")
   }

@@ -163,17 +163,17 @@ pub spec fn passes_only(before: State, after: State, job_id: Text, edge: Edge, p
     and identical(after.jobs, before.jobs)
 }
 
-// Those of the squares that were in the job have this omission, and every other is as it was.
+// Those of the squares that were in the job are left out like this, and every other is as it was.
 pub spec fn leaves_out_only(
   before: State,
   after: State,
   job_id: Text,
   asked: Set<Spot>,
-  omission: Omission,
+  left_out: Omission,
 ) -> Bool {
   every id: Text, spot: Spot {
     if id == job_id and asked.has(spot) and is_in_job(before, id, spot) {
-      after.omissions.row((id, spot)) == omission
+      after.omissions.row((id, spot)) == left_out
     } else {
       after.omissions.row((id, spot)) == before.omissions.row((id, spot))
     }

@@ -222,7 +222,7 @@ test "a left-out square's panel says who left it out, when and why, and offers n
   })
 }
 
-test "a job's card shows its shape, and counts only what's in it, as the archive does" {
+test "a job's card shows what's left out, and counts only what's in it, as the archive does" {
   play(() => {
     team = Team()
     tab = team.bo.open_tab("/")

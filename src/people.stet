@@ -10,7 +10,7 @@ import server/password_reset
 import ./account
 import ./account { UserName }
 import ./account_mail
-import ./records
+import ./records { Invitation }
 import ./roles
 import ./roles { Role }
 import ./state { database, State }
@@ -56,20 +56,25 @@ export query list(staff: Staff) -> List<Person> {
 
 // Adds a member, and mails them a link. Until they've used it, inviting them again sends a new one.
 // Checking the mail settings needs a port, which a transaction can't use. So this returns `After`,
-// and Invitation's `save` is the transaction.
-export mutation invite(_: Staff, name: UserName, email: Text, role: Role) -> After<Invitation, ()> {
+// and InviteRequest's `save` is the transaction.
+export mutation invite(
+  _: Staff,
+  name: UserName,
+  email: Text,
+  role: Role,
+) -> After<InviteRequest, ()> {
   account_mail.check_can_send()
-  After(Invitation { name, email, role })
+  After(InviteRequest { name, email, role })
 }
 
-data Invitation { name: UserName, email: Text, role: Role }
+data InviteRequest { name: UserName, email: Text, role: Role }
 
-Invitation is backend.Change {
+InviteRequest is backend.Change {
   fn save(self, staff: Staff, edit db: State, edit tx: Tx) {
     member = password_reset.invite(edit tx, @email, members.as_staff(staff), database)
     members.set_role(edit tx, member.id, @role.rank(), members.as_staff(staff), database)
     db.names.put(member.id, @name)
-    db.invitations.put(member.id, records.Invitation { sender_id: staff.id })
+    db.invitations.put(member.id, Invitation { sender_id: staff.id })
   }
 }
 

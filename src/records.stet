@@ -57,7 +57,7 @@ pub type Step =
   | left_out(spots: List<Spot>, reason: Reason)
   | brought_back(spots: List<Spot>)
 
-// Whether it changed which squares are in the job, and so was no work on any of them.
-pub fn Step.is_reshaping(self) -> Bool { self is :left_out(_, _) | :brought_back(_) }
+// Leaving out and bringing back only change which squares are in the job, so they aren't work.
+pub fn Step.is_work(self) -> Bool { self is not :left_out(_, _) | :brought_back(_) }
 
 pub data Event { at: Moment, person_id: Text, spot: Spot, step: Step }

@@ -92,9 +92,9 @@ pub fn notes_stay_true(before: State, after: State) -> Bool {
 
 // ## Left-out squares
 
-pub fn omissions_are_open(before: State, after: State) -> Bool {
-  after.omissions.all_changes(before.omissions, ((job_id, spot), _, new_omission) => {
-    new_omission is none or after.stage(job_id, spot) is :open
+pub fn left_out_squares_are_open(before: State, after: State) -> Bool {
+  after.omissions.all_changes(before.omissions, ((job_id, spot), _, left_out) => {
+    left_out is none or after.stage(job_id, spot) is :open
   })
     and after.squares.all_changes(before.squares, ((job_id, spot), _, _) => {
       is_taken_up = before.stage(job_id, spot) is :open and after.stage(job_id, spot) is not :open
@@ -102,16 +102,16 @@ pub fn omissions_are_open(before: State, after: State) -> Bool {
     })
 }
 
-pub fn omissions_fit(before: State, after: State) -> Bool {
-  after.omissions.all_changes(before.omissions, ((job_id, spot), _, new_omission) => {
-    new_omission is none or (after.jobs.get(job_id) is some(job) and job.grid.has(spot))
+pub fn left_out_squares_fit(before: State, after: State) -> Bool {
+  after.omissions.all_changes(before.omissions, ((job_id, spot), _, left_out) => {
+    left_out is none or (after.jobs.get(job_id) is some(job) and job.grid.has(spot))
   })
     and after.jobs.all_changes(before.jobs, (id, _, new_job) => {
       new_job is not none or after.omissions.count_under(id) == 0
     })
 }
 
-pub fn reshaping_leaves_work_alone(before: State, after: State) -> Bool {
+pub fn leaving_out_changes_no_work(before: State, after: State) -> Bool {
   after.omissions.all_changes(before.omissions, (_, _, _) => false)
     or (after.squares.all_changes(before.squares, (_, _, _) => false)
       and after.seams.all_changes(before.seams, (_, _, _) => false))
@@ -254,10 +254,10 @@ fn were_left_out(
   after: State,
   job_id: Text,
   spots: [Spot],
-  omission: Omission,
+  left_out: Omission,
 ) -> Bool {
   spots.all(spot => {
-    not before.is_left_out(job_id, spot) and after.omissions.get((job_id, spot)) == omission
+    not before.is_left_out(job_id, spot) and after.omissions.get((job_id, spot)) == left_out
   })
 }
 
@@ -278,12 +278,12 @@ pub fn steps_are_recorded(before: State, after: State) -> Bool {
     })
     and after.omissions.all_changes(before.omissions, ((job_id, spot), _, _) => {
       not after.jobs.has(job_id) or not after.events.all_changes(before.events, (key, _, event) => {
-        key.0 != job_id or not names_as_reshaped(event, spot)
+        key.0 != job_id or not lists_as_left_out_or_back(event, spot)
       })
     })
 }
 
-fn names_as_reshaped(entry: Event?, spot: Spot) -> Bool {
+fn lists_as_left_out_or_back(entry: Event?, spot: Spot) -> Bool {
   entry is some(event)
     and event.step is :left_out(spots, _) | :brought_back(spots)
     and spots.has(spot)
@@ -298,15 +298,15 @@ pub fn no_step_is_recorded_twice(before: State, after: State) -> Bool {
 }
 
 // What an entry is about, in the job that has this id. `square` is any of its steps but a claim,
-// and a job's shape is which squares are left out.
-type Subject = claim(Text, Spot) | square(Text, Spot) | check(Text, Edge) | shape(Text)
+// and `left_out` is which of the job's squares are.
+type Subject = claim(Text, Spot) | square(Text, Spot) | check(Text, Edge) | left_out(Text)
 
 fn subject(job_id: Text, entry: Event?) -> Subject? {
   event = try entry
   match event.step {
     :claimed => Subject.claim(job_id, event.spot)
     :passed(beside) => Subject.check(job_id, Edge { first: event.spot, second: beside })
-    :left_out(_, _) | :brought_back(_) => Subject.shape(job_id)
+    :left_out(_, _) | :brought_back(_) => Subject.left_out(job_id)
     else => Subject.square(job_id, event.spot)
   }
 }

@@ -55,10 +55,10 @@ export query detail(user: User, db: State, job_id: Text, number: Int) -> SquareD
       reviewer: name_of(db, rework.reviewer_id),
       beside: rework.beside.map(other => grid.number_of(other)),
     }),
-    left_out: db.omissions.get((job_id, spot)).map(omission => LeftOut {
-      lead: name_of(db, omission.lead_id),
-      at: omission.at,
-      reason: omission.reason,
+    left_out: db.omissions.get((job_id, spot)).map(left_out => LeftOut {
+      lead: name_of(db, left_out.lead_id),
+      at: left_out.at,
+      reason: left_out.reason,
     }),
     sides: Direction.all.filter_map(direction => side(db, job_id, grid, spot, direction)),
     allowed: SquareAction.all.filter(action => {

@@ -96,7 +96,7 @@ pub fn State.has_work(self, job_id: Text) -> Bool {
     if @events.row((job_id, id)) is not none { keys.has((job_id, id)) }
   }
 
-  keys.any(((_, id)) => @events.get((job_id, id)) is some(event) and not event.step.is_reshaping())
+  keys.any(((_, id)) => @events.get((job_id, id)) is some(event) and event.step.is_work())
 }
 
 pub fn State.stage(self, job_id: Text, spot: Spot) -> Stage {
@@ -156,19 +156,19 @@ pub fn State.pass_seam(edit self, job_id: Text, edge: Edge, pass: Pass) {
 
 pub fn State.cancel_seam(edit self, job_id: Text, edge: Edge) { @seams.remove((job_id, edge)) }
 
-pub fn State.put_omissions(edit self, job_id: Text, spots: [Spot], omission: Omission) {
+pub fn State.put_left_out(edit self, job_id: Text, spots: [Spot], left_out: Omission) {
   for done, spot in spots {
     invariant every id: Text, other: Spot {
       is_done = id == job_id and spots[..done].has(other)
       @omissions.row((id, other))
-        == if is_done { omission } else { (old self).omissions.row((id, other)) }
+        == if is_done { left_out } else { (old self).omissions.row((id, other)) }
     }
 
-    @omissions.put((job_id, spot), omission)
+    @omissions.put((job_id, spot), left_out)
   }
 }
 
-pub fn State.remove_omissions(edit self, job_id: Text, spots: [Spot]) {
+pub fn State.remove_left_out(edit self, job_id: Text, spots: [Spot]) {
   for done, spot in spots {
     invariant every id: Text, other: Spot {
       is_done = id == job_id and spots[..done].has(other)
@@ -283,15 +283,15 @@ pub State is saved_state.Stored {
     )
     proved require kept_checks
 
-    kept_shapes = tx.keeps_rule(
+    kept_leaving_out = tx.keeps_rule(
       "only a lead can leave a square out or bring it back",
       omissions.all_changes(before.omissions, (_, _, _) => is_lead),
     )
-    proved require kept_shapes
+    proved require kept_leaving_out
 
     kept_work = tx.keeps_rule(
       "leaving out and bringing back change no claim and no check",
-      rules.reshaping_leaves_work_alone(before, after),
+      rules.leaving_out_changes_no_work(before, after),
     )
     proved require kept_work
 
@@ -362,15 +362,15 @@ pub State is saved_state.Stored {
 
     kept_idle = checks.keeps_rule(
       "a left-out square is never in progress or finished",
-      rules.omissions_are_open(before, after),
+      rules.left_out_squares_are_open(before, after),
     )
     proved require kept_idle
 
-    kept_omissions = checks.keeps_rule(
+    kept_left_out = checks.keeps_rule(
       "every left-out square is on its job's grid",
-      rules.omissions_fit(before, after),
+      rules.left_out_squares_fit(before, after),
     )
-    proved require kept_omissions
+    proved require kept_left_out
 
     // The prover finds these parts of the last line one at a time, but not always all at once.
     proved require if before.is_valid() and checks.have_passed() { after.has_claims_apart() }

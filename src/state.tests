@@ -574,11 +574,13 @@ fn sea() -> Omission {
   Omission { lead_id: "lea", at: Moment.epoch(), reason: "Sea" }
 }
 
-fn force_omission(edit db: State, number: Int) { db.omissions.put(("delta", spot(number)), sea()) }
+fn force_left_out_row(edit db: State, number: Int) {
+  db.omissions.put(("delta", spot(number)), sea())
+}
 
 // Lea leaves these out, with the entry that the history should get.
 fn force_leave_out(edit db: State, numbers: [Int]) {
-  for number in numbers { force_omission(edit db, number) }
+  for number in numbers { force_left_out_row(edit db, number) }
   force_entry(edit db, "lea", spot(numbers[0]), :left_out(numbers.map(spot), "Sea"))
 }
 
@@ -589,7 +591,7 @@ fn force_bring_back(edit db: State, number: Int) {
 
 fn without_square_5() -> State {
   var db = sample_state()
-  force_omission(edit db, 5)
+  force_left_out_row(edit db, 5)
   db
 }
 
@@ -639,7 +641,7 @@ test "every left-out square is on its job's grid" {
   expect broken_rule_from(before, "lea", :lead, db => force_leave_out(edit db, [4]))
     .contains("left-out square is on")
 
-  force_omission(edit before, 2)
+  force_left_out_row(edit before, 2)
   expect broken_rule_from(before, "lea", :lead, db => db.jobs.remove("delta"))
     .contains("left-out square is on")
 }
@@ -658,7 +660,7 @@ test "a request has one entry, which has just the squares that it changed, and i
 
   for (entries, broken) in cases {
     outcome = broken_rule_from(without_square_5(), "lea", :lead, db => {
-      for number in [2, 4] { force_omission(edit db, number) }
+      for number in [2, 4] { force_left_out_row(edit db, number) }
       for (number, step) in entries { force_entry(edit db, "lea", spot(number), step) }
     })
 

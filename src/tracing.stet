@@ -237,7 +237,7 @@ pub fn leave_out(
     any spot: Spot { meaning.is_in_job(db, job_id, spot) }
   }
 
-  grid = access.grid_to_reshape(db, access.writer(tx), job_id)
+  grid = access.grid_for_leaving_out(db, access.writer(tx), job_id)
   in_job = grid.spots().filter(spot => not db.is_left_out(job_id, spot))
   spots = in_job.filter(spot => asked.has(spot))
   prove every spot: Spot {
@@ -254,7 +254,7 @@ pub fn leave_out(
     fail calls.invalid("At least one square has to stay in the job.")
   }
 
-  db.put_omissions(job_id, spots, Omission { lead_id: tx.user_id, at: tx.now, reason })
+  db.put_left_out(job_id, spots, Omission { lead_id: tx.user_id, at: tx.now, reason })
   record(edit db, edit tx, job_id, first, :left_out(spots, reason))
   spots.size
 }
@@ -273,10 +273,10 @@ pub fn bring_back(edit db: State, edit tx: Tx, job_id: Text, asked: Set<Spot>) -
     meaning.brings_back_only(old db, db, job_id, asked) and meaning.leaves_work_alone(old db, db)
   }
 
-  grid = access.grid_to_reshape(db, access.writer(tx), job_id)
+  grid = access.grid_for_leaving_out(db, access.writer(tx), job_id)
   spots = grid.spots().filter(spot => asked.has(spot) and db.is_left_out(job_id, spot))
   first = spots.first() else fail calls.invalid("All that you chose is in the job already.")
-  db.remove_omissions(job_id, spots)
+  db.remove_left_out(job_id, spots)
   record(edit db, edit tx, job_id, first, :brought_back(spots))
   spots.size
 }

@@ -238,7 +238,7 @@ test "any moves by anyone do what the model does" (
   for one in moves { make_together(edit db, edit model, [one]) }
 }
 
-// These are mostly accepted, so they reach the odd shapes that moves by anyone seldom do.
+// These are mostly accepted, so they reach the odd positions that moves by anyone seldom do.
 type Turn =
   | traced(Number)
   | passed(EdgeIndex)
@@ -247,7 +247,7 @@ type Turn =
   | out(Number, Number)
   | back(Number)
 
-test "work on a job whose shape keeps changing does what the model does" (turns: List<Turn>) {
+test "work among squares that keep being left out does what the model does" (turns: List<Turn>) {
   var db = with_job("job", small), model = Model {}
   for turn in turns {
     match turn {

@@ -13,7 +13,7 @@ import ./new_job_screen
 import ./overview_panel
 import ./people_screen
 import ./reset_screens
-import ./reshaping_panels
+import ./leave_out_panels
 import ./seam_panel
 import ./sign_in { SignInForm }
 import ./square_panel

@@ -33,7 +33,7 @@ view OverviewPanel(job: Text) at "/jobs/{job}" in JobFrame {
   }
   if @me.role is not :analyst { <StuckWarning job={job} checks={@stuck_checks}/> }
   <SquareFinder job={job} grid={@board.grid}/>
-  if @me.role is :lead and not @board.is_archived { <Reshaping board={@board}/> }
+  if @me.role is :lead and not @board.is_archived { <LeaveOutButtons board={@board}/> }
   <TileList title="Your squares" job={job} tiles={@pending.filter(it => it.analyst?.id == @me.id)}/>
   if not @board.details.instructions.is_blank() {
     <section>
@@ -117,7 +117,7 @@ view SquareFinder(job: Str, grid: Grid) {
   </form>
 }
 
-view Reshaping(board: Board) {
+view LeaveOutButtons(board: Board) {
   <div class="actions">
     <button on.click={picking.begin(board.id, "leave-out")}>"Leave out squares…"</button>
     if board.tiles.any(tile => tile.status is :left_out) {
