@@ -1,5 +1,5 @@
-// What the server saves, and the rules that every change has to follow. Rows are held in memory,
-// and each change is synced to a log on disk before the reply is sent.
+// What the server saves. Rows are held in memory, and each change is synced to a log on disk before
+// the reply is sent. rules.stet has the rules that every change has to follow.
 import server/members
 import server/saved_state
 import server/store
@@ -9,6 +9,8 @@ import ./records {
 }
 import ./roles { Role }
 import ./rules
+
+part state/reading, state/writing, state/validity
 
 // Everyone on the team may see these rows, unless a table says otherwise.
 pub type State {
@@ -73,132 +75,6 @@ pub EventIndexes is store.Indexes<(Text, Text), Event> {
       if event.step is :passed(beside) { @square.add((key.0, beside)) }
     }
   }
-}
-
-// The rules and the mutations both call these, so only their claims would notice a slip.
-pub fn State.is_archived(self, job_id: Text) -> Bool {
-  claim result == (@jobs.row(job_id) is some(job) and job.is_archived)
-
-  @jobs.get(job_id)?.is_archived == true
-}
-
-pub fn State.has_work(self, job_id: Text) -> Bool {
-  claim result
-    == ((any spot: Spot { @squares.row((job_id, spot)) is not none })
-      or (any id: Text {
-        @events.row((job_id, id)) is some(event)
-          and event.step is not :left_out(_, _) | :brought_back(_)
-      }))
-
-  if @squares.count_under(job_id) > 0 { return true }
-  keys = @events.all().under(job_id).keys()
-  prove every id: Text {
-    if @events.row((job_id, id)) is not none { keys.has((job_id, id)) }
-  }
-
-  keys.any(((_, id)) => @events.get((job_id, id)) is some(event) and event.step.is_work())
-}
-
-pub fn State.stage(self, job_id: Text, spot: Spot) -> Stage {
-  claim if @squares.row((job_id, spot)) is some(square) {
-    result == square.stage
-  } else {
-    result is :open
-  }
-
-  @squares.get((job_id, spot))?.stage else :open
-}
-
-pub fn State.is_left_out(self, job_id: Text, spot: Spot) -> Bool {
-  claim result == (@omissions.row((job_id, spot)) is not none)
-
-  @omissions.has((job_id, spot))
-}
-
-pub fn State.revision(self, job_id: Text, spot: Spot) -> Int {
-  claim result == (@squares.row((job_id, spot))?.revision else 0)
-
-  @squares.get((job_id, spot))?.revision else 0
-}
-
-pub fn State.rework(self, job_id: Text, spot: Spot) -> Rework? {
-  claim result == @squares.row((job_id, spot))?.rework
-
-  (try @squares.get((job_id, spot))).rework
-}
-
-// How many of a square's edges have a check, whether or not it has passed.
-pub fn State.check_count(self, job_id: Text, spot: Spot) -> Int {
-  claim result
-    == spot.neighbors().count(other => @seams.row((job_id, Edge.between(spot, other))) is not none)
-
-  var count = 0
-  spot.each_neighbor(other => {
-    if @seams.has((job_id, Edge.between(spot, other))) { count += 1 }
-  })
-
-  count
-}
-
-// package.stet keeps these for tracing.stet, so an export can't go round its steps, and forget
-// to compare a decision with what was seen.
-pub fn State.put_square(edit self, job_id: Text, spot: Spot, take square: Square) {
-  @squares.put((job_id, spot), square)
-}
-
-pub fn State.open_seam(edit self, job_id: Text, edge: Edge, now: Moment) {
-  @seams.insert((job_id, edge), Seam { opened: now })
-}
-
-pub fn State.pass_seam(edit self, job_id: Text, edge: Edge, pass: Pass) {
-  _ = @seams.update((job_id, edge), seam => { seam.pass = pass })
-}
-
-pub fn State.cancel_seam(edit self, job_id: Text, edge: Edge) { @seams.remove((job_id, edge)) }
-
-pub fn State.put_left_out(edit self, job_id: Text, spots: [Spot], left_out: Omission) {
-  for done, spot in spots {
-    invariant every id: Text, other: Spot {
-      is_done = id == job_id and spots[..done].has(other)
-      @omissions.row((id, other))
-        == if is_done { left_out } else { (old self).omissions.row((id, other)) }
-    }
-
-    @omissions.put((job_id, spot), left_out)
-  }
-}
-
-pub fn State.remove_left_out(edit self, job_id: Text, spots: [Spot]) {
-  for done, spot in spots {
-    invariant every id: Text, other: Spot {
-      is_done = id == job_id and spots[..done].has(other)
-      @omissions.row((id, other))
-        == if is_done { none } else { (old self).omissions.row((id, other)) }
-    }
-
-    @omissions.remove((job_id, spot))
-  }
-}
-
-pub fn State.add_event(edit self, job_id: Text, id: Text, take event: Event) {
-  @events.insert((job_id, id), event)
-}
-
-// package.stet keeps these for tracing.stet too, though notices.stet may remove one.
-pub fn State.put_notice(edit self, holder_id: Text, job_id: Text, spot: Spot, take notice: Notice) {
-  @notices.put((holder_id, job_id, spot), notice)
-}
-
-pub fn State.remove_notice(edit self, holder_id: Text, job_id: Text, spot: Spot) {
-  @notices.remove((holder_id, job_id, spot))
-}
-
-// package.stet keeps this for jobs.stet. It's only for a job that has had no work, and so has no
-// square, check or notice.
-pub fn State.remove_job(edit self, id: Text) {
-  @jobs.remove(id)
-  _ = @omissions.remove_range(:under(id))
-  _ = @events.remove_range(:under(id))
 }
 
 pub const database = saved_state.Database<State>.new()
@@ -381,63 +257,3 @@ pub State is saved_state.Stored {
     proved require if before.is_valid() and checks.have_passed() { after.is_valid() }
   }
 }
-
-// What the invariants add up to, said of the whole store and without the code that they use.
-pub spec fn State.is_valid(self) -> Bool {
-  @has_claims_apart()
-    and @has_every_seam()
-    and @has_squares_on_grids()
-    and @has_no_lost_history()
-    and @has_no_work_left_out()
-}
-
-spec fn State.has_claims_apart(self) -> Bool {
-  every job_id: Text, a: Spot, b: Spot {
-    if grid.share_an_edge(a, b) {
-      not (@squares.row((job_id, a))?.stage is some(:in_progress(_))
-        and @squares.row((job_id, b))?.stage is some(:in_progress(_)))
-    }
-  }
-}
-
-spec fn State.has_every_seam(self) -> Bool {
-  every job_id: Text, a: Spot, b: Spot {
-    (@seams.row((job_id, Edge { first: a, second: b })) is not none)
-      == (grid.share_an_edge(a, b)
-        and a.row <= b.row
-        and a.column <= b.column
-        and @squares.row((job_id, a))?.stage is some(:finished(_))
-        and @squares.row((job_id, b))?.stage is some(:finished(_)))
-  }
-}
-
-spec fn State.has_squares_on_grids(self) -> Bool {
-  every job_id: Text, spot: Spot {
-    if @squares.row((job_id, spot)) is not none {
-      @jobs.row(job_id) is some(job)
-        and spot.row <= job.grid.rows
-        and spot.column <= job.grid.columns
-    }
-  }
-}
-
-spec fn State.has_no_lost_history(self) -> Bool {
-  every job_id: Text, id: Text {
-    if @events.row((job_id, id)) is not none { @jobs.row(job_id) is not none }
-  }
-}
-
-spec fn State.has_no_work_left_out(self) -> Bool {
-  every job_id: Text, spot: Spot {
-    if @omissions.row((job_id, spot)) is not none {
-      @squares.row((job_id, spot))?.stage is none | some(:open)
-    }
-  }
-}
-
-pub proof fn left_out_squares_have_no_checks(db: State, job_id: Text, edge: Edge) {
-  require db.is_valid() and db.seams.row((job_id, edge)) is not none
-  claim not db.is_left_out(job_id, edge.first) and not db.is_left_out(job_id, edge.second)
-}
-
-pub proof fn new_state_is_valid() { claim State {}.is_valid() }
