@@ -1,316 +1,220 @@
-// The tests behind the rules in state.stet. Each compares the store before and after one change,
-// and reads only the rows that it touched and their neighbors, unless it says otherwise.
-import server/members { Members }
-import ../share/grid { Edge, Spot }
-import ./records { Event, Notice, Omission, Stage }
-import ./roles
-import ./state { State }
+// The rules that every change has to follow, whichever mutation made it. Nothing is saved if one is
+// broken. Each `proved require` shows that no mutation can break its rule.
+//
+// They're under the headings of NOTES.md's "Rules that always hold", in `rules` or in `invariants`,
+// and rules/ has a file for each heading. Its functions compare the store before and after one
+// change. They read only the rows that it touched and their neighbors, unless they say otherwise.
+//
+// The rest of NOTES.md's rules aren't about the rows alone:
+// - Which squares are settled is claimed in progress.stet.
+// - Stale decisions are refused by the steps in tracing.stet, and site/src/deciding.stet has the
+//   exceptions.
+// - That a request is done whole or not at all is claimed by its step in tracing.stet.
+// - Who sees a notice is claimed in notices.stet, and access.tests tries who sees the rest.
+// - account.join refuses anyone who asks to join, and names.stet makes a name safe to show.
+part of state
 
-// ## People
+import ./rules/checks
+import ./rules/history
+import ./rules/jobs
+import ./rules/left_out
+import ./rules/notices
+import ./rules/people
+import ./rules/squares
 
-// This reads every invitation, since disabling or demoting a lead needn't touch any row.
-pub fn invitations_are_from_leads(after: State, team: Members) -> Bool {
-  after.invitations.all().values().all(invitation => {
-    team.get(invitation.sender_id) is some(sender)
-      and roles.is_lead(sender.role)
-      and not sender.disabled
-  })
-}
+pub State is saved_state.Stored {
+  keeps_members = true
+  keeps_jobs = true
+  staff_role = Role.lead.rank()  // The lowest rank for an export that takes `Staff`.
 
-// ## Jobs
+  // How rows may change.
+  fn rules(before: State, after: State, edit tx: saved_state.Tx) {
+    // A new table won't compile until it's listed here.
+    State {
+      names: _,
+      jobs: _,
+      squares: _,
+      seams: _,
+      events: _,
+      invitations: _,
+      notices: _,
+      omissions: _,
+    } = after
 
-pub fn jobs_keep_their_ground(before: State, after: State) -> Bool {
-  after.jobs.all_changes(before.jobs, (id, old_job, new_job) => {
-    previous = old_job else return true
-    if new_job is some(job) { job.grid == previous.grid } else { not before.has_work(id) }
-  })
-}
+    // ## Squares
 
-pub fn archives_stay_still(before: State, after: State) -> Bool {
-  after.squares.all_changes(before.squares, ((job_id, _), _, _) => not before.is_archived(job_id))
-    and after.seams.all_changes(before.seams, ((job_id, _), _, _) => not before.is_archived(job_id))
-    and after.omissions.all_changes(before.omissions, ((job_id, _), _, _) => {
-      not before.is_archived(job_id) or not after.jobs.has(job_id)
-    })
-}
+    move_in_turn = tx.keeps_rule(
+      "a square moves one step at a time, and only by someone who may take that step",
+      squares.move_in_turn(before, after, tx.user_id, tx.role),
+    )
+    proved require move_in_turn
 
-// ## Squares
+    revisions_go_up = tx.keeps_rule(
+      "a square's revision goes up with every change",
+      squares.revisions_go_up(before, after),
+    )
+    proved require revisions_go_up
 
-pub fn claims_stay_apart(before: State, after: State) -> Bool {
-  after.squares.all_changes(before.squares, ((job_id, spot), _, _) => {
-    not after.stage(job_id, spot).is_in_progress()
-      or not spot.has_neighbor(other => after.stage(job_id, other).is_in_progress())
-  })
-}
+    notes_stay_true = tx.keeps_rule(
+      "a square that's sent back names its tracer, and keeps its note until it's finished",
+      squares.notes_stay_true(before, after),
+    )
+    proved require notes_stay_true
 
-pub fn squares_fit(before: State, after: State) -> Bool {
-  after.squares.all_changes(before.squares, ((job_id, spot), old_square, _) => {
-    old_square is not none or (after.jobs.get(job_id) is some(job) and job.grid.has(spot))
-  })
-}
+    // ## Checks
 
-pub fn squares_move_in_turn(before: State, after: State, user_id: Str, role: Int) -> Bool {
-  after.squares.all_changes(before.squares, ((job_id, spot), _, _) => {
-    match (before.stage(job_id, spot), after.stage(job_id, spot)) {
-      (:open, :in_progress(holder)) => holder == user_id
-      (:in_progress(holder), :open) => holder == user_id or roles.is_lead(role)
-      (:in_progress(holder), :finished(tracer)) => holder == user_id and tracer == user_id
-      (:finished(_), to) => roles.may_review(role)
-        and after.rework(job_id, spot)?.reviewer_id == user_id
-        and is_reopened_by(user_id, to)
-      else => false
-    }
-  })
-}
+    passes_are_earned = tx.keeps_rule(
+      "a check is passed once, by a reviewer who traced neither square",
+      checks.passes_are_earned(before, after, tx.user_id, tx.role),
+    )
+    proved require passes_are_earned
 
-// A square that's sent back is open, unless whoever sent it claimed it in the same change.
-fn is_reopened_by(reviewer_id: Str, stage: Stage) -> Bool {
-  stage is :open or stage == :in_progress(reviewer_id)
-}
+    stand_until_sent_back = tx.keeps_rule(
+      "a check is canceled only by sending back one of its own squares",
+      checks.stand_until_sent_back(before, after),
+    )
+    proved require stand_until_sent_back
 
-// No row is removed, since its revisions would then start again.
-pub fn revisions_go_up(before: State, after: State) -> Bool {
-  after.squares.all_changes(before.squares, (_, old_square, new_square) => {
-    new_square is some(square) and square.revision > (old_square?.revision else 0)
-  })
-}
+    // ## Jobs
 
-// A note is written when a square is sent back, and is then left alone until it's finished again.
-pub fn notes_stay_true(before: State, after: State) -> Bool {
-  after.squares.all_changes(before.squares, ((job_id, spot), old_square, new_square) => {
-    rework = new_square?.rework
-    match (before.stage(job_id, spot), after.stage(job_id, spot)) {
-      (_, :finished(_)) => rework is none
-      (:finished(tracer), _) => rework is some(written)
-        and written.tracer_id == tracer
-        and (written.beside is not some(other)
-          or before.seams.has((job_id, Edge.between(spot, other))))
-      else => rework == old_square?.rework
-    }
-  })
-}
+    only_a_lead_changes_one = tx.keeps_rule(
+      "only a lead can change a job",
+      jobs.only_a_lead_changes_one(before, after, tx.role),
+    )
+    proved require only_a_lead_changes_one
 
-// ## Left-out squares
+    keep_their_size_and_work = tx.keeps_rule(
+      "a job keeps its size, and isn't deleted once work has begun",
+      jobs.keep_their_size_and_work(before, after),
+    )
+    proved require keep_their_size_and_work
 
-pub fn left_out_squares_are_open(before: State, after: State) -> Bool {
-  after.omissions.all_changes(before.omissions, ((job_id, spot), _, left_out) => {
-    left_out is none or after.stage(job_id, spot) is :open
-  })
-    and after.squares.all_changes(before.squares, ((job_id, spot), _, _) => {
-      is_taken_up = before.stage(job_id, spot) is :open and after.stage(job_id, spot) is not :open
-      not (is_taken_up and after.is_left_out(job_id, spot))
-    })
-}
+    archives_stay_still = tx.keeps_rule(
+      "no square or check of an archived job changes",
+      jobs.archives_stay_still(before, after),
+    )
+    proved require archives_stay_still
 
-pub fn left_out_squares_fit(before: State, after: State) -> Bool {
-  after.omissions.all_changes(before.omissions, ((job_id, spot), _, left_out) => {
-    left_out is none or (after.jobs.get(job_id) is some(job) and job.grid.has(spot))
-  })
-    and after.jobs.all_changes(before.jobs, (id, _, new_job) => {
-      new_job is not none or after.omissions.count_under(id) == 0
-    })
-}
+    // ## Left-out squares
 
-pub fn leaving_out_changes_no_work(before: State, after: State) -> Bool {
-  after.omissions.all_changes(before.omissions, (_, _, _) => false)
-    or (after.squares.all_changes(before.squares, (_, _, _) => false)
-      and after.seams.all_changes(before.seams, (_, _, _) => false))
-}
+    only_a_lead_chooses = tx.keeps_rule(
+      "only a lead can leave a square out or bring it back",
+      left_out.only_a_lead_chooses(before, after, tx.role),
+    )
+    proved require only_a_lead_chooses
 
-pub fn jobs_keep_a_square(before: State, after: State) -> Bool {
-  after.omissions.all_changes(before.omissions, ((job_id, _), _, _) => {
-    job = after.jobs.get(job_id) else return true
-    after.omissions.count_under(job_id) < job.grid.square_count()
-  })
-}
+    work_is_untouched = tx.keeps_rule(
+      "leaving out and bringing back change no claim and no check",
+      left_out.work_is_untouched(before, after),
+    )
+    proved require work_is_untouched
 
-// ## Notices
+    // This goes by counting, so it's proved of tracing.leave_out instead.
+    tx.guard_rule("a job has at least one square in it", left_out.one_square_stays(before, after))
 
-pub fn notices_follow_squares(before: State, after: State, user_id: Text, now: Moment) -> Bool {
-  after.squares.all_changes(before.squares, ((job_id, spot), _, _) => {
-    match (before.stage(job_id, spot), after.stage(job_id, spot)) {
-      (:in_progress(holder), :open) if holder != user_id => after.notices.get(
-        (holder, job_id, spot)
-      ) == Notice { lead_id: user_id, at: now, revision: after.revision(job_id, spot) }
-      (_, :in_progress(holder)) => not after.notices.has((holder, job_id, spot))
-      else => true
-    }
-  })
-}
+    // ## The history
 
-// Every step adds to the history, and a dismissal doesn't, so no other step can pass for one.
-pub fn notices_stand(before: State, after: State, user_id: Text) -> Bool {
-  after.notices.all_changes(before.notices, ((holder, job_id, spot), _, new_notice) => {
-    (from, to) = (before.stage(job_id, spot), after.stage(job_id, spot))
-    if new_notice is not none {
-      return holder != user_id and from == :in_progress(holder) and to is :open
-    }
+    is_only_added_to = tx.keeps_rule(
+      "a job's history is only added to, in one's own name",
+      history.is_only_added_to(before, after, tx.user_id),
+    )
+    proved require is_only_added_to
 
-    is_claimed = not from.is_in_progress() and to == :in_progress(holder)
-    holder == user_id
-      and (is_claimed or after.events.all_changes(before.events, (_, _, _) => false))
-  })
-}
+    entries_are_true = tx.keeps_rule(
+      "each entry in the history is for a step that was taken",
+      history.entries_are_true(before, after, tx.now),
+    )
+    proved require entries_are_true
 
-// ## Seams
+    each_step_has_one_entry = tx.keeps_rule(
+      "each step has one entry in the history",
+      history.each_step_has_one_entry(before, after),
+    )
+    proved require each_step_has_one_entry
 
-// A square that's newly finished has a check with each finished neighbor, and one that's no longer
-// finished has none.
-pub fn seams_follow_squares(before: State, after: State) -> Bool {
-  after.squares.all_changes(before.squares, ((job_id, spot), _, _) => {
-    match (before.stage(job_id, spot).is_finished(), after.stage(job_id, spot).is_finished()) {
-      (false, true) => not spot.has_neighbor(other => {
-        after.stage(job_id, other).is_finished()
-          and not after.seams.has((job_id, Edge.between(spot, other)))
-      })
-      (true, false) =>
-        not spot.has_neighbor(other => after.seams.has((job_id, Edge.between(spot, other))))
-      else => true
-    }
-  })
-}
+    // ## Notices
 
-// A check is added only between two finished neighbors, and isn't removed while they're finished.
-pub fn seams_join_finished_squares(before: State, after: State) -> Bool {
-  after.seams.all_changes(before.seams, ((job_id, edge), old_seam, new_seam) => {
-    is_due = edge.is_real()
-      and after.stage(job_id, edge.first).is_finished()
-      and after.stage(job_id, edge.second).is_finished()
+    follow_releases_and_claims = tx.keeps_rule(
+      "whoever loses a square to a lead gets a notice, and loses that by claiming it again",
+      notices.follow_releases_and_claims(before, after, tx.user_id, tx.now),
+    )
+    proved require follow_releases_and_claims
 
-    if new_seam is none { not is_due } else { is_due or old_seam is not none }
-  })
-}
+    change_no_other_way = tx.keeps_rule(
+      "a notice comes only from a release, and goes only by its holder's claim or dismissal",
+      notices.change_no_other_way(before, after, tx.user_id),
+    )
+    proved require change_no_other_way
 
-pub fn passes_are_earned(before: State, after: State, user_id: Text, role: Int) -> Bool {
-  after.seams.all_changes(before.seams, ((job_id, edge), old_seam, new_seam) => {
-    seam = new_seam else return true
-    previous = old_seam else return seam.pass is none
-    previous.pass is none
-      and seam.pass?.reviewer_id == user_id
-      and roles.may_review(role)
-      and after.stage(job_id, edge.first) != :finished(user_id)
-      and after.stage(job_id, edge.second) != :finished(user_id)
-  })
-}
+    // ## People
 
-pub fn checks_stand(before: State, after: State) -> Bool {
-  after.seams.all_changes(before.seams, ((job_id, edge), _, new_seam) => {
-    new_seam is not none
-      or was_sent_back(before, after, job_id, edge.first)
-      or was_sent_back(before, after, job_id, edge.second)
-  })
-}
+    only_a_lead_names_others = tx.keeps_rule(
+      "only a lead can set someone else's name",
+      people.only_a_lead_names_others(before, after, tx.user_id, tx.role),
+    )
+    proved require only_a_lead_names_others
 
-fn was_sent_back(before: State, after: State, job_id: Text, spot: Spot) -> Bool {
-  before.stage(job_id, spot).is_finished() and not after.stage(job_id, spot).is_finished()
-}
-
-// ## The history
-
-pub fn entries_have_jobs(before: State, after: State) -> Bool {
-  after.events.all_changes(before.events, ((job_id, _), _, new_event) => {
-    new_event is none or after.jobs.has(job_id)
-  })
-    and after.jobs.all_changes(before.jobs, (id, _, new_job) => {
-      new_job is not none or after.events.count_under(id) == 0
-    })
-}
-
-pub fn entries_are_true(before: State, after: State, now: Moment) -> Bool {
-  after.events.all_changes(before.events, ((job_id, _), _, new_event) => {
-    event = new_event else return true
-    event.at == now and took_place(before, after, job_id, event)
-  })
-}
-
-fn took_place(before: State, after: State, job_id: Text, event: Event) -> Bool {
-  Event { at, person_id, spot, step } = event
-  (from, to) = (before.stage(job_id, spot), after.stage(job_id, spot))
-  match step {
-    :claimed => not from.is_in_progress() and to == :in_progress(person_id)
-    :released(holder_id) => from == :in_progress(holder_id) and to is :open
-    :finished(checks_opened) => from.is_in_progress()
-      and to == :finished(person_id)
-      and checks_opened == after.check_count(job_id, spot)
-    :sent_back(rework, checks_canceled) => from.is_finished()
-      and is_reopened_by(person_id, to)
-      and after.rework(job_id, spot) == rework
-      and checks_canceled == before.check_count(job_id, spot)
-    :passed(beside) => {
-      key: (Text, Edge) = (job_id, Edge { first: spot, second: beside })
-      before.seams.get(key) is some(seam)
-        and seam.pass is none
-        and after.seams.get(key)?.pass?.reviewer_id == person_id
-    }
-    :left_out(spots, reason) => spots.first() == spot
-      and were_left_out(before, after, job_id, spots, Omission { lead_id: person_id, at, reason })
-    :brought_back(spots) =>
-      spots.first() == spot and were_brought_back(before, after, job_id, spots)
+    // This isn't proved, since the prover can't see what a change does to the members.
+    tx.guard_rule(
+      "an invitation doesn't outlast the lead who last sent it",
+      people.invitations_are_from_leads(after, tx.members),
+    )
   }
-}
 
-fn were_left_out(
-  before: State,
-  after: State,
-  job_id: Text,
-  spots: [Spot],
-  left_out: Omission,
-) -> Bool {
-  spots.all(spot => {
-    not before.is_left_out(job_id, spot) and after.omissions.get((job_id, spot)) == left_out
-  })
-}
+  // What's true of all the rows. A release also tests these on the rows that it starts with.
+  fn invariants(before: State, after: State, edit results: saved_state.Checks) {
+    // ## Squares
 
-fn were_brought_back(before: State, after: State, job_id: Text, spots: [Spot]) -> Bool {
-  spots.all(spot => before.is_left_out(job_id, spot) and not after.is_left_out(job_id, spot))
-}
+    claims_stay_apart = results.keeps_rule(
+      "two squares that share an edge are never in progress at once",
+      squares.claims_stay_apart(before, after),
+    )
+    proved require claims_stay_apart
 
-// Opening or canceling a check is part of a square's step, so it has no entry of its own. A square
-// that goes from finished to in progress has taken two steps, and needs an entry for each.
-pub fn steps_are_recorded(before: State, after: State) -> Bool {
-  after.squares.all_changes(before.squares, ((job_id, spot), _, _) => {
-    (from, to) = (before.stage(job_id, spot), after.stage(job_id, spot))
-    (from is :open or has_new_entry(before, after, :square(job_id, spot)))
-      and (not to.is_in_progress() or has_new_entry(before, after, :claim(job_id, spot)))
-  })
-    and after.seams.all_changes(before.seams, ((job_id, edge), _, new_seam) => {
-      new_seam?.pass is none or has_new_entry(before, after, :check(job_id, edge))
-    })
-    and after.omissions.all_changes(before.omissions, ((job_id, spot), _, _) => {
-      not after.jobs.has(job_id) or not after.events.all_changes(before.events, (key, _, event) => {
-        key.0 != job_id or not lists_as_left_out_or_back(event, spot)
-      })
-    })
-}
+    stay_on_the_grid = results.keeps_rule(
+      "every square is on its job's grid",
+      squares.stay_on_the_grid(before, after),
+    )
+    proved require stay_on_the_grid
 
-fn lists_as_left_out_or_back(entry: Event?, spot: Spot) -> Bool {
-  entry is some(event)
-    and event.step is :left_out(spots, _) | :brought_back(spots)
-    and spots.has(spot)
-}
+    // ## Checks
 
-pub fn no_step_is_recorded_twice(before: State, after: State) -> Bool {
-  after.events.all_changes(before.events, (key, _, event) => {
-    event is none or after.events.all_changes(before.events, (other_key, _, other) => {
-      other_key == key or subject(other_key.0, other) != subject(key.0, event)
-    })
-  })
-}
+    are_between_finished_squares = results.keeps_rule(
+      "an edge has a check just when both of its squares are finished",
+      checks.are_between_finished_squares(before, after),
+    )
+    proved require are_between_finished_squares
 
-// What an entry is about, in the job that has this id. `square` is any of its steps but a claim,
-// and `left_out` is which of the job's squares are.
-type Subject = claim(Text, Spot) | square(Text, Spot) | check(Text, Edge) | left_out(Text)
+    // ## Left-out squares
 
-fn subject(job_id: Text, entry: Event?) -> Subject? {
-  event = try entry
-  match event.step {
-    :claimed => Subject.claim(job_id, event.spot)
-    :passed(beside) => Subject.check(job_id, Edge { first: event.spot, second: beside })
-    :left_out(_, _) | :brought_back(_) => Subject.left_out(job_id)
-    else => Subject.square(job_id, event.spot)
+    squares_are_open = results.keeps_rule(
+      "a left-out square is never in progress or finished",
+      left_out.squares_are_open(before, after),
+    )
+    proved require squares_are_open
+
+    squares_are_on_the_grid = results.keeps_rule(
+      "every left-out square is on its job's grid",
+      left_out.squares_are_on_the_grid(before, after),
+    )
+    proved require squares_are_on_the_grid
+
+    // ## The history
+
+    entries_have_jobs = results.keeps_rule(
+      "every entry in the history belongs to a job",
+      history.entries_have_jobs(before, after),
+    )
+    proved require entries_have_jobs
+
+    // ## What those add up to, in state/validity.stet
+
+    // The prover finds these parts of the last line one at a time, but not always all at once.
+    proved require if before.is_valid() and results.have_passed() { after.has_claims_apart() }
+    proved require if before.is_valid() and results.have_passed() { after.has_every_seam() }
+    proved require if before.is_valid() and results.have_passed() { after.has_squares_on_grids() }
+    proved require if before.is_valid() and results.have_passed() { after.has_no_lost_history() }
+    proved require if before.is_valid() and results.have_passed() { after.has_no_work_left_out() }
+    proved require if before.is_valid() and results.have_passed() { after.is_valid() }
   }
-}
-
-fn has_new_entry(before: State, after: State, wanted: Subject) -> Bool {
-  not after.events.all_changes(before.events, (key, _, event) => subject(key.0, event) != wanted)
 }
