@@ -1,5 +1,5 @@
 // These tests break each rule on purpose. The mutations never do, so nothing else would notice if
-// one were weakened or removed.
+// one were weakened or removed. They have the same headings as rules.stet.
 import ../share/grid { Grid }
 import ./records { Pass, Step }
 
@@ -115,25 +115,7 @@ fn moving(user_id: Str, role: Role, number: Int, stage: Stage) -> Text {
   broken_rule(user_id, role, db => force_stage(edit db, number, stage))
 }
 
-test "only a lead can set someone else's name" {
-  expect broken_rule("ann", :analyst, db => db.names.put("ann", "Ann")) == ""
-  expect broken_rule("lea", :lead, db => db.names.put("ann", "Ann")) == ""
-  expect broken_rule("bo", :reviewer, db => db.names.put("ann", "Ann")).contains("else's name")
-}
-
-// A fake Tx has no members, so the scenes in invitations.tests are what show that a lead's may
-// stay.
-test "an invitation doesn't outlast the lead who last sent it" {
-  var before = sample_state()
-  before.invitations.put("nia", Invitation { sender_id: "max" })
-  expect broken_rule_from(before, "lea", :lead, _ => {}).contains("outlast")
-  expect broken_rule_from(before, "lea", :lead, db => db.invitations.remove("nia")) == ""
-}
-
-test "only a lead can change a job" {
-  expect broken_rule("lea", :lead, db => db.jobs.put("new", sample_job())) == ""
-  expect broken_rule("bo", :reviewer, db => db.jobs.put("new", sample_job())).contains("a job")
-}
+// ## Squares
 
 test "two squares that share an edge are never in progress at once" {
   expect moving("bo", :analyst, 5, :in_progress("bo")) == ""
@@ -184,41 +166,6 @@ test "every square is on its job's grid" {
   ).contains("on its job's grid")
 }
 
-// Ann finishes square 5, which is next to 6, and saves these checks with it.
-fn finishing_with(seams: [(Int, Int)], passed_by: Text? = none) -> Text {
-  var before = sample_state()
-  force_stage(edit before, 5, :in_progress("ann"))
-  broken_rule_from(before, "ann", :reviewer, db => {
-    force_stage(edit db, 5, :finished("ann"))
-    for (first, second) in seams { force_seam(edit db, first, second, passed_by) }
-  })
-}
-
-test "an edge has a check just when both of its squares are finished" {
-  expect finishing_with([(5, 6)]) == ""
-  expect finishing_with([]).contains("just when both")
-  expect finishing_with([(5, 6), each((4, 5), (3, 5), (6, 5))]).contains("just when both")
-}
-
-test "a check is passed once, by a reviewer who traced neither square" {
-  expect broken_rule("rob", :reviewer, db => force_seam(edit db, 3, 6, "rob")) == ""
-  expect finishing_with([(5, 6)], passed_by: "rob").contains("passed once")
-
-  (user_id, role, passed_by) = each(
-    ("ann", Role.analyst, "ann"),
-    ("bo", Role.reviewer, "bo"),
-    ("rita", Role.lead, "rita"),
-    ("lea", Role.lead, "rob"),
-  )
-  expect broken_rule(user_id, role, db => force_seam(edit db, 3, 6, passed_by))
-    .contains("passed once")
-
-  var passed = sample_state()
-  force_seam(edit passed, 3, 6, "rob")
-  expect broken_rule_from(passed, "lea", :lead, db => force_seam(edit db, 3, 6, "lea"))
-    .contains("passed once")
-}
-
 fn gap() -> Rework {
   Rework { note: "A gap.", reviewer_id: "rob", tracer_id: "rita", beside: none }
 }
@@ -265,6 +212,122 @@ test "a note stays through a claim and a release, and goes when the square is fi
   expect if is_right { outcome == "" } else { outcome.contains("keeps its note") }
 }
 
+// ## Squares that are sent back to fix oneself
+
+// Sends square 6 back in Rob's name, and puts it in progress.
+fn force_fix_myself(edit db: State, holder: Str = "rob", rework: Rework? = gap()) {
+  force_stage(edit db, 6, :in_progress(holder), rework)
+  db.seams.remove(seam_key(3, 6))
+}
+
+test "a finished square goes straight to being held only by the reviewer who sends it back" {
+  expect broken_rule("rob", each(Role.reviewer, Role.lead), db => force_fix_myself(edit db)) == ""
+  expect broken_rule("rob", :analyst, db => force_fix_myself(edit db)).contains("one step")
+  expect broken_rule("rob", :lead, db => force_fix_myself(edit db, holder: "rita"))
+    .contains("one step")
+  expect broken_rule("lea", :lead, db => force_fix_myself(edit db, holder: "lea"))
+    .contains("one step")
+  expect broken_rule("rob", :lead, db => force_fix_myself(edit db, rework: none))
+    .contains("one step")
+  expect broken_rule("rob", :lead, db => {
+    force_fix_myself(edit db, rework: Rework { ..gap(), tracer_id: "rob" })
+  }).contains("names its tracer")
+}
+
+test "a square that's sent back to fix has no neighbor in progress, and loses just its own checks" {
+  var busy = sample_state()
+  force_stage(edit busy, 5, :in_progress(each("bo", "rob")))
+  expect broken_rule_from(busy, "rob", :reviewer, db => force_fix_myself(edit db))
+    .contains("at once")
+  expect broken_rule("rob", :reviewer, db => force_stage(edit db, 6, :in_progress("rob"), gap()))
+    .contains("just when both")
+
+  var checked = sample_state()
+  force_stage(edit checked, 2, :finished("bo"))
+  force_seam(edit checked, 2, 3, none)
+  expect broken_rule_from(checked, "rob", :reviewer, db => {
+    force_fix_myself(edit db)
+    db.seams.remove(seam_key(2, 3))
+  }).contains("canceled only")
+}
+
+test "fixing a square oneself has one entry for the sending back, and one for the claim" {
+  (sendings, claims) = (each(0..3), each(0..3))
+  outcome = broken_rule_as_edited(sample_state(), "rob", :reviewer, db => {
+    force_fix_myself(edit db)
+    for _ in 0..sendings { force_entry(edit db, "rob", spot(6), :sent_back(gap(), 1)) }
+    for _ in 0..claims { force_entry(edit db, "rob", spot(6), :claimed) }
+  })
+
+  expect if (sendings, claims) == (1, 1) { outcome == "" } else { outcome.contains("one entry") }
+}
+
+test "a plain claim or sending back doesn't get the other's entry too" {
+  (deed, extra) = each((Deed.returning, Step.claimed), (Deed.claiming, Step.sent_back(gap(), 0)))
+  outcome = deed.recorded_by(db => {
+    deed.force_entry(edit db)
+    force_entry(edit db, deed.person_id, spot(deed.number), extra)
+  })
+
+  expect outcome.contains("was taken")
+}
+
+test "a square's fixer loses their notice about it, and its tracer keeps theirs" {
+  var before = sample_state()
+  for holder in ["rob", "rita"] { force_notice(edit before, holder, spot(6), "lea") }
+  cases: List<(List<Text>, Text)> = [
+    (["rob"], ""),
+    ([], "claiming it again"),
+    (["rob", "rita"], "claim or dismissal"),
+  ]
+
+  for (holders, broken) in cases {
+    outcome = broken_rule_from(before, "rob", :reviewer, db => {
+      force_fix_myself(edit db)
+      for holder in holders { db.notices.remove((holder, "delta", spot(6))) }
+    })
+
+    expect if broken == "" { outcome == "" } else { outcome.contains(broken) }
+  }
+}
+
+// ## Checks
+
+// Ann finishes square 5, which is next to 6, and saves these checks with it.
+fn finishing_with(seams: [(Int, Int)], passed_by: Text? = none) -> Text {
+  var before = sample_state()
+  force_stage(edit before, 5, :in_progress("ann"))
+  broken_rule_from(before, "ann", :reviewer, db => {
+    force_stage(edit db, 5, :finished("ann"))
+    for (first, second) in seams { force_seam(edit db, first, second, passed_by) }
+  })
+}
+
+test "an edge has a check just when both of its squares are finished" {
+  expect finishing_with([(5, 6)]) == ""
+  expect finishing_with([]).contains("just when both")
+  expect finishing_with([(5, 6), each((4, 5), (3, 5), (6, 5))]).contains("just when both")
+}
+
+test "a check is passed once, by a reviewer who traced neither square" {
+  expect broken_rule("rob", :reviewer, db => force_seam(edit db, 3, 6, "rob")) == ""
+  expect finishing_with([(5, 6)], passed_by: "rob").contains("passed once")
+
+  (user_id, role, passed_by) = each(
+    ("ann", Role.analyst, "ann"),
+    ("bo", Role.reviewer, "bo"),
+    ("rita", Role.lead, "rita"),
+    ("lea", Role.lead, "rob"),
+  )
+  expect broken_rule(user_id, role, db => force_seam(edit db, 3, 6, passed_by))
+    .contains("passed once")
+
+  var passed = sample_state()
+  force_seam(edit passed, 3, 6, "rob")
+  expect broken_rule_from(passed, "lea", :lead, db => force_seam(edit db, 3, 6, "lea"))
+    .contains("passed once")
+}
+
 test "a check is canceled only by sending back one of its own squares" {
   var before = sample_state()
   force_stage(edit before, 2, :finished("bo"))
@@ -277,6 +340,165 @@ test "a check is canceled only by sending back one of its own squares" {
 
   expect outcome.contains("canceled only")
 }
+
+// ## Jobs
+
+test "only a lead can change a job" {
+  expect broken_rule("lea", :lead, db => db.jobs.put("new", sample_job())) == ""
+  expect broken_rule("bo", :reviewer, db => db.jobs.put("new", sample_job())).contains("a job")
+}
+
+test "a job keeps its size, and isn't deleted once work has begun" {
+  wider = Job { ..sample_job(), grid: Grid { rows: 2, columns: 4 } }
+  expect broken_rule("lea", :lead, db => db.jobs.put("delta", wider)).contains("keeps its size")
+  expect broken_rule("lea", :lead, db => db.jobs.remove("delta")).contains("keeps its size")
+}
+
+test "a square or an entry is enough to keep a job, but not if it's another job's" {
+  (has_square, has_entry) = (each(true, false), each(true, false))
+  var before = State {}
+  for id in ["delta", "delta 2", "delt"] { before.jobs.put(id, sample_job()) }
+  if has_square { force_stage(edit before, 1, :open) }
+  if has_entry { force_entry(edit before, "ann", spot(1), :claimed) }
+
+  outcome = broken_rule_from(before, "lea", :lead, db => db.jobs.remove("delta"))
+  expect if has_square or has_entry { outcome.contains("isn't deleted") } else { outcome == "" }
+  expect broken_rule_from(before, "lea", :lead, db => db.jobs.remove(each("delta 2", "delt"))) == ""
+}
+
+test "a deleted job takes its lines about left-out squares with it" {
+  var before = with_job("delta", sample_grid)
+  force_entry(edit before, "lea", spot(1), :left_out([spot(1)], "Sea"))
+  force_entry(edit before, "lea", spot(1), :brought_back([spot(1)]))
+  expect broken_rule_from(before, "lea", :lead, db => db.remove_job("delta")) == ""
+  expect broken_rule_from(before, "lea", :lead, db => db.jobs.remove("delta"))
+    .contains("belongs to a job")
+  expect broken_rule_from(before, "lea", :lead, db => db.events.clear()).contains("only added to")
+
+  force_entry(edit before, "ann", spot(1), :claimed)
+  expect broken_rule_from(before, "lea", :lead, db => db.remove_job("delta"))
+    .contains("isn't deleted")
+}
+
+test "no square or check of an archived job changes" {
+  var before = sample_state()
+  before.jobs.put("delta", Job { ..sample_job(), is_archived: true })
+  expect broken_rule_from(before, "lea", :lead, db => force_stage(edit db, 1, :open))
+    .contains("archived")
+  expect broken_rule_from(before, "lea", :lead, db => force_seam(edit db, 3, 6, "lea"))
+    .contains("archived")
+}
+
+// ## Left-out squares
+
+fn sea() -> Omission {
+  Omission { lead_id: "lea", at: Moment.epoch(), reason: "Sea" }
+}
+
+fn force_left_out_row(edit db: State, number: Int) {
+  db.omissions.put(("delta", spot(number)), sea())
+}
+
+// Lea leaves these out, with the entry that the history should get.
+fn force_leave_out(edit db: State, numbers: [Int]) {
+  for number in numbers { force_left_out_row(edit db, number) }
+  force_entry(edit db, "lea", spot(numbers[0]), :left_out(numbers.map(spot), "Sea"))
+}
+
+fn force_bring_back(edit db: State, number: Int) {
+  db.omissions.remove(("delta", spot(number)))
+  force_entry(edit db, "lea", spot(number), :brought_back([spot(number)]))
+}
+
+fn without_square_5() -> State {
+  var db = sample_state()
+  force_left_out_row(edit db, 5)
+  db
+}
+
+test "only a lead leaves out or brings back, and not in an archived job" {
+  var before = without_square_5()
+  (role, is_archived, is_back) = (each(Role.all), each(true, false), each(true, false))
+  before.jobs.put("delta", Job { ..sample_job(), is_archived })
+  outcome = broken_rule_from(before, "lea", role, db => {
+    if is_back { force_bring_back(edit db, 5) } else { force_leave_out(edit db, [2, 4]) }
+  })
+
+  match (role, is_archived) {
+    (_, true) => expect outcome.contains("archived")
+    (:lead, false) => expect outcome == ""
+    else => expect outcome.contains("only a lead")
+  }
+}
+
+test "a left-out square is never in progress or finished" {
+  expect broken_rule("lea", :lead, db => force_leave_out(edit db, [2, each(1, 3)]))
+    .contains("never in progress")
+  expect broken_rule_from(without_square_5(), "bo", :analyst, db => {
+    force_stage(edit db, 5, :in_progress("bo"))
+  }).contains("never in progress")
+}
+
+test "leaving out and bringing back change no claim and no check" {
+  (is_back, is_release) = (each(true, false), each(true, false))
+  outcome = broken_rule_from(without_square_5(), "lea", :lead, db => {
+    if is_back { force_bring_back(edit db, 5) } else { force_leave_out(edit db, [2]) }
+    if is_release { force_stage(edit db, 1, :open) } else { force_seam(edit db, 3, 6, "lea") }
+  })
+
+  expect outcome.contains("no claim and no check")
+}
+
+test "a job has at least one square in it" {
+  before = with_job("delta", sample_grid)
+  expect broken_rule_from(before, "lea", :lead, db => force_leave_out(edit db, [1, 2, 3, 4, 5]))
+    == ""
+  expect broken_rule_from(before, "lea", :lead, db => force_leave_out(edit db, [1, 2, 3, 4, 5, 6]))
+    .contains("at least one square")
+}
+
+test "every left-out square is on its job's grid" {
+  var before = with_job("delta", Grid { rows: 1, columns: 3 })
+  expect broken_rule_from(before, "lea", :lead, db => force_leave_out(edit db, [4]))
+    .contains("left-out square is on")
+
+  force_left_out_row(edit before, 2)
+  expect broken_rule_from(before, "lea", :lead, db => db.jobs.remove("delta"))
+    .contains("left-out square is on")
+}
+
+test "a request has one entry, which has just the squares that it changed, and its reason" {
+  cases: List<(List<(Int, Step)>, Text)> = [
+    ([], "has one entry"),
+    ([(2, :left_out([spot(2)], "Sea"))], "has one entry"),
+    ([(2, :left_out([spot(2)], "Sea")), (4, :left_out([spot(4)], "Sea"))], "has one entry"),
+    ([(2, :left_out([2, 4, 5].map(spot), "Sea"))], "was taken"),
+    ([(2, :left_out([2, 3, 4].map(spot), "Sea"))], "was taken"),
+    ([(2, :left_out([2, 4].map(spot), "Cloud"))], "was taken"),
+    ([(1, :left_out([2, 4].map(spot), "Sea"))], "was taken"),
+    ([(2, :brought_back([2, 4].map(spot)))], "was taken"),
+  ]
+
+  for (entries, broken) in cases {
+    outcome = broken_rule_from(without_square_5(), "lea", :lead, db => {
+      for number in [2, 4] { force_left_out_row(edit db, number) }
+      for (number, step) in entries { force_entry(edit db, "lea", spot(number), step) }
+    })
+
+    expect outcome.contains(broken)
+  }
+}
+
+test "a left-out square doesn't come back or get another reason without an entry" {
+  key: (Text, Spot) = ("delta", spot(5))
+  expect broken_rule_from(without_square_5(), "lea", :lead, db => db.omissions.remove(key))
+    .contains("has one entry")
+  expect broken_rule_from(without_square_5(), "lea", :lead, db => {
+    db.omissions.put(key, Omission { ..sea(), reason: "Cloud" })
+  }).contains("has one entry")
+}
+
+// ## The history
 
 test "the history is only added to, in one's own name" {
   event = Event { at: Moment.epoch(), person_id: "ann", spot: spot(1), step: :claimed }
@@ -402,6 +624,15 @@ test "an entry says just what happened, and when" {
     .contains("was taken")
 }
 
+test "every entry in the history belongs to a job" {
+  var before = sample_state()
+  before.jobs.remove("delta")
+  expect broken_rule_from(before, "ann", :analyst, db => force_stage(edit db, 1, :open))
+    .contains("belongs to a job")
+}
+
+// ## Notices
+
 // Someone releases Ann's square 1, and adds only what `write` does to the notices.
 fn releasing(user_id: Str, write: fn(edit State)) -> Text {
   broken_rule_as_edited(sample_state(), user_id, :lead, db => {
@@ -441,238 +672,19 @@ test "a notice goes just when its holder dismisses it, or claims that square" {
   }
 }
 
-test "a job keeps its size, and isn't deleted once work has begun" {
-  wider = Job { ..sample_job(), grid: Grid { rows: 2, columns: 4 } }
-  expect broken_rule("lea", :lead, db => db.jobs.put("delta", wider)).contains("keeps its size")
-  expect broken_rule("lea", :lead, db => db.jobs.remove("delta")).contains("keeps its size")
+// ## People
+
+test "only a lead can set someone else's name" {
+  expect broken_rule("ann", :analyst, db => db.names.put("ann", "Ann")) == ""
+  expect broken_rule("lea", :lead, db => db.names.put("ann", "Ann")) == ""
+  expect broken_rule("bo", :reviewer, db => db.names.put("ann", "Ann")).contains("else's name")
 }
 
-test "a square or an entry is enough to keep a job, but not if it's another job's" {
-  (has_square, has_entry) = (each(true, false), each(true, false))
-  var before = State {}
-  for id in ["delta", "delta 2", "delt"] { before.jobs.put(id, sample_job()) }
-  if has_square { force_stage(edit before, 1, :open) }
-  if has_entry { force_entry(edit before, "ann", spot(1), :claimed) }
-
-  outcome = broken_rule_from(before, "lea", :lead, db => db.jobs.remove("delta"))
-  expect if has_square or has_entry { outcome.contains("isn't deleted") } else { outcome == "" }
-  expect broken_rule_from(before, "lea", :lead, db => db.jobs.remove(each("delta 2", "delt"))) == ""
-}
-
-test "a deleted job takes its lines about left-out squares with it" {
-  var before = with_job("delta", sample_grid)
-  force_entry(edit before, "lea", spot(1), :left_out([spot(1)], "Sea"))
-  force_entry(edit before, "lea", spot(1), :brought_back([spot(1)]))
-  expect broken_rule_from(before, "lea", :lead, db => db.remove_job("delta")) == ""
-  expect broken_rule_from(before, "lea", :lead, db => db.jobs.remove("delta"))
-    .contains("belongs to a job")
-  expect broken_rule_from(before, "lea", :lead, db => db.events.clear()).contains("only added to")
-
-  force_entry(edit before, "ann", spot(1), :claimed)
-  expect broken_rule_from(before, "lea", :lead, db => db.remove_job("delta"))
-    .contains("isn't deleted")
-}
-
-test "every entry in the history belongs to a job" {
+// A fake Tx has no members, so the scenes in invitations.tests are what show that a lead's may
+// stay.
+test "an invitation doesn't outlast the lead who last sent it" {
   var before = sample_state()
-  before.jobs.remove("delta")
-  expect broken_rule_from(before, "ann", :analyst, db => force_stage(edit db, 1, :open))
-    .contains("belongs to a job")
-}
-
-test "no square or check of an archived job changes" {
-  var before = sample_state()
-  before.jobs.put("delta", Job { ..sample_job(), is_archived: true })
-  expect broken_rule_from(before, "lea", :lead, db => force_stage(edit db, 1, :open))
-    .contains("archived")
-  expect broken_rule_from(before, "lea", :lead, db => force_seam(edit db, 3, 6, "lea"))
-    .contains("archived")
-}
-
-// ## Sending back to fix oneself
-
-// Sends square 6 back in Rob's name, and puts it in progress.
-fn force_fix_myself(edit db: State, holder: Str = "rob", rework: Rework? = gap()) {
-  force_stage(edit db, 6, :in_progress(holder), rework)
-  db.seams.remove(seam_key(3, 6))
-}
-
-test "a finished square goes straight to being held only by the reviewer who sends it back" {
-  expect broken_rule("rob", each(Role.reviewer, Role.lead), db => force_fix_myself(edit db)) == ""
-  expect broken_rule("rob", :analyst, db => force_fix_myself(edit db)).contains("one step")
-  expect broken_rule("rob", :lead, db => force_fix_myself(edit db, holder: "rita"))
-    .contains("one step")
-  expect broken_rule("lea", :lead, db => force_fix_myself(edit db, holder: "lea"))
-    .contains("one step")
-  expect broken_rule("rob", :lead, db => force_fix_myself(edit db, rework: none))
-    .contains("one step")
-  expect broken_rule("rob", :lead, db => {
-    force_fix_myself(edit db, rework: Rework { ..gap(), tracer_id: "rob" })
-  }).contains("names its tracer")
-}
-
-test "a square that's sent back to fix has no neighbor in progress, and loses just its own checks" {
-  var busy = sample_state()
-  force_stage(edit busy, 5, :in_progress(each("bo", "rob")))
-  expect broken_rule_from(busy, "rob", :reviewer, db => force_fix_myself(edit db))
-    .contains("at once")
-  expect broken_rule("rob", :reviewer, db => force_stage(edit db, 6, :in_progress("rob"), gap()))
-    .contains("just when both")
-
-  var checked = sample_state()
-  force_stage(edit checked, 2, :finished("bo"))
-  force_seam(edit checked, 2, 3, none)
-  expect broken_rule_from(checked, "rob", :reviewer, db => {
-    force_fix_myself(edit db)
-    db.seams.remove(seam_key(2, 3))
-  }).contains("canceled only")
-}
-
-test "fixing a square oneself has one entry for the sending back, and one for the claim" {
-  (sendings, claims) = (each(0..3), each(0..3))
-  outcome = broken_rule_as_edited(sample_state(), "rob", :reviewer, db => {
-    force_fix_myself(edit db)
-    for _ in 0..sendings { force_entry(edit db, "rob", spot(6), :sent_back(gap(), 1)) }
-    for _ in 0..claims { force_entry(edit db, "rob", spot(6), :claimed) }
-  })
-
-  expect if (sendings, claims) == (1, 1) { outcome == "" } else { outcome.contains("one entry") }
-}
-
-test "a plain claim or sending back doesn't get the other's entry too" {
-  (deed, extra) = each((Deed.returning, Step.claimed), (Deed.claiming, Step.sent_back(gap(), 0)))
-  outcome = deed.recorded_by(db => {
-    deed.force_entry(edit db)
-    force_entry(edit db, deed.person_id, spot(deed.number), extra)
-  })
-
-  expect outcome.contains("was taken")
-}
-
-test "a square's fixer loses their notice about it, and its tracer keeps theirs" {
-  var before = sample_state()
-  for holder in ["rob", "rita"] { force_notice(edit before, holder, spot(6), "lea") }
-  cases: List<(List<Text>, Text)> = [
-    (["rob"], ""),
-    ([], "claiming it again"),
-    (["rob", "rita"], "claim or dismissal"),
-  ]
-
-  for (holders, broken) in cases {
-    outcome = broken_rule_from(before, "rob", :reviewer, db => {
-      force_fix_myself(edit db)
-      for holder in holders { db.notices.remove((holder, "delta", spot(6))) }
-    })
-
-    expect if broken == "" { outcome == "" } else { outcome.contains(broken) }
-  }
-}
-
-// ## Left-out squares
-
-fn sea() -> Omission {
-  Omission { lead_id: "lea", at: Moment.epoch(), reason: "Sea" }
-}
-
-fn force_left_out_row(edit db: State, number: Int) {
-  db.omissions.put(("delta", spot(number)), sea())
-}
-
-// Lea leaves these out, with the entry that the history should get.
-fn force_leave_out(edit db: State, numbers: [Int]) {
-  for number in numbers { force_left_out_row(edit db, number) }
-  force_entry(edit db, "lea", spot(numbers[0]), :left_out(numbers.map(spot), "Sea"))
-}
-
-fn force_bring_back(edit db: State, number: Int) {
-  db.omissions.remove(("delta", spot(number)))
-  force_entry(edit db, "lea", spot(number), :brought_back([spot(number)]))
-}
-
-fn without_square_5() -> State {
-  var db = sample_state()
-  force_left_out_row(edit db, 5)
-  db
-}
-
-test "only a lead leaves out or brings back, and not in an archived job" {
-  var before = without_square_5()
-  (role, is_archived, is_back) = (each(Role.all), each(true, false), each(true, false))
-  before.jobs.put("delta", Job { ..sample_job(), is_archived })
-  outcome = broken_rule_from(before, "lea", role, db => {
-    if is_back { force_bring_back(edit db, 5) } else { force_leave_out(edit db, [2, 4]) }
-  })
-
-  match (role, is_archived) {
-    (_, true) => expect outcome.contains("archived")
-    (:lead, false) => expect outcome == ""
-    else => expect outcome.contains("only a lead")
-  }
-}
-
-test "a left-out square is never in progress or finished" {
-  expect broken_rule("lea", :lead, db => force_leave_out(edit db, [2, each(1, 3)]))
-    .contains("never in progress")
-  expect broken_rule_from(without_square_5(), "bo", :analyst, db => {
-    force_stage(edit db, 5, :in_progress("bo"))
-  }).contains("never in progress")
-}
-
-test "leaving out and bringing back change no claim and no check" {
-  (is_back, is_release) = (each(true, false), each(true, false))
-  outcome = broken_rule_from(without_square_5(), "lea", :lead, db => {
-    if is_back { force_bring_back(edit db, 5) } else { force_leave_out(edit db, [2]) }
-    if is_release { force_stage(edit db, 1, :open) } else { force_seam(edit db, 3, 6, "lea") }
-  })
-
-  expect outcome.contains("no claim and no check")
-}
-
-test "a job has at least one square in it" {
-  before = with_job("delta", sample_grid)
-  expect broken_rule_from(before, "lea", :lead, db => force_leave_out(edit db, [1, 2, 3, 4, 5]))
-    == ""
-  expect broken_rule_from(before, "lea", :lead, db => force_leave_out(edit db, [1, 2, 3, 4, 5, 6]))
-    .contains("at least one square")
-}
-
-test "every left-out square is on its job's grid" {
-  var before = with_job("delta", Grid { rows: 1, columns: 3 })
-  expect broken_rule_from(before, "lea", :lead, db => force_leave_out(edit db, [4]))
-    .contains("left-out square is on")
-
-  force_left_out_row(edit before, 2)
-  expect broken_rule_from(before, "lea", :lead, db => db.jobs.remove("delta"))
-    .contains("left-out square is on")
-}
-
-test "a request has one entry, which has just the squares that it changed, and its reason" {
-  cases: List<(List<(Int, Step)>, Text)> = [
-    ([], "has one entry"),
-    ([(2, :left_out([spot(2)], "Sea"))], "has one entry"),
-    ([(2, :left_out([spot(2)], "Sea")), (4, :left_out([spot(4)], "Sea"))], "has one entry"),
-    ([(2, :left_out([2, 4, 5].map(spot), "Sea"))], "was taken"),
-    ([(2, :left_out([2, 3, 4].map(spot), "Sea"))], "was taken"),
-    ([(2, :left_out([2, 4].map(spot), "Cloud"))], "was taken"),
-    ([(1, :left_out([2, 4].map(spot), "Sea"))], "was taken"),
-    ([(2, :brought_back([2, 4].map(spot)))], "was taken"),
-  ]
-
-  for (entries, broken) in cases {
-    outcome = broken_rule_from(without_square_5(), "lea", :lead, db => {
-      for number in [2, 4] { force_left_out_row(edit db, number) }
-      for (number, step) in entries { force_entry(edit db, "lea", spot(number), step) }
-    })
-
-    expect outcome.contains(broken)
-  }
-}
-
-test "a left-out square doesn't come back or get another reason without an entry" {
-  key: (Text, Spot) = ("delta", spot(5))
-  expect broken_rule_from(without_square_5(), "lea", :lead, db => db.omissions.remove(key))
-    .contains("has one entry")
-  expect broken_rule_from(without_square_5(), "lea", :lead, db => {
-    db.omissions.put(key, Omission { ..sea(), reason: "Cloud" })
-  }).contains("has one entry")
+  before.invitations.put("nia", Invitation { sender_id: "max" })
+  expect broken_rule_from(before, "lea", :lead, _ => {}).contains("outlast")
+  expect broken_rule_from(before, "lea", :lead, db => db.invitations.remove("nia")) == ""
 }
