@@ -26,7 +26,6 @@ main > .sign-in { margin-block-start: 12vh }
 .sign-in-again[open] { display: grid; gap: 1rem }
 .sign-in-again > .row { order: -1 }
 .sign-in-again::backdrop { background: var(--background) }
-fieldset[name=code] { display: contents }
 
 /* Each status of a square or a seam has its colors, for the map, its key and the panels. */
 :root { --hatch: light-dark(#2f6fe038, #7eaaf640); --mine: #1d56c4; --joined: #4fae87; --picked: #7444d6 }

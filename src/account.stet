@@ -1,8 +1,6 @@
-// Joining, signing in, and a user's own account.
+// Signing in, and a user's own account.
 import calls { Edit }
 import server/backend { Password, Session, Tx, User }
-import ../share/joining { anyone_may_join }
-import ./account_mail
 import ./names
 import ./records
 import ./roles { Role }
@@ -30,10 +28,8 @@ export mutation rename(edit db: State, edit tx: Tx, name: Edit<UserName>) -> Use
   own_name(db, tx.user_id)
 }
 
-// The page calls this twice: the first call mails a code, and the second brings it. Without that, a
-// stranger could take someone's address, and be given their records by a lead who goes by it. The
-// function that's passed last runs in the transaction that adds the user. It can refuse them or
-// save rows.
+// People only join by invitation, so this refuses everyone. The page never calls it.
+// allow(unread): a caller who sends these is told why not, and not that the call is out of date.
 export mutation join(
   edit session: Session,
   name: UserName,
@@ -43,11 +39,7 @@ export mutation join(
 ) by anyone {
   safe to repeat
 
-  if not anyone_may_join { fail calls.forbidden("You need an invitation to join.") }
-  account_mail.check_can_send()
-  backend.sign_up_with_code(edit session, email, password, code, database, (draft, user) => {
-    draft.state.names.insert(user.id, name)
-  })
+  fail calls.forbidden("You need an invitation to join.")
 }
 
 export mutation sign_in(edit session: Session, email: Text, password: Password) by anyone {
