@@ -114,10 +114,6 @@ pub fn Spot.neighbors(self) -> List<Spot> {
   found
 }
 
-pub fn Grid.neighbors(self, spot: Spot) -> List<Spot> {
-  spot.neighbors().filter(other => @has(other))
-}
-
 // ## Edges
 
 // The same edge, whichever square is given first.

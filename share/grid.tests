@@ -1,8 +1,12 @@
 const wide = Grid { rows: 3, columns: 4 }
 
+fn neighbors_on(grid: Grid, spot: Spot) -> List<Spot> {
+  spot.neighbors().filter(other => grid.has(other))
+}
+
 fn neighbors_of(grid: Grid, number: Int) -> List<Int> {
   spot = grid.spot_of(number) else panic("no such square")
-  grid.neighbors(spot).map(other => grid.number_of(other))
+  neighbors_on(grid, spot).map(other => grid.number_of(other))
 }
 
 test "squares are numbered along each row" {
@@ -20,7 +24,7 @@ test "neighbors share an edge, so the end of a row isn't next to the start of an
 }
 
 test "each shared edge is counted once" (grid: Grid) {
-  edges = grid.spots().flat_map(spot => grid.neighbors(spot).map(it => Edge.between(spot, it)))
+  edges = grid.spots().flat_map(spot => neighbors_on(grid, spot).map(it => Edge.between(spot, it)))
   expect edges.all(edge => edge.is_real())
   expect Set.of(edges).size == grid.edge_count()
 }
